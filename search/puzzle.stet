@@ -1,0 +1,44 @@
+// What the caller asked, and the ways to account for one more item of it.
+
+// Who wrote an item: the source whose script is at this index, or none of them.
+pub type Owner = source(Size) | stray
+
+// The matching function belongs here too, but a closure can't be stored, so it's passed alongside.
+pub data Puzzle<Item, Step> { items: [Item], scripts: [List<Step>], max_strays: Size }
+
+// How far a reading has got. What can happen next depends only on this, so a search can treat all
+// the readings that share it as one.
+pub data Progress { items_read: Size, strays: Size, steps_done: List<Size> }
+
+pub fn Progress.start(script_count: Size) -> Progress {
+  Progress { items_read: 0, strays: 0, steps_done: List.filled(script_count, Size(0)) }
+}
+
+// The progress once the next item has been given to owner.
+pub fn Progress.after(self, owner: Owner) -> Progress {
+  var next = copy self
+  next.items_read += 1
+  match owner {
+    :source(source) => next.steps_done[source] += 1
+    :stray => next.strays += 1
+  }
+
+  next
+}
+
+// Everyone who could have written the next item, with the sources first and in order.
+pub fn Puzzle.next_owners(
+  self,
+  matches: pure fn(Item, Step) -> Bool,
+  progress: Progress,
+) -> List<Owner> {
+  item = @items[progress.items_read]
+  var owners = List<Owner>()
+  for source, script in @scripts {
+    done = progress.steps_done[source]
+    if done < script.size and matches(item, script[done]) { owners.push(:source(source)) }
+  }
+
+  if progress.strays < @max_strays { owners.push(:stray) }
+  owners
+}

@@ -1,0 +1,46 @@
+import untangle
+import ./letters { untangled }
+
+test "a shuffle is attributed to its sources" {
+  expect untangled("axbycz", ["abc", "xyz"]) == "complete 010101"
+}
+
+test "a later item can decide who wrote an earlier one" {
+  expect untangled("acab", ["ab", "ac"]) == "complete 1100"
+}
+
+test "the first item that no reading explains is blamed" {
+  expect untangled("axcybz", ["abc", "xyz"]) == "mismatch at 2 after 01 [1, 1]"
+  expect untangled("acb", ["ab", "ac"]) == "mismatch at 2 after 11 [0, 2]"
+  expect untangled("abb", ["ab"]) == "mismatch at 2 after 00 [2]"
+}
+
+test "a list that stops short has no item to blame" {
+  expect untangled("axb", ["abc", "xy"]) == "ended early after 010 [2, 1]"
+}
+
+test "strays are allowed up to the allowance" {
+  expect untangled("a?b!", ["ab"], max_strays: 2) == "complete 0-0-"
+  expect untangled("a?b!", ["ab"], max_strays: 1 << 56) == "complete 0-0-"
+  expect untangled("a?b!", ["ab"], max_strays: 1) == "mismatch at 3 after 0-0 [2]"
+}
+
+test "the allowance doesn't excuse a missing step" {
+  expect untangled("a?c", ["abc"], max_strays: 9) == "ended early after 0-- [1]"
+}
+
+test "lists and scripts may be empty" {
+  expect untangled("", []) == "complete "
+  expect untangled("a", ["", "a", ""]) == "complete 1"
+  expect untangled("", ["a"]) == "ended early after  [0]"
+  expect untangled("a", []) == "mismatch at 0 after  []"
+  expect untangled("a", [], max_strays: 1) == "complete -"
+}
+
+data Between { low: Int, high: Int }
+
+test "steps needn't have the items' type" {
+  scripts: List<List<Between>> = [[Between { low: 0, high: 9 }], [Between { low: 5, high: 6 }]]
+  outcome = untangle.attribute([5, 8], scripts, (n, step) => step.low <= n <= step.high)
+  expect outcome == :complete([:source(1), :source(0)])
+}
