@@ -1,0 +1,98 @@
+import random
+import untangle { Outcome, Owner, Partial }
+import ./model { Case }
+
+fn outcome_of(case: Case) -> Outcome {
+  untangle.attribute(case.items, case.scripts, (item, step) => step.has(item), case.max_strays)
+}
+
+fn expect_agreement(case: Case) {
+  longest = case.longest_readings()
+  complete = longest.filter(owners => case.is_complete(owners))
+  match outcome_of(case) {
+    :complete(owners) => expect complete.has(owners)
+    :mismatch(item, before) => {
+      expect item == longest[0].size and item < case.items.size
+      expect_best_partial(case, longest, before)
+    }
+    :ended_early(partial) => {
+      expect complete.is_empty() and longest[0].size == case.items.size
+      expect_best_partial(case, longest, partial)
+    }
+  }
+}
+
+fn expect_best_partial(case: Case, longest: [List<Owner>], partial: Partial) {
+  expect longest.has(partial.owners)
+  expect partial.steps_done == case.steps_done(partial.owners)
+  expect longest.all(other => stray_count(partial.owners) <= stray_count(other))
+}
+
+fn stray_count(owners: [Owner]) -> Int { owners.count(owner => owner is :stray) }
+
+// Every list of 0s and 1s, up to a size.
+fn binary_lists(max_size: Int) -> List<List<Int>> {
+  if max_size == 0 { return [[]] }
+  var lists: List<List<Int>> = [[]]
+  for rest in binary_lists(max_size - 1) { lists.extend([rest + [0], rest + [1]]) }
+  lists
+}
+
+test "every small case of two scripts agrees with the model" {
+  set_time_limit(120s)
+  scripts = binary_lists(2).map(script => script.map(item => List.filled(1, item)))
+  for items in binary_lists(5) {
+    for first in scripts {
+      for second in scripts {
+        for max_strays in 0..=2 {
+          expect_agreement(Case { items, scripts: [first, second], max_strays })
+        }
+      }
+    }
+  }
+}
+
+// Unrelated lists nearly always mismatch at once, so this shuffles the scripts and then damages the
+// result a little.
+fn random_case(edit rng: random.Rng) -> Case {
+  kinds = 2 + rng.below(4)
+  var scripts = List<List<List<Int>>>()
+  for _ in 0..1 + rng.below(4) {
+    script = rng.choice(scripts) else List<List<Int>>()
+    scripts.push(if rng.below(3) == 0 { script } else { random_script(edit rng, kinds) })
+  }
+
+  var items = shuffle_of(edit rng, scripts)
+  for _ in 0..rng.below(3) {
+    items.insert(rng.below(items.size + 1), rng.below(kinds + 1))
+  }
+
+  if rng.below(4) == 0 and not items.is_empty() { _ = items.remove(rng.below(items.size)) }
+
+  // The model is exponential in the number of items.
+  items.truncate(9)
+  Case { items, scripts, max_strays: rng.below(4) }
+}
+
+fn random_script(edit rng: random.Rng, kinds: Int) -> List<List<Int>> {
+  List.filled_by(rng.below(4), _ => List.filled_by(1 + rng.below(2), _ => rng.below(kinds)))
+}
+
+fn shuffle_of(edit rng: random.Rng, scripts: [List<List<Int>>]) -> List<Int> {
+  var turns = List<Int>(), done = List.filled(scripts.size, 0), items = List<Int>()
+  for source, script in scripts { turns.grow_by(script.size, source) }
+  rng.shuffle(edit turns)
+  for source in turns {
+    step = scripts[source][done[source]]
+    items.push(step[rng.below(step.size)])
+    done[source] += 1
+  }
+
+  items
+}
+
+test "damaged shuffles agree with the model" (seed: u64) {
+  set_time_limit(120s)
+  var rng = random.new(seed)
+  for _ in 0..5 { expect_agreement(random_case(edit rng)) }
+}
