@@ -7,6 +7,7 @@
 
 pub module
 
+import ./search/complete { Search }
 import ./search/longest { longest_reading }
 import ./search/puzzle { Puzzle }
 
@@ -17,9 +18,33 @@ pub type Owner = puzzle.Owner
 // `steps_done` says how far each script had got.
 pub type Partial = longest.Partial
 
+pub data Attribution {
+  // One complete reading. For an item that isn't certain, its owner here is only a possibility.
+  owners: List<Owner>,
+  // For each item, every owner that it has in some complete reading. Sources come first, in order.
+  candidates: List<List<Owner>>,
+}
+
+// Returns the item's owner if every complete reading agrees on it.
+pub fn Attribution.certain_owner(self, item: Size) -> Owner? {
+  require item < @candidates.size
+
+  if @candidates[item] is [only] { only } else { none }
+}
+
+// The indexes of the items that could belong elsewhere, in order.
+pub fn Attribution.uncertain_items(self) -> List<Size> {
+  var uncertain = List<Size>()
+  for item in 0..@candidates.size {
+    if @certain_owner(item) is none { uncertain.push(item) }
+  }
+
+  uncertain
+}
+
 pub type Outcome =
-  // The list is a shuffle of the scripts, and this is one complete reading.
-  | complete(List<Owner>)
+  // The list is a shuffle of the scripts.
+  | complete(Attribution)
   // The index of the first item that no reading explains, and a reading of the items before it.
   | mismatch(Size, Partial)
   // Every item can be explained, but no reading finishes every script.
@@ -33,8 +58,19 @@ pub fn attribute<Item, Step>(
   matches: pure fn(Item, Step) -> Bool,
   max_strays: Size = 0,
 ) -> Outcome {
-  reading = longest_reading(Puzzle { items, scripts, max_strays }, matches)
-  if reading.owners.size < items.size { return :mismatch(reading.owners.size, reading) }
-  if reading.steps_done != scripts.map(script => script.size) { return :ended_early(reading) }
-  :complete(reading.owners)
+  problem = Puzzle { items, scripts, max_strays }
+  var search = Search.new(problem) else return diagnose(problem, matches)
+  end = search.find_end(matches) else return diagnose(problem, matches)
+  owners = search.reading_to(end)
+  :complete(Attribution { owners, candidates: search.find_candidates(matches, end) })
+}
+
+// Says what's wrong with a list that has no complete reading.
+fn diagnose<Item, Step>(
+  problem: Puzzle<Item, Step>,
+  matches: pure fn(Item, Step) -> Bool,
+) -> Outcome {
+  partial = longest_reading(problem, matches)
+  explained = partial.owners.size
+  if explained < problem.items.size { :mismatch(explained, partial) } else { :ended_early(partial) }
 }

@@ -45,3 +45,19 @@ pub fn Graph.reading_to(self, end: Node) -> List<Owner> {
 
   owners
 }
+
+// For each item, the owners that it has on the paths from the start to end.
+pub fn Graph.owners_on_paths_to(self, end: Node) -> List<List<Owner>> {
+  var owners = List.filled(@moves_by_item.size, List<Owner>())
+  var leads_to_end = List.filled(@nodes.size, false)
+  leads_to_end[end] = true
+  for item, moves in reverse @moves_by_item {
+    for move in moves {
+      if not leads_to_end[move.to] { continue }
+      leads_to_end[move.from] = true
+      owners[item].push_unique(move.owner)
+    }
+  }
+
+  owners
+}

@@ -42,3 +42,14 @@ pub fn Puzzle.next_owners(
   if progress.strays < @max_strays { owners.push(:stray) }
   owners
 }
+
+// The same owners, with the sources first and in order.
+pub fn Puzzle.in_order(self, owners: [Owner]) -> List<Owner> {
+  var ordered = List<Owner>()
+  for source in 0..@scripts.size {
+    if owners.has(:source(source)) { ordered.push(:source(source)) }
+  }
+
+  if owners.has(:stray) { ordered.push(:stray) }
+  ordered
+}

@@ -10,7 +10,12 @@ fn expect_agreement(case: Case) {
   longest = case.longest_readings()
   complete = longest.filter(owners => case.is_complete(owners))
   match outcome_of(case) {
-    :complete(owners) => expect complete.has(owners)
+    :complete(found) => {
+      expect complete.has(found.owners)
+      expect found.candidates == List.filled_by(case.items.size, item => {
+        case.everyone().filter(owner => complete.any(owners => owners[item] == owner))
+      })
+    }
     :mismatch(item, before) => {
       expect item == longest[0].size and item < case.items.size
       expect_best_partial(case, longest, before)

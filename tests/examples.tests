@@ -9,6 +9,23 @@ test "a later item can decide who wrote an earlier one" {
   expect untangled("acab", ["ab", "ac"]) == "complete 1100"
 }
 
+test "items that two sources could swap are uncertain" {
+  expect untangled("aabc", ["ab", "ac"]) == "complete [01][01]01"
+  expect untangled("xaabca", ["xab", "ac", "a"]) == "complete 0[01][01]012"
+}
+
+test "either copy of a repeated item could be the stray" {
+  expect untangled("aab", ["ab"], max_strays: 1) == "complete [0-][0-]0"
+  expect untangled("aba", ["ab"], max_strays: 1) == "complete 00-"
+}
+
+test "an attribution names its certain and uncertain items" {
+  outcome = untangle.attribute([1, 1, 2, 3], [[1, 2], [1, 3]], (item, step) => item == step)
+  :complete(found) = outcome else panic("this is a shuffle")
+  expect found.uncertain_items() == [0, 1]
+  expect found.certain_owner(0) is none and found.certain_owner(3) == :source(1)
+}
+
 test "the first item that no reading explains is blamed" {
   expect untangled("axcybz", ["abc", "xyz"]) == "mismatch at 2 after 01 [1, 1]"
   expect untangled("acb", ["ab", "ac"]) == "mismatch at 2 after 11 [0, 2]"
@@ -42,5 +59,5 @@ data Between { low: Int, high: Int }
 test "steps needn't have the items' type" {
   scripts: List<List<Between>> = [[Between { low: 0, high: 9 }], [Between { low: 5, high: 6 }]]
   outcome = untangle.attribute([5, 8], scripts, (n, step) => step.low <= n <= step.high)
-  expect outcome == :complete([:source(1), :source(0)])
+  expect outcome is :complete(found) and found.owners == [:source(1), :source(0)]
 }

@@ -1,5 +1,6 @@
 // Writes a case in a few letters. Each letter of a log or a script is an item or a step, and a
-// reading has a source's digit or a dash for each item.
+// reading has a source's digit or a dash for each item. An item's candidates are in brackets if it
+// has several.
 
 import untangle { Outcome, Owner }
 
@@ -10,11 +11,15 @@ pub fn untangled(log: Str, scripts: [Str], max_strays: Size = 0) -> Text {
 
 fn summary(outcome: Outcome) -> Text {
   match outcome {
-    :complete(owners) => "complete {digits(owners)}"
+    :complete(found) => "complete {found.candidates.map(choice).join("")}"
     :mismatch(item, before) =>
       "mismatch at {item} after {digits(before.owners)} {before.steps_done}"
     :ended_early(partial) => "ended early after {digits(partial.owners)} {partial.steps_done}"
   }
+}
+
+fn choice(candidates: List<Owner>) -> Text {
+  if candidates.size == 1 { digits(candidates) } else { "[{digits(candidates)}]" }
 }
 
 fn digits(owners: [Owner]) -> Text {

@@ -1,0 +1,54 @@
+// Finds the complete readings of a list. It goes depth first, so it usually has one of them long
+// before it has them all.
+
+import ./graph { Graph, Node }
+import ./puzzle { Owner, Puzzle }
+
+pub type Search<Item, Step> {
+  puzzle: Puzzle<Item, Step>,
+  tried: Graph,
+  pending: List<Node>,  // The nodes whose moves haven't been tried. The last is next.
+}
+
+// Returns none if the list is too long or too short to have a complete reading.
+pub fn Search.new(puzzle: Puzzle<Item, Step>) -> Search<Item, Step>? {
+  strays = puzzle.items.size - puzzle.scripts.sum(script => script.size)
+  if not 0 <= strays <= puzzle.max_strays { return none }
+
+  // Every complete reading has just this many strays. With no more allowed, any reading that gets
+  // to the end of the list has to have finished every script.
+  Search {
+    puzzle: Puzzle { ..puzzle, max_strays: strays },
+    tried: Graph.new(puzzle.items.size, puzzle.scripts.size),
+    pending: [graph.start],
+  }
+}
+
+// Searches until it has a complete reading, and returns the node at which they all end.
+pub fn Search.find_end(edit self, matches: pure fn(Item, Step) -> Bool) -> Node? {
+  while @pending.pop() is some(node) {
+    if @tried.progress(node).items_read == @puzzle.items.size { return node }
+    @try_moves(matches, node)
+  }
+
+  none
+}
+
+pub fn Search.reading_to(self, end: Node) -> List<Owner> { @tried.reading_to(end) }
+
+// Finishes the search, and returns the owners that each item has in the readings that reach end.
+pub fn Search.find_candidates(
+  edit self,
+  matches: pure fn(Item, Step) -> Bool,
+  end: Node,
+) -> List<List<Owner>> {
+  while @pending.pop() is some(node) { @try_moves(matches, node) }
+  @tried.owners_on_paths_to(end).map(owners => @puzzle.in_order(owners))
+}
+
+fn Search.try_moves(edit self, matches: pure fn(Item, Step) -> Bool, node: Node) {
+  for owner in reverse @puzzle.next_owners(matches, @tried.progress(node)) {
+    next = @tried.progress(node).after(owner)
+    if @tried.add_move(node, owner, next) is some(added) { @pending.push(added) }
+  }
+}
