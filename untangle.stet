@@ -7,9 +7,13 @@
 
 pub module
 
+import ./search/budget { Budget, OutOfBudget }
 import ./search/complete { Search }
 import ./search/longest { longest_reading }
 import ./search/puzzle { Puzzle }
+
+// Enough for a log of some hundreds of thousands of lines, if few of them are in doubt.
+pub const default_budget: Size = 20_000_000
 
 // Who wrote an item: `:source(n)` for the source that followed `scripts[n]`, or `:stray`.
 pub type Owner = puzzle.Owner
@@ -49,28 +53,51 @@ pub type Outcome =
   | mismatch(Size, Partial)
   // Every item can be explained, but no reading finishes every script.
   | ended_early(Partial)
+  // The list is a shuffle, and this is one complete reading. But the budget ran out before the
+  // others were found, so no item is known to be certain.
+  | unsettled(List<Owner>)
+  // The budget ran out. This says nothing about the list.
+  | out_of_budget
 
 // Works out who wrote each item. `matches(item, step)` says whether a step of a script could have
 // produced an item, and up to max_strays items may come from no script at all.
+//
+// A unit of the budget pays for a call of matches, or for about a word of memory.
 pub fn attribute<Item, Step>(
   items: [Item],
   scripts: [List<Step>],
   matches: pure fn(Item, Step) -> Bool,
   max_strays: Size = 0,
+  budget: Size = default_budget,
 ) -> Outcome {
-  problem = Puzzle { items, scripts, max_strays }
-  var search = Search.new(problem) else return diagnose(problem, matches)
-  end = search.find_end(matches) else return diagnose(problem, matches)
+  var left = Budget.new(budget)
+  solve(Puzzle { items, scripts, max_strays }, matches, edit left) catch OutOfBudget(_) {
+    :out_of_budget
+  }
+}
+
+fn solve<Item, Step>(
+  problem: Puzzle<Item, Step>,
+  matches: pure fn(Item, Step) -> Bool,
+  edit left: Budget,
+) -> Outcome {
+  var search = Search.new(problem) else return diagnose(problem, matches, edit left)
+  end = search.find_end(matches, edit left) else return diagnose(problem, matches, edit left)
   owners = search.reading_to(end)
-  :complete(Attribution { owners, candidates: search.find_candidates(matches, end) })
+  candidates = search.find_candidates(matches, end, edit left) catch OutOfBudget(_) {
+    return :unsettled(owners)
+  }
+
+  :complete(Attribution { owners, candidates })
 }
 
 // Says what's wrong with a list that has no complete reading.
 fn diagnose<Item, Step>(
   problem: Puzzle<Item, Step>,
   matches: pure fn(Item, Step) -> Bool,
+  edit left: Budget,
 ) -> Outcome {
-  partial = longest_reading(problem, matches)
+  partial = longest_reading(problem, matches, edit left)
   explained = partial.owners.size
   if explained < problem.items.size { :mismatch(explained, partial) } else { :ended_early(partial) }
 }

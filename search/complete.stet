@@ -1,6 +1,7 @@
 // Finds the complete readings of a list. It goes depth first, so it usually has one of them long
 // before it has them all.
 
+import ./budget { Budget }
 import ./graph { Graph, Node }
 import ./puzzle { Owner, Puzzle }
 
@@ -25,10 +26,14 @@ pub fn Search.new(puzzle: Puzzle<Item, Step>) -> Search<Item, Step>? {
 }
 
 // Searches until it has a complete reading, and returns the node at which they all end.
-pub fn Search.find_end(edit self, matches: pure fn(Item, Step) -> Bool) -> Node? {
+pub fn Search.find_end(
+  edit self,
+  matches: pure fn(Item, Step) -> Bool,
+  edit budget: Budget,
+) -> Node? {
   while @pending.pop() is some(node) {
     if @tried.progress(node).items_read == @puzzle.items.size { return node }
-    @try_moves(matches, node)
+    @try_moves(matches, node, edit budget)
   }
 
   none
@@ -41,13 +46,19 @@ pub fn Search.find_candidates(
   edit self,
   matches: pure fn(Item, Step) -> Bool,
   end: Node,
+  edit budget: Budget,
 ) -> List<List<Owner>> {
-  while @pending.pop() is some(node) { @try_moves(matches, node) }
+  while @pending.pop() is some(node) { @try_moves(matches, node, edit budget) }
   @tried.owners_on_paths_to(end).map(owners => @puzzle.in_order(owners))
 }
 
-fn Search.try_moves(edit self, matches: pure fn(Item, Step) -> Bool, node: Node) {
-  for owner in reverse @puzzle.next_owners(matches, @tried.progress(node)) {
+fn Search.try_moves(
+  edit self,
+  matches: pure fn(Item, Step) -> Bool,
+  node: Node,
+  edit budget: Budget,
+) {
+  for owner in reverse @puzzle.next_owners(matches, @tried.progress(node), edit budget) {
     next = @tried.progress(node).after(owner)
     if @tried.add_move(node, owner, next) is some(added) { @pending.push(added) }
   }

@@ -1,5 +1,6 @@
 // Finds how much of a list can be explained, whether or not the scripts finish.
 
+import ./budget { Budget }
 import ./graph { Graph, Node }
 import ./puzzle { Owner, Puzzle }
 
@@ -13,11 +14,12 @@ pub data Partial {
 pub fn longest_reading<Item, Step>(
   puzzle: Puzzle<Item, Step>,
   matches: pure fn(Item, Step) -> Bool,
+  edit budget: Budget,
 ) -> Partial {
   var tried = Graph.new(puzzle.items.size, puzzle.scripts.size)
   var frontier: List<Node> = [graph.start], leader = graph.start
   for _ in 0..puzzle.items.size {
-    frontier = advance(edit tried, puzzle, matches, frontier)
+    frontier = advance(edit tried, puzzle, matches, frontier, edit budget)
     leader = frontier.min_by(node => tried.progress(node).strays) else break
   }
 
@@ -30,10 +32,11 @@ fn advance<Item, Step>(
   puzzle: Puzzle<Item, Step>,
   matches: pure fn(Item, Step) -> Bool,
   frontier: [Node],
+  edit budget: Budget,
 ) -> List<Node> {
   var reached = List<Node>()
   for node in frontier {
-    for owner in puzzle.next_owners(matches, tried.progress(node)) {
+    for owner in puzzle.next_owners(matches, tried.progress(node), edit budget) {
       next = tried.progress(node).after(owner)
       if tried.add_move(node, owner, next) is some(added) { reached.push(added) }
     }

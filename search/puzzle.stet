@@ -1,5 +1,10 @@
 // What the caller asked, and the ways to account for one more item of it.
 
+import ./budget { Budget }
+
+// The words of memory that a search keeps for a move, besides one for each script.
+const move_overhead = 16
+
 // Who wrote an item: the source whose script is at this index, or none of them.
 pub type Owner = source(Size) | stray
 
@@ -26,12 +31,15 @@ pub fn Progress.after(self, owner: Owner) -> Progress {
   next
 }
 
-// Everyone who could have written the next item, with the sources first and in order.
+// Everyone who could have written the next item, with the sources first and in order. This also
+// pays for the moves that the caller will make with them.
 pub fn Puzzle.next_owners(
   self,
   matches: pure fn(Item, Step) -> Bool,
   progress: Progress,
+  edit budget: Budget,
 ) -> List<Owner> {
+  budget.spend(@scripts.size + 1)
   item = @items[progress.items_read]
   var owners = List<Owner>()
   for source, script in @scripts {
@@ -40,6 +48,7 @@ pub fn Puzzle.next_owners(
   }
 
   if progress.strays < @max_strays { owners.push(:stray) }
+  for _ in owners { budget.spend(@scripts.size + move_overhead) }
   owners
 }
 

@@ -2,8 +2,14 @@ import random
 import untangle { Outcome, Owner, Partial }
 import ./model { Case }
 
-fn outcome_of(case: Case) -> Outcome {
-  untangle.attribute(case.items, case.scripts, (item, step) => step.has(item), case.max_strays)
+fn outcome_of(case: Case, budget: Size = untangle.default_budget) -> Outcome {
+  untangle.attribute(
+    case.items,
+    case.scripts,
+    (item, step) => step.has(item),
+    case.max_strays,
+    budget,
+  )
 }
 
 fn expect_agreement(case: Case) {
@@ -24,6 +30,7 @@ fn expect_agreement(case: Case) {
       expect complete.is_empty() and longest[0].size == case.items.size
       expect_best_partial(case, longest, partial)
     }
+    :unsettled(_) | :out_of_budget => panic("the default budget is plenty for a small case")
   }
 }
 
@@ -100,4 +107,20 @@ test "damaged shuffles agree with the model" (seed: u64) {
   set_time_limit(120s)
   var rng = random.new(seed)
   for _ in 0..5 { expect_agreement(random_case(edit rng)) }
+}
+
+test "a smaller budget can lose an answer, but never changes it" (seed: u64) {
+  set_time_limit(120s)
+  var rng = random.new(seed)
+  case = random_case(edit rng)
+  full = outcome_of(case)
+  var budget: Size = 0
+  while outcome_of(case, budget) != full {
+    match outcome_of(case, budget) {
+      :unsettled(owners) => expect full is :complete(found) and found.owners == owners
+      other => expect other == :out_of_budget
+    }
+
+    budget += 1 + budget / 20
+  }
 }

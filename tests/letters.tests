@@ -4,9 +4,16 @@
 
 import untangle { Outcome, Owner }
 
-pub fn untangled(log: Str, scripts: [Str], max_strays: Size = 0) -> Text {
+pub fn untangled(
+  log: Str,
+  scripts: [Str],
+  max_strays: Size = 0,
+  budget: Size = untangle.default_budget,
+) -> Text {
   steps = scripts.map(script => script.char_list())
-  summary(untangle.attribute(log.char_list(), steps, (item, step) => item == step, max_strays))
+  summary(
+    untangle.attribute(log.char_list(), steps, (item, step) => item == step, max_strays, budget)
+  )
 }
 
 fn summary(outcome: Outcome) -> Text {
@@ -15,6 +22,8 @@ fn summary(outcome: Outcome) -> Text {
     :mismatch(item, before) =>
       "mismatch at {item} after {digits(before.owners)} {before.steps_done}"
     :ended_early(partial) => "ended early after {digits(partial.owners)} {partial.steps_done}"
+    :unsettled(owners) => "unsettled {digits(owners)}"
+    :out_of_budget => "out of budget"
   }
 }
 

@@ -1,0 +1,14 @@
+// The work that a search may still do. A unit is about one call of the matching function, or one
+// word of memory, so the same budget bounds both time and space.
+
+pub type Budget { pub readonly left: Size }
+
+pub data OutOfBudget {}
+
+pub fn Budget.new(units: Size) -> Budget { Budget { left: units } }
+
+// Call this before the work that it pays for.
+pub fn Budget.spend(edit self, units: Size) fails OutOfBudget {
+  if units > @left { fail OutOfBudget {} }
+  @left -= units
+}
