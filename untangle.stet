@@ -11,6 +11,7 @@ import ./search/budget { Budget, OutOfBudget }
 import ./search/complete { Search }
 import ./search/longest { longest_reading }
 import ./search/puzzle { Puzzle }
+import ./search/twins { Twins }
 
 // Enough for a log of some hundreds of thousands of lines, if few of them are in doubt.
 pub const default_budget: Size = 20_000_000
@@ -60,10 +61,11 @@ pub type Outcome =
   | out_of_budget
 
 // Works out who wrote each item. `matches(item, step)` says whether a step of a script could have
-// produced an item, and up to max_strays items may come from no script at all.
+// produced an item, and up to max_strays items may come from no script at all. Steps
+// that are `==` have to match the same items.
 //
 // A unit of the budget pays for a call of matches, or for about a word of memory.
-pub fn attribute<Item, Step>(
+pub fn attribute<Item, Step: Equal>(
   items: [Item],
   scripts: [List<Step>],
   matches: pure fn(Item, Step) -> Bool,
@@ -71,7 +73,10 @@ pub fn attribute<Item, Step>(
   budget: Size = default_budget,
 ) -> Outcome {
   var left = Budget.new(budget)
-  solve(Puzzle { items, scripts, max_strays }, matches, edit left) catch OutOfBudget(_) {
+  {
+    problem = Puzzle { items, scripts, max_strays, twins: Twins.new(scripts, edit left) }
+    solve(problem, matches, edit left)
+  } catch OutOfBudget(_) {
     :out_of_budget
   }
 }
@@ -81,7 +86,8 @@ fn solve<Item, Step>(
   matches: pure fn(Item, Step) -> Bool,
   edit left: Budget,
 ) -> Outcome {
-  var search = Search.new(problem) else return diagnose(problem, matches, edit left)
+  var search =
+    Search.new(problem, matches, edit left) else return diagnose(problem, matches, edit left)
   end = search.find_end(matches, edit left) else return diagnose(problem, matches, edit left)
   owners = search.reading_to(end)
   candidates = search.find_candidates(matches, end, edit left) catch OutOfBudget(_) {

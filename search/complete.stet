@@ -2,17 +2,23 @@
 // before it has them all.
 
 import ./budget { Budget }
+import ./deadlines { Deadlines }
 import ./graph { Graph, Node }
 import ./puzzle { Owner, Puzzle }
 
 pub type Search<Item, Step> {
   puzzle: Puzzle<Item, Step>,
+  deadlines: Deadlines,
   tried: Graph,
   pending: List<Node>,  // The nodes whose moves haven't been tried. The last is next.
 }
 
 // Returns none if the list is too long or too short to have a complete reading.
-pub fn Search.new(puzzle: Puzzle<Item, Step>) -> Search<Item, Step>? {
+pub fn Search.new(
+  puzzle: Puzzle<Item, Step>,
+  matches: pure fn(Item, Step) -> Bool,
+  edit budget: Budget,
+) -> Search<Item, Step>? {
   strays = puzzle.items.size - puzzle.scripts.sum(script => script.size)
   if not 0 <= strays <= puzzle.max_strays { return none }
 
@@ -20,6 +26,7 @@ pub fn Search.new(puzzle: Puzzle<Item, Step>) -> Search<Item, Step>? {
   // to the end of the list has to have finished every script.
   Search {
     puzzle: Puzzle { ..puzzle, max_strays: strays },
+    deadlines: Deadlines.new(puzzle, matches, edit budget),
     tried: Graph.new(puzzle.items.size, puzzle.scripts.size),
     pending: [graph.start],
   }
@@ -49,7 +56,7 @@ pub fn Search.find_candidates(
   edit budget: Budget,
 ) -> List<List<Owner>> {
   while @pending.pop() is some(node) { @try_moves(matches, node, edit budget) }
-  @tried.owners_on_paths_to(end).map(owners => @puzzle.in_order(owners))
+  @tried.owners_on_paths_to(end).map(owners => @puzzle.with_twins(owners))
 }
 
 fn Search.try_moves(
@@ -58,8 +65,11 @@ fn Search.try_moves(
   node: Node,
   edit budget: Budget,
 ) {
-  for owner in reverse @puzzle.next_owners(matches, @tried.progress(node), edit budget) {
-    next = @tried.progress(node).after(owner)
+  progress = copy @tried.progress(node)
+  owners = @puzzle.next_owners(matches, progress, edit budget)
+  for owner in reverse owners.sorted_by(owner => @deadlines.of_next_step(progress, owner)) {
+    next = progress.after(owner)
+    if not @deadlines.are_met(next) { continue }
     if @tried.add_move(node, owner, next) is some(added) { @pending.push(added) }
   }
 }

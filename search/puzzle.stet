@@ -1,6 +1,7 @@
 // What the caller asked, and the ways to account for one more item of it.
 
 import ./budget { Budget }
+import ./twins { Twins }
 
 // The words of memory that a search keeps for a move, besides one for each script.
 const move_overhead = 16
@@ -9,7 +10,7 @@ const move_overhead = 16
 pub type Owner = source(Size) | stray
 
 // The matching function belongs here too, but a closure can't be stored, so it's passed alongside.
-pub data Puzzle<Item, Step> { items: [Item], scripts: [List<Step>], max_strays: Size }
+pub data Puzzle<Item, Step> { items: [Item], scripts: [List<Step>], max_strays: Size, twins: Twins }
 
 // How far a reading has got. What can happen next depends only on this, so a search can treat all
 // the readings that share it as one.
@@ -31,8 +32,8 @@ pub fn Progress.after(self, owner: Owner) -> Progress {
   next
 }
 
-// Everyone who could have written the next item, with the sources first and in order. This also
-// pays for the moves that the caller will make with them.
+// Everyone who could have written the next item without overtaking a twin. This also pays for the
+// moves that the caller will make with them.
 pub fn Puzzle.next_owners(
   self,
   matches: pure fn(Item, Step) -> Bool,
@@ -43,6 +44,7 @@ pub fn Puzzle.next_owners(
   item = @items[progress.items_read]
   var owners = List<Owner>()
   for source, script in @scripts {
+    if @twins.would_overtake(progress.steps_done, source) { continue }
     done = progress.steps_done[source]
     if done < script.size and matches(item, script[done]) { owners.push(:source(source)) }
   }
@@ -52,13 +54,16 @@ pub fn Puzzle.next_owners(
   owners
 }
 
-// The same owners, with the sources first and in order.
-pub fn Puzzle.in_order(self, owners: [Owner]) -> List<Owner> {
-  var ordered = List<Owner>()
+// These owners and all of their twins, with the sources first and in order.
+pub fn Puzzle.with_twins(self, owners: [Owner]) -> List<Owner> {
+  var all = List<Owner>()
   for source in 0..@scripts.size {
-    if owners.has(:source(source)) { ordered.push(:source(source)) }
+    first = @twins.first_of(source)
+    if owners.any(owner => owner is :source(other) and @twins.first_of(other) == first) {
+      all.push(:source(source))
+    }
   }
 
-  if owners.has(:stray) { ordered.push(:stray) }
-  ordered
+  if owners.has(:stray) { all.push(:stray) }
+  all
 }

@@ -14,6 +14,10 @@ test "items that two sources could swap are uncertain" {
   expect untangled("xaabca", ["xab", "ac", "a"]) == "complete 0[01][01]012"
 }
 
+test "sources with equal scripts can't be told apart" {
+  expect untangled("axabb", ["ab", "x", "ab"]) == "complete [02]1[02][02][02]"
+}
+
 test "either copy of a repeated item could be the stray" {
   expect untangled("aab", ["ab"], max_strays: 1) == "complete [0-][0-]0"
   expect untangled("aba", ["ab"], max_strays: 1) == "complete 00-"

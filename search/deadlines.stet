@@ -1,0 +1,61 @@
+// How late each step can come and still leave room for the rest of its script.
+//
+// A wrong guess, such as calling a real item a stray, might not run into trouble until the end of
+// the list. It usually misses a deadline within a few items.
+
+import ./budget { Budget }
+import ./puzzle { Owner, Progress, Puzzle }
+
+// by_source[source][done] is the most items that can have been read while that source has done only
+// that many steps. It's -1 if the rest of the script isn't in the list at all.
+pub type Deadlines { by_source: List<List<Int>> }
+
+pub fn Deadlines.new<Item, Step>(
+  puzzle: Puzzle<Item, Step>,
+  matches: pure fn(Item, Step) -> Bool,
+  edit budget: Budget,
+) -> Deadlines {
+  var by_source = List<List<Int>>()
+  for script in puzzle.scripts {
+    budget.spend(puzzle.items.size)
+    by_source.push(latest_matches(puzzle.items, script, matches))
+  }
+
+  Deadlines { by_source }
+}
+
+// Matches a script from its end, as if it had the list to itself.
+fn latest_matches<Item, Step>(
+  items: [Item],
+  script: [Step],
+  matches: pure fn(Item, Step) -> Bool,
+) -> List<Int> {
+  var latest = List.filled(script.size + 1, -1), unplaced = script.size
+  latest[unplaced] = items.size
+  for index, item in reverse items {
+    if unplaced > 0 and matches(item, script[unplaced - 1]) {
+      unplaced -= 1
+      latest[unplaced] = index
+    }
+  }
+
+  latest
+}
+
+// If this is false, no complete reading passes through progress.
+pub fn Deadlines.are_met(self, progress: Progress) -> Bool {
+  for source, done in progress.steps_done {
+    if progress.items_read > @by_source[source][done] { return false }
+  }
+
+  true
+}
+
+// A key that sorts the most pressed source first, and strays last. It's only a guess at who wrote
+// the next item.
+pub fn Deadlines.of_next_step(self, progress: Progress, owner: Owner) -> Int {
+  match owner {
+    :source(source) => @by_source[source][progress.steps_done[source]]
+    :stray => Int.max_value()
+  }
+}

@@ -1,0 +1,37 @@
+// Sources that follow equal scripts are twins. Two twins that have done the same number of steps
+// can trade all of their later items, so a search only needs the readings in which no twin
+// overtakes an earlier one. That saves trying every order of the workers in a pool.
+
+import ./budget { Budget }
+
+pub type Twins {
+  first: List<Size>,      // For each source, the first with an equal script, which may be itself.
+  previous: List<Size?>,  // For each source, the nearest one before it with an equal script.
+}
+
+pub fn Twins.new<Step: Equal>(scripts: [List<Step>], edit budget: Budget) -> Twins {
+  var first = List<Size>(), previous = List<Size?>()
+  for source in 0..scripts.size {
+    twin = previous_twin(scripts, source, edit budget)
+    first.push(if twin is some(earlier) { first[earlier] } else { source })
+    previous.push(twin)
+  }
+
+  Twins { first, previous }
+}
+
+fn previous_twin<Step: Equal>(scripts: [List<Step>], source: Size, edit budget: Budget) -> Size? {
+  for earlier in reverse 0..source {
+    budget.spend(min(scripts[earlier].size, scripts[source].size) + 1)
+    if scripts[earlier] == scripts[source] { return earlier }
+  }
+
+  none
+}
+
+pub fn Twins.first_of(self, source: Size) -> Size { @first[source] }
+
+// Whether another step by source would put it ahead of an earlier twin.
+pub fn Twins.would_overtake(self, steps_done: [Size], source: Size) -> Bool {
+  @previous[source] is some(earlier) and steps_done[earlier] <= steps_done[source]
+}
