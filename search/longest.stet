@@ -17,12 +17,14 @@ pub fn longest_reading<Item, Step>(
   edit budget: Budget,
 ) -> Partial {
   var tried = Graph.new(puzzle.items.size, puzzle.scripts.size)
-  var frontier: List<Node> = [graph.start], leader = graph.start
+  var frontier: List<Node> = [graph.start]
   for _ in 0..puzzle.items.size {
-    frontier = advance(edit tried, puzzle, matches, frontier, edit budget)
-    leader = frontier.min_by(node => tried.progress(node).strays) else break
+    reached = advance(edit tried, puzzle, matches, frontier, edit budget)
+    if reached.is_empty() { break }
+    frontier = best_of(tried, reached, edit budget)
   }
 
+  leader = frontier[0]
   Partial { owners: tried.reading_to(leader), steps_done: tried.progress(leader).steps_done }
 }
 
@@ -43,4 +45,27 @@ fn advance<Item, Step>(
   }
 
   reached
+}
+
+// Sorts nodes by their strays, and leaves out any that another covers. Without that, each way to
+// waste the allowance would be followed until it ran out.
+fn best_of(tried: Graph, nodes: [Node], edit budget: Budget) -> List<Node> {
+  var kept = List<Node>()
+  for node in nodes.sorted_by(node => tried.progress(node).strays) {
+    if not is_covered(tried, node, kept, edit budget) { kept.push(node) }
+  }
+
+  kept
+}
+
+// The rivals are sorted by their strays. Only those with fewer than node can cover it.
+fn is_covered(tried: Graph, node: Node, rivals: [Node], edit budget: Budget) -> Bool {
+  progress = tried.progress(node)
+  for rival in rivals {
+    if tried.progress(rival).strays >= progress.strays { break }
+    budget.spend(progress.steps_done.size)
+    if tried.progress(rival).covers(progress) { return true }
+  }
+
+  false
 }

@@ -32,6 +32,17 @@ pub fn Progress.after(self, owner: Owner) -> Progress {
   next
 }
 
+// Whether this has got at least as far as other in every script. If both have read the same items,
+// it can then explain whatever other can: the strays that it has saved pay for the items that other
+// would catch up with.
+pub fn Progress.covers(self, other: Progress) -> Bool {
+  for source, done in @steps_done {
+    if done < other.steps_done[source] { return false }
+  }
+
+  true
+}
+
 // Everyone who could have written the next item without overtaking a twin. This also pays for the
 // moves that the caller will make with them.
 pub fn Puzzle.next_owners(

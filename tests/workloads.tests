@@ -72,3 +72,23 @@ test "a pool's one line too many is found" {
   scripts = pool(100)
   expect outcome_of(write_log(scripts).lines + ["close"], scripts) is :mismatch(400, _)
 }
+
+test "a large allowance doesn't hide where it was used up" {
+  scripts = numbered_scripts(10, 100)
+  log = write_log(scripts, noise: 201)
+  :mismatch(item, before) =
+    outcome_of(log.lines, scripts, max_strays: 200) else panic("no mismatch")
+  expect item == log.writers.find_last_where(writer => writer is :stray)
+  expect before.owners == log.writers[..item]
+}
+
+test "a lost line is traced to its worker, among noise and lines in common" {
+  var scripts = List.filled_by(4, worker => List.filled_by(200, step => {
+    if step % 2 == 0 { "job {worker}.{step}" } else { "ok" }
+  }))
+
+  log = write_log(scripts, noise: 100)
+  scripts[2].push("goodbye")
+  :ended_early(partial) = outcome_of(log.lines, scripts, max_strays: 150) else panic("not early")
+  expect partial.steps_done == [200, 200, 200, 200]
+}
