@@ -7,6 +7,7 @@
 
 pub module
 
+import ./rules { is_complete, is_reading, steps_done }
 import ./search/budget { Budget, OutOfBudget }
 import ./search/complete { Search }
 import ./search/longest { longest_reading }
@@ -17,7 +18,7 @@ import ./search/twins { Twins }
 pub const default_budget: Size = 20_000_000
 
 // Who wrote an item: `:source(n)` for the source that followed `scripts[n]`, or `:stray`.
-pub type Owner = puzzle.Owner
+pub type Owner = rules.Owner
 
 // A reading that isn't complete. Its `owners` are those of the list's first items, and its
 // `steps_done` says how far each script had got.
@@ -72,6 +73,8 @@ pub fn attribute<Item, Step: Equal>(
   max_strays: Size = 0,
   budget: Size = default_budget,
 ) -> Outcome {
+  claim readings_are_valid(items, scripts, matches, max_strays, result)
+
   var left = Budget.new(budget)
   {
     problem = Puzzle { items, scripts, max_strays, twins: Twins.new(scripts, edit left) }
@@ -86,10 +89,15 @@ fn solve<Item, Step>(
   matches: pure fn(Item, Step) -> Bool,
   edit left: Budget,
 ) -> Outcome {
+  claim if succeeds {
+    readings_are_valid(problem.items, problem.scripts, matches, problem.max_strays, result)
+  }
+
   var search =
     Search.new(problem, matches, edit left) else return diagnose(problem, matches, edit left)
   end = search.find_end(matches, edit left) else return diagnose(problem, matches, edit left)
   owners = search.reading_to(end)
+  proof complete.path_to_end_is_complete(search, problem, matches, owners, end)
   candidates = search.find_candidates(matches, end, edit left) catch OutOfBudget(_) {
     return :unsettled(owners)
   }
@@ -103,7 +111,34 @@ fn diagnose<Item, Step>(
   matches: pure fn(Item, Step) -> Bool,
   edit left: Budget,
 ) -> Outcome {
+  claim if succeeds {
+    readings_are_valid(problem.items, problem.scripts, matches, problem.max_strays, result)
+  }
+
   partial = longest_reading(problem, matches, edit left)
   explained = partial.owners.size
   if explained < problem.items.size { :mismatch(explained, partial) } else { :ended_early(partial) }
+}
+
+// The claims above are written in terms of these definitions and those in rules.stet.
+
+// Whether the reading that an outcome holds is what the outcome says it is.
+pub spec fn readings_are_valid<Item, Step>(
+  items: [Item],
+  scripts: [List<Step>],
+  matches: pure fn(Item, Step) -> Bool,
+  max_strays: Size,
+  outcome: Outcome,
+) -> Bool {
+  match outcome {
+    :complete(Attribution { owners, .. }) | :unsettled(owners) => is_reading(
+      items, scripts, matches, max_strays, owners,
+    ) and is_complete(items, scripts, owners)
+    :mismatch(_, partial) | :ended_early(partial) => is_reading(
+      items, scripts, matches, max_strays, partial.owners,
+    )
+      and partial.steps_done == steps_done(partial.owners, scripts.size)
+      and partial.owners.size == if outcome is :mismatch(item, _) { item } else { items.size }
+    :out_of_budget => true
+  }
 }

@@ -3,8 +3,9 @@
 // A wrong guess, such as calling a real item a stray, might not run into trouble until the end of
 // the list. It usually misses a deadline within a few items.
 
+import ../rules { Owner }
 import ./budget { Budget }
-import ./puzzle { Owner, Progress, Puzzle }
+import ./puzzle { Progress, Puzzle }
 
 // by_source[source][done] is the most items that can have been read while that source has done only
 // that many steps. It's -1 if the rest of the script isn't in the list at all.

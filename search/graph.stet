@@ -1,49 +1,114 @@
 // The readings that a search has tried, as a graph. A node is a Progress, a move gives one item to
 // one owner, and so each path from the start is a reading.
 
-import ./puzzle { Owner, Progress }
+part proofs/graph
+
+import ../rules { Owner }
+import ./puzzle { Progress, Puzzle }
 
 // A node's position in its graph.
 pub type Node = Size
 
 pub const start: Node = 0
 
-data Move { from: Node, owner: Owner, to: Node }
+pub data Move { from: Node, owner: Owner, to: Node }
 
 pub type Graph { nodes: Set<Progress>, moves_by_item: List<List<Move>> }
+  claim @size() > 0 and @at(start).items_read == 0 and @at(start).strays == 0
+  claim every done in @at(start).steps_done { done == 0 }
+  claim every node in 1..@size() {
+    @at(node).items_read > 0 and @at(node).steps_done.size == @at(start).steps_done.size
+  }
+  claim every item, moves in @moves_by_item {
+    every move in moves { joins_up(@nodes, move, item) }
+  }
 
 pub fn Graph.new(item_count: Size, script_count: Size) -> Graph {
+  claim result.size() == 1 and result.item_count() == item_count
+  claim result.at(start).steps_done.size == script_count
+  claim every move: Move { not result.has(move) }
+
   Graph {
     nodes: Set.of([Progress.start(script_count)]),
     moves_by_item: List.filled(item_count, List<Move>()),
   }
 }
 
-pub fn Graph.progress(self, node: Node) -> read Progress { @nodes.key_at(node) }
+pub fn Graph.progress(self, node: Node) -> read Progress {
+  claim node < @size() and result == @at(node)
+
+  @nodes.key_at(node)
+}
 
 // Records that giving the next item to owner leads to next. Returns next's node if it's new.
 pub fn Graph.add_move(edit self, from: Node, owner: Owner, take next: Progress) -> Node? {
+  proved require from < @size() and @at(from).leads_to(owner, next)
+  claim @extends(old self) and @size() == (old self).size() + Int(result is not none)
+  claim if result is some(added) { added == (old self).size() and @at(added) == old next }
+  claim any to in 0..@size() { @has(Move { from, owner, to }) }
+  claim every move: Move {
+    if @has(move) {
+      (old self).has(move) or (move.from == from and move.owner == owner)
+    }
+  }
+
   item = @progress(from).items_read
   known = @nodes.position(next)
   to = known else @nodes.size
+  spec before = self
+  spec target = next
+  if known is none { @nodes.put(next) }
+  prove @nodes.items()[to].key == target
+  prove every node in 0..before.size() { @nodes.items()[node].key == before.at(node) }
   @moves_by_item[item].push(Move { from, owner, to })
-  if known is not none { return none }
-  @nodes.put(next)
-  to
-}
-
-// The owners along one path from the start to end.
-pub fn Graph.reading_to(self, end: Node) -> List<Owner> {
-  var owners = List.filled(@progress(end).items_read, Owner.stray), node = end
-  for item in reverse 0..owners.size {
-    move = @moves_by_item[item].first_where(move => move.to == node)
-      else panic("each node but the start was reached by a move")
-
-    owners[item] = move.owner
-    node = move.from
+  prove joins_up(@nodes, Move { from, owner, to }, item)
+  prove every index, moves in before.moves_by_item {
+    every move in moves { joins_up(@nodes, move, index) }
   }
 
-  owners
+  prove every index, moves in @moves_by_item {
+    every move in moves { joins_up(@nodes, move, index) }
+  } by {
+    prove moves
+      == if index == item {
+        before.moves_by_item[index] + [Move { from, owner, to }]
+      } else {
+        before.moves_by_item[index]
+      }
+  }
+
+  prove @has(Move { from, owner, to })
+  if known is none { to } else { none }
+}
+
+// The moves along one path from the start to end.
+fn Graph.path_to(self, end: Node) -> List<Move> {
+  claim @is_path(result, end)
+
+  var path = List.filled(@progress(end).items_read, Move { from: start, owner: :stray, to: start })
+  var node = end
+  for item in reverse 0..path.size {
+    invariant node < @size() and @at(node).items_read == item and path.size == @at(end).items_read
+    invariant node == if item == path.size { end } else { path[item].from }
+    invariant every index in item..path.size {
+      index < @item_count()
+        and @moves_by_item[index].has(path[index])
+        and path[index].to == if index + 1 == path.size { end } else { path[index + 1].from }
+    }
+
+    path[item] = @moves_by_item[item].first_where(move => move.to == node)
+      else panic("each node but the start was reached by a move")
+
+    node = path[item].from
+  }
+
+  path
+}
+
+pub fn Graph.reading_to(self, end: Node) -> List<Owner> {
+  claim @has_path(result, end)
+
+  @path_to(end).map(move => move.owner)
 }
 
 // For each item, the owners that it has on the paths from the start to end.

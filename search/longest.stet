@@ -1,8 +1,9 @@
 // Finds how much of a list can be explained, whether or not the scripts finish.
 
+import ../rules { Owner, steps_done }
 import ./budget { Budget }
 import ./graph { Graph, Node }
-import ./puzzle { Owner, Puzzle }
+import ./puzzle { Puzzle }
 
 // A reading of a list's first owners.size items.
 pub data Partial {
@@ -16,15 +17,23 @@ pub fn longest_reading<Item, Step>(
   matches: pure fn(Item, Step) -> Bool,
   edit budget: Budget,
 ) -> Partial {
+  claim if succeeds {
+    puzzle.has_reading(matches, result.owners)
+      and result.steps_done == steps_done(result.owners, puzzle.scripts.size)
+  }
+
   var tried = Graph.new(puzzle.items.size, puzzle.scripts.size)
   var frontier: List<Node> = [graph.start]
   for _ in 0..puzzle.items.size {
+    invariant tried.obeys(puzzle, matches)
+
     reached = advance(edit tried, puzzle, matches, frontier, edit budget)
     if reached.is_empty() { break }
     frontier = best_of(tried, reached, edit budget)
   }
 
   leader = frontier[0]
+  proof graph.paths_are_readings(tried, puzzle, matches, leader)
   Partial { owners: tried.reading_to(leader), steps_done: tried.progress(leader).steps_done }
 }
 
@@ -36,9 +45,17 @@ fn advance<Item, Step>(
   frontier: [Node],
   edit budget: Budget,
 ) -> List<Node> {
+  proved require tried.obeys(puzzle, matches)
+  claim if succeeds { tried.obeys(puzzle, matches) }
+
   var reached = List<Node>()
   for node in frontier {
+    invariant tried.obeys(puzzle, matches)
+
+    spec before = tried
     for owner in puzzle.next_owners(matches, tried.progress(node), edit budget) {
+      invariant tried.obeys(puzzle, matches) and tried.extends(before)
+
       next = tried.progress(node).after(owner)
       if tried.add_move(node, owner, next) is some(added) { reached.push(added) }
     }

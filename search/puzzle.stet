@@ -1,13 +1,13 @@
 // What the caller asked, and the ways to account for one more item of it.
 
+part proofs/puzzle
+
+import ../rules { Owner, is_complete, is_reading, share, stray_count }
 import ./budget { Budget }
 import ./twins { Twins }
 
 // The words of memory that a search keeps for a move, besides one for each script.
 const move_overhead = 16
-
-// Who wrote an item: the source whose script is at this index, or none of them.
-pub type Owner = source(Size) | stray
 
 // The matching function belongs here too, but a closure can't be stored, so it's passed alongside.
 pub data Puzzle<Item, Step> { items: [Item], scripts: [List<Step>], max_strays: Size, twins: Twins }
@@ -17,11 +17,15 @@ pub data Puzzle<Item, Step> { items: [Item], scripts: [List<Step>], max_strays: 
 pub data Progress { items_read: Size, strays: Size, steps_done: List<Size> }
 
 pub fn Progress.start(script_count: Size) -> Progress {
+  claim result.is_of([]) and result.steps_done.size == script_count
+
   Progress { items_read: 0, strays: 0, steps_done: List.filled(script_count, Size(0)) }
 }
 
 // The progress once the next item has been given to owner.
 pub fn Progress.after(self, owner: Owner) -> Progress {
+  claim @leads_to(owner, result)
+
   var next = copy self
   next.items_read += 1
   match owner {
@@ -51,6 +55,11 @@ pub fn Puzzle.next_owners(
   progress: Progress,
   edit budget: Budget,
 ) -> List<Owner> {
+  proved require progress.steps_done.size == @scripts.size
+  claim if succeeds {
+    every owner in result { @allows(matches, progress, owner) }
+  }
+
   budget.spend(@scripts.size + 1)
   item = @items[progress.items_read]
   var owners = List<Owner>()

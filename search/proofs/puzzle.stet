@@ -1,0 +1,149 @@
+// Ties Progress, which the searches use, to the readings that rules.stet defines.
+
+part of puzzle
+
+pub spec fn Puzzle.has_reading(
+  self,
+  matches: pure fn(Item, Step) -> Bool,
+  owners: [Owner],
+) -> Bool {
+  is_reading(@items, @scripts, matches, @max_strays, owners)
+}
+
+pub spec fn Puzzle.has_complete_reading(
+  self,
+  matches: pure fn(Item, Step) -> Bool,
+  owners: [Owner],
+) -> Bool {
+  @has_reading(matches, owners) and is_complete(@items, @scripts, owners)
+}
+
+// Whether this is how far a reading has got.
+pub spec fn Progress.is_of(self, owners: [Owner]) -> Bool {
+  @items_read == owners.size
+    and @strays == stray_count(owners)
+    and every source, done in @steps_done { done == share(owners, source) }
+}
+
+pub spec fn Progress.leads_to(self, owner: Owner, next: Progress) -> Bool {
+  next.items_read == @items_read + 1
+    and next.strays == @strays + Int(owner is :stray)
+    and next.steps_done.size == @steps_done.size
+    and every source, done in next.steps_done {
+      done == @steps_done[source] + Int(owner is :source(other) and other == source)
+    }
+}
+
+// Whether owner could have written the next item.
+pub spec fn Puzzle.allows(
+  self,
+  matches: pure fn(Item, Step) -> Bool,
+  progress: Progress,
+  owner: Owner,
+) -> Bool {
+  progress.items_read < @items.size and progress.steps_done.size == @scripts.size and match owner {
+    :stray => progress.strays < @max_strays
+    :source(source) => source < @scripts.size
+      and progress.steps_done[source] < @scripts[source].size
+      and matches(@items[progress.items_read], @scripts[source][progress.steps_done[source]])
+  }
+}
+
+pub proof fn move_extends_reading<Item, Step>(
+  puzzle: Puzzle<Item, Step>,
+  matches: pure fn(Item, Step) -> Bool,
+  owners: [Owner],
+  owner: Owner,
+  before: Progress,
+  after: Progress,
+) {
+  require puzzle.has_reading(matches, owners), before.is_of(owners)
+  require puzzle.allows(matches, before, owner), before.leads_to(owner, after)
+  claim puzzle.has_reading(matches, owners + [owner]) and after.is_of(owners + [owner])
+
+  prove every index in 0..=owners.size { (owners + [owner])[..index] == owners[..index] }
+}
+
+// The steps that a reading has done in the first few scripts.
+spec fn total_share(owners: [Owner], script_count: Int) -> Int {
+  if script_count <= 0 {
+    0
+  } else {
+    total_share(owners, script_count - 1) + share(owners, script_count - 1)
+  }
+}
+
+proof fn total_share_grows(owners: [Owner], owner: Owner, script_count: Int) {
+  claim total_share(owners + [owner], script_count)
+    == total_share(owners, script_count) + Int(owner is :source(source) and source < script_count)
+
+  if script_count > 0 { total_share_grows(owners, owner, script_count - 1) }
+}
+
+proof fn items_add_up(owners: [Owner], script_count: Int) {
+  require every owner in owners {
+    if owner is :source(source) { source < script_count }
+  }
+
+  claim owners.size == stray_count(owners) + total_share(owners, script_count)
+
+  if owners.last() is some(last) {
+    items_add_up(owners[..owners.size - 1], script_count)
+    total_share_grows(owners[..owners.size - 1], last, script_count)
+    prove owners[..owners.size - 1] + [last] == owners
+  }
+}
+
+proof fn share_fits_script<Item, Step>(
+  puzzle: Puzzle<Item, Step>,
+  matches: pure fn(Item, Step) -> Bool,
+  owners: [Owner],
+  count: Int,
+  source: Int,
+) {
+  require puzzle.has_reading(matches, owners),
+    0 <= count <= owners.size,
+    0 <= source < puzzle.scripts.size
+  claim share(owners[..count], source) <= puzzle.scripts[source].size
+
+  if count > 0 {
+    share_fits_script(puzzle, matches, owners, count - 1, source)
+    prove owners[..count] == owners[..count - 1] + [owners[count - 1]]
+  }
+}
+
+proof fn total_share_fits_scripts<Step>(scripts: [List<Step>], owners: [Owner], count: Int) {
+  require 0 <= count <= scripts.size,
+    every source, script in scripts { share(owners, source) <= script.size }
+
+  spec steps = scripts[..count].sum(script => script.size)
+  claim total_share(owners, count) <= steps
+  claim (total_share(owners, count) == steps)
+    == every source in 0..count { share(owners, source) == scripts[source].size }
+
+  if count > 0 {
+    total_share_fits_scripts(scripts, owners, count - 1)
+    prove scripts[..count] == scripts[..count - 1] + [scripts[count - 1]]
+  }
+}
+
+// A reading of the whole list has at least as many strays as the list has items to spare, and it's
+// complete just when it has no more.
+pub proof fn strays_decide_completeness<Item, Step>(
+  puzzle: Puzzle<Item, Step>,
+  matches: pure fn(Item, Step) -> Bool,
+  owners: [Owner],
+) {
+  require puzzle.has_reading(matches, owners), owners.size == puzzle.items.size
+
+  spec spare = puzzle.items.size - puzzle.scripts.sum(script => script.size)
+  claim stray_count(owners) >= spare
+  claim is_complete(puzzle.items, puzzle.scripts, owners) == (stray_count(owners) == spare)
+
+  prove every source, script in puzzle.scripts { share(owners, source) <= script.size } by {
+    share_fits_script(puzzle, matches, owners, owners.size, source)
+  }
+
+  items_add_up(owners, puzzle.scripts.size)
+  total_share_fits_scripts(puzzle.scripts, owners, puzzle.scripts.size)
+}
