@@ -60,10 +60,22 @@ pub fn Puzzle.next_owners(
     every owner in result { @allows(matches, progress, owner) }
   }
 
+  claim if succeeds {
+    every owner: Owner {
+      if @offers(matches, progress, owner) { result.has(owner) }
+    }
+  }
+
   budget.spend(@scripts.size + 1)
   item = @items[progress.items_read]
   var owners = List<Owner>()
   for source, script in @scripts {
+    invariant every owner: Owner {
+      if owner is :source(tried) and tried < source and @offers(matches, progress, owner) {
+        owners.has(owner)
+      }
+    }
+
     if @twins.would_overtake(progress.steps_done, source) { continue }
     done = progress.steps_done[source]
     if done < script.size and matches(item, script[done]) { owners.push(:source(source)) }
@@ -76,8 +88,22 @@ pub fn Puzzle.next_owners(
 
 // These owners and all of their twins, with the sources first and in order.
 pub fn Puzzle.with_twins(self, owners: [Owner]) -> List<Owner> {
+  claim every owner in owners {
+    every other: Owner {
+      if @twins.are_alike(other, owner) and @has_owner(other) { result.has(other) }
+    }
+  }
+
   var all = List<Owner>()
   for source in 0..@scripts.size {
+    invariant every owner in owners {
+      every other: Owner {
+        if other is :source(tried) and tried < source and @twins.are_alike(other, owner) {
+          all.has(other)
+        }
+      }
+    }
+
     first = @twins.first_of(source)
     if owners.any(owner => owner is :source(other) and @twins.first_of(other) == first) {
       all.push(:source(source))

@@ -2,16 +2,32 @@
 // can trade all of their later items, so a search only needs the readings in which no twin
 // overtakes an earlier one. That saves trying every order of the workers in a pool.
 
+part proofs/twins
+
+import ../rules { Owner, is_reading, share, stray_count }
 import ./budget { Budget }
 
 pub type Twins {
   first: List<Size>,      // For each source, the first with an equal script, which may be itself.
   previous: List<Size?>,  // For each source, the nearest one before it with an equal script.
 }
+  claim @first.size == @previous.size
+  claim every source, twin in @previous {
+    if twin is some(earlier) { earlier < source and @first[earlier] == @first[source] }
+  }
 
 pub fn Twins.new<Step: Equal>(scripts: [List<Step>], edit budget: Budget) -> Twins {
+  claim if succeeds { result.are_of(scripts) }
+
   var first = List<Size>(), previous = List<Size?>()
   for source in 0..scripts.size {
+    invariant first.size == source and previous.size == source
+    invariant every later, link in previous {
+      if link is some(earlier) {
+        earlier < later and first[earlier] == first[later] and scripts[earlier] == scripts[later]
+      }
+    }
+
     twin = previous_twin(scripts, source, edit budget)
     first.push(if twin is some(earlier) { first[earlier] } else { source })
     previous.push(twin)
@@ -21,6 +37,8 @@ pub fn Twins.new<Step: Equal>(scripts: [List<Step>], edit budget: Budget) -> Twi
 }
 
 fn previous_twin<Step: Equal>(scripts: [List<Step>], source: Size, edit budget: Budget) -> Size? {
+  claim if succeeds and result is some(twin) { twin < source and scripts[twin] == scripts[source] }
+
   for earlier in reverse 0..source {
     budget.spend(min(scripts[earlier].size, scripts[source].size) + 1)
     if scripts[earlier] == scripts[source] { return earlier }

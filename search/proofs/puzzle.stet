@@ -49,6 +49,23 @@ pub spec fn Puzzle.allows(
   }
 }
 
+// Whether a search should try giving the next item to owner.
+pub spec fn Puzzle.offers(
+  self,
+  matches: pure fn(Item, Step) -> Bool,
+  progress: Progress,
+  owner: Owner,
+) -> Bool {
+  @allows(matches, progress, owner)
+    and if owner is :source(source) and @twins.before(owner) is some(earlier) {
+      progress.steps_done[source] < progress.steps_done[earlier]
+    }
+}
+
+pub spec fn Puzzle.has_owner(self, owner: Owner) -> Bool {
+  if owner is :source(source) { source < @scripts.size }
+}
+
 pub proof fn move_extends_reading<Item, Step>(
   puzzle: Puzzle<Item, Step>,
   matches: pure fn(Item, Step) -> Bool,

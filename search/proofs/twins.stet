@@ -1,0 +1,188 @@
+// Why a search loses nothing by keeping twins in order. Any reading can be made orderly by having
+// twins trade their later items, and that moves no item out of its group.
+
+part of twins
+
+pub spec fn Twins.are_of<Step>(self, scripts: [List<Step>]) -> Bool {
+  @previous.size == scripts.size and every source, twin in @previous {
+    if twin is some(earlier) { identical(scripts[earlier], scripts[source]) }
+  }
+}
+
+// The twin that owner has to stay behind.
+pub spec fn Twins.before(self, owner: Owner) -> Size? {
+  if owner is :source(source) and source < @previous.size { @previous[source] } else { none }
+}
+
+pub spec fn Twins.are_alike(self, a: Owner, b: Owner) -> Bool {
+  a == b
+    or (a is :source(x)
+      and b is :source(y)
+      and x < @first.size
+      and y < @first.size
+      and @first[x] == @first[y])
+}
+
+pub spec fn Twins.overtakes_at(self, owners: [Owner], index: Int) -> Bool {
+  0 <= index < owners.size
+    and owners[index] is :source(source)
+    and @before(owners[index]) is some(earlier)
+    and share(owners[..index], earlier) <= share(owners[..index], source)
+}
+
+// Whether no twin overtakes an earlier one in the first few items.
+pub spec fn Twins.are_orderly(self, owners: [Owner], count: Int) -> Bool {
+  every index in 0..count { not @overtakes_at(owners, index) }
+}
+
+pub proof fn twin_stays_behind(
+  twins: Twins,
+  owners: [Owner],
+  count: Int,
+  source: Size,
+  earlier: Size,
+) {
+  require 0 <= count <= owners.size,
+    twins.are_orderly(owners, count),
+    twins.before(:source(source)) == earlier
+  claim share(owners[..count], source) <= share(owners[..count], earlier)
+
+  if count > 0 {
+    twin_stays_behind(twins, owners, count - 1, source, earlier)
+    prove not twins.overtakes_at(owners, count - 1)
+    prove owners[..count] == owners[..count - 1] + [owners[count - 1]]
+  }
+}
+
+spec fn partner(source: Size, a: Size, b: Size) -> Size {
+  if source == a { b } else if source == b { a } else { source }
+}
+
+spec fn new_owner(owner: Owner, a: Size, b: Size) -> Owner {
+  if owner is :source(source) { :source(partner(source, a, b)) } else { owner }
+}
+
+// The reading in which a and b have traded their items from an index on.
+spec fn traded(owners: [Owner], from: Int, a: Size, b: Size) -> [Owner] {
+  opaque
+
+  require 0 <= from <= owners.size
+  claim result.size == owners.size and result[..from] == owners[..from]
+  claim every index in from..owners.size { result[index] == new_owner(owners[index], a, b) }
+
+  owners[..from] + owners[from..].map(owner => new_owner(owner, a, b))
+}
+
+proof fn trade_swaps_shares(owners: [Owner], from: Int, a: Size, b: Size, count: Int) {
+  require 0 <= from <= count <= owners.size, share(owners[..from], a) == share(owners[..from], b)
+
+  spec after = traded(owners, from, a, b)
+  claim every source: Size {
+    share(after[..count], partner(source, a, b)) == share(owners[..count], source)
+  }
+
+  claim stray_count(after[..count]) == stray_count(owners[..count])
+
+  if count > from {
+    trade_swaps_shares(owners, from, a, b, count - 1)
+    prove owners[..count] == owners[..count - 1] + [owners[count - 1]]
+    prove after[..count] == after[..count - 1] + [new_owner(owners[count - 1], a, b)]
+  }
+}
+
+proof fn trade_keeps_reading<Item, Step>(
+  items: [Item],
+  scripts: [List<Step>],
+  matches: pure fn(Item, Step) -> Bool,
+  max_strays: Int,
+  owners: [Owner],
+  from: Int,
+  a: Size,
+  b: Size,
+) {
+  require is_reading(items, scripts, matches, max_strays, owners), 0 <= from <= owners.size
+  require a < scripts.size, b < scripts.size, identical(scripts[a], scripts[b])
+  require share(owners[..from], a) == share(owners[..from], b)
+
+  spec after = traded(owners, from, a, b)
+  claim is_reading(items, scripts, matches, max_strays, after)
+  claim stray_count(after) == stray_count(owners)
+
+  trade_swaps_shares(owners, from, a, b, owners.size)
+  prove every index in 0..from {
+    after[..index] == owners[..index] and after[index] == owners[index]
+  }
+
+  prove every index in from..owners.size {
+    if owners[index] is :source(source) {
+      share(after[..index], partner(source, a, b)) == share(owners[..index], source)
+    }
+  } by {
+    trade_swaps_shares(owners, from, a, b, index)
+  }
+}
+
+// Mends each overtaking from an index on. A trade may leave the item with a twin that overtakes in
+// turn, but always an earlier one.
+pub spec fn Twins.put_in_order(self, owners: [Owner], from: Int) -> [Owner] {
+  opaque
+
+  require 0 <= from <= owners.size
+  decreases (owners.size - from, source_at(owners, from))
+
+  if from == owners.size { return owners }
+  if @overtakes_at(owners, from)
+      and owners[from] is :source(source)
+      and @before(owners[from]) is some(earlier) {
+    return @put_in_order(traded(owners, from, source, earlier), from)
+  }
+
+  @put_in_order(owners, from + 1)
+}
+
+spec fn source_at(owners: [Owner], index: Int) -> Int {
+  if owners.get(index) is some(:source(source)) { source } else { 0 }
+}
+
+pub proof fn order_keeps_reading<Item, Step>(
+  twins: Twins,
+  items: [Item],
+  scripts: [List<Step>],
+  matches: pure fn(Item, Step) -> Bool,
+  max_strays: Int,
+  owners: [Owner],
+  from: Int,
+) {
+  require twins.are_of(scripts), is_reading(items, scripts, matches, max_strays, owners)
+  require 0 <= from <= owners.size, twins.are_orderly(owners, from)
+
+  spec ordered = twins.put_in_order(owners, from)
+  claim ordered.size == owners.size and stray_count(ordered) == stray_count(owners)
+  claim is_reading(items, scripts, matches, max_strays, ordered)
+    and twins.are_orderly(ordered, owners.size)
+  claim every index, owner in owners { twins.are_alike(owner, ordered[index]) }
+
+  decreases (owners.size - from, source_at(owners, from))
+
+  unfold twins.put_in_order(owners, from)
+  if from == owners.size { return }
+  if twins.overtakes_at(owners, from)
+      and owners[from] is :source(source)
+      and twins.before(owners[from]) is some(earlier) {
+    spec after = traded(owners, from, source, earlier)
+    twin_stays_behind(twins, owners, from, source, earlier)
+    trade_keeps_reading(items, scripts, matches, max_strays, owners, from, source, earlier)
+    prove every index in 0..from {
+      after[..index] == owners[..index] and after[index] == owners[index]
+    }
+
+    prove every index in 0..from {
+      twins.overtakes_at(after, index) == twins.overtakes_at(owners, index)
+    }
+
+    prove every index, owner in owners { twins.are_alike(owner, after[index]) }
+    order_keeps_reading(twins, items, scripts, matches, max_strays, after, from)
+  } else {
+    order_keeps_reading(twins, items, scripts, matches, max_strays, owners, from + 1)
+  }
+}
