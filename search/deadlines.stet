@@ -3,7 +3,9 @@
 // A wrong guess, such as calling a real item a stray, might not run into trouble until the end of
 // the list. It usually misses a deadline within a few items.
 
-import ../rules { Owner }
+part proofs/deadlines
+
+import ../rules { Owner, share }
 import ./budget { Budget }
 import ./puzzle { Progress, Puzzle }
 
@@ -16,8 +18,15 @@ pub fn Deadlines.new<Item, Step>(
   matches: pure fn(Item, Step) -> Bool,
   edit budget: Budget,
 ) -> Deadlines {
+  claim if succeeds { result.are_of(puzzle.items, puzzle.scripts, matches) }
+
   var by_source = List<List<Int>>()
-  for script in puzzle.scripts {
+  for source, script in puzzle.scripts {
+    invariant by_source.size == source
+    invariant every earlier, latest in by_source {
+      are_latest(latest, puzzle.items, puzzle.scripts[earlier], matches)
+    }
+
     budget.spend(puzzle.items.size)
     by_source.push(latest_matches(puzzle.items, script, matches))
   }
@@ -31,9 +40,24 @@ fn latest_matches<Item, Step>(
   script: [Step],
   matches: pure fn(Item, Step) -> Bool,
 ) -> List<Int> {
+  claim are_latest(result, items, script, matches)
+
   var latest = List.filled(script.size + 1, -1), unplaced = script.size
   latest[unplaced] = items.size
   for index, item in reverse items {
+    invariant 0 <= unplaced <= script.size and latest.size == script.size + 1
+    invariant latest[script.size] == items.size and index <= latest[unplaced]
+    invariant every step in 0..unplaced { latest[step] == -1 }
+    invariant every step in 0..script.size {
+      every at in 0..items.size {
+        if index <= at < latest[step + 1] and matches(items[at], script[step]) {
+          at <= latest[step]
+        }
+      }
+    }
+
+    invariant every step in unplaced..script.size { index <= latest[step] }
+
     if unplaced > 0 and matches(item, script[unplaced - 1]) {
       unplaced -= 1
       latest[unplaced] = index
@@ -45,6 +69,8 @@ fn latest_matches<Item, Step>(
 
 // If this is false, no complete reading passes through progress.
 pub fn Deadlines.are_met(self, progress: Progress) -> Bool {
+  claim result == @allow(progress)
+
   for source, done in progress.steps_done {
     if progress.items_read > @by_source[source][done] { return false }
   }

@@ -1,0 +1,95 @@
+// Why no complete reading misses a deadline.
+
+part of deadlines
+
+// Whether each step matches nothing between its own deadline and the next step's.
+spec fn are_latest<Item, Step>(
+  latest: [Int],
+  items: [Item],
+  script: [Step],
+  matches: pure fn(Item, Step) -> Bool,
+) -> Bool {
+  latest.size == script.size + 1
+    and latest[script.size] == items.size
+    and every step in 0..script.size {
+      every at in 0..items.size {
+        if at < latest[step + 1] and matches(items[at], script[step]) { at <= latest[step] }
+      }
+    }
+}
+
+pub spec fn Deadlines.are_of<Item, Step>(
+  self,
+  items: [Item],
+  scripts: [List<Step>],
+  matches: pure fn(Item, Step) -> Bool,
+) -> Bool {
+  @by_source.size == scripts.size
+    and every source, latest in @by_source { are_latest(latest, items, scripts[source], matches) }
+}
+
+spec fn Deadlines.is_on_time(self, source: Int, done: Int, items_read: Int) -> Bool {
+  0 <= source < @by_source.size
+    and 0 <= done < @by_source[source].size
+    and items_read <= @by_source[source][done]
+}
+
+pub spec fn Deadlines.allow(self, progress: Progress) -> Bool {
+  every source, done in progress.steps_done { @is_on_time(source, done, progress.items_read) }
+}
+
+// Whether the progress after a move would meet them.
+pub spec fn Deadlines.allow_move(self, progress: Progress, owner: Owner) -> Bool {
+  every source, done in progress.steps_done {
+    @is_on_time(
+      source,
+      done + Int(owner is :source(other) and other == source),
+      progress.items_read + 1,
+    )
+  }
+}
+
+proof fn source_is_on_time<Item, Step>(
+  deadlines: Deadlines,
+  puzzle: Puzzle<Item, Step>,
+  matches: pure fn(Item, Step) -> Bool,
+  owners: [Owner],
+  count: Int,
+  source: Int,
+) {
+  require deadlines.are_of(puzzle.items, puzzle.scripts, matches),
+    puzzle.has_complete_reading(matches, owners)
+  require 0 <= count <= owners.size, 0 <= source < puzzle.scripts.size
+  claim deadlines.is_on_time(source, share(owners[..count], source), count)
+  decreases owners.size - count
+
+  prove are_latest(deadlines.by_source[source], puzzle.items, puzzle.scripts[source], matches)
+
+  if count < owners.size {
+    source_is_on_time(deadlines, puzzle, matches, owners, count + 1, source)
+    prove owners[..count + 1] == owners[..count] + [owners[count]]
+  }
+}
+
+pub proof fn complete_reading_is_on_time<Item, Step>(
+  deadlines: Deadlines,
+  puzzle: Puzzle<Item, Step>,
+  matches: pure fn(Item, Step) -> Bool,
+  owners: [Owner],
+  index: Int,
+  progress: Progress,
+) {
+  require deadlines.are_of(puzzle.items, puzzle.scripts, matches),
+    puzzle.has_complete_reading(matches, owners)
+  require 0 <= index < owners.size,
+    progress.is_of(owners[..index]),
+    progress.steps_done.size == puzzle.scripts.size
+  claim deadlines.allow_move(progress, owners[index])
+
+  prove owners[..index + 1] == owners[..index] + [owners[index]]
+  prove every source in 0..puzzle.scripts.size {
+    deadlines.is_on_time(source, share(owners[..index + 1], source), index + 1)
+  } by {
+    source_is_on_time(deadlines, puzzle, matches, owners, index + 1, source)
+  }
+}
