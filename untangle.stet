@@ -74,6 +74,11 @@ pub fn attribute<Item, Step: Equal>(
   budget: Size = default_budget,
 ) -> Outcome {
   claim readings_are_valid(items, scripts, matches, max_strays, result)
+  claim every other: List<Owner> {
+    if is_reading(items, scripts, matches, max_strays, other) {
+      allows_for(result, items, scripts, other)
+    }
+  }
 
   var left = Budget.new(budget)
   {
@@ -93,11 +98,20 @@ fn solve<Item, Step>(
     readings_are_valid(problem.items, problem.scripts, matches, problem.max_strays, result)
   }
 
+  proved require problem.twins.are_of(problem.scripts)
+  claim if succeeds {
+    every other: List<Owner> {
+      if problem.has_reading(matches, other) {
+        allows_for(result, problem.items, problem.scripts, other)
+      }
+    }
+  }
+
   var search =
     Search.new(problem, matches, edit left) else return diagnose(problem, matches, edit left)
   end = search.find_end(matches, edit left) else return diagnose(problem, matches, edit left)
   owners = search.reading_to(end)
-  proof complete.path_to_end_is_complete(search, problem, matches, owners, end)
+  proof complete.path_to_end_is_complete(search, matches, owners, end)
   candidates = search.find_candidates(matches, end, edit left) catch OutOfBudget(_) {
     return :unsettled(owners)
   }
@@ -114,6 +128,8 @@ fn diagnose<Item, Step>(
   claim if succeeds {
     readings_are_valid(problem.items, problem.scripts, matches, problem.max_strays, result)
   }
+
+  claim if succeeds { result is :mismatch(_, _) | :ended_early(_) }
 
   partial = longest_reading(problem, matches, edit left)
   explained = partial.owners.size
@@ -140,5 +156,23 @@ pub spec fn readings_are_valid<Item, Step>(
       and partial.steps_done == steps_done(partial.owners, scripts.size)
       and partial.owners.size == if outcome is :mismatch(item, _) { item } else { items.size }
     :out_of_budget => true
+  }
+}
+
+// Whether an outcome is consistent with some reading that exists, which may not be the one it
+// holds.
+pub spec fn allows_for<Item, Step>(
+  outcome: Outcome,
+  items: [Item],
+  scripts: [List<Step>],
+  other: [Owner],
+) -> Bool {
+  match outcome {
+    :complete(found) => if is_complete(items, scripts, other) {
+      found.candidates.size == items.size
+        and every item, owner in other { found.candidates[item].has(owner) }
+    }
+    :mismatch(_, _) | :ended_early(_) => not is_complete(items, scripts, other)
+    :unsettled(_) | :out_of_budget => true
   }
 }

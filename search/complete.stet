@@ -5,9 +5,10 @@ part proofs/complete
 
 import ../rules { Owner }
 import ./budget { Budget }
-import ./deadlines { Deadlines }
+import ./deadlines { Deadlines, complete_reading_is_on_time }
 import ./graph { Graph, Node }
-import ./puzzle { Puzzle, strays_decide_completeness }
+import ./puzzle { Puzzle, reading_can_go_on, strays_decide_completeness }
+import ./twins { order_keeps_reading }
 
 pub type Search<Item, Step> {
   puzzle: Puzzle<Item, Step>,
@@ -22,10 +23,16 @@ pub fn Search.new(
   matches: pure fn(Item, Step) -> Bool,
   edit budget: Budget,
 ) -> Search<Item, Step>? {
-  claim if succeeds and result is some(search) {
-    search.is_for(puzzle) and search.is_sound(matches)
+  proved require puzzle.twins.are_of(puzzle.scripts)
+  claim if succeeds and result is some(search) { search.is_sound(matches) and search.is_fresh() }
+  claim if succeeds {
+    every owners: List<Owner> {
+      puzzle.has_complete_reading(matches, owners)
+        == (result is some(search) and search.seeks(matches, owners))
+    }
   }
 
+  proof spare_items_are_strays(puzzle, matches)
   strays = puzzle.items.size - puzzle.scripts.sum(script => script.size)
   if not 0 <= strays <= puzzle.max_strays { return none }
 
@@ -45,18 +52,27 @@ pub fn Search.find_end(
   matches: pure fn(Item, Step) -> Bool,
   edit budget: Budget,
 ) -> Node? {
-  proved require @is_sound(matches)
+  proved require @is_sound(matches) and @is_fresh()
   claim @has_same_puzzle(old self)
-  claim if succeeds { @is_sound(matches) }
-  claim if succeeds and result is some(end) { @is_end(end) }
+  claim if succeeds and result is some(end) {
+    @is_sound(matches) and @is_thorough(matches) and @is_end(end)
+  }
+
+  claim if succeeds and result is none {
+    every owners: List<Owner> { not @seeks(matches, owners) }
+  }
 
   while @pending.pop() is some(node) {
-    invariant @is_sound(matches) and @has_same_puzzle(old self)
+    invariant @is_sound(matches) and @is_thorough(matches) and @has_same_puzzle(old self)
+    invariant every end: Node {
+      if @is_end(end) { @pending.has(end) }
+    }
 
     if @tried.progress(node).items_read == @puzzle.items.size { return node }
     @try_moves(matches, node, edit budget)
   }
 
+  proof finished_search_has_every_reading(self, matches)
   none
 }
 
@@ -73,14 +89,26 @@ pub fn Search.find_candidates(
   end: Node,
   edit budget: Budget,
 ) -> List<List<Owner>> {
-  proved require @is_sound(matches)
+  proved require @is_sound(matches) and @is_thorough(matches) and @is_finished_at(end)
+  claim if succeeds {
+    every owners: List<Owner> {
+      if (old self).seeks(matches, owners) {
+        result.size == owners.size and every item, owner in owners { result[item].has(owner) }
+      }
+    }
+  }
 
   while @pending.pop() is some(node) {
     invariant @is_sound(matches)
+      and @is_thorough(matches)
+      and @is_finished_at(end)
+      and @has_same_puzzle(old self)
 
     @try_moves(matches, node, edit budget)
   }
 
+  proof finished_search_has_every_reading(self, matches)
+  proof one_end(self, matches, end)
   @tried.owners_on_paths_to(end).map(owners => @puzzle.with_twins(owners))
 }
 
@@ -92,12 +120,18 @@ fn Search.try_moves(
 ) {
   proved require @is_sound(matches)
   claim @has_same_puzzle(old self)
-  claim if succeeds { @is_sound(matches) }
+  claim if succeeds {
+    @is_sound(matches) and @continues(old self) and @has_tried(matches, node)
+  }
 
   progress = copy @tried.progress(node)
-  owners = @puzzle.next_owners(matches, progress, edit budget)
-  for owner in reverse owners.sorted_by(owner => @deadlines.of_next_step(progress, owner)) {
-    invariant @is_sound(matches) and @has_same_puzzle(old self) and @tried.extends(old @tried)
+  var owners = @puzzle.next_owners(matches, progress, edit budget)
+  owners.sort_by(owner => @deadlines.of_next_step(progress, owner))
+  for index, owner in reverse owners {
+    invariant @is_sound(matches) and @has_same_puzzle(old self) and @continues(old self)
+    invariant every later in index..owners.size {
+      if @deadlines.allow_move(progress, owners[later]) { @tried.has_move_for(node, owners[later]) }
+    }
 
     next = progress.after(owner)
     if not @deadlines.are_met(next) { continue }

@@ -45,7 +45,7 @@ pub fn Graph.add_move(edit self, from: Node, owner: Owner, take next: Progress) 
   proved require from < @size() and @at(from).leads_to(owner, next)
   claim @extends(old self) and @size() == (old self).size() + Int(result is not none)
   claim if result is some(added) { added == (old self).size() and @at(added) == old next }
-  claim any to in 0..@size() { @has(Move { from, owner, to }) }
+  claim @has_move_for(from, owner)
   claim every move: Move {
     if @has(move) {
       (old self).has(move) or (move.from == from and move.owner == owner)
@@ -113,11 +113,34 @@ pub fn Graph.reading_to(self, end: Node) -> List<Owner> {
 
 // For each item, the owners that it has on the paths from the start to end.
 pub fn Graph.owners_on_paths_to(self, end: Node) -> List<List<Owner>> {
+  claim result.size == @item_count()
+  claim every path: List<Move> {
+    if @is_path(path, end) {
+      every item, move in path { result[item].has(move.owner) }
+    }
+  }
+
   var owners = List.filled(@moves_by_item.size, List<Owner>())
   var leads_to_end = List.filled(@nodes.size, false)
   leads_to_end[end] = true
   for item, moves in reverse @moves_by_item {
-    for move in moves {
+    invariant owners.size == @item_count() and leads_to_end.size == @size() and leads_to_end[end]
+    invariant every path: List<Move> {
+      if @is_path(path, end) { is_marked(path, item, leads_to_end, owners) }
+    }
+
+    for index, move in moves {
+      invariant owners.size == @item_count() and leads_to_end.size == @size() and leads_to_end[end]
+      invariant every path: List<Move> {
+        if @is_path(path, end) { is_marked(path, item + 1, leads_to_end, owners) }
+      }
+
+      invariant every path: List<Move> {
+        if @is_path(path, end) and item < path.size and moves[..index].has(path[item]) {
+          leads_to_end[path[item].from] and owners[item].has(path[item].owner)
+        }
+      }
+
       if not leads_to_end[move.to] { continue }
       leads_to_end[move.from] = true
       owners[item].push_unique(move.owner)

@@ -2,41 +2,184 @@
 
 part of complete
 
-pub spec fn Search.is_for(self, puzzle: Puzzle<Item, Step>) -> Bool {
-  identical(@puzzle, Puzzle { ..puzzle, max_strays: @puzzle.max_strays })
-    and @puzzle.max_strays <= puzzle.max_strays
-    and @puzzle.max_strays == puzzle.items.size - puzzle.scripts.sum(script => script.size)
+// Whether this is one of the readings that the search is for.
+pub spec fn Search.seeks(self, matches: pure fn(Item, Step) -> Bool, owners: [Owner]) -> Bool {
+  @puzzle.has_complete_reading(matches, owners)
 }
 
 pub spec fn Search.has_same_puzzle(self, earlier: Search<Item, Step>) -> Bool {
   identical(@puzzle, earlier.puzzle) and identical(@deadlines, earlier.deadlines)
 }
 
+spec fn spare_items<Item, Step>(puzzle: Puzzle<Item, Step>) -> Int {
+  puzzle.items.size - puzzle.scripts.sum(script => script.size)
+}
+
 pub spec fn Search.is_sound(self, matches: pure fn(Item, Step) -> Bool) -> Bool {
   @tried.obeys(@puzzle, matches)
+    and @puzzle.max_strays == spare_items(@puzzle)
+    and @puzzle.twins.are_of(@puzzle.scripts)
+    and @deadlines.are_of(@puzzle.items, @puzzle.scripts, matches)
+}
+
+pub spec fn Search.is_fresh(self) -> Bool { @tried.size() == 1 and @pending.has(graph.start) }
+
+// Whether a node has every move that a complete reading could need.
+spec fn Search.has_tried(self, matches: pure fn(Item, Step) -> Bool, node: Node) -> Bool {
+  node < @tried.size() and every owner: Owner {
+    if @puzzle.offers(matches, @tried.at(node), owner)
+        and @deadlines.allow_move(@tried.at(node), owner) {
+      @tried.has_move_for(node, owner)
+    }
+  }
+}
+
+pub spec fn Search.is_thorough(self, matches: pure fn(Item, Step) -> Bool) -> Bool {
+  every node: Node {
+    if node < @tried.size() { @pending.has(node) or @has_tried(matches, node) }
+  }
+}
+
+// Whether this has all that an earlier search had, and each node that it has added is pending.
+spec fn Search.continues(self, earlier: Search<Item, Step>) -> Bool {
+  @tried.extends(earlier.tried) and every node: Node {
+    if earlier.pending.has(node) or earlier.tried.size() <= node < @tried.size() {
+      @pending.has(node)
+    }
+  }
 }
 
 pub spec fn Search.is_end(self, node: Node) -> Bool {
   node < @tried.size() and @tried.at(node).items_read == @puzzle.items.size
 }
 
+pub spec fn Search.is_finished_at(self, node: Node) -> Bool {
+  @is_end(node)
+    and @tried.at(node).strays == @puzzle.max_strays
+    and @tried.at(node).steps_done == @puzzle.scripts.map(script => script.size)
+}
+
 pub spec fn Search.has_path(self, owners: [Owner], end: Node) -> Bool {
   @tried.has_path(owners, end)
 }
 
+proof fn spare_items_are_strays<Item, Step>(
+  puzzle: Puzzle<Item, Step>,
+  matches: pure fn(Item, Step) -> Bool,
+) {
+  claim every owners: List<Owner> {
+    if puzzle.has_complete_reading(matches, owners) {
+      rules.stray_count(owners) == spare_items(puzzle)
+    }
+  } by {
+    strays_decide_completeness(puzzle, matches, owners)
+  }
+}
+
 pub proof fn path_to_end_is_complete<Item, Step>(
   search: Search<Item, Step>,
-  puzzle: Puzzle<Item, Step>,
   matches: pure fn(Item, Step) -> Bool,
   owners: List<Owner>,
   end: Node,
 ) {
-  require search.is_for(puzzle),
-    search.is_sound(matches),
-    search.is_end(end),
-    search.has_path(owners, end)
-  claim puzzle.has_complete_reading(matches, owners)
+  require search.is_sound(matches), search.is_end(end), search.has_path(owners, end)
+  claim search.seeks(matches, owners) and search.is_finished_at(end)
 
   graph.paths_are_readings(search.tried, search.puzzle, matches, end)
   strays_decide_completeness(search.puzzle, matches, owners)
+}
+
+proof fn orderly_reading_is_path<Item, Step>(
+  search: Search<Item, Step>,
+  matches: pure fn(Item, Step) -> Bool,
+  owners: List<Owner>,
+  count: Int,
+) {
+  require search.is_sound(matches), search.is_thorough(matches), search.pending.is_empty()
+  require search.seeks(matches, owners), search.puzzle.twins.are_orderly(owners, owners.size)
+  require 0 <= count <= owners.size
+  claim any node: Node { search.has_path(owners[..count], node) }
+
+  if count == 0 {
+    graph.empty_path(search.tried)
+    prove search.has_path(owners[..count], graph.start)
+    return
+  }
+
+  spec index = count - 1
+  orderly_reading_is_path(search, matches, owners, index)
+  prove every from: Node {
+    if search.has_path(owners[..index], from) {
+      any node: Node { search.has_path(owners[..count], node) }
+    }
+  } by {
+    graph.paths_are_readings(search.tried, search.puzzle, matches, from)
+    reading_can_go_on(search.puzzle, matches, owners, index, search.tried.at(from))
+    complete_reading_is_on_time(
+      search.deadlines,
+      search.puzzle,
+      matches,
+      owners,
+      index,
+      search.tried.at(from),
+    )
+    prove search.has_tried(matches, from)
+    graph.move_extends_path(search.tried, owners[..index], from, owners[index])
+    prove owners[..index] + [owners[index]] == owners[..count]
+  }
+}
+
+// Whether a path to an end gives each item to its owner in this reading, or to a twin.
+spec fn Search.has_found(self, owners: [Owner]) -> Bool {
+  any found: List<Owner> {
+    (any end: Node { @is_end(end) and @has_path(found, end) })
+      and found.size == owners.size
+      and every item, owner in owners {
+        @puzzle.has_owner(owner) and @puzzle.twins.are_alike(owner, found[item])
+      }
+  }
+}
+
+proof fn finished_search_has_every_reading<Item, Step>(
+  search: Search<Item, Step>,
+  matches: pure fn(Item, Step) -> Bool,
+) {
+  require search.is_sound(matches), search.is_thorough(matches), search.pending.is_empty()
+  claim every owners: List<Owner> {
+    if search.seeks(matches, owners) { search.has_found(owners) }
+  } by {
+    spec puzzle = search.puzzle
+    spec ordered = puzzle.twins.put_in_order(owners, 0)
+    order_keeps_reading(
+      puzzle.twins,
+      puzzle.items,
+      puzzle.scripts,
+      matches,
+      puzzle.max_strays,
+      owners,
+      0,
+    )
+    strays_decide_completeness(puzzle, matches, owners)
+    strays_decide_completeness(puzzle, matches, ordered)
+    orderly_reading_is_path(search, matches, ordered, ordered.size)
+    prove any end: Node { search.is_end(end) and search.has_path(ordered, end) }
+  }
+}
+
+// Every complete reading has the same progress, so they all end at one node.
+proof fn one_end<Item, Step>(
+  search: Search<Item, Step>,
+  matches: pure fn(Item, Step) -> Bool,
+  end: Node,
+) {
+  require search.is_sound(matches), search.is_finished_at(end)
+  claim every other: Node {
+    every owners: List<Owner> {
+      if search.is_end(other) and search.has_path(owners, other) { other == end }
+    }
+  } by {
+    path_to_end_is_complete(search, matches, owners, other)
+    prove search.tried.at(end).steps_done == search.tried.at(other).steps_done
+    graph.nodes_are_distinct(search.tried, end, other)
+  }
 }

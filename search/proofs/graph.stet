@@ -52,6 +52,28 @@ pub spec fn Graph.has_path(self, owners: [Owner], end: Node) -> Bool {
   }
 }
 
+// Whether a walk back from the end has marked a path's moves from an item on.
+spec fn is_marked(
+  path: [Move],
+  from_item: Int,
+  leads_to_end: [Bool],
+  owners: [List<Owner>],
+) -> Bool {
+  every item, move in path {
+    if item >= from_item {
+      move.from < leads_to_end.size
+        and leads_to_end[move.from]
+        and item < owners.size
+        and owners[item].has(move.owner)
+    }
+  }
+}
+
+// Whether a node has a move for an owner.
+pub spec fn Graph.has_move_for(self, from: Node, owner: Owner) -> Bool {
+  any to in 0..@size() { @has(Move { from, owner, to }) }
+}
+
 // Whether the puzzle allows every move.
 pub spec fn Graph.obeys<Item, Step>(
   self,
@@ -116,4 +138,35 @@ pub proof fn paths_are_readings<Item, Step>(
   } by {
     path_is_reading(graph, problem, matches, path, end)
   }
+}
+
+pub proof fn empty_path(graph: Graph) {
+  claim graph.has_path([], start)
+
+  prove graph.is_path(List<Move>(), start)
+}
+
+pub proof fn move_extends_path(graph: Graph, owners: [Owner], from: Node, owner: Owner) {
+  require graph.has_path(owners, from), graph.has_move_for(from, owner)
+  claim any to in 0..graph.size() { graph.has_path(owners + [owner], to) }
+
+  prove every path: List<Move> {
+    every to in 0..graph.size() {
+      if graph.is_path(path, from)
+          and path.map(move => move.owner) == owners
+          and graph.has(Move { from, owner, to }) {
+        graph.has_path(owners + [owner], to)
+      }
+    }
+  } by {
+    spec longer = path + [Move { from, owner, to }]
+    prove graph.is_path(longer, to)
+    prove longer.map(move => move.owner) == owners + [owner]
+  }
+}
+
+// Equal progress is one node.
+pub proof fn nodes_are_distinct(graph: Graph, a: Node, b: Node) {
+  require a < graph.size(), b < graph.size(), graph.at(a) == graph.at(b)
+  claim a == b
 }

@@ -164,3 +164,35 @@ pub proof fn strays_decide_completeness<Item, Step>(
   items_add_up(owners, puzzle.scripts.size)
   total_share_fits_scripts(puzzle.scripts, owners, puzzle.scripts.size)
 }
+
+pub proof fn prefix_is_reading<Item, Step>(
+  puzzle: Puzzle<Item, Step>,
+  matches: pure fn(Item, Step) -> Bool,
+  owners: [Owner],
+  count: Int,
+) {
+  require puzzle.has_reading(matches, owners), 0 <= count <= owners.size
+  claim puzzle.has_reading(matches, owners[..count])
+
+  prove owners == owners[..count] + owners[count..]
+  prove every index in 0..count { owners[..count][..index] == owners[..index] }
+}
+
+// Each move of an orderly reading is one that a search would try.
+pub proof fn reading_can_go_on<Item, Step>(
+  puzzle: Puzzle<Item, Step>,
+  matches: pure fn(Item, Step) -> Bool,
+  owners: [Owner],
+  index: Int,
+  progress: Progress,
+) {
+  require puzzle.has_reading(matches, owners), puzzle.twins.are_orderly(owners, owners.size)
+  require 0 <= index < owners.size,
+    progress.is_of(owners[..index]),
+    progress.steps_done.size == puzzle.scripts.size
+  claim puzzle.offers(matches, progress, owners[index])
+
+  prefix_is_reading(puzzle, matches, owners, index + 1)
+  prove owners[..index + 1] == owners[..index] + [owners[index]]
+  prove not puzzle.twins.overtakes_at(owners, index)
+}
