@@ -129,7 +129,15 @@ fn diagnose<Item, Step>(
     readings_are_valid(problem.items, problem.scripts, matches, problem.max_strays, result)
   }
 
-  claim if succeeds { result is :mismatch(_, _) | :ended_early(_) }
+  proved require problem.twins.are_of(problem.scripts)
+  proved require every other: List<Owner> { not problem.has_complete_reading(matches, other) }
+  claim if succeeds {
+    every other: List<Owner> {
+      if problem.has_reading(matches, other) {
+        allows_for(result, problem.items, problem.scripts, other)
+      }
+    }
+  }
 
   partial = longest_reading(problem, matches, edit left)
   explained = partial.owners.size
@@ -172,7 +180,8 @@ pub spec fn allows_for<Item, Step>(
       found.candidates.size == items.size
         and every item, owner in other { found.candidates[item].has(owner) }
     }
-    :mismatch(_, _) | :ended_early(_) => not is_complete(items, scripts, other)
+    :mismatch(item, _) => other.size <= item < items.size
+    :ended_early(_) => not is_complete(items, scripts, other)
     :unsettled(_) | :out_of_budget => true
   }
 }

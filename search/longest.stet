@@ -1,9 +1,12 @@
 // Finds how much of a list can be explained, whether or not the scripts finish.
 
-import ../rules { Owner, steps_done }
+part proofs/longest
+
+import ../rules { Owner, share, steps_done, stray_count }
 import ./budget { Budget }
 import ./graph { Graph, Node }
-import ./puzzle { Puzzle }
+import ./puzzle { Progress, Puzzle, lead_saves_strays, prefix_is_reading }
+import ./twins { order_keeps_reading, twin_stays_behind }
 
 // A reading of a list's first owners.size items.
 pub data Partial {
@@ -17,6 +20,13 @@ pub fn longest_reading<Item, Step>(
   matches: pure fn(Item, Step) -> Bool,
   edit budget: Budget,
 ) -> Partial {
+  proved require puzzle.twins.are_of(puzzle.scripts)
+  claim if succeeds {
+    every other: List<Owner> {
+      if puzzle.has_reading(matches, other) { other.size <= result.owners.size }
+    }
+  }
+
   claim if succeeds {
     puzzle.has_reading(matches, result.owners)
       and result.steps_done == steps_done(result.owners, puzzle.scripts.size)
@@ -24,11 +34,19 @@ pub fn longest_reading<Item, Step>(
 
   var tried = Graph.new(puzzle.items.size, puzzle.scripts.size)
   var frontier: List<Node> = [graph.start]
-  for _ in 0..puzzle.items.size {
-    invariant tried.obeys(puzzle, matches)
+  for item in 0..puzzle.items.size {
+    invariant tried.obeys(puzzle, matches) and not frontier.is_empty()
+    invariant are_furthest(tried, frontier, item)
+      and stand_for_all(tried, frontier, item, puzzle, matches)
 
+    spec before = tried
     reached = advance(edit tried, puzzle, matches, frontier, edit budget)
-    if reached.is_empty() { break }
+    proof advance_keeps_up(before, frontier, tried, reached, item, puzzle, matches)
+    if reached.is_empty() {
+      proof no_longer_reading(tried, item + 1, puzzle, matches)
+      break
+    }
+
     frontier = best_of(tried, reached, edit budget)
   }
 
@@ -46,15 +64,43 @@ fn advance<Item, Step>(
   edit budget: Budget,
 ) -> List<Node> {
   proved require tried.obeys(puzzle, matches)
-  claim if succeeds { tried.obeys(puzzle, matches) }
+  proved require not frontier.is_empty() and frontier[0] < tried.size()
+  spec item = (old tried).at(frontier[0]).items_read
+  proved require are_furthest(tried, frontier, item)
+  claim if succeeds {
+    tried.obeys(puzzle, matches)
+      and tried.extends(old tried)
+      and are_furthest(tried, result, item + 1)
+  }
+
+  claim if succeeds {
+    every node in frontier {
+      every owner: Owner {
+        if puzzle.offers(matches, tried.at(node), owner) {
+          has_successor(tried, result, node, owner)
+        }
+      }
+    }
+  }
 
   var reached = List<Node>()
-  for node in frontier {
+  for index, node in frontier {
     invariant tried.obeys(puzzle, matches)
+      and tried.extends(old tried)
+      and are_all_at(tried, reached, item + 1)
+    invariant every done in frontier[..index] {
+      every owner: Owner {
+        if puzzle.offers(matches, tried.at(done), owner) { tried.has_move_for(done, owner) }
+      }
+    }
 
     spec before = tried
-    for owner in puzzle.next_owners(matches, tried.progress(node), edit budget) {
-      invariant tried.obeys(puzzle, matches) and tried.extends(before)
+    owners = puzzle.next_owners(matches, tried.progress(node), edit budget)
+    for position, owner in owners {
+      invariant tried.obeys(puzzle, matches)
+        and tried.extends(before)
+        and are_all_at(tried, reached, item + 1)
+      invariant every done in owners[..position] { tried.has_move_for(node, done) }
 
       next = tried.progress(node).after(owner)
       if tried.add_move(node, owner, next) is some(added) { reached.push(added) }
@@ -67,8 +113,25 @@ fn advance<Item, Step>(
 // Sorts nodes by their strays, and leaves out any that another covers. Without that, each way to
 // waste the allowance would be followed until it ran out.
 fn best_of(tried: Graph, nodes: [Node], edit budget: Budget) -> List<Node> {
+  proved require every node in nodes { node < tried.size() }
+  claim if succeeds {
+    every node in result { nodes.has(node) }
+  }
+
+  claim if succeeds {
+    every node in nodes {
+      any best in result { tried.at(best).is_as_far_as(tried.at(node)) }
+    }
+  }
+
+  sorted = nodes.sorted_by(node => tried.progress(node).strays)
   var kept = List<Node>()
-  for node in nodes.sorted_by(node => tried.progress(node).strays) {
+  for index, node in sorted {
+    invariant every best in kept { nodes.has(best) }
+    invariant every seen in sorted[..index] {
+      any best in kept { tried.at(best).is_as_far_as(tried.at(seen)) }
+    }
+
     if not is_covered(tried, node, kept, edit budget) { kept.push(node) }
   }
 

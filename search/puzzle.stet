@@ -14,7 +14,12 @@ pub data Puzzle<Item, Step> { items: [Item], scripts: [List<Step>], max_strays: 
 
 // How far a reading has got. What can happen next depends only on this, so a search can treat all
 // the readings that share it as one.
-pub data Progress { items_read: Size, strays: Size, steps_done: List<Size> }
+pub type Progress {
+  pub readonly items_read: Size,
+  pub readonly strays: Size,
+  pub readonly steps_done: List<Size>,
+}
+  claim @items_read == @strays + @steps_done.sum()
 
 pub fn Progress.start(script_count: Size) -> Progress {
   claim result.is_of([]) and result.steps_done.size == script_count
@@ -40,6 +45,8 @@ pub fn Progress.after(self, owner: Owner) -> Progress {
 // it can then explain whatever other can: the strays that it has saved pay for the items that other
 // would catch up with.
 pub fn Progress.covers(self, other: Progress) -> Bool {
+  claim result == @is_as_far_as(other)
+
   for source, done in @steps_done {
     if done < other.steps_done[source] { return false }
   }

@@ -196,3 +196,48 @@ pub proof fn reading_can_go_on<Item, Step>(
   prove owners[..index + 1] == owners[..index] + [owners[index]]
   prove not puzzle.twins.overtakes_at(owners, index)
 }
+
+pub spec fn Progress.is_as_far_as(self, other: Progress) -> Bool {
+  every source, done in @steps_done {
+    source < other.steps_done.size and done >= other.steps_done[source]
+  }
+}
+
+// Whether this has read a reading's items, and got at least as far in every script.
+pub spec fn Progress.keeps_up_with(self, owners: [Owner]) -> Bool {
+  @items_read == owners.size and every source, done in @steps_done { done >= share(owners, source) }
+}
+
+proof fn total_share_is_within(steps_done: [Size], owners: [Owner], count: Int) {
+  require 0 <= count <= steps_done.size,
+    every source, done in steps_done { share(owners, source) <= done }
+  claim total_share(owners, count) <= steps_done[..count].sum()
+  claim every source in 0..count {
+    if share(owners, source) < steps_done[source] {
+      total_share(owners, count) < steps_done[..count].sum()
+    }
+  }
+
+  if count > 0 {
+    total_share_is_within(steps_done, owners, count - 1)
+    prove steps_done[..count] == steps_done[..count - 1] + [steps_done[count - 1]]
+  }
+}
+
+pub proof fn lead_saves_strays<Item, Step>(
+  puzzle: Puzzle<Item, Step>,
+  matches: pure fn(Item, Step) -> Bool,
+  owners: [Owner],
+  progress: Progress,
+) {
+  require puzzle.has_reading(matches, owners),
+    progress.keeps_up_with(owners),
+    progress.steps_done.size == puzzle.scripts.size
+  claim progress.strays <= stray_count(owners)
+  claim every source, done in progress.steps_done {
+    if done > share(owners, source) { progress.strays < stray_count(owners) }
+  }
+
+  items_add_up(owners, puzzle.scripts.size)
+  total_share_is_within(progress.steps_done, owners, puzzle.scripts.size)
+}
