@@ -1,16 +1,108 @@
-// This file is only here for its proofs, and the package's users can't import it.
-//
-// A generic function is proved for the types and the closure that it's given. Here the matching
-// function looks in a table that may hold any pairs at all, so it stands for every other.
+// This file is only here for its proofs, and the package's users can't import it. It says what must
+// never happen to a caller, in terms of the calls that they would make.
 
+import ./rules { Owner, is_complete, is_reading, share }
 import ./untangle { Outcome }
 
-pub fn attribute_by_table(
-  items: [Int],
-  scripts: [List<Int>],
+// A generic function is proved for the types and the closure that it's given. Here the matching
+// function looks in a set that may hold any pairs at all, so it stands for every other.
+pub data Case {
+  items: List<Int>,
+  scripts: List<List<Int>>,
   pairs: Set<(Int, Int)>,
   max_strays: Size,
+}
+
+spec fn Case.is_shuffled_as(self, owners: [Owner]) -> Bool {
+  is_reading(@items, @scripts, (item, step) => @pairs.has((item, step)), @max_strays, owners)
+    and is_complete(@items, @scripts, owners)
+}
+
+// However small the budget is, workers who followed their scripts are never accused.
+pub fn Case.outcome(self, budget: Size) -> Outcome {
+  claim every truth: List<Owner> {
+    if @is_shuffled_as(truth) {
+      result is not :mismatch(_, _) and result is not :ended_early(_)
+    }
+  }
+
+  untangle.attribute(
+    @items,
+    @scripts,
+    (item, step) => @pairs.has((item, step)),
+    @max_strays,
+    budget,
+  )
+}
+
+// Whoever really wrote an item, it's never pinned on someone else.
+pub fn Case.certain_owner(self, budget: Size, item: Size) -> Owner? {
+  require item < @items.size
+  claim every truth: List<Owner> {
+    if @is_shuffled_as(truth) and result is some(owner) { truth[item] == owner }
+  }
+
+  outcome = untangle.attribute(@items, @scripts, (a, b) => @pairs.has((a, b)), @max_strays, budget)
+  if outcome is :complete(found) { found.certain_owner(item) } else { none }
+}
+
+// If items match by being equal, picking out a source's items gives back exactly its script.
+pub fn owners_by_equality(
+  items: [Int],
+  scripts: [List<Int>],
+  max_strays: Size,
   budget: Size,
-) -> Outcome {
-  untangle.attribute(items, scripts, (item, step) => pairs.has((item, step)), max_strays, budget)
+) -> List<Owner>? {
+  claim if result is some(owners) {
+    owners.size == items.size and every source, script in scripts {
+      picked_out(items, owners, source, items.size) == script
+    }
+  }
+
+  owners = match untangle.attribute(items, scripts, (a, b) => a == b, max_strays, budget) {
+    :complete(found) => found.owners
+    :unsettled(unsettled) => unsettled
+    else => return none
+  }
+
+  prove every source, script in scripts {
+    picked_out(items, owners, source, items.size) == script
+  } by {
+    picks_start_of_script(items, scripts, max_strays, owners, source, items.size)
+  }
+
+  owners
+}
+
+// Those of the first few items that are given to a source.
+spec fn picked_out(items: [Int], owners: [Owner], source: Int, count: Int) -> [Int] {
+  require count <= items.size, count <= owners.size
+
+  if count <= 0 { return [] }
+  before = picked_out(items, owners, source, count - 1)
+  if owners[count - 1] is :source(other) and other == source {
+    before + [items[count - 1]]
+  } else {
+    before
+  }
+}
+
+proof fn picks_start_of_script(
+  items: [Int],
+  scripts: [List<Int>],
+  max_strays: Int,
+  owners: [Owner],
+  source: Int,
+  count: Int,
+) {
+  require is_reading(items, scripts, (a, b) => a == b, max_strays, owners)
+  require 0 <= source < scripts.size, 0 <= count <= owners.size
+  claim share(owners[..count], source) <= scripts[source].size
+  claim picked_out(items, owners, source, count)
+    == scripts[source][..share(owners[..count], source)]
+
+  if count > 0 {
+    picks_start_of_script(items, scripts, max_strays, owners, source, count - 1)
+    prove owners[..count] == owners[..count - 1] + [owners[count - 1]]
+  }
 }

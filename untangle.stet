@@ -34,12 +34,15 @@ pub data Attribution {
 // Returns the item's owner if every complete reading agrees on it.
 pub fn Attribution.certain_owner(self, item: Size) -> Owner? {
   require item < @candidates.size
+  claim if result is some(only) { @candidates[item] == [only] } else { @candidates[item].size != 1 }
 
   if @candidates[item] is [only] { only } else { none }
 }
 
 // The indexes of the items that could belong elsewhere, in order.
 pub fn Attribution.uncertain_items(self) -> List<Size> {
+  claim result == range_list(0, @candidates.size).filter(item => @candidates[item].size != 1)
+
   var uncertain = List<Size>()
   for item in 0..@candidates.size {
     if @certain_owner(item) is none { uncertain.push(item) }
