@@ -8,11 +8,9 @@
 pub module
 
 import ./rules { is_complete, is_reading, steps_done }
-import ./search/budget { Budget, OutOfBudget }
-import ./search/complete { Search }
-import ./search/longest { longest_reading }
-import ./search/puzzle { Puzzle }
-import ./search/twins { Twins }
+import ./search/budget { OutOfBudget }
+import ./search/longest
+import ./search/solve { solve }
 
 // Enough for a log of some hundreds of thousands of lines, if few of them are in doubt.
 pub const default_budget: Size = 20_000_000
@@ -83,68 +81,7 @@ pub fn attribute<Item, Step: Equal>(
     }
   }
 
-  var left = Budget.new(budget)
-  {
-    problem = Puzzle { items, scripts, max_strays, twins: Twins.new(scripts, edit left) }
-    solve(problem, matches, edit left)
-  } catch OutOfBudget(_) {
-    :out_of_budget
-  }
-}
-
-fn solve<Item, Step>(
-  problem: Puzzle<Item, Step>,
-  matches: pure fn(Item, Step) -> Bool,
-  edit left: Budget,
-) -> Outcome {
-  claim if succeeds {
-    readings_are_valid(problem.items, problem.scripts, matches, problem.max_strays, result)
-  }
-
-  proved require problem.twins.are_of(problem.scripts)
-  claim if succeeds {
-    every other: List<Owner> {
-      if problem.has_reading(matches, other) {
-        allows_for(result, problem.items, problem.scripts, other)
-      }
-    }
-  }
-
-  var search =
-    Search.new(problem, matches, edit left) else return diagnose(problem, matches, edit left)
-  end = search.find_end(matches, edit left) else return diagnose(problem, matches, edit left)
-  owners = search.reading_to(end)
-  proof complete.path_to_end_is_complete(search, matches, owners, end)
-  candidates = search.find_candidates(matches, end, edit left) catch OutOfBudget(_) {
-    return :unsettled(owners)
-  }
-
-  :complete(Attribution { owners, candidates })
-}
-
-// Says what's wrong with a list that has no complete reading.
-fn diagnose<Item, Step>(
-  problem: Puzzle<Item, Step>,
-  matches: pure fn(Item, Step) -> Bool,
-  edit left: Budget,
-) -> Outcome {
-  claim if succeeds {
-    readings_are_valid(problem.items, problem.scripts, matches, problem.max_strays, result)
-  }
-
-  proved require problem.twins.are_of(problem.scripts)
-  proved require every other: List<Owner> { not problem.has_complete_reading(matches, other) }
-  claim if succeeds {
-    every other: List<Owner> {
-      if problem.has_reading(matches, other) {
-        allows_for(result, problem.items, problem.scripts, other)
-      }
-    }
-  }
-
-  partial = longest_reading(problem, matches, edit left)
-  explained = partial.owners.size
-  if explained < problem.items.size { :mismatch(explained, partial) } else { :ended_early(partial) }
+  solve(items, scripts, matches, max_strays, budget) catch OutOfBudget(_) { :out_of_budget }
 }
 
 // The claims above are written in terms of these definitions and those in rules.stet.

@@ -18,7 +18,7 @@ pub type Search<Item, Step> {
 }
 
 // Returns none if the list is too long or too short to have a complete reading.
-pub fn Search.new(
+internal fn Search.new(
   puzzle: Puzzle<Item, Step>,
   matches: pure fn(Item, Step) -> Bool,
   edit budget: Budget,
@@ -47,7 +47,7 @@ pub fn Search.new(
 }
 
 // Searches until it has a complete reading, and returns the node at which they all end.
-pub fn Search.find_end(
+internal fn Search.find_end(
   edit self,
   matches: pure fn(Item, Step) -> Bool,
   edit budget: Budget,
@@ -83,7 +83,7 @@ pub fn Search.reading_to(self, end: Node) -> List<Owner> {
 }
 
 // Finishes the search, and returns the owners that each item has in the readings that reach end.
-pub fn Search.find_candidates(
+internal fn Search.find_candidates(
   edit self,
   matches: pure fn(Item, Step) -> Bool,
   end: Node,

@@ -41,7 +41,7 @@ pub fn Graph.progress(self, node: Node) -> read Progress {
 }
 
 // Records that giving the next item to owner leads to next. Returns next's node if it's new.
-pub fn Graph.add_move(edit self, from: Node, owner: Owner, take next: Progress) -> Node? {
+internal fn Graph.add_move(edit self, from: Node, owner: Owner, take next: Progress) -> Node? {
   proved require from < @size() and @at(from).leads_to(owner, next)
   claim @extends(old self) and @size() == (old self).size() + Int(result is not none)
   claim if result is some(added) { added == (old self).size() and @at(added) == old next }

@@ -15,7 +15,7 @@ pub data Partial {
 }
 
 // Returns a reading of as many items as any can explain, with as few strays as possible.
-pub fn longest_reading<Item, Step>(
+internal fn longest_reading<Item, Step>(
   puzzle: Puzzle<Item, Step>,
   matches: pure fn(Item, Step) -> Bool,
   edit budget: Budget,

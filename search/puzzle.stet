@@ -56,7 +56,7 @@ pub fn Progress.covers(self, other: Progress) -> Bool {
 
 // Everyone who could have written the next item without overtaking a twin. This also pays for the
 // moves that the caller will make with them.
-pub fn Puzzle.next_owners(
+internal fn Puzzle.next_owners(
   self,
   matches: pure fn(Item, Step) -> Bool,
   progress: Progress,

@@ -1,0 +1,71 @@
+// Looks for the complete readings, and if there are none, for what's wrong.
+//
+// This is the way into the folder. The functions that have a `proved require` are internal, since
+// each program that imports the package would otherwise have to prove them again for its own types,
+// which can't be done for steps that hold floats or Sets.
+
+import ../rules { Owner, is_reading }
+import ../untangle { Attribution, Outcome, allows_for, readings_are_valid }
+import ./budget { Budget, OutOfBudget }
+import ./complete { Search }
+import ./longest { longest_reading }
+import ./puzzle { Puzzle }
+import ./twins { Twins }
+
+pub fn solve<Item, Step: Equal>(
+  items: [Item],
+  scripts: [List<Step>],
+  matches: pure fn(Item, Step) -> Bool,
+  max_strays: Size,
+  units: Size,
+) -> Outcome fails OutOfBudget {
+  claim if succeeds {
+    readings_are_valid(items, scripts, matches, max_strays, result)
+  }
+
+  claim if succeeds {
+    every other: List<Owner> {
+      if is_reading(items, scripts, matches, max_strays, other) {
+        allows_for(result, items, scripts, other)
+      }
+    }
+  }
+
+  var left = Budget.new(units)
+  problem = Puzzle { items, scripts, max_strays, twins: Twins.new(scripts, edit left) }
+  var search =
+    Search.new(problem, matches, edit left) else return diagnose(problem, matches, edit left)
+  end = search.find_end(matches, edit left) else return diagnose(problem, matches, edit left)
+  owners = search.reading_to(end)
+  proof complete.path_to_end_is_complete(search, matches, owners, end)
+  candidates = search.find_candidates(matches, end, edit left) catch OutOfBudget(_) {
+    return :unsettled(owners)
+  }
+
+  :complete(Attribution { owners, candidates })
+}
+
+// Says what's wrong with a list that has no complete reading.
+fn diagnose<Item, Step>(
+  problem: Puzzle<Item, Step>,
+  matches: pure fn(Item, Step) -> Bool,
+  edit left: Budget,
+) -> Outcome {
+  claim if succeeds {
+    readings_are_valid(problem.items, problem.scripts, matches, problem.max_strays, result)
+  }
+
+  proved require problem.twins.are_of(problem.scripts)
+  proved require every other: List<Owner> { not problem.has_complete_reading(matches, other) }
+  claim if succeeds {
+    every other: List<Owner> {
+      if problem.has_reading(matches, other) {
+        allows_for(result, problem.items, problem.scripts, other)
+      }
+    }
+  }
+
+  partial = longest_reading(problem, matches, edit left)
+  explained = partial.owners.size
+  if explained < problem.items.size { :mismatch(explained, partial) } else { :ended_early(partial) }
+}
