@@ -103,6 +103,5 @@ proof fn picks_start_of_script(
 
   if count > 0 {
     picks_start_of_script(items, scripts, max_strays, owners, source, count - 1)
-    prove owners[..count] == owners[..count - 1] + [owners[count - 1]]
   }
 }

@@ -21,12 +21,7 @@ pub fn Deadlines.new<Item, Step>(
   claim if succeeds { result.are_of(puzzle.items, puzzle.scripts, matches) }
 
   var by_source = List<List<Int>>()
-  for source, script in puzzle.scripts {
-    invariant by_source.size == source
-    invariant every earlier, latest in by_source {
-      are_latest(latest, puzzle.items, puzzle.scripts[earlier], matches)
-    }
-
+  for script in puzzle.scripts {
     budget.spend(puzzle.items.size)
     by_source.push(latest_matches(puzzle.items, script, matches))
   }
@@ -45,16 +40,7 @@ fn latest_matches<Item, Step>(
   var latest = List.filled(script.size + 1, -1), unplaced = script.size
   latest[unplaced] = items.size
   for index, item in reverse items {
-    invariant 0 <= unplaced <= script.size and latest.size == script.size + 1
-    invariant latest[script.size] == items.size and index <= latest[unplaced]
     invariant every step in 0..unplaced { latest[step] == -1 }
-    invariant every step in 0..script.size {
-      every at in 0..items.size {
-        if index <= at < latest[step + 1] and matches(items[at], script[step]) {
-          at <= latest[step]
-        }
-      }
-    }
 
     invariant every step in unplaced..script.size { index <= latest[step] }
 

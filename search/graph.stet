@@ -61,20 +61,8 @@ internal fn Graph.add_move(edit self, from: Node, owner: Owner, take next: Progr
   prove @nodes.items()[to].key == target
   prove every node in 0..before.size() { @nodes.items()[node].key == before.at(node) }
   @moves_by_item[item].push(Move { from, owner, to })
-  prove joins_up(@nodes, Move { from, owner, to }, item)
   prove every index, moves in before.moves_by_item {
     every move in moves { joins_up(@nodes, move, index) }
-  }
-
-  prove every index, moves in @moves_by_item {
-    every move in moves { joins_up(@nodes, move, index) }
-  } by {
-    prove moves
-      == if index == item {
-        before.moves_by_item[index] + [Move { from, owner, to }]
-      } else {
-        before.moves_by_item[index]
-      }
   }
 
   prove @has(Move { from, owner, to })
@@ -130,7 +118,6 @@ pub fn Graph.owners_on_paths_to(self, end: Node) -> List<List<Owner>> {
     }
 
     for index, move in moves {
-      invariant owners.size == @item_count() and leads_to_end.size == @size() and leads_to_end[end]
       invariant every path: List<Move> {
         if @is_path(path, end) { is_marked(path, item + 1, leads_to_end, owners) }
       }

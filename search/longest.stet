@@ -2,11 +2,11 @@
 
 part proofs/longest
 
-import ../rules { Owner, share, steps_done, stray_count }
+import ../rules { Owner, share, steps_done }
 import ./budget { Budget }
 import ./graph { Graph, Node }
-import ./puzzle { Progress, Puzzle, lead_saves_strays, prefix_is_reading }
-import ./twins { order_keeps_reading, twin_stays_behind }
+import ./puzzle { Progress, Puzzle, lead_saves_strays }
+import ./twins { order_keeps_reading }
 
 // A reading of a list's first owners.size items.
 pub data Partial {

@@ -21,13 +21,6 @@ pub fn Twins.new<Step: Equal>(scripts: [List<Step>], edit budget: Budget) -> Twi
 
   var first = List<Size>(), previous = List<Size?>()
   for source in 0..scripts.size {
-    invariant first.size == source and previous.size == source
-    invariant every later, link in previous {
-      if link is some(earlier) {
-        earlier < later and first[earlier] == first[later] and scripts[earlier] == scripts[later]
-      }
-    }
-
     twin = previous_twin(scripts, source, edit budget)
     first.push(if twin is some(earlier) { first[earlier] } else { source })
     previous.push(twin)

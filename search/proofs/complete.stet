@@ -102,7 +102,6 @@ proof fn orderly_reading_is_path<Item, Step>(
 
   if count == 0 {
     graph.empty_path(search.tried)
-    prove search.has_path(owners[..count], graph.start)
     return
   }
 
@@ -114,6 +113,8 @@ proof fn orderly_reading_is_path<Item, Step>(
     }
   } by {
     graph.paths_are_readings(search.tried, search.puzzle, matches, from)
+
+    // The next move is neither held back for a twin nor dropped for a deadline.
     reading_can_go_on(search.puzzle, matches, owners, index, search.tried.at(from))
     complete_reading_is_on_time(
       search.deadlines,
@@ -123,9 +124,7 @@ proof fn orderly_reading_is_path<Item, Step>(
       index,
       search.tried.at(from),
     )
-    prove search.has_tried(matches, from)
     graph.move_extends_path(search.tried, owners[..index], from, owners[index])
-    prove owners[..index] + [owners[index]] == owners[..count]
   }
 }
 
@@ -159,10 +158,8 @@ proof fn finished_search_has_every_reading<Item, Step>(
       owners,
       0,
     )
-    strays_decide_completeness(puzzle, matches, owners)
     strays_decide_completeness(puzzle, matches, ordered)
     orderly_reading_is_path(search, matches, ordered, ordered.size)
-    prove any end: Node { search.is_end(end) and search.has_path(ordered, end) }
   }
 }
 
@@ -179,7 +176,5 @@ proof fn one_end<Item, Step>(
     }
   } by {
     path_to_end_is_complete(search, matches, owners, other)
-    prove search.tried.at(end).steps_done == search.tried.at(other).steps_done
-    graph.nodes_are_distinct(search.tried, end, other)
   }
 }

@@ -63,11 +63,8 @@ proof fn source_is_on_time<Item, Step>(
   claim deadlines.is_on_time(source, share(owners[..count], source), count)
   decreases owners.size - count
 
-  prove are_latest(deadlines.by_source[source], puzzle.items, puzzle.scripts[source], matches)
-
   if count < owners.size {
     source_is_on_time(deadlines, puzzle, matches, owners, count + 1, source)
-    prove owners[..count + 1] == owners[..count] + [owners[count]]
   }
 }
 
@@ -86,7 +83,6 @@ pub proof fn complete_reading_is_on_time<Item, Step>(
     progress.steps_done.size == puzzle.scripts.size
   claim deadlines.allow_move(progress, owners[index])
 
-  prove owners[..index + 1] == owners[..index] + [owners[index]]
   prove every source in 0..puzzle.scripts.size {
     deadlines.is_on_time(source, share(owners[..index + 1], source), index + 1)
   } by {

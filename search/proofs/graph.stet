@@ -103,7 +103,6 @@ proof fn path_is_reading<Item, Step>(
 
   if path.last() is some(last) {
     spec before = path[..path.size - 1]
-    prove graph.has(last)
     path_is_reading(graph, problem, matches, before, last.from)
     puzzle.move_extends_reading(
       problem,
@@ -113,7 +112,6 @@ proof fn path_is_reading<Item, Step>(
       graph.at(last.from),
       graph.at(end),
     )
-    prove before.map(move => move.owner) + [last.owner] == owners
   }
 }
 
@@ -161,12 +159,5 @@ pub proof fn move_extends_path(graph: Graph, owners: [Owner], from: Node, owner:
   } by {
     spec longer = path + [Move { from, owner, to }]
     prove graph.is_path(longer, to)
-    prove longer.map(move => move.owner) == owners + [owner]
   }
-}
-
-// Equal progress is one node.
-pub proof fn nodes_are_distinct(graph: Graph, a: Node, b: Node) {
-  require a < graph.size(), b < graph.size(), graph.at(a) == graph.at(b)
-  claim a == b
 }

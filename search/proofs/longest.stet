@@ -70,11 +70,7 @@ proof fn answer_keeps_up<Item, Step>(
     if progress.leads_to(move, next) { next.keeps_up_with(owners[..index + 1]) }
   }
 
-  prefix_is_reading(puzzle, matches, owners, index)
-  prefix_is_reading(puzzle, matches, owners, index + 1)
   lead_saves_strays(puzzle, matches, owners[..index], progress)
-  prove owners[..index + 1] == owners[..index] + [owners[index]]
-  prove not puzzle.twins.overtakes_at(owners, index)
 }
 
 proof fn advance_keeps_up<Item, Step>(
@@ -112,7 +108,6 @@ proof fn advance_keeps_up<Item, Step>(
     }
   } by {
     answer_keeps_up(puzzle, matches, owners, item, tried.at(node))
-    prove has_successor(tried, reached, node, answer(tried.at(node), owners[..item], owners[item]))
   }
 }
 
@@ -128,7 +123,6 @@ proof fn no_longer_reading<Item, Step>(
   claim every owners: List<Owner> {
     if puzzle.has_reading(matches, owners) { owners.size < count }
   } by {
-    spec ordered = puzzle.twins.put_in_order(owners, 0)
     order_keeps_reading(
       puzzle.twins,
       puzzle.items,
@@ -138,6 +132,5 @@ proof fn no_longer_reading<Item, Step>(
       owners,
       0,
     )
-    prove puzzle.has_reading(matches, ordered)
   }
 }

@@ -77,8 +77,6 @@ pub proof fn move_extends_reading<Item, Step>(
   require puzzle.has_reading(matches, owners), before.is_of(owners)
   require puzzle.allows(matches, before, owner), before.leads_to(owner, after)
   claim puzzle.has_reading(matches, owners + [owner]) and after.is_of(owners + [owner])
-
-  prove every index in 0..=owners.size { (owners + [owner])[..index] == owners[..index] }
 }
 
 // The steps that a reading has done in the first few scripts.
@@ -107,7 +105,6 @@ proof fn items_add_up(owners: [Owner], script_count: Int) {
   if owners.last() is some(last) {
     items_add_up(owners[..owners.size - 1], script_count)
     total_share_grows(owners[..owners.size - 1], last, script_count)
-    prove owners[..owners.size - 1] + [last] == owners
   }
 }
 
@@ -125,22 +122,6 @@ proof fn share_fits_script<Item, Step>(
 
   if count > 0 {
     share_fits_script(puzzle, matches, owners, count - 1, source)
-    prove owners[..count] == owners[..count - 1] + [owners[count - 1]]
-  }
-}
-
-proof fn total_share_fits_scripts<Step>(scripts: [List<Step>], owners: [Owner], count: Int) {
-  require 0 <= count <= scripts.size,
-    every source, script in scripts { share(owners, source) <= script.size }
-
-  spec steps = scripts[..count].sum(script => script.size)
-  claim total_share(owners, count) <= steps
-  claim (total_share(owners, count) == steps)
-    == every source in 0..count { share(owners, source) == scripts[source].size }
-
-  if count > 0 {
-    total_share_fits_scripts(scripts, owners, count - 1)
-    prove scripts[..count] == scripts[..count - 1] + [scripts[count - 1]]
   }
 }
 
@@ -162,20 +143,6 @@ pub proof fn strays_decide_completeness<Item, Step>(
   }
 
   items_add_up(owners, puzzle.scripts.size)
-  total_share_fits_scripts(puzzle.scripts, owners, puzzle.scripts.size)
-}
-
-pub proof fn prefix_is_reading<Item, Step>(
-  puzzle: Puzzle<Item, Step>,
-  matches: pure fn(Item, Step) -> Bool,
-  owners: [Owner],
-  count: Int,
-) {
-  require puzzle.has_reading(matches, owners), 0 <= count <= owners.size
-  claim puzzle.has_reading(matches, owners[..count])
-
-  prove owners == owners[..count] + owners[count..]
-  prove every index in 0..count { owners[..count][..index] == owners[..index] }
 }
 
 // Each move of an orderly reading is one that a search would try.
@@ -191,10 +158,6 @@ pub proof fn reading_can_go_on<Item, Step>(
     progress.is_of(owners[..index]),
     progress.steps_done.size == puzzle.scripts.size
   claim puzzle.offers(matches, progress, owners[index])
-
-  prefix_is_reading(puzzle, matches, owners, index + 1)
-  prove owners[..index + 1] == owners[..index] + [owners[index]]
-  prove not puzzle.twins.overtakes_at(owners, index)
 }
 
 pub spec fn Progress.is_as_far_as(self, other: Progress) -> Bool {
@@ -206,22 +169,6 @@ pub spec fn Progress.is_as_far_as(self, other: Progress) -> Bool {
 // Whether this has read a reading's items, and got at least as far in every script.
 pub spec fn Progress.keeps_up_with(self, owners: [Owner]) -> Bool {
   @items_read == owners.size and every source, done in @steps_done { done >= share(owners, source) }
-}
-
-proof fn total_share_is_within(steps_done: [Size], owners: [Owner], count: Int) {
-  require 0 <= count <= steps_done.size,
-    every source, done in steps_done { share(owners, source) <= done }
-  claim total_share(owners, count) <= steps_done[..count].sum()
-  claim every source in 0..count {
-    if share(owners, source) < steps_done[source] {
-      total_share(owners, count) < steps_done[..count].sum()
-    }
-  }
-
-  if count > 0 {
-    total_share_is_within(steps_done, owners, count - 1)
-    prove steps_done[..count] == steps_done[..count - 1] + [steps_done[count - 1]]
-  }
 }
 
 pub proof fn lead_saves_strays<Item, Step>(
@@ -239,5 +186,4 @@ pub proof fn lead_saves_strays<Item, Step>(
   }
 
   items_add_up(owners, puzzle.scripts.size)
-  total_share_is_within(progress.steps_done, owners, puzzle.scripts.size)
 }

@@ -47,11 +47,7 @@ pub proof fn twin_stays_behind(
     twins.before(:source(source)) == earlier
   claim share(owners[..count], source) <= share(owners[..count], earlier)
 
-  if count > 0 {
-    twin_stays_behind(twins, owners, count - 1, source, earlier)
-    prove not twins.overtakes_at(owners, count - 1)
-    prove owners[..count] == owners[..count - 1] + [owners[count - 1]]
-  }
+  if count > 0 { twin_stays_behind(twins, owners, count - 1, source, earlier) }
 }
 
 spec fn partner(source: Size, a: Size, b: Size) -> Size {
@@ -86,7 +82,6 @@ proof fn trade_swaps_shares(owners: [Owner], from: Int, a: Size, b: Size, count:
   if count > from {
     trade_swaps_shares(owners, from, a, b, count - 1)
     prove owners[..count] == owners[..count - 1] + [owners[count - 1]]
-    prove after[..count] == after[..count - 1] + [new_owner(owners[count - 1], a, b)]
   }
 }
 
@@ -109,9 +104,6 @@ proof fn trade_keeps_reading<Item, Step>(
   claim stray_count(after) == stray_count(owners)
 
   trade_swaps_shares(owners, from, a, b, owners.size)
-  prove every index in 0..from {
-    after[..index] == owners[..index] and after[index] == owners[index]
-  }
 
   prove every index in from..owners.size {
     if owners[index] is :source(source) {
@@ -164,7 +156,6 @@ pub proof fn order_keeps_reading<Item, Step>(
 
   decreases (owners.size - from, source_at(owners, from))
 
-  unfold twins.put_in_order(owners, from)
   if from == owners.size { return }
   if twins.overtakes_at(owners, from)
       and owners[from] is :source(source)
@@ -172,13 +163,6 @@ pub proof fn order_keeps_reading<Item, Step>(
     spec after = traded(owners, from, source, earlier)
     twin_stays_behind(twins, owners, from, source, earlier)
     trade_keeps_reading(items, scripts, matches, max_strays, owners, from, source, earlier)
-    prove every index in 0..from {
-      after[..index] == owners[..index] and after[index] == owners[index]
-    }
-
-    prove every index in 0..from {
-      twins.overtakes_at(after, index) == twins.overtakes_at(owners, index)
-    }
 
     prove every index, owner in owners { twins.are_alike(owner, after[index]) }
     order_keeps_reading(twins, items, scripts, matches, max_strays, after, from)
