@@ -61,3 +61,27 @@ If it's clear who wrote each item, an item costs about `3 × sources + 17` units
 over 500,000 items from four sources. Workers with equal scripts are searched as one group. What's
 costly is many *different* scripts that could each be at many places at once, such as eight that
 mostly log "ok". The usual outcome is then `:unsettled`, or `:out_of_budget` if it isn't a shuffle.
+
+## What's proved
+These hold for any items, scripts, allowance and budget. rules.stet defines a reading, the claims are
+on `attribute`, and proved.stet draws out what they mean for a caller.
+- Each reading that's returned gives every source items that match its script in order, within the
+  allowance for strays. In `:complete` and `:unsettled`, it finishes every script. In a `partial`,
+  `steps_done` is right.
+- An item's candidates include its owner in every complete reading. So an item is called certain only
+  if they all agree.
+- In `:mismatch(i, _)`, the items before `i` have a reading, and no reading gets past `i`. In
+  `:ended_early`, all the items have a reading, and none is complete.
+- So a true shuffle is never reported as either of those, however small the budget is.
+
+The proofs are checked for Int items and steps under every possible matching relation. They're about
+calls that return.
+
+## What's only tested
+- That each candidate really occurs in some complete reading, so that no item is called uncertain
+  without cause, and that a `partial` has the fewest strays. These are compared with a model that
+  tries every way to hand out the items.
+- That a smaller budget gives the same answer or none, that the budget bounds the work, and that
+  everyday logs are answered within it. Time and memory were measured by hand.
+- That a call ends, and doesn't panic. Indexes are checked at run time. A negative allowance or budget
+  is a caller's mistake, and panics, as does asking `certain_owner` about an item that isn't there.

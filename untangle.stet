@@ -63,8 +63,8 @@ pub type Outcome =
   | out_of_budget
 
 // Works out who wrote each item. `matches(item, step)` says whether a step of a script could have
-// produced an item, and up to max_strays items may come from no script at all. Steps
-// that are `==` have to match the same items.
+// produced an item, and up to max_strays items may come from no script at all. Steps that are `==`
+// have to match the same items.
 //
 // A unit of the budget pays for a call of matches, or for about a word of memory.
 pub fn attribute<Item, Step: Equal>(
@@ -95,20 +95,20 @@ pub spec fn readings_are_valid<Item, Step>(
   outcome: Outcome,
 ) -> Bool {
   match outcome {
-    :complete(Attribution { owners, .. }) | :unsettled(owners) => is_reading(
-      items, scripts, matches, max_strays, owners,
-    ) and is_complete(items, scripts, owners)
-    :mismatch(_, partial) | :ended_early(partial) => is_reading(
-      items, scripts, matches, max_strays, partial.owners,
-    )
-      and partial.steps_done == steps_done(partial.owners, scripts.size)
-      and partial.owners.size == if outcome is :mismatch(item, _) { item } else { items.size }
+    :complete(Attribution { owners, .. }) | :unsettled(owners) => {
+      is_reading(items, scripts, matches, max_strays, owners)
+        and is_complete(items, scripts, owners)
+    }
+    :mismatch(_, partial) | :ended_early(partial) => {
+      is_reading(items, scripts, matches, max_strays, partial.owners)
+        and partial.steps_done == steps_done(partial.owners, scripts.size)
+        and partial.owners.size == if outcome is :mismatch(item, _) { item } else { items.size }
+    }
     :out_of_budget => true
   }
 }
 
-// Whether an outcome is consistent with some reading that exists, which may not be the one it
-// holds.
+// Whether an outcome is still true, given that there is this other reading.
 pub spec fn allows_for<Item, Step>(
   outcome: Outcome,
   items: [Item],

@@ -1,3 +1,4 @@
+import untangle
 import ./letters { untangled }
 
 // Each script is a different letter, between runs of a's that any of them could have written.
@@ -20,4 +21,19 @@ test "a mismatch that's too deep to reach isn't guessed at" {
   scripts = tangled_scripts()
   log = "{"a".repeat(64)}ABCDEFGH{"a".repeat(63)}?"
   expect untangled(log, scripts.map(script => script[..]), budget: 100_000) == "out of budget"
+}
+
+test "the matching function isn't called until it's paid for" {
+  outcome = untangle.attribute([1, 2], [[1, 2]], (_, _) => panic("not paid for"), budget: 1)
+  expect outcome == :out_of_budget
+}
+
+test "a clear item costs what the README says" {
+  log = "ab".repeat(500)
+  scripts = ["a".repeat(500), "b".repeat(500)]
+  budget = log.size * (3 * scripts.size + 17)
+
+  // Comparing the two scripts costs one more than their size.
+  expect untangled(log, [scripts[0], scripts[1]], budget: budget + 501).starts_with("complete")
+  expect untangled(log, [scripts[0], scripts[1]], budget: budget + 500) == "out of budget"
 }
