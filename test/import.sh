@@ -1,0 +1,48 @@
+#!/bin/sh
+# Releases a program of someone else's that imports the package. The package's own proofs only see
+# the types that this project uses, so only an outside program shows what a release asks of others.
+set -eu
+
+package=$PWD
+program=$(mktemp -d)
+trap 'rm -rf "$program"' EXIT
+cd "$program"
+
+stet new . tool empty
+stet add "$package" logs/untangle
+
+cat > src/main.stet <<'END'
+import logs/untangle
+
+// On floats and Sets, `==` isn't the same as being identical, which the proofs about twins rely on.
+data Near { value: F64, margin: F64 }
+
+fn show(outcome: untangle.Outcome) {
+  Console.print(if outcome is :complete(found) { "{found.candidates}" } else { "not complete" })
+}
+
+fn main() {
+  levels: List<List<Near>> = [
+    [Near { value: 1.0, margin: 0.5 }],
+    [Near { value: 2.0, margin: 0.5 }],
+  ]
+
+  show(untangle.attribute([2.1, 0.9], levels, (x, step) => (x - step.value).abs() <= step.margin))
+
+  codes: List<List<Set<Int>>> = [[Set.of([1, 2])], [Set.of([2, 1])], [Set.of([3])]]
+  show(untangle.attribute([2, 3, 1], codes, (code, step) => step.has(code)))
+
+  words: List<List<Text>> = [["start", "copied"]]
+  lines = ["start", "noise", "copied 12 files"]
+  show(untangle.attribute(lines, words, (line, step) => line.starts_with(step), max_strays: 1))
+}
+END
+
+stet release
+out/main > printed
+
+diff - printed <<'END'
+[[source(1)], [source(0)]]
+[[source(0), source(1)], [source(2)], [source(0), source(1)]]
+[[source(0)], [stray], [source(0)]]
+END
