@@ -41,7 +41,7 @@ internal fn Search.new(
   Search {
     puzzle: Puzzle { ..puzzle, max_strays: strays },
     deadlines: Deadlines.new(puzzle, matches, edit budget),
-    tried: Graph.new(puzzle.items.size, puzzle.scripts.size),
+    tried: Graph.new(puzzle.scripts.size),
     pending: [graph.start],
   }
 }

@@ -13,25 +13,24 @@ pub const start: Node = 0
 
 pub data Move { from: Node, owner: Owner, to: Node }
 
+// It only has room for the items that a move has reached, since nothing has paid for the rest.
 pub type Graph { nodes: Set<Progress>, moves_by_item: List<List<Move>> }
   claim @size() > 0 and @at(start).items_read == 0 and @at(start).strays == 0
   claim every done in @at(start).steps_done { done == 0 }
   claim every node in 1..@size() {
-    @at(node).items_read > 0 and @at(node).steps_done.size == @at(start).steps_done.size
+    0 < @at(node).items_read <= @item_count()
+      and @at(node).steps_done.size == @at(start).steps_done.size
   }
   claim every item, moves in @moves_by_item {
     every move in moves { joins_up(@nodes, move, item) }
   }
 
-pub fn Graph.new(item_count: Size, script_count: Size) -> Graph {
-  claim result.size() == 1 and result.item_count() == item_count
+pub fn Graph.new(script_count: Size) -> Graph {
+  claim result.size() == 1 and result.item_count() == 0
   claim result.at(start).steps_done.size == script_count
   claim every move: Move { not result.has(move) }
 
-  Graph {
-    nodes: Set.of([Progress.start(script_count)]),
-    moves_by_item: List.filled(item_count, List<Move>()),
-  }
+  Graph { nodes: Set.of([Progress.start(script_count)]), moves_by_item: [] }
 }
 
 pub fn Graph.progress(self, node: Node) -> read Progress {
@@ -45,6 +44,7 @@ internal fn Graph.add_move(edit self, from: Node, owner: Owner, take next: Progr
   proved require from < @size() and @at(from).leads_to(owner, next)
   claim @extends(old self) and @size() == (old self).size() + Int(result is not none)
   claim if result is some(added) { added == (old self).size() and @at(added) == old next }
+  claim @item_count() == max((old self).item_count(), old next.items_read)
   claim @has_move_for(from, owner)
   claim every move: Move {
     if @has(move) {
@@ -60,6 +60,7 @@ internal fn Graph.add_move(edit self, from: Node, owner: Owner, take next: Progr
   if known is none { @nodes.put(next) }
   prove @nodes.items()[to].key == target
   prove every node in 0..before.size() { @nodes.items()[node].key == before.at(node) }
+  if item == @moves_by_item.size { @moves_by_item.push([]) }
   @moves_by_item[item].push(Move { from, owner, to })
   prove every index, moves in before.moves_by_item {
     every move in moves { joins_up(@nodes, move, index) }

@@ -32,7 +32,7 @@ internal fn longest_reading<Item, Step>(
       and result.steps_done == steps_done(result.owners, puzzle.scripts.size)
   }
 
-  var tried = Graph.new(puzzle.items.size, puzzle.scripts.size)
+  var tried = Graph.new(puzzle.scripts.size)
   var frontier: List<Node> = [graph.start]
   for item in 0..puzzle.items.size {
     invariant tried.obeys(puzzle, matches) and not frontier.is_empty()

@@ -1,3 +1,4 @@
+import tasks
 import untangle
 import ./letters { untangled }
 
@@ -36,4 +37,15 @@ test "a clear item costs what the README says" {
   // Comparing the two scripts costs one more than their size.
   expect untangled(log, [scripts[0], scripts[1]], budget: budget + 501).starts_with("complete")
   expect untangled(log, [scripts[0], scripts[1]], budget: budget + 500) == "out of budget"
+}
+
+test "a small budget takes little memory, however long the list is" {
+  items = List.filled(1_000_000, 0)
+  scripts: List<List<Int>> = if each(false, true) { [[0]] } else { [] }
+  max_strays = each(Size(0), items.size)
+  outcome = tasks.isolated(limits: tasks.Limits { memory: 1 << 20 }, () => {
+    untangle.attribute(items, scripts, (item, step) => item == step, max_strays, budget: 1000)
+  })
+
+  expect if max_strays == 0 { outcome is :mismatch(_, _) } else { outcome == :out_of_budget }
 }

@@ -26,7 +26,7 @@ spec fn joins_up(nodes: Set<Progress>, move: Move, item: Int) -> Bool {
 
 // Whether this has all of an earlier graph's nodes and moves.
 pub spec fn Graph.extends(self, earlier: Graph) -> Bool {
-  @item_count() == earlier.item_count()
+  @item_count() >= earlier.item_count()
     and @size() >= earlier.size()
     and (every node in 0..earlier.size() { @at(node) == earlier.at(node) })
     and every move: Move {
@@ -80,7 +80,7 @@ pub spec fn Graph.obeys<Item, Step>(
   puzzle: Puzzle<Item, Step>,
   matches: pure fn(Item, Step) -> Bool,
 ) -> Bool {
-  @item_count() == puzzle.items.size
+  @item_count() <= puzzle.items.size
     and @at(start).steps_done.size == puzzle.scripts.size
     and every move: Move {
       if @has(move) { puzzle.allows(matches, @at(move.from), move.owner) }
