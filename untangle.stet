@@ -7,6 +7,8 @@
 
 pub module
 
+must not panic
+
 import ./rules { is_complete, is_reading, steps_done }
 import ./search/budget { OutOfBudget }
 import ./search/longest

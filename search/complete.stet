@@ -33,8 +33,8 @@ internal fn Search.new(
   }
 
   proof spare_items_are_strays(puzzle, matches)
-  strays = puzzle.items.size - puzzle.scripts.sum(script => script.size)
-  if not 0 <= strays <= puzzle.max_strays { return none }
+  strays = try puzzle.spare_items()
+  if strays > puzzle.max_strays { return none }
 
   // Every complete reading has just this many strays. With no more allowed, any reading that gets
   // to the end of the list has to have finished every script.
@@ -76,7 +76,8 @@ internal fn Search.find_end(
   none
 }
 
-pub fn Search.reading_to(self, end: Node) -> List<Owner> {
+internal fn Search.reading_to(self, end: Node) -> List<Owner> {
+  proved require @is_end(end)
   claim @has_path(result, end)
 
   @tried.reading_to(end)
@@ -118,7 +119,7 @@ fn Search.try_moves(
   node: Node,
   edit budget: Budget,
 ) {
-  proved require @is_sound(matches)
+  proved require @is_sound(matches) and node < @tried.size()
   claim @has_same_puzzle(old self)
   claim if succeeds {
     @is_sound(matches) and @continues(old self) and @has_tried(matches, node)
@@ -126,7 +127,7 @@ fn Search.try_moves(
 
   progress = copy @tried.progress(node)
   var owners = @puzzle.next_owners(matches, progress, edit budget)
-  owners.sort_by(owner => @deadlines.of_next_step(progress, owner))
+  owners.sort_by(owner => @deadlines.of_next_step(progress, owner) else Int.max_value())
   for index, owner in reverse owners {
     invariant @is_sound(matches) and @has_same_puzzle(old self) and @continues(old self)
     invariant every later in index..owners.size {

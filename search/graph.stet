@@ -24,6 +24,7 @@ pub type Graph { nodes: Set<Progress>, moves_by_item: List<List<Move>> }
   claim every item, moves in @moves_by_item {
     every move in moves { joins_up(@nodes, move, item) }
   }
+  claim every node in 1..@size() { is_entered(@moves_by_item[@at(node).items_read - 1], node) }
 
 pub fn Graph.new(script_count: Size) -> Graph {
   claim result.size() == 1 and result.item_count() == 0
@@ -33,8 +34,9 @@ pub fn Graph.new(script_count: Size) -> Graph {
   Graph { nodes: Set.of([Progress.start(script_count)]), moves_by_item: [] }
 }
 
-pub fn Graph.progress(self, node: Node) -> read Progress {
-  claim node < @size() and result == @at(node)
+internal fn Graph.progress(self, node: Node) -> read Progress {
+  proved require node < @size()
+  claim result == @at(node)
 
   @nodes.key_at(node)
 }
@@ -72,6 +74,7 @@ internal fn Graph.add_move(edit self, from: Node, owner: Owner, take next: Progr
 
 // The moves along one path from the start to end.
 fn Graph.path_to(self, end: Node) -> List<Move> {
+  proved require end < @size()
   claim @is_path(result, end)
 
   var path = List.filled(@progress(end).items_read, Move { from: start, owner: :stray, to: start })
@@ -85,24 +88,28 @@ fn Graph.path_to(self, end: Node) -> List<Move> {
         and path[index].to == if index + 1 == path.size { end } else { path[index + 1].from }
     }
 
-    path[item] = @moves_by_item[item].first_where(move => move.to == node)
-      else panic("each node but the start was reached by a move")
-
+    path[item] = @moves_by_item[item].first_where(move => move.to == node) else never
     node = path[item].from
   }
 
   path
 }
 
-pub fn Graph.reading_to(self, end: Node) -> List<Owner> {
+internal fn Graph.reading_to(self, end: Node) -> List<Owner> {
+  proved require end < @size()
   claim @has_path(result, end)
 
   @path_to(end).map(move => move.owner)
 }
 
 // For each item, the owners that it has on the paths from the start to end.
-pub fn Graph.owners_on_paths_to(self, end: Node) -> List<List<Owner>> {
+internal fn Graph.owners_on_paths_to(self, end: Node) -> List<List<Owner>> {
+  proved require end < @size()
   claim result.size == @item_count()
+  claim every owners in result {
+    every owner in owners { @has_move_by(owner) }
+  }
+
   claim every path: List<Move> {
     if @is_path(path, end) {
       every item, move in path { result[item].has(move.owner) }
@@ -114,11 +121,19 @@ pub fn Graph.owners_on_paths_to(self, end: Node) -> List<List<Owner>> {
   leads_to_end[end] = true
   for item, moves in reverse @moves_by_item {
     invariant owners.size == @item_count() and leads_to_end.size == @size() and leads_to_end[end]
+    invariant every some_owners in owners {
+      every owner in some_owners { @has_move_by(owner) }
+    }
+
     invariant every path: List<Move> {
       if @is_path(path, end) { is_marked(path, item, leads_to_end, owners) }
     }
 
     for index, move in moves {
+      invariant every some_owners in owners {
+        every owner in some_owners { @has_move_by(owner) }
+      }
+
       invariant every path: List<Move> {
         if @is_path(path, end) { is_marked(path, item + 1, leads_to_end, owners) }
       }
@@ -130,6 +145,7 @@ pub fn Graph.owners_on_paths_to(self, end: Node) -> List<List<Owner>> {
       }
 
       if not leads_to_end[move.to] { continue }
+      prove @has(move)
       leads_to_end[move.from] = true
       owners[item].push_unique(move.owner)
     }

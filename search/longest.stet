@@ -50,9 +50,15 @@ internal fn longest_reading<Item, Step>(
     frontier = best_of(tried, reached, edit budget)
   }
 
-  leader = frontier[0]
+  leader = leader_of(frontier)
   proof graph.paths_are_readings(tried, puzzle, matches, leader)
   Partial { owners: tried.reading_to(leader), steps_done: tried.progress(leader).steps_done }
+}
+
+fn leader_of(frontier: [Node]) -> Node {
+  proved require not frontier.is_empty()
+
+  frontier[0]
 }
 
 // Returns the nodes that are one item further on than the frontier.
@@ -63,7 +69,7 @@ fn advance<Item, Step>(
   frontier: [Node],
   edit budget: Budget,
 ) -> List<Node> {
-  proved require tried.obeys(puzzle, matches)
+  proved require tried.obeys(puzzle, matches) and puzzle.twins.are_of(puzzle.scripts)
   proved require not frontier.is_empty() and frontier[0] < tried.size()
   spec item = (old tried).at(frontier[0]).items_read
   proved require are_furthest(tried, frontier, item)
@@ -140,6 +146,8 @@ fn best_of(tried: Graph, nodes: [Node], edit budget: Budget) -> List<Node> {
 
 // The rivals are sorted by their strays. Only those with fewer than node can cover it.
 fn is_covered(tried: Graph, node: Node, rivals: [Node], edit budget: Budget) -> Bool {
+  proved require node < tried.size() and every rival in rivals { rival < tried.size() }
+
   progress = tried.progress(node)
   for rival in rivals {
     if tried.progress(rival).strays >= progress.strays { break }

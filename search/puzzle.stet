@@ -27,8 +27,16 @@ pub fn Progress.start(script_count: Size) -> Progress {
   Progress { items_read: 0, strays: 0, steps_done: List.filled(script_count, Size(0)) }
 }
 
+internal fn Progress.done_by(self, source: Size) -> Size {
+  proved require source < @steps_done.size
+
+  @steps_done[source]
+}
+
 // The progress once the next item has been given to owner.
-pub fn Progress.after(self, owner: Owner) -> Progress {
+internal fn Progress.after(self, owner: Owner) -> Progress {
+  proved require @items_read < Size.max_items()
+  proved require if owner is :source(source) { source < @steps_done.size }
   claim @leads_to(owner, result)
 
   var next = copy self
@@ -44,7 +52,8 @@ pub fn Progress.after(self, owner: Owner) -> Progress {
 // Whether this has got at least as far as other in every script. If both have read the same items,
 // it can then explain whatever other can: the strays that it has saved pay for the items that other
 // would catch up with.
-pub fn Progress.covers(self, other: Progress) -> Bool {
+internal fn Progress.covers(self, other: Progress) -> Bool {
+  proved require @steps_done.size == other.steps_done.size
   claim result == @is_as_far_as(other)
 
   for source, done in @steps_done {
@@ -52,6 +61,20 @@ pub fn Progress.covers(self, other: Progress) -> Bool {
   }
 
   true
+}
+
+// How many more items there are than steps, or none if there are fewer.
+pub fn Puzzle.spare_items(self) -> Size? {
+  spec spare = @items.size - @scripts.sum(script => script.size)
+  claim if result is some(count) { count == spare } else { spare < 0 }
+
+  var left = @items.size
+  for script in @scripts {
+    if script.size > left { return none }
+    left -= script.size
+  }
+
+  left
 }
 
 // Everyone who could have written the next item without overtaking a twin. This also pays for the
@@ -62,7 +85,7 @@ internal fn Puzzle.next_owners(
   progress: Progress,
   edit budget: Budget,
 ) -> List<Owner> {
-  proved require progress.steps_done.size == @scripts.size
+  proved require progress.steps_done.size == @scripts.size and @twins.size() == @scripts.size
   claim if succeeds {
     every owner in result { @allows(matches, progress, owner) }
   }
@@ -74,7 +97,7 @@ internal fn Puzzle.next_owners(
   }
 
   budget.spend(@scripts.size + 1)
-  item = @items[progress.items_read]
+  item = @items.get(progress.items_read) else return []
   var owners = List<Owner>()
   for source, script in @scripts {
     invariant every owner: Owner {
@@ -84,7 +107,7 @@ internal fn Puzzle.next_owners(
     }
 
     if @twins.would_overtake(progress.steps_done, source) { continue }
-    done = progress.steps_done[source]
+    done = progress.done_by(source)
     if done < script.size and matches(item, script[done]) { owners.push(:source(source)) }
   }
 
@@ -94,7 +117,9 @@ internal fn Puzzle.next_owners(
 }
 
 // These owners and all of their twins, with the sources first and in order.
-pub fn Puzzle.with_twins(self, owners: [Owner]) -> List<Owner> {
+internal fn Puzzle.with_twins(self, owners: [Owner]) -> List<Owner> {
+  proved require @twins.size() == @scripts.size
+  proved require every owner in owners { @has_owner(owner) }
   claim every owner in owners {
     every other: Owner {
       if @twins.are_alike(other, owner) and @has_owner(other) { result.has(other) }

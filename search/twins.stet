@@ -30,6 +30,7 @@ pub fn Twins.new<Step: Equal>(scripts: [List<Step>], edit budget: Budget) -> Twi
 }
 
 fn previous_twin<Step: Equal>(scripts: [List<Step>], source: Size, edit budget: Budget) -> Size? {
+  require source < scripts.size
   claim if succeeds and result is some(twin) { twin < source and scripts[twin] == scripts[source] }
 
   for earlier in reverse 0..source {
@@ -40,9 +41,15 @@ fn previous_twin<Step: Equal>(scripts: [List<Step>], source: Size, edit budget: 
   none
 }
 
-pub fn Twins.first_of(self, source: Size) -> Size { @first[source] }
+internal fn Twins.first_of(self, source: Size) -> Size {
+  proved require source < @size()
+
+  @first[source]
+}
 
 // Whether another step by source would put it ahead of an earlier twin.
-pub fn Twins.would_overtake(self, steps_done: [Size], source: Size) -> Bool {
+internal fn Twins.would_overtake(self, steps_done: [Size], source: Size) -> Bool {
+  proved require source < @size() and steps_done.size == @size()
+
   @previous[source] is some(earlier) and steps_done[earlier] <= steps_done[source]
 }

@@ -17,6 +17,7 @@ spec fn spare_items<Item, Step>(puzzle: Puzzle<Item, Step>) -> Int {
 
 pub spec fn Search.is_sound(self, matches: pure fn(Item, Step) -> Bool) -> Bool {
   @tried.obeys(@puzzle, matches)
+    and (every node in @pending { node < @tried.size() })
     and @puzzle.max_strays == spare_items(@puzzle)
     and @puzzle.twins.are_of(@puzzle.scripts)
     and @deadlines.are_of(@puzzle.items, @puzzle.scripts, matches)

@@ -28,6 +28,12 @@ pub spec fn Deadlines.are_of<Item, Step>(
     and every source, latest in @by_source { are_latest(latest, items, scripts[source], matches) }
 }
 
+// Whether there's a deadline for each source's next step.
+pub spec fn Deadlines.apply_to(self, progress: Progress) -> Bool {
+  progress.steps_done.size == @by_source.size
+    and every source, done in progress.steps_done { done < @by_source[source].size }
+}
+
 spec fn Deadlines.is_on_time(self, source: Int, done: Int, items_read: Int) -> Bool {
   0 <= source < @by_source.size
     and 0 <= done < @by_source[source].size

@@ -24,6 +24,10 @@ spec fn joins_up(nodes: Set<Progress>, move: Move, item: Int) -> Bool {
     and nodes.items()[move.from].key.leads_to(move.owner, nodes.items()[move.to].key)
 }
 
+spec fn is_entered(moves: [Move], node: Int) -> Bool {
+  any move in moves { move.to == node }
+}
+
 // Whether this has all of an earlier graph's nodes and moves.
 pub spec fn Graph.extends(self, earlier: Graph) -> Bool {
   @item_count() >= earlier.item_count()
@@ -74,6 +78,10 @@ pub spec fn Graph.has_move_for(self, from: Node, owner: Owner) -> Bool {
   any to in 0..@size() { @has(Move { from, owner, to }) }
 }
 
+pub spec fn Graph.has_move_by(self, owner: Owner) -> Bool {
+  any move: Move { @has(move) and move.owner == owner }
+}
+
 // Whether the puzzle allows every move.
 pub spec fn Graph.obeys<Item, Step>(
   self,
@@ -82,6 +90,7 @@ pub spec fn Graph.obeys<Item, Step>(
 ) -> Bool {
   @item_count() <= puzzle.items.size
     and @at(start).steps_done.size == puzzle.scripts.size
+    and (every node in 0..@size() { puzzle.has_room_for(@at(node)) })
     and every move: Move {
       if @has(move) { puzzle.allows(matches, @at(move.from), move.owner) }
     }

@@ -34,6 +34,12 @@ pub spec fn Progress.leads_to(self, owner: Owner, next: Progress) -> Bool {
     }
 }
 
+// Whether progress has a count for each script, and none is past its script's end.
+pub spec fn Puzzle.has_room_for(self, progress: Progress) -> Bool {
+  progress.steps_done.size == @scripts.size
+    and every source, done in progress.steps_done { done <= @scripts[source].size }
+}
+
 // Whether owner could have written the next item.
 pub spec fn Puzzle.allows(
   self,

@@ -3,6 +3,8 @@
 
 part of twins
 
+pub spec fn Twins.size(self) -> Int { @previous.size }
+
 pub spec fn Twins.are_of<Step>(self, scripts: [List<Step>]) -> Bool {
   @previous.size == scripts.size and every source, twin in @previous {
     if twin is some(earlier) { identical(scripts[earlier], scripts[source]) }
