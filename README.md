@@ -73,8 +73,8 @@ on `attribute`, and proved.stet draws out what they mean for a caller.
 - In `:mismatch(i, _)`, the items before `i` have a reading, and no reading gets past `i`. In
   `:ended_early`, all the items have a reading, and none is complete.
 - So a true shuffle is never reported as either of those, however small the budget is.
-- No call panics, unless your `matches` or `==` does. A negative allowance or budget is a caller's
-  mistake, and panics before the call, as does asking `certain_owner` about an item that isn't there.
+- Every call ends without a panic, if your `matches` and `==` do. A negative allowance or budget is
+  a caller's mistake, and panics, as does asking `certain_owner` about an item that isn't there.
 
 The proofs are checked for Int items and steps under every possible matching relation.
 
@@ -84,4 +84,3 @@ The proofs are checked for Int items and steps under every possible matching rel
   tries every way to hand out the items.
 - That a smaller budget gives the same answer or none, that the budget bounds the work, and that
   everyday logs are answered within it. Time and memory were measured by hand.
-- That a call ends.

@@ -8,6 +8,7 @@
 pub module
 
 must not panic
+must terminate
 
 import ./rules { is_complete, is_reading, steps_done }
 import ./search/budget { OutOfBudget }

@@ -9,6 +9,8 @@ pub fn Budget.new(units: Size) -> Budget { Budget { left: units } }
 
 // Call this before the work that it pays for.
 pub fn Budget.spend(edit self, units: Size) fails OutOfBudget {
+  claim if succeeds { @left == old @left - units } else { @left == old @left < units }
+
   if units > @left { fail OutOfBudget {} }
   @left -= units
 }

@@ -68,6 +68,8 @@ internal fn Search.find_end(
       if @is_end(end) { @pending.has(end) }
     }
 
+    decreases budget.left
+
     if @tried.progress(node).items_read == @puzzle.items.size { return node }
     @try_moves(matches, node, edit budget)
   }
@@ -104,6 +106,7 @@ internal fn Search.find_candidates(
       and @is_thorough(matches)
       and @is_finished_at(end)
       and @has_same_puzzle(old self)
+    decreases budget.left
 
     @try_moves(matches, node, edit budget)
   }
@@ -120,6 +123,7 @@ fn Search.try_moves(
   edit budget: Budget,
 ) {
   proved require @is_sound(matches) and node < @tried.size()
+  claim if succeeds { budget.left < old budget.left }
   claim @has_same_puzzle(old self)
   claim if succeeds {
     @is_sound(matches) and @continues(old self) and @has_tried(matches, node)

@@ -86,6 +86,7 @@ internal fn Puzzle.next_owners(
   edit budget: Budget,
 ) -> List<Owner> {
   proved require progress.steps_done.size == @scripts.size and @twins.size() == @scripts.size
+  claim if succeeds { budget.left < old budget.left }
   claim if succeeds {
     every owner in result { @allows(matches, progress, owner) }
   }

@@ -9,7 +9,8 @@ trap 'rm -rf "$program"' EXIT
 cd "$program"
 
 stet new . tool empty
-stet add "$package" logs/untangle
+stet add "$package" logs/untangle > added
+if grep -E 'panic|unproved|may not terminate' added; then exit 1; fi
 
 cat > src/main.stet <<'END'
 import logs/untangle
