@@ -68,8 +68,8 @@ on `attribute`, and proved.stet draws out what they mean for a caller.
 - Each reading that's returned gives every source items that match its script in order, within the
   allowance for strays. In `:complete` and `:unsettled`, it finishes every script. In a `partial`,
   `steps_done` is right.
-- An item's candidates include its owner in every complete reading. So an item is called certain only
-  if they all agree.
+- An item's candidates are exactly the owners that it has in the complete readings, each listed once,
+  with the sources first and in order. So an item is called certain if they all agree, and only then.
 - In `:mismatch(i, _)`, the items before `i` have a reading, and no reading gets past `i`. In
   `:ended_early`, all the items have a reading, and none is complete.
 - So a true shuffle is never reported as either of those, however small the budget is.
@@ -79,8 +79,7 @@ on `attribute`, and proved.stet draws out what they mean for a caller.
 The proofs are checked for Int items and steps under every possible matching relation.
 
 ## What's only tested
-- That each candidate really occurs in some complete reading, so that no item is called uncertain
-  without cause, and that a `partial` has the fewest strays. These are compared with a model that
-  tries every way to hand out the items.
+- That a `partial` has the fewest strays. That's compared with a model that tries every way to hand
+  out the items.
 - That a smaller budget gives the same answer or none, that the budget bounds the work, and that
   everyday logs are answered within it. Time and memory were measured by hand.

@@ -46,6 +46,32 @@ pub fn Case.certain_owner(self, budget: Size, item: Size) -> Owner? {
   if outcome is :complete(found) { found.certain_owner(item) } else { none }
 }
 
+// Nobody is sent to look into an item unless two true accounts of the list really disagree on it.
+pub fn Case.uncertain_items(self, budget: Size) -> List<Size> {
+  claim every item in result { @is_in_dispute(item) }
+
+  outcome = untangle.attribute(@items, @scripts, (a, b) => @pairs.has((a, b)), @max_strays, budget)
+  :complete(found) = outcome else return []
+  prove @is_shuffled_as(found.owners)
+  prove every item, owners in found.candidates {
+    if owners.size != 1 { @is_in_dispute(item) }
+  } by {
+    prove owners.size >= 2 and owners[0] != owners[1]
+  }
+
+  found.uncertain_items()
+}
+
+spec fn Case.is_in_dispute(self, item: Int) -> Bool {
+  opaque
+
+  0 <= item < @items.size and any one: List<Owner> {
+    any other: List<Owner> {
+      @is_shuffled_as(one) and @is_shuffled_as(other) and one[item] != other[item]
+    }
+  }
+}
+
 // If items match by being equal, picking out a source's items gives back exactly its script.
 pub fn owners_by_equality(
   items: [Int],

@@ -38,3 +38,29 @@ pub spec fn is_complete<Item, Step>(items: [Item], scripts: [List<Step>], owners
   owners.size == items.size
     and every source, script in scripts { share(owners, source) == script.size }
 }
+
+// Whether some complete reading gives an item to this owner.
+pub spec fn is_possible<Item, Step>(
+  items: [Item],
+  scripts: [List<Step>],
+  matches: pure fn(Item, Step) -> Bool,
+  max_strays: Int,
+  item: Int,
+  owner: Owner,
+) -> Bool {
+  any owners: List<Owner> {
+    is_reading(items, scripts, matches, max_strays, owners)
+      and is_complete(items, scripts, owners)
+      and 0 <= item < owners.size
+      and owners[item] == owner
+  }
+}
+
+// Whether the sources come first and in order, and no owner comes twice.
+pub spec fn are_in_order(owners: [Owner]) -> Bool {
+  every later in 0..owners.size {
+    every earlier in 0..later {
+      owners[earlier] is :source(a) and if owners[later] is :source(b) { a < b }
+    }
+  }
+}

@@ -10,7 +10,7 @@ pub module
 must not panic
 must terminate
 
-import ./rules { is_complete, is_reading, steps_done }
+import ./rules { are_in_order, is_complete, is_possible, is_reading, steps_done }
 import ./search/budget { OutOfBudget }
 import ./search/longest
 import ./search/solve { solve }
@@ -84,6 +84,10 @@ pub fn attribute<Item, Step: Equal>(
     }
   }
 
+  claim if result is :complete(found) {
+    are_all_possible(items, scripts, matches, max_strays, found.candidates)
+  }
+
   solve(items, scripts, matches, max_strays, budget) catch OutOfBudget(_) { :out_of_budget }
 }
 
@@ -108,6 +112,21 @@ pub spec fn readings_are_valid<Item, Step>(
         and partial.owners.size == if outcome is :mismatch(item, _) { item } else { items.size }
     }
     :out_of_budget => true
+  }
+}
+
+// Whether each item's candidates are different owners that it has in some complete reading.
+pub spec fn are_all_possible<Item, Step>(
+  items: [Item],
+  scripts: [List<Step>],
+  matches: pure fn(Item, Step) -> Bool,
+  max_strays: Size,
+  candidates: [List<Owner>],
+) -> Bool {
+  every item, owners in candidates {
+    are_in_order(owners) and every owner in owners {
+      is_possible(items, scripts, matches, max_strays, item, owner)
+    }
   }
 }
 

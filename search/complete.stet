@@ -3,12 +3,12 @@
 
 part proofs/complete
 
-import ../rules { Owner }
+import ../rules { Owner, are_in_order }
 import ./budget { Budget }
 import ./deadlines { Deadlines, complete_reading_is_on_time }
 import ./graph { Graph, Node }
 import ./puzzle { Puzzle, reading_can_go_on, strays_decide_completeness }
-import ./twins { order_keeps_reading }
+import ./twins { order_keeps_reading, twin_can_stand_in }
 
 pub type Search<Item, Step> {
   puzzle: Puzzle<Item, Step>,
@@ -101,6 +101,13 @@ internal fn Search.find_candidates(
     }
   }
 
+  claim if succeeds {
+    every item, owners in result {
+      are_in_order(owners)
+        and every owner in owners { (old self).is_possible(matches, item, owner) }
+    }
+  }
+
   while @pending.pop() is some(node) {
     invariant @is_sound(matches)
       and @is_thorough(matches)
@@ -113,6 +120,7 @@ internal fn Search.find_candidates(
 
   proof finished_search_has_every_reading(self, matches)
   proof one_end(self, matches, end)
+  proof owners_on_paths_are_possible(self, matches, end)
   @tried.owners_on_paths_to(end).map(owners => @puzzle.with_twins(owners))
 }
 

@@ -106,8 +106,8 @@ internal fn Graph.reading_to(self, end: Node) -> List<Owner> {
 internal fn Graph.owners_on_paths_to(self, end: Node) -> List<List<Owner>> {
   proved require end < @size()
   claim result.size == @item_count()
-  claim every owners in result {
-    every owner in owners { @has_move_by(owner) }
+  claim every item, owners in result {
+    every owner in owners { @has_path_through(item, owner, end) }
   }
 
   claim every path: List<Move> {
@@ -121,18 +121,14 @@ internal fn Graph.owners_on_paths_to(self, end: Node) -> List<List<Owner>> {
   leads_to_end[end] = true
   for item, moves in reverse @moves_by_item {
     invariant owners.size == @item_count() and leads_to_end.size == @size() and leads_to_end[end]
-    invariant every some_owners in owners {
-      every owner in some_owners { @has_move_by(owner) }
-    }
+    invariant @has_cause_for(leads_to_end, owners, end)
 
     invariant every path: List<Move> {
       if @is_path(path, end) { is_marked(path, item, leads_to_end, owners) }
     }
 
     for index, move in moves {
-      invariant every some_owners in owners {
-        every owner in some_owners { @has_move_by(owner) }
-      }
+      invariant @has_cause_for(leads_to_end, owners, end)
 
       invariant every path: List<Move> {
         if @is_path(path, end) { is_marked(path, item + 1, leads_to_end, owners) }
@@ -145,7 +141,7 @@ internal fn Graph.owners_on_paths_to(self, end: Node) -> List<List<Owner>> {
       }
 
       if not leads_to_end[move.to] { continue }
-      prove @has(move)
+      proof move_is_on_path(self, move, item, end)
       leads_to_end[move.from] = true
       owners[item].push_unique(move.owner)
     }

@@ -2,7 +2,7 @@
 
 part proofs/puzzle
 
-import ../rules { Owner, is_complete, is_reading, share, stray_count }
+import ../rules { Owner, are_in_order, is_complete, is_reading, share, stray_count }
 import ./budget { Budget }
 import ./twins { Twins }
 
@@ -127,8 +127,19 @@ internal fn Puzzle.with_twins(self, owners: [Owner]) -> List<Owner> {
     }
   }
 
+  claim are_in_order(result)
+  claim every other in result {
+    any owner in owners { @twins.are_alike(other, owner) }
+  }
+
   var all = List<Owner>()
   for source in 0..@scripts.size {
+    invariant are_in_order(all) and every other in all {
+      other is :source(tried)
+        and tried < source
+        and any owner in owners { @twins.are_alike(other, owner) }
+    }
+
     invariant every owner in owners {
       every other: Owner {
         if other is :source(tried) and tried < source and @twins.are_alike(other, owner) {

@@ -5,7 +5,7 @@
 // which can't be done for steps that hold floats or Sets.
 
 import ../rules { Owner, is_reading }
-import ../untangle { Attribution, Outcome, allows_for, readings_are_valid }
+import ../untangle { Attribution, Outcome, allows_for, are_all_possible, readings_are_valid }
 import ./budget { Budget, OutOfBudget }
 import ./complete { Search }
 import ./longest { longest_reading }
@@ -29,6 +29,10 @@ pub fn solve<Item, Step: Equal>(
         allows_for(result, items, scripts, other)
       }
     }
+  }
+
+  claim if succeeds and result is :complete(found) {
+    are_all_possible(items, scripts, matches, max_strays, found.candidates)
   }
 
   var left = Budget.new(units)

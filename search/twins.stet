@@ -4,7 +4,7 @@
 
 part proofs/twins
 
-import ../rules { Owner, is_reading, share, stray_count }
+import ../rules { Owner, is_complete, is_possible, is_reading, share, stray_count }
 import ./budget { Budget }
 
 pub type Twins {

@@ -7,6 +7,17 @@ pub spec fn Search.seeks(self, matches: pure fn(Item, Step) -> Bool, owners: [Ow
   @puzzle.has_complete_reading(matches, owners)
 }
 
+pub spec fn Search.is_possible(
+  self,
+  matches: pure fn(Item, Step) -> Bool,
+  item: Int,
+  owner: Owner,
+) -> Bool {
+  any owners: List<Owner> {
+    @seeks(matches, owners) and 0 <= item < owners.size and owners[item] == owner
+  }
+}
+
 pub spec fn Search.has_same_puzzle(self, earlier: Search<Item, Step>) -> Bool {
   identical(@puzzle, earlier.puzzle) and identical(@deadlines, earlier.deadlines)
 }
@@ -177,5 +188,44 @@ proof fn one_end<Item, Step>(
     }
   } by {
     path_to_end_is_complete(search, matches, owners, other)
+  }
+}
+
+// An item's owner on a path to the end has it in a complete reading, and so does each of its twins.
+proof fn owners_on_paths_are_possible<Item, Step>(
+  search: Search<Item, Step>,
+  matches: pure fn(Item, Step) -> Bool,
+  end: Node,
+) {
+  require search.is_sound(matches), search.is_end(end)
+  claim every item in 0..search.puzzle.items.size {
+    every owner: Owner {
+      if search.tried.has_path_through(item, owner, end) {
+        search.puzzle.has_owner(owner) and every twin: Owner {
+          if search.puzzle.twins.are_alike(twin, owner) { search.is_possible(matches, item, twin) }
+        }
+      }
+    }
+  }
+
+  prove every owners: List<Owner> {
+    if search.has_path(owners, end) { search.seeks(matches, owners) }
+  } by {
+    path_to_end_is_complete(search, matches, owners, end)
+  }
+
+  prove every owners: List<Owner> {
+    every item, owner in owners {
+      every twin: Owner {
+        if search.seeks(matches, owners) and search.puzzle.twins.are_alike(twin, owner) {
+          search.is_possible(matches, item, twin)
+        }
+      }
+    }
+  } by {
+    spec puzzle = search.puzzle
+    twin_can_stand_in(
+      puzzle.twins, puzzle.items, puzzle.scripts, matches, puzzle.max_strays, owners, item, twin,
+    )
   }
 }

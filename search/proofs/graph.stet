@@ -73,13 +73,41 @@ spec fn is_marked(
   }
 }
 
+// Whether some path to end gives an item to this owner.
+pub spec fn Graph.has_path_through(self, item: Int, owner: Owner, end: Node) -> Bool {
+  opaque
+
+  any owners: List<Owner> {
+    @has_path(owners, end) and 0 <= item < owners.size and owners[item] == owner
+  }
+}
+
+// Whether every path to a node can go on to end.
+spec fn Graph.goes_on(self, node: Node, end: Node) -> Bool {
+  opaque
+
+  every owners: List<Owner> {
+    if @has_path(owners, node) {
+      any longer: List<Owner> {
+        @has_path(longer, end) and owners.size <= longer.size and longer[..owners.size] == owners
+      }
+    }
+  }
+}
+
+// Whether a walk back from the end has marked only what's on a path to it.
+spec fn Graph.has_cause_for(self, leads_to_end: [Bool], owners: [List<Owner>], end: Node) -> Bool {
+  (every node: Node {
+    if node < leads_to_end.size and leads_to_end[node] { @goes_on(node, end) }
+  })
+    and every item, marked in owners {
+      every owner in marked { @has_path_through(item, owner, end) }
+    }
+}
+
 // Whether a node has a move for an owner.
 pub spec fn Graph.has_move_for(self, from: Node, owner: Owner) -> Bool {
   any to in 0..@size() { @has(Move { from, owner, to }) }
-}
-
-pub spec fn Graph.has_move_by(self, owner: Owner) -> Bool {
-  any move: Move { @has(move) and move.owner == owner }
 }
 
 // Whether the puzzle allows every move.
@@ -153,20 +181,71 @@ pub proof fn empty_path(graph: Graph) {
   prove graph.is_path(List<Move>(), start)
 }
 
+proof fn path_takes_move(graph: Graph, owners: [Owner], move: Move) {
+  require graph.has_path(owners, move.from), graph.has(move)
+  claim graph.has_path(owners + [move.owner], move.to)
+
+  prove every path: List<Move> {
+    if graph.is_path(path, move.from) and path.map(step => step.owner) == owners {
+      graph.has_path(owners + [move.owner], move.to)
+    }
+  } by {
+    prove graph.is_path(path + [move], move.to)
+  }
+}
+
 pub proof fn move_extends_path(graph: Graph, owners: [Owner], from: Node, owner: Owner) {
   require graph.has_path(owners, from), graph.has_move_for(from, owner)
   claim any to in 0..graph.size() { graph.has_path(owners + [owner], to) }
 
-  prove every path: List<Move> {
-    every to in 0..graph.size() {
-      if graph.is_path(path, from)
-          and path.map(move => move.owner) == owners
-          and graph.has(Move { from, owner, to }) {
-        graph.has_path(owners + [owner], to)
+  prove every to in 0..graph.size() {
+    if graph.has(Move { from, owner, to }) { graph.has_path(owners + [owner], to) }
+  } by {
+    path_takes_move(graph, owners, Move { from, owner, to })
+  }
+}
+
+proof fn node_has_path(graph: Graph, node: Node) {
+  require node < graph.size()
+  claim any owners: List<Owner> { graph.has_path(owners, node) }
+  decreases graph.at(node).items_read
+
+  if node == start {
+    empty_path(graph)
+  } else if graph.moves_by_item[graph.at(node).items_read - 1].first_where(move => move.to == node)
+      is some(move) {
+    node_has_path(graph, move.from)
+    prove every owners: List<Owner> {
+      if graph.has_path(owners, move.from) { graph.has_path(owners + [move.owner], node) }
+    } by {
+      path_takes_move(graph, owners, move)
+    }
+  }
+}
+
+// A move that leads to the end is on a path from the start, since every node can be reached.
+proof fn move_is_on_path(graph: Graph, move: Move, item: Int, end: Node) {
+  require 0 <= item < graph.item_count(),
+    graph.moves_by_item[item].has(move),
+    graph.goes_on(move.to, end)
+  claim graph.goes_on(move.from, end) and graph.has_path_through(item, move.owner, end)
+
+  node_has_path(graph, move.from)
+  prove every owners: List<Owner> {
+    if graph.has_path(owners, move.from) {
+      owners.size == item and any longer: List<Owner> {
+        graph.has_path(longer, end)
+          and item < longer.size
+          and longer[..item] == owners
+          and longer[item] == move.owner
       }
     }
   } by {
-    spec longer = path + [Move { from, owner, to }]
-    prove graph.is_path(longer, to)
+    path_takes_move(graph, owners, move)
+    prove any longer: List<Owner> {
+      graph.has_path(longer, end)
+        and item + 1 <= longer.size
+        and longer[..item + 1] == owners + [move.owner]
+    }
   }
 }

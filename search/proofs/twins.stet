@@ -6,9 +6,13 @@ part of twins
 pub spec fn Twins.size(self) -> Int { @previous.size }
 
 pub spec fn Twins.are_of<Step>(self, scripts: [List<Step>]) -> Bool {
-  @previous.size == scripts.size and every source, twin in @previous {
-    if twin is some(earlier) { identical(scripts[earlier], scripts[source]) }
-  }
+  @previous.size == scripts.size
+    and every source, twin in @previous {
+      if twin is some(earlier) { identical(scripts[earlier], scripts[source]) }
+    }
+    and every source, first in @first {
+      first <= source and identical(scripts[first], scripts[source])
+    }
 }
 
 // The twin that owner has to stay behind.
@@ -113,6 +117,35 @@ proof fn trade_keeps_reading<Item, Step>(
     }
   } by {
     trade_swaps_shares(owners, from, a, b, index)
+  }
+}
+
+// Twins can trade all of their items, so whatever one could have written, so could the other.
+pub proof fn twin_can_stand_in<Item, Step>(
+  twins: Twins,
+  items: [Item],
+  scripts: [List<Step>],
+  matches: pure fn(Item, Step) -> Bool,
+  max_strays: Int,
+  owners: List<Owner>,
+  item: Int,
+  twin: Owner,
+) {
+  require twins.are_of(scripts), is_reading(items, scripts, matches, max_strays, owners)
+  require is_complete(items, scripts, owners),
+    0 <= item < owners.size,
+    twins.are_alike(twin, owners[item])
+  claim is_possible(items, scripts, matches, max_strays, item, twin)
+
+  if owners[item] is :source(a) and twin is :source(b) {
+    trade_keeps_reading(items, scripts, matches, max_strays, owners, 0, a, b)
+    trade_swaps_shares(owners, 0, a, b, owners.size)
+    spec after = traded(owners, 0, a, b)
+    prove every source, script in scripts {
+      share(after, source) == share(owners, partner(source, a, b))
+    }
+
+    prove is_complete(items, scripts, after) and after[item] == twin
   }
 }
 
