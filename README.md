@@ -71,7 +71,8 @@ on `attribute`, and proved.stet draws out what they mean for a caller.
 - An item's candidates are exactly the owners that it has in the complete readings, each listed once,
   with the sources first and in order. So an item is called certain if they all agree, and only then.
 - In `:mismatch(i, _)`, the items before `i` have a reading, and no reading gets past `i`. In
-  `:ended_early`, all the items have a reading, and none is complete.
+  `:ended_early`, all the items have a reading, and none is complete. In both, no reading of the same
+  items has fewer strays than the `partial`.
 - So a true shuffle is never reported as either of those, however small the budget is.
 - Every call ends without a panic, if your `matches` and `==` do. A negative allowance or budget is
   a caller's mistake, and panics, as does asking `certain_owner` about an item that isn't there.
@@ -79,7 +80,5 @@ on `attribute`, and proved.stet draws out what they mean for a caller.
 The proofs are checked for Int items and steps under every possible matching relation.
 
 ## What's only tested
-- That a `partial` has the fewest strays. That's compared with a model that tries every way to hand
-  out the items.
 - That a smaller budget gives the same answer or none, that the budget bounds the work, and that
   everyday logs are answered within it. Time and memory were measured by hand.

@@ -39,6 +39,12 @@ pub spec fn is_complete<Item, Step>(items: [Item], scripts: [List<Step>], owners
     and every source, script in scripts { share(owners, source) == script.size }
 }
 
+// Whether a reading explains more items than another, or as many with no more strays.
+pub spec fn is_no_worse(owners: [Owner], other: [Owner]) -> Bool {
+  owners.size > other.size
+    or (owners.size == other.size and stray_count(owners) <= stray_count(other))
+}
+
 // Whether some complete reading gives an item to this owner.
 pub spec fn is_possible<Item, Step>(
   items: [Item],

@@ -10,7 +10,7 @@ pub module
 must not panic
 must terminate
 
-import ./rules { are_in_order, is_complete, is_possible, is_reading, steps_done }
+import ./rules { are_in_order, is_complete, is_no_worse, is_possible, is_reading, steps_done }
 import ./search/budget { OutOfBudget }
 import ./search/longest
 import ./search/solve { solve }
@@ -142,8 +142,10 @@ pub spec fn allows_for<Item, Step>(
       found.candidates.size == items.size
         and every item, owner in other { found.candidates[item].has(owner) }
     }
-    :mismatch(item, _) => other.size <= item < items.size
-    :ended_early(_) => not is_complete(items, scripts, other)
+    :mismatch(item, partial) =>
+      other.size <= item < items.size and is_no_worse(partial.owners, other)
+    :ended_early(partial) =>
+      not is_complete(items, scripts, other) and is_no_worse(partial.owners, other)
     :unsettled(_) | :out_of_budget => true
   }
 }

@@ -2,7 +2,7 @@
 
 part proofs/longest
 
-import ../rules { Owner, share, steps_done }
+import ../rules { Owner, is_no_worse, share, steps_done, stray_count }
 import ./budget { Budget }
 import ./graph { Graph, Node }
 import ./puzzle { Progress, Puzzle, lead_saves_strays }
@@ -23,7 +23,7 @@ internal fn longest_reading<Item, Step>(
   proved require puzzle.twins.are_of(puzzle.scripts)
   claim if succeeds {
     every other: List<Owner> {
-      if puzzle.has_reading(matches, other) { other.size <= result.owners.size }
+      if puzzle.has_reading(matches, other) { is_no_worse(result.owners, other) }
     }
   }
 
@@ -36,6 +36,7 @@ internal fn longest_reading<Item, Step>(
   var frontier: List<Node> = [graph.start]
   for item in 0..puzzle.items.size {
     invariant tried.obeys(puzzle, matches) and not frontier.is_empty()
+    invariant is_led_by_fewest_strays(tried, frontier)
     invariant are_furthest(tried, frontier, item)
       and stand_for_all(tried, frontier, item, puzzle, matches)
 
@@ -51,6 +52,7 @@ internal fn longest_reading<Item, Step>(
   }
 
   leader = leader_of(frontier)
+  proof leader_has_fewest_strays(tried, frontier, puzzle, matches)
   proof graph.paths_are_readings(tried, puzzle, matches, leader)
   Partial { owners: tried.reading_to(leader), steps_done: tried.progress(leader).steps_done }
 }
@@ -130,10 +132,13 @@ fn best_of(tried: Graph, nodes: [Node], edit budget: Budget) -> List<Node> {
     }
   }
 
+  claim if succeeds and not nodes.is_empty() { is_led_by_fewest_strays(tried, result) }
+
   sorted = nodes.sorted_by(node => tried.progress(node).strays)
   var kept = List<Node>()
   for index, node in sorted {
     invariant every best in kept { nodes.has(best) }
+    invariant if index > 0 { kept.size > 0 and kept[0] == sorted[0] } else { kept.is_empty() }
     invariant every seen in sorted[..index] {
       any best in kept { tried.at(best).is_as_far_as(tried.at(seen)) }
     }

@@ -14,6 +14,14 @@ spec fn are_all_at(tried: Graph, nodes: [Node], count: Int) -> Bool {
   }
 }
 
+spec fn is_led_by_fewest_strays(tried: Graph, nodes: [Node]) -> Bool {
+  opaque
+
+  not nodes.is_empty() and nodes[0] < tried.size() and every node in nodes {
+    node < tried.size() and tried.at(nodes[0]).strays <= tried.at(node).strays
+  }
+}
+
 spec fn has_successor(tried: Graph, nodes: [Node], from: Node, owner: Owner) -> Bool {
   from < tried.size() and any to in nodes {
     to < tried.size() and tried.at(from).leads_to(owner, tried.at(to))
@@ -132,5 +140,44 @@ proof fn no_longer_reading<Item, Step>(
       owners,
       0,
     )
+  }
+}
+
+// Some node keeps up with each reading, and so has no more strays. The leader has no more than
+// that.
+proof fn leader_has_fewest_strays<Item, Step>(
+  tried: Graph,
+  frontier: [Node],
+  puzzle: Puzzle<Item, Step>,
+  matches: pure fn(Item, Step) -> Bool,
+) {
+  require puzzle.twins.are_of(puzzle.scripts), tried.obeys(puzzle, matches)
+  require is_led_by_fewest_strays(tried, frontier)
+
+  spec leader = tried.at(frontier[0])
+
+  require stand_for_all(tried, frontier, leader.items_read, puzzle, matches)
+
+  claim every owners: List<Owner> {
+    if puzzle.has_reading(matches, owners) and owners.size == leader.items_read {
+      leader.strays <= stray_count(owners)
+    }
+  } by {
+    spec ordered = puzzle.twins.put_in_order(owners, 0)
+    order_keeps_reading(
+      puzzle.twins,
+      puzzle.items,
+      puzzle.scripts,
+      matches,
+      puzzle.max_strays,
+      owners,
+      0,
+    )
+    prove keep_up_with(tried, frontier, ordered[..ordered.size])
+    prove every node in frontier {
+      if tried.at(node).keeps_up_with(ordered) { tried.at(node).strays <= stray_count(ordered) }
+    } by {
+      lead_saves_strays(puzzle, matches, ordered, tried.at(node))
+    }
   }
 }
