@@ -1,5 +1,5 @@
 import tasks
-import untangle
+import untangle { Outcome }
 import ./letters { untangled }
 
 // Each script is a different letter, between runs of a's that any of them could have written.
@@ -29,14 +29,81 @@ test "the matching function isn't called until it's paid for" {
   expect outcome == :out_of_budget
 }
 
-test "a clear item costs what the README says" {
-  log = "ab".repeat(500)
-  scripts = ["a".repeat(500), "b".repeat(500)]
-  budget = log.size * (3 * scripts.size + 17)
+// A test can list a port's calls, which a pure closure couldn't count for itself.
+port Matcher {
+  matches(item: Int, step: Int) pure -> Bool
+}
 
-  // Comparing the two scripts costs one more than their size.
-  expect untangled(log, [scripts[0], scripts[1]], budget: budget + 501).starts_with("complete")
-  expect untangled(log, [scripts[0], scripts[1]], budget: budget + 500) == "out of budget"
+type SameOrZero {}
+
+SameOrZero is Matcher {
+  fn matches(self, item: Int, step: Int) -> Bool { item == step or item == 0 }
+}
+
+test "the matching function is called no more often than the budget says"
+    with Matcher = SameOrZero {} {
+  sources = each(1, 3, 30)
+  scripts = List.filled_by(sources, source => List.filled(2, source + 1))
+  items = List.filled(2 * sources - 1, 0) + each([0], [-1], [0, -1])
+  for budget in [0, 1, 2, 5, 10, 30, 100, 300, 1000, 3000] {
+    before = Matcher.matches.calls.size
+    _ = untangle.attribute(items, scripts, (item, step) => Matcher.matches(item, step), 0, budget)
+    expect Matcher.matches.calls.size - before <= budget
+  }
+
+  expect Matcher.matches called
+}
+
+const steps_each = 20
+
+// No two steps are alike, and a script's steps are consecutive numbers.
+fn clear_scripts(sources: Size) -> List<List<Int>> {
+  List.filled_by(sources, source => List.filled_by(steps_each, step => source * steps_each + step))
+}
+
+// Returns the outcome for a budget that's just enough. Comparing two scripts costs one more than
+// their size, on top of the units that are given.
+fn outcome_that_costs(
+  units: Size,
+  items: [Int],
+  scripts: [List<Int>],
+  max_strays: Size = 0,
+) -> Outcome {
+  budget = units + scripts.size * (scripts.size - 1) / 2 * (steps_each + 1)
+  expect untangle.attribute(items, scripts, (a, b) => a == b, max_strays, budget - 1)
+    == :out_of_budget
+  untangle.attribute(items, scripts, (a, b) => a == b, max_strays, budget)
+}
+
+test "a clear item costs what the README says" {
+  sources = each(1, 2, 3, 12)
+  scripts = clear_scripts(sources)
+  items = scripts.join([])
+  expect outcome_that_costs(items.size * (3 * sources + 17), items, scripts) is :complete(_)
+}
+
+test "finding a mismatch is paid for out of what the search for a shuffle left" {
+  sources = each(1, 2, 3, 12)
+  scripts = clear_scripts(sources)
+  var items = scripts.join([])
+  items[items.size - 1] = -1
+
+  // The search pays for its deadlines, and misses one with its first move.
+  search = sources * items.size + (2 * sources + 17)
+  diagnosis = (items.size - 1) * (2 * sources + 17) + (sources + 1)
+  outcome = outcome_that_costs(search + diagnosis, items, scripts)
+  expect outcome is :mismatch(item, _) and item == items.size - 1
+}
+
+test "dropping a reading that another is ahead of is paid for" {
+  sources = each(1, 2, 3, 12)
+  scripts = clear_scripts(sources)
+  items = scripts[0][..steps_each - 1]
+
+  // Each item could be a stray too, so it has two moves, and one is compared with the other.
+  each_item = (sources + 1) + 2 * (sources + 16) + sources
+  expect outcome_that_costs(items.size * each_item, items, scripts, max_strays: 1)
+    is :ended_early(_)
 }
 
 test "a small budget takes little memory, however long the list is" {
