@@ -2,6 +2,7 @@
 
 part proofs/puzzle
 
+import cost
 import ../rules { Owner, are_in_order, is_complete, is_reading, share, stray_count }
 import ./budget { Budget }
 import ./twins { Twins }
@@ -38,6 +39,7 @@ internal fn Progress.after(self, owner: Owner) -> Progress {
   proved require @items_read < Size.max_items()
   proved require if owner is :source(source) { source < @steps_done.size }
   claim @leads_to(owner, result)
+  claim cost.steps() <= @steps_done.size + 1
 
   var next = copy self
   next.items_read += 1
@@ -55,6 +57,7 @@ internal fn Progress.after(self, owner: Owner) -> Progress {
 internal fn Progress.covers(self, other: Progress) -> Bool {
   proved require @steps_done.size == other.steps_done.size
   claim result == @is_as_far_as(other)
+  claim cost.steps() <= @steps_done.size
 
   for source, done in @steps_done {
     if done < other.steps_done[source] { return false }

@@ -27,6 +27,7 @@ pub spec fn Progress.is_of(self, owners: [Owner]) -> Bool {
 
 pub spec fn Progress.leads_to(self, owner: Owner, next: Progress) -> Bool {
   next.items_read == @items_read + 1
+    and (if owner is :source(source) { source < @steps_done.size })
     and next.strays == @strays + Int(owner is :stray)
     and next.steps_done.size == @steps_done.size
     and every source, done in next.steps_done {
