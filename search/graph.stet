@@ -32,7 +32,8 @@ pub fn Graph.new(script_count: Size) -> Graph {
   claim result.size() == 1 and result.item_count() == 0
   claim result.at(start).steps_done.size == script_count
   claim every move: Move { not result.has(move) }
-  claim result.move_count() == 0 and cost.steps() <= 3 * script_count + 10
+  claim result.move_count() == 0
+  claim cost.steps() <= 3 * script_count + 10
 
   Graph { nodes: Set.of([Progress.start(script_count)]), moves_by_item: [] }
 }
@@ -50,7 +51,8 @@ internal fn Graph.add_move(edit self, from: Node, owner: Owner, take next: Progr
   claim @extends(old self) and @size() == (old self).size() + Int(result is not none)
   claim if result is some(added) { added == (old self).size() and @at(added) == old next }
   claim @item_count() == max((old self).item_count(), old next.items_read)
-  claim @move_count() == (old self).move_count() + 1 and cost.steps() <= 2 * @script_count() + 50
+  claim @move_count() == (old self).move_count() + 1
+  claim cost.steps() <= 2 * @script_count() + 50
   claim @has_move_for(from, owner)
   claim every move: Move {
     if @has(move) {

@@ -89,7 +89,8 @@ internal fn Puzzle.next_owners(
   edit budget: Budget,
 ) -> List<Owner> {
   proved require progress.steps_done.size == @scripts.size and @twins.size() == @scripts.size
-  claim if succeeds { budget.left < old budget.left }
+  claim if succeeds { budget.spent_since(old budget) > result.size * @move_price() }
+  claim cost.steps() <= 10 * budget.spent_since(old budget)
   claim if succeeds {
     every owner in result { @allows(matches, progress, owner) }
   }
@@ -104,6 +105,8 @@ internal fn Puzzle.next_owners(
   item = @items.get(progress.items_read) else return []
   var owners = List<Owner>()
   for source, script in @scripts {
+    invariant cost.steps() <= 8 * source
+    invariant owners.size <= source
     invariant every owner: Owner {
       if owner is :source(tried) and tried < source and @offers(matches, progress, owner) {
         owners.has(owner)
@@ -116,7 +119,12 @@ internal fn Puzzle.next_owners(
   }
 
   if progress.strays < @max_strays { owners.push(:stray) }
-  for _ in owners { budget.spend(@scripts.size + move_overhead) }
+  for paid in 0..owners.size {
+    invariant budget.spent_since(old budget) == @scripts.size + 1 + paid * @move_price()
+
+    budget.spend(@scripts.size + move_overhead)
+  }
+
   owners
 }
 
