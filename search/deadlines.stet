@@ -5,6 +5,7 @@
 
 part proofs/deadlines
 
+import cost
 import ../rules { Owner, share }
 import ./budget { Budget }
 import ./puzzle { Progress, Puzzle }
@@ -13,15 +14,21 @@ import ./puzzle { Progress, Puzzle }
 // that many steps. It's -1 if the rest of the script isn't in the list at all.
 pub type Deadlines { by_source: List<List<Int>> }
 
-pub fn Deadlines.new<Item, Step>(
+internal fn Deadlines.new<Item, Step>(
   puzzle: Puzzle<Item, Step>,
   matches: pure fn(Item, Step) -> Bool,
   edit budget: Budget,
 ) -> Deadlines {
+  proved require every script in puzzle.scripts { script.size <= puzzle.items.size }
   claim if succeeds { result.are_of(puzzle.items, puzzle.scripts, matches) }
+  claim budget.left <= old budget.left
+  claim cost.steps() <= 10 * budget.spent_since(old budget) + 5 * puzzle.scripts.size
 
   var by_source = List<List<Int>>()
-  for script in puzzle.scripts {
+  for source, script in puzzle.scripts {
+    invariant budget.left <= old budget.left
+    invariant cost.steps() <= 10 * budget.spent_since(old budget) + 5 * source
+
     budget.spend(puzzle.items.size)
     by_source.push(latest_matches(puzzle.items, script, matches))
   }
@@ -36,10 +43,12 @@ fn latest_matches<Item, Step>(
   matches: pure fn(Item, Step) -> Bool,
 ) -> List<Int> {
   claim are_latest(result, items, script, matches)
+  claim cost.steps() <= 8 * items.size + script.size + 2
 
   var latest = List.filled(script.size + 1, -1), unplaced = script.size
   latest[unplaced] = items.size
   for index, item in reverse items {
+    invariant cost.steps() <= 8 * (items.size - index) + script.size + 2
     invariant every step in 0..unplaced { latest[step] == -1 }
 
     invariant every step in unplaced..script.size { index <= latest[step] }
@@ -57,6 +66,7 @@ fn latest_matches<Item, Step>(
 internal fn Deadlines.are_met(self, progress: Progress) -> Bool {
   proved require @apply_to(progress)
   claim result == @allow(progress)
+  claim cost.steps() <= progress.steps_done.size
 
   for source, done in progress.steps_done {
     if progress.items_read > @by_source[source][done] { return false }

@@ -70,6 +70,11 @@ internal fn Progress.covers(self, other: Progress) -> Bool {
 pub fn Puzzle.spare_items(self) -> Size? {
   spec spare = @items.size - @scripts.sum(script => script.size)
   claim if result is some(count) { count == spare } else { spare < 0 }
+  claim if result is not none {
+    every script in @scripts { script.size <= @items.size }
+  }
+
+  claim cost.steps() <= @scripts.size
 
   var left = @items.size
   for script in @scripts {
@@ -89,7 +94,11 @@ internal fn Puzzle.next_owners(
   edit budget: Budget,
 ) -> List<Owner> {
   proved require progress.steps_done.size == @scripts.size and @twins.size() == @scripts.size
-  claim if succeeds { budget.spent_since(old budget) > result.size * @move_price() }
+  claim budget.left <= old budget.left
+  claim if succeeds {
+    budget.spent_since(old budget) > @scripts.size + result.size * @move_price()
+  }
+
   claim cost.steps() <= 10 * budget.spent_since(old budget)
   claim if succeeds {
     every owner in result { @allows(matches, progress, owner) }
@@ -128,23 +137,41 @@ internal fn Puzzle.next_owners(
   owners
 }
 
-// These owners and all of their twins, with the sources first and in order.
-internal fn Puzzle.with_twins(self, owners: [Owner]) -> List<Owner> {
+// Adds the twins of each item's owners.
+internal fn Puzzle.each_with_twins(self, by_item: [List<Owner>]) -> List<List<Owner>> {
   proved require @twins.size() == @scripts.size
-  proved require every owner in owners { @has_owner(owner) }
-  claim every owner in owners {
-    every other: Owner {
-      if @twins.are_alike(other, owner) and @has_owner(other) { result.has(other) }
-    }
+  proved require every owners in by_item {
+    every owner in owners { @has_owner(owner) }
   }
 
-  claim are_in_order(result)
-  claim every other in result {
-    any owner in owners { @twins.are_alike(other, owner) }
+  claim result.size == by_item.size
+  claim every item, all in result { @are_with_twins(all, by_item[item]) }
+  claim cost.steps()
+    <= 4 * (@scripts.size + 1) * (by_item.sum(owners => owners.size) + by_item.size)
+
+  var widened = List<List<Owner>>()
+  for item, owners in by_item {
+    invariant widened.size == item
+      and every done, all in widened { @are_with_twins(all, by_item[done]) }
+    invariant cost.steps()
+      <= 4 * (@scripts.size + 1) * (by_item[..item].sum(done => done.size) + item)
+
+    widened.push(@with_twins(owners))
   }
+
+  widened
+}
+
+// These owners and all of their twins, with the sources first and in order.
+fn Puzzle.with_twins(self, owners: [Owner]) -> List<Owner> {
+  proved require @twins.size() == @scripts.size
+  proved require every owner in owners { @has_owner(owner) }
+  claim @are_with_twins(result, owners)
+  claim cost.steps() <= 2 * (@scripts.size + 1) * (owners.size + 1)
 
   var all = List<Owner>()
   for source in 0..@scripts.size {
+    invariant cost.steps() <= 2 * source * (owners.size + 1)
     invariant are_in_order(all) and every other in all {
       other is :source(tried)
         and tried < source

@@ -4,6 +4,7 @@
 
 part proofs/twins
 
+import cost
 import ../rules { Owner, is_complete, is_possible, is_reading, share, stray_count }
 import ./budget { Budget }
 
@@ -18,9 +19,15 @@ pub type Twins {
 
 pub fn Twins.new<Step: Equal>(scripts: [List<Step>], edit budget: Budget) -> Twins {
   claim if succeeds { result.are_of(scripts) }
+  claim budget.left <= old budget.left
+  claim if succeeds { scripts.size <= budget.spent_since(old budget) + 1 }
+  claim cost.steps() <= 10 * budget.spent_since(old budget) + 10
 
   var first = List<Size>(), previous = List<Size?>()
   for source in 0..scripts.size {
+    invariant max(source - 1, 0) <= budget.spent_since(old budget)
+    invariant cost.steps() <= 5 * budget.spent_since(old budget) + 4 * source
+
     twin = previous_twin(scripts, source, edit budget)
     first.push(if twin is some(earlier) { first[earlier] } else { source })
     previous.push(twin)
@@ -32,8 +39,13 @@ pub fn Twins.new<Step: Equal>(scripts: [List<Step>], edit budget: Budget) -> Twi
 fn previous_twin<Step: Equal>(scripts: [List<Step>], source: Size, edit budget: Budget) -> Size? {
   require source < scripts.size
   claim if succeeds and result is some(twin) { twin < source and scripts[twin] == scripts[source] }
+  claim budget.spent_since(old budget) >= Int(succeeds and source > 0)
+  claim cost.steps() <= 5 * budget.spent_since(old budget) + 1
 
   for earlier in reverse 0..source {
+    invariant source - earlier <= budget.spent_since(old budget)
+    invariant cost.steps() <= 5 * budget.spent_since(old budget)
+
     budget.spend(min(scripts[earlier].size, scripts[source].size) + 1)
     if scripts[earlier] == scripts[source] { return earlier }
   }

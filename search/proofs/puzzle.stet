@@ -76,6 +76,19 @@ pub spec fn Puzzle.has_owner(self, owner: Owner) -> Bool {
   if owner is :source(source) { source < @scripts.size }
 }
 
+// Whether a list has just these owners and their twins, in order.
+pub spec fn Puzzle.are_with_twins(self, all: [Owner], owners: [Owner]) -> Bool {
+  are_in_order(all)
+    and (every other in all {
+      any owner in owners { @twins.are_alike(other, owner) }
+    })
+    and every owner in owners {
+      every other: Owner {
+        if @twins.are_alike(other, owner) and @has_owner(other) { all.has(other) }
+      }
+    }
+}
+
 pub proof fn move_extends_reading<Item, Step>(
   puzzle: Puzzle<Item, Step>,
   matches: pure fn(Item, Step) -> Bool,
