@@ -74,11 +74,15 @@ on `attribute`, and proved.stet draws out what they mean for a caller.
   `:ended_early`, all the items have a reading, and none is complete. In both, no reading of the same
   items has fewer strays than the `partial`.
 - So a true shuffle is never reported as either of those, however small the budget is.
+- The budget bounds the work. A call takes at most `100 × budget + 200` steps, however long or tangled
+  the list is, if `matches` and `==` take only a few. A step is a turn of a loop, or 16 bytes copied.
 - Every call ends without a panic, if your `matches` and `==` do. A negative allowance or budget is
   a caller's mistake, and panics, as does asking `certain_owner` about an item that isn't there.
 
 The proofs are checked for Int items and steps under every possible matching relation.
 
 ## What's only tested
-- That a smaller budget gives the same answer or none, that the budget bounds the work, and that
-  everyday logs are answered within it. Time and memory were measured by hand.
+- That a smaller budget gives the same answer or none, and that everyday logs are answered within
+  it.
+- What each unit pays for, including that `matches` is called no more than `budget` times, and that
+  memory is in proportion to the budget. Times were measured by hand.

@@ -106,6 +106,17 @@ test "dropping a reading that another is ahead of is paid for" {
     is :ended_early(_)
 }
 
+test "a unit of the budget takes no more than 16 bytes of memory" {
+  budget = 200_000
+  scripts = tangled_scripts().map(script => script.char_list())
+  items = "{"a".repeat(64)}ABCDEFGH{"a".repeat(64)}{each("", "?")}".char_list()
+  outcome = tasks.isolated(limits: tasks.Limits { memory: 16 * budget }, () => {
+    untangle.attribute(items, scripts, (item, step) => item == step, 0, budget)
+  })
+
+  expect if items.last() == '?' { outcome == :out_of_budget } else { outcome is :unsettled(_) }
+}
+
 test "a small budget takes little memory, however long the list is" {
   items = List.filled(1_000_000, 0)
   scripts: List<List<Int>> = if each(false, true) { [[0]] } else { [] }
