@@ -42,6 +42,7 @@ pub fn Case.outcome(self, budget: Size) -> Outcome {
 // Whoever really wrote an item, it's never pinned on someone else.
 pub fn Case.certain_owner(self, budget: Size, item: Size) -> Owner? {
   require item < @items.size
+  claim never panics
   claim every truth: List<Owner> {
     if @is_shuffled_as(truth) and result is some(owner) { truth[item] == owner }
   }
@@ -52,6 +53,7 @@ pub fn Case.certain_owner(self, budget: Size, item: Size) -> Owner? {
 
 // Nobody is sent to look into an item unless two true accounts of the list really disagree on it.
 pub fn Case.uncertain_items(self, budget: Size) -> List<Size> {
+  claim never panics
   claim every item in result { @is_in_dispute(item) }
 
   outcome = untangle.attribute(@items, @scripts, (a, b) => @pairs.has((a, b)), @max_strays, budget)

@@ -7,9 +7,6 @@
 
 pub module
 
-must not panic
-must terminate
-
 import ./rules { are_in_order, is_complete, is_no_worse, is_possible, is_reading, steps_done }
 import ./search/budget { OutOfBudget }
 import ./search/longest
@@ -77,6 +74,12 @@ pub fn attribute<Item, Step: Equal>(
   max_strays: Size = 0,
   budget: Size = default_budget,
 ) -> Outcome {
+  // `must not panic` would say more, but then each `stet add` would prove all of the package's
+  // claims for any matching function. That takes minutes, and can't be done for the limits on
+  // steps.
+  claim never panics
+  claim terminates
+
   claim readings_are_valid(items, scripts, matches, max_strays, result)
   claim every other: List<Owner> {
     if is_reading(items, scripts, matches, max_strays, other) {

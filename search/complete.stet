@@ -153,7 +153,8 @@ fn Search.try_moves(
   edit budget: Budget,
 ) {
   proved require @is_sound(matches) and node < @tried.size()
-  claim budget.spent_since(old budget) >= Int(succeeds)
+  claim budget.left <= old budget.left
+  claim if succeeds { budget.left < old budget.left }
   claim if succeeds {
     @paid_for_moves() <= (old self).paid_for_moves() + budget.spent_since(old budget)
   }
@@ -166,7 +167,7 @@ fn Search.try_moves(
 
   var owners = @puzzle.next_owners(matches, @tried.progress(node), edit budget)
   progress = copy @tried.progress(node)
-  owners.sort_by(owner => @deadlines.of_next_step(progress, owner) else Int.max_value())
+  owners.sort_by(owner => @deadlines.of_next_step(progress, owner))
   spec steps_before = cost.steps()
   for index, owner in reverse owners {
     invariant @tried.move_count() <= (old self).tried.move_count() + owners.size - index

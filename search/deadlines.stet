@@ -75,12 +75,11 @@ internal fn Deadlines.are_met(self, progress: Progress) -> Bool {
   true
 }
 
-// When an owner's next step is due. A stray has no deadline.
-//
-// This is a sort's key, so it can't have a `proved require`, and has to answer for any arguments.
-// It's only a guess at who wrote the next item, so a wrong one costs nothing but time.
-pub fn Deadlines.of_next_step(self, progress: Progress, owner: Owner) -> Int? {
-  :source(source) = owner else return none
-  latest = try @by_source.get(source)
-  latest.get(try progress.steps_done.get(source))
+// A key that sorts the most pressed source first, and strays last. It's only a guess at who wrote
+// the next item.
+pub fn Deadlines.of_next_step(self, progress: Progress, owner: Owner) -> Int {
+  match owner {
+    :source(source) => @by_source[source][progress.steps_done[source]]
+    :stray => Int.max_value()
+  }
 }

@@ -57,16 +57,10 @@ internal fn longest_reading<Item, Step>(
     frontier = best_of(tried, reached, edit budget)
   }
 
-  leader = leader_of(frontier)
+  leader = frontier[0]
   proof leader_has_fewest_strays(tried, frontier, puzzle, matches)
   proof graph.paths_are_readings(tried, puzzle, matches, leader)
   Partial { owners: tried.reading_to(leader), steps_done: tried.progress(leader).steps_done }
-}
-
-fn leader_of(frontier: [Node]) -> Node {
-  proved require not frontier.is_empty()
-
-  frontier[0]
 }
 
 // Returns the nodes that are one item further on than the frontier.

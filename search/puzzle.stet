@@ -28,12 +28,6 @@ pub fn Progress.start(script_count: Size) -> Progress {
   Progress { items_read: 0, strays: 0, steps_done: List.filled(script_count, Size(0)) }
 }
 
-internal fn Progress.done_by(self, source: Size) -> Size {
-  proved require source < @steps_done.size
-
-  @steps_done[source]
-}
-
 // The progress once the next item has been given to owner.
 internal fn Progress.after(self, owner: Owner) -> Progress {
   proved require @items_read < Size.max_items()
@@ -85,8 +79,8 @@ pub fn Puzzle.spare_items(self) -> Size? {
   left
 }
 
-// Everyone who could have written the next item without overtaking a twin. This also pays for the
-// moves that the caller will make with them.
+// Everyone who could have written the next item, if there is one, without overtaking a twin. This
+// also pays for the moves that the caller will make with them.
 internal fn Puzzle.next_owners(
   self,
   matches: pure fn(Item, Step) -> Bool,
@@ -123,7 +117,7 @@ internal fn Puzzle.next_owners(
     }
 
     if @twins.would_overtake(progress.steps_done, source) { continue }
-    done = progress.done_by(source)
+    done = progress.steps_done[source]
     if done < script.size and matches(item, script[done]) { owners.push(:source(source)) }
   }
 

@@ -133,7 +133,7 @@ pub proof fn twin_can_stand_in<Item, Step>(
 ) {
   require twins.are_of(scripts), is_reading(items, scripts, matches, max_strays, owners)
   require is_complete(items, scripts, owners),
-    0 <= item < owners.size,
+    0 <= item < owners.size <= Size.max_items(),
     twins.are_alike(twin, owners[item])
   claim is_possible(items, scripts, matches, max_strays, item, twin)
 
