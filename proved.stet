@@ -39,6 +39,30 @@ pub fn Case.outcome(self, budget: Size) -> Outcome {
   )
 }
 
+// The budget can cost a caller an answer, but two calls never contradict each other.
+pub fn Case.outcomes(self, budget: Size, other_budget: Size) -> (Outcome, Outcome) {
+  claim agrees_with(result.0, result.1) and agrees_with(result.1, result.0)
+
+  one = untangle.attribute(@items, @scripts, (a, b) => @pairs.has((a, b)), @max_strays, budget)
+  other =
+    untangle.attribute(@items, @scripts, (a, b) => @pairs.has((a, b)), @max_strays, other_budget)
+  (one, other)
+}
+
+spec fn agrees_with(one: Outcome, other: Outcome) -> Bool {
+  match (one, other) {
+    (:out_of_budget, _) | (_, :out_of_budget) => true
+    (:complete(a), :complete(b)) => a.candidates.size == b.candidates.size
+      and every item, owners in a.candidates {
+        every owner in owners { b.candidates[item].has(owner) }
+      }
+    (:complete(_) | :unsettled(_), :complete(_) | :unsettled(_)) => true
+    (:mismatch(a, _), :mismatch(b, _)) => a == b
+    (:ended_early(_), :ended_early(_)) => true
+    else => false
+  }
+}
+
 // Whoever really wrote an item, it's never pinned on someone else.
 pub fn Case.certain_owner(self, budget: Size, item: Size) -> Owner? {
   require item < @items.size
