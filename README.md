@@ -54,8 +54,9 @@ strays before item `i`.
 
 ## The budget
 The problem is NP-complete, so some lists can't be settled in any reasonable time. A unit of the budget
-pays for one call of `matches`, or about 8 bytes of memory. With a cheap `matches`, the default of 20
-million is used up in under 0.2 seconds and about 200 MB.
+pays for one call of `matches`, or about 8 to 18 bytes of memory. With a cheap `matches`, the default
+of 20 million is used up in about 0.2 seconds and 200 MB. A million items from one source or none take
+the most, about half a second and 350 MB.
 
 If it's clear who wrote each item, an item costs about `3 × sources + 17` units, so the default covers
 over 500,000 items from four sources. Workers with equal scripts are searched as one group. What's

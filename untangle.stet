@@ -66,7 +66,7 @@ pub type Outcome =
 // produced an item, and up to max_strays items may come from no script at all. Steps that are `==`
 // have to match the same items.
 //
-// A unit of the budget pays for a call of matches, or for about a word of memory.
+// A unit of the budget pays for a call of matches, or for a word or two of memory.
 pub fn attribute<Item, Step: Equal>(
   items: [Item],
   scripts: [List<Step>],

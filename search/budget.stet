@@ -1,5 +1,5 @@
-// The work that a search may still do. A unit is about one call of the matching function, or one
-// word of memory, so the same budget bounds both time and space.
+// The work that a search may still do. A unit is about one call of the matching function, or a
+// word or two of memory, so the same budget bounds both time and space.
 
 pub type Budget { pub readonly left: Size }
 

@@ -106,7 +106,7 @@ test "dropping a reading that another is ahead of is paid for" {
     is :ended_early(_)
 }
 
-test "a unit of the budget takes no more than 16 bytes of memory" {
+test "a tangled list takes no more than 16 bytes of memory for each unit" {
   budget = 200_000
   scripts = tangled_scripts().map(script => script.char_list())
   items = "{"a".repeat(64)}ABCDEFGH{"a".repeat(64)}{each("", "?")}".char_list()
@@ -115,6 +115,17 @@ test "a unit of the budget takes no more than 16 bytes of memory" {
   })
 
   expect if items.last() == '?' { outcome == :out_of_budget } else { outcome is :unsettled(_) }
+}
+
+// This is the most for each unit, since an item costs least when there are few sources.
+test "a clear list from one source takes no more than 24 bytes for each unit" {
+  items = List.filled(10_000, 0)
+  budget = 20 * items.size
+  outcome = tasks.isolated(limits: tasks.Limits { memory: 24 * budget }, () => {
+    untangle.attribute(items, [items], (item, step) => item == step, 0, budget)
+  })
+
+  expect outcome is :complete(_)
 }
 
 test "a small budget takes little memory, however long the list is" {
