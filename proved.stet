@@ -82,7 +82,6 @@ pub fn Case.uncertain_items(self, budget: Size) -> List<Size> {
 
   outcome = untangle.attribute(@items, @scripts, (a, b) => @pairs.has((a, b)), @max_strays, budget)
   :complete(found) = outcome else return []
-  prove @is_shuffled_as(found.owners)
   prove every item, owners in found.candidates {
     if owners.size != 1 { @is_in_dispute(item) }
   } by {

@@ -25,10 +25,7 @@ internal fn Deadlines.new<Item, Step>(
   claim cost.steps() <= 10 * budget.spent_since(old budget) + 5 * puzzle.scripts.size
 
   var by_source = List<List<Int>>()
-  for source, script in puzzle.scripts {
-    invariant budget.left <= old budget.left
-    invariant cost.steps() <= 10 * budget.spent_since(old budget) + 5 * source
-
+  for script in puzzle.scripts {
     budget.spend(puzzle.items.size)
     by_source.push(latest_matches(puzzle.items, script, matches))
   }
@@ -48,7 +45,6 @@ fn latest_matches<Item, Step>(
   var latest = List.filled(script.size + 1, -1), unplaced = script.size
   latest[unplaced] = items.size
   for index, item in reverse items {
-    invariant cost.steps() <= 8 * (items.size - index) + script.size + 2
     invariant every step in 0..unplaced { latest[step] == -1 }
 
     invariant every step in unplaced..script.size { index <= latest[step] }

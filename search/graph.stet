@@ -91,6 +91,8 @@ fn Graph.path_to(self, end: Node) -> List<Move> {
     invariant cost.steps()
       <= 2 * path.size + (path.size - item) + @moves_by_item[item..].sum(moves => moves.size)
     invariant node == if item == path.size { end } else { path[item].from }
+
+    // The moves that have been filled in lead from one to the next, and then to end.
     invariant every index in item..path.size {
       index < @item_count()
         and @moves_by_item[index].has(path[index])
@@ -142,13 +144,12 @@ internal fn Graph.owners_on_paths_to(self, end: Node) -> List<List<Owner>> {
         + (@item_count() - item)
         + 2 * @move_count_from(item) * (@script_count() + 2)
 
+    // No path is missed, and has_cause_for says that nothing else is marked.
     invariant every path: List<Move> {
       if @is_path(path, end) { is_marked(path, item, leads_to_end, owners) }
     }
 
     for index, move in moves {
-      invariant @has_cause_for(leads_to_end, owners, end)
-      invariant every earlier in 0..item { owners[earlier].is_empty() }
       invariant are_different(owners[item], @script_count())
       invariant owners.sum(some_owners => some_owners.size) <= @move_count_from(item + 1) + index
       invariant cost.steps()

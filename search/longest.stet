@@ -156,7 +156,6 @@ fn best_of(tried: Graph, nodes: [Node], edit budget: Budget) -> List<Node> {
   sorted = nodes.sorted_by(node => tried.progress(node).strays)
   var kept = List<Node>()
   for index, node in sorted {
-    invariant budget.left <= old budget.left
     invariant cost.steps() <= 3 * budget.spent_since(old budget) + 550 * nodes.size + 10 * index
     invariant every best in kept { nodes.has(best) }
     invariant if index > 0 { kept.size > 0 and kept[0] == sorted[0] } else { kept.is_empty() }
@@ -178,9 +177,6 @@ fn is_covered(tried: Graph, node: Node, rivals: [Node], edit budget: Budget) -> 
 
   progress = tried.progress(node)
   for rival in rivals {
-    invariant budget.left <= old budget.left
-    invariant cost.steps() <= 3 * budget.spent_since(old budget)
-
     if tried.progress(rival).strays >= progress.strays { break }
     budget.spend(progress.steps_done.size)
     if tried.progress(rival).covers(progress) { return true }

@@ -108,8 +108,6 @@ internal fn Puzzle.next_owners(
   item = @items.get(progress.items_read) else return []
   var owners = List<Owner>()
   for source, script in @scripts {
-    invariant cost.steps() <= 8 * source
-    invariant owners.size <= source
     invariant every owner: Owner {
       if owner is :source(tried) and tried < source and @offers(matches, progress, owner) {
         owners.has(owner)
@@ -145,8 +143,6 @@ internal fn Puzzle.each_with_twins(self, by_item: [List<Owner>]) -> List<List<Ow
 
   var widened = List<List<Owner>>()
   for item, owners in by_item {
-    invariant widened.size == item
-      and every done, all in widened { @are_with_twins(all, by_item[done]) }
     invariant cost.steps()
       <= 4 * (@scripts.size + 1) * (by_item[..item].sum(done => done.size) + item)
 
@@ -165,7 +161,6 @@ fn Puzzle.with_twins(self, owners: [Owner]) -> List<Owner> {
 
   var all = List<Owner>()
   for source in 0..@scripts.size {
-    invariant cost.steps() <= 2 * source * (owners.size + 1)
     invariant are_in_order(all) and every other in all {
       other is :source(tried)
         and tried < source

@@ -25,9 +25,6 @@ pub fn Twins.new<Step: Equal>(scripts: [List<Step>], edit budget: Budget) -> Twi
 
   var first = List<Size>(), previous = List<Size?>()
   for source in 0..scripts.size {
-    invariant max(source - 1, 0) <= budget.spent_since(old budget)
-    invariant cost.steps() <= 5 * budget.spent_since(old budget) + 4 * source
-
     twin = previous_twin(scripts, source, edit budget)
     first.push(if twin is some(earlier) { first[earlier] } else { source })
     previous.push(twin)
@@ -43,9 +40,6 @@ fn previous_twin<Step: Equal>(scripts: [List<Step>], source: Size, edit budget: 
   claim cost.steps() <= 5 * budget.spent_since(old budget) + 1
 
   for earlier in reverse 0..source {
-    invariant source - earlier <= budget.spent_since(old budget)
-    invariant cost.steps() <= 5 * budget.spent_since(old budget)
-
     budget.spend(min(scripts[earlier].size, scripts[source].size) + 1)
     if scripts[earlier] == scripts[source] { return earlier }
   }

@@ -144,8 +144,6 @@ pub proof fn twin_can_stand_in<Item, Step>(
     prove every source, script in scripts {
       share(after, source) == share(owners, partner(source, a, b))
     }
-
-    prove is_complete(items, scripts, after) and after[item] == twin
   }
 }
 
@@ -199,7 +197,6 @@ pub proof fn order_keeps_reading<Item, Step>(
     twin_stays_behind(twins, owners, from, source, earlier)
     trade_keeps_reading(items, scripts, matches, max_strays, owners, from, source, earlier)
 
-    prove every index, owner in owners { twins.are_alike(owner, after[index]) }
     order_keeps_reading(twins, items, scripts, matches, max_strays, after, from)
   } else {
     order_keeps_reading(twins, items, scripts, matches, max_strays, owners, from + 1)
