@@ -13,9 +13,11 @@ A *reading* gives each item to a source or calls it a stray.
 
 1. In a complete attribution, the items given to each source match its whole script in order, and
    there are no more strays than I allowed.
-2. An item is called certain only if every complete reading agrees on it.
+2. An item is called certain only if every complete reading agrees on it, and uncertain only if two
+   of them disagree.
 3. The item that's blamed is the first that no reading can explain. A list that is a shuffle of my
    scripts is never said to mismatch or to end early.
 4. Running out of budget is never reported as a mismatch. A smaller budget can cost me an answer,
    but it can't change one.
-5. However tangled the list is, the budget bounds the work.
+5. However long or tangled the list is, the budget bounds the work and the memory.
+6. A call ends, and doesn't panic.
