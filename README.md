@@ -65,7 +65,7 @@ mostly log "ok". The usual outcome is then `:unsettled`, or `:out_of_budget` if 
 
 ## What's proved
 These hold for any items, scripts, allowance and budget. rules.stet defines a reading, the claims are
-on `attribute` and `solve`, and proved.stet draws out what they mean for a caller.
+on `attribute`, and proved.stet draws out what they mean for a caller.
 - Each reading that's returned gives every source items that match its script in order, within the
   allowance for strays. In `:complete` and `:unsettled`, it finishes every script. In a `partial`,
   `steps_done` is right.
@@ -77,17 +77,12 @@ on `attribute` and `solve`, and proved.stet draws out what they mean for a calle
 - So a true shuffle is never reported as either of those, however small the budget is.
 - Calls with different budgets never contradict each other. If both have an answer, they agree on
   whether the list is a shuffle, on the item that's blamed and on the candidates.
-- The budget bounds the work. A call takes at most `100 × budget + 200` steps, however long or tangled
-  the list is. A step is about one turn of a loop, or 16 bytes that are copied or compared.
 - Every call ends without a panic. A negative allowance or budget is a caller's mistake, and is
   checked at run time, as is asking `certain_owner` about an item that isn't there.
 
 ### Where the proofs stop
 - They're checked for Int items and steps under every possible matching relation, and for the demo's
   types. They suppose that your `matches` and `==` return, and take std's claims as given.
-- The limit on steps is for a `matches` and an `==` that take only a few steps themselves, and it
-  supposes that a hash lookup costs the size of its key. It shows that work grows no faster than the
-  budget, but it's too loose to predict a time.
 - They don't say when you get an answer. Always returning `:out_of_budget` would meet them all.
 - `stet add` lists 20 guards and 2 loops as unproved, since it doesn't look at the claims that rule
   them out. To have that proved for your own types, write `claim never panics` on the function that

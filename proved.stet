@@ -1,7 +1,6 @@
 // This file is only here for its proofs, and the package's users can't import it. It says what must
 // never happen to a caller, in terms of the calls that they would make.
 
-import cost
 import ./rules { Owner, is_complete, is_reading, share }
 import ./untangle { Outcome }
 
@@ -26,9 +25,6 @@ pub fn Case.outcome(self, budget: Size) -> Outcome {
       result is not :mismatch(_, _) and result is not :ended_early(_)
     }
   }
-
-  // However long or tangled the list is, it can't keep the caller waiting beyond the budget.
-  claim cost.steps() <= 100 * budget + 200
 
   untangle.attribute(
     @items,

@@ -5,11 +5,9 @@ import untangle { Attribution, Outcome, Owner, Partial }
 
 const names: List<Text> = ["backup", "mailer"]
 
-type Step = connected | copied | rendered | sent | closed
-
-const scripts: List<List<Step>> = [
-  [:connected, :copied, :closed],
-  [:connected, :rendered, :sent, :closed],
+const scripts: List<List<Text>> = [
+  ["connected", "copied", "closed"],
+  ["connected", "rendered", "sent", "closed"],
 ]
 
 fn name_of(owner: Owner) -> Text {
@@ -28,18 +26,13 @@ fn print_owners(log: [Str], found: Attribution) {
 fn print_next_steps(partial: Partial) {
   for source, done in partial.steps_done {
     if scripts[source].get(done) is some(step) {
-      Console.print("  {names[source]} had yet to log \"{step.name}\"")
+      Console.print("  {names[source]} had yet to log \"{step}\"")
     }
   }
 }
 
 fn report(log: [Str]) {
-  match untangle.attribute(
-    log,
-    scripts,
-    (line, step) => line.starts_with(step.name),
-    max_strays: 1,
-  ) {
+  match untangle.attribute(log, scripts, (line, step) => line.starts_with(step), max_strays: 1) {
     :complete(found) => {
       Console.print("Both workers followed their scripts:")
       print_owners(log, found)

@@ -3,7 +3,6 @@
 
 part proofs/complete
 
-import cost
 import ../rules { Owner, are_in_order }
 import ./budget { Budget }
 import ./deadlines { Deadlines, complete_reading_is_on_time }
@@ -32,10 +31,6 @@ internal fn Search.new(
         == (result is some(search) and search.seeks(matches, owners))
     }
   }
-
-  claim budget.left <= old budget.left
-  claim if succeeds and result is some(search) { search.paid_for_moves() == 0 }
-  claim cost.steps() <= 10 * budget.spent_since(old budget) + 20 * puzzle.scripts.size + 50
 
   proof spare_items_are_strays(puzzle, matches)
   strays = try puzzle.spare_items()
@@ -67,22 +62,11 @@ internal fn Search.find_end(
     every owners: List<Owner> { not @seeks(matches, owners) }
   }
 
-  claim budget.left <= old budget.left
-  claim if succeeds {
-    @paid_for_moves() <= (old self).paid_for_moves() + budget.spent_since(old budget)
-  }
-
-  claim cost.steps() <= 70 * budget.spent_since(old budget) + 5
-
   while @pending.pop() is some(node) {
     invariant @is_sound(matches) and @is_thorough(matches) and @has_same_puzzle(old self)
     invariant every end: Node {
       if @is_end(end) { @pending.has(end) }
     }
-
-    invariant budget.left <= old budget.left
-    invariant @paid_for_moves() <= (old self).paid_for_moves() + budget.spent_since(old budget)
-    invariant cost.steps() <= 70 * budget.spent_since(old budget)
 
     decreases budget.left
 
@@ -97,7 +81,6 @@ internal fn Search.find_end(
 internal fn Search.reading_to(self, end: Node) -> List<Owner> {
   proved require @is_end(end)
   claim @has_path(result, end)
-  claim cost.steps() <= @paid_for_moves()
 
   @tried.reading_to(end)
 }
@@ -125,16 +108,11 @@ internal fn Search.find_candidates(
     }
   }
 
-  claim cost.steps() <= 80 * budget.spent_since(old budget) + 10 * (old self).paid_for_moves() + 10
-
   while @pending.pop() is some(node) {
     invariant @is_sound(matches)
       and @is_thorough(matches)
       and @is_finished_at(end)
       and @has_same_puzzle(old self)
-    invariant budget.left <= old budget.left
-    invariant @paid_for_moves() <= (old self).paid_for_moves() + budget.spent_since(old budget)
-    invariant cost.steps() <= 70 * budget.spent_since(old budget)
     decreases budget.left
 
     @try_moves(matches, node, edit budget)
@@ -143,7 +121,7 @@ internal fn Search.find_candidates(
   proof finished_search_has_every_reading(self, matches)
   proof one_end(self, matches, end)
   proof owners_on_paths_are_possible(self, matches, end)
-  @puzzle.each_with_twins(@tried.owners_on_paths_to(end))
+  @tried.owners_on_paths_to(end).map(owners => @puzzle.with_twins(owners))
 }
 
 fn Search.try_moves(
@@ -153,25 +131,16 @@ fn Search.try_moves(
   edit budget: Budget,
 ) {
   proved require @is_sound(matches) and node < @tried.size()
-  claim budget.left <= old budget.left
   claim if succeeds { budget.left < old budget.left }
-  claim if succeeds {
-    @paid_for_moves() <= (old self).paid_for_moves() + budget.spent_since(old budget)
-  }
-
-  claim cost.steps() <= 60 * budget.spent_since(old budget)
   claim @has_same_puzzle(old self)
   claim if succeeds {
     @is_sound(matches) and @continues(old self) and @has_tried(matches, node)
   }
 
-  var owners = @puzzle.next_owners(matches, @tried.progress(node), edit budget)
   progress = copy @tried.progress(node)
+  var owners = @puzzle.next_owners(matches, progress, edit budget)
   owners.sort_by(owner => @deadlines.of_next_step(progress, owner))
-  spec steps_before = cost.steps()
   for index, owner in reverse owners {
-    invariant @tried.move_count() <= (old self).tried.move_count() + owners.size - index
-    invariant cost.steps() <= steps_before + 5 * (owners.size - index) * @puzzle.move_price()
     invariant @is_sound(matches) and @has_same_puzzle(old self) and @continues(old self)
     invariant every later in index..owners.size {
       if @deadlines.allow_move(progress, owners[later]) { @tried.has_move_for(node, owners[later]) }

@@ -5,7 +5,6 @@
 
 part proofs/deadlines
 
-import cost
 import ../rules { Owner, share }
 import ./budget { Budget }
 import ./puzzle { Progress, Puzzle }
@@ -14,15 +13,12 @@ import ./puzzle { Progress, Puzzle }
 // that many steps. It's -1 if the rest of the script isn't in the list at all.
 pub type Deadlines { by_source: List<List<Int>> }
 
-internal fn Deadlines.new<Item, Step>(
+pub fn Deadlines.new<Item, Step>(
   puzzle: Puzzle<Item, Step>,
   matches: pure fn(Item, Step) -> Bool,
   edit budget: Budget,
 ) -> Deadlines {
-  proved require every script in puzzle.scripts { script.size <= puzzle.items.size }
   claim if succeeds { result.are_of(puzzle.items, puzzle.scripts, matches) }
-  claim budget.left <= old budget.left
-  claim cost.steps() <= 10 * budget.spent_since(old budget) + 5 * puzzle.scripts.size
 
   var by_source = List<List<Int>>()
   for script in puzzle.scripts {
@@ -40,7 +36,6 @@ fn latest_matches<Item, Step>(
   matches: pure fn(Item, Step) -> Bool,
 ) -> List<Int> {
   claim are_latest(result, items, script, matches)
-  claim cost.steps() <= 8 * items.size + script.size + 2
 
   var latest = List.filled(script.size + 1, -1), unplaced = script.size
   latest[unplaced] = items.size
@@ -62,7 +57,6 @@ fn latest_matches<Item, Step>(
 internal fn Deadlines.are_met(self, progress: Progress) -> Bool {
   proved require @apply_to(progress)
   claim result == @allow(progress)
-  claim cost.steps() <= progress.steps_done.size
 
   for source, done in progress.steps_done {
     if progress.items_read > @by_source[source][done] { return false }

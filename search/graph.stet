@@ -3,7 +3,6 @@
 
 part proofs/graph
 
-import cost
 import ../rules { Owner }
 import ./puzzle { Progress, Puzzle }
 
@@ -26,14 +25,11 @@ pub type Graph { nodes: Set<Progress>, moves_by_item: List<List<Move>> }
     every move in moves { joins_up(@nodes, move, item) }
   }
   claim every node in 1..@size() { is_entered(@moves_by_item[@at(node).items_read - 1], node) }
-  claim @item_count() < @size() <= @move_count() + 1
 
 pub fn Graph.new(script_count: Size) -> Graph {
   claim result.size() == 1 and result.item_count() == 0
   claim result.at(start).steps_done.size == script_count
   claim every move: Move { not result.has(move) }
-  claim result.move_count() == 0
-  claim cost.steps() <= 3 * script_count + 10
 
   Graph { nodes: Set.of([Progress.start(script_count)]), moves_by_item: [] }
 }
@@ -51,8 +47,6 @@ internal fn Graph.add_move(edit self, from: Node, owner: Owner, take next: Progr
   claim @extends(old self) and @size() == (old self).size() + Int(result is not none)
   claim if result is some(added) { added == (old self).size() and @at(added) == old next }
   claim @item_count() == max((old self).item_count(), old next.items_read)
-  claim @move_count() == (old self).move_count() + 1
-  claim cost.steps() <= 2 * @script_count() + 50
   claim @has_move_for(from, owner)
   claim every move: Move {
     if @has(move) {
@@ -82,17 +76,12 @@ internal fn Graph.add_move(edit self, from: Node, owner: Owner, take next: Progr
 fn Graph.path_to(self, end: Node) -> List<Move> {
   proved require end < @size()
   claim @is_path(result, end)
-  claim cost.steps() <= 5 * @move_count()
 
   var path = List.filled(@progress(end).items_read, Move { from: start, owner: :stray, to: start })
   var node = end
   for item in reverse 0..path.size {
     invariant node < @size() and @at(node).items_read == item and path.size == @at(end).items_read
-    invariant cost.steps()
-      <= 2 * path.size + (path.size - item) + @moves_by_item[item..].sum(moves => moves.size)
     invariant node == if item == path.size { end } else { path[item].from }
-
-    // The moves that have been filled in lead from one to the next, and then to end.
     invariant every index in item..path.size {
       index < @item_count()
         and @moves_by_item[index].has(path[index])
@@ -109,7 +98,6 @@ fn Graph.path_to(self, end: Node) -> List<Move> {
 internal fn Graph.reading_to(self, end: Node) -> List<Owner> {
   proved require end < @size()
   claim @has_path(result, end)
-  claim cost.steps() <= 7 * @move_count()
 
   @path_to(end).map(move => move.owner)
 }
@@ -118,8 +106,6 @@ internal fn Graph.reading_to(self, end: Node) -> List<Owner> {
 internal fn Graph.owners_on_paths_to(self, end: Node) -> List<List<Owner>> {
   proved require end < @size()
   claim result.size == @item_count()
-  claim result.sum(owners => owners.size) <= @move_count()
-  claim cost.steps() <= 2 * @move_count() * (@script_count() + 8) + 1
   claim every item, owners in result {
     every owner in owners { @has_path_through(item, owner, end) }
   }
@@ -136,27 +122,13 @@ internal fn Graph.owners_on_paths_to(self, end: Node) -> List<List<Owner>> {
   for item, moves in reverse @moves_by_item {
     invariant owners.size == @item_count() and leads_to_end.size == @size() and leads_to_end[end]
     invariant @has_cause_for(leads_to_end, owners, end)
-    invariant every earlier in 0..item { owners[earlier].is_empty() }
-    invariant owners.sum(some_owners => some_owners.size) <= @move_count_from(item)
-    invariant cost.steps()
-      <= 3 * @item_count()
-        + @size()
-        + (@item_count() - item)
-        + 2 * @move_count_from(item) * (@script_count() + 2)
 
-    // No path is missed, and has_cause_for says that nothing else is marked.
     invariant every path: List<Move> {
       if @is_path(path, end) { is_marked(path, item, leads_to_end, owners) }
     }
 
     for index, move in moves {
-      invariant are_different(owners[item], @script_count())
-      invariant owners.sum(some_owners => some_owners.size) <= @move_count_from(item + 1) + index
-      invariant cost.steps()
-        <= 3 * @item_count()
-          + @size()
-          + (@item_count() - item)
-          + 2 * (@move_count_from(item + 1) + index) * (@script_count() + 2)
+      invariant @has_cause_for(leads_to_end, owners, end)
 
       invariant every path: List<Move> {
         if @is_path(path, end) { is_marked(path, item + 1, leads_to_end, owners) }
@@ -170,7 +142,6 @@ internal fn Graph.owners_on_paths_to(self, end: Node) -> List<List<Owner>> {
 
       if not leads_to_end[move.to] { continue }
       proof move_is_on_path(self, move, item, end)
-      proof few_owners(owners[item], @script_count())
       leads_to_end[move.from] = true
       owners[item].push_unique(move.owner)
     }

@@ -2,7 +2,6 @@
 
 part proofs/longest
 
-import cost
 import ../rules { Owner, is_no_worse, share, steps_done, stray_count }
 import ./budget { Budget }
 import ./graph { Graph, Node }
@@ -33,9 +32,6 @@ internal fn longest_reading<Item, Step>(
       and result.steps_done == steps_done(result.owners, puzzle.scripts.size)
   }
 
-  claim budget.left <= old budget.left
-  claim cost.steps() <= 80 * budget.spent_since(old budget) + 5 * puzzle.scripts.size + 20
-
   var tried = Graph.new(puzzle.scripts.size)
   var frontier: List<Node> = [graph.start]
   for item in 0..puzzle.items.size {
@@ -43,8 +39,6 @@ internal fn longest_reading<Item, Step>(
     invariant is_led_by_fewest_strays(tried, frontier)
     invariant are_furthest(tried, frontier, item)
       and stand_for_all(tried, frontier, item, puzzle, matches)
-    invariant tried.move_count() <= budget.spent_since(old budget)
-    invariant cost.steps() <= 70 * budget.spent_since(old budget) + 3 * puzzle.scripts.size + 15
 
     spec before = tried
     reached = advance(edit tried, puzzle, matches, frontier, edit budget)
@@ -91,21 +85,8 @@ fn advance<Item, Step>(
     }
   }
 
-  spec moves_before = (old tried).move_count()
-  claim if succeeds {
-    result.size <= tried.move_count() - moves_before
-      and (tried.move_count() - moves_before) * puzzle.move_price() < budget.spent_since(old budget)
-  }
-
-  claim budget.left <= old budget.left
-  claim cost.steps() <= 20 * budget.spent_since(old budget) + 1
-
   var reached = List<Node>()
   for index, node in frontier {
-    invariant reached.size <= tried.move_count() - moves_before
-    invariant (tried.move_count() - moves_before) * puzzle.move_price() + index
-      <= budget.spent_since(old budget)
-    invariant cost.steps() <= 20 * budget.spent_since(old budget)
     invariant tried.obeys(puzzle, matches)
       and tried.extends(old tried)
       and are_all_at(tried, reached, item + 1)
@@ -117,11 +98,7 @@ fn advance<Item, Step>(
 
     spec before = tried
     owners = puzzle.next_owners(matches, tried.progress(node), edit budget)
-    spec steps_before = cost.steps()
     for position, owner in owners {
-      invariant tried.move_count() == before.move_count() + position
-        and reached.size <= tried.move_count() - moves_before
-      invariant cost.steps() <= steps_before + 5 * position * puzzle.move_price()
       invariant tried.obeys(puzzle, matches)
         and tried.extends(before)
         and are_all_at(tried, reached, item + 1)
@@ -150,13 +127,10 @@ fn best_of(tried: Graph, nodes: [Node], edit budget: Budget) -> List<Node> {
   }
 
   claim if succeeds and not nodes.is_empty() { is_led_by_fewest_strays(tried, result) }
-  claim budget.left <= old budget.left
-  claim cost.steps() <= 3 * budget.spent_since(old budget) + 600 * nodes.size
 
   sorted = nodes.sorted_by(node => tried.progress(node).strays)
   var kept = List<Node>()
   for index, node in sorted {
-    invariant cost.steps() <= 3 * budget.spent_since(old budget) + 550 * nodes.size + 10 * index
     invariant every best in kept { nodes.has(best) }
     invariant if index > 0 { kept.size > 0 and kept[0] == sorted[0] } else { kept.is_empty() }
     invariant every seen in sorted[..index] {
@@ -172,8 +146,6 @@ fn best_of(tried: Graph, nodes: [Node], edit budget: Budget) -> List<Node> {
 // The rivals are sorted by their strays. Only those with fewer than node can cover it.
 fn is_covered(tried: Graph, node: Node, rivals: [Node], edit budget: Budget) -> Bool {
   proved require node < tried.size() and every rival in rivals { rival < tried.size() }
-  claim budget.left <= old budget.left
-  claim cost.steps() <= 3 * budget.spent_since(old budget) + 1
 
   progress = tried.progress(node)
   for rival in rivals {

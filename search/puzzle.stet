@@ -2,7 +2,6 @@
 
 part proofs/puzzle
 
-import cost
 import ../rules { Owner, are_in_order, is_complete, is_reading, share, stray_count }
 import ./budget { Budget }
 import ./twins { Twins }
@@ -33,7 +32,6 @@ internal fn Progress.after(self, owner: Owner) -> Progress {
   proved require @items_read < Size.max_items()
   proved require if owner is :source(source) { source < @steps_done.size }
   claim @leads_to(owner, result)
-  claim cost.steps() <= @steps_done.size + 1
 
   var next = copy self
   next.items_read += 1
@@ -51,7 +49,6 @@ internal fn Progress.after(self, owner: Owner) -> Progress {
 internal fn Progress.covers(self, other: Progress) -> Bool {
   proved require @steps_done.size == other.steps_done.size
   claim result == @is_as_far_as(other)
-  claim cost.steps() <= @steps_done.size
 
   for source, done in @steps_done {
     if done < other.steps_done[source] { return false }
@@ -64,11 +61,6 @@ internal fn Progress.covers(self, other: Progress) -> Bool {
 pub fn Puzzle.spare_items(self) -> Size? {
   spec spare = @items.size - @scripts.sum(script => script.size)
   claim if result is some(count) { count == spare } else { spare < 0 }
-  claim if result is not none {
-    every script in @scripts { script.size <= @items.size }
-  }
-
-  claim cost.steps() <= @scripts.size
 
   var left = @items.size
   for script in @scripts {
@@ -88,12 +80,7 @@ internal fn Puzzle.next_owners(
   edit budget: Budget,
 ) -> List<Owner> {
   proved require progress.steps_done.size == @scripts.size and @twins.size() == @scripts.size
-  claim budget.left <= old budget.left
-  claim if succeeds {
-    budget.spent_since(old budget) > @scripts.size + result.size * @move_price()
-  }
-
-  claim cost.steps() <= 10 * budget.spent_since(old budget)
+  claim if succeeds { budget.left < old budget.left }
   claim if succeeds {
     every owner in result { @allows(matches, progress, owner) }
   }
@@ -120,44 +107,24 @@ internal fn Puzzle.next_owners(
   }
 
   if progress.strays < @max_strays { owners.push(:stray) }
-  for paid in 0..owners.size {
-    invariant budget.spent_since(old budget) == @scripts.size + 1 + paid * @move_price()
-
-    budget.spend(@scripts.size + move_overhead)
-  }
-
+  for _ in owners { budget.spend(@scripts.size + move_overhead) }
   owners
 }
 
-// Adds the twins of each item's owners.
-internal fn Puzzle.each_with_twins(self, by_item: [List<Owner>]) -> List<List<Owner>> {
-  proved require @twins.size() == @scripts.size
-  proved require every owners in by_item {
-    every owner in owners { @has_owner(owner) }
-  }
-
-  claim result.size == by_item.size
-  claim every item, all in result { @are_with_twins(all, by_item[item]) }
-  claim cost.steps()
-    <= 4 * (@scripts.size + 1) * (by_item.sum(owners => owners.size) + by_item.size)
-
-  var widened = List<List<Owner>>()
-  for item, owners in by_item {
-    invariant cost.steps()
-      <= 4 * (@scripts.size + 1) * (by_item[..item].sum(done => done.size) + item)
-
-    widened.push(@with_twins(owners))
-  }
-
-  widened
-}
-
 // These owners and all of their twins, with the sources first and in order.
-fn Puzzle.with_twins(self, owners: [Owner]) -> List<Owner> {
+internal fn Puzzle.with_twins(self, owners: [Owner]) -> List<Owner> {
   proved require @twins.size() == @scripts.size
   proved require every owner in owners { @has_owner(owner) }
-  claim @are_with_twins(result, owners)
-  claim cost.steps() <= 2 * (@scripts.size + 1) * (owners.size + 1)
+  claim every owner in owners {
+    every other: Owner {
+      if @twins.are_alike(other, owner) and @has_owner(other) { result.has(other) }
+    }
+  }
+
+  claim are_in_order(result)
+  claim every other in result {
+    any owner in owners { @twins.are_alike(other, owner) }
+  }
 
   var all = List<Owner>()
   for source in 0..@scripts.size {

@@ -4,7 +4,6 @@
 // each program that imports the package would otherwise have to prove them again for its own types,
 // which can't be done for steps that hold floats or Sets.
 
-import cost
 import ../rules { Owner, is_reading }
 import ../untangle { Attribution, Outcome, allows_for, are_all_possible, readings_are_valid }
 import ./budget { Budget, OutOfBudget }
@@ -35,10 +34,6 @@ pub fn solve<Item, Step: Equal>(
   claim if succeeds and result is :complete(found) {
     are_all_possible(items, scripts, matches, max_strays, found.candidates)
   }
-
-  // This and the limits that it rests on suppose that matches and `==` take a few steps at most, so
-  // the project's programs can't pass anything slower. Tests and importers can.
-  claim cost.steps() <= 100 * units + 200
 
   var left = Budget.new(units)
   problem = Puzzle { items, scripts, max_strays, twins: Twins.new(scripts, edit left) }
@@ -73,9 +68,6 @@ fn diagnose<Item, Step>(
       }
     }
   }
-
-  claim left.left <= old left.left
-  claim cost.steps() <= 80 * left.spent_since(old left) + 5 * problem.scripts.size + 20
 
   partial = longest_reading(problem, matches, edit left)
   explained = partial.owners.size

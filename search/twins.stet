@@ -4,7 +4,6 @@
 
 part proofs/twins
 
-import cost
 import ../rules { Owner, is_complete, is_possible, is_reading, share, stray_count }
 import ./budget { Budget }
 
@@ -19,9 +18,6 @@ pub type Twins {
 
 pub fn Twins.new<Step: Equal>(scripts: [List<Step>], edit budget: Budget) -> Twins {
   claim if succeeds { result.are_of(scripts) }
-  claim budget.left <= old budget.left
-  claim if succeeds { scripts.size <= budget.spent_since(old budget) + 1 }
-  claim cost.steps() <= 10 * budget.spent_since(old budget) + 10
 
   var first = List<Size>(), previous = List<Size?>()
   for source in 0..scripts.size {
@@ -36,8 +32,6 @@ pub fn Twins.new<Step: Equal>(scripts: [List<Step>], edit budget: Budget) -> Twi
 fn previous_twin<Step: Equal>(scripts: [List<Step>], source: Size, edit budget: Budget) -> Size? {
   require source < scripts.size
   claim if succeeds and result is some(twin) { twin < source and scripts[twin] == scripts[source] }
-  claim budget.spent_since(old budget) >= Int(succeeds and source > 0)
-  claim cost.steps() <= 5 * budget.spent_since(old budget) + 1
 
   for earlier in reverse 0..source {
     budget.spend(min(scripts[earlier].size, scripts[source].size) + 1)

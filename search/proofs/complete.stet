@@ -34,9 +34,6 @@ pub spec fn Search.is_sound(self, matches: pure fn(Item, Step) -> Bool) -> Bool 
     and @deadlines.are_of(@puzzle.items, @puzzle.scripts, matches)
 }
 
-// What was paid for the moves that it has kept.
-pub spec fn Search.paid_for_moves(self) -> Int { @tried.move_count() * @puzzle.move_price() }
-
 pub spec fn Search.is_fresh(self) -> Bool { @tried.size() == 1 and @pending.has(graph.start) }
 
 // Whether a node has every move that a complete reading could need.

@@ -5,15 +5,6 @@ part of graph
 pub spec fn Graph.size(self) -> Int { @nodes.size }
 pub spec fn Graph.item_count(self) -> Int { @moves_by_item.size }
 
-pub spec fn Graph.script_count(self) -> Int { @at(start).steps_done.size }
-pub spec fn Graph.move_count(self) -> Int { @moves_by_item.sum(moves => moves.size) }
-
-spec fn Graph.move_count_from(self, item: Int) -> Int {
-  require 0 <= item <= @item_count()
-
-  @moves_by_item[item..].sum(moves => moves.size)
-}
-
 pub spec fn Graph.at(self, node: Int) -> Progress {
   require 0 <= node < @size()
 
@@ -251,25 +242,10 @@ proof fn move_is_on_path(graph: Graph, move: Move, item: Int, end: Node) {
     }
   } by {
     path_takes_move(graph, owners, move)
+    prove any longer: List<Owner> {
+      graph.has_path(longer, end)
+        and item + 1 <= longer.size
+        and longer[..item + 1] == owners + [move.owner]
+    }
   }
-}
-
-// Whether no owner comes twice, and each source has a script.
-spec fn are_different(owners: [Owner], script_count: Int) -> Bool {
-  every later, owner in owners {
-    (if owner is :source(source) { source < script_count })
-      and every earlier in 0..later { owners[earlier] != owner }
-  }
-}
-
-proof fn few_owners(owners: [Owner], script_count: Int) {
-  require script_count >= 0, are_different(owners, script_count)
-  claim owners.size <= script_count + 1
-
-  pigeonhole_in_range(
-    owners,
-    owner => if owner is :source(source) { Int(source) } else { -1 },
-    -1,
-    script_count,
-  )
 }

@@ -18,9 +18,6 @@ pub spec fn Puzzle.has_complete_reading(
   @has_reading(matches, owners) and is_complete(@items, @scripts, owners)
 }
 
-// What a move costs. That covers making it, keeping it and later walking back over it.
-pub spec fn Puzzle.move_price(self) -> Int { @scripts.size + move_overhead }
-
 // Whether this is how far a reading has got.
 pub spec fn Progress.is_of(self, owners: [Owner]) -> Bool {
   @items_read == owners.size
@@ -30,7 +27,6 @@ pub spec fn Progress.is_of(self, owners: [Owner]) -> Bool {
 
 pub spec fn Progress.leads_to(self, owner: Owner, next: Progress) -> Bool {
   next.items_read == @items_read + 1
-    and (if owner is :source(source) { source < @steps_done.size })
     and next.strays == @strays + Int(owner is :stray)
     and next.steps_done.size == @steps_done.size
     and every source, done in next.steps_done {
@@ -74,19 +70,6 @@ pub spec fn Puzzle.offers(
 
 pub spec fn Puzzle.has_owner(self, owner: Owner) -> Bool {
   if owner is :source(source) { source < @scripts.size }
-}
-
-// Whether a list has just these owners and their twins, in order.
-pub spec fn Puzzle.are_with_twins(self, all: [Owner], owners: [Owner]) -> Bool {
-  are_in_order(all)
-    and (every other in all {
-      any owner in owners { @twins.are_alike(other, owner) }
-    })
-    and every owner in owners {
-      every other: Owner {
-        if @twins.are_alike(other, owner) and @has_owner(other) { all.has(other) }
-      }
-    }
 }
 
 pub proof fn move_extends_reading<Item, Step>(
