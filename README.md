@@ -77,12 +77,17 @@ on `attribute`, and proved.stet draws out what they mean for a caller.
 - So a true shuffle is never reported as either of those, however small the budget is.
 - Calls with different budgets never contradict each other. If both have an answer, they agree on
   whether the list is a shuffle, on the item that's blamed and on the candidates.
+- The search never does more than the budget pays for. Its calls of `matches` and its comparisons of
+  scripts count a unit each, each move that it tries counts `sources + 16`, and each comparison of two
+  readings counts `sources`. Together they're at most `budget` (search/work.stet).
 - Every call ends without a panic. A negative allowance or budget is a caller's mistake, and is
   checked at run time, as is asking `certain_owner` about an item that isn't there.
 
 ### Where the proofs stop
 - They're checked for Int items and steps under every possible matching relation, and for the demo's
   types. They suppose that your `matches` and `==` return, and take std's claims as given.
+- The limit on work counts the calls of four helpers, so it misses any work that goes round them. It
+  leaves out sorting, the length of the scripts that are compared, and building the answer.
 - They don't say when you get an answer. Always returning `:out_of_budget` would meet them all.
 - `stet add` lists 20 guards and 2 loops as unproved, since it doesn't look at the claims that rule
   them out. To have that proved for your own types, write `claim never panics` on the function that
@@ -93,7 +98,7 @@ on `attribute`, and proved.stet draws out what they mean for a caller.
 - That small cases and everyday logs are answered within the budget, and agree with a model that tries
   every way to hand out the items.
 - That a smaller budget returns the very same reading, if it returns one.
-- What each unit pays for: that `matches` is called no more than `budget` times, what a clear item and
-  a mismatch cost, and that memory is in proportion to the budget. Times were measured by hand.
+- What a clear item and a mismatch cost, and that memory is in proportion to the budget. Times were
+  measured by hand.
 - That a program whose steps hold floats, Sets or text can import the package, be released and get the
   right answers (test/import.sh).

@@ -11,6 +11,7 @@ import ./rules { are_in_order, is_complete, is_no_worse, is_possible, is_reading
 import ./search/budget { OutOfBudget }
 import ./search/longest
 import ./search/solve { solve }
+import ./search/work { work_done }
 
 // Enough for a log of some hundreds of thousands of lines, if few of them are in doubt.
 pub const default_budget: Size = 20_000_000
@@ -78,6 +79,10 @@ pub fn attribute<Item, Step: Equal>(
   // claims for any matching function. That takes over a minute.
   claim never panics
   claim terminates
+
+  // Every call succeeds. Without the `if`, this would also have to be proved at each call on the
+  // way.
+  claim if succeeds { work_done(scripts.size) <= budget }
 
   claim readings_are_valid(items, scripts, matches, max_strays, result)
   claim every other: List<Owner> {

@@ -7,6 +7,8 @@ pub data OutOfBudget {}
 
 pub fn Budget.new(units: Size) -> Budget { Budget { left: units } }
 
+pub spec fn Budget.spent_since(self, earlier: Budget) -> Int { earlier.left - @left }
+
 // Call this before the work that it pays for.
 pub fn Budget.spend(edit self, units: Size) fails OutOfBudget {
   claim if succeeds { @left == old @left - units } else { @left == old @left < units }

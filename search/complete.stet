@@ -7,8 +7,9 @@ import ../rules { Owner, are_in_order }
 import ./budget { Budget }
 import ./deadlines { Deadlines, complete_reading_is_on_time }
 import ./graph { Graph, Node }
-import ./puzzle { Puzzle, reading_can_go_on, strays_decide_completeness }
+import ./puzzle { Progress, Puzzle, reading_can_go_on, strays_decide_completeness }
 import ./twins { order_keeps_reading, twin_can_stand_in }
+import ./work { try_step, work_done }
 
 pub type Search<Item, Step> {
   puzzle: Puzzle<Item, Step>,
@@ -31,6 +32,8 @@ internal fn Search.new(
         == (result is some(search) and search.seeks(matches, owners))
     }
   }
+
+  claim try_step.calls.size <= budget.spent_since(old budget)
 
   proof spare_items_are_strays(puzzle, matches)
   strays = try puzzle.spare_items()
@@ -62,11 +65,15 @@ internal fn Search.find_end(
     every owners: List<Owner> { not @seeks(matches, owners) }
   }
 
+  claim work_done(@puzzle.scripts.size) <= budget.spent_since(old budget)
+
   while @pending.pop() is some(node) {
     invariant @is_sound(matches) and @is_thorough(matches) and @has_same_puzzle(old self)
     invariant every end: Node {
       if @is_end(end) { @pending.has(end) }
     }
+
+    invariant work_done(@puzzle.scripts.size) <= budget.spent_since(old budget)
 
     decreases budget.left
 
@@ -108,7 +115,10 @@ internal fn Search.find_candidates(
     }
   }
 
+  claim work_done(@puzzle.scripts.size) <= budget.spent_since(old budget)
+
   while @pending.pop() is some(node) {
+    invariant work_done(@puzzle.scripts.size) <= budget.spent_since(old budget)
     invariant @is_sound(matches)
       and @is_thorough(matches)
       and @is_finished_at(end)
@@ -131,6 +141,7 @@ fn Search.try_moves(
   edit budget: Budget,
 ) {
   proved require @is_sound(matches) and node < @tried.size()
+  claim work_done(@puzzle.scripts.size) <= budget.spent_since(old budget)
   claim if succeeds { budget.left < old budget.left }
   claim @has_same_puzzle(old self)
   claim if succeeds {
@@ -141,6 +152,7 @@ fn Search.try_moves(
   var owners = @puzzle.next_owners(matches, progress, edit budget)
   owners.sort_by(owner => @deadlines.of_next_step(progress, owner))
   for index, owner in reverse owners {
+    invariant Progress.after.calls.size == owners.size - index
     invariant @is_sound(matches) and @has_same_puzzle(old self) and @continues(old self)
     invariant every later in index..owners.size {
       if @deadlines.allow_move(progress, owners[later]) { @tried.has_move_for(node, owners[later]) }

@@ -8,6 +8,7 @@ part proofs/deadlines
 import ../rules { Owner, share }
 import ./budget { Budget }
 import ./puzzle { Progress, Puzzle }
+import ./work { try_step }
 
 // by_source[source][done] is the most items that can have been read while that source has done only
 // that many steps. It's -1 if the rest of the script isn't in the list at all.
@@ -19,6 +20,7 @@ pub fn Deadlines.new<Item, Step>(
   edit budget: Budget,
 ) -> Deadlines {
   claim if succeeds { result.are_of(puzzle.items, puzzle.scripts, matches) }
+  claim try_step.calls.size <= budget.spent_since(old budget)
 
   var by_source = List<List<Int>>()
   for script in puzzle.scripts {
@@ -36,6 +38,7 @@ fn latest_matches<Item, Step>(
   matches: pure fn(Item, Step) -> Bool,
 ) -> List<Int> {
   claim are_latest(result, items, script, matches)
+  claim try_step.calls.size <= items.size
 
   var latest = List.filled(script.size + 1, -1), unplaced = script.size
   latest[unplaced] = items.size
@@ -44,7 +47,7 @@ fn latest_matches<Item, Step>(
 
     invariant every step in unplaced..script.size { index <= latest[step] }
 
-    if unplaced > 0 and matches(item, script[unplaced - 1]) {
+    if unplaced > 0 and try_step(matches, item, script[unplaced - 1]) {
       unplaced -= 1
       latest[unplaced] = index
     }

@@ -7,6 +7,7 @@ import ./budget { Budget }
 import ./graph { Graph, Node }
 import ./puzzle { Progress, Puzzle, lead_saves_strays }
 import ./twins { order_keeps_reading }
+import ./work { work_done }
 
 // A reading of a list's first owners.size items.
 pub data Partial {
@@ -32,10 +33,13 @@ internal fn longest_reading<Item, Step>(
       and result.steps_done == steps_done(result.owners, puzzle.scripts.size)
   }
 
+  claim work_done(puzzle.scripts.size) <= budget.spent_since(old budget)
+
   var tried = Graph.new(puzzle.scripts.size)
   var frontier: List<Node> = [graph.start]
   for item in 0..puzzle.items.size {
     invariant tried.obeys(puzzle, matches) and not frontier.is_empty()
+    invariant work_done(puzzle.scripts.size) <= budget.spent_since(old budget)
     invariant is_led_by_fewest_strays(tried, frontier)
     invariant are_furthest(tried, frontier, item)
       and stand_for_all(tried, frontier, item, puzzle, matches)
@@ -85,8 +89,11 @@ fn advance<Item, Step>(
     }
   }
 
+  claim work_done(puzzle.scripts.size) <= budget.spent_since(old budget)
+
   var reached = List<Node>()
   for index, node in frontier {
+    invariant work_done(puzzle.scripts.size) <= budget.spent_since(old budget)
     invariant tried.obeys(puzzle, matches)
       and tried.extends(old tried)
       and are_all_at(tried, reached, item + 1)
@@ -99,6 +106,8 @@ fn advance<Item, Step>(
     spec before = tried
     owners = puzzle.next_owners(matches, tried.progress(node), edit budget)
     for position, owner in owners {
+      invariant work_done(puzzle.scripts.size) + (owners.size - position) * puzzle.move_price()
+        <= budget.spent_since(old budget)
       invariant tried.obeys(puzzle, matches)
         and tried.extends(before)
         and are_all_at(tried, reached, item + 1)
@@ -127,10 +136,12 @@ fn best_of(tried: Graph, nodes: [Node], edit budget: Budget) -> List<Node> {
   }
 
   claim if succeeds and not nodes.is_empty() { is_led_by_fewest_strays(tried, result) }
+  claim Progress.covers.calls.size * tried.script_count() <= budget.spent_since(old budget)
 
   sorted = nodes.sorted_by(node => tried.progress(node).strays)
   var kept = List<Node>()
   for index, node in sorted {
+    invariant Progress.covers.calls.size * tried.script_count() <= budget.spent_since(old budget)
     invariant every best in kept { nodes.has(best) }
     invariant if index > 0 { kept.size > 0 and kept[0] == sorted[0] } else { kept.is_empty() }
     invariant every seen in sorted[..index] {
@@ -146,9 +157,12 @@ fn best_of(tried: Graph, nodes: [Node], edit budget: Budget) -> List<Node> {
 // The rivals are sorted by their strays. Only those with fewer than node can cover it.
 fn is_covered(tried: Graph, node: Node, rivals: [Node], edit budget: Budget) -> Bool {
   proved require node < tried.size() and every rival in rivals { rival < tried.size() }
+  claim Progress.covers.calls.size * tried.script_count() <= budget.spent_since(old budget)
 
   progress = tried.progress(node)
   for rival in rivals {
+    invariant Progress.covers.calls.size * tried.script_count() <= budget.spent_since(old budget)
+
     if tried.progress(rival).strays >= progress.strays { break }
     budget.spend(progress.steps_done.size)
     if tried.progress(rival).covers(progress) { return true }

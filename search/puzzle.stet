@@ -5,6 +5,7 @@ part proofs/puzzle
 import ../rules { Owner, are_in_order, is_complete, is_reading, share, stray_count }
 import ./budget { Budget }
 import ./twins { Twins }
+import ./work { try_step }
 
 // The words of memory that a search keeps for a move, besides one for each script.
 const move_overhead = 16
@@ -80,6 +81,11 @@ internal fn Puzzle.next_owners(
   edit budget: Budget,
 ) -> List<Owner> {
   proved require progress.steps_done.size == @scripts.size and @twins.size() == @scripts.size
+  claim try_step.calls.size <= budget.spent_since(old budget)
+  claim if succeeds {
+    try_step.calls.size + result.size * @move_price() < budget.spent_since(old budget)
+  }
+
   claim if succeeds { budget.left < old budget.left }
   claim if succeeds {
     every owner in result { @allows(matches, progress, owner) }
@@ -103,11 +109,16 @@ internal fn Puzzle.next_owners(
 
     if @twins.would_overtake(progress.steps_done, source) { continue }
     done = progress.steps_done[source]
-    if done < script.size and matches(item, script[done]) { owners.push(:source(source)) }
+    if done < script.size and try_step(matches, item, script[done]) { owners.push(:source(source)) }
   }
 
   if progress.strays < @max_strays { owners.push(:stray) }
-  for _ in owners { budget.spend(@scripts.size + move_overhead) }
+  for paid in 0..owners.size {
+    invariant budget.spent_since(old budget) == @scripts.size + 1 + paid * @move_price()
+
+    budget.spend(@scripts.size + move_overhead)
+  }
+
   owners
 }
 

@@ -11,6 +11,7 @@ import ./complete { Search }
 import ./longest { longest_reading }
 import ./puzzle { Puzzle }
 import ./twins { Twins }
+import ./work { work_done }
 
 pub fn solve<Item, Step: Equal>(
   items: [Item],
@@ -34,6 +35,10 @@ pub fn solve<Item, Step: Equal>(
   claim if succeeds and result is :complete(found) {
     are_all_possible(items, scripts, matches, max_strays, found.candidates)
   }
+
+  // Without the `if`s, this would also have to be proved at each call on the way.
+  claim if succeeds { work_done(scripts.size) <= units }
+  claim if fails { work_done(scripts.size) <= units }
 
   var left = Budget.new(units)
   problem = Puzzle { items, scripts, max_strays, twins: Twins.new(scripts, edit left) }
@@ -68,6 +73,8 @@ fn diagnose<Item, Step>(
       }
     }
   }
+
+  claim work_done(problem.scripts.size) <= left.spent_since(old left)
 
   partial = longest_reading(problem, matches, edit left)
   explained = partial.owners.size

@@ -18,6 +18,7 @@ pub type Twins {
 
 pub fn Twins.new<Step: Equal>(scripts: [List<Step>], edit budget: Budget) -> Twins {
   claim if succeeds { result.are_of(scripts) }
+  claim are_equal.calls.size <= budget.spent_since(old budget)
 
   var first = List<Size>(), previous = List<Size?>()
   for source in 0..scripts.size {
@@ -32,14 +33,18 @@ pub fn Twins.new<Step: Equal>(scripts: [List<Step>], edit budget: Budget) -> Twi
 fn previous_twin<Step: Equal>(scripts: [List<Step>], source: Size, edit budget: Budget) -> Size? {
   require source < scripts.size
   claim if succeeds and result is some(twin) { twin < source and scripts[twin] == scripts[source] }
+  claim are_equal.calls.size <= budget.spent_since(old budget)
 
   for earlier in reverse 0..source {
     budget.spend(min(scripts[earlier].size, scripts[source].size) + 1)
-    if scripts[earlier] == scripts[source] { return earlier }
+    if are_equal(scripts[earlier], scripts[source]) { return earlier }
   }
 
   none
 }
+
+// The claims about the budget count these calls.
+fn are_equal<Step: Equal>(a: [Step], b: [Step]) -> Bool { a == b }
 
 internal fn Twins.first_of(self, source: Size) -> Size {
   proved require source < @size()

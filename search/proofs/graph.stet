@@ -4,6 +4,7 @@ part of graph
 
 pub spec fn Graph.size(self) -> Int { @nodes.size }
 pub spec fn Graph.item_count(self) -> Int { @moves_by_item.size }
+pub spec fn Graph.script_count(self) -> Int { @at(start).steps_done.size }
 
 pub spec fn Graph.at(self, node: Int) -> Progress {
   require 0 <= node < @size()

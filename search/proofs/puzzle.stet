@@ -18,6 +18,8 @@ pub spec fn Puzzle.has_complete_reading(
   @has_reading(matches, owners) and is_complete(@items, @scripts, owners)
 }
 
+pub spec fn Puzzle.move_price(self) -> Int { @scripts.size + move_overhead }
+
 // Whether this is how far a reading has got.
 pub spec fn Progress.is_of(self, owners: [Owner]) -> Bool {
   @items_read == owners.size

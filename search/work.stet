@@ -1,0 +1,19 @@
+// What the claims about the budget mean by work. It's counted from the calls that do it, so it
+// doesn't depend on what the code says that it has paid.
+
+import ./puzzle { Progress }
+import ./twins
+
+// Always call the matching function through this, or the claims won't count the call.
+pub fn try_step<Item, Step>(matches: pure fn(Item, Step) -> Bool, item: Item, step: Step) -> Bool {
+  matches(item, step)
+}
+
+// The units of work that a function has done so far. A move makes a Progress and keeps it, and
+// comparing two of those reads a count for each script.
+pub spec fn work_done(script_count: Int) -> Int {
+  try_step.calls.size
+    + twins.are_equal.calls.size
+    + Progress.after.calls.size * (script_count + 16)
+    + Progress.covers.calls.size * script_count
+}
