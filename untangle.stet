@@ -76,7 +76,7 @@ pub fn attribute<Item, Step: Equal>(
   budget: Size = default_budget,
 ) -> Outcome {
   // `must not panic` would say more, but then each `stet add` would prove all of the package's
-  // claims for any matching function. That takes over a minute.
+  // claims for any matching function. That takes about a minute.
   claim never panics
   claim terminates
 
