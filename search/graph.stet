@@ -82,6 +82,8 @@ fn Graph.path_to(self, end: Node) -> List<Move> {
   for item in reverse 0..path.size {
     invariant node < @size() and @at(node).items_read == item and path.size == @at(end).items_read
     invariant node == if item == path.size { end } else { path[item].from }
+
+    // The moves that have been filled in lead from one to the next, and then to end.
     invariant every index in item..path.size {
       index < @item_count()
         and @moves_by_item[index].has(path[index])

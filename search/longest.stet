@@ -38,8 +38,12 @@ internal fn longest_reading<Item, Step>(
   var tried = Graph.new(puzzle.scripts.size)
   var frontier: List<Node> = [graph.start]
   for item in 0..puzzle.items.size {
-    invariant tried.obeys(puzzle, matches) and not frontier.is_empty()
     invariant work_done(puzzle.scripts.size) <= budget.spent_since(old budget)
+
+    // The frontier has a leader, whose path is a reading.
+    invariant tried.obeys(puzzle, matches) and not frontier.is_empty()
+
+    // No other node of the frontier would make a better answer.
     invariant is_led_by_fewest_strays(tried, frontier)
     invariant are_furthest(tried, frontier, item)
       and stand_for_all(tried, frontier, item, puzzle, matches)

@@ -243,10 +243,5 @@ proof fn move_is_on_path(graph: Graph, move: Move, item: Int, end: Node) {
     }
   } by {
     path_takes_move(graph, owners, move)
-    prove any longer: List<Owner> {
-      graph.has_path(longer, end)
-        and item + 1 <= longer.size
-        and longer[..item + 1] == owners + [move.owner]
-    }
   }
 }

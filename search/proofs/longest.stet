@@ -173,7 +173,6 @@ proof fn leader_has_fewest_strays<Item, Step>(
       owners,
       0,
     )
-    prove keep_up_with(tried, frontier, ordered[..ordered.size])
     prove every node in frontier {
       if tried.at(node).keeps_up_with(ordered) { tried.at(node).strays <= stray_count(ordered) }
     } by {
