@@ -89,10 +89,10 @@ on `attribute`, and proved.stet draws out what they mean for a caller.
 - The limit on work counts the calls of four helpers, so it misses any work that goes round them. It
   leaves out sorting, the length of the scripts that are compared, and building the answer.
 - They don't say when you get an answer. Always returning `:out_of_budget` would meet them all.
-- `stet add` lists 20 guards and 2 loops as unproved, since it doesn't look at the claims that rule
-  them out. To have that proved for your own types, write `claim never panics` on the function that
-  calls `attribute`. That doesn't work for steps that hold floats or Sets, and `must not panic`
-  doesn't accept the call.
+- `stet add` lists 20 guards as unproved, since it doesn't look at the claims that rule them out. To
+  have them proved for your own types, write `claim never panics` on the function that calls
+  `attribute`. That doesn't work for steps that hold floats or Sets, and `must not panic` doesn't
+  accept the call.
 
 ## What's only tested
 - That small cases and everyday logs are answered within the budget, and agree with a model that tries

@@ -10,7 +10,7 @@ cd "$program"
 
 stet new . tool empty
 stet add "$package" logs/untangle > added
-if grep -E 'calls? of `panic`' added; then exit 1; fi
+if grep -E 'calls? of `panic`|may not terminate' added; then exit 1; fi
 
 cat > src/main.stet <<'END'
 import logs/untangle
