@@ -65,3 +65,28 @@ test "steps needn't have the items' type" {
   outcome = untangle.attribute([5, 8], scripts, (n, step) => step.low <= n <= step.high)
   expect outcome is :complete(found) and found.owners == [:source(1), :source(0)]
 }
+
+// A step is the fields of a line, and a worker prints them in the order that they were added.
+fn printed(fields: Map<Text, Int>) -> Text {
+  fields.map((name, value) => "{name}={value}").join(" ")
+}
+
+test "scripts that are `==` but match different items are told apart" {
+  scripts: List<List<Map<Text, Int>>> = [
+    [Map.of_pairs([("x", 1), ("y", 2)])],
+    [Map.of_pairs([("y", 2), ("x", 1)])],
+  ]
+
+  first = each(0..2)
+  lines = [printed(scripts[first][0]), printed(scripts[1 - first][0])]
+  outcome = untangle.attribute(lines, scripts, (line, step) => line == printed(step))
+  expect outcome is :complete(found)
+    and found.candidates == [[:source(first)], [:source(1 - first)]]
+}
+
+test "an item isn't called certain because 0.0 is `==` to -0.0" {
+  scripts: List<List<F64>> = [[0.0], [-0.0], [-1.0]]
+  outcome = untangle.attribute([-1, 1, -1], scripts, (sign, step) => F64(sign) / step > 0.0)
+  expect outcome is :complete(found)
+    and found.candidates == [[:source(1), :source(2)], [:source(0)], [:source(1), :source(2)]]
+}
