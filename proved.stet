@@ -97,6 +97,40 @@ spec fn Case.is_in_dispute(self, item: Int) -> Bool {
   }
 }
 
+// A step with parts that `==` can't tell apart: 0.0 and -0.0, or the same entries in another order.
+pub data Subtle { level: F64, codes: Set<Int>, fields: Map<Int, Int> }
+
+// All that a matching function could see of a Subtle.
+type Seen = (u64, List<Int>, List<Int>, List<Int>)
+
+fn Subtle.seen(self) -> Seen {
+  (@level.bits(), @codes.keys(), @fields.keys(), @fields.values())
+}
+
+// Workers aren't accused, or mistaken for each other, because their scripts look alike to `==`.
+pub fn outcome_for_subtle_steps(
+  items: [Int],
+  scripts: [List<Subtle>],
+  pairs: Set<(Int, Seen)>,
+  max_strays: Size,
+  budget: Size,
+) -> Outcome {
+  claim never panics
+  claim every truth: List<Owner> {
+    if is_reading(items, scripts, (a, b) => pairs.has((a, b.seen())), max_strays, truth)
+        and is_complete(items, scripts, truth) {
+      match result {
+        :complete(found) => found.candidates.size == truth.size
+          and every item, owner in truth { found.candidates[item].has(owner) }
+        :mismatch(_, _) | :ended_early(_) => false
+        :unsettled(_) | :out_of_budget => true
+      }
+    }
+  }
+
+  untangle.attribute(items, scripts, (a, b) => pairs.has((a, b.seen())), max_strays, budget)
+}
+
 // If items match by being equal, picking out a source's items gives back exactly its script.
 pub fn owners_by_equality(
   items: [Int],
