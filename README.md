@@ -31,9 +31,14 @@ demo/main.stet is a longer example. Build it with `stet build demo/main.stet -o 
 ## The call
 `attribute(items, scripts, matches, max_strays = 0, budget = default_budget)`
 
-Items and steps can be of any two types, and `matches(item, step)` says whether a step could have
-produced an item. Steps need `==`, and equal steps have to match the same items. If yours can't be
-compared, as with compiled patterns, keep them in a list and use their indexes as the steps.
+`matches(item, step)` says whether a step could have produced an item. Items can be of any type.
+Steps have to be `untangle.Comparable`, so that workers with the very same script can be found:
+- Anything that can be a Map's key is, and so are floats, Sets, Maps, and the lists, tuples, variants
+  and `data` records of those.
+- For a record of yours that has private fields and can't be a key, write
+  `pub Gauge is untangle.Comparable { may read }`.
+- For anything else, such as compiled patterns, Urls or JSON values, keep the steps in a list and use
+  their indexes as the steps.
 
 A *reading* gives each item an owner, either `:source(n)` for `scripts[n]` or `:stray`. Each source's
 items have to match the start of its script in order, and at most `max_strays` items may be strays. A
@@ -59,7 +64,7 @@ of 20 million is used up in about 0.2 seconds and 200 MB. A million items from o
 the most, about half a second and 350 MB.
 
 If it's clear who wrote each item, an item costs about `3 × sources + 17` units, so the default covers
-over 500,000 items from four sources. Workers with equal scripts are searched as one group. What's
+over 500,000 items from four sources. Workers with the same script are searched as one group. What's
 costly is many *different* scripts that could each be at many places at once, such as eight that
 mostly log "ok". The usual outcome is then `:unsettled`, or `:out_of_budget` if it isn't a shuffle.
 
@@ -84,19 +89,21 @@ on `attribute`, and proved.stet draws out what they mean for a caller.
   checked at run time, as is asking `certain_owner` about an item that isn't there.
 
 ### Where the proofs stop
-- They're checked for Int items and steps under every possible matching relation, and for the demo's
-  types. They suppose that your `matches` and `==` return, and take std's claims as given.
+- They're checked for Int items with Int or F64 steps, under every possible matching relation, and for
+  the demo's types. They suppose that your `matches` returns, and take std's claims as given.
 - The limit on work counts the calls of four helpers, so it misses any work that goes round them. It
   leaves out sorting, the length of the scripts that are compared, and building the answer.
 - They don't say when you get an answer. Always returning `:out_of_budget` would meet them all.
 - `stet add` lists 20 guards as unproved, since it doesn't look at the claims that rule them out. To
   have them proved for your own types, write `claim never panics` on the function that calls
-  `attribute`. That doesn't work for steps that hold floats or Sets, and `must not panic` doesn't
+  `attribute`. That doesn't work for steps that hold Sets or Maps, and `must not panic` doesn't
   accept the call.
 
 ## What's only tested
 - That small cases and everyday logs are answered within the budget, and agree with a model that tries
   every way to hand out the items.
+- That steps which hold Sets or Maps are only taken to be the same if they are, and that workers with
+  the same script are always searched as one group.
 - That a smaller budget returns the very same reading, if it returns one.
 - What a clear item and a mismatch cost, and that memory is in proportion to the budget. Times were
   measured by hand.

@@ -1,6 +1,7 @@
 // This file is only here for its proofs, and the package's users can't import it. It says what must
 // never happen to a caller, in terms of the calls that they would make.
 
+import ./search/comparable
 import ./rules { Owner, is_complete, is_reading, share }
 import ./untangle { Outcome }
 
@@ -97,27 +98,17 @@ spec fn Case.is_in_dispute(self, item: Int) -> Bool {
   }
 }
 
-// A step with parts that `==` can't tell apart: 0.0 and -0.0, or the same entries in another order.
-pub data Subtle { level: F64, codes: Set<Int>, fields: Map<Int, Int> }
-
-// All that a matching function could see of a Subtle.
-type Seen = (u64, List<Int>, List<Int>, List<Int>)
-
-fn Subtle.seen(self) -> Seen {
-  (@level.bits(), @codes.keys(), @fields.keys(), @fields.values())
-}
-
-// Workers aren't accused, or mistaken for each other, because their scripts look alike to `==`.
-pub fn outcome_for_subtle_steps(
+// Workers aren't accused, or mistaken for each other, because `==` takes 0.0 for -0.0.
+pub fn outcome_for_floats(
   items: [Int],
-  scripts: [List<Subtle>],
-  pairs: Set<(Int, Seen)>,
+  scripts: [List<F64>],
+  pairs: Set<(Int, u64)>,
   max_strays: Size,
   budget: Size,
 ) -> Outcome {
   claim never panics
   claim every truth: List<Owner> {
-    if is_reading(items, scripts, (a, b) => pairs.has((a, b.seen())), max_strays, truth)
+    if is_reading(items, scripts, (a, b) => pairs.has((a, b.bits())), max_strays, truth)
         and is_complete(items, scripts, truth) {
       match result {
         :complete(found) => found.candidates.size == truth.size
@@ -128,7 +119,17 @@ pub fn outcome_for_subtle_steps(
     }
   }
 
-  untangle.attribute(items, scripts, (a, b) => pairs.has((a, b.seen())), max_strays, budget)
+  untangle.attribute(items, scripts, (a, b) => pairs.has((a, b.bits())), max_strays, budget)
+}
+
+// The other kinds of type that a step can be made of, apart from Sets and Maps.
+pub data Gauge { name: Text, level: F32 }
+pub type Nested = missing | pair([Gauge; 2]) | maybe(Box<F64>?) | group(Frozen<List<(u8, F64)>>)
+
+pub fn are_same_steps(a: [Nested], b: [Nested]) -> Bool {
+  claim if result { identical(a, b) }
+
+  comparable.are_same(a, b)
 }
 
 // If items match by being equal, picking out a source's items gives back exactly its script.

@@ -9,12 +9,17 @@ pub module
 
 import ./rules { are_in_order, is_complete, is_no_worse, is_possible, is_reading, steps_done }
 import ./search/budget { OutOfBudget }
+import ./search/comparable
 import ./search/longest
 import ./search/solve { solve }
 import ./search/work { work_done }
 
 // Enough for a log of some hundreds of thousands of lines, if few of them are in doubt.
 pub const default_budget: Size = 20_000_000
+
+// What a step has to be, so that workers with the very same script can be searched as one group.
+// Any Key is, and so are floats, Sets, Maps, and the lists, variants and `data` records of those.
+pub trait Comparable = comparable.Comparable
 
 // Who wrote an item: `:source(n)` for the source that followed `scripts[n]`, or `:stray`.
 pub type Owner = rules.Owner
@@ -64,11 +69,10 @@ pub type Outcome =
   | out_of_budget
 
 // Works out who wrote each item. `matches(item, step)` says whether a step of a script could have
-// produced an item, and up to max_strays items may come from no script at all. Steps that are `==`
-// have to match the same items.
+// produced an item, and up to max_strays items may come from no script at all.
 //
 // A unit of the budget pays for a call of matches, or for a word or two of memory.
-pub fn attribute<Item, Step: Equal>(
+pub fn attribute<Item, Step: Comparable>(
   items: [Item],
   scripts: [List<Step>],
   matches: pure fn(Item, Step) -> Bool,

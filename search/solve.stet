@@ -2,8 +2,9 @@
 //
 // This is the way into the folder. The functions that have a `proved require` are internal, since
 // each program that imports the package would otherwise have to prove them again for its own types,
-// which can't be done for steps that hold floats or Sets.
+// which can't be done for steps that hold Sets or Maps.
 
+import ./comparable { Comparable }
 import ../rules { Owner, is_reading }
 import ../untangle { Attribution, Outcome, allows_for, are_all_possible, readings_are_valid }
 import ./budget { Budget, OutOfBudget }
@@ -13,7 +14,7 @@ import ./puzzle { Puzzle }
 import ./twins { Twins }
 import ./work { work_done }
 
-pub fn solve<Item, Step: Equal>(
+pub fn solve<Item, Step: Comparable>(
   items: [Item],
   scripts: [List<Step>],
   matches: pure fn(Item, Step) -> Bool,

@@ -1,22 +1,23 @@
-// Sources that follow equal scripts are twins. Two twins that have done the same number of steps
-// can trade all of their later items, so a search only needs the readings in which no twin
+// Sources that follow the very same script are twins. Two twins that have done the same number of
+// steps can trade all of their later items, so a search only needs the readings in which no twin
 // overtakes an earlier one. That saves trying every order of the workers in a pool.
 
 part proofs/twins
 
+import ./comparable { Comparable, are_same }
 import ../rules { Owner, is_complete, is_possible, is_reading, share, stray_count }
 import ./budget { Budget }
 
 pub type Twins {
-  first: List<Size>,      // For each source, the first with an equal script, which may be itself.
-  previous: List<Size?>,  // For each source, the nearest one before it with an equal script.
+  first: List<Size>,      // For each source, the first with the same script, which may be itself.
+  previous: List<Size?>,  // For each source, the nearest one before it with the same script.
 }
   claim @first.size == @previous.size
   claim every source, twin in @previous {
     if twin is some(earlier) { earlier < source and @first[earlier] == @first[source] }
   }
 
-pub fn Twins.new<Step: Equal>(scripts: [List<Step>], edit budget: Budget) -> Twins {
+pub fn Twins.new<Step: Comparable>(scripts: [List<Step>], edit budget: Budget) -> Twins {
   claim if succeeds { result.are_of(scripts) }
   claim are_equal.calls.size <= budget.spent_since(old budget)
 
@@ -30,9 +31,16 @@ pub fn Twins.new<Step: Equal>(scripts: [List<Step>], edit budget: Budget) -> Twi
   Twins { first, previous }
 }
 
-fn previous_twin<Step: Equal>(scripts: [List<Step>], source: Size, edit budget: Budget) -> Size? {
+fn previous_twin<Step: Comparable>(
+  scripts: [List<Step>],
+  source: Size,
+  edit budget: Budget,
+) -> Size? {
   require source < scripts.size
-  claim if succeeds and result is some(twin) { twin < source and scripts[twin] == scripts[source] }
+  claim if succeeds and result is some(twin) {
+    twin < source and identical(scripts[twin], scripts[source])
+  }
+
   claim are_equal.calls.size <= budget.spent_since(old budget)
 
   for earlier in reverse 0..source {
@@ -44,7 +52,7 @@ fn previous_twin<Step: Equal>(scripts: [List<Step>], source: Size, edit budget: 
 }
 
 // The claims about the budget count these calls.
-fn are_equal<Step: Equal>(a: [Step], b: [Step]) -> Bool { a == b }
+fn are_equal<Step: Comparable>(a: [Step], b: [Step]) -> Bool { are_same(a, b) }
 
 internal fn Twins.first_of(self, source: Size) -> Size {
   proved require source < @size()

@@ -15,8 +15,20 @@ if grep -E 'calls? of `panic`|may not terminate' added; then exit 1; fi
 cat > src/main.stet <<'END'
 import logs/untangle
 
-// On floats and Sets, `==` isn't the same as being identical, which the proofs about twins rely on.
 data Near { value: F64, margin: F64 }
+
+// This isn't a Key, so it has to lend its private fields.
+pub type Above { limit: F64 }
+
+pub Above is untangle.Comparable { may read }
+
+fn passed_on<Step: untangle.Comparable>(
+  items: [F64],
+  scripts: [List<Step>],
+  matches: pure fn(F64, Step) -> Bool,
+) -> untangle.Outcome {
+  untangle.attribute(items, scripts, matches)
+}
 
 fn show(outcome: untangle.Outcome) {
   Console.print(if outcome is :complete(found) { "{found.candidates}" } else { "not complete" })
@@ -36,6 +48,9 @@ fn main() {
   words: List<List<Text>> = [["start", "copied"]]
   lines = ["start", "noise", "copied 12 files"]
   show(untangle.attribute(lines, words, (line, step) => line.starts_with(step), max_strays: 1))
+
+  limits: List<List<Above>> = [[Above { limit: 5.0 }], [Above { limit: 1.0 }]]
+  show(passed_on([2.0, 6.0], limits, (x, step) => x > step.limit))
 }
 END
 
@@ -46,4 +61,5 @@ diff - printed <<'END'
 [[source(1)], [source(0)]]
 [[source(0), source(1)], [source(2)], [source(0), source(1)]]
 [[source(0)], [stray], [source(0)]]
+[[source(1)], [source(0)]]
 END
