@@ -138,3 +138,13 @@ test "a small budget takes little memory, however long the list is" {
 
   expect if max_strays == 0 { outcome is :mismatch(_, _) } else { outcome == :out_of_budget }
 }
+
+test "idle workers take no more than 24 bytes for each unit" {
+  scripts = List.filled(100_000, List<Int>())
+  budget = each(1, 20) * scripts.size
+  outcome = tasks.isolated(limits: tasks.Limits { memory: 24 * budget }, () => {
+    untangle.attribute(List<Int>(), scripts, (item, step) => item == step, 0, budget)
+  })
+
+  expect if budget == scripts.size { outcome == :out_of_budget } else { outcome is :complete(_) }
+}
