@@ -148,3 +148,32 @@ test "idle workers take no more than 24 bytes for each unit" {
 
   expect if budget == scripts.size { outcome == :out_of_budget } else { outcome is :complete(_) }
 }
+
+// The least budget that settles a case, to within a tenth, or the limit if that's less.
+fn budget_needed(items: [Int], scripts: [List<Int>], max_strays: Size, limit: Size) -> Size {
+  var budget: Size = 10
+  while budget < limit
+      and untangle.attribute(items, scripts, (a, b) => a == b, max_strays, budget) is :out_of_budget
+        | :unsettled(_) {
+    budget += budget / 10
+  }
+
+  min(budget, limit)
+}
+
+test "memory is in proportion to the budget, whichever part of the input is large" {
+  set_time_limit(120s)
+  (sources, steps) = each((0, 0), (1, 3000), (30, 100), (300, 3), (3000, 1), (3000, 0))
+  are_twins = each(false, true)
+  scripts = List.filled_by(sources, source => {
+    List.filled_by(steps, step => if are_twins { step } else { source * steps + step })
+  })
+
+  noise = each(0, 1, 3000)
+  items = scripts.join([]) + List.filled(noise, -1)
+  max_strays = each(0, noise)
+  budget = budget_needed(items, scripts, max_strays, limit: 300_000)
+  _ = tasks.isolated(limits: tasks.Limits { memory: 24 * budget + 10_000 }, () => {
+    untangle.attribute(items, scripts, (a, b) => a == b, max_strays, budget)
+  })
+}
