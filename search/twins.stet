@@ -8,6 +8,9 @@ import ./comparable { Comparable, are_same }
 import ../rules { Owner, is_complete, is_possible, is_reading, share, stray_count }
 import ./budget { Budget }
 
+// The words of memory that a search keeps for a source, even one with no steps.
+const source_overhead = 16
+
 pub type Twins {
   first: List<Size>,      // For each source, the first with the same script, which may be itself.
   previous: List<Size?>,  // For each source, the nearest one before it with the same script.
@@ -23,6 +26,7 @@ pub fn Twins.new<Step: Comparable>(scripts: [List<Step>], edit budget: Budget) -
 
   var first = List<Size>(), previous = List<Size?>()
   for source in 0..scripts.size {
+    budget.spend(source_overhead)
     twin = previous_twin(scripts, source, edit budget)
     first.push(if twin is some(earlier) { first[earlier] } else { source })
     previous.push(twin)

@@ -25,7 +25,8 @@ test "a mismatch that's too deep to reach isn't guessed at" {
 }
 
 test "the matching function isn't called until it's paid for" {
-  outcome = untangle.attribute([1, 2], [[1, 2]], (_, _) => panic("not paid for"), budget: 1)
+  // The source takes 16 units, which leaves one.
+  outcome = untangle.attribute([1, 2], [[1, 2]], (_, _) => panic("not paid for"), budget: 17)
   expect outcome == :out_of_budget
 }
 
@@ -61,15 +62,15 @@ fn clear_scripts(sources: Size) -> List<List<Int>> {
   List.filled_by(sources, source => List.filled_by(steps_each, step => source * steps_each + step))
 }
 
-// Returns the outcome for a budget that's just enough. Comparing two scripts costs one more than
-// their size, on top of the units that are given.
+// Returns the outcome for a budget that's just enough. A source costs 16, and comparing two scripts
+// costs one more than their size, on top of the units that are given.
 fn outcome_that_costs(
   units: Size,
   items: [Int],
   scripts: [List<Int>],
   max_strays: Size = 0,
 ) -> Outcome {
-  budget = units + scripts.size * (scripts.size - 1) / 2 * (steps_each + 1)
+  budget = units + 16 * scripts.size + scripts.size * (scripts.size - 1) / 2 * (steps_each + 1)
   expect untangle.attribute(items, scripts, (a, b) => a == b, max_strays, budget - 1)
     == :out_of_budget
   untangle.attribute(items, scripts, (a, b) => a == b, max_strays, budget)
@@ -120,7 +121,7 @@ test "a tangled list takes no more than 16 bytes of memory for each unit" {
 // This is the most for each unit, since an item costs least when there are few sources.
 test "a clear list from one source takes no more than 24 bytes for each unit" {
   items = List.filled(10_000, 0)
-  budget = 20 * items.size
+  budget = 20 * items.size + 16
   outcome = tasks.isolated(limits: tasks.Limits { memory: 24 * budget }, () => {
     untangle.attribute(items, [items], (item, step) => item == step, 0, budget)
   })
@@ -173,7 +174,9 @@ test "memory is in proportion to the budget, whichever part of the input is larg
   items = scripts.join([]) + List.filled(noise, -1)
   max_strays = each(0, noise)
   budget = budget_needed(items, scripts, max_strays, limit: 300_000)
-  _ = tasks.isolated(limits: tasks.Limits { memory: 24 * budget + 10_000 }, () => {
+  outcome = tasks.isolated(limits: tasks.Limits { memory: 24 * budget + 10_000 }, () => {
     untangle.attribute(items, scripts, (a, b) => a == b, max_strays, budget)
   })
+
+  expect outcome == untangle.attribute(items, scripts, (a, b) => a == b, max_strays, budget)
 }
