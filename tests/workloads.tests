@@ -92,3 +92,8 @@ test "a lost line is traced to its worker, among noise and lines in common" {
   :ended_early(partial) = outcome_of(log.lines, scripts, max_strays: 150) else panic("not early")
   expect partial.steps_done == [200, 200, 200, 200]
 }
+
+test "a bad line in a short log is found, however long the scripts are" {
+  scripts = numbered_scripts(100, 500)
+  expect outcome_of(["job 7.0", "job 7.1", "job 7.3"], scripts) is :mismatch(2, _)
+}
