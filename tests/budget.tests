@@ -180,3 +180,18 @@ test "memory is in proportion to the budget, whichever part of the input is larg
 
   expect outcome == untangle.attribute(items, scripts, (a, b) => a == b, max_strays, budget)
 }
+
+type Few = Int where 0 <= it <= 12
+type Steps = Int where 0 <= it <= 100
+
+test "steps that come after the scripts differ, and after the list ends, cost nothing" (
+  sources: Few,
+  shared: Few,
+  unused: Steps,
+) {
+  short = List.filled_by(sources, source => List.filled(shared, 0) + [source + 1])
+  long = short.map(script => script + List.filled(unused, 0))
+  items = [-1]
+  expect budget_needed(items, long, 0, limit: 100_000)
+    <= budget_needed(items, short, 0, limit: 100_000)
+}
