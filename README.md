@@ -82,17 +82,17 @@ on `attribute`, and proved.stet draws out what they mean for a caller.
 - So a true shuffle is never reported as either of those, however small the budget is.
 - Calls with different budgets never contradict each other. If both have an answer, they agree on
   whether the list is a shuffle, on the item that's blamed and on the candidates.
-- The search never does more than the budget pays for. Its calls of `matches` and its comparisons of
-  scripts count a unit each, each move that it tries counts `sources + 16`, and each comparison of two
-  readings counts `sources`. Together they're at most `budget` (search/work.stet).
+- The search never does more than the budget pays for. Each call of `matches`, and each comparison of
+  two scripts or two steps, counts a unit. Each move that it tries counts `sources + 16`, and each
+  comparison of two readings counts `sources`. Together they're at most `budget` (search/work.stet).
 - Every call ends without a panic. A negative allowance or budget is a caller's mistake, and is
   checked at run time, as is asking `certain_owner` about an item that isn't there.
 
 ### Where the proofs stop
 - They're checked for Int items with Int or F64 steps, under every possible matching relation, and for
   the demo's types. They suppose that your `matches` returns, and take std's claims as given.
-- The limit on work counts the calls of four helpers, so it misses any work that goes round them. It
-  leaves out sorting, the length of the scripts that are compared, and building the answer.
+- The limit on work counts the calls of five helpers, so it misses any work that goes round them. It
+  leaves out sorting, the size of a step, and building the answer.
 - They don't say when you get an answer. Always returning `:out_of_budget` would meet them all.
 - `stet add` lists 20 guards as unproved, since it doesn't look at the claims that rule them out. To
   have them proved for your own types, write `claim never panics` on the function that calls

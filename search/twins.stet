@@ -4,7 +4,7 @@
 
 part proofs/twins
 
-import ./comparable { Comparable, are_same }
+import ./comparable { Comparable }
 import ../rules { Owner, is_complete, is_possible, is_reading, share, stray_count }
 import ./budget { Budget }
 
@@ -22,7 +22,7 @@ pub type Twins {
 
 pub fn Twins.new<Step: Comparable>(scripts: [List<Step>], edit budget: Budget) -> Twins {
   claim if succeeds { result.are_of(scripts) }
-  claim are_equal.calls.size <= budget.spent_since(old budget)
+  claim comparisons() <= budget.spent_since(old budget)
 
   var first = List<Size>(), previous = List<Size?>()
   for source in 0..scripts.size {
@@ -45,18 +45,34 @@ fn previous_twin<Step: Comparable>(
     twin < source and identical(scripts[twin], scripts[source])
   }
 
-  claim are_equal.calls.size <= budget.spent_since(old budget)
+  claim comparisons() <= budget.spent_since(old budget)
 
   for earlier in reverse 0..source {
-    budget.spend(min(scripts[earlier].size, scripts[source].size) + 1)
-    if are_equal(scripts[earlier], scripts[source]) { return earlier }
+    budget.spend(1)
+    if are_same_script(scripts[earlier], scripts[source], edit budget) { return earlier }
   }
 
   none
 }
 
+// Most scripts differ early, so this pays for each step as it gets there.
+fn are_same_script<Step: Comparable>(a: [Step], b: [Step], edit budget: Budget) -> Bool {
+  claim if succeeds and result { identical(a, b) }
+  claim are_same_step.calls.size <= budget.spent_since(old budget)
+
+  if a.size != b.size { return false }
+  for index, step in a {
+    budget.spend(1)
+    if not are_same_step(step, b[index]) { return false }
+  }
+
+  true
+}
+
 // The claims about the budget count these calls.
-fn are_equal<Step: Comparable>(a: [Step], b: [Step]) -> Bool { are_same(a, b) }
+fn are_same_step<Step: Comparable>(a: Step, b: Step) -> Bool { a.is_same_as(b) }
+
+pub spec fn comparisons() -> Int { are_same_script.calls.size + are_same_step.calls.size }
 
 internal fn Twins.first_of(self, source: Size) -> Size {
   proved require source < @size()

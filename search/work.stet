@@ -13,7 +13,7 @@ pub fn try_step<Item, Step>(matches: pure fn(Item, Step) -> Bool, item: Item, st
 // comparing two of those reads a count for each script.
 pub spec fn work_done(script_count: Int) -> Int {
   try_step.calls.size
-    + twins.are_equal.calls.size
+    + twins.comparisons()
     + Progress.after.calls.size * (script_count + 16)
     + Progress.covers.calls.size * script_count
 }

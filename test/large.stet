@@ -36,6 +36,7 @@ fn main() {
   outcome = timed("500,000 clear items", long, scripts)
   verify(outcome is :complete(found) and found.uncertain_items().is_empty())
   verify(timed("the same, and one too many", long + [0], scripts) is :mismatch(500_000, _))
+  verify(timed("100 sources", long[..60_000], distinct_steps(100, 600)) is :complete(_))
   verify(timed("1,000 sources", long[..2000], distinct_steps(1000, 2)) is :complete(_))
 
   for (workers, zeros) in [(2, 5000), (8, 50), (100, 2)] {

@@ -63,14 +63,14 @@ fn clear_scripts(sources: Size) -> List<List<Int>> {
 }
 
 // Returns the outcome for a budget that's just enough. A source costs 16, and comparing two scripts
-// costs one more than their size, on top of the units that are given.
+// that differ in their first step costs 2, on top of the units that are given.
 fn outcome_that_costs(
   units: Size,
   items: [Int],
   scripts: [List<Int>],
   max_strays: Size = 0,
 ) -> Outcome {
-  budget = units + 16 * scripts.size + scripts.size * (scripts.size - 1) / 2 * (steps_each + 1)
+  budget = units + 16 * scripts.size + scripts.size * (scripts.size - 1)
   expect untangle.attribute(items, scripts, (a, b) => a == b, max_strays, budget - 1)
     == :out_of_budget
   untangle.attribute(items, scripts, (a, b) => a == b, max_strays, budget)
@@ -81,6 +81,12 @@ test "a clear item costs what the README says" {
   scripts = clear_scripts(sources)
   items = scripts.join([])
   expect outcome_that_costs(items.size * (3 * sources + 17), items, scripts) is :complete(_)
+}
+
+test "comparing two scripts is paid for up to where they differ" {
+  shared = each(0, 1, 50)
+  scripts = List.filled_by(2, source => List.filled(shared, 0) + [source] + List.filled(9, 0))
+  expect outcome_that_costs(shared, [], scripts) is :ended_early(_)
 }
 
 test "finding a mismatch is paid for out of what the search for a shuffle left" {
