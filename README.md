@@ -60,13 +60,18 @@ strays before item `i`.
 ## The budget
 The problem is NP-complete, so some lists can't be settled in any reasonable time. A unit of the budget
 pays for one call of `matches`, or about 8 to 18 bytes of memory. With a cheap `matches`, the default
-of 20 million is used up in about 0.2 seconds and 200 MB. A million items from one source or none take
-the most, about half a second and 350 MB.
+of 20 million is used up in about 0.2 seconds and 200 MB. About a million items from one source or none
+take the most, about half a second and 350 MB.
 
-If it's clear who wrote each item, an item costs about `3 × sources + 17` units, so the default covers
-over 500,000 items from four sources. Workers with the same script are searched as one group. What's
-costly is many *different* scripts that could each be at many places at once, such as eight that
-mostly log "ok". The usual outcome is then `:unsettled`, or `:out_of_budget` if it isn't a shuffle.
+If each item matches the next step of just one source, it costs `3 × sources + 17` units, or
+`4 × sources + 33` if there's a stray later in the list. So the default covers over 500,000 items from
+four sources, or 400,000 with strays. Before that, a source costs 16, and a pair of scripts costs up to
+one more than the steps that it takes to tell them apart.
+
+Workers with the same script are searched as one group. What's costly is many *different* scripts that
+could each be at many places at once, such as eight that mostly log "ok". The usual outcome is then
+`:unsettled`, or `:out_of_budget` if it isn't a shuffle. With 400 different scripts that begin with
+the same line, even a shuffle can be `:out_of_budget`.
 
 ## What's proved
 These hold for any items, scripts, allowance and budget. rules.stet defines a reading, the claims are
@@ -85,8 +90,9 @@ on `attribute`, and proved.stet draws out what they mean for a caller.
 - The search never does more than the budget pays for. Each call of `matches`, and each comparison of
   two scripts or two steps, counts a unit. Each move that it tries counts `sources + 16`, and each
   comparison of two readings counts `sources`. Together they're at most `budget` (search/work.stet).
-- Every call ends without a panic. A negative allowance or budget is a caller's mistake, and is
-  checked at run time, as is asking `certain_owner` about an item that isn't there.
+- Every call ends without a panic. An allowance or budget that's negative or over 2^56, such as
+  `Int.max_value()`, is a caller's mistake, and is checked at run time. So is asking `certain_owner`
+  about an item that isn't there.
 
 ### Where the proofs stop
 - They're checked for Int items with Int or F64 steps, under every possible matching relation, and for

@@ -19,9 +19,9 @@ fn zeros_log(workers: Size, zeros: Size) -> List<Int> {
   run + List.filled_by(workers, worker => worker + 1) + run
 }
 
-fn timed(name: Str, items: [Int], scripts: [List<Int>]) -> Outcome {
+fn timed(name: Str, items: [Int], scripts: [List<Int>], max_strays: Size = 0) -> Outcome {
   start = Clock.monotonic()
-  outcome = untangle.attribute(items, scripts, (item, step) => item == step)
+  outcome = untangle.attribute(items, scripts, (item, step) => item == step, max_strays)
   Console.print("{name}: {Clock.monotonic() - start}")
   outcome
 }
@@ -36,6 +36,8 @@ fn main() {
   outcome = timed("500,000 clear items", long, scripts)
   verify(outcome is :complete(found) and found.uncertain_items().is_empty())
   verify(timed("the same, and one too many", long + [0], scripts) is :mismatch(500_000, _))
+  noisy = long[..400_000] + [-1]
+  verify(timed("400,000 and a stray", noisy, distinct_steps(4, 100_000), 1) is :complete(_))
   verify(timed("100 sources", long[..60_000], distinct_steps(100, 600)) is :complete(_))
   verify(timed("1,000 sources", long[..2000], distinct_steps(1000, 2)) is :complete(_))
 

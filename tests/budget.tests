@@ -83,6 +83,14 @@ test "a clear item costs what the README says" {
   expect outcome_that_costs(items.size * (3 * sources + 17), items, scripts) is :complete(_)
 }
 
+test "a clear item costs more while a stray is still to come" {
+  sources = each(1, 2, 3, 12)
+  scripts = clear_scripts(sources)
+  items = scripts.join([])
+  units = items.size * (4 * sources + 33) + (3 * sources + 17)
+  expect outcome_that_costs(units, items + [-1], scripts, max_strays: 1) is :complete(_)
+}
+
 test "comparing two scripts is paid for up to where they differ" {
   shared = each(0, 1, 50)
   scripts = List.filled_by(2, source => List.filled(shared, 0) + [source] + List.filled(9, 0))
