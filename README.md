@@ -90,6 +90,7 @@ on `attribute`, and proved.stet draws out what they mean for a caller.
 - The search never does more than the budget pays for. Each call of `matches`, and each comparison of
   two scripts or two steps, counts a unit. Each move that it tries counts `sources + 16`, and each
   comparison of two readings counts `sources`. Together they're at most `budget` (search/work.stet).
+- It only gives up, with `:out_of_budget` or `:unsettled`, after the budget has refused a payment.
 - Every call ends without a panic. An allowance or budget that's negative or over 2^56, such as
   `Int.max_value()`, is a caller's mistake, and is checked at run time. So is asking `certain_owner`
   about an item that isn't there.
@@ -99,7 +100,7 @@ on `attribute`, and proved.stet draws out what they mean for a caller.
   the demo's types. They suppose that your `matches` returns, and take std's claims as given.
 - The limit on work counts the calls of five helpers, so it misses any work that goes round them. It
   leaves out sorting, the size of a step, and building the answer.
-- They don't say when you get an answer. Always returning `:out_of_budget` would meet them all.
+- They don't say how large a budget is enough. A search that charged far too much would meet them all.
 - `stet add` lists 20 guards as unproved, since it doesn't look at the claims that rule them out. To
   have them proved for your own types, write `claim never panics` on the function that calls
   `attribute`. That doesn't work for steps that hold Sets or Maps, and `must not panic` doesn't

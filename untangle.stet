@@ -8,7 +8,7 @@
 pub module
 
 import ./rules { are_in_order, is_complete, is_no_worse, is_possible, is_reading, steps_done }
-import ./search/budget { OutOfBudget }
+import ./search/budget { Budget, OutOfBudget }
 import ./search/comparable
 import ./search/longest
 import ./search/solve { solve }
@@ -87,6 +87,10 @@ pub fn attribute<Item, Step: Comparable>(
   // Every call succeeds. Without the `if`, this would also have to be proved at each call on the
   // way.
   claim if succeeds { work_done(scripts.size) <= budget }
+
+  // It gives up only if the caller's own budget couldn't pay for something.
+  claim before Budget.new(units) { units == budget }
+  claim if succeeds and result is :out_of_budget | :unsettled(_) { Budget.spend failed _ }
 
   claim readings_are_valid(items, scripts, matches, max_strays, result)
   claim every other: List<Owner> {

@@ -41,6 +41,8 @@ pub fn solve<Item, Step: Comparable>(
   claim if succeeds { work_done(scripts.size) <= units }
   claim if fails { work_done(scripts.size) <= units }
 
+  claim if fails or result is :out_of_budget | :unsettled(_) { Budget.spend failed _ }
+
   var left = Budget.new(units)
   problem = Puzzle { items, scripts, max_strays, twins: Twins.new(scripts, edit left) }
   var search =
