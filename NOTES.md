@@ -7,6 +7,12 @@
   if a script has one `a` and the list has two, neither is certain.
 - **Is the allowance shared?** Yes. It's the most strays that the whole list may have. It never
   excuses a step that's missing.
+- **What if a list is known not to be a shuffle, but the budget runs out before an item is blamed?**
+  It's `out_of_budget`, even if the list is just too long or too short. The alternative is an outcome
+  that says "not a shuffle" and names no item, which every caller would have to handle.
+- **Can a step be of any type?** No, it has to be `Comparable`, and other steps are passed by index.
+  The alternative is to accept them all, but a pool of workers with such steps would then quietly run
+  out of budget.
 
 ## Rules that must always hold
 A *reading* gives each item to a source or calls it a stray.
@@ -18,6 +24,7 @@ A *reading* gives each item to a source or calls it a stray.
 3. The item that's blamed is the first that no reading can explain. A list that is a shuffle of my
    scripts is never said to mismatch or to end early.
 4. Running out of budget is never reported as a mismatch. A smaller budget can cost me an answer,
-   but it can't change one.
+   but it can't change one. A call gives up for no other reason.
 5. However long or tangled the list is, the budget bounds the work and the memory.
 6. A call ends, and doesn't panic.
+7. All of this holds for any matching function, even one that tells apart steps that are `==`.
