@@ -96,8 +96,9 @@ on `attribute`, and proved.stet draws out what they mean for a caller.
   about an item that isn't there.
 
 ### Where the proofs stop
-- They're checked for Int items with Int or F64 steps, under every possible matching relation, and for
-  the demo's types. They suppose that your `matches` returns, and take std's claims as given.
+- They're checked for Int items and steps under every possible matching relation. The claims on
+  `attribute` are also checked for F64 steps, and for the demo's types. They suppose that your
+  `matches` returns, and take std's claims as given.
 - The limit on work counts the calls of five helpers, so it misses any work that goes round them. It
   leaves out sorting, the size of a step, and building the answer.
 - They don't say how large a budget is enough. A search that charged far too much would meet them all.
