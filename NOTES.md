@@ -1,30 +1,34 @@
 # Notes
 
 ## Open questions about the spec
-- **What if the list ends before the scripts do?** Then there's no complete attribution, and no item
-  to blame either. It's a result of its own, `ended_early`, which says how far each script got.
-- **Can an item that matches a script still be a stray?** Yes, since a line may be written twice. So
-  if a script has one `a` and the list has two, neither is certain.
-- **Is the allowance shared?** Yes. It's the most strays that the whole list may have. It never
-  excuses a step that's missing.
-- **What if a list is known not to be a shuffle, but the budget runs out before an item is blamed?**
-  It's `out_of_budget`, even if the list is just too long or too short. The alternative is an outcome
-  that says "not a shuffle" and names no item, which every caller would have to handle.
-- **Can a step be of any type?** No, it has to be `Comparable`, and other steps are passed by index.
-  The alternative is to accept them all, but a pool of workers with such steps would then quietly run
-  out of budget.
+None.
 
 ## Rules that must always hold
-A *reading* gives each item to a source or calls it a stray.
+A *reading* gives each item to a step of a source or calls it a stray. The *valid* readings are the
+complete ones with the fewest *faults*, which are strays and lost steps. Unless I allow lost steps or
+unfinished scripts, every complete reading is valid.
 
-1. In a complete attribution, the items given to each source match its whole script in order, and
-   there are no more strays than I allowed.
-2. An item is called certain only if every complete reading agrees on it, and uncertain only if two
-   of them disagree.
-3. The item that's blamed is the first that no reading can explain. A list that is a shuffle of my
-   scripts is never said to mismatch or to end early.
-4. Running out of budget is never reported as a mismatch. A smaller budget can cost me an answer,
-   but it can't change one. A call gives up for no other reason.
+1. In a complete attribution, the items given to each source match steps of its script in order.
+   There are no more strays than I allowed, and no more lost steps. Neither allowance lends to the
+   other. Unless I said that scripts may be unfinished, a step that isn't reached is lost.
+2. An item's owner or a step's fate is called certain exactly when every valid reading agrees on it.
+3. The item that's blamed is the first that no reading within both allowances explains. A list that
+   has a complete reading is never said to mismatch or to end early.
+4. Running out of budget is never reported as a mismatch, an early end or a lost step. A smaller
+   budget can cost me an answer, but it can't change one. A call gives up for no other reason.
 5. However long or tangled the list is, the budget bounds the work and the memory.
 6. A call ends, and doesn't panic.
 7. All of this holds for any matching function, even one that tells apart steps that are `==`.
+8. No budget or spare allowance makes a complete or unsettled answer report more faults than it
+   needs. So a shuffle keeps its candidates, and has every step seen, whatever I choose.
+
+## Other rules
+- A list that ends before its scripts do has no item to blame. It's `ended_early`, unless scripts may
+  be unfinished or the allowance for lost steps covers the rest.
+- An item that matches a script can still be a stray, since a line may be written twice. So if a
+  script has one `a` and the list has two, neither is certain.
+- Each allowance is for the whole list. The one for strays never excuses a step that's missing.
+- A list that's known to have no complete reading is still `out_of_budget` if the budget runs out
+  before an item is blamed, even if it's just too long or too short.
+- A step has to be `Comparable`. Other steps are passed by index.
+- Everyday damaged logs are settled on the default budget, even with allowance to spare.
