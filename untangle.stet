@@ -7,9 +7,12 @@
 
 pub module
 
+import ./damage_rules
 import ./rules { are_in_order, is_complete, is_no_worse, is_possible, is_reading, steps_done }
 import ./search/budget { Budget, OutOfBudget }
 import ./search/comparable
+import ./search/damaged/reading
+import ./search/damaged/recover { recover }
 import ./search/longest
 import ./search/solve { solve }
 import ./search/work { work_done }
@@ -104,6 +107,44 @@ pub fn attribute<Item, Step: Comparable>(
   }
 
   solve(items, scripts, matches, max_strays, budget) catch OutOfBudget(_) { :out_of_budget }
+}
+
+// The step `scripts[source][step]`.
+pub type StepId = damage_rules.StepId
+
+// A reading that may have lost steps. It has each item's owner in `owners` and its step in
+// `matched`, the `lost` steps, and in `steps_done` how far each script got.
+pub type Reading = reading.Reading
+
+pub type Finding =
+  // The index of the first item that no reading explains, and a reading of the items before it.
+  | mismatch(Size, Reading)
+  // Every item can be explained, but too many steps are missing. It takes scripts that must finish.
+  | ended_early(Reading)
+  // This is one valid reading, but the budget ran out before the others were found.
+  | unsettled(Reading)
+  // The budget ran out. This says nothing about the list.
+  | out_of_budget
+
+// Like `attribute`, for a list that may have lost lines or been cut off. Up to max_lost steps may
+// have left no item. Those after a script's last item count too, unless it may_be_unfinished.
+//
+// The *valid* readings are the complete ones with the fewest *faults*, which are strays and lost
+// steps. So allowance to spare puts nothing in doubt.
+pub fn reconstruct<Item, Step: Comparable>(
+  items: [Item],
+  scripts: [List<Step>],
+  matches: pure fn(Item, Step) -> Bool,
+  max_strays: Size = 0,
+  budget: Size = default_budget,
+  max_lost: Size = 0,
+  may_be_unfinished: Bool = false,
+) -> Finding {
+  recover(
+    items, scripts, matches, max_strays, max_lost, may_be_unfinished, budget,
+  ) catch OutOfBudget(_) {
+    :out_of_budget
+  }
 }
 
 // The claims above are written in terms of these definitions and those in rules.stet.

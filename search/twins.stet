@@ -86,3 +86,10 @@ internal fn Twins.would_overtake(self, steps_done: [Size], source: Size) -> Bool
 
   @previous[source] is some(earlier) and steps_done[earlier] <= steps_done[source]
 }
+
+// The first step that source can't take without overtaking an earlier twin, if it has one.
+internal fn Twins.ceiling(self, steps_done: [Size], source: Size) -> Size? {
+  proved require source < @size() and steps_done.size == @size()
+
+  steps_done[try @previous[source]]
+}

@@ -43,7 +43,7 @@ fn expect_best_partial(case: Case, longest: [List<Owner>], partial: Partial) {
 fn stray_count(owners: [Owner]) -> Int { owners.count(owner => owner is :stray) }
 
 // Every list of 0s and 1s, up to a size.
-fn binary_lists(max_size: Int) -> List<List<Int>> {
+pub fn binary_lists(max_size: Int) -> List<List<Int>> {
   if max_size == 0 { return [[]] }
   var lists: List<List<Int>> = [[]]
   for rest in binary_lists(max_size - 1) { lists.extend([rest + [0], rest + [1]]) }
@@ -66,7 +66,7 @@ test "every small case of two scripts agrees with the model" {
 
 // Unrelated lists nearly always mismatch at once, so this shuffles the scripts and then damages the
 // result a little.
-fn random_case(edit rng: random.Rng) -> Case {
+pub fn random_case(edit rng: random.Rng) -> Case {
   kinds = 2 + rng.below(4)
   var scripts = List<List<List<Int>>>()
   for _ in 0..1 + rng.below(4) {

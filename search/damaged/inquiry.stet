@@ -1,0 +1,17 @@
+// What the caller asked about a list that may be damaged.
+
+import ../puzzle { Puzzle }
+
+pub data Inquiry<Item, Step> { puzzle: Puzzle<Item, Step>, max_lost: Size, may_be_unfinished: Bool }
+
+// How many more items there are than steps, which may be negative. It's none if more steps are
+// missing than may be lost.
+pub fn Inquiry.spare_items(self) -> Int? {
+  var spare: Int = @puzzle.items.size
+  for script in @puzzle.scripts {
+    spare -= script.size
+    if spare < -@max_lost { return none }
+  }
+
+  spare
+}

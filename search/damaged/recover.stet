@@ -1,0 +1,56 @@
+// Looks for the valid readings of a list that may be damaged, and if there are none, for what's
+// wrong. This is the way into the folder.
+
+import ../../untangle { Finding }
+import ../budget { Budget, OutOfBudget }
+import ../comparable { Comparable }
+import ../puzzle { Puzzle }
+import ../twins { Twins }
+import ./inquiry { Inquiry }
+import ./reading { Reading }
+import ./sweep { Limits, Sweep }
+
+pub fn recover<Item, Step: Comparable>(
+  items: [Item],
+  scripts: [List<Step>],
+  matches: pure fn(Item, Step) -> Bool,
+  max_strays: Size,
+  max_lost: Size,
+  may_be_unfinished: Bool,
+  units: Size,
+) -> Finding fails OutOfBudget {
+  var left = Budget.new(units)
+  puzzle = Puzzle { items, scripts, max_strays, twins: Twins.new(scripts, edit left) }
+  inquiry = Inquiry { puzzle, max_lost, may_be_unfinished }
+  if not may_be_unfinished and finish_scripts(inquiry, matches, edit left) is some(finding) {
+    return finding
+  }
+
+  sweep = Sweep.new(inquiry, matches, Limits { strays: max_strays, lost: max_lost }, edit left)
+  explained = sweep.items_read()
+  leader = sweep.layer(explained)[0].position
+  best = Reading.new(sweep.reading_to(0), leader.steps_done, edit left)
+  if explained < items.size { return :mismatch(explained, best) }
+  if may_be_unfinished { :unsettled(best) } else { :ended_early(best) }
+}
+
+// Looks for the readings that finish every script. Returns none if there aren't any.
+fn finish_scripts<Item, Step>(
+  inquiry: Inquiry<Item, Step>,
+  matches: pure fn(Item, Step) -> Bool,
+  edit left: Budget,
+) -> Finding? {
+  // Each stray beyond the spare items leaves a step without an item, so one number sets both
+  // limits.
+  spare = try inquiry.spare_items()
+  strays = min(inquiry.puzzle.max_strays, spare + inquiry.max_lost)
+  if strays < spare { return none }
+  sweep = Sweep.new(inquiry, matches, Limits { strays, lost: strays - spare }, edit left)
+  if sweep.items_read() < inquiry.puzzle.items.size { return none }
+
+  // The steps that are left will be lost too, so the best reading is the one that saw the most.
+  layer = sweep.layer(sweep.items_read())
+  best = layer.find_min_by(node => node.position.strays) else never
+  end = layer[best].position.finished(inquiry.puzzle.scripts, spare)
+  :unsettled(Reading.new(sweep.reading_to(best), end.steps_done, edit left))
+}

@@ -1,0 +1,90 @@
+import random
+import untangle { Finding, Owner, Reading, StepId }
+import ./against_model { binary_lists, random_case }
+import ./damage_model { Damaged }
+
+fn finding_of(case: Damaged, budget: Size = untangle.default_budget) -> Finding {
+  untangle.reconstruct(
+    case.items,
+    case.scripts,
+    (item, step) => step.has(item),
+    case.max_strays,
+    budget,
+    case.max_lost,
+    case.may_be_unfinished,
+  )
+}
+
+fn expect_agreement(case: Damaged) {
+  longest = case.longest_readings()
+  complete = longest.filter(reading => case.is_complete(reading))
+  match finding_of(case) {
+    :unsettled(reading) => expect_among_best(case, complete, reading, not case.may_be_unfinished)
+    :mismatch(item, before) => {
+      expect item == longest[0].size and item < case.items.size
+      expect_among_best(case, longest, before, must_finish: false)
+    }
+    :ended_early(partial) => {
+      expect complete.is_empty() and longest[0].size == case.items.size
+      expect_among_best(case, longest, partial, must_finish: false)
+    }
+    :out_of_budget => panic("the default budget is plenty for a small case")
+  }
+}
+
+fn expect_among_best(case: Damaged, all: [List<StepId?>], reading: Reading, must_finish: Bool) {
+  expect case.with_fewest_faults(all, must_finish).has(reading.matched)
+  expect reading.owners == reading.matched.map(owner_of)
+  expect reading.lost == case.lost_in(reading.matched, must_finish)
+  done = case.steps().filter(id => reading.matched.has(id) or reading.lost.has(id))
+  expect reading.steps_done
+    == List.filled_by(case.scripts.size, source => Size(done.count(id => id.source == source)))
+}
+
+fn owner_of(matched: StepId?) -> Owner {
+  if matched is some(id) { :source(id.source) } else { :stray }
+}
+
+test "every small damaged case of two scripts agrees with the model" {
+  set_time_limit(120s)
+  (max_strays, max_lost, may_be_unfinished) = (each(0..=2), each(0..=2), each(false, true))
+  scripts = binary_lists(2).map(script => script.map(item => List.filled(1, item)))
+  for items in binary_lists(4) {
+    for first in scripts {
+      for second in scripts {
+        expect_agreement(Damaged {
+          items,
+          scripts: [first, second],
+          max_strays,
+          max_lost,
+          may_be_unfinished,
+        })
+      }
+    }
+  }
+}
+
+// A shuffle that has gained some items, lost some, and perhaps been cut off.
+fn random_damage(edit rng: random.Rng) -> Damaged {
+  case = random_case(edit rng)
+  var items = copy case.items
+  for _ in 0..rng.below(4) {
+    if not items.is_empty() { _ = items.remove(rng.below(items.size)) }
+  }
+
+  // The model is exponential in the number of items.
+  items.truncate(7)
+  Damaged {
+    items,
+    scripts: case.scripts,
+    max_strays: case.max_strays,
+    max_lost: if rng.below(8) == 0 { 1 << 56 } else { rng.below(5) },
+    may_be_unfinished: rng.below(2) == 0,
+  }
+}
+
+test "shuffles that lost items agree with the model" (seed: u64) {
+  set_time_limit(120s)
+  var rng = random.new(seed)
+  for _ in 0..5 { expect_agreement(random_damage(edit rng)) }
+}
