@@ -13,6 +13,7 @@ import ./search/budget { Budget, OutOfBudget }
 import ./search/comparable
 import ./search/damaged/reading
 import ./search/damaged/recover { recover }
+import ./search/damaged/tally
 import ./search/longest
 import ./search/solve { solve }
 import ./search/work { work_done }
@@ -116,7 +117,24 @@ pub type StepId = damage_rules.StepId
 // `matched`, the `lost` steps, and in `steps_done` how far each script got.
 pub type Reading = reading.Reading
 
+// What became of a step in a reading: `:seen`, `:lost` or `:not_reached`.
+pub type Fate = damage_rules.Fate
+
+// A set of those, with a Bool for each and a method `has`.
+pub type Fates = tally.Fates
+
+pub data Reconstruction {
+  // One valid reading. Where the others differ from it, it's only a possibility.
+  reading: Reading,
+  // For each item, every owner that it has in some valid reading. Sources come first, in order.
+  candidates: List<List<Owner>>,
+  // fates[source][step] is every fate that the step has in some valid reading.
+  fates: List<List<Fates>>,
+}
+
 pub type Finding =
+  // The list has a complete reading.
+  | complete(Reconstruction)
   // The index of the first item that no reading explains, and a reading of the items before it.
   | mismatch(Size, Reading)
   // Every item can be explained, but too many steps are missing. It takes scripts that must finish.

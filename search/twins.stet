@@ -93,3 +93,15 @@ internal fn Twins.ceiling(self, steps_done: [Size], source: Size) -> Size? {
 
   steps_done[try @previous[source]]
 }
+
+// For each source, the fewest steps that it can have done without falling behind a later twin.
+internal fn Twins.floors(self, steps_done: [Size]) -> List<Size> {
+  proved require steps_done.size == @size()
+
+  var floors = List.filled(steps_done.size, Size(0))
+  for source, twin in @previous {
+    if twin is some(earlier) { floors[earlier] = max(floors[earlier], steps_done[source]) }
+  }
+
+  floors
+}

@@ -1,5 +1,5 @@
 import random
-import untangle { Finding, Owner, Reading, StepId }
+import untangle { Fate, Finding, Owner, Reading, Reconstruction, StepId }
 import ./against_model { binary_lists, random_case }
 import ./damage_model { Damaged }
 
@@ -19,7 +19,7 @@ fn expect_agreement(case: Damaged) {
   longest = case.longest_readings()
   complete = longest.filter(reading => case.is_complete(reading))
   match finding_of(case) {
-    :unsettled(reading) => expect_among_best(case, complete, reading, not case.may_be_unfinished)
+    :complete(found) => expect_all_valid(case, complete, found)
     :mismatch(item, before) => {
       expect item == longest[0].size and item < case.items.size
       expect_among_best(case, longest, before, must_finish: false)
@@ -28,7 +28,24 @@ fn expect_agreement(case: Damaged) {
       expect complete.is_empty() and longest[0].size == case.items.size
       expect_among_best(case, longest, partial, must_finish: false)
     }
-    :out_of_budget => panic("the default budget is plenty for a small case")
+    :unsettled(_) | :out_of_budget => panic("the default budget is plenty for a small case")
+  }
+}
+
+fn expect_all_valid(case: Damaged, complete: [List<StepId?>], found: Reconstruction) {
+  expect_among_best(case, complete, found.reading, not case.may_be_unfinished)
+  valid = case.with_fewest_faults(complete, not case.may_be_unfinished)
+  everyone = List.filled_by(case.scripts.size, source => Owner.source(source)) + [Owner.stray]
+  expect found.candidates == List.filled_by(case.items.size, item => {
+    everyone.filter(owner => valid.any(reading => owner_of(reading[item]) == owner))
+  })
+
+  expect found.fates.map(fates => fates.size) == case.scripts.map(script => script.size)
+  for id in case.steps() {
+    for fate in Fate.all {
+      expect found.fates[id.source][id.step].has(fate)
+        == valid.any(reading => case.fate_in(reading, id) == fate)
+    }
   }
 }
 
@@ -87,4 +104,20 @@ test "shuffles that lost items agree with the model" (seed: u64) {
   set_time_limit(120s)
   var rng = random.new(seed)
   for _ in 0..5 { expect_agreement(random_damage(edit rng)) }
+}
+
+test "a smaller budget can lose a finding, but never changes it" (seed: u64) {
+  set_time_limit(120s)
+  var rng = random.new(seed)
+  case = random_damage(edit rng)
+  full = finding_of(case)
+  var budget: Size = 0
+  while finding_of(case, budget) != full {
+    match finding_of(case, budget) {
+      :unsettled(reading) => expect full is :complete(found) and found.reading == reading
+      other => expect other == :out_of_budget
+    }
+
+    budget += 1 + budget / 20
+  }
 }

@@ -1,7 +1,7 @@
 // The rules for lost steps and unfinished scripts as slow code, which tries every way to give the
 // items to steps. It calls nothing of the package's.
 
-import untangle { StepId }
+import untangle { Fate, StepId }
 
 // A step is the list of the items that it accepts, so steps can overlap in any way.
 pub data Damaged {
@@ -29,6 +29,11 @@ fn gets_to(reading: [StepId?], id: StepId) -> Bool {
 // If it must_finish, the steps that aren't reached are lost too.
 pub fn Damaged.lost_in(self, reading: [StepId?], must_finish: Bool) -> List<StepId> {
   @steps().filter(id => not reading.has(id) and (must_finish or gets_to(reading, id)))
+}
+
+pub fn Damaged.fate_in(self, reading: [StepId?], id: StepId) -> Fate {
+  if reading.has(id) { return :seen }
+  if gets_to(reading, id) or not @may_be_unfinished { :lost } else { :not_reached }
 }
 
 pub fn Damaged.faults(self, reading: [StepId?], must_finish: Bool) -> Int {

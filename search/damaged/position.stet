@@ -33,6 +33,20 @@ internal fn Position.after(self, matched: StepId?) -> Position {
   next
 }
 
+// Takes back the last item. If that matched a step, the lost steps after it go too.
+internal fn Position.before(self, matched: StepId?) -> Position {
+  var earlier = copy self
+  earlier.items_read -= 1
+  if matched is some(id) {
+    earlier.lost -= @steps_done[id.source] - (id.step + 1)
+    earlier.steps_done[id.source] = id.step
+  } else {
+    earlier.strays -= 1
+  }
+
+  earlier
+}
+
 // The position once the rest of every script has been lost. The list has spare items more than the
 // scripts have steps.
 internal fn Position.finished<Step>(self, scripts: [List<Step>], spare: Int) -> Position {

@@ -1,14 +1,16 @@
 // Looks for the valid readings of a list that may be damaged, and if there are none, for what's
 // wrong. This is the way into the folder.
 
-import ../../untangle { Finding }
+import ../../untangle { Finding, Reconstruction }
 import ../budget { Budget, OutOfBudget }
 import ../comparable { Comparable }
 import ../puzzle { Puzzle }
 import ../twins { Twins }
 import ./inquiry { Inquiry }
+import ./position { Position }
 import ./reading { Reading }
 import ./sweep { Limits, Sweep }
+import ./ties { tally_readings }
 
 pub fn recover<Item, Step: Comparable>(
   items: [Item],
@@ -28,10 +30,13 @@ pub fn recover<Item, Step: Comparable>(
 
   sweep = Sweep.new(inquiry, matches, Limits { strays: max_strays, lost: max_lost }, edit left)
   explained = sweep.items_read()
-  leader = sweep.layer(explained)[0].position
-  best = Reading.new(sweep.reading_to(0), leader.steps_done, edit left)
+  layer = sweep.layer(explained)
+  best = Reading.new(sweep.reading_to(0), layer[0].position.steps_done, edit left)
   if explained < items.size { return :mismatch(explained, best) }
-  if may_be_unfinished { :unsettled(best) } else { :ended_early(best) }
+  if not may_be_unfinished { return :ended_early(best) }
+
+  ends = layer.map(node => node.position).filter(end => end.faults() == layer[0].position.faults())
+  settle(inquiry, matches, sweep, ends, best, edit left)
 }
 
 // Looks for the readings that finish every script. Returns none if there aren't any.
@@ -52,5 +57,23 @@ fn finish_scripts<Item, Step>(
   layer = sweep.layer(sweep.items_read())
   best = layer.find_min_by(node => node.position.strays) else never
   end = layer[best].position.finished(inquiry.puzzle.scripts, spare)
-  :unsettled(Reading.new(sweep.reading_to(best), end.steps_done, edit left))
+  reading = Reading.new(sweep.reading_to(best), end.steps_done, edit left)
+  settle(inquiry, matches, sweep, [end], reading, edit left)
+}
+
+// Given one valid reading, and the positions at which they all end, finds what the others say.
+fn settle<Item, Step>(
+  inquiry: Inquiry<Item, Step>,
+  matches: pure fn(Item, Step) -> Bool,
+  sweep: Sweep,
+  ends: [Position],
+  take reading: Reading,
+  edit left: Budget,
+) -> Finding {
+  tally = tally_readings(inquiry, matches, sweep, ends, edit left) catch OutOfBudget(_) {
+    return :unsettled(reading)
+  }
+
+  candidates = tally.candidates(inquiry.puzzle)
+  :complete(Reconstruction { reading, candidates, fates: tally.fates_by_source(inquiry.puzzle) })
 }
