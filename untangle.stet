@@ -51,9 +51,15 @@ pub fn Attribution.certain_owner(self, item: Size) -> Owner? {
 pub fn Attribution.uncertain_items(self) -> List<Size> {
   claim result == range_list(0, @candidates.size).filter(item => @candidates[item].size != 1)
 
+  items_in_doubt(@candidates)
+}
+
+fn items_in_doubt(candidates: [List<Owner>]) -> List<Size> {
+  claim result == range_list(0, candidates.size).filter(item => candidates[item].size != 1)
+
   var uncertain = List<Size>()
-  for item in 0..@candidates.size {
-    if @certain_owner(item) is none { uncertain.push(item) }
+  for item, owners in candidates {
+    if owners.size != 1 { uncertain.push(item) }
   }
 
   uncertain
@@ -130,6 +136,41 @@ pub data Reconstruction {
   candidates: List<List<Owner>>,
   // fates[source][step] is every fate that the step has in some valid reading.
   fates: List<List<Fates>>,
+}
+
+// Returns the item's owner if every valid reading agrees on it.
+pub fn Reconstruction.certain_owner(self, item: Size) -> Owner? {
+  require item < @candidates.size
+  claim if result is some(only) { @candidates[item] == [only] } else { @candidates[item].size != 1 }
+
+  if @candidates[item] is [only] { only } else { none }
+}
+
+// The indexes of the items that could belong elsewhere, in order.
+pub fn Reconstruction.uncertain_items(self) -> List<Size> { items_in_doubt(@candidates) }
+
+// Returns the step's fate if every valid reading agrees on it.
+pub fn Reconstruction.certain_fate(self, source: Size, step: Size) -> Fate? {
+  require source < @fates.size, step < @fates[source].size
+
+  @fates[source][step].only()
+}
+
+// The steps that every valid reading loses, in order of source and then step.
+pub fn Reconstruction.certainly_lost(self) -> List<StepId> { @lost_steps(is_certain: true) }
+
+// The steps that some valid readings lose and others don't, in order of source and then step.
+pub fn Reconstruction.maybe_lost(self) -> List<StepId> { @lost_steps(is_certain: false) }
+
+fn Reconstruction.lost_steps(self, is_certain: Bool) -> List<StepId> {
+  var lost = List<StepId>()
+  for source, script in @fates {
+    for step, fates in script {
+      if fates.lost and (fates.only() == :lost) == is_certain { lost.push(StepId { source, step }) }
+    }
+  }
+
+  lost
 }
 
 pub type Finding =

@@ -17,6 +17,16 @@ pub fn Fates.has(self, fate: Fate) -> Bool {
   }
 }
 
+// Returns the fate, if there's just one.
+pub fn Fates.only(self) -> Fate? {
+  match (@seen, @lost, @not_reached) {
+    (true, false, false) => :seen
+    (false, true, false) => :lost
+    (false, false, true) => :not_reached
+    else => none
+  }
+}
+
 fn Fates.add(edit self, fate: Fate) {
   match fate {
     :seen => @seen = true
