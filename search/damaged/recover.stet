@@ -6,10 +6,11 @@ import ../budget { Budget, OutOfBudget }
 import ../comparable { Comparable }
 import ../puzzle { Puzzle }
 import ../twins { Twins }
+import ./deepening { finishing_sweep, longest_sweep }
 import ./inquiry { Inquiry }
 import ./position { Position }
 import ./reading { Reading }
-import ./sweep { Limits, Sweep }
+import ./sweep { Sweep }
 import ./ties { tally_readings }
 
 pub fn recover<Item, Step: Comparable>(
@@ -28,7 +29,7 @@ pub fn recover<Item, Step: Comparable>(
     return finding
   }
 
-  sweep = Sweep.new(inquiry, matches, Limits { strays: max_strays, lost: max_lost }, edit left)
+  sweep = longest_sweep(inquiry, matches, edit left)
   explained = sweep.items_read()
   layer = sweep.layer(explained)
   best = Reading.new(sweep.reading_to(0), layer[0].position.steps_done, edit left)
@@ -45,13 +46,8 @@ fn finish_scripts<Item, Step>(
   matches: pure fn(Item, Step) -> Bool,
   edit left: Budget,
 ) -> Finding? {
-  // Each stray beyond the spare items leaves a step without an item, so one number sets both
-  // limits.
   spare = try inquiry.spare_items()
-  strays = min(inquiry.puzzle.max_strays, spare + inquiry.max_lost)
-  if strays < spare { return none }
-  sweep = Sweep.new(inquiry, matches, Limits { strays, lost: strays - spare }, edit left)
-  if sweep.items_read() < inquiry.puzzle.items.size { return none }
+  sweep = try finishing_sweep(inquiry, matches, spare, edit left)
 
   // The steps that are left will be lost too, so the best reading is the one that saw the most.
   layer = sweep.layer(sweep.items_read())

@@ -8,7 +8,7 @@ import ./inquiry { Inquiry }
 import ./position { Position, move_overhead }
 
 // The readings that a sweep looks at.
-pub data Limits { strays: Size, lost: Size }
+pub data Limits { strays: Size, lost: Size, faults: Int }
 
 // A position, and the move that led to it from a node of the layer before.
 pub data Node { position: Position, parent: Size, matched: StepId? }
@@ -78,7 +78,7 @@ fn next_moves<Item, Step>(
 ) -> List<StepId?> {
   budget.spend(inquiry.puzzle.scripts.size + 1)
   item = inquiry.puzzle.items[from.items_read]
-  may_lose = limits.lost - from.lost
+  may_lose = min(limits.lost - from.lost, limits.faults - from.faults())
   var moves = List<StepId?>(), is_expected = false
   for source, script in inquiry.puzzle.scripts {
     // Of several twins, the one that's nearest to a step loses the least on the way to it.
@@ -90,7 +90,8 @@ fn next_moves<Item, Step>(
     if step == done { is_expected = true }
   }
 
-  if not is_expected and from.strays < limits.strays { moves.push(none) }
+  may_stray = from.strays < limits.strays and from.faults() < limits.faults
+  if may_stray and not is_expected { moves.push(none) }
   moves
 }
 

@@ -1,0 +1,123 @@
+// Everyday damaged logs. Each should be settled on the default budget, however much is allowed.
+
+import untangle { Finding, Owner, Reconstruction, StepId }
+import ./letters { step_names }
+
+// Each test runs with the allowances that it gives, and with far more.
+fn finding_of(
+  lines: [Text],
+  scripts: [List<Text>],
+  max_strays: Size,
+  max_lost: Size,
+  may_be_unfinished: Bool = false,
+) -> Finding {
+  spare = each(0, 1000, 1 << 55)
+  untangle.reconstruct(
+    lines,
+    scripts,
+    (line, step) => line == step,
+    max_strays + spare,
+    max_lost: max_lost + spare,
+    may_be_unfinished: may_be_unfinished,
+  )
+}
+
+fn complete(finding: Finding) -> Reconstruction {
+  :complete(found) = finding else panic("not complete")
+  found
+}
+
+fn Reconstruction.steps_where(self, f: fn(untangle.Fate?) -> Bool) -> List<StepId> {
+  var steps = List<StepId>()
+  for source, script in @fates {
+    for step in 0..script.size {
+      if f(@certain_fate(source, step)) { steps.push(StepId { source, step }) }
+    }
+  }
+
+  steps
+}
+
+fn pool() -> List<List<Text>> { List.filled_by(100, _ => ["a", "b", "c", "d"]) }
+
+fn pool_log() -> List<Text> {
+  [("a", 100), ("b", 99), ("c", 100), ("d", 100)].flat_map(
+    ((line, count)) => List<Text>.filled(count, line)
+  )
+}
+
+test "any worker of a pool could have lost its line" {
+  found = complete(finding_of(pool_log(), pool(), max_strays: 0, max_lost: 1))
+  everyone = List.filled_by(100, source => Owner.source(source))
+  expect found.candidates == List.filled(399, everyone)
+  expect found.maybe_lost() == List.filled_by(100, source => StepId { source, step: 1 })
+  expect found.certainly_lost().is_empty()
+  expect found.steps_where(fate => fate != :seen) == found.maybe_lost()
+}
+
+test "unfinished scripts don't excuse a pool's lost line" {
+  finding = untangle.reconstruct(pool_log(), pool(), (a, b) => a == b, may_be_unfinished: true)
+  expect finding is :mismatch(298, _)
+}
+
+fn distinct_scripts(workers: Size, steps: Size) -> List<List<Text>> {
+  List.filled_by(workers, worker => List.filled_by(steps, step => "job {worker}.{step}"))
+}
+
+fn scripts_with_oks(workers: Size, steps: Size) -> List<List<Text>> {
+  List.filled_by(workers, worker => List.filled_by(steps, step => {
+    if (step + worker) % 5 == 4 { "ok" } else { "job {worker}.{step}" }
+  }))
+}
+
+// The workers take turns, and a foreign line comes after every 25th round.
+fn in_rounds(scripts: [List<Text>], removed: [(Int, Int)]) -> List<Text> {
+  var lines = List<Text>()
+  for step in 0..scripts[0].size {
+    for worker, script in scripts {
+      if not removed.has((worker, step)) { lines.push(script[step]) }
+    }
+
+    if step % 25 == 24 { lines.push("foreign") }
+  }
+
+  lines
+}
+
+fn long_log() -> List<Text> {
+  in_rounds(distinct_scripts(4, 2500), [(0, 500), (1, 1250), (1, 1251)])
+}
+
+test "the lost lines of a long, noisy log are named" {
+  set_time_limit(120s)
+  lines = long_log()
+  found = complete(finding_of(lines, distinct_scripts(4, 2500), max_strays: 200, max_lost: 5))
+  expect lines.size == 10_097 and found.uncertain_items().is_empty()
+  expect found.reading.owners.count(owner => owner is :stray) == 100
+  expect step_names(found.certainly_lost()) == "0.500 1.1250 1.1251"
+  expect found.steps_where(fate => fate != :seen) == found.certainly_lost()
+}
+
+test "they're named if the log is cut off too" {
+  set_time_limit(120s)
+  found = complete(finding_of(long_log()[..9000], distinct_scripts(4, 2500), 200, 5, true))
+  expect found.uncertain_items().is_empty() and found.steps_where(fate => fate is none).is_empty()
+  expect step_names(found.certainly_lost()) == "0.500 1.1250 1.1251"
+  expect found.reading.steps_done == [2229, 2229, 2228, 2228]
+}
+
+fn log_with_oks() -> List<Text> { in_rounds(scripts_with_oks(4, 250), [(1, 100), (2, 200)]) }
+
+test "lines that workers have in common don't hide the lost ones" {
+  lines = log_with_oks()
+  found = complete(finding_of(lines, scripts_with_oks(4, 250), max_strays: 20, max_lost: 5))
+  expect lines.size == 1008 and step_names(found.certainly_lost()) == "1.100 2.200"
+  expect found.steps_where(fate => fate != :seen) == found.certainly_lost()
+  expect found.uncertain_items().size == 200
+  expect found.uncertain_items().all(item => lines[item] == "ok")
+}
+
+test "nor do they if the log is cut off" {
+  found = complete(finding_of(log_with_oks()[..900], scripts_with_oks(4, 250), 20, 5, true))
+  expect step_names(found.certainly_lost()) == "1.100 2.200" and found.maybe_lost().is_empty()
+}
