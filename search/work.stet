@@ -1,12 +1,30 @@
 // What the claims about the budget mean by work. It's counted from the calls that do it, so it
 // doesn't depend on what the code says that it has paid.
 
+import ./budget { Budget }
 import ./puzzle { Progress }
 import ./twins
 
 // Always call the matching function through this, or the claims won't count the call.
 pub fn try_step<Item, Step>(matches: pure fn(Item, Step) -> Bool, item: Item, step: Step) -> Bool {
   matches(item, step)
+}
+
+// The first step in start..end that an item matches. It pays for each one that it tries.
+pub fn first_match<Item, Step>(
+  matches: pure fn(Item, Step) -> Bool,
+  item: Item,
+  script: [Step],
+  start: Size,
+  end: Int,
+  edit budget: Budget,
+) -> Size? {
+  for step in start..end {
+    budget.spend(1)
+    if try_step(matches, item, script[step]) { return step }
+  }
+
+  none
 }
 
 // The units of work that a function has done so far. A move makes a Progress and keeps it, and

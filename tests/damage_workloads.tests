@@ -2,6 +2,7 @@
 
 import untangle { Finding, Owner, Reconstruction, StepId }
 import ./letters { step_names }
+import ./workloads { write_log }
 
 // Each test runs with the allowances that it gives, and with far more.
 fn finding_of(
@@ -120,4 +121,50 @@ test "lines that workers have in common don't hide the lost ones" {
 test "nor do they if the log is cut off" {
   found = complete(finding_of(log_with_oks()[..900], scripts_with_oks(4, 250), 20, 5, true))
   expect step_names(found.certainly_lost()) == "1.100 2.200" and found.maybe_lost().is_empty()
+}
+
+// The workers run in a random order, and each of the first few loses one step.
+fn with_lost_steps(scripts: [List<Text>], losers: Size, noise: Size) -> List<Text> {
+  var written = copy scripts
+  for worker in 0..losers { _ = written[worker].remove(lost_by(worker)) }
+  write_log(written, noise).lines
+}
+
+// In scripts_with_oks, this is the step after an "ok".
+fn lost_by(worker: Size) -> Size { 10 + 4 * worker }
+
+test "noise, lines in common and lost lines are settled together" {
+  set_time_limit(120s)
+  (workers, steps, noise) = each((4, 1500, 400), (6, 100, 30))
+  may_be_unfinished = each(false, true)
+  scripts = scripts_with_oks(workers, steps)
+  lines = with_lost_steps(scripts, losers: 4, noise: noise)
+  kept = if may_be_unfinished { lines.size * 9 / 10 } else { lines.size }
+  found = complete(finding_of(lines[..kept], scripts, noise, 4, may_be_unfinished))
+  expect found.certainly_lost()
+    == List.filled_by(4, source => StepId { source, step: lost_by(source) })
+}
+
+test "a foreign line is blamed at once, however many steps may be lost" {
+  set_time_limit(120s)
+  lines = long_log()
+  finding = untangle.reconstruct(
+    lines,
+    distinct_scripts(4, 2500),
+    (line, step) => line == step,
+    max_strays: 99,
+    max_lost: 1 << 56,
+  )
+
+  expect finding is :mismatch(10_096, before) and step_names(before.lost) == "0.500 1.1250 1.1251"
+}
+
+test "the line after one lost line too many is blamed, once the strays have run out" {
+  set_time_limit(120s)
+  lines = long_log()
+  finding =
+    untangle.reconstruct(lines, distinct_scripts(4, 2500), (a, b) => a == b, 50, max_lost: 2)
+  expect finding is :mismatch(item, before)
+    and lines[item] == "job 1.1252"
+    and step_names(before.lost) == "0.500"
 }

@@ -6,10 +6,10 @@ import untangle { Outcome, Owner }
 
 const small_budget: Size = 1_000_000
 
-data WrittenLog { lines: List<Text>, writers: List<Owner> }
+pub data WrittenLog { lines: List<Text>, writers: List<Owner> }
 
 // Runs the scripts in a random order, with some lines of noise.
-fn write_log(scripts: [List<Text>], noise: Size = 0) -> WrittenLog {
+pub fn write_log(scripts: [List<Text>], noise: Size = 0) -> WrittenLog {
   var writers = List.filled(noise, Owner.stray), rng = random.new(1)
   for source, script in scripts { writers.grow_by(script.size, :source(source)) }
   rng.shuffle(edit writers)

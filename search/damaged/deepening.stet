@@ -13,15 +13,18 @@ internal fn finishing_sweep<Item, Step>(
   spare: Int,
   edit budget: Budget,
 ) -> Sweep? {
-  // Each stray beyond the spare items leaves a step without an item, so strays settle both limits.
-  fewest = max(spare, 0)
+  // Each stray beyond the spare items leaves a step without an item, so strays settle every limit.
+  foreign = inquiry.foreign.among_first(inquiry.puzzle.items.size)
+  fewest = max(spare, foreign)
   most = min(inquiry.puzzle.max_strays, spare + inquiry.max_lost)
   if fewest > most { return none }
 
   var strays = fewest
   loop {
     lost = strays - spare
-    sweep = Sweep.new(inquiry, matches, Limits { strays, lost, faults: strays + lost }, edit budget)
+    avoidable_strays = strays - foreign
+    limits = Limits { strays, lost, avoidable_strays, avoidable_faults: avoidable_strays + lost }
+    sweep = Sweep.new(inquiry, matches, limits, edit budget)
     if sweep.items_read() == inquiry.puzzle.items.size { return sweep }
     if strays == most { return none }
     strays = min(strays + max(strays - fewest, 1), most)
@@ -42,9 +45,19 @@ internal fn longest_sweep<Item, Step>(
   plenty = puzzle.items.size + (puzzle.scripts.map(script => script.size).max() else 0)
   var faults = 0
   loop {
-    limits = Limits { strays: puzzle.max_strays, lost: inquiry.max_lost, faults }
+    limits = Limits {
+      strays: puzzle.max_strays,
+      lost: inquiry.max_lost,
+      avoidable_strays: faults,
+      avoidable_faults: faults,
+    }
+
     sweep = Sweep.new(inquiry, matches, limits, edit budget)
-    if sweep.items_read() == puzzle.items.size or faults == most { return sweep }
+    if sweep.items_read() == puzzle.items.size { return sweep }
+
+    // The next item is to blame if it was the allowances that stopped the sweep.
+    foreign = inquiry.foreign.among_first(sweep.items_read() + 1)
+    if foreign > puzzle.max_strays or foreign + faults >= most { return sweep }
     faults = if faults >= plenty { most } else { min(max(2 * faults, 1), most) }
   }
 }

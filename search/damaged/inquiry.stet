@@ -1,8 +1,14 @@
 // What the caller asked about a list that may be damaged.
 
 import ../puzzle { Puzzle }
+import ./foreign { Foreign }
 
-pub data Inquiry<Item, Step> { puzzle: Puzzle<Item, Step>, max_lost: Size, may_be_unfinished: Bool }
+pub data Inquiry<Item, Step> {
+  puzzle: Puzzle<Item, Step>,
+  max_lost: Size,
+  may_be_unfinished: Bool,
+  foreign: Foreign,
+}
 
 // How many more items there are than steps, which may be negative. It's none if more steps are
 // missing than may be lost.

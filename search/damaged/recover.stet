@@ -7,6 +7,7 @@ import ../comparable { Comparable }
 import ../puzzle { Puzzle }
 import ../twins { Twins }
 import ./deepening { finishing_sweep, longest_sweep }
+import ./foreign { Foreign }
 import ./inquiry { Inquiry }
 import ./position { Position }
 import ./reading { Reading }
@@ -24,7 +25,8 @@ pub fn recover<Item, Step: Comparable>(
 ) -> Finding fails OutOfBudget {
   var left = Budget.new(units)
   puzzle = Puzzle { items, scripts, max_strays, twins: Twins.new(scripts, edit left) }
-  inquiry = Inquiry { puzzle, max_lost, may_be_unfinished }
+  foreign = Foreign.new(puzzle, matches, edit left)
+  inquiry = Inquiry { puzzle, max_lost, may_be_unfinished, foreign }
   if not may_be_unfinished and finish_scripts(inquiry, matches, edit left) is some(finding) {
     return finding
   }

@@ -3,12 +3,13 @@
 
 import ../../damage_rules { StepId }
 import ../budget { Budget }
-import ../work { try_step }
+import ../work { first_match }
 import ./inquiry { Inquiry }
 import ./position { Position, move_overhead }
 
-// The readings that a sweep looks at.
-pub data Limits { strays: Size, lost: Size, faults: Int }
+// The readings that a sweep looks at. A stray or a fault is *avoidable* unless its item is known to
+// be foreign.
+pub data Limits { strays: Size, lost: Size, avoidable_strays: Int, avoidable_faults: Int }
 
 // A position, and the move that led to it from a node of the layer before.
 pub data Node { position: Position, parent: Size, matched: StepId? }
@@ -78,7 +79,9 @@ fn next_moves<Item, Step>(
 ) -> List<StepId?> {
   budget.spend(inquiry.puzzle.scripts.size + 1)
   item = inquiry.puzzle.items[from.items_read]
-  may_lose = min(limits.lost - from.lost, limits.faults - from.faults())
+  avoidable_strays = from.strays - inquiry.foreign.among_first(from.items_read + 1)
+  faults_left = limits.avoidable_faults - avoidable_strays - from.lost
+  may_lose = min(limits.lost - from.lost, faults_left)
   var moves = List<StepId?>(), is_expected = false
   for source, script in inquiry.puzzle.scripts {
     // Of several twins, the one that's nearest to a step loses the least on the way to it.
@@ -90,25 +93,10 @@ fn next_moves<Item, Step>(
     if step == done { is_expected = true }
   }
 
-  may_stray = from.strays < limits.strays and from.faults() < limits.faults
+  may_stray =
+    from.strays < limits.strays and avoidable_strays < limits.avoidable_strays and faults_left > 0
   if may_stray and not is_expected { moves.push(none) }
   moves
-}
-
-fn first_match<Item, Step>(
-  matches: pure fn(Item, Step) -> Bool,
-  item: Item,
-  script: [Step],
-  start: Size,
-  end: Int,
-  edit budget: Budget,
-) -> Size? {
-  for step in start..end {
-    budget.spend(1)
-    if try_step(matches, item, script[step]) { return step }
-  }
-
-  none
 }
 
 // Sorts nodes by their faults, and leaves out any that another covers.

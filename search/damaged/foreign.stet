@@ -1,0 +1,60 @@
+// A *foreign* item matches no step at all, so it's a stray in every reading. A noisy log has many,
+// and a sweep that knows of them can keep a much tighter limit on the other faults.
+
+import ../budget { Budget }
+import ../puzzle { Puzzle }
+import ../work { first_match }
+
+// It takes a call for every step to show that an item is foreign. That's only a shortcut, so once
+// it has cost this much, the rest of the list is left to the sweeps. It isn't a share of the
+// budget, since the reading that's returned would then depend on the budget.
+const worthwhile_units = 5_000_000
+
+// An item usually matches a step near where its script last matched, so those are tried first.
+const distances: [Size; 4] = [1, 16, 256, Size.max_items()]
+
+// counts[n] is how many of the first n items are foreign, as far as the list was looked at.
+pub type Foreign { counts: List<Size> }
+
+internal fn Foreign.new<Item, Step>(
+  puzzle: Puzzle<Item, Step>,
+  matches: pure fn(Item, Step) -> Bool,
+  edit budget: Budget,
+) -> Foreign {
+  at_start = budget.left
+  var counts: List<Size> = [0], count: Size = 0
+  var expected = List.filled(puzzle.scripts.size, Size(0))
+  for item in puzzle.items {
+    if count > puzzle.max_strays or at_start - budget.left > worthwhile_units { break }
+    if is_foreign(puzzle, matches, item, edit expected, edit budget) { count += 1 }
+    counts.push(count)
+  }
+
+  Foreign { counts }
+}
+
+// How many of the list's first items are known to be foreign.
+internal fn Foreign.among_first(self, items: Size) -> Size { @counts[min(items, @counts.size - 1)] }
+
+// For each script, expected is the step after the one that matched last.
+fn is_foreign<Item, Step>(
+  puzzle: Puzzle<Item, Step>,
+  matches: pure fn(Item, Step) -> Bool,
+  item: Item,
+  edit expected: List<Size>,
+  edit budget: Budget,
+) -> Bool {
+  for distance in distances {
+    budget.spend(puzzle.scripts.size + 1)
+    for source, script in puzzle.scripts {
+      if puzzle.twins.first_of(source) != source { continue }
+      start = max(expected[source] + 1 - distance, 0)
+      end = min(expected[source] + distance, script.size)
+      step = first_match(matches, item, script, start, end, edit budget) else continue
+      expected[source] = step + 1
+      return false
+    }
+  }
+
+  true
+}
