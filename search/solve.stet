@@ -45,9 +45,38 @@ pub fn solve<Item, Step: Comparable>(
 
   var left = Budget.new(units)
   problem = Puzzle { items, scripts, max_strays, twins: Twins.new(scripts, edit left) }
-  var search =
-    Search.new(problem, matches, edit left) else return diagnose(problem, matches, edit left)
-  end = search.find_end(matches, edit left) else return diagnose(problem, matches, edit left)
+  find_shuffle(problem, matches, edit left) else diagnose(problem, matches, edit left)
+}
+
+// Returns `:complete` or `:unsettled`, or none if the list has no complete reading.
+internal fn find_shuffle<Item, Step>(
+  problem: Puzzle<Item, Step>,
+  matches: pure fn(Item, Step) -> Bool,
+  edit left: Budget,
+) -> Outcome? {
+  proved require problem.twins.are_of(problem.scripts)
+  claim if succeeds and result is some(outcome) {
+    outcome is :complete(_) | :unsettled(_)
+      and readings_are_valid(problem.items, problem.scripts, matches, problem.max_strays, outcome)
+  }
+
+  claim if succeeds {
+    every other: List<Owner> {
+      if problem.has_complete_reading(matches, other) {
+        result is some(outcome) and allows_for(outcome, problem.items, problem.scripts, other)
+      }
+    }
+  }
+
+  claim if succeeds and result is some(:complete(found)) {
+    are_all_possible(problem.items, problem.scripts, matches, problem.max_strays, found.candidates)
+  }
+
+  claim work_done(problem.scripts.size) <= left.spent_since(old left)
+  claim if fails or result is some(:unsettled(_)) { Budget.spend failed _ }
+
+  var search = try Search.new(problem, matches, edit left)
+  end = try search.find_end(matches, edit left)
   owners = search.reading_to(end)
   proof complete.path_to_end_is_complete(search, matches, owners, end)
   candidates = search.find_candidates(matches, end, edit left) catch OutOfBudget(_) {

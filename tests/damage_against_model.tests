@@ -2,6 +2,7 @@ import random
 import untangle { Fate, Finding, Owner, Reading, Reconstruction, StepId }
 import ./against_model { binary_lists, random_case }
 import ./damage_model { Damaged }
+import ./model { Case }
 
 fn finding_of(case: Damaged, budget: Size = untangle.default_budget) -> Finding {
   untangle.reconstruct(
@@ -120,4 +121,21 @@ test "a smaller budget can lose a finding, but never changes it" (seed: u64) {
 
     budget += 1 + budget / 20
   }
+}
+
+test "a shuffle keeps its candidates and has every step seen, whatever is chosen" (seed: u64) {
+  var rng = random.new(seed)
+  Case { items, scripts, max_strays } = random_case(edit rng)
+  :complete(before) = untangle.attribute(items, scripts, (a, b) => b.has(a), max_strays) else return
+  case = Damaged {
+    items,
+    scripts,
+    max_strays: max_strays + rng.below(9),
+    max_lost: rng.below(9),
+    may_be_unfinished: rng.below(2) == 0,
+  }
+
+  :complete(found) = finding_of(case) else panic("not complete")
+  expect found.candidates == before.candidates
+  expect case.steps().all(id => found.certain_fate(id.source, id.step) == :seen)
 }

@@ -2,7 +2,7 @@
 
 import untangle { Finding, Owner, Reconstruction, StepId }
 import ./letters { step_names }
-import ./workloads { write_log }
+import ./workloads { jobs_with_shared_lines, write_log }
 
 // Each test runs with the allowances that it gives, and with far more.
 fn finding_of(
@@ -167,4 +167,31 @@ test "the line after one lost line too many is blamed, once the strays have run 
   expect finding is :mismatch(item, before)
     and lines[item] == "job 1.1252"
     and step_names(before.lost) == "0.500"
+}
+
+test "a shuffle that's too tangled to settle still gets a valid reading" {
+  scripts = jobs_with_shared_lines(40)
+  finding = untangle.reconstruct(
+    write_log(scripts).lines,
+    scripts,
+    (line, step) => line == step,
+    max_strays: 5,
+    budget: 1_000_000,
+    max_lost: 5,
+    may_be_unfinished: each(false, true),
+  )
+
+  expect finding is :unsettled(reading)
+    and reading.lost.is_empty()
+    and not reading.matched.has(none)
+}
+
+test "a noisy pool is settled, whether or not it lost lines" {
+  var written = pool()
+  losers = each(0, 3)
+  for worker in 0..losers { _ = written[worker].remove(1) }
+  found =
+    complete(finding_of(write_log(written, noise: 30).lines, pool(), 30, losers, each(false, true)))
+  expect found.reading.owners.count(owner => owner is :stray) == 30
+  expect found.reading.lost.map(id => id.step) == List.filled(losers, 1)
 }

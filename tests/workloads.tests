@@ -42,7 +42,7 @@ test "noise among distinct lines leaves every line certain" {
   expect found.owners == log.writers and found.uncertain_items().is_empty()
 }
 
-fn jobs_with_shared_lines(workers: Size) -> List<List<Text>> {
+pub fn jobs_with_shared_lines(workers: Size) -> List<List<Text>> {
   List.filled_by(workers, worker => ["start", "job {worker}", "ok", "done {worker}"])
 }
 

@@ -11,6 +11,7 @@ import ./foreign { Foreign }
 import ./inquiry { Inquiry }
 import ./position { Position }
 import ./reading { Reading }
+import ./shuffle { try_as_shuffle }
 import ./sweep { Sweep }
 import ./ties { tally_readings }
 
@@ -25,6 +26,8 @@ pub fn recover<Item, Step: Comparable>(
 ) -> Finding fails OutOfBudget {
   var left = Budget.new(units)
   puzzle = Puzzle { items, scripts, max_strays, twins: Twins.new(scripts, edit left) }
+  if try_as_shuffle(puzzle, matches, edit left) is some(finding) { return finding }
+
   foreign = Foreign.new(puzzle, matches, edit left)
   inquiry = Inquiry { puzzle, max_lost, may_be_unfinished, foreign }
   if not may_be_unfinished and finish_scripts(inquiry, matches, edit left) is some(finding) {
