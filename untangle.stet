@@ -199,6 +199,8 @@ pub fn reconstruct<Item, Step: Comparable>(
   max_lost: Size = 0,
   may_be_unfinished: Bool = false,
 ) -> Finding {
+  claim before Budget.new(units) { units == budget }
+
   recover(
     items, scripts, matches, max_strays, max_lost, may_be_unfinished, budget,
   ) catch OutOfBudget(_) {

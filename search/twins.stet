@@ -98,8 +98,21 @@ internal fn Twins.ceiling(self, steps_done: [Size], source: Size) -> Size? {
 internal fn Twins.floors(self, steps_done: [Size]) -> List<Size> {
   proved require steps_done.size == @size()
 
+  claim result.size == steps_done.size
+  claim every source, floor in result {
+    every step: Size { @are_behind(steps_done, source, step) == (floor <= step) }
+  }
+
   var floors = List.filled(steps_done.size, Size(0))
   for source, twin in @previous {
+    invariant floors.size == steps_done.size and every earlier, floor in floors {
+      (every later in 0..source {
+        if @previous[later] == earlier { steps_done[later] <= floor }
+      })
+        and (floor == 0
+          or any later in 0..source { @previous[later] == earlier and steps_done[later] == floor })
+    }
+
     if twin is some(earlier) { floors[earlier] = max(floors[earlier], steps_done[source]) }
   }
 

@@ -11,7 +11,7 @@ pub fn try_step<Item, Step>(matches: pure fn(Item, Step) -> Bool, item: Item, st
 }
 
 // The first step in start..end that an item matches. It pays for each one that it tries.
-pub fn first_match<Item, Step>(
+internal fn first_match<Item, Step>(
   matches: pure fn(Item, Step) -> Bool,
   item: Item,
   script: [Step],
@@ -19,6 +19,16 @@ pub fn first_match<Item, Step>(
   end: Int,
   edit budget: Budget,
 ) -> Size? {
+  proved require end <= script.size
+  claim if succeeds and result is some(step) { start <= step < end and matches(item, script[step]) }
+  claim if succeeds {
+    every step in start..end {
+      if matches(item, script[step]) { result is some(first) and first <= step }
+    }
+  }
+
+  claim try_step.calls.size <= budget.spent_since(old budget)
+
   for step in start..end {
     budget.spend(1)
     if try_step(matches, item, script[step]) { return step }

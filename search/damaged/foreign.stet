@@ -1,9 +1,13 @@
 // A *foreign* item matches no step at all, so it's a stray in every reading. A noisy log has many,
 // and a sweep that knows of them can keep a much tighter limit on the other faults.
 
+part proofs/foreign
+
+import ../../damage_rules { StepId, strays_in }
 import ../budget { Budget }
 import ../puzzle { Puzzle }
 import ../work { first_match }
+import ./proofs/readings { all_but_last, explains, follows, one_more, one_more_follows }
 
 // It takes a call for every step to show that an item is foreign. That's only a shortcut, so once
 // it has cost this much, the rest of the list is left to the sweeps. It isn't a share of the
@@ -11,20 +15,28 @@ import ../work { first_match }
 const worthwhile_units = 5_000_000
 
 // An item usually matches a step near where its script last matched, so those are tried first.
-const distances: [Size; 4] = [1, 16, 256, Size.max_items()]
+const distances: [Size; 4] = [1, 16, 256, Size.largest()]
 
 // counts[n] is how many of the first n items are foreign, as far as the list was looked at.
 pub type Foreign { counts: List<Size> }
+  claim @counts.size > 0 and @counts[0] == 0
 
 internal fn Foreign.new<Item, Step>(
   puzzle: Puzzle<Item, Step>,
   matches: pure fn(Item, Step) -> Bool,
   edit budget: Budget,
 ) -> Foreign {
+  proved require puzzle.twins.are_of(puzzle.scripts)
+  claim if succeeds { result.are_of(puzzle, matches) }
+
   at_start = budget.left
   var counts: List<Size> = [0], count: Size = 0
   var expected = List.filled(puzzle.scripts.size, Size(0))
-  for item in puzzle.items {
+  for index, item in puzzle.items {
+    invariant counts.size == index + 1 and counts[0] == 0 and counts[index] == count <= index
+    invariant every step in expected { step <= Size.max_items() }
+    invariant expected.size == puzzle.scripts.size and count_only_foreign(counts, puzzle, matches)
+
     if count > puzzle.max_strays or at_start - budget.left > worthwhile_units { break }
     if is_foreign(puzzle, matches, item, edit expected, edit budget) { count += 1 }
     counts.push(count)
@@ -44,9 +56,20 @@ fn is_foreign<Item, Step>(
   edit expected: List<Size>,
   edit budget: Budget,
 ) -> Bool {
-  for distance in distances {
+  proved require puzzle.twins.are_of(puzzle.scripts) and expected.size == puzzle.scripts.size
+  proved require every step in expected { step <= Size.max_items() }
+  claim expected.size == puzzle.scripts.size and every step in expected { step <= Size.max_items() }
+  claim if succeeds and result { fits_none(puzzle.scripts, matches, item) }
+
+  for round, distance in distances {
+    invariant if round == distances.size { fits_none(puzzle.scripts, matches, item) }
+
     budget.spend(puzzle.scripts.size + 1)
     for source, script in puzzle.scripts {
+      invariant if round == distances.size - 1 {
+        fits_none(puzzle.scripts[..source], matches, item)
+      }
+
       if puzzle.twins.first_of(source) != source { continue }
       start = max(expected[source] + 1 - distance, 0)
       end = min(expected[source] + distance, script.size)

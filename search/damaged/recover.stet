@@ -24,6 +24,8 @@ pub fn recover<Item, Step: Comparable>(
   may_be_unfinished: Bool,
   units: Size,
 ) -> Finding fails OutOfBudget {
+  claim if fails { Budget.spend failed _ }
+
   var left = Budget.new(units)
   puzzle = Puzzle { items, scripts, max_strays, twins: Twins.new(scripts, edit left) }
   if try_as_shuffle(puzzle, matches, edit left) is some(finding) { return finding }

@@ -202,3 +202,96 @@ pub proof fn order_keeps_reading<Item, Step>(
     order_keeps_reading(twins, items, scripts, matches, max_strays, owners, from + 1)
   }
 }
+
+// The rest is for readings that pass over steps. They're compared by how far each source has got.
+
+pub spec fn Twins.are_twins(self, a: Int, b: Int) -> Bool {
+  0 <= a < @first.size and 0 <= b < @first.size and @first[a] == @first[b]
+}
+
+// Whether no source has done more steps than the twin before it.
+pub spec fn Twins.are_in_step(self, steps_done: [Int]) -> Bool {
+  steps_done.size == @previous.size and every source, twin in @previous {
+    if twin is some(earlier) { steps_done[source] <= steps_done[earlier] }
+  }
+}
+
+pub spec fn Twins.first_ahead(self, steps_done: [Int]) -> Int? {
+  require steps_done.size == @size()
+  claim if result is some(later) {
+    0 <= later < @size()
+      and @previous[later] is some(earlier)
+      and steps_done[earlier] < steps_done[later]
+  } else {
+    @are_in_step(steps_done)
+  }
+
+  range_list(0, @size()).find_where(source => {
+    @previous[source] is some(earlier) and steps_done[earlier] < steps_done[source]
+  })
+}
+
+// Whether the twin after source, if there is one, has yet to get past a step.
+pub spec fn Twins.are_behind(self, steps_done: [Int], source: Size, step: Int) -> Bool {
+  steps_done.size == @previous.size and every later, twin in @previous {
+    if twin == source { steps_done[later] <= step }
+  }
+}
+
+// The last twin that's past a step, given that source is.
+pub spec fn Twins.last_past(self, steps_done: [Int], source: Size, step: Int) -> Size {
+  opaque
+
+  claim if @are_in_step(steps_done) and source < @size() and step < steps_done[source] {
+    @are_twins(source, result)
+      and step < steps_done[result] <= steps_done[source]
+      and @are_behind(steps_done, result, step)
+  }
+
+  decreases max(@size() - source, 0)
+
+  if steps_done.size != @size() { return source }
+  later = range_list(0, @size())
+    .find_where(other => { @previous[other] == source and step < steps_done[other] })
+
+  if later is some(next) { @last_past(steps_done, next, step) } else { source }
+}
+
+// Whether the twin before source, if there is one, is past a step.
+pub spec fn Twins.are_ahead(self, steps_done: [Int], source: Size, step: Int) -> Bool {
+  steps_done.size == @previous.size
+    and source < @previous.size
+    and if @previous[source] is some(earlier) { step < steps_done[earlier] }
+}
+
+// The first twin that isn't past a step, given that source isn't.
+pub spec fn Twins.first_short_of(self, steps_done: [Int], source: Size, step: Int) -> Size {
+  require steps_done.size == @size(), source < @size(), steps_done[source] <= step
+  claim @are_twins(source, result)
+    and steps_done[result] <= step
+    and @are_ahead(steps_done, result, step)
+  decreases source
+
+  if @previous[source] is some(earlier) and steps_done[earlier] <= step {
+    @first_short_of(steps_done, earlier, step)
+  } else {
+    source
+  }
+}
+
+pub proof fn earlier_twin_has_room(
+  twins: Twins,
+  done: [Int],
+  room: [Int],
+  source: Size,
+  step: Int,
+) {
+  require done.size == twins.size(), source < twins.size(), done[source] <= step
+  require twins.are_in_step(room)
+  claim room[source] <= room[twins.first_short_of(done, source, step)]
+  decreases source
+
+  if twins.before(:source(source)) is some(earlier) and done[earlier] <= step {
+    earlier_twin_has_room(twins, done, room, earlier, step)
+  }
+}

@@ -1,0 +1,67 @@
+// Why every reading has a stray for each foreign item.
+
+part of foreign
+
+spec fn fits_none<Item, Step>(
+  scripts: [List<Step>],
+  matches: pure fn(Item, Step) -> Bool,
+  item: Item,
+) -> Bool {
+  every script in scripts {
+    every step in script { not matches(item, step) }
+  }
+}
+
+spec fn count_only_foreign<Item, Step>(
+  counts: [Size],
+  puzzle: Puzzle<Item, Step>,
+  matches: pure fn(Item, Step) -> Bool,
+) -> Bool {
+  every index, item in puzzle.items {
+    if index + 1 < counts.size and counts[index + 1] != counts[index] {
+      counts[index + 1] == counts[index] + 1 and fits_none(puzzle.scripts, matches, item)
+    }
+  }
+}
+
+pub spec fn Foreign.are_of<Item, Step>(
+  self,
+  puzzle: Puzzle<Item, Step>,
+  matches: pure fn(Item, Step) -> Bool,
+) -> Bool {
+  opaque
+
+  count_only_foreign(@counts, puzzle, matches)
+}
+
+pub spec fn Foreign.count(self, items: Int) -> Int { @counts[min(max(items, 0), @counts.size - 1)] }
+
+pub proof fn only_strays_are_foreign<Item, Step>(
+  foreign: Foreign,
+  puzzle: Puzzle<Item, Step>,
+  matches: pure fn(Item, Step) -> Bool,
+  item: Int,
+  matched: StepId?,
+) {
+  require foreign.are_of(puzzle, matches), explains(puzzle, matches, item, matched)
+  claim 0 <= foreign.count(item + 1) - foreign.count(item) <= Int(matched is none)
+}
+
+pub proof fn foreign_items_are_strays<Item, Step>(
+  foreign: Foreign,
+  puzzle: Puzzle<Item, Step>,
+  matches: pure fn(Item, Step) -> Bool,
+  reading: [StepId?],
+) {
+  require foreign.are_of(puzzle, matches), follows(puzzle, matches, reading)
+  claim foreign.count(reading.size) <= strays_in(reading)
+  decreases reading.size
+
+  if reading.size > 0 {
+    spec last = reading[reading.size - 1]
+    one_more(all_but_last(reading), last)
+    one_more_follows(puzzle, matches, all_but_last(reading), last)
+    only_strays_are_foreign(foreign, puzzle, matches, reading.size - 1, last)
+    foreign_items_are_strays(foreign, puzzle, matches, all_but_last(reading))
+  }
+}
