@@ -25,6 +25,11 @@ pub spec fn Position.is_level_with(self, other: Position) -> Bool {
   @items_read == other.items_read and @steps_done.size == other.steps_done.size
 }
 
+pub spec fn Position.is_inside<Step>(self, scripts: [List<Step>]) -> Bool {
+  @steps_done.size == scripts.size
+    and every source, done in @steps_done { done <= scripts[source].size }
+}
+
 pub fn Position.start(script_count: Size) -> Position {
   claim result.items_read == 0 and result.strays == 0 and result.steps_done.size == script_count
   claim every done in result.steps_done { done == 0 }

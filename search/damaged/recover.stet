@@ -77,6 +77,6 @@ fn settle<Item, Step>(
     return :unsettled(reading)
   }
 
-  candidates = tally.candidates(inquiry.puzzle)
-  :complete(Reconstruction { reading, candidates, fates: tally.fates_by_source(inquiry.puzzle) })
+  (candidates, fates) = tally.with_twins(inquiry.puzzle)
+  :complete(Reconstruction { reading, candidates, fates })
 }

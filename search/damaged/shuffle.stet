@@ -17,6 +17,8 @@ internal fn try_as_shuffle<Item, Step>(
   matches: pure fn(Item, Step) -> Bool,
   edit budget: Budget,
 ) -> Finding? {
+  proved require puzzle.twins.are_of(puzzle.scripts)
+
   // A twin's line can stand in for a missed one, so in a pool that search would try every way to
   // waste its strays.
   spare = try puzzle.spare_items()
@@ -35,6 +37,8 @@ internal fn try_as_shuffle<Item, Step>(
 
 // Whether any workers that have something to do follow the same script.
 fn has_pool<Item, Step>(puzzle: Puzzle<Item, Step>) -> Bool {
+  proved require puzzle.twins.size() == puzzle.scripts.size
+
   for source, script in puzzle.scripts {
     if not script.is_empty() and puzzle.twins.first_of(source) != source { return true }
   }

@@ -187,7 +187,9 @@ fn best_of(take nodes: List<Node>, edit budget: Budget) -> List<Node> {
     and every node in nodes { node.position.is_level_with(nodes[0].position) }
   claim if succeeds { are_best_of(result, old nodes) }
 
-  nodes.sort_by(node => (node.position.faults(), node.position.steps_done[..]))
+  // The first sort puts equal positions next to each other, and the second leaves them there.
+  nodes.sort_by(node => node.position.steps_done[..])
+  nodes.sort_by(node => node.position.faults())
   spec sorted = nodes
   var kept = List<Node>()
   for index, node in take nodes {

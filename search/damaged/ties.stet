@@ -4,13 +4,26 @@
 // and without getting past its steps_done. A sweep can tell whether that's possible, so the walk
 // never leaves the valid readings.
 
-import ../../damage_rules { StepId }
+part proofs/ties
+
+import ../../damage_rules { Fact, StepId, is_seen, owner_of }
 import ../budget { Budget }
+import ../puzzle { Puzzle }
 import ../work { try_step }
 import ./inquiry { Inquiry }
 import ./position { Position, move_overhead }
-import ./sweep { Node, Sweep }
-import ./tally { Tally }
+import ./proofs/goal { Goal, cover_saves_faults }
+import ./proofs/readings {
+  all_but_last, cover_meets_goal, meets, one_more, one_more_follows, seen_is_through, trimmed,
+}
+import ./proofs/trades {
+  is_way_back, last_move, partner, rest_of, swap_keeps_seen, take_back, way_back_keeps_order,
+}
+import ./sweep {
+  Node, Sweep, is_covered_by, is_placed, layers_are_placed, met_goal_is_covered, trail_is_reading,
+  way_back_keeps_limits,
+}
+import ./tally { Tally, is_fate_fact, is_owner_fact }
 
 internal fn tally_readings<Item, Step>(
   inquiry: Inquiry<Item, Step>,
@@ -19,79 +32,276 @@ internal fn tally_readings<Item, Step>(
   ends: [Position],
   edit budget: Budget,
 ) -> Tally {
+  proved require sweep.is_of(inquiry, matches) and sweep.items_read() == inquiry.puzzle.items.size
+  proved require every end in ends { is_goal(inquiry, sweep, end, sweep.items_read()) }
+  claim if succeeds {
+    result.fits(inquiry.puzzle) and every fact: Fact {
+      result.has(inquiry.puzzle, fact) == any end in ends {
+        is_beyond(inquiry.puzzle, end, fact)
+          or is_evident(inquiry.puzzle, matches, end.goal(), fact)
+      }
+    }
+  }
+
+  proof layers_are_placed(sweep, inquiry, matches, 0)
   puzzle = inquiry.puzzle
   var tally = Tally.new(puzzle, edit budget)
-  for end in ends {
-    for source, done in end.steps_done {
-      tally.add_fate(puzzle, source, done, puzzle.scripts[source].size, :not_reached, edit budget)
+  for index, end in ends {
+    invariant tally.fits(puzzle) and every fact: Fact {
+      tally.has(puzzle, fact) == any done in ends[..index] { is_beyond(puzzle, done, fact) }
     }
+
+    add_not_reached(edit tally, puzzle, end, edit budget)
   }
 
-  var goals = Set.of(ends)
+  var goals = copy ends
+  spec at_ends = tally
   for item in reverse 0..puzzle.items.size {
-    var earlier = Set<Position>()
-    for goal in goals {
-      go_back(inquiry, matches, sweep.layer(item), goal, edit earlier, edit tally, edit budget)
+    invariant tally.fits(puzzle) and every goal in goals { is_goal(inquiry, sweep, goal, item) }
+    invariant every fact: Fact {
+      is_known(puzzle, matches, tally, goals, fact)
+        == is_known(puzzle, matches, at_ends, ends, fact)
     }
 
-    goals = earlier
+    goals = go_back(inquiry, matches, sweep, goals, item, edit tally, edit budget)
   }
 
-  // No items are left for the steps that these goals still have room for.
-  for goal in goals {
-    for source, done in goal.steps_done {
-      tally.add_fate(puzzle, source, 0, done, :lost, edit budget)
+  spec at_start = tally
+  for index, goal in goals {
+    invariant tally.fits(puzzle) and every fact: Fact {
+      tally.has(puzzle, fact) == is_known(puzzle, matches, at_start, goals[..index], fact)
     }
+
+    proof all_is_lost_at_start(puzzle, matches, goal)
+    add_all_lost(edit tally, puzzle, goal, edit budget)
   }
 
   tally
 }
 
-// Tallies each way to account for the last item before a goal, and adds the goal that it leaves.
-// The layer has read one item fewer than the goal.
+fn add_not_reached<Item, Step>(
+  edit tally: Tally,
+  puzzle: Puzzle<Item, Step>,
+  end: Position,
+  edit budget: Budget,
+) {
+  proved require tally.fits(puzzle) and end.is_inside(puzzle.scripts)
+  claim if succeeds {
+    tally.fits(puzzle) and every fact: Fact {
+      tally.has(puzzle, fact) == ((old tally).has(puzzle, fact) or is_beyond(puzzle, end, fact))
+    }
+  }
+
+  for source, done in end.steps_done {
+    invariant tally.fits(puzzle) and every fact: Fact {
+      tally.has(puzzle, fact)
+        == ((old tally).has(puzzle, fact) or any other in 0..source {
+          is_fate_fact(
+            puzzle,
+            fact,
+            other,
+            end.steps_done[other],
+            puzzle.scripts[other].size,
+            :not_reached,
+          )
+        })
+    }
+
+    tally.add_fate(puzzle, source, done, puzzle.scripts[source].size, :not_reached, edit budget)
+  }
+}
+
+// At the start of the list, no items are left for the steps that a goal still has room for.
+fn add_all_lost<Item, Step>(
+  edit tally: Tally,
+  puzzle: Puzzle<Item, Step>,
+  goal: Position,
+  edit budget: Budget,
+) {
+  proved require tally.fits(puzzle) and goal.is_inside(puzzle.scripts)
+  claim if succeeds {
+    tally.fits(puzzle) and every fact: Fact {
+      tally.has(puzzle, fact)
+        == ((old tally).has(puzzle, fact) or is_lost_within(puzzle, goal, fact))
+    }
+  }
+
+  for source, done in goal.steps_done {
+    invariant tally.fits(puzzle) and every fact: Fact {
+      tally.has(puzzle, fact)
+        == ((old tally).has(puzzle, fact) or any other in 0..source {
+          is_fate_fact(puzzle, fact, other, 0, goal.steps_done[other], :lost)
+        })
+    }
+
+    tally.add_fate(puzzle, source, 0, done, :lost, edit budget)
+  }
+}
+
+// Tallies each way to account for the item that's just before the goals, and returns the goals that
+// those leave.
 fn go_back<Item, Step>(
   inquiry: Inquiry<Item, Step>,
   matches: pure fn(Item, Step) -> Bool,
-  layer: [Node],
+  sweep: Sweep,
+  goals: [Position],
+  item: Size,
+  edit tally: Tally,
+  edit budget: Budget,
+) -> List<Position> {
+  proved require sweep.is_of(inquiry, matches) and item < sweep.items_read()
+  proved require tally.fits(inquiry.puzzle)
+  proved require every goal in goals { is_goal(inquiry, sweep, goal, item + 1) }
+  claim if succeeds {
+    tally.fits(inquiry.puzzle) and every goal in result { is_goal(inquiry, sweep, goal, item) }
+  }
+
+  claim if succeeds {
+    every fact: Fact {
+      is_known(inquiry.puzzle, matches, tally, result, fact)
+        == is_known(inquiry.puzzle, matches, old tally, goals, fact)
+    }
+  }
+
+  var earlier = Set<Position>()
+  for index, goal in goals {
+    invariant tally.fits(inquiry.puzzle)
+    invariant every before in earlier.keys() { is_goal(inquiry, sweep, before, item) }
+    invariant every fact: Fact {
+      is_known(inquiry.puzzle, matches, tally, earlier.keys(), fact)
+        == is_known(inquiry.puzzle, matches, old tally, goals[..index], fact)
+    }
+
+    go_back_from(inquiry, matches, sweep, goal, edit earlier, edit tally, edit budget)
+  }
+
+  earlier.keys()
+}
+
+fn go_back_from<Item, Step>(
+  inquiry: Inquiry<Item, Step>,
+  matches: pure fn(Item, Step) -> Bool,
+  sweep: Sweep,
   goal: Position,
   edit earlier: Set<Position>,
   edit tally: Tally,
   edit budget: Budget,
 ) {
+  proved require sweep.is_of(inquiry, matches) and 0 < goal.items_read <= sweep.items_read()
+  proved require tally.fits(inquiry.puzzle) and is_goal(inquiry, sweep, goal, goal.items_read)
+  proved require every before in earlier.keys() {
+    is_goal(inquiry, sweep, before, goal.items_read - 1)
+  }
+
+  claim if succeeds {
+    tally.fits(inquiry.puzzle)
+      and every before in earlier.keys() { is_goal(inquiry, sweep, before, goal.items_read - 1) }
+  }
+
+  claim if succeeds {
+    every fact: Fact {
+      is_known(inquiry.puzzle, matches, tally, earlier.keys(), fact)
+        == (is_known(inquiry.puzzle, matches, old tally, (old earlier).keys(), fact)
+          or is_evident(inquiry.puzzle, matches, goal.goal(), fact))
+    }
+  }
+
   puzzle = inquiry.puzzle
-  for matched in last_moves(inquiry, matches, layer, goal, edit budget) {
+  proof layers_are_placed(sweep, inquiry, matches, goal.items_read - 1)
+  layer = sweep.layer(goal.items_read - 1)
+  moves = last_moves(puzzle, matches, layer, goal, edit budget)
+  for index, matched in moves {
+    invariant tally.fits(puzzle)
+    invariant every before in earlier.keys() {
+      is_goal(inquiry, sweep, before, goal.items_read - 1)
+    }
+
+    invariant every fact: Fact {
+      is_known(puzzle, matches, tally, earlier.keys(), fact)
+        == (is_known(puzzle, matches, old tally, (old earlier).keys(), fact)
+          or any move in moves[..index] { yields(puzzle, matches, layer, goal.goal(), move, fact) })
+    }
+
     budget.spend(puzzle.scripts.size + move_overhead)
     before = goal.before(matched)
     if not can_be_met(before, layer, edit budget) { continue }
 
-    tally.add_owner(puzzle, before.items_read, matched)
-    if matched is some(StepId { source, step }) {
-      tally.add_fate(puzzle, source, step, step + 1, :seen, edit budget)
-      tally.add_fate(puzzle, source, step + 1, goal.steps_done[source], :lost, edit budget)
-    }
-
+    proof way_back_keeps_order(puzzle, matches, goal.goal(), matched)
+    proof way_back_keeps_limits(inquiry, matches, sweep.limits, goal.goal(), matched)
+    add_move(edit tally, puzzle, goal, matched, edit budget)
     earlier.put(before)
   }
+
+  proof moves_yield_all(sweep, inquiry, matches, goal, moves)
+}
+
+fn add_move<Item, Step>(
+  edit tally: Tally,
+  puzzle: Puzzle<Item, Step>,
+  goal: Position,
+  matched: StepId?,
+  edit budget: Budget,
+) {
+  proved require tally.fits(puzzle) and goal.is_inside(puzzle.scripts)
+  proved require 0 < goal.items_read <= puzzle.items.size and goal.goal().has_source_of(matched)
+  proved require if matched is some(id) { id.step < goal.steps_done[id.source] }
+  claim if succeeds {
+    tally.fits(puzzle) and every fact: Fact {
+      tally.has(puzzle, fact)
+        == ((old tally).has(puzzle, fact) or reveals(puzzle, goal.goal(), matched, fact))
+    }
+  }
+
+  tally.add_owner(puzzle, goal.items_read - 1, matched)
+  StepId { source, step } = matched else return
+  tally.add_fate(puzzle, source, step, step + 1, :seen, edit budget)
+  tally.add_fate(puzzle, source, step + 1, goal.steps_done[source], :lost, edit budget)
 }
 
 // The ways to account for the last item before a goal that leave enough faults for the layer.
 fn last_moves<Item, Step>(
-  inquiry: Inquiry<Item, Step>,
+  puzzle: Puzzle<Item, Step>,
   matches: pure fn(Item, Step) -> Bool,
   layer: [Node],
   goal: Position,
   edit budget: Budget,
 ) -> List<StepId?> {
-  budget.spend(inquiry.puzzle.scripts.size + layer.size)
-  item = inquiry.puzzle.items[goal.items_read - 1]
-  var moves = List<StepId?>(), may_lose = -1
-  for node in layer { may_lose = max(may_lose, goal.lost - node.position.lost) }
+  proved require puzzle.twins.are_of(puzzle.scripts) and goal.is_inside(puzzle.scripts)
+  proved require 0 < goal.items_read <= puzzle.items.size
+  claim if succeeds {
+    every matched: StepId? {
+      result.has(matched) == is_worth_trying(puzzle, matches, layer, goal.goal(), matched)
+    }
+  }
+
+  budget.spend(puzzle.scripts.size + layer.size)
+  item = puzzle.items[goal.items_read - 1]
+  fewest_lost = layer.map(node => node.position.lost).min() else return []
 
   // Of several twins, the one that's nearest to a step leaves the others the most room.
-  floors = inquiry.puzzle.twins.floors(goal.steps_done)
-  for source, script in inquiry.puzzle.scripts {
+  floors = puzzle.twins.floors(goal.steps_done)
+  var moves = List<StepId?>()
+  for source, script in puzzle.scripts {
+    invariant every matched: StepId? {
+      moves.has(matched)
+        == (matched is some(id)
+          and id.source < source
+          and is_worth_trying(puzzle, matches, layer, goal.goal(), matched))
+    }
+
     done = goal.steps_done[source]
-    for step in max(floors[source], done - 1 - may_lose)..done {
+    first = max(floors[source], done - 1 - (goal.lost - fewest_lost))
+    spec others = moves
+    for step in first..done {
+      invariant every matched: StepId? {
+        moves.has(matched)
+          == (others.has(matched)
+            or (matched is some(id)
+              and id.source == source
+              and first <= id.step < step
+              and matches(item, script[id.step])))
+      }
+
       budget.spend(1)
       if try_step(matches, item, script[step]) { moves.push(StepId { source, step }) }
     }
@@ -102,6 +312,9 @@ fn last_moves<Item, Step>(
 }
 
 fn can_be_met(goal: Position, layer: [Node], edit budget: Budget) -> Bool {
+  proved require every node in layer { node.position.is_level_with(goal) }
+  claim if succeeds { result == is_covered_by(goal.goal(), layer) }
+
   for node in layer {
     budget.spend(goal.steps_done.size)
     if node.position.covers(goal) { return true }

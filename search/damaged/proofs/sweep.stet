@@ -22,9 +22,7 @@ pub spec fn is_placed<Item, Step>(
   limits: Limits,
   position: Position,
 ) -> Bool {
-  limits.allow(inquiry, position.goal())
-    and position.steps_done.size == inquiry.puzzle.scripts.size
-    and every source, done in position.steps_done { done <= inquiry.puzzle.scripts[source].size }
+  limits.allow(inquiry, position.goal()) and position.is_inside(inquiry.puzzle.scripts)
 }
 
 pub spec fn are_placed<Item, Step>(
