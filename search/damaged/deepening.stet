@@ -1,9 +1,16 @@
 // A sweep costs more the more faults it allows. So these start with few, and double them until
 // that's enough. The cost then depends on the faults that a list has, and not on the allowances.
 
+part proofs/deepening
+
+import ../../damage_rules { StepId, strays_in }
 import ../budget { Budget }
+import ./foreign { counts_grow, foreign_items_are_strays }
 import ./inquiry { Inquiry }
-import ./sweep { Limits, Sweep }
+import ./proofs/goal { Goal, cover_saves_faults, goal_of }
+import ./proofs/readings { follows, sees_no_more_than_there_is, stays_in_scripts }
+import ./proofs/trades { has_tidy_copy, is_tidy_copy }
+import ./sweep { Limits, Sweep, layers_are_placed, met_goal_is_covered, trail_is_reading }
 
 // Returns a sweep of the whole list in which every script can still be finished, or none if the
 // allowances rule that out. The list has spare items more than the scripts have steps.
@@ -13,6 +20,20 @@ internal fn finishing_sweep<Item, Step>(
   spare: Int,
   edit budget: Budget,
 ) -> Sweep? {
+  proved require inquiry.is_sound(matches) and not inquiry.may_be_unfinished
+  proved require -inquiry.max_lost <= spare and spare == inquiry.exact_spare()
+  claim if succeeds and result is some(sweep) {
+    sweep.is_of(inquiry, matches)
+      and sweep.items_read() == inquiry.puzzle.items.size
+      and are_finishing_limits(inquiry, sweep.limits)
+  }
+
+  claim if succeeds and result is none {
+    every reading: List<StepId?> { not inquiry.has_complete(matches, reading) }
+  }
+
+  proof complete_strays_are_bounded(inquiry, matches)
+
   // Each stray beyond the spare items leaves a step without an item, so strays settle every limit.
   foreign = inquiry.foreign.among_first(inquiry.puzzle.items.size)
   fewest = max(spare, foreign)
@@ -21,11 +42,15 @@ internal fn finishing_sweep<Item, Step>(
 
   var strays = fewest
   loop {
+    invariant fewest <= strays <= most
+    decreases most - strays
+
     lost = strays - spare
     avoidable_strays = strays - foreign
     limits = Limits { strays, lost, avoidable_strays, avoidable_faults: avoidable_strays + lost }
     sweep = Sweep.new(inquiry, matches, limits, edit budget)
     if sweep.items_read() == inquiry.puzzle.items.size { return sweep }
+    proof widest_sweep_misses_nothing(sweep, inquiry, matches)
     if strays == most { return none }
     strays = min(strays + max(strays - fewest, 1), most)
   }
@@ -37,6 +62,13 @@ internal fn longest_sweep<Item, Step>(
   matches: pure fn(Item, Step) -> Bool,
   edit budget: Budget,
 ) -> Sweep {
+  proved require inquiry.is_sound(matches)
+  claim if succeeds {
+    result.is_of(inquiry, matches)
+      and are_open_limits(inquiry, result.limits)
+      and inquiry.has_best(matches, result.trail(result.items_read(), 0))
+  }
+
   puzzle = inquiry.puzzle
   most = puzzle.max_strays + inquiry.max_lost
 
@@ -45,6 +77,9 @@ internal fn longest_sweep<Item, Step>(
   plenty = puzzle.items.size + (puzzle.scripts.map(script => script.size).max() else 0)
   var faults = 0
   loop {
+    invariant 0 <= faults <= most
+    decreases most - faults
+
     limits = Limits {
       strays: puzzle.max_strays,
       lost: inquiry.max_lost,
@@ -53,6 +88,7 @@ internal fn longest_sweep<Item, Step>(
     }
 
     sweep = Sweep.new(inquiry, matches, limits, edit budget)
+    proof conclusive_sweep_has_best(sweep, inquiry, matches)
     if sweep.items_read() == puzzle.items.size { return sweep }
 
     // The next item is to blame if it was the allowances that stopped the sweep.

@@ -65,3 +65,20 @@ pub proof fn foreign_items_are_strays<Item, Step>(
     foreign_items_are_strays(foreign, puzzle, matches, all_but_last(reading))
   }
 }
+
+pub proof fn counts_grow<Item, Step>(
+  foreign: Foreign,
+  puzzle: Puzzle<Item, Step>,
+  matches: pure fn(Item, Step) -> Bool,
+  fewer: Int,
+  more: Int,
+) {
+  require foreign.are_of(puzzle, matches), 0 <= fewer <= more <= puzzle.items.size
+  claim foreign.count(fewer) <= foreign.count(more)
+  decreases more - fewer
+
+  if fewer < more {
+    only_strays_are_foreign(foreign, puzzle, matches, more - 1, none)
+    counts_grow(foreign, puzzle, matches, fewer, more - 1)
+  }
+}

@@ -116,6 +116,19 @@ pub proof fn stays_in_scripts<Item, Step>(
   }
 }
 
+pub proof fn sees_no_more_than_there_is<Item, Step>(
+  puzzle: Puzzle<Item, Step>,
+  matches: pure fn(Item, Step) -> Bool,
+  reading: [StepId?],
+) {
+  require follows(puzzle, matches, reading)
+  claim reading.size - strays_in(reading)
+    <= goal_of(reading, puzzle.scripts.size).steps_done.sum()
+    <= puzzle.scripts.sum(script => script.size)
+
+  stays_in_scripts(puzzle, matches, reading)
+}
+
 pub proof fn seen_is_through<Item, Step>(
   puzzle: Puzzle<Item, Step>,
   matches: pure fn(Item, Step) -> Bool,

@@ -1,0 +1,56 @@
+// The rules of damage_rules.stet, as they apply to an inquiry.
+
+part of inquiry
+
+pub spec fn Inquiry.choices(self) -> Choices {
+  Choices {
+    max_strays: @puzzle.max_strays,
+    max_lost: @max_lost,
+    may_be_unfinished: @may_be_unfinished,
+  }
+}
+
+// Whether what has been worked out about the list and the scripts is true of them.
+pub spec fn Inquiry.is_sound(self, matches: pure fn(Item, Step) -> Bool) -> Bool {
+  @puzzle.twins.are_of(@puzzle.scripts) and @foreign.are_of(@puzzle, matches)
+}
+
+pub spec fn Inquiry.exact_spare(self) -> Int {
+  @puzzle.items.size - @puzzle.scripts.sum(script => script.size)
+}
+
+pub spec fn Inquiry.has_reading(
+  self,
+  matches: pure fn(Item, Step) -> Bool,
+  reading: [StepId?],
+) -> Bool {
+  is_reading(@puzzle.items, @puzzle.scripts, matches, @choices(), reading)
+}
+
+pub spec fn Inquiry.has_complete(
+  self,
+  matches: pure fn(Item, Step) -> Bool,
+  reading: [StepId?],
+) -> Bool {
+  is_complete(@puzzle.items, @puzzle.scripts, matches, @choices(), reading)
+}
+
+pub spec fn Inquiry.has_valid(
+  self,
+  matches: pure fn(Item, Step) -> Bool,
+  reading: [StepId?],
+) -> Bool {
+  is_valid(@puzzle.items, @puzzle.scripts, matches, @choices(), reading)
+}
+
+pub spec fn Inquiry.has_best(
+  self,
+  matches: pure fn(Item, Step) -> Bool,
+  reading: [StepId?],
+) -> Bool {
+  is_best_partial(@puzzle.items, @puzzle.scripts, matches, @choices(), reading)
+}
+
+pub spec fn Inquiry.allows(self, matches: pure fn(Item, Step) -> Bool, fact: Fact) -> Bool {
+  is_possible(@puzzle.items, @puzzle.scripts, matches, @choices(), fact)
+}
