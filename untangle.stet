@@ -7,7 +7,7 @@
 
 pub module
 
-import ./damage_rules
+import ./damage_rules { Choices, Fact, fate_of, got_through, is_best_partial, is_valid, owner_of }
 import ./rules { are_in_order, is_complete, is_no_worse, is_possible, is_reading, steps_done }
 import ./search/budget { Budget, OutOfBudget }
 import ./search/comparable
@@ -208,7 +208,8 @@ pub fn reconstruct<Item, Step: Comparable>(
   }
 }
 
-// The claims above are written in terms of these definitions and those in rules.stet.
+// The claims above are written in terms of these definitions and those in rules.stet and
+// damage_rules.stet.
 
 // Whether the reading that an outcome holds is what the outcome says it is.
 pub spec fn readings_are_valid<Item, Step>(
@@ -264,5 +265,93 @@ pub spec fn allows_for<Item, Step>(
     :ended_early(partial) =>
       not is_complete(items, scripts, other) and is_no_worse(partial.owners, other)
     :unsettled(_) | :out_of_budget => true
+  }
+}
+
+// Whether a finding is all that its case says it is.
+pub spec fn is_true_finding<Item, Step>(
+  items: [Item],
+  scripts: [List<Step>],
+  matches: pure fn(Item, Step) -> Bool,
+  choices: Choices,
+  finding: Finding,
+) -> Bool {
+  match finding {
+    :complete(Reconstruction { reading, .. }) | :unsettled(reading) => {
+      is_valid(items, scripts, matches, choices, reading.matched)
+        and is_spelled_out(scripts, not choices.may_be_unfinished, reading)
+        and if finding is :complete(found) {
+          lists_what_is_possible(items, scripts, matches, choices, found)
+        }
+    }
+    :mismatch(_, partial) | :ended_early(partial) => {
+      is_best_partial(items, scripts, matches, choices, partial.matched)
+        and is_spelled_out(scripts, false, partial)
+        and if finding is :mismatch(item, _) {
+          partial.matched.size == item < items.size
+        } else {
+          partial.matched.size == items.size and every other: List<StepId?> {
+            not damage_rules.is_complete(items, scripts, matches, choices, other)
+          }
+        }
+    }
+    :out_of_budget => true
+  }
+}
+
+// Whether a reading's other fields follow from the steps that its items matched.
+pub spec fn is_spelled_out<Step>(
+  scripts: [List<Step>],
+  must_finish: Bool,
+  reading: Reading,
+) -> Bool {
+  reading.owners == reading.matched.map(owner_of)
+    and reading.steps_done.size == scripts.size
+    and (every source, done in reading.steps_done {
+      done == if must_finish { scripts[source].size } else { got_through(reading.matched, source) }
+    })
+    and are_steps_in_order(reading.lost)
+    and every id: StepId {
+      reading.lost.has(id)
+        == (id.source < scripts.size
+          and id.step < scripts[id.source].size
+          and fate_of(reading.matched, must_finish, id.source, id.step) is :lost)
+    }
+}
+
+// Whether these are in order of source and then step, and none comes twice.
+pub spec fn are_steps_in_order(steps: [StepId]) -> Bool {
+  every later, b in steps {
+    every a in steps[..later] {
+      a.source < b.source or (a.source == b.source and a.step < b.step)
+    }
+  }
+}
+
+// Whether each item has just the owners, and each step just the fates, that valid readings give it.
+pub spec fn lists_what_is_possible<Item, Step>(
+  items: [Item],
+  scripts: [List<Step>],
+  matches: pure fn(Item, Step) -> Bool,
+  choices: Choices,
+  found: Reconstruction,
+) -> Bool {
+  found.candidates.size == items.size
+    and (every owners in found.candidates { are_in_order(owners) })
+    and found.fates.size == scripts.size
+    and (every source, fates in found.fates { fates.size == scripts[source].size })
+    and every fact: Fact {
+      lists(found.candidates, found.fates, fact)
+        == damage_rules.is_possible(items, scripts, matches, choices, fact)
+    }
+}
+
+// Whether an answer's candidates and fates include a fact.
+pub spec fn lists(candidates: [List<Owner>], fates: [List<Fates>], fact: Fact) -> Bool {
+  match fact {
+    :owner(item, owner) => item < candidates.size and candidates[item].has(owner)
+    :fate(id, fate) => id.source < fates.size
+      and id.step < fates[id.source].size
+      and fates[id.source][id.step].has(fate)
   }
 }

@@ -2,12 +2,22 @@
 // step. The search that `attribute` uses finds them for less than a sweep would, and it can find
 // one of them in a list that's too tangled to settle.
 
-import ../../damage_rules { StepId }
-import ../../rules { Owner }
-import ../../untangle { Finding, Reconstruction }
+part proofs/shuffle
+
+import ../../damage_rules {
+  Choices, Fact, StepId, got_through, is_complete, is_possible, is_seen, is_valid, lost_in_all,
+  owner_of, says, steps_through, strays_in,
+}
+import ../../rules { Owner, share, stray_count }
+import ../../untangle { Finding, Reconstruction, is_true_finding }
 import ../budget { Budget }
-import ../puzzle { Puzzle }
+import ../puzzle { Puzzle, strays_decide_completeness }
 import ../solve { find_shuffle }
+import ./proofs/goal { goal_of }
+import ./proofs/readings {
+  all_but_last, follows, one_more, one_more_follows, one_more_goal, sees_no_more_than_there_is,
+  stays_in_scripts,
+}
 import ./reading { Reading }
 import ./tally { Fates }
 
@@ -18,21 +28,47 @@ internal fn try_as_shuffle<Item, Step>(
   edit budget: Budget,
 ) -> Finding? {
   proved require puzzle.twins.are_of(puzzle.scripts)
+  claim if succeeds and result is some(finding) {
+    every choices: Choices {
+      if choices.max_strays == puzzle.max_strays {
+        is_true_finding(puzzle.items, puzzle.scripts, matches, choices, finding)
+      }
+    }
+  }
 
   // A twin's line can stand in for a missed one, so in a pool that search would try every way to
   // waste its strays.
   spare = try puzzle.spare_items()
   if spare > 0 and has_pool(puzzle) { return none }
 
-  match try find_shuffle(puzzle, matches, edit budget) {
-    :complete(found) => :complete(Reconstruction {
-      reading: reading_of(found.owners, puzzle.scripts.size),
-      candidates: found.candidates,
-      fates: puzzle.scripts.map(script => List.filled(script.size, Fates { seen: true })),
-    })
-    :unsettled(owners) => :unsettled(reading_of(owners, puzzle.scripts.size))
+  outcome = try find_shuffle(puzzle, matches, edit budget)
+  owners = match outcome {
+    :complete(found) => found.owners
+    :unsettled(unsettled) => unsettled
     else => never
   }
+
+  reading = reading_of(owners, puzzle.scripts.size)
+  prove every choices: Choices {
+    if choices.max_strays == puzzle.max_strays {
+      is_true_finding(puzzle.items, puzzle.scripts, matches, choices, :unsettled(reading))
+        and every fact: Fact {
+          is_possible(puzzle.items, puzzle.scripts, matches, choices, fact)
+            == holds_in_shuffle(puzzle, matches, fact)
+        }
+    }
+  } by {
+    shuffle_is_valid(puzzle, matches, choices, owners)
+    shuffle_decides_facts(puzzle, matches, choices, owners)
+  }
+
+  :complete(found) = take outcome else return :unsettled(reading)
+  fates = puzzle.scripts.map(script => List.filled(script.size, Fates { seen: true }))
+  prove every fact: Fact {
+    untangle.lists(found.candidates, fates, fact) == holds_in_shuffle(puzzle, matches, fact)
+  }
+
+  :complete(Reconstruction { reading, candidates: found.candidates, fates })
 }
 
 // Whether any workers that have something to do follow the same script.
@@ -48,8 +84,20 @@ fn has_pool<Item, Step>(puzzle: Puzzle<Item, Step>) -> Bool {
 
 // The reading in which each source takes its steps one after another.
 fn reading_of(take owners: List<Owner>, script_count: Size) -> Reading {
+  proved require every owner in owners {
+    if owner is :source(source) { source < script_count }
+  }
+
+  claim result.owners == old owners and result.matched == numbered(old owners)
+  claim result.lost.is_empty() and result.steps_done.size == script_count
+  claim every source, done in result.steps_done { done == share(old owners, source) }
+
   var matched = List<StepId?>(), steps_done = List.filled(script_count, Size(0))
-  for owner in owners {
+  for index, owner in owners {
+    invariant matched == numbered(owners[..index]) and steps_done.size == script_count
+    invariant every source, done in steps_done { done == share(owners[..index], source) }
+
+    prove owners[..index + 1][..index] == owners[..index]
     if owner is :source(source) {
       matched.push(StepId { source, step: steps_done[source] })
       steps_done[source] += 1

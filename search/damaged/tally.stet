@@ -3,6 +3,7 @@
 
 import ../../damage_rules { Fact, Fate, StepId, owner_of }
 import ../../rules { Owner, are_in_order }
+import ../../untangle { lists }
 import ../budget { Budget }
 import ../puzzle { Puzzle }
 
@@ -91,16 +92,6 @@ pub spec fn is_fate_fact<Item, Step>(
     and other == fate
     and puzzle.twins.are_twins(id.source, source)
     and start <= id.step < end
-}
-
-// Whether an answer's candidates and fates include a fact.
-pub spec fn lists(candidates: [List<Owner>], fates: [List<Fates>], fact: Fact) -> Bool {
-  match fact {
-    :owner(item, owner) => item < candidates.size and candidates[item].has(owner)
-    :fate(id, fate) => id.source < fates.size
-      and id.step < fates[id.source].size
-      and fates[id.source][id.step].has(fate)
-  }
 }
 
 // The items have been paid for already, since a reading of them has been found.

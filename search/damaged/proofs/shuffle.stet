@@ -1,0 +1,191 @@
+// Why the valid readings of a shuffle are the complete readings that rules.stet defines.
+
+part of shuffle
+
+// The reading in which each source takes its steps one after another.
+spec fn numbered(owners: [Owner]) -> [StepId?] {
+  require owners.size <= Size.max_items()
+  claim result.size == owners.size
+  claim every index, owner in owners { owner_of(result[index]) == owner }
+
+  last = owners.last() else return []
+  before = owners[..owners.size - 1]
+  numbered(before) + [next_step(before, last)]
+}
+
+spec fn next_step(before: [Owner], owner: Owner) -> StepId? {
+  require before.size <= Size.max_items()
+
+  if owner is :source(source) { StepId { source, step: share(before, source) } } else { none }
+}
+
+proof fn numbering_counts_shares(owners: [Owner]) {
+  require owners.size <= Size.max_items()
+  claim strays_in(numbered(owners)) == stray_count(owners)
+  claim every source: Size {
+    got_through(numbered(owners), source) == share(owners, source)
+  }
+
+  claim every source: Size {
+    every step: Size {
+      is_seen(numbered(owners), source, step) == (step < share(owners, source))
+    }
+  }
+
+  if owners.last() is some(last) {
+    spec before = owners[..owners.size - 1]
+    prove owners == before + [last]
+    numbering_counts_shares(before)
+    one_more(numbered(before), next_step(before, last))
+  }
+}
+
+proof fn numbering_follows<Item, Step>(
+  puzzle: Puzzle<Item, Step>,
+  matches: pure fn(Item, Step) -> Bool,
+  owners: [Owner],
+) {
+  require owners.size <= Size.max_items()
+  claim puzzle.has_reading(matches, owners)
+    == (follows(puzzle, matches, numbered(owners)) and stray_count(owners) <= puzzle.max_strays)
+
+  if owners.last() is some(last) {
+    spec before = owners[..owners.size - 1]
+    prove owners == before + [last]
+    prove every index in 0..=before.size { owners[..index] == before[..index] }
+    numbering_follows(puzzle, matches, before)
+    numbering_counts_shares(before)
+    one_more_follows(puzzle, matches, numbered(before), next_step(before, last))
+  }
+}
+
+proof fn no_loss_is_numbering<Item, Step>(
+  puzzle: Puzzle<Item, Step>,
+  matches: pure fn(Item, Step) -> Bool,
+  reading: [StepId?],
+) {
+  require follows(puzzle, matches, reading), reading.size <= Size.max_items()
+  require goal_of(reading, puzzle.scripts.size).lost() <= 0
+  claim reading == numbered(reading.map(owner_of))
+  decreases reading.size
+
+  if reading.size > 0 {
+    spec last = reading[reading.size - 1]
+    spec before = all_but_last(reading)
+    one_more_follows(puzzle, matches, before, last)
+    one_more_goal(before, last, puzzle.scripts.size)
+    stays_in_scripts(puzzle, matches, before)
+    no_loss_is_numbering(puzzle, matches, before)
+    numbering_counts_shares(before.map(owner_of))
+    prove reading.map(owner_of)[..before.size] == before.map(owner_of)
+    prove last == next_step(before.map(owner_of), owner_of(last))
+  }
+}
+
+// A shuffle's readings lose nothing, and no reading of the whole list has fewer strays.
+proof fn shuffle_is_valid<Item, Step>(
+  puzzle: Puzzle<Item, Step>,
+  matches: pure fn(Item, Step) -> Bool,
+  choices: Choices,
+  owners: List<Owner>,
+) {
+  require puzzle.has_complete_reading(matches, owners), choices.max_strays == puzzle.max_strays
+
+  spec reading = numbered(owners)
+  claim is_valid(puzzle.items, puzzle.scripts, matches, choices, reading)
+  claim strays_in(reading) + lost_in_all(puzzle.scripts, choices, reading)
+    == puzzle.items.size - puzzle.scripts.sum(script => script.size)
+  claim every source, script in puzzle.scripts {
+    got_through(reading, source) == script.size
+      and every step in 0..script.size { is_seen(reading, source, step) }
+  }
+
+  numbering_follows(puzzle, matches, owners)
+  numbering_counts_shares(owners)
+  strays_decide_completeness(puzzle, matches, owners)
+  prove steps_through(reading, puzzle.scripts.size) == puzzle.scripts.map(script => script.size)
+  prove every other: List<StepId?> {
+    if is_complete(puzzle.items, puzzle.scripts, matches, choices, other) {
+      strays_in(reading) <= strays_in(other) and 0 <= lost_in_all(puzzle.scripts, choices, other)
+    }
+  } by {
+    sees_no_more_than_there_is(puzzle, matches, other)
+  }
+}
+
+proof fn valid_is_shuffle<Item, Step>(
+  puzzle: Puzzle<Item, Step>,
+  matches: pure fn(Item, Step) -> Bool,
+  choices: Choices,
+  known: List<Owner>,
+  reading: List<StepId?>,
+) {
+  require puzzle.has_complete_reading(matches, known), choices.max_strays == puzzle.max_strays
+  require is_valid(puzzle.items, puzzle.scripts, matches, choices, reading)
+
+  spec owners = reading.map(owner_of)
+  claim puzzle.has_complete_reading(matches, owners) and reading == numbered(owners)
+
+  shuffle_is_valid(puzzle, matches, choices, known)
+  prove is_complete(puzzle.items, puzzle.scripts, matches, choices, numbered(known))
+  sees_no_more_than_there_is(puzzle, matches, reading)
+  no_loss_is_numbering(puzzle, matches, reading)
+  numbering_follows(puzzle, matches, owners)
+  numbering_counts_shares(owners)
+  strays_decide_completeness(puzzle, matches, owners)
+}
+
+// Whether some complete reading of the shuffle says so.
+spec fn holds_in_shuffle<Item, Step>(
+  puzzle: Puzzle<Item, Step>,
+  matches: pure fn(Item, Step) -> Bool,
+  fact: Fact,
+) -> Bool {
+  match fact {
+    :owner(item, owner) =>
+      rules.is_possible(puzzle.items, puzzle.scripts, matches, puzzle.max_strays, item, owner)
+    :fate(id, fate) =>
+      fate is :seen and id.source < puzzle.scripts.size and id.step < puzzle.scripts[id.source].size
+  }
+}
+
+proof fn shuffle_decides_facts<Item, Step>(
+  puzzle: Puzzle<Item, Step>,
+  matches: pure fn(Item, Step) -> Bool,
+  choices: Choices,
+  known: List<Owner>,
+) {
+  require puzzle.has_complete_reading(matches, known), choices.max_strays == puzzle.max_strays
+  claim every fact: Fact {
+    is_possible(puzzle.items, puzzle.scripts, matches, choices, fact)
+      == holds_in_shuffle(puzzle, matches, fact)
+  }
+
+  prove every fact: Fact {
+    every reading: List<StepId?> {
+      if is_valid(puzzle.items, puzzle.scripts, matches, choices, reading)
+          and says(puzzle.scripts, choices, reading, fact) {
+        holds_in_shuffle(puzzle, matches, fact)
+      }
+    }
+  } by {
+    valid_is_shuffle(puzzle, matches, choices, known, reading)
+    shuffle_is_valid(puzzle, matches, choices, reading.map(owner_of))
+  }
+
+  prove every fact: Fact {
+    every owners: List<Owner> {
+      if puzzle.has_complete_reading(matches, owners)
+          and if fact is :owner(item, owner) {
+            item < owners.size and owners[item] == owner
+          } else {
+            holds_in_shuffle(puzzle, matches, fact)
+          } {
+        is_possible(puzzle.items, puzzle.scripts, matches, choices, fact)
+      }
+    }
+  } by {
+    shuffle_is_valid(puzzle, matches, choices, owners)
+    prove says(puzzle.scripts, choices, numbered(owners), fact)
+  }
+}
