@@ -1,9 +1,10 @@
 // This file is only here for its proofs, and the package's users can't import it. It says what must
 // never happen to a caller, in terms of the calls that they would make.
 
+import ./damage_rules { Choices, StepId }
 import ./search/comparable
 import ./rules { Owner, is_complete, is_reading, share }
-import ./untangle { Outcome }
+import ./untangle { Finding, Outcome }
 
 // A generic function is proved for the types and the closure that it's given. Here the matching
 // function looks in a set that may hold any pairs at all, so it stands for every other.
@@ -190,4 +191,37 @@ proof fn picks_start_of_script(
   if count > 0 {
     picks_start_of_script(items, scripts, max_strays, owners, source, count - 1)
   }
+}
+
+// The same, for a list that may be damaged.
+pub data DamagedCase {
+  items: List<Int>,
+  scripts: List<List<Int>>,
+  pairs: Set<(Int, Int)>,
+  choices: Choices,
+}
+
+spec fn DamagedCase.is_complete(self, reading: [StepId?]) -> Bool {
+  damage_rules.is_complete(@items, @scripts, (a, b) => @pairs.has((a, b)), @choices, reading)
+}
+
+// However small the budget is, a list that the allowances account for is never rejected.
+pub fn DamagedCase.finding(self, budget: Size) -> Finding {
+  claim never panics
+  claim every truth: List<StepId?> {
+    if @is_complete(truth) {
+      result is not :mismatch(_, _) and result is not :ended_early(_)
+    }
+  }
+
+  Choices { max_strays, max_lost, may_be_unfinished } = @choices
+  untangle.reconstruct(
+    @items,
+    @scripts,
+    (a, b) => @pairs.has((a, b)),
+    max_strays,
+    budget,
+    max_lost,
+    may_be_unfinished,
+  )
 }

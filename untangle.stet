@@ -199,13 +199,18 @@ pub fn reconstruct<Item, Step: Comparable>(
   max_lost: Size = 0,
   may_be_unfinished: Bool = false,
 ) -> Finding {
-  claim before Budget.new(units) { units == budget }
+  claim never panics
+  claim terminates
+  claim is_true_finding(
+    items,
+    scripts,
+    matches,
+    Choices { max_strays, max_lost, may_be_unfinished },
+    result,
+  )
 
-  recover(
-    items, scripts, matches, max_strays, max_lost, may_be_unfinished, budget,
-  ) catch OutOfBudget(_) {
-    :out_of_budget
-  }
+  choices = Choices { max_strays, max_lost, may_be_unfinished }
+  recover(items, scripts, matches, choices, budget) catch OutOfBudget(_) { :out_of_budget }
 }
 
 // The claims above are written in terms of these definitions and those in rules.stet and

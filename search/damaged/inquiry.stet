@@ -5,6 +5,7 @@ part proofs/inquiry
 import ../../damage_rules {
   Choices, Fact, StepId, is_best_partial, is_complete, is_possible, is_reading, is_valid,
 }
+import ../../untangle { Finding, is_true_finding }
 import ../puzzle { Puzzle }
 import ./foreign { Foreign }
 

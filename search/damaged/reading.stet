@@ -1,7 +1,8 @@
 // A reading, in the form that a caller gets it.
 
-import ../../damage_rules { StepId }
+import ../../damage_rules { StepId, is_seen }
 import ../../rules { Owner }
+import ../../untangle { are_steps_in_order }
 import ../budget { Budget }
 
 // The words of memory that it takes to name a lost step. The items have been paid for already.
@@ -20,11 +21,23 @@ internal fn Reading.new(
   take steps_done: List<Size>,
   edit budget: Budget,
 ) -> Reading {
+  claim if succeeds {
+    result.matched == old matched
+      and result.owners == result.matched.map(damage_rules.owner_of)
+      and result.steps_done == old steps_done
+      and are_lost_before(result.lost, result.matched, result.steps_done, result.steps_done.size, 0)
+  }
+
   seen = Set.of(matched)
   var lost = List<StepId>()
   for source, done in steps_done {
+    invariant are_lost_before(lost, matched, steps_done, source, 0)
+
     for step in 0..done {
+      invariant are_lost_before(lost, matched, steps_done, source, step)
+
       id = StepId { source, step }
+      prove seen.has(id) == is_seen(matched, source, step)
       if seen.has(id) { continue }
       budget.spend(lost_step_price)
       lost.push(id)
@@ -36,4 +49,21 @@ internal fn Reading.new(
 
 fn owner_of(matched: StepId?) -> Owner {
   if matched is some(id) { :source(id.source) } else { :stray }
+}
+
+// Whether these are the lost steps, in order, up to a step of a source.
+pub spec fn are_lost_before(
+  lost: [StepId],
+  matched: [StepId?],
+  steps_done: [Size],
+  source: Int,
+  step: Int,
+) -> Bool {
+  are_steps_in_order(lost) and every id: StepId {
+    lost.has(id)
+      == ((id.source < source or (id.source == source and id.step < step))
+        and id.source < steps_done.size
+        and id.step < steps_done[id.source]
+        and not is_seen(matched, id.source, id.step))
+  }
 }

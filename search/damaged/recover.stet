@@ -1,32 +1,45 @@
 // Looks for the valid readings of a list that may be damaged, and if there are none, for what's
 // wrong. This is the way into the folder.
 
-import ../../untangle { Finding, Reconstruction }
+part proofs/recover
+
+import ../../damage_rules { Choices, Fact, StepId, fate_of, got_through, says, strays_in }
+import ../../untangle { Finding, Reconstruction, is_spelled_out, is_true_finding }
 import ../budget { Budget, OutOfBudget }
 import ../comparable { Comparable }
 import ../puzzle { Puzzle }
 import ../twins { Twins }
-import ./deepening { finishing_sweep, longest_sweep }
+import ./deepening {
+  are_finishing_limits, are_open_limits, finishing_goal, finishing_reading_is_covered,
+  finishing_sweep, longest_sweep,
+}
 import ./foreign { Foreign }
 import ./inquiry { Inquiry }
 import ./position { Position }
+import ./proofs/goal { behind_covers, cover_saves_faults, goal_of }
+import ./proofs/readings {
+  follows, meets, seen_is_through, sees_no_more_than_there_is, stays_in_scripts,
+}
+import ./proofs/trades {
+  has_tidy_copy, hints, is_tidy_copy, resembles, swap_keeps_reading, swap_keeps_seen,
+  swap_resembles, swapped,
+}
 import ./reading { Reading }
 import ./shuffle { try_as_shuffle }
-import ./sweep { Sweep }
-import ./ties { tally_readings }
+import ./sweep { Sweep, layers_are_placed, met_goal_is_covered, trail_is_reading }
+import ./ties { is_beyond, is_evident, is_goal, shows, tally_readings }
 
 pub fn recover<Item, Step: Comparable>(
   items: [Item],
   scripts: [List<Step>],
   matches: pure fn(Item, Step) -> Bool,
-  max_strays: Size,
-  max_lost: Size,
-  may_be_unfinished: Bool,
+  choices: Choices,
   units: Size,
 ) -> Finding fails OutOfBudget {
-  claim if fails { Budget.spend failed _ }
+  claim if succeeds { is_true_finding(items, scripts, matches, choices, result) }
 
   var left = Budget.new(units)
+  Choices { max_strays, max_lost, may_be_unfinished } = choices
   puzzle = Puzzle { items, scripts, max_strays, twins: Twins.new(scripts, edit left) }
   if try_as_shuffle(puzzle, matches, edit left) is some(finding) { return finding }
 
@@ -36,15 +49,7 @@ pub fn recover<Item, Step: Comparable>(
     return finding
   }
 
-  sweep = longest_sweep(inquiry, matches, edit left)
-  explained = sweep.items_read()
-  layer = sweep.layer(explained)
-  best = Reading.new(sweep.reading_to(0), layer[0].position.steps_done, edit left)
-  if explained < items.size { return :mismatch(explained, best) }
-  if not may_be_unfinished { return :ended_early(best) }
-
-  ends = layer.map(node => node.position).filter(end => end.faults() == layer[0].position.faults())
-  settle(inquiry, matches, sweep, ends, best, edit left)
+  read_furthest(inquiry, matches, edit left)
 }
 
 // Looks for the readings that finish every script. Returns none if there aren't any.
@@ -53,15 +58,51 @@ fn finish_scripts<Item, Step>(
   matches: pure fn(Item, Step) -> Bool,
   edit left: Budget,
 ) -> Finding? {
+  proved require inquiry.is_sound(matches) and not inquiry.may_be_unfinished
+  claim if succeeds and result is some(finding) { inquiry.bears_out(matches, finding) }
+  claim if succeeds and result is none {
+    every reading: List<StepId?> { not inquiry.has_complete(matches, reading) }
+  }
+
   spare = try inquiry.spare_items()
   sweep = try finishing_sweep(inquiry, matches, spare, edit left)
+  proof layers_are_placed(sweep, inquiry, matches, sweep.items_read())
 
   // The steps that are left will be lost too, so the best reading is the one that saw the most.
   layer = sweep.layer(sweep.items_read())
   best = layer.find_min_by(node => node.position.strays) else never
   end = layer[best].position.finished(inquiry.puzzle.scripts, spare)
+  proof fewest_strays_are_valid(sweep, inquiry, matches, best, end)
   reading = Reading.new(sweep.reading_to(best), end.steps_done, edit left)
   settle(inquiry, matches, sweep, [end], reading, edit left)
+}
+
+// Looks for the readings that explain the most items, wherever they leave the scripts.
+fn read_furthest<Item, Step>(
+  inquiry: Inquiry<Item, Step>,
+  matches: pure fn(Item, Step) -> Bool,
+  edit left: Budget,
+) -> Finding {
+  proved require inquiry.is_sound(matches)
+  proved require inquiry.may_be_unfinished
+    or every reading: List<StepId?> { not inquiry.has_complete(matches, reading) }
+
+  claim if succeeds { inquiry.bears_out(matches, result) }
+
+  sweep = longest_sweep(inquiry, matches, edit left)
+  explained = sweep.items_read()
+  proof layers_are_placed(sweep, inquiry, matches, explained)
+  proof trail_is_reading(sweep, inquiry, matches, explained, 0)
+  layer = sweep.layer(explained)
+  leader = layer[0].position
+  best = Reading.new(sweep.reading_to(0), leader.steps_done, edit left)
+  prove is_spelled_out(inquiry.puzzle.scripts, false, best)
+  if explained < inquiry.puzzle.items.size { return :mismatch(explained, best) }
+  if not inquiry.may_be_unfinished { return :ended_early(best) }
+
+  ends = layer.map(node => node.position).filter(end => end.faults() == leader.faults())
+  proof fewest_faults_are_valid(sweep, inquiry, matches, ends)
+  settle(inquiry, matches, sweep, ends, best, edit left)
 }
 
 // Given one valid reading, and the positions at which they all end, finds what the others say.
@@ -73,10 +114,17 @@ fn settle<Item, Step>(
   take reading: Reading,
   edit left: Budget,
 ) -> Finding {
+  proved require sweep.is_of(inquiry, matches) and sweep.items_read() == inquiry.puzzle.items.size
+  proved require every end in ends { is_goal(inquiry, sweep, end, sweep.items_read()) }
+  proved require are_valid_ends(inquiry, matches, ends)
+  proved require inquiry.bears_out(matches, :unsettled(reading))
+  claim inquiry.bears_out(matches, result)
+
   tally = tally_readings(inquiry, matches, sweep, ends, edit left) catch OutOfBudget(_) {
     return :unsettled(reading)
   }
 
+  proof ends_decide_facts(inquiry, matches, ends)
   (candidates, fates) = tally.with_twins(inquiry.puzzle)
   :complete(Reconstruction { reading, candidates, fates })
 }

@@ -54,3 +54,11 @@ pub spec fn Inquiry.has_best(
 pub spec fn Inquiry.allows(self, matches: pure fn(Item, Step) -> Bool, fact: Fact) -> Bool {
   is_possible(@puzzle.items, @puzzle.scripts, matches, @choices(), fact)
 }
+
+pub spec fn Inquiry.bears_out(
+  self,
+  matches: pure fn(Item, Step) -> Bool,
+  finding: Finding,
+) -> Bool {
+  is_true_finding(@puzzle.items, @puzzle.scripts, matches, @choices(), finding)
+}

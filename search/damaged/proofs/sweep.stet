@@ -16,13 +16,15 @@ pub spec fn Limits.allow<Item, Step>(self, inquiry: Inquiry<Item, Step>, goal: G
     and avoidable + goal.lost() <= @avoidable_faults
 }
 
-// Whether a position is inside the scripts and the limits.
+// Whether a position is inside the scripts and the limits, and has its twins in order.
 pub spec fn is_placed<Item, Step>(
   inquiry: Inquiry<Item, Step>,
   limits: Limits,
   position: Position,
 ) -> Bool {
-  limits.allow(inquiry, position.goal()) and position.is_inside(inquiry.puzzle.scripts)
+  limits.allow(inquiry, position.goal())
+    and position.is_inside(inquiry.puzzle.scripts)
+    and inquiry.puzzle.twins.are_in_step(position.steps_done)
 }
 
 pub spec fn are_placed<Item, Step>(

@@ -10,9 +10,7 @@ pub spec fn is_goal<Item, Step>(
   goal: Position,
   items_read: Int,
 ) -> Bool {
-  goal.items_read == items_read
-    and is_placed(inquiry, sweep.limits, goal)
-    and inquiry.puzzle.twins.are_in_step(goal.steps_done)
+  goal.items_read == items_read and is_placed(inquiry, sweep.limits, goal)
 }
 
 // Whether a reading, or a trade of it, settles a fact about the items and steps before a goal.

@@ -214,6 +214,7 @@ pub spec fn hints<Item, Step>(
       item < reading.size and puzzle.twins.are_alike(owner, owner_of(reading[item]))
     :fate(id, fate) => any twin: Size {
       puzzle.twins.are_twins(id.source, twin)
+        and twin < puzzle.scripts.size
         and id.step < puzzle.scripts[twin].size
         and fate == fate_of(reading, must_finish, twin, id.step)
     }
