@@ -16,7 +16,7 @@ import ./search/damaged/recover { recover }
 import ./search/damaged/tally
 import ./search/longest
 import ./search/solve { solve }
-import ./search/work { work_done }
+import ./search/work { all_work_done, work_done }
 
 // Enough for a log of some hundreds of thousands of lines, if few of them are in doubt.
 pub const default_budget: Size = 20_000_000
@@ -201,6 +201,9 @@ pub fn reconstruct<Item, Step: Comparable>(
 ) -> Finding {
   claim never panics
   claim terminates
+  claim if succeeds { all_work_done(scripts.size) <= budget }
+  claim before Budget.new(units) { units == budget }
+  claim if succeeds and result is :out_of_budget | :unsettled(_) { Budget.spend failed _ }
   claim is_true_finding(
     items,
     scripts,

@@ -2,6 +2,7 @@
 // doesn't depend on what the code says that it has paid.
 
 import ./budget { Budget }
+import ./damaged/position { Position }
 import ./puzzle { Progress }
 import ./twins
 
@@ -44,4 +45,11 @@ pub spec fn work_done(script_count: Int) -> Int {
     + twins.comparisons()
     + Progress.after.calls.size * (script_count + 16)
     + Progress.covers.calls.size * script_count
+}
+
+// The same, for a list that may be damaged. Its moves make Positions, in either direction.
+pub spec fn all_work_done(script_count: Int) -> Int {
+  work_done(script_count)
+    + (Position.after.calls.size + Position.before.calls.size) * (script_count + 16)
+    + Position.covers.calls.size * script_count
 }

@@ -5,6 +5,7 @@ part proofs/deepening
 
 import ../../damage_rules { StepId, strays_in }
 import ../budget { Budget }
+import ../work { all_work_done }
 import ./foreign { counts_grow, foreign_items_are_strays }
 import ./inquiry { Inquiry }
 import ./proofs/goal { Goal, cover_saves_faults, goal_of }
@@ -32,6 +33,8 @@ internal fn finishing_sweep<Item, Step>(
     every reading: List<StepId?> { not inquiry.has_complete(matches, reading) }
   }
 
+  claim all_work_done(inquiry.puzzle.scripts.size) <= budget.spent_since(old budget)
+
   proof complete_strays_are_bounded(inquiry, matches)
 
   // Each stray beyond the spare items leaves a step without an item, so strays settle every limit.
@@ -42,6 +45,7 @@ internal fn finishing_sweep<Item, Step>(
 
   var strays = fewest
   loop {
+    invariant all_work_done(inquiry.puzzle.scripts.size) <= budget.spent_since(old budget)
     invariant fewest <= strays <= most
     decreases most - strays
 
@@ -69,6 +73,8 @@ internal fn longest_sweep<Item, Step>(
       and inquiry.has_best(matches, result.trail(result.items_read(), 0))
   }
 
+  claim all_work_done(inquiry.puzzle.scripts.size) <= budget.spent_since(old budget)
+
   puzzle = inquiry.puzzle
   most = puzzle.max_strays + inquiry.max_lost
 
@@ -77,6 +83,7 @@ internal fn longest_sweep<Item, Step>(
   plenty = puzzle.items.size + (puzzle.scripts.map(script => script.size).max() else 0)
   var faults = 0
   loop {
+    invariant all_work_done(inquiry.puzzle.scripts.size) <= budget.spent_since(old budget)
     invariant 0 <= faults <= most
     decreases most - faults
 

@@ -6,7 +6,7 @@ part proofs/foreign
 import ../../damage_rules { StepId, strays_in }
 import ../budget { Budget }
 import ../puzzle { Puzzle }
-import ../work { first_match }
+import ../work { first_match, try_step }
 import ./proofs/readings { all_but_last, explains, follows, one_more, one_more_follows }
 
 // It takes a call for every step to show that an item is foreign. That's only a shortcut, so once
@@ -28,11 +28,13 @@ internal fn Foreign.new<Item, Step>(
 ) -> Foreign {
   proved require puzzle.twins.are_of(puzzle.scripts)
   claim if succeeds { result.are_of(puzzle, matches) }
+  claim try_step.calls.size <= budget.spent_since(old budget)
 
   at_start = budget.left
   var counts: List<Size> = [0], count: Size = 0
   var expected = List.filled(puzzle.scripts.size, Size(0))
   for index, item in puzzle.items {
+    invariant try_step.calls.size <= budget.spent_since(old budget)
     invariant counts.size == index + 1 and counts[0] == 0 and counts[index] == count <= index
     invariant every step in expected { step <= Size.max_items() }
     invariant expected.size == puzzle.scripts.size and count_only_foreign(counts, puzzle, matches)
@@ -60,12 +62,15 @@ fn is_foreign<Item, Step>(
   proved require every step in expected { step <= Size.max_items() }
   claim expected.size == puzzle.scripts.size and every step in expected { step <= Size.max_items() }
   claim if succeeds and result { fits_none(puzzle.scripts, matches, item) }
+  claim try_step.calls.size <= budget.spent_since(old budget)
 
   for round, distance in distances {
+    invariant try_step.calls.size <= budget.spent_since(old budget)
     invariant if round == distances.size { fits_none(puzzle.scripts, matches, item) }
 
     budget.spend(puzzle.scripts.size + 1)
     for source, script in puzzle.scripts {
+      invariant try_step.calls.size <= budget.spent_since(old budget)
       invariant if round == distances.size - 1 {
         fits_none(puzzle.scripts[..source], matches, item)
       }

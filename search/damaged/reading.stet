@@ -21,6 +21,7 @@ internal fn Reading.new(
   take steps_done: List<Size>,
   edit budget: Budget,
 ) -> Reading {
+  claim budget.left <= old budget.left
   claim if succeeds {
     result.matched == old matched
       and result.owners == result.matched.map(damage_rules.owner_of)

@@ -9,6 +9,7 @@ import ../budget { Budget, OutOfBudget }
 import ../comparable { Comparable }
 import ../puzzle { Puzzle }
 import ../twins { Twins }
+import ../work { all_work_done }
 import ./deepening {
   are_finishing_limits, are_open_limits, finishing_goal, finishing_reading_is_covered,
   finishing_sweep, longest_sweep,
@@ -38,6 +39,12 @@ pub fn recover<Item, Step: Comparable>(
 ) -> Finding fails OutOfBudget {
   claim if succeeds { is_true_finding(items, scripts, matches, choices, result) }
 
+  // Without the `if`s, this would also have to be proved at each call on the way.
+  claim if succeeds { all_work_done(scripts.size) <= units }
+  claim if fails { all_work_done(scripts.size) <= units }
+
+  claim if fails or result is :out_of_budget | :unsettled(_) { Budget.spend failed _ }
+
   var left = Budget.new(units)
   Choices { max_strays, max_lost, may_be_unfinished } = choices
   puzzle = Puzzle { items, scripts, max_strays, twins: Twins.new(scripts, edit left) }
@@ -64,6 +71,9 @@ fn finish_scripts<Item, Step>(
     every reading: List<StepId?> { not inquiry.has_complete(matches, reading) }
   }
 
+  claim all_work_done(inquiry.puzzle.scripts.size) <= left.spent_since(old left)
+  claim if fails or result is some(:unsettled(_) | :out_of_budget) { Budget.spend failed _ }
+
   spare = try inquiry.spare_items()
   sweep = try finishing_sweep(inquiry, matches, spare, edit left)
   proof layers_are_placed(sweep, inquiry, matches, sweep.items_read())
@@ -88,6 +98,8 @@ fn read_furthest<Item, Step>(
     or every reading: List<StepId?> { not inquiry.has_complete(matches, reading) }
 
   claim if succeeds { inquiry.bears_out(matches, result) }
+  claim all_work_done(inquiry.puzzle.scripts.size) <= left.spent_since(old left)
+  claim if fails or result is :unsettled(_) | :out_of_budget { Budget.spend failed _ }
 
   sweep = longest_sweep(inquiry, matches, edit left)
   explained = sweep.items_read()
@@ -119,6 +131,8 @@ fn settle<Item, Step>(
   proved require are_valid_ends(inquiry, matches, ends)
   proved require inquiry.bears_out(matches, :unsettled(reading))
   claim inquiry.bears_out(matches, result)
+  claim all_work_done(inquiry.puzzle.scripts.size) <= left.spent_since(old left)
+  claim if result is :unsettled(_) | :out_of_budget { Budget.spend failed _ }
 
   tally = tally_readings(inquiry, matches, sweep, ends, edit left) catch OutOfBudget(_) {
     return :unsettled(reading)

@@ -13,6 +13,7 @@ import ../../untangle { Finding, Reconstruction, is_true_finding }
 import ../budget { Budget }
 import ../puzzle { Puzzle, strays_decide_completeness }
 import ../solve { find_shuffle }
+import ../work { work_done }
 import ./proofs/goal { goal_of }
 import ./proofs/readings {
   all_but_last, follows, one_more, one_more_follows, one_more_goal, sees_no_more_than_there_is,
@@ -35,6 +36,9 @@ internal fn try_as_shuffle<Item, Step>(
       }
     }
   }
+
+  claim work_done(puzzle.scripts.size) <= budget.spent_since(old budget)
+  claim if fails or result is some(:unsettled(_) | :out_of_budget) { Budget.spend failed _ }
 
   // A twin's line can stand in for a missed one, so in a pool that search would try every way to
   // waste its strays.

@@ -6,7 +6,7 @@ part proofs/sweep
 import ../../damage_rules { StepId }
 import ../budget { Budget }
 import ../twins { earlier_twin_has_room }
-import ../work { first_match }
+import ../work { all_work_done, first_match, try_step }
 import ./foreign { only_strays_are_foreign }
 import ./inquiry { Inquiry }
 import ./position { Position, move_overhead }
@@ -36,10 +36,12 @@ internal fn Sweep.new<Item, Step>(
 ) -> Sweep {
   proved require inquiry.is_sound(matches) and limits.are_sane()
   claim if succeeds { result.limits == limits and result.is_of(inquiry, matches) }
+  claim all_work_done(inquiry.puzzle.scripts.size) <= budget.spent_since(old budget)
 
   start = Node { position: Position.start(inquiry.puzzle.scripts.size), parent: 0, matched: none }
   var layers: List<List<Node>> = [[start]]
   for item in 0..inquiry.puzzle.items.size {
+    invariant all_work_done(inquiry.puzzle.scripts.size) <= budget.spent_since(old budget)
     invariant layers.size == item + 1 and are_layers(inquiry, matches, limits, layers)
 
     reached = advance(inquiry, matches, limits, layers[item], edit budget)
@@ -97,8 +99,11 @@ fn advance<Item, Step>(
       and every node in layer { is_answered(inquiry, matches, limits, node.position, result) }
   }
 
+  claim all_work_done(inquiry.puzzle.scripts.size) <= budget.spent_since(old budget)
+
   var reached = List<Node>()
   for parent, node in layer {
+    invariant all_work_done(inquiry.puzzle.scripts.size) <= budget.spent_since(old budget)
     invariant are_placed(inquiry, limits, reached, item + 1)
     invariant come_from(inquiry, matches, layer, reached)
     invariant every done in layer[..parent] {
@@ -108,6 +113,7 @@ fn advance<Item, Step>(
     spec earlier = reached
     moves = next_moves(inquiry, matches, limits, node.position, edit budget)
     for index, matched in moves {
+      invariant all_work_done(inquiry.puzzle.scripts.size) <= budget.spent_since(old budget)
       invariant are_placed(inquiry, limits, reached, item + 1)
       invariant come_from(inquiry, matches, layer, reached)
       invariant reached.size == earlier.size + index and reached[..earlier.size] == earlier
@@ -147,6 +153,8 @@ fn next_moves<Item, Step>(
     }
   }
 
+  claim try_step.calls.size <= budget.spent_since(old budget)
+
   proof only_strays_are_foreign(inquiry.foreign, inquiry.puzzle, matches, from.items_read, none)
   budget.spend(inquiry.puzzle.scripts.size + 1)
   item = inquiry.puzzle.items[from.items_read]
@@ -155,6 +163,7 @@ fn next_moves<Item, Step>(
   may_lose = min(limits.lost - from.lost, faults_left)
   var moves = List<StepId?>(), is_expected = false
   for source, script in inquiry.puzzle.scripts {
+    invariant try_step.calls.size <= budget.spent_since(old budget)
     invariant every matched in moves { is_open(inquiry, matches, limits, from.goal(), matched) }
     invariant if is_expected {
       any move in moves { from.goal().stands_in(move, none) }
@@ -186,6 +195,8 @@ fn best_of(take nodes: List<Node>, edit budget: Budget) -> List<Node> {
   proved require nodes.size > 0
     and every node in nodes { node.position.is_level_with(nodes[0].position) }
   claim if succeeds { are_best_of(result, old nodes) }
+  claim Position.covers.calls.size * (old nodes)[0].position.steps_done.size
+    <= budget.spent_since(old budget)
 
   // The first sort puts equal positions next to each other, and the second leaves them there.
   nodes.sort_by(node => node.position.steps_done[..])
@@ -193,6 +204,8 @@ fn best_of(take nodes: List<Node>, edit budget: Budget) -> List<Node> {
   spec sorted = nodes
   var kept = List<Node>()
   for index, node in take nodes {
+    invariant Position.covers.calls.size * (old nodes)[0].position.steps_done.size
+      <= budget.spent_since(old budget)
     invariant every best in kept { sorted.has(best) }
     invariant if index > 0 { kept.size > 0 and kept[0] == sorted[0] } else { kept.is_empty() }
     invariant every seen in sorted[..index] { is_covered_by(seen.position.goal(), kept) }
@@ -209,10 +222,14 @@ fn best_of(take nodes: List<Node>, edit budget: Budget) -> List<Node> {
 fn is_covered(position: Position, rivals: [Node], edit budget: Budget) -> Bool {
   proved require every rival in rivals { rival.position.is_level_with(position) }
   claim if succeeds and result { is_covered_by(position.goal(), rivals) }
+  claim Position.covers.calls.size * position.steps_done.size <= budget.spent_since(old budget)
 
   proof behind_covers(position.goal(), position.goal())
   if rivals.last() is some(last) and last.position == position { return true }
   for rival in rivals {
+    invariant Position.covers.calls.size * position.steps_done.size
+      <= budget.spent_since(old budget)
+
     if rival.position.faults() >= position.faults() { break }
     budget.spend(position.steps_done.size)
     if rival.position.covers(position) { return true }

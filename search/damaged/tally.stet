@@ -141,6 +141,7 @@ internal fn Tally.add_fate<Item, Step>(
 ) {
   proved require @fits(puzzle) and source < puzzle.scripts.size
   proved require start <= end <= puzzle.scripts[source].size
+  claim budget.left <= old budget.left
   claim if succeeds {
     @fits(puzzle) and every fact: Fact {
       @has(puzzle, fact)

@@ -9,7 +9,7 @@ part proofs/ties
 import ../../damage_rules { Fact, StepId, is_seen, owner_of }
 import ../budget { Budget }
 import ../puzzle { Puzzle }
-import ../work { try_step }
+import ../work { all_work_done, try_step }
 import ./inquiry { Inquiry }
 import ./position { Position, move_overhead }
 import ./proofs/goal { Goal, cover_saves_faults }
@@ -43,10 +43,13 @@ internal fn tally_readings<Item, Step>(
     }
   }
 
+  claim all_work_done(inquiry.puzzle.scripts.size) <= budget.spent_since(old budget)
+
   proof layers_are_placed(sweep, inquiry, matches, 0)
   puzzle = inquiry.puzzle
   var tally = Tally.new(puzzle, edit budget)
   for index, end in ends {
+    invariant all_work_done(inquiry.puzzle.scripts.size) <= budget.spent_since(old budget)
     invariant tally.fits(puzzle) and every fact: Fact {
       tally.has(puzzle, fact) == any done in ends[..index] { is_beyond(puzzle, done, fact) }
     }
@@ -57,6 +60,7 @@ internal fn tally_readings<Item, Step>(
   var goals = copy ends
   spec at_ends = tally
   for item in reverse 0..puzzle.items.size {
+    invariant all_work_done(inquiry.puzzle.scripts.size) <= budget.spent_since(old budget)
     invariant tally.fits(puzzle) and every goal in goals { is_goal(inquiry, sweep, goal, item) }
     invariant every fact: Fact {
       is_known(puzzle, matches, tally, goals, fact)
@@ -68,6 +72,7 @@ internal fn tally_readings<Item, Step>(
 
   spec at_start = tally
   for index, goal in goals {
+    invariant all_work_done(inquiry.puzzle.scripts.size) <= budget.spent_since(old budget)
     invariant tally.fits(puzzle) and every fact: Fact {
       tally.has(puzzle, fact) == is_known(puzzle, matches, at_start, goals[..index], fact)
     }
@@ -163,8 +168,11 @@ fn go_back<Item, Step>(
     }
   }
 
+  claim all_work_done(inquiry.puzzle.scripts.size) <= budget.spent_since(old budget)
+
   var earlier = Set<Position>()
   for index, goal in goals {
+    invariant all_work_done(inquiry.puzzle.scripts.size) <= budget.spent_since(old budget)
     invariant tally.fits(inquiry.puzzle)
     invariant every before in earlier.keys() { is_goal(inquiry, sweep, before, item) }
     invariant every fact: Fact {
@@ -206,11 +214,14 @@ fn go_back_from<Item, Step>(
     }
   }
 
+  claim all_work_done(inquiry.puzzle.scripts.size) <= budget.spent_since(old budget)
+
   puzzle = inquiry.puzzle
   proof layers_are_placed(sweep, inquiry, matches, goal.items_read - 1)
   layer = sweep.layer(goal.items_read - 1)
   moves = last_moves(puzzle, matches, layer, goal, edit budget)
   for index, matched in moves {
+    invariant all_work_done(inquiry.puzzle.scripts.size) <= budget.spent_since(old budget)
     invariant tally.fits(puzzle)
     invariant every before in earlier.keys() {
       is_goal(inquiry, sweep, before, goal.items_read - 1)
@@ -245,6 +256,7 @@ fn add_move<Item, Step>(
   proved require tally.fits(puzzle) and goal.is_inside(puzzle.scripts)
   proved require 0 < goal.items_read <= puzzle.items.size and goal.goal().has_source_of(matched)
   proved require if matched is some(id) { id.step < goal.steps_done[id.source] }
+  claim budget.left <= old budget.left
   claim if succeeds {
     tally.fits(puzzle) and every fact: Fact {
       tally.has(puzzle, fact)
@@ -274,6 +286,8 @@ fn last_moves<Item, Step>(
     }
   }
 
+  claim try_step.calls.size <= budget.spent_since(old budget)
+
   budget.spend(puzzle.scripts.size + layer.size)
   item = puzzle.items[goal.items_read - 1]
   fewest_lost = layer.map(node => node.position.lost).min() else return []
@@ -282,6 +296,7 @@ fn last_moves<Item, Step>(
   floors = puzzle.twins.floors(goal.steps_done)
   var moves = List<StepId?>()
   for source, script in puzzle.scripts {
+    invariant try_step.calls.size <= budget.spent_since(old budget)
     invariant every matched: StepId? {
       moves.has(matched)
         == (matched is some(id)
@@ -293,6 +308,7 @@ fn last_moves<Item, Step>(
     first = max(floors[source], done - 1 - (goal.lost - fewest_lost))
     spec others = moves
     for step in first..done {
+      invariant try_step.calls.size <= budget.spent_since(old budget)
       invariant every matched: StepId? {
         moves.has(matched)
           == (others.has(matched)
@@ -314,8 +330,11 @@ fn last_moves<Item, Step>(
 fn can_be_met(goal: Position, layer: [Node], edit budget: Budget) -> Bool {
   proved require every node in layer { node.position.is_level_with(goal) }
   claim if succeeds { result == is_covered_by(goal.goal(), layer) }
+  claim Position.covers.calls.size * goal.steps_done.size <= budget.spent_since(old budget)
 
   for node in layer {
+    invariant Position.covers.calls.size * goal.steps_done.size <= budget.spent_since(old budget)
+
     budget.spend(goal.steps_done.size)
     if node.position.covers(goal) { return true }
   }
