@@ -1,10 +1,12 @@
 // This file is only here for its proofs, and the package's users can't import it. It says what must
 // never happen to a caller, in terms of the calls that they would make.
 
-import ./damage_rules { Choices, StepId }
+import ./damage_rules { Choices, Fact, Fate, StepId, fate_of, lost_in_all, owner_of, strays_in }
 import ./search/comparable
+import ./search/damaged/shuffle { shuffle_decides_facts }
+import ./search/puzzle { Puzzle }
 import ./rules { Owner, is_complete, is_reading, share }
-import ./untangle { Finding, Outcome }
+import ./untangle { Finding, Outcome, is_true_finding, lists }
 
 // A generic function is proved for the types and the closure that it's given. Here the matching
 // function looks in a set that may hold any pairs at all, so it stands for every other.
@@ -205,12 +207,32 @@ spec fn DamagedCase.is_complete(self, reading: [StepId?]) -> Bool {
   damage_rules.is_complete(@items, @scripts, (a, b) => @pairs.has((a, b)), @choices, reading)
 }
 
-// However small the budget is, a list that the allowances account for is never rejected.
+spec fn DamagedCase.is_valid(self, reading: [StepId?]) -> Bool {
+  damage_rules.is_valid(@items, @scripts, (a, b) => @pairs.has((a, b)), @choices, reading)
+}
+
+spec fn DamagedCase.faults(self, reading: [StepId?]) -> Int {
+  strays_in(reading) + lost_in_all(@scripts, @choices, reading)
+}
+
+spec fn DamagedCase.fate_in(self, reading: [StepId?], id: StepId) -> Fate {
+  fate_of(reading, not @choices.may_be_unfinished, id.source, id.step)
+}
+
 pub fn DamagedCase.finding(self, budget: Size) -> Finding {
   claim never panics
+  claim is_true_finding(@items, @scripts, (a, b) => @pairs.has((a, b)), @choices, result)
+
+  // However small the budget is, a list that the allowances account for is never rejected, and it's
+  // never said to have more faults than really happened.
   claim every truth: List<StepId?> {
     if @is_complete(truth) {
-      result is not :mismatch(_, _) and result is not :ended_early(_)
+      match result {
+        :complete(found) => @faults(found.reading.matched) <= @faults(truth)
+        :unsettled(reading) => @faults(reading.matched) <= @faults(truth)
+        :mismatch(_, _) | :ended_early(_) => false
+        :out_of_budget => true
+      }
     }
   }
 
@@ -219,6 +241,158 @@ pub fn DamagedCase.finding(self, budget: Size) -> Finding {
     @items,
     @scripts,
     (a, b) => @pairs.has((a, b)),
+    max_strays,
+    budget,
+    max_lost,
+    may_be_unfinished,
+  )
+}
+
+// The budget can cost a caller a finding, but two calls never contradict each other.
+pub fn DamagedCase.findings(self, budget: Size, other_budget: Size) -> (Finding, Finding) {
+  claim match result {
+    (:out_of_budget, _) | (_, :out_of_budget) => true
+    (:complete(a), :complete(b)) => every fact: Fact {
+      lists(a.candidates, a.fates, fact) == lists(b.candidates, b.fates, fact)
+    }
+    (:complete(_) | :unsettled(_), :complete(_) | :unsettled(_)) => true
+    (:mismatch(a, _), :mismatch(b, _)) => a == b
+    (:ended_early(_), :ended_early(_)) => true
+    else => false
+  }
+
+  (@finding(budget), @finding(other_budget))
+}
+
+// An item's owner is called certain exactly when every valid reading agrees on it.
+pub fn DamagedCase.certain_owner(self, budget: Size, item: Size) -> (Bool, Owner?) {
+  require item < @items.size
+  claim never panics
+  claim if result.0 {
+    every owner: Owner {
+      (result.1 == owner) == every reading: List<StepId?> {
+        if @is_valid(reading) { item < reading.size and owner_of(reading[item]) == owner }
+      }
+    }
+  }
+
+  :complete(found) = @finding(budget) else return (false, none)
+  prove every reading: List<StepId?> {
+    if @is_valid(reading) {
+      item < reading.size and found.candidates[item].has(owner_of(reading[item]))
+    }
+  } by {
+    prove @allows(:owner(item, owner_of(reading[item])))
+  }
+
+  prove every owner in found.candidates[item] { @allows(:owner(item, owner)) }
+  (true, found.certain_owner(item))
+}
+
+spec fn DamagedCase.allows(self, fact: Fact) -> Bool {
+  damage_rules.is_possible(@items, @scripts, (a, b) => @pairs.has((a, b)), @choices, fact)
+}
+
+// So is a step's fate. Nobody is sent after a lost step that a valid reading accounts for, and none
+// that a valid reading loses goes unmentioned.
+pub fn DamagedCase.about_step(self, budget: Size, id: StepId) -> (Fate?, Bool, Bool)? {
+  require id.source < @scripts.size, id.step < @scripts[id.source].size
+  claim never panics
+  claim if result is some((certain, is_certainly_lost, is_maybe_lost)) {
+    is_certainly_lost == (certain == :lost)
+      and (is_certainly_lost or is_maybe_lost) == @allows(:fate(id, :lost))
+      and not (is_certainly_lost and is_maybe_lost)
+      and every fate: Fate {
+        (certain == fate) == every reading: List<StepId?> {
+          if @is_valid(reading) { @fate_in(reading, id) == fate }
+        }
+      }
+  }
+
+  :complete(found) = @finding(budget) else return none
+  spec fates = found.fates[id.source][id.step]
+  prove fates.seen == @allows(:fate(id, :seen))
+    and fates.lost == @allows(:fate(id, :lost))
+    and fates.not_reached == @allows(:fate(id, :not_reached))
+  prove every reading: List<StepId?> {
+    if @is_valid(reading) { @allows(:fate(id, @fate_in(reading, id))) }
+  }
+
+  (
+    found.certain_fate(id.source, id.step),
+    found.certainly_lost().has(id),
+    found.maybe_lost().has(id),
+  )
+}
+
+// Whatever else is allowed, a list that `attribute` finds to be a shuffle keeps its candidates, and
+// no step of it is called lost or not reached.
+pub fn both_ways(
+  puzzle: Puzzle<Int, Int>,
+  pairs: Set<(Int, Int)>,
+  max_lost: Size,
+  may_be_unfinished: Bool,
+  budget: Size,
+) -> (Outcome, Finding) {
+  claim if result is (:complete(before), :complete(found)) {
+    before.candidates.size == found.candidates.size
+      and (every item, owners in before.candidates {
+        every owner: Owner { owners.has(owner) == found.candidates[item].has(owner) }
+      })
+      and every script in found.fates {
+        every fates in script { untangle.is_only(fates, :seen) }
+      }
+  }
+
+  Puzzle { items, scripts, max_strays, .. } = puzzle
+  outcome = untangle.attribute(items, scripts, (a, b) => pairs.has((a, b)), max_strays, budget)
+  finding = untangle.reconstruct(
+    items,
+    scripts,
+    (a, b) => pairs.has((a, b)),
+    max_strays,
+    budget,
+    max_lost,
+    may_be_unfinished,
+  )
+  if outcome is :complete(before) and finding is :complete(found) {
+    spec choices = Choices { max_strays, max_lost, may_be_unfinished }
+    proof shuffle_decides_facts(puzzle, (a, b) => pairs.has((a, b)), choices, before.owners)
+    prove every item, owners in before.candidates {
+      every owner: Owner {
+        owners.has(owner) == lists(found.candidates, found.fates, :owner(item, owner))
+      }
+    }
+
+    prove every source, script in found.fates {
+      every step in 0..script.size {
+        every fate: Fate {
+          lists(found.candidates, found.fates, :fate(StepId { source, step }, fate))
+            == (fate is :seen)
+        }
+      }
+    }
+  }
+
+  (outcome, finding)
+}
+
+// The claims on `reconstruct` hold for steps that are floats too.
+pub fn finding_for_floats(
+  items: [Int],
+  scripts: [List<F64>],
+  pairs: Set<(Int, u64)>,
+  choices: Choices,
+  budget: Size,
+) -> Finding {
+  claim never panics
+  claim is_true_finding(items, scripts, (a, b) => pairs.has((a, b.bits())), choices, result)
+
+  Choices { max_strays, max_lost, may_be_unfinished } = choices
+  untangle.reconstruct(
+    items,
+    scripts,
+    (a, b) => pairs.has((a, b.bits())),
     max_strays,
     budget,
     max_lost,

@@ -147,25 +147,55 @@ pub fn Reconstruction.certain_owner(self, item: Size) -> Owner? {
 }
 
 // The indexes of the items that could belong elsewhere, in order.
-pub fn Reconstruction.uncertain_items(self) -> List<Size> { items_in_doubt(@candidates) }
+pub fn Reconstruction.uncertain_items(self) -> List<Size> {
+  claim result == range_list(0, @candidates.size).filter(item => @candidates[item].size != 1)
+
+  items_in_doubt(@candidates)
+}
 
 // Returns the step's fate if every valid reading agrees on it.
 pub fn Reconstruction.certain_fate(self, source: Size, step: Size) -> Fate? {
   require source < @fates.size, step < @fates[source].size
+  claim every fate: Fate { (result == fate) == is_only(@fates[source][step], fate) }
 
   @fates[source][step].only()
 }
 
 // The steps that every valid reading loses, in order of source and then step.
-pub fn Reconstruction.certainly_lost(self) -> List<StepId> { @lost_steps(is_certain: true) }
+pub fn Reconstruction.certainly_lost(self) -> List<StepId> {
+  claim are_steps_in_order(result)
+  claim every id: StepId { result.has(id) == is_lost(@fates, id, is_certain: true) }
+
+  @lost_steps(is_certain: true)
+}
 
 // The steps that some valid readings lose and others don't, in order of source and then step.
-pub fn Reconstruction.maybe_lost(self) -> List<StepId> { @lost_steps(is_certain: false) }
+pub fn Reconstruction.maybe_lost(self) -> List<StepId> {
+  claim are_steps_in_order(result)
+  claim every id: StepId { result.has(id) == is_lost(@fates, id, is_certain: false) }
+
+  @lost_steps(is_certain: false)
+}
 
 fn Reconstruction.lost_steps(self, is_certain: Bool) -> List<StepId> {
+  claim are_steps_in_order(result)
+  claim every id: StepId { result.has(id) == is_lost(@fates, id, is_certain) }
+
   var lost = List<StepId>()
   for source, script in @fates {
+    invariant are_steps_in_order(lost)
+    invariant every id: StepId {
+      lost.has(id) == (id.source < source and is_lost(@fates, id, is_certain))
+    }
+
     for step, fates in script {
+      invariant are_steps_in_order(lost)
+      invariant every id: StepId {
+        lost.has(id)
+          == ((id.source < source or (id.source == source and id.step < step))
+            and is_lost(@fates, id, is_certain))
+      }
+
       if fates.lost and (fates.only() == :lost) == is_certain { lost.push(StepId { source, step }) }
     }
   }
@@ -362,4 +392,18 @@ pub spec fn lists(candidates: [List<Owner>], fates: [List<Fates>], fact: Fact) -
       and id.step < fates[id.source].size
       and fates[id.source][id.step].has(fate)
   }
+}
+
+pub spec fn is_only(fates: Fates, fate: Fate) -> Bool {
+  fates.seen == (fate is :seen)
+    and fates.lost == (fate is :lost)
+    and fates.not_reached == (fate is :not_reached)
+}
+
+// Whether a step may be lost, and either has no other fate or has one.
+pub spec fn is_lost(fates: [List<Fates>], id: StepId, is_certain: Bool) -> Bool {
+  id.source < fates.size
+    and id.step < fates[id.source].size
+    and fates[id.source][id.step].lost
+    and is_only(fates[id.source][id.step], :lost) == is_certain
 }

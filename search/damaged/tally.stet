@@ -3,7 +3,7 @@
 
 import ../../damage_rules { Fact, Fate, StepId, owner_of }
 import ../../rules { Owner, are_in_order }
-import ../../untangle { lists }
+import ../../untangle { is_only, lists }
 import ../budget { Budget }
 import ../puzzle { Puzzle }
 
@@ -20,9 +20,7 @@ pub fn Fates.has(self, fate: Fate) -> Bool {
 
 // Returns the fate, if there's just one.
 pub fn Fates.only(self) -> Fate? {
-  claim every fate: Fate {
-    (result == fate) == every other: Fate { @has(other) == (other == fate) }
-  }
+  claim every fate: Fate { (result == fate) == is_only(self, fate) }
 
   match (@seen, @lost, @not_reached) {
     (true, false, false) => :seen

@@ -136,7 +136,7 @@ proof fn valid_is_shuffle<Item, Step>(
 }
 
 // Whether some complete reading of the shuffle says so.
-spec fn holds_in_shuffle<Item, Step>(
+pub spec fn holds_in_shuffle<Item, Step>(
   puzzle: Puzzle<Item, Step>,
   matches: pure fn(Item, Step) -> Bool,
   fact: Fact,
@@ -149,7 +149,7 @@ spec fn holds_in_shuffle<Item, Step>(
   }
 }
 
-proof fn shuffle_decides_facts<Item, Step>(
+pub proof fn shuffle_decides_facts<Item, Step>(
   puzzle: Puzzle<Item, Step>,
   matches: pure fn(Item, Step) -> Bool,
   choices: Choices,
