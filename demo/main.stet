@@ -1,7 +1,7 @@
 // A program that uses the package. Two workers share a log, and each line should start with the
 // next step of one of their scripts.
 
-import untangle { Attribution, Outcome, Owner, Partial }
+import untangle { Outcome, Owner, Partial }
 
 const names: List<Text> = ["backup", "mailer"]
 
@@ -17,9 +17,9 @@ fn name_of(owner: Owner) -> Text {
   }
 }
 
-fn print_owners(log: [Str], found: Attribution) {
+fn print_owners(log: [Str], candidates: [List<Owner>]) {
   for index, line in log {
-    Console.print("  {line.pad_end(18)}{found.candidates[index].map(name_of).join(" or ")}")
+    Console.print("  {line.pad_end(18)}{candidates[index].map(name_of).join(" or ")}")
   }
 }
 
@@ -35,7 +35,7 @@ fn report(log: [Str]) {
   match untangle.attribute(log, scripts, (line, step) => line.starts_with(step), max_strays: 1) {
     :complete(found) => {
       Console.print("Both workers followed their scripts:")
-      print_owners(log, found)
+      print_owners(log, found.candidates)
     }
     :mismatch(index, before) => {
       Console.print("Nothing explains line {index + 1}, \"{log[index]}\":")
@@ -47,6 +47,25 @@ fn report(log: [Str]) {
     }
     :unsettled(_) => Console.print("Both followed their scripts, but it's unclear who wrote what.")
     :out_of_budget => Console.print("The log is too tangled to check.")
+  }
+}
+
+// This log may have lost a line, and the workers may still be running.
+fn report_damaged(log: [Str]) {
+  finding = untangle.reconstruct(
+    log,
+    scripts,
+    (line, step) => line.starts_with(step),
+    max_strays: 1,
+    max_lost: 1,
+    may_be_unfinished: true,
+  )
+
+  :complete(found) = finding else return Console.print("The log is too damaged to read.")
+  Console.print("The log is damaged:")
+  print_owners(log, found.candidates)
+  for id in found.certainly_lost() {
+    Console.print("  {names[id.source]} lost \"{scripts[id.source][id.step]}\"")
   }
 }
 
@@ -64,4 +83,5 @@ fn main() {
 
   report(["connected", "clock adjusted", "connected", "sent 3 mails", "rendered 3 mails"])
   report(["connected", "connected", "copied 12 files", "closed", "rendered 3 mails"])
+  report_damaged(["connected", "connected", "sent 3 mails", "closed", "copied 12 files"])
 }

@@ -1,6 +1,6 @@
 import system { FakeLog, FakeStdout }
 
-test "the demo explains a good log, a bad one and a short one" {
+test "the demo explains a good log, a bad one, a short one and a damaged one" {
   var stdout = FakeStdout.new()
   with Console = edit stdout, Log = FakeLog.new() { main() }
   expect stdout.out.utf8_lossy().lines() == [
@@ -18,5 +18,12 @@ test "the demo explains a good log, a bad one and a short one" {
     "  mailer had yet to log \"rendered\"",
     "The log ends too soon:",
     "  mailer had yet to log \"sent\"",
+    "The log is damaged:",
+    "  connected         backup or mailer",
+    "  connected         backup or mailer",
+    "  sent 3 mails      mailer",
+    "  closed            mailer",
+    "  copied 12 files   backup",
+    "  mailer lost \"rendered\"",
   ]
 }

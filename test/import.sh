@@ -51,6 +51,9 @@ fn main() {
 
   limits: List<List<Above>> = [[Above { limit: 5.0 }], [Above { limit: 1.0 }]]
   show(passed_on([2.0, 6.0], limits, (x, step) => x > step.limit))
+
+  finding = untangle.reconstruct([1, 4], [codes.join([])], (code, step) => step.has(code), 1, max_lost: 2)
+  if finding is :complete(found) { Console.print("{found.maybe_lost().size} {found.certainly_lost().size}") }
 }
 END
 
@@ -62,4 +65,5 @@ diff - printed <<'END'
 [[source(0), source(1)], [source(2)], [source(0), source(1)]]
 [[source(0)], [stray], [source(0)]]
 [[source(1)], [source(0)]]
+2 1
 END

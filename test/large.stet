@@ -1,7 +1,7 @@
 // Runs long and badly tangled lists through the built package, with its default budget, and prints
 // how long each took.
 
-import untangle { Outcome }
+import untangle { Finding, Outcome, StepId }
 
 // The workers take turns. Every step is a different number.
 fn distinct_steps(workers: Size, steps: Size) -> List<List<Int>> {
@@ -26,6 +26,61 @@ fn timed(name: Str, items: [Int], scripts: [List<Int>], max_strays: Size = 0) ->
   outcome
 }
 
+// Any number of strays and lost steps is allowed.
+fn timed_damaged(
+  name: Str,
+  items: [Int],
+  scripts: [List<Int>],
+  may_be_unfinished: Bool = false,
+) -> Finding {
+  start = Clock.monotonic()
+  finding = untangle.reconstruct(
+    items,
+    scripts,
+    (item, step) => item == step,
+    max_strays: Size.largest(),
+    max_lost: Size.largest(),
+    may_be_unfinished: may_be_unfinished,
+  )
+
+  Console.print("{name}: {Clock.monotonic() - start}")
+  finding
+}
+
+fn without(items: [Int], index: Size) -> List<Int> { items[..index] + items[index + 1..] }
+
+fn lost_only(finding: Finding, source: Size, step: Size) -> Bool {
+  finding is :complete(found)
+    and found.certainly_lost() == [StepId { source, step }]
+    and found.uncertain_items().is_empty()
+}
+
+fn run_damaged() {
+  long = List.filled_by(700_000, index => index)
+  whole = timed_damaged("500,000 and nothing lost", long[..500_000], distinct_steps(4, 125_000))
+  verify(whole is :complete(found) and found.reading.lost.is_empty())
+
+  lines = without(long[..250_000], 125_001)
+  four = distinct_steps(4, 62_500)
+  verify(lost_only(timed_damaged("250,000 and one lost", lines, four), 1, 31_250))
+  verify(lost_only(timed_damaged("200,000 and cut off", lines[..200_000], four, true), 1, 31_250))
+  one = distinct_steps(1, 400_000)
+  verify(lost_only(timed_damaged("400,000 from one source", without(one[0], 7), one), 0, 7))
+  many = distinct_steps(100, 150)
+  verify(lost_only(timed_damaged("100 sources", without(long[..15_000], 7), many), 7, 0))
+
+  noisy = without(long[..20_000], 7).chunks(100).map(chunk => chunk + [-1]).join([])
+  verify(lost_only(timed_damaged("20,000 and noise", noisy, distinct_steps(4, 5000), true), 3, 1))
+
+  verify(timed_damaged("too long", without(long, 7), [long]) is :unsettled(_))
+  verify(timed_damaged("only strays", long + long, []) is :out_of_budget)
+  for (workers, zeros) in [(2, 5000), (8, 50), (100, 2)] {
+    log = without(zeros_log(workers, zeros), workers * zeros)
+    tangled = mostly_zeros(workers, zeros)
+    verify(timed_damaged("{workers} tangled sources, one lost", log, tangled) is :out_of_budget)
+  }
+}
+
 fn verify(is_right: Bool) {
   if not is_right { panic("the outcome is wrong") }
 }
@@ -47,4 +102,6 @@ fn main() {
     verify(timed("{workers} tangled sources", log, tangled) is :unsettled(_))
     verify(timed("{workers} tangled sources, one too many", log + [0], tangled) is :out_of_budget)
   }
+
+  run_damaged()
 }
