@@ -5,6 +5,7 @@ part proofs/complete
 
 import ../rules { Owner, are_in_order }
 import ./budget { Budget }
+import ./damaged/foreign { Foreign }
 import ./deadlines { Deadlines, complete_reading_is_on_time }
 import ./graph { Graph, Node }
 import ./puzzle { Progress, Puzzle, reading_can_go_on, strays_decide_completeness }
@@ -22,9 +23,11 @@ pub type Search<Item, Step> {
 internal fn Search.new(
   puzzle: Puzzle<Item, Step>,
   matches: pure fn(Item, Step) -> Bool,
+  foreign: Foreign,
   edit budget: Budget,
 ) -> Search<Item, Step>? {
   proved require puzzle.twins.are_of(puzzle.scripts)
+  proved require foreign.are_of(puzzle.items, puzzle.scripts, matches)
   claim if succeeds and result is some(search) { search.is_sound(matches) and search.is_fresh() }
   claim if succeeds {
     every owners: List<Owner> {
@@ -43,7 +46,7 @@ internal fn Search.new(
   // to the end of the list has to have finished every script.
   Search {
     puzzle: Puzzle { ..puzzle, max_strays: strays },
-    deadlines: Deadlines.new(puzzle, matches, edit budget),
+    deadlines: Deadlines.new(puzzle, matches, strays, foreign, edit budget),
     tried: Graph.new(puzzle.scripts.size),
     pending: [graph.start],
   }

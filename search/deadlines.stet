@@ -5,21 +5,35 @@
 
 part proofs/deadlines
 
-import ../rules { Owner, share }
+import ../rules { Owner, share, stray_count }
 import ./budget { Budget }
-import ./puzzle { Progress, Puzzle }
+import ./damaged/foreign { Foreign, later_foreign_items_are_strays }
+import ./puzzle { Progress, Puzzle, strays_decide_completeness }
 import ./work { try_step }
 
-// by_source[source][done] is the most items that can have been read while that source has done only
-// that many steps. It's -1 if the rest of the script isn't in the list at all.
-pub type Deadlines { by_source: List<List<Int>> }
+pub type Deadlines {
+  // by_source[source][done] is the most items that can have been read while that source has done
+  // only that many steps. It's -1 if the rest of the script isn't in the list at all.
+  by_source: List<List<Int>>,
+  // Each item that's known to be foreign has a stray kept for it, which leaves this many.
+  avoidable_strays: Int,
+  foreign: Foreign,
+}
 
+// Every complete reading has just this many strays.
 pub fn Deadlines.new<Item, Step>(
   puzzle: Puzzle<Item, Step>,
   matches: pure fn(Item, Step) -> Bool,
+  strays: Size,
+  take foreign: Foreign,
   edit budget: Budget,
 ) -> Deadlines {
-  claim if succeeds { result.are_of(puzzle.items, puzzle.scripts, matches) }
+  claim if succeeds
+      and strays == puzzle.items.size - puzzle.scripts.sum(script => script.size)
+      and (old foreign).are_of(puzzle.items, puzzle.scripts, matches) {
+    result.are_of(puzzle.items, puzzle.scripts, matches)
+  }
+
   claim try_step.calls.size <= budget.spent_since(old budget)
 
   var by_source = List<List<Int>>()
@@ -28,7 +42,11 @@ pub fn Deadlines.new<Item, Step>(
     by_source.push(latest_matches(puzzle.items, script, matches))
   }
 
-  Deadlines { by_source }
+  Deadlines {
+    by_source,
+    avoidable_strays: strays - foreign.among_first(puzzle.items.size),
+    foreign,
+  }
 }
 
 // Matches a script from its end, as if it had the list to itself.
@@ -65,7 +83,7 @@ internal fn Deadlines.are_met(self, progress: Progress) -> Bool {
     if progress.items_read > @by_source[source][done] { return false }
   }
 
-  true
+  progress.strays - @foreign.among_first(progress.items_read) <= @avoidable_strays
 }
 
 // A key that sorts the most pressed source first, and strays last. It's only a guess at who wrote

@@ -9,6 +9,7 @@ import ../rules { Owner, is_reading }
 import ../untangle { Attribution, Outcome, allows_for, are_all_possible, readings_are_valid }
 import ./budget { Budget, OutOfBudget }
 import ./complete { Search }
+import ./damaged/foreign { Foreign }
 import ./longest { longest_reading }
 import ./puzzle { Puzzle }
 import ./twins { Twins }
@@ -45,16 +46,19 @@ pub fn solve<Item, Step: Comparable>(
 
   var left = Budget.new(units)
   problem = Puzzle { items, scripts, max_strays, twins: Twins.new(scripts, edit left) }
-  find_shuffle(problem, matches, edit left) else diagnose(problem, matches, edit left)
+  find_shuffle(problem, matches, Foreign.unknown(), edit left)
+    else diagnose(problem, matches, edit left)
 }
 
 // Returns `:complete` or `:unsettled`, or none if the list has no complete reading.
 internal fn find_shuffle<Item, Step>(
   problem: Puzzle<Item, Step>,
   matches: pure fn(Item, Step) -> Bool,
+  foreign: Foreign,
   edit left: Budget,
 ) -> Outcome? {
   proved require problem.twins.are_of(problem.scripts)
+  proved require foreign.are_of(problem.items, problem.scripts, matches)
   claim if succeeds and result is some(outcome) {
     outcome is :complete(_) | :unsettled(_)
       and readings_are_valid(problem.items, problem.scripts, matches, problem.max_strays, outcome)
@@ -75,7 +79,7 @@ internal fn find_shuffle<Item, Step>(
   claim work_done(problem.scripts.size) <= left.spent_since(old left)
   claim if fails or result is some(:unsettled(_)) { Budget.spend failed _ }
 
-  var search = try Search.new(problem, matches, edit left)
+  var search = try Search.new(problem, matches, foreign, edit left)
   end = try search.find_end(matches, edit left)
   owners = search.reading_to(end)
   proof complete.path_to_end_is_complete(search, matches, owners, end)

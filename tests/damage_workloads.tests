@@ -1,5 +1,6 @@
 // Everyday damaged logs. Each should be settled on the default budget, however much is allowed.
 
+import random
 import untangle { Finding, Owner, Reconstruction, StepId }
 import ./letters { step_names }
 import ./workloads { jobs_with_shared_lines, write_log }
@@ -194,4 +195,20 @@ test "a noisy pool is settled, whether or not it lost lines" {
     complete(finding_of(write_log(written, noise: 30).lines, pool(), 30, losers, each(false, true)))
   expect found.reading.owners.count(owner => owner is :stray) == 30
   expect found.reading.lost.map(id => id.step) == List.filled(losers, 1)
+}
+
+test "a shuffle with twins, lines in common and a stray keeps its candidates" (seed: u64) {
+  set_time_limit(120s)
+  var rng = random.new(seed)
+  var scripts = List.filled_by(7, worker => List.filled_by(8, step => {
+    if rng.below(2) == 0 { "ok" } else { "job {worker}.{step}" }
+  }))
+
+  scripts.push(copy scripts[0])
+  lines = write_log(scripts, noise: 1).lines
+  :complete(before) = untangle.attribute(lines, scripts, (a, b) => a == b, 1, 100_000) else return
+
+  // Finding the foreign line costs a little.
+  finding = untangle.reconstruct(lines, scripts, (a, b) => a == b, 1, 103_000, max_lost: 5)
+  expect complete(finding).candidates == before.candidates
 }

@@ -4,6 +4,7 @@
 part proofs/foreign
 
 import ../../damage_rules { StepId, strays_in }
+import ../../rules { Owner, stray_count }
 import ../budget { Budget }
 import ../puzzle { Puzzle }
 import ../work { first_match, try_step }
@@ -21,13 +22,20 @@ const distances: [Size; 4] = [1, 16, 256, Size.largest()]
 pub type Foreign { counts: List<Size> }
   claim @counts.size > 0 and @counts[0] == 0
 
+// For a list that hasn't been looked at.
+pub fn Foreign.unknown() -> Foreign {
+  claim result.are_unknown()
+
+  Foreign { counts: [0] }
+}
+
 internal fn Foreign.new<Item, Step>(
   puzzle: Puzzle<Item, Step>,
   matches: pure fn(Item, Step) -> Bool,
   edit budget: Budget,
 ) -> Foreign {
   proved require puzzle.twins.are_of(puzzle.scripts)
-  claim if succeeds { result.are_of(puzzle, matches) }
+  claim if succeeds { result.are_of(puzzle.items, puzzle.scripts, matches) }
   claim try_step.calls.size <= budget.spent_since(old budget)
 
   at_start = budget.left
@@ -37,7 +45,8 @@ internal fn Foreign.new<Item, Step>(
     invariant try_step.calls.size <= budget.spent_since(old budget)
     invariant counts.size == index + 1 and counts[0] == 0 and counts[index] == count <= index
     invariant every step in expected { step <= Size.max_items() }
-    invariant expected.size == puzzle.scripts.size and count_only_foreign(counts, puzzle, matches)
+    invariant expected.size == puzzle.scripts.size
+      and count_only_foreign(counts, puzzle.items, puzzle.scripts, matches)
 
     if count > puzzle.max_strays or at_start - budget.left > worthwhile_units { break }
     if is_foreign(puzzle, matches, item, edit expected, edit budget) { count += 1 }
@@ -48,7 +57,7 @@ internal fn Foreign.new<Item, Step>(
 }
 
 // How many of the list's first items are known to be foreign.
-internal fn Foreign.among_first(self, items: Size) -> Size { @counts[min(items, @counts.size - 1)] }
+pub fn Foreign.among_first(self, items: Size) -> Size { @counts[min(items, @counts.size - 1)] }
 
 // For each script, expected is the step after the one that matched last.
 fn is_foreign<Item, Step>(

@@ -26,7 +26,7 @@ import ./proofs/trades {
   swap_resembles, swapped,
 }
 import ./reading { Reading }
-import ./shuffle { try_as_shuffle }
+import ./shuffle { is_noisy_pool, try_as_shuffle }
 import ./sweep { Sweep, layers_are_placed, met_goal_is_covered, trail_is_reading }
 import ./ties { is_beyond, is_evident, is_goal, shows, tally_readings }
 
@@ -48,15 +48,34 @@ pub fn recover<Item, Step: Comparable>(
   var left = Budget.new(units)
   Choices { max_strays, max_lost, may_be_unfinished } = choices
   puzzle = Puzzle { items, scripts, max_strays, twins: Twins.new(scripts, edit left) }
-  if try_as_shuffle(puzzle, matches, edit left) is some(finding) { return finding }
 
-  foreign = Foreign.new(puzzle, matches, edit left)
-  inquiry = Inquiry { puzzle, max_lost, may_be_unfinished, foreign }
-  if not may_be_unfinished and finish_scripts(inquiry, matches, edit left) is some(finding) {
-    return finding
+  // Looking for foreign items can cost a lot, so a shuffle only pays for it if it has to.
+  looks_first = is_noisy_pool(puzzle)
+  var foreign = if looks_first {
+    Foreign.new(puzzle, matches, edit left)
+  } else {
+    Foreign.unknown()
   }
 
-  read_furthest(inquiry, matches, edit left)
+  if try_as_shuffle(puzzle, matches, foreign, edit left) is some(finding) { return finding }
+  if not looks_first { foreign = Foreign.new(puzzle, matches, edit left) }
+
+  read_damaged(Inquiry { puzzle, max_lost, may_be_unfinished, foreign }, matches, edit left)
+}
+
+// Answers for a list that isn't a shuffle.
+fn read_damaged<Item, Step>(
+  inquiry: Inquiry<Item, Step>,
+  matches: pure fn(Item, Step) -> Bool,
+  edit left: Budget,
+) -> Finding {
+  proved require inquiry.is_sound(matches)
+  claim if succeeds { inquiry.bears_out(matches, result) }
+  claim all_work_done(inquiry.puzzle.scripts.size) <= left.spent_since(old left)
+  claim if fails or result is :unsettled(_) | :out_of_budget { Budget.spend failed _ }
+
+  if inquiry.may_be_unfinished { return read_furthest(inquiry, matches, edit left) }
+  finish_scripts(inquiry, matches, edit left) else read_furthest(inquiry, matches, edit left)
 }
 
 // Looks for the readings that finish every script. Returns none if there aren't any.

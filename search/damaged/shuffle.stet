@@ -14,6 +14,7 @@ import ../budget { Budget }
 import ../puzzle { Puzzle, strays_decide_completeness }
 import ../solve { find_shuffle }
 import ../work { work_done }
+import ./foreign { Foreign }
 import ./proofs/goal { goal_of }
 import ./proofs/readings {
   all_but_last, follows, one_more, one_more_follows, one_more_goal, sees_no_more_than_there_is,
@@ -22,13 +23,15 @@ import ./proofs/readings {
 import ./reading { Reading }
 import ./tally { Fates }
 
-// Returns none if the list isn't a shuffle, or is better left to the sweeps.
+// Returns none if the list isn't a shuffle.
 internal fn try_as_shuffle<Item, Step>(
   puzzle: Puzzle<Item, Step>,
   matches: pure fn(Item, Step) -> Bool,
+  foreign: Foreign,
   edit budget: Budget,
 ) -> Finding? {
   proved require puzzle.twins.are_of(puzzle.scripts)
+  proved require foreign.are_of(puzzle.items, puzzle.scripts, matches)
   claim if succeeds and result is some(finding) {
     every choices: Choices {
       if choices.max_strays == puzzle.max_strays {
@@ -40,12 +43,10 @@ internal fn try_as_shuffle<Item, Step>(
   claim work_done(puzzle.scripts.size) <= budget.spent_since(old budget)
   claim if fails or result is some(:unsettled(_) | :out_of_budget) { Budget.spend failed _ }
 
-  // A twin's line can stand in for a missed one, so in a pool that search would try every way to
-  // waste its strays.
   spare = try puzzle.spare_items()
-  if spare > 0 and has_pool(puzzle) { return none }
+  if foreign.among_first(puzzle.items.size) > spare { return none }
 
-  outcome = try find_shuffle(puzzle, matches, edit budget)
+  outcome = try find_shuffle(puzzle, matches, foreign, edit budget)
   owners = match outcome {
     :complete(found) => found.owners
     :unsettled(unsettled) => unsettled
@@ -75,10 +76,13 @@ internal fn try_as_shuffle<Item, Step>(
   :complete(Reconstruction { reading, candidates: found.candidates, fates })
 }
 
-// Whether any workers that have something to do follow the same script.
-fn has_pool<Item, Step>(puzzle: Puzzle<Item, Step>) -> Bool {
+// Whether the list has items to spare, and workers that have something to do share a script. A
+// twin's line can stand in for a missed one, so no deadline would stop the search from wasting its
+// strays in every way. It has to know which of them the foreign items need.
+internal fn is_noisy_pool<Item, Step>(puzzle: Puzzle<Item, Step>) -> Bool {
   proved require puzzle.twins.size() == puzzle.scripts.size
 
+  if puzzle.spare_items() is none | some(0) { return false }
   for source, script in puzzle.scripts {
     if not script.is_empty() and puzzle.twins.first_of(source) != source { return true }
   }

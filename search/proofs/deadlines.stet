@@ -25,6 +25,9 @@ pub spec fn Deadlines.are_of<Item, Step>(
   matches: pure fn(Item, Step) -> Bool,
 ) -> Bool {
   @by_source.size == scripts.size
+    and @foreign.are_of(items, scripts, matches)
+    and @avoidable_strays
+      == items.size - scripts.sum(script => script.size) - @foreign.count(items.size)
     and every source, latest in @by_source { are_latest(latest, items, scripts[source], matches) }
 }
 
@@ -40,19 +43,25 @@ spec fn Deadlines.is_on_time(self, source: Int, done: Int, items_read: Int) -> B
     and items_read <= @by_source[source][done]
 }
 
+spec fn Deadlines.leave_room(self, strays: Int, items_read: Int) -> Bool {
+  strays - @foreign.count(items_read) <= @avoidable_strays
+}
+
 pub spec fn Deadlines.allow(self, progress: Progress) -> Bool {
-  every source, done in progress.steps_done { @is_on_time(source, done, progress.items_read) }
+  @leave_room(progress.strays, progress.items_read)
+    and every source, done in progress.steps_done { @is_on_time(source, done, progress.items_read) }
 }
 
 // Whether the progress after a move would meet them.
 pub spec fn Deadlines.allow_move(self, progress: Progress, owner: Owner) -> Bool {
-  every source, done in progress.steps_done {
-    @is_on_time(
-      source,
-      done + Int(owner is :source(other) and other == source),
-      progress.items_read + 1,
-    )
-  }
+  @leave_room(progress.strays + Int(owner is :stray), progress.items_read + 1)
+    and every source, done in progress.steps_done {
+      @is_on_time(
+        source,
+        done + Int(owner is :source(other) and other == source),
+        progress.items_read + 1,
+      )
+    }
 }
 
 proof fn source_is_on_time<Item, Step>(
@@ -89,6 +98,8 @@ pub proof fn complete_reading_is_on_time<Item, Step>(
     progress.steps_done.size == puzzle.scripts.size
   claim deadlines.allow_move(progress, owners[index])
 
+  strays_decide_completeness(puzzle, matches, owners)
+  later_foreign_items_are_strays(deadlines.foreign, puzzle, matches, owners, index + 1)
   prove every source in 0..puzzle.scripts.size {
     deadlines.is_on_time(source, share(owners[..index + 1], source), index + 1)
   } by {

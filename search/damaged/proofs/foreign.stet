@@ -14,25 +14,29 @@ spec fn fits_none<Item, Step>(
 
 spec fn count_only_foreign<Item, Step>(
   counts: [Size],
-  puzzle: Puzzle<Item, Step>,
+  items: [Item],
+  scripts: [List<Step>],
   matches: pure fn(Item, Step) -> Bool,
 ) -> Bool {
-  every index, item in puzzle.items {
+  every index, item in items {
     if index + 1 < counts.size and counts[index + 1] != counts[index] {
-      counts[index + 1] == counts[index] + 1 and fits_none(puzzle.scripts, matches, item)
+      counts[index + 1] == counts[index] + 1 and fits_none(scripts, matches, item)
     }
   }
 }
 
 pub spec fn Foreign.are_of<Item, Step>(
   self,
-  puzzle: Puzzle<Item, Step>,
+  items: [Item],
+  scripts: [List<Step>],
   matches: pure fn(Item, Step) -> Bool,
 ) -> Bool {
   opaque
 
-  count_only_foreign(@counts, puzzle, matches)
+  count_only_foreign(@counts, items, scripts, matches)
 }
+
+pub spec fn Foreign.are_unknown(self) -> Bool { @counts.size == 1 }
 
 pub spec fn Foreign.count(self, items: Int) -> Int { @counts[min(max(items, 0), @counts.size - 1)] }
 
@@ -43,7 +47,8 @@ pub proof fn only_strays_are_foreign<Item, Step>(
   item: Int,
   matched: StepId?,
 ) {
-  require foreign.are_of(puzzle, matches), explains(puzzle, matches, item, matched)
+  require foreign.are_of(puzzle.items, puzzle.scripts, matches),
+    explains(puzzle, matches, item, matched)
   claim 0 <= foreign.count(item + 1) - foreign.count(item) <= Int(matched is none)
 }
 
@@ -53,7 +58,7 @@ pub proof fn foreign_items_are_strays<Item, Step>(
   matches: pure fn(Item, Step) -> Bool,
   reading: [StepId?],
 ) {
-  require foreign.are_of(puzzle, matches), follows(puzzle, matches, reading)
+  require foreign.are_of(puzzle.items, puzzle.scripts, matches), follows(puzzle, matches, reading)
   claim foreign.count(reading.size) <= strays_in(reading)
   decreases reading.size
 
@@ -73,12 +78,32 @@ pub proof fn counts_grow<Item, Step>(
   fewer: Int,
   more: Int,
 ) {
-  require foreign.are_of(puzzle, matches), 0 <= fewer <= more <= puzzle.items.size
+  require foreign.are_of(puzzle.items, puzzle.scripts, matches),
+    0 <= fewer <= more <= puzzle.items.size
   claim foreign.count(fewer) <= foreign.count(more)
   decreases more - fewer
 
   if fewer < more {
     only_strays_are_foreign(foreign, puzzle, matches, more - 1, none)
     counts_grow(foreign, puzzle, matches, fewer, more - 1)
+  }
+}
+
+// A reading that loses no step has a stray for each foreign item after its first few, too.
+pub proof fn later_foreign_items_are_strays<Item, Step>(
+  foreign: Foreign,
+  puzzle: Puzzle<Item, Step>,
+  matches: pure fn(Item, Step) -> Bool,
+  owners: [Owner],
+  count: Int,
+) {
+  require foreign.are_of(puzzle.items, puzzle.scripts, matches)
+  require puzzle.has_reading(matches, owners), 0 <= count <= owners.size
+  claim foreign.count(owners.size) - foreign.count(count)
+    <= stray_count(owners) - stray_count(owners[..count])
+  decreases owners.size - count
+
+  if count < owners.size {
+    later_foreign_items_are_strays(foreign, puzzle, matches, owners, count + 1)
   }
 }

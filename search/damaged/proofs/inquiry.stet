@@ -12,7 +12,7 @@ pub spec fn Inquiry.choices(self) -> Choices {
 
 // Whether what has been worked out about the list and the scripts is true of them.
 pub spec fn Inquiry.is_sound(self, matches: pure fn(Item, Step) -> Bool) -> Bool {
-  @puzzle.twins.are_of(@puzzle.scripts) and @foreign.are_of(@puzzle, matches)
+  @puzzle.twins.are_of(@puzzle.scripts) and @foreign.are_of(@puzzle.items, @puzzle.scripts, matches)
 }
 
 pub spec fn Inquiry.exact_spare(self) -> Int {
