@@ -183,13 +183,7 @@ fn Reconstruction.lost_steps(self, is_certain: Bool) -> List<StepId> {
 
   var lost = List<StepId>()
   for source, script in @fates {
-    invariant are_steps_in_order(lost)
-    invariant every id: StepId {
-      lost.has(id) == (id.source < source and is_lost(@fates, id, is_certain))
-    }
-
     for step, fates in script {
-      invariant are_steps_in_order(lost)
       invariant every id: StepId {
         lost.has(id)
           == ((id.source < source or (id.source == source and id.step < step))

@@ -46,7 +46,6 @@ internal fn finishing_sweep<Item, Step>(
   var strays = fewest
   loop {
     invariant all_work_done(inquiry.puzzle.scripts.size) <= budget.spent_since(old budget)
-    invariant fewest <= strays <= most
     decreases most - strays
 
     lost = strays - spare
@@ -84,7 +83,6 @@ internal fn longest_sweep<Item, Step>(
   var faults = 0
   loop {
     invariant all_work_done(inquiry.puzzle.scripts.size) <= budget.spent_since(old budget)
-    invariant 0 <= faults <= most
     decreases most - faults
 
     limits = Limits {

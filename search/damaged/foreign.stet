@@ -8,7 +8,7 @@ import ../../rules { Owner, stray_count }
 import ../budget { Budget }
 import ../puzzle { Puzzle }
 import ../work { first_match, try_step }
-import ./proofs/readings { all_but_last, explains, follows, one_more, one_more_follows }
+import ./proofs/readings { all_but_last, explains, follows }
 
 // It takes a call for every step to show that an item is foreign. That's only a shortcut, so once
 // it has cost this much, the rest of the list is left to the sweeps. It isn't a share of the
@@ -41,13 +41,7 @@ internal fn Foreign.new<Item, Step>(
   at_start = budget.left
   var counts: List<Size> = [0], count: Size = 0
   var expected = List.filled(puzzle.scripts.size, Size(0))
-  for index, item in puzzle.items {
-    invariant try_step.calls.size <= budget.spent_since(old budget)
-    invariant counts.size == index + 1 and counts[0] == 0 and counts[index] == count <= index
-    invariant every step in expected { step <= Size.max_items() }
-    invariant expected.size == puzzle.scripts.size
-      and count_only_foreign(counts, puzzle.items, puzzle.scripts, matches)
-
+  for item in puzzle.items {
     if count > puzzle.max_strays or at_start - budget.left > worthwhile_units { break }
     if is_foreign(puzzle, matches, item, edit expected, edit budget) { count += 1 }
     counts.push(count)
@@ -73,17 +67,11 @@ fn is_foreign<Item, Step>(
   claim if succeeds and result { fits_none(puzzle.scripts, matches, item) }
   claim try_step.calls.size <= budget.spent_since(old budget)
 
-  for round, distance in distances {
+  for distance in distances {
     invariant try_step.calls.size <= budget.spent_since(old budget)
-    invariant if round == distances.size { fits_none(puzzle.scripts, matches, item) }
 
     budget.spend(puzzle.scripts.size + 1)
     for source, script in puzzle.scripts {
-      invariant try_step.calls.size <= budget.spent_since(old budget)
-      invariant if round == distances.size - 1 {
-        fits_none(puzzle.scripts[..source], matches, item)
-      }
-
       if puzzle.twins.first_of(source) != source { continue }
       start = max(expected[source] + 1 - distance, 0)
       end = min(expected[source] + distance, script.size)

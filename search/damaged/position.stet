@@ -97,6 +97,7 @@ internal fn Position.covers(self, other: Position) -> Bool {
 
   var saved = other.strays - @strays
   for source, done in @steps_done {
+    // Each step of its lead so far has used up one of the strays that it saved.
     invariant saved == other.strays - @strays - lead(@steps_done, other.steps_done, source)
 
     proof lead_grows(@steps_done, other.steps_done, source, @steps_done.size)

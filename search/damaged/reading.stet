@@ -32,13 +32,10 @@ internal fn Reading.new(
   seen = Set.of(matched)
   var lost = List<StepId>()
   for source, done in steps_done {
-    invariant are_lost_before(lost, matched, steps_done, source, 0)
-
     for step in 0..done {
       invariant are_lost_before(lost, matched, steps_done, source, step)
 
       id = StepId { source, step }
-      prove seen.has(id) == is_seen(matched, source, step)
       if seen.has(id) { continue }
       budget.spend(lost_step_price)
       lost.push(id)

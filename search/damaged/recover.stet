@@ -22,8 +22,7 @@ import ./proofs/readings {
   follows, meets, seen_is_through, sees_no_more_than_there_is, stays_in_scripts,
 }
 import ./proofs/trades {
-  has_tidy_copy, hints, is_tidy_copy, resembles, swap_keeps_reading, swap_keeps_seen,
-  swap_resembles, swapped,
+  has_tidy_copy, hints, is_tidy_copy, resembles, swap_keeps_reading, swap_resembles, swapped,
 }
 import ./reading { Reading }
 import ./shuffle { is_noisy_pool, try_as_shuffle }

@@ -6,7 +6,7 @@ part proofs/shuffle
 
 import ../../damage_rules {
   Choices, Fact, StepId, got_through, is_complete, is_possible, is_seen, is_valid, lost_in_all,
-  owner_of, says, steps_through, strays_in,
+  owner_of, says, strays_in,
 }
 import ../../rules { Owner, share, stray_count }
 import ../../untangle { Finding, Reconstruction, is_true_finding }
@@ -17,8 +17,7 @@ import ../work { work_done }
 import ./foreign { Foreign }
 import ./proofs/goal { goal_of }
 import ./proofs/readings {
-  all_but_last, follows, one_more, one_more_follows, one_more_goal, sees_no_more_than_there_is,
-  stays_in_scripts,
+  all_but_last, follows, one_more_goal, sees_no_more_than_there_is, stays_in_scripts,
 }
 import ./reading { Reading }
 import ./tally { Fates }
@@ -102,10 +101,8 @@ fn reading_of(take owners: List<Owner>, script_count: Size) -> Reading {
 
   var matched = List<StepId?>(), steps_done = List.filled(script_count, Size(0))
   for index, owner in owners {
-    invariant matched == numbered(owners[..index]) and steps_done.size == script_count
     invariant every source, done in steps_done { done == share(owners[..index], source) }
 
-    prove owners[..index + 1][..index] == owners[..index]
     if owner is :source(source) {
       matched.push(StepId { source, step: steps_done[source] })
       steps_done[source] += 1

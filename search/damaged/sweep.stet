@@ -15,7 +15,7 @@ import ./proofs/goal {
   step_keeps_cover, stray_keeps_cover,
 }
 import ./proofs/readings { explains, follows, meets, one_more_follows, one_more_goal }
-import ./proofs/trades { is_way_back, last_move, rest_of, take_back, way_back_keeps_order }
+import ./proofs/trades { is_way_back, last_move, rest_of, take_back }
 
 // The readings that a sweep looks at. A stray or a fault is *avoidable* unless its item is known to
 // be foreign.
@@ -71,7 +71,6 @@ internal fn Sweep.reading_to(self, end: Size) -> List<StepId?> {
 
   var reading = List<StepId?>.filled(@items_read(), none), index = end
   for item in reverse 0..reading.size {
-    invariant reading.size == @items_read() and index < @layers[item].size
     invariant trail(@layers, item, index) + reading[item..] == trail(@layers, reading.size, end)
 
     node = @layers[item + 1][index]
@@ -224,12 +223,8 @@ fn is_covered(position: Position, rivals: [Node], edit budget: Budget) -> Bool {
   claim if succeeds and result { is_covered_by(position.goal(), rivals) }
   claim Position.covers.calls.size * position.steps_done.size <= budget.spent_since(old budget)
 
-  proof behind_covers(position.goal(), position.goal())
   if rivals.last() is some(last) and last.position == position { return true }
   for rival in rivals {
-    invariant Position.covers.calls.size * position.steps_done.size
-      <= budget.spent_since(old budget)
-
     if rival.position.faults() >= position.faults() { break }
     budget.spend(position.steps_done.size)
     if rival.position.covers(position) { return true }

@@ -149,14 +149,7 @@ internal fn Tally.add_fate<Item, Step>(
 
   budget.spend(end - start)
   first = puzzle.twins.first_of(source)
-  for step in start..end {
-    invariant @fits(puzzle) and every fact: Fact {
-      @has(puzzle, fact)
-        == ((old self).has(puzzle, fact) or is_fate_fact(puzzle, fact, source, start, step, fate))
-    }
-
-    @fates[first][step].add(fate)
-  }
+  for step in start..end { @fates[first][step].add(fate) }
 }
 
 // Each item's candidates, and each source's fates.

@@ -173,9 +173,10 @@ fn go_back<Item, Step>(
   var earlier = Set<Position>()
   for index, goal in goals {
     invariant all_work_done(inquiry.puzzle.scripts.size) <= budget.spent_since(old budget)
-    invariant tally.fits(inquiry.puzzle)
     invariant every before in earlier.keys() { is_goal(inquiry, sweep, before, item) }
-    invariant every fact: Fact {
+
+    // Whatever was to be found from the goals that are done is tallied, or left to an earlier one.
+    invariant tally.fits(inquiry.puzzle) and every fact: Fact {
       is_known(inquiry.puzzle, matches, tally, earlier.keys(), fact)
         == is_known(inquiry.puzzle, matches, old tally, goals[..index], fact)
     }
@@ -333,8 +334,6 @@ fn can_be_met(goal: Position, layer: [Node], edit budget: Budget) -> Bool {
   claim Position.covers.calls.size * goal.steps_done.size <= budget.spent_since(old budget)
 
   for node in layer {
-    invariant Position.covers.calls.size * goal.steps_done.size <= budget.spent_since(old budget)
-
     budget.spend(goal.steps_done.size)
     if node.position.covers(goal) { return true }
   }

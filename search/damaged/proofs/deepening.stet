@@ -39,7 +39,6 @@ pub proof fn finishing_reading_is_covered<Item, Step>(
 
   spec goal = finishing_goal(inquiry, strays_in(reading))
   layers_are_placed(sweep, inquiry, matches, 0)
-  stays_in_scripts(inquiry.puzzle, matches, reading)
   met_goal_is_covered(sweep, inquiry, matches, reading, goal)
 }
 
@@ -87,7 +86,6 @@ proof fn leader_is_no_worse<Item, Step>(
   claim reading.size <= sweep.items_read() and sweep.nodes(reading.size).size > 0
   claim sweep.nodes(reading.size)[0].position.faults() <= goal_of(reading, count).faults()
 
-  layers_are_placed(sweep, inquiry, matches, 0)
   has_tidy_copy(inquiry.puzzle, matches, reading)
   prove every tidy: List<StepId?> {
     if is_tidy_copy(inquiry.puzzle, matches, reading, tidy) {
@@ -102,8 +100,6 @@ proof fn leader_is_no_worse<Item, Step>(
       cover_saves_faults(node.position.goal(), goal)
     }
   }
-
-  layers_are_placed(sweep, inquiry, matches, reading.size)
 }
 
 // Whether the allowances alone would have stopped the sweep where it did.

@@ -63,10 +63,6 @@ pub proof fn foreign_items_are_strays<Item, Step>(
   decreases reading.size
 
   if reading.size > 0 {
-    spec last = reading[reading.size - 1]
-    one_more(all_but_last(reading), last)
-    one_more_follows(puzzle, matches, all_but_last(reading), last)
-    only_strays_are_foreign(foreign, puzzle, matches, reading.size - 1, last)
     foreign_items_are_strays(foreign, puzzle, matches, all_but_last(reading))
   }
 }
@@ -83,10 +79,7 @@ pub proof fn counts_grow<Item, Step>(
   claim foreign.count(fewer) <= foreign.count(more)
   decreases more - fewer
 
-  if fewer < more {
-    only_strays_are_foreign(foreign, puzzle, matches, more - 1, none)
-    counts_grow(foreign, puzzle, matches, fewer, more - 1)
-  }
+  if fewer < more { counts_grow(foreign, puzzle, matches, fewer, more - 1) }
 }
 
 // A reading that loses no step has a stray for each foreign item after its first few, too.

@@ -1,7 +1,7 @@
 // A Position in exact numbers, which proofs can build freely, and what it means for one to cover
 // another.
 
-import ../../../damage_rules { StepId, got_through, passed_over, steps_through, strays_in }
+import ../../../damage_rules { StepId, steps_through, strays_in }
 
 pub spec data Goal { items_read: Int, strays: Int, steps_done: List<Int> }
 
@@ -109,19 +109,10 @@ proof fn leads_differ_by_sums(a: [Int], b: [Int], count: Int) {
   if count > 0 { leads_differ_by_sums(a, b, count - 1) }
 }
 
-proof fn leads_add_up(a: [Int], b: [Int], c: [Int], count: Int) {
-  require a.size == b.size, b.size == c.size
-  claim lead(a, c, count) <= lead(a, b, count) + lead(b, c, count)
-
-  if count > 0 { leads_add_up(a, b, c, count - 1) }
-}
-
 pub proof fn behind_covers(a: Goal, b: Goal) {
   require a.items_read == b.items_read, a.strays <= b.strays, a.steps_done.size == b.steps_done.size
   require every source, done in a.steps_done { done <= b.steps_done[source] }
   claim a.covers(b)
-
-  no_lead(a.steps_done, b.steps_done, a.steps_done.size)
 }
 
 pub proof fn cover_saves_faults(a: Goal, b: Goal) {
@@ -136,8 +127,6 @@ pub proof fn cover_saves_faults(a: Goal, b: Goal) {
 pub proof fn covers_in_turn(a: Goal, b: Goal, c: Goal) {
   require a.covers(b), b.covers(c)
   claim a.covers(c)
-
-  leads_add_up(a.steps_done, b.steps_done, c.steps_done, a.steps_done.size)
 }
 
 // If a covers what's left once a goal's last item is taken back, then it covers the goal by calling
@@ -163,9 +152,6 @@ pub proof fn step_keeps_cover(a: Goal, goal: Goal, last: StepId, id: StepId) {
   require a.steps_done.size == goal.steps_done.size
   require last.step < goal.steps_done[last.source], id.step < goal.steps_done[id.source]
   claim a.after(id).covers(goal)
-
-  spec before = goal.before(last).steps_done
-  lead_changes(a.steps_done, before, a.after(id).steps_done, goal.steps_done, 0, 0, before.size)
 }
 
 // Whether a move does as well as another: it takes an earlier step of the same script, or it
@@ -186,7 +172,5 @@ pub proof fn stand_in_covers(from: Goal, better: StepId?, worse: StepId?) {
     spec done = from.steps_done
     no_lead(done, done, done.size)
     lead_changes(done, done, from.after(better).steps_done, done, id.source, 1, done.size)
-  } else {
-    behind_covers(from.after(better), from.after(worse))
   }
 }

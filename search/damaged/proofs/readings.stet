@@ -2,7 +2,7 @@
 
 import ../../../damage_rules { StepId, follows_scripts, got_through, is_seen, strays_in }
 import ../../puzzle { Puzzle }
-import ./goal { Goal, goal_of, lead, lead_changes, no_lead }
+import ./goal { Goal, goal_of, lead, lead_changes }
 
 pub spec fn follows<Item, Step>(
   puzzle: Puzzle<Item, Step>,
@@ -59,9 +59,6 @@ pub proof fn one_more(reading: [StepId?], matched: StepId?) {
           or (matched is some(id) and id.source == source and id.step == step))
     }
   }
-
-  prove longer[..reading.size] == reading and longer[reading.size] == matched
-  prove every index, earlier in reading { longer[index] == earlier }
 }
 
 pub proof fn one_more_follows<Item, Step>(
@@ -109,8 +106,6 @@ pub proof fn stays_in_scripts<Item, Step>(
 
   if reading.size > 0 {
     spec last = reading[reading.size - 1]
-    one_more(all_but_last(reading), last)
-    one_more_follows(puzzle, matches, all_but_last(reading), last)
     one_more_goal(all_but_last(reading), last, puzzle.scripts.size)
     stays_in_scripts(puzzle, matches, all_but_last(reading))
   }
@@ -143,12 +138,7 @@ pub proof fn seen_is_through<Item, Step>(
 
   decreases reading.size
 
-  if reading.size > 0 {
-    spec last = reading[reading.size - 1]
-    one_more(all_but_last(reading), last)
-    one_more_follows(puzzle, matches, all_but_last(reading), last)
-    seen_is_through(puzzle, matches, all_but_last(reading))
-  }
+  if reading.size > 0 { seen_is_through(puzzle, matches, all_but_last(reading)) }
 }
 
 // The reading in which each item whose step doesn't fit in room is a stray.
@@ -195,7 +185,6 @@ proof fn trimming_costs_the_lead<Item, Step>(
     one_more_follows(puzzle, matches, before, last)
     trimming_costs_the_lead(puzzle, matches, before, room)
     one_more(trimmed(before, room), kept(last, room))
-    one_more_follows(puzzle, matches, trimmed(before, room), kept(last, room))
 
     spec earlier = goal_of(before, room.size).steps_done
     if last is some(id) and kept(last, room) is none {

@@ -75,8 +75,6 @@ proof fn hint_is_possible<Item, Step>(
   if says(puzzle.scripts, inquiry.choices(), reading, fact) { return }
   if fact is :owner(item, :source(source)) and reading[item] is some(id) {
     swap_resembles(puzzle, matches, reading, source, id.source)
-    likeness_keeps_validity(inquiry, matches, reading, swapped(reading, source, id.source))
-    prove says(puzzle.scripts, inquiry.choices(), swapped(reading, source, id.source), fact)
   } else if fact is :fate(id, fate) {
     prove every twin: Size {
       if puzzle.twins.are_twins(id.source, twin)
@@ -85,9 +83,7 @@ proof fn hint_is_possible<Item, Step>(
         inquiry.allows(matches, fact)
       }
     } by {
-      swap_resembles(puzzle, matches, reading, id.source, twin)
       swap_keeps_reading(puzzle, matches, reading, id.source, twin)
-      swap_keeps_seen(reading, id.source, twin)
       likeness_keeps_validity(inquiry, matches, reading, swapped(reading, id.source, twin))
       prove says(puzzle.scripts, inquiry.choices(), swapped(reading, id.source, twin), fact)
     }
@@ -178,7 +174,6 @@ proof fn ends_decide_facts<Item, Step>(
     said_is_tallied(inquiry, matches, ends, reading, fact)
   }
 
-  prove every end in ends { is_valid_end(inquiry, matches, end) }
   prove every fact: Fact {
     every end in ends {
       every reading: List<StepId?> {

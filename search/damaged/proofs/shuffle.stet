@@ -34,9 +34,7 @@ proof fn numbering_counts_shares(owners: [Owner]) {
 
   if owners.last() is some(last) {
     spec before = owners[..owners.size - 1]
-    prove owners == before + [last]
     numbering_counts_shares(before)
-    one_more(numbered(before), next_step(before, last))
   }
 }
 
@@ -51,11 +49,8 @@ proof fn numbering_follows<Item, Step>(
 
   if owners.last() is some(last) {
     spec before = owners[..owners.size - 1]
-    prove owners == before + [last]
-    prove every index in 0..=before.size { owners[..index] == before[..index] }
     numbering_follows(puzzle, matches, before)
     numbering_counts_shares(before)
-    one_more_follows(puzzle, matches, numbered(before), next_step(before, last))
   }
 }
 
@@ -72,13 +67,10 @@ proof fn no_loss_is_numbering<Item, Step>(
   if reading.size > 0 {
     spec last = reading[reading.size - 1]
     spec before = all_but_last(reading)
-    one_more_follows(puzzle, matches, before, last)
     one_more_goal(before, last, puzzle.scripts.size)
     stays_in_scripts(puzzle, matches, before)
     no_loss_is_numbering(puzzle, matches, before)
     numbering_counts_shares(before.map(owner_of))
-    prove reading.map(owner_of)[..before.size] == before.map(owner_of)
-    prove last == next_step(before.map(owner_of), owner_of(last))
   }
 }
 
@@ -103,7 +95,6 @@ proof fn shuffle_is_valid<Item, Step>(
   numbering_follows(puzzle, matches, owners)
   numbering_counts_shares(owners)
   strays_decide_completeness(puzzle, matches, owners)
-  prove steps_through(reading, puzzle.scripts.size) == puzzle.scripts.map(script => script.size)
   prove every other: List<StepId?> {
     if is_complete(puzzle.items, puzzle.scripts, matches, choices, other) {
       strays_in(reading) <= strays_in(other) and 0 <= lost_in_all(puzzle.scripts, choices, other)
@@ -186,6 +177,5 @@ pub proof fn shuffle_decides_facts<Item, Step>(
     }
   } by {
     shuffle_is_valid(puzzle, matches, choices, owners)
-    prove says(puzzle.scripts, choices, numbered(owners), fact)
   }
 }

@@ -208,7 +208,6 @@ proof fn moves_answer<Item, Step>(
     }
   }
 
-  prove every index, node in earlier { reached[index] == node }
   prove every matched: StepId? {
     every index, move in moves {
       if from.goal().stands_in(move, matched) { is_covered_by(from.goal().after(matched), reached) }
@@ -223,6 +222,7 @@ proof fn cover_is_covered(goal: Goal, other: Goal, nodes: [Node]) {
   require goal.covers(other), is_covered_by(goal, nodes)
   claim is_covered_by(other, nodes)
 
+  // The node that covers the one goal covers the other too.
   if nodes.first_where(node => node.position.goal().covers(goal)) is some(node) {
     covers_in_turn(node.position.goal(), goal, other)
   }
@@ -268,8 +268,6 @@ proof fn best_is_next_layer<Item, Step>(
   } by {
     best_covers_all(node.position.goal().after(matched), reached, best)
   }
-
-  prove is_next_layer(inquiry, matches, limits, last, best)
 }
 
 pub proof fn layers_are_placed<Item, Step>(
@@ -319,8 +317,6 @@ pub proof fn way_back_keeps_limits<Item, Step>(
   require inquiry.is_sound(matches), limits.allow(inquiry, goal)
   require is_way_back(inquiry.puzzle, matches, goal, last)
   claim limits.allow(inquiry, goal.before(last))
-
-  only_strays_are_foreign(inquiry.foreign, inquiry.puzzle, matches, goal.items_read - 1, last)
 }
 
 // A position that covers what's left once a goal's last item is taken back has a move that covers
@@ -350,12 +346,12 @@ proof fn cover_can_go_on<Item, Step>(
     earlier_twin_has_room(twins, start.steps_done, goal.steps_done, id.source, id.step)
     step_keeps_cover(start, goal, id, move)
     cover_saves_faults(start.after(move), goal)
-    prove is_open(inquiry, matches, limits, start, move)
     cover_is_covered(start.after(move), goal, next)
   } else {
     stray_keeps_cover(start, goal, last)
+
+    // It has no more faults than the goal, so the limits leave that move open.
     cover_saves_faults(start.after(none), goal)
-    prove is_open(inquiry, matches, limits, start, none)
     cover_is_covered(start.after(none), goal, next)
   }
 }
@@ -380,7 +376,6 @@ pub proof fn met_goal_is_covered<Item, Step>(
 
   spec last = last_move(inquiry.puzzle, reading, goal)
   take_back(inquiry.puzzle, matches, reading, goal)
-  way_back_keeps_order(inquiry.puzzle, matches, goal, last)
   way_back_keeps_limits(inquiry, matches, sweep.limits, goal, last)
   met_goal_is_covered(
     sweep,
@@ -394,7 +389,6 @@ pub proof fn met_goal_is_covered<Item, Step>(
   if sweep.nodes(reading.size - 1)
         .first_where(node => node.position.goal().covers(goal.before(last)))
       is some(node) {
-    prove is_answered(inquiry, matches, sweep.limits, node.position, next)
     cover_can_go_on(inquiry, matches, sweep.limits, node.position, next, goal, last)
   }
 }

@@ -146,10 +146,7 @@ proof fn put_back<Item, Step>(
   claim is_evident(puzzle, matches, goal, fact)
 
   one_more(rest, last)
-  one_more_follows(puzzle, matches, rest, last)
   seen_is_through(puzzle, matches, rest)
-  prove meets(puzzle, matches, rest + [last], goal)
-  prove shows(puzzle, rest + [last], goal, fact)
 }
 
 proof fn yielded_is_evident<Item, Step>(
@@ -181,6 +178,8 @@ proof fn yielded_is_evident<Item, Step>(
       is some(index) {
     trail_is_reading(sweep, inquiry, matches, item, index)
     cover_meets_goal(puzzle, matches, sweep.trail(item, index), before)
+
+    // The node's own reading, trimmed to fit, can come before the move.
     spec rest = trimmed(sweep.trail(item, index), before.steps_done)
     put_back(puzzle, matches, rest, goal.goal(), last, fact)
   }
@@ -249,10 +248,8 @@ proof fn shown_is_yielded<Item, Step>(
   claim is_worth_trying(puzzle, matches, layer, goal.goal(), move)
   claim yields(puzzle, matches, layer, goal.goal(), move, fact)
 
-  layers_are_placed(sweep, inquiry, matches, 0)
   take_back(puzzle, matches, reading, goal.goal())
   shown_is_kept(puzzle, matches, reading, goal.goal(), fact)
-  way_back_keeps_order(puzzle, matches, goal.goal(), move)
   way_back_keeps_limits(inquiry, matches, sweep.limits, goal.goal(), move)
   spec before = goal.goal().before(move)
   met_goal_is_covered(sweep, inquiry, matches, rest_of(puzzle, reading, goal.goal()), before)

@@ -157,7 +157,6 @@ pub proof fn take_back<Item, Step>(
   }
 
   spec last = reading[reading.size - 1]
-  one_more(all_but_last(reading), last)
   one_more_follows(puzzle, matches, all_but_last(reading), last)
   if last is some(id) and move is some(other) {
     swap_keeps_reading(puzzle, matches, all_but_last(reading), id.source, other.source)
@@ -198,8 +197,6 @@ proof fn trade_lessens_disorder(steps_done: [Int], earlier: Int, later: Int) {
     < disorder(steps_done, steps_done.size)
 
   disorder_changes(steps_done, earlier, steps_done[later], steps_done.size)
-  disorder_changes(half, later, steps_done[earlier], steps_done.size)
-  prove (later - earlier) * (steps_done[later] - steps_done[earlier]) > 0
 }
 
 // Whether a reading, or one in which twins have traded, gives an item to an owner or a step a fate.
