@@ -212,3 +212,11 @@ test "a shuffle with twins, lines in common and a stray keeps its candidates" (s
   finding = untangle.reconstruct(lines, scripts, (a, b) => a == b, 1, 103_000, max_lost: 5)
   expect complete(finding).candidates == before.candidates
 }
+
+test "a very noisy log that's cut off is settled" {
+  set_time_limit(120s)
+  scripts = distinct_scripts(4, 2500)
+  lines = with_lost_steps(scripts, losers: 3, noise: 1000)
+  found = complete(finding_of(lines[..10_000], scripts, 1000, 3, may_be_unfinished: true))
+  expect step_names(found.certainly_lost()) == "0.10 1.14 2.18"
+}

@@ -10,10 +10,10 @@ import ../puzzle { Puzzle }
 import ../work { first_match, try_step }
 import ./proofs/readings { all_but_last, explains, follows }
 
-// It takes a call for every step to show that an item is foreign. That's only a shortcut, so once
-// it has cost this much, the rest of the list is left to the sweeps. It isn't a share of the
-// budget, since the reading that's returned would then depend on the budget.
-const worthwhile_units = 5_000_000
+// It takes a call for every step to show that an item is foreign. That's only a shortcut, so it's
+// usually not worth more than this. It isn't a share of the budget, since the reading that's
+// returned would then depend on the budget.
+pub const usual_worth = 5_000_000
 
 // An item usually matches a step near where its script last matched, so those are tried first.
 const distances: [Size; 4] = [1, 16, 256, Size.largest()]
@@ -29,9 +29,11 @@ pub fn Foreign.unknown() -> Foreign {
   Foreign { counts: [0] }
 }
 
+// Once it has spent what the answer is worth, it leaves the rest of the list alone.
 internal fn Foreign.new<Item, Step>(
   puzzle: Puzzle<Item, Step>,
   matches: pure fn(Item, Step) -> Bool,
+  worth: Int,
   edit budget: Budget,
 ) -> Foreign {
   proved require puzzle.twins.are_of(puzzle.scripts)
@@ -42,7 +44,7 @@ internal fn Foreign.new<Item, Step>(
   var counts: List<Size> = [0], count: Size = 0
   var expected = List.filled(puzzle.scripts.size, Size(0))
   for item in puzzle.items {
-    if count > puzzle.max_strays or at_start - budget.left > worthwhile_units { break }
+    if count > puzzle.max_strays or at_start - budget.left > worth { break }
     if is_foreign(puzzle, matches, item, edit expected, edit budget) { count += 1 }
     counts.push(count)
   }

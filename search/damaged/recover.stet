@@ -14,7 +14,7 @@ import ./deepening {
   are_finishing_limits, are_open_limits, finishing_goal, finishing_reading_is_covered,
   finishing_sweep, longest_sweep,
 }
-import ./foreign { Foreign }
+import ./foreign { Foreign, usual_worth }
 import ./inquiry { Inquiry }
 import ./position { Position }
 import ./proofs/goal { behind_covers, cover_saves_faults, goal_of }
@@ -51,15 +51,26 @@ pub fn recover<Item, Step: Comparable>(
   // Looking for foreign items can cost a lot, so a shuffle only pays for it if it has to.
   looks_first = is_noisy_pool(puzzle)
   var foreign = if looks_first {
-    Foreign.new(puzzle, matches, edit left)
+    Foreign.new(puzzle, matches, usual_worth, edit left)
   } else {
     Foreign.unknown()
   }
 
   if try_as_shuffle(puzzle, matches, foreign, edit left) is some(finding) { return finding }
-  if not looks_first { foreign = Foreign.new(puzzle, matches, edit left) }
+  if not looks_first {
+    foreign = Foreign.new(puzzle, matches, worth_of_foreign(puzzle, choices), edit left)
+  }
 
   read_damaged(Inquiry { puzzle, max_lost, may_be_unfinished, foreign }, matches, edit left)
+}
+
+// If scripts may be unfinished, the number of items says nothing about how many steps were lost. So
+// a sweep has to allow for one in place of each stray that isn't known to be foreign, and could end
+// up trying each item against max_lost more steps of every script.
+fn worth_of_foreign<Item, Step>(puzzle: Puzzle<Item, Step>, choices: Choices) -> Int {
+  if not choices.may_be_unfinished { return usual_worth }
+  tries = puzzle.items.size.saturating_mul(puzzle.scripts.size).saturating_mul(choices.max_lost)
+  max(tries, usual_worth)
 }
 
 // Answers for a list that isn't a shuffle.
