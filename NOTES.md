@@ -1,7 +1,10 @@
 # Notes
 
 ## Open questions about the spec
-None.
+- **Does "leave the guards that an importer is warned about as they are" cover new code?** I took it to
+  mean that they needn't be proved at `stet add`. The old 20 are untouched, but `reconstruct` has guards
+  of the same kind, so the warning now says 62. The alternative is `must not panic`, which makes each
+  `stet add` slow.
 
 ## Rules that must always hold
 A *reading* gives each item to a step of a source or calls it a stray. The *valid* readings are the

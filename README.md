@@ -2,7 +2,7 @@
 Several workers wrote to one log without signing their lines, and you know the script that each
 should have followed. This Stet package decides whether the log is a shuffle of those scripts, and
 says who wrote each line wherever that's certain. If it isn't a shuffle, it finds the first line that
-nothing explains.
+nothing explains. It can also [read a log that lost lines or was cut off](#damaged-logs).
 
 Add it with `stet add PATH/TO/THIS/FOLDER logs/untangle`, and then:
 
@@ -73,8 +73,91 @@ could each be at many places at once, such as eight that mostly log "ok". The us
 `:unsettled`, or `:out_of_budget` if it isn't a shuffle. With 400 different scripts that begin with
 the same line, even a shuffle can be `:out_of_budget`.
 
+## Damaged logs
+`reconstruct(items, scripts, matches, max_strays = 0, budget = default_budget, max_lost = 0,
+may_be_unfinished = false)` is `attribute` with two more choices:
+- `max_lost` is how many steps may have left no item, in all the scripts together.
+- `may_be_unfinished` lets scripts stop early, as when a worker crashed or is still running. Without
+  it, each step after a script's last item counts as lost.
+
+```stet
+import logs/untangle
+
+fn main() {
+  log = ["open", "login", "closed", "sent 3 mails"]
+  scripts: List<List<Text>> = [["open", "copied", "closed"], ["login", "sent", "logout"]]
+
+  finding = untangle.reconstruct(
+    log,
+    scripts,
+    (line, step) => line.starts_with(step),
+    max_lost: 5,
+    may_be_unfinished: true,
+  )
+
+  match finding {
+    :complete(found) => {
+      for id in found.certainly_lost() {
+        Console.print("lost \"{scripts[id.source][id.step]}\"")  // lost "copied"
+      }
+
+      Console.print("{found.reading.steps_done}")  // [3, 2]
+    }
+    :mismatch(index, _) => Console.print("nothing explains \"{log[index]}\"")
+    :ended_early(partial) => Console.print("the scripts only got to {partial.steps_done}")
+    :unsettled(reading) => Console.print("one reading loses {reading.lost}, but nothing is certain")
+    :out_of_budget => Console.print("too tangled to tell")
+  }
+}
+```
+
+Here a source's items still match steps of its script in order, but may pass over some. Each step's
+*fate* is `:seen` if it has an item, `:lost` if it's passed over, or `:not_reached` if it comes after
+its script's last item and scripts may be unfinished.
+
+A reading is *complete* if it covers every item within both allowances, and neither lends to the
+other. Its *faults* are its strays plus its lost steps. Only the complete readings with the fewest
+faults are *valid*, and ties all count. So allowance to spare puts nothing in doubt.
+
+**"Certain" means that the valid readings agree.** What really happened may have had more faults than
+they do, and then a certain answer can be wrong. If a line was lost and a foreign one that looks the
+same took its place, for example, the step is called certainly seen.
+
+| Finding | What it means |
+|-|-|
+| `:complete(found)` | `found.reading` is one valid reading. `found.candidates`, `certain_owner(i)` and `uncertain_items()` are as before, over the valid readings. `found.fates[source][step]` says whether the step is `seen`, `lost` or `not_reached` in any of them, and `certain_fate(source, step)` is its fate if there's just one. `certainly_lost()` lists the steps that they all lose, and `maybe_lost()` those that only some do. |
+| `:mismatch(i, reading)` | Item `i` is the first that no reading within both allowances explains. |
+| `:ended_early(reading)` | All the items have a reading, but none is complete. This never happens if scripts may be unfinished. |
+| `:unsettled(reading)` | This is a valid reading, but the budget ran out before the others were found. |
+| `:out_of_budget` | The budget ran out before any reading was known to be valid, or any item to be at fault. |
+
+A `reading` has each item's owner in `owners`, and in `matched` its step, as a `StepId { source, step }`
+or none. It has the `lost` steps, and each script's `steps_done`, which counts the lost ones too. Lists
+of steps are in order of source and then step. In `:mismatch` and `:ended_early`, the reading has the
+fewest faults for the items that it covers, and only the steps that it passed over are lost.
+
+### What the choices cost
+- A log that's a shuffle costs what it does for `attribute`, whatever you choose. If it has strays and
+  some workers share a script, it also pays to find its foreign lines, which match no step.
+- In any other log, you pay for the faults that it has, and very little for allowance to spare. If the
+  scripts must finish, a clear item costs at most about `(lost + 9) × sources + 40`, where `lost` is
+  how many steps the log lost. So the default covers 250,000 items from four sources with one lost.
+- With unfinished scripts, or strays that match a step, the search starts again with twice the faults
+  until it has allowed enough. That usually costs two to four times as much.
+- A foreign line costs a little over a unit for each step of the scripts. The search stops looking for
+  them after 5 million units, unless scripts may be unfinished and `max_lost` is large.
+- A mismatch has to rule out all that you allowed. So unless it's foreign lines that use up the strays,
+  it costs as if `max_lost` steps had been lost.
+
+A log of 10,000 lines from four workers, with 100 foreign lines and three lost, takes about 2 million
+units. These can be too much for the default:
+- Many hundreds of lost steps in a log of that size. If it was cut off, say `may_be_unfinished`.
+- Unfinished scripts or a mismatch, if many workers are in doubt at once. Examples are 100 different
+  workers that lost 20 lines, or ten that log "ok" on every fifth line and lost three.
+- A pool of 100 workers with more than a few lines written twice, as for `attribute`.
+
 ## What's proved
-These hold for any items, scripts, allowance and budget. rules.stet defines a reading, the claims are
+These hold of `attribute`, for any items, scripts, allowance and budget. rules.stet defines a reading, the claims are
 on `attribute`, and proved.stet draws out what they mean for a caller.
 - Each reading that's returned gives every source items that match its script in order, within the
   allowance for strays. In `:complete` and `:unsettled`, it finishes every script. In a `partial`,
@@ -95,25 +178,45 @@ on `attribute`, and proved.stet draws out what they mean for a caller.
   `Int.max_value()`, is a caller's mistake, and is checked at run time. So is asking `certain_owner`
   about an item that isn't there.
 
+These hold of `reconstruct`, whatever you choose. damage_rules.stet defines its readings.
+- The reading in `:complete` and `:unsettled` is valid, so no complete reading has fewer faults. In
+  every reading that's returned, `owners`, `lost` and `steps_done` are right for `matched`.
+- An item's candidates and a step's fates are exactly those that it has in the valid readings. So an
+  owner or a fate is called certain if they all agree, and only then. `certainly_lost()` has just the
+  steps that they all lose, and `maybe_lost()` those that some do and some don't, each once and in
+  order.
+- In `:mismatch` and `:ended_early`, no reading within both allowances explains more items, or the same
+  items with fewer faults. A list that has a complete reading is never reported as either.
+- Calls with different budgets agree on whether there's a complete reading, on the item that's blamed,
+  and on the candidates and fates.
+- If `attribute` and `reconstruct` are both complete with the same `max_strays` and budget, they give
+  the same candidates, and every step is certainly seen.
+- The same limit on work holds, for moves in either direction, and it only gives up after the budget
+  has refused a payment.
+- Every call ends without a panic, apart from the same mistakes by a caller. Asking `certain_fate`
+  about a step that isn't there is one too.
+
 ### Where the proofs stop
 - They're checked for Int items and steps under every possible matching relation. The claims on
-  `attribute` are also checked for F64 steps, and for the demo's types. They suppose that your
+  `attribute` and `reconstruct` are also checked for F64 steps, and for the demo's types. They suppose that your
   `matches` returns, and take std's claims as given.
-- The limit on work counts the calls of five helpers, so it misses any work that goes round them. It
-  leaves out sorting, the size of a step, and building the answer.
+- The limit on work counts the calls of eight helpers, so it misses any work that goes round them. It
+  leaves out sorting, the size of a step, building the answer, and for `reconstruct` each look at a
+  script that ends without a call of `matches`.
 - They don't say how large a budget is enough. A search that charged far too much would meet them all.
-- `stet add` lists 20 guards as unproved, since it doesn't look at the claims that rule them out. To
+- `stet add` lists 62 guards as unproved, since it doesn't look at the claims that rule them out. To
   have them proved for your own types, write `claim never panics` on the function that calls
-  `attribute`. That doesn't work for steps that hold Sets or Maps, and `must not panic` doesn't
+  `attribute` or `reconstruct`. That doesn't work for steps that hold Sets or Maps, and `must not panic` doesn't
   accept the call.
 
 ## What's only tested
 - That small cases and everyday logs are answered within the budget, and agree with a model that tries
-  every way to hand out the items.
+  every way to hand out the items. The same goes for damaged logs, even with allowance to spare.
 - That steps which hold Sets or Maps are only taken to be the same if they are, and that workers with
   the same script are always searched as one group.
 - That a smaller budget returns the very same reading, if it returns one.
-- What a clear item and a mismatch cost, and that memory is in proportion to the budget. Times were
-  measured by hand.
+- What a clear item and a mismatch cost, that a shuffle costs no more for `reconstruct`, and that
+  memory is in proportion to the budget. Times, and the other costs of damaged logs, were measured by
+  hand.
 - That a program whose steps hold floats, Sets or text can import the package, be released and get the
   right answers (test/import.sh).

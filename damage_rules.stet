@@ -1,6 +1,6 @@
 // What the package's claims mean by a reading of a list that may have lost steps or been cut off.
 // Here a reading is the step that each item matched, or none for a stray. It shares nothing with
-// the search but StepId and Fate.
+// the search but its types.
 
 pub module
 

@@ -3,7 +3,8 @@
 //
 // A *reading* gives items to owners, so that each source's items match the start of its script in
 // order, with no more strays than are allowed. It's *complete* if it covers every item and finishes
-// every script.
+// every script. `attribute` looks for those. `reconstruct` also lets a reading lose steps, or leave
+// scripts unfinished.
 
 pub module
 
@@ -202,7 +203,7 @@ pub type Finding =
   | complete(Reconstruction)
   // The index of the first item that no reading explains, and a reading of the items before it.
   | mismatch(Size, Reading)
-  // Every item can be explained, but too many steps are missing. It takes scripts that must finish.
+  // Every item can be explained, but the scripts must finish, and too many steps are missing.
   | ended_early(Reading)
   // This is one valid reading, but the budget ran out before the others were found.
   | unsettled(Reading)

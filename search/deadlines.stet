@@ -20,7 +20,7 @@ pub type Deadlines {
   foreign: Foreign,
 }
 
-// Every complete reading has just this many strays.
+// Pass the number of strays that every complete reading has.
 pub fn Deadlines.new<Item, Step>(
   puzzle: Puzzle<Item, Step>,
   matches: pure fn(Item, Step) -> Bool,
