@@ -157,8 +157,8 @@ units. These can be too much for the default:
 - A pool of 100 workers with more than a few lines written twice, as for `attribute`.
 
 ## What's proved
-These hold of `attribute`, for any items, scripts, allowance and budget. rules.stet defines a reading, the claims are
-on `attribute`, and proved.stet draws out what they mean for a caller.
+These hold of `attribute`, for any items, scripts, allowance and budget. rules.stet defines a reading,
+the claims are on `attribute`, and proved.stet draws out what they mean for a caller.
 - Each reading that's returned gives every source items that match its script in order, within the
   allowance for strays. In `:complete` and `:unsettled`, it finishes every script. In a `partial`,
   `steps_done` is right.
@@ -198,16 +198,16 @@ These hold of `reconstruct`, whatever you choose. damage_rules.stet defines its 
 
 ### Where the proofs stop
 - They're checked for Int items and steps under every possible matching relation. The claims on
-  `attribute` and `reconstruct` are also checked for F64 steps, and for the demo's types. They suppose that your
-  `matches` returns, and take std's claims as given.
+  `attribute` and `reconstruct` are also checked for F64 steps, and for the demo's types. They suppose
+  that your `matches` returns, and take std's claims as given.
 - The limit on work counts the calls of eight helpers, so it misses any work that goes round them. It
   leaves out sorting, the size of a step, building the answer, and for `reconstruct` each look at a
   script that ends without a call of `matches`.
 - They don't say how large a budget is enough. A search that charged far too much would meet them all.
 - `stet add` lists 62 guards as unproved, since it doesn't look at the claims that rule them out. To
   have them proved for your own types, write `claim never panics` on the function that calls
-  `attribute` or `reconstruct`. That doesn't work for steps that hold Sets or Maps, and `must not panic` doesn't
-  accept the call.
+  `attribute` or `reconstruct`. That doesn't work for steps that hold Sets or Maps, and `must not
+  panic` doesn't accept the call.
 
 ## What's only tested
 - That small cases and everyday logs are answered within the budget, and agree with a model that tries
