@@ -1,15 +1,13 @@
 # Notes
 
 ## Open questions about the spec
-- **Does "leave the guards that an importer is warned about as they are" cover new code?** I took it to
-  mean that they needn't be proved at `stet add`. The old 20 are untouched, but `reconstruct` has guards
-  of the same kind, so the warning now says 62. The alternative is `must not panic`, which makes each
-  `stet add` slow.
+None.
 
 ## Rules that must always hold
 A *reading* gives each item to a step of a source or calls it a stray. The *valid* readings are the
 complete ones with the fewest *faults*, which are strays and lost steps. Unless I allow lost steps or
-unfinished scripts, every complete reading is valid.
+unfinished scripts, every complete reading is valid. An item that's *signed* can only go to the source
+that signed it or be a stray, and whatever breaks that isn't a reading.
 
 1. In a complete attribution, the items given to each source match steps of its script in order.
    There are no more strays than I allowed, and no more lost steps. Neither allowance lends to the
@@ -24,6 +22,8 @@ unfinished scripts, every complete reading is valid.
 7. All of this holds for any matching function, even one that tells apart steps that are `==`.
 8. No budget or spare allowance makes a complete or unsettled answer report more faults than it
    needs. So a shuffle keeps its candidates, and has every step seen, whatever I choose.
+9. No answer gives a signed item to another source, or lists another source among its candidates.
+10. With no item signed, signatures change no answer and cost nothing.
 
 ## Other rules
 - A list that ends before its scripts do has no item to blame. It's `ended_early`, unless scripts may
@@ -35,3 +35,9 @@ unfinished scripts, every complete reading is valid.
   before an item is blamed, even if it's just too long or too short.
 - A step has to be `Comparable`. Other steps are passed by index.
 - Everyday damaged logs are settled on the default budget, even with allowance to spare.
+- A signed item still has to match its signer's next step. As a stray, it uses up the allowance like any
+  other. If its signer has no script, it can only be a stray, and that's no mistake of mine.
+- An item that isn't signed can go to any source, even one that signed others.
+- A signature for an item that isn't in the list signs nothing, so I can pass the start of a log with
+  the signatures for all of it.
+- The guards that `stet add` warns of needn't be proved at import, in old code or new.
