@@ -1,9 +1,12 @@
-// What the package's claims mean by a reading. It shares nothing with the search but Owner.
+// What the package's claims mean by a reading. It shares nothing with the search but its types.
 
 pub module
 
 // Who wrote an item: the source whose script is at this index, or none of them.
 pub type Owner = source(Size) | stray
+
+// For each item that's signed, its index and the source that signed it.
+pub type Signatures = Map<Int, Int>
 
 // How many items are given to a source.
 pub spec fn share(owners: [Owner], source: Int) -> Int {

@@ -29,6 +29,10 @@ pub trait Comparable = comparable.Comparable
 // Who wrote an item: `:source(n)` for the source that followed `scripts[n]`, or `:stray`.
 pub type Owner = rules.Owner
 
+// `signed[i] = n` says that item i was signed by the source that followed `scripts[n]`. The item
+// can then only be that source's or a stray, and only a stray if there's no such script.
+pub type Signatures = rules.Signatures
+
 // A reading that isn't complete. Its `owners` are those of the list's first items, and its
 // `steps_done` says how far each script had got.
 pub type Partial = longest.Partial
@@ -80,7 +84,8 @@ pub type Outcome =
   | out_of_budget
 
 // Works out who wrote each item. `matches(item, step)` says whether a step of a script could have
-// produced an item, and up to max_strays items may come from no script at all.
+// produced an item, and up to max_strays items may come from no script at all. An item that's
+// signed is given to no source but its signer.
 //
 // A unit of the budget pays for a call of matches, or for a word or two of memory.
 pub fn attribute<Item, Step: Comparable>(
@@ -89,6 +94,7 @@ pub fn attribute<Item, Step: Comparable>(
   matches: pure fn(Item, Step) -> Bool,
   max_strays: Size = 0,
   budget: Size = default_budget,
+  signed: Signatures = Map(),
 ) -> Outcome {
   // `must not panic` would say more, but then each `stet add` would prove all of the package's
   // claims for any matching function. That takes about a minute.
@@ -114,7 +120,7 @@ pub fn attribute<Item, Step: Comparable>(
     are_all_possible(items, scripts, matches, max_strays, found.candidates)
   }
 
-  solve(items, scripts, matches, max_strays, budget) catch OutOfBudget(_) { :out_of_budget }
+  solve(items, scripts, matches, max_strays, signed, budget) catch OutOfBudget(_) { :out_of_budget }
 }
 
 // The step `scripts[source][step]`.

@@ -2,16 +2,47 @@
 
 part proofs/puzzle
 
-import ../rules { Owner, are_in_order, is_complete, is_reading, share, stray_count }
+import ../rules { Owner, Signatures, are_in_order, is_complete, is_reading, share, stray_count }
 import ./budget { Budget }
+import ./comparable { Comparable }
 import ./twins { Twins }
 import ./work { try_step }
 
 // The words of memory that a search keeps for a move, besides one for each script.
 const move_overhead = 16
 
+// The words of memory that it takes to note a signature's source.
+const signature_price = 4
+
 // The matching function belongs here too, but a closure can't be stored, so it's passed alongside.
-pub data Puzzle<Item, Step> { items: [Item], scripts: [List<Step>], max_strays: Size, twins: Twins }
+pub data Puzzle<Item, Step> {
+  items: [Item],
+  scripts: [List<Step>],
+  max_strays: Size,
+  signed: read Signatures,
+  twins: Twins,
+}
+
+pub fn Puzzle.new<Item, Step: Comparable>(
+  items: [Item],
+  scripts: [List<Step>],
+  max_strays: Size,
+  signed: Signatures,
+  edit budget: Budget,
+) -> Puzzle<Item, Step> {
+  var signers = Set<Int>()
+  for item, source in signed {
+    budget.spend(signature_price)
+    if 0 <= item < items.size { signers.add(source) }
+  }
+
+  Puzzle { items, scripts, max_strays, signed, twins: Twins.new(scripts, signers, edit budget) }
+}
+
+// Whether an item was signed by some source other than this one.
+pub fn Puzzle.is_signed_by_other(self, item: Int, source: Int) -> Bool {
+  @signed.get(item) is some(signer) and signer != source
+}
 
 // How far a reading has got. What can happen next depends only on this, so a search can treat all
 // the readings that share it as one.
@@ -108,6 +139,7 @@ internal fn Puzzle.next_owners(
     }
 
     if @twins.would_overtake(progress.steps_done, source) { continue }
+    if @is_signed_by_other(progress.items_read, source) { continue }
     done = progress.steps_done[source]
     if done < script.size and try_step(matches, item, script[done]) { owners.push(:source(source)) }
   }

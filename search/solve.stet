@@ -5,14 +5,13 @@
 // to prove them again for its own types, which can't be done for steps that hold Sets or Maps.
 
 import ./comparable { Comparable }
-import ../rules { Owner, is_reading }
+import ../rules { Owner, Signatures, is_reading }
 import ../untangle { Attribution, Outcome, allows_for, are_all_possible, readings_are_valid }
 import ./budget { Budget, OutOfBudget }
 import ./complete { Search }
 import ./damaged/foreign { Foreign }
 import ./longest { longest_reading }
 import ./puzzle { Puzzle }
-import ./twins { Twins }
 import ./work { work_done }
 
 pub fn solve<Item, Step: Comparable>(
@@ -20,6 +19,7 @@ pub fn solve<Item, Step: Comparable>(
   scripts: [List<Step>],
   matches: pure fn(Item, Step) -> Bool,
   max_strays: Size,
+  signed: Signatures,
   units: Size,
 ) -> Outcome fails OutOfBudget {
   claim if succeeds {
@@ -45,7 +45,7 @@ pub fn solve<Item, Step: Comparable>(
   claim if fails or result is :out_of_budget | :unsettled(_) { Budget.spend failed _ }
 
   var left = Budget.new(units)
-  problem = Puzzle { items, scripts, max_strays, twins: Twins.new(scripts, edit left) }
+  problem = Puzzle.new(items, scripts, max_strays, signed, edit left)
   find_shuffle(problem, matches, Foreign.unknown(), edit left)
     else diagnose(problem, matches, edit left)
 }

@@ -1,6 +1,8 @@
 // Sources that follow the very same script are twins. Two twins that have done the same number of
 // steps can trade all of their later items, so a search only needs the readings in which no twin
 // overtakes an earlier one. That saves trying every order of the workers in a pool.
+//
+// A source that signed an item can't trade it away, so it's nobody's twin.
 
 part proofs/twins
 
@@ -12,22 +14,26 @@ import ./budget { Budget }
 const source_overhead = 16
 
 pub type Twins {
-  first: List<Size>,      // For each source, the first with the same script, which may be itself.
-  previous: List<Size?>,  // For each source, the nearest one before it with the same script.
+  first: List<Size>,      // For each source, the first of its twins, which may be itself.
+  previous: List<Size?>,  // For each source, the nearest twin before it.
 }
   claim @first.size == @previous.size
   claim every source, twin in @previous {
     if twin is some(earlier) { earlier < source and @first[earlier] == @first[source] }
   }
 
-pub fn Twins.new<Step: Comparable>(scripts: [List<Step>], edit budget: Budget) -> Twins {
+pub fn Twins.new<Step: Comparable>(
+  scripts: [List<Step>],
+  signers: Set<Int>,
+  edit budget: Budget,
+) -> Twins {
   claim if succeeds { result.are_of(scripts) }
   claim comparisons() <= budget.spent_since(old budget)
 
   var first = List<Size>(), previous = List<Size?>()
   for source in 0..scripts.size {
     budget.spend(source_overhead)
-    twin = previous_twin(scripts, source, edit budget)
+    twin = previous_twin(scripts, signers, source, edit budget)
     first.push(if twin is some(earlier) { first[earlier] } else { source })
     previous.push(twin)
   }
@@ -37,6 +43,7 @@ pub fn Twins.new<Step: Comparable>(scripts: [List<Step>], edit budget: Budget) -
 
 fn previous_twin<Step: Comparable>(
   scripts: [List<Step>],
+  signers: Set<Int>,
   source: Size,
   edit budget: Budget,
 ) -> Size? {
@@ -47,8 +54,10 @@ fn previous_twin<Step: Comparable>(
 
   claim comparisons() <= budget.spent_since(old budget)
 
+  if signers.has(source) { return none }
   for earlier in reverse 0..source {
     budget.spend(1)
+    if signers.has(earlier) { continue }
     if are_same_script(scripts[earlier], scripts[source], edit budget) { return earlier }
   }
 

@@ -9,6 +9,7 @@ fn outcome_of(case: Case, budget: Size = untangle.default_budget) -> Outcome {
     (item, step) => step.has(item),
     case.max_strays,
     budget,
+    case.signed,
   )
 }
 
@@ -109,10 +110,77 @@ test "damaged shuffles agree with the model" (seed: u64) {
   for _ in 0..5 { expect_agreement(random_case(edit rng)) }
 }
 
+// Every way for two sources and an unlisted one to sign some of a list's items.
+pub fn all_signatures(item_count: Int) -> List<Map<Int, Int>> {
+  var all: List<Map<Int, Int>> = [Map()]
+  for item in 0..item_count {
+    for earlier in copy all {
+      for signer in 0..3 {
+        var signed = copy earlier
+        signed[item] = signer
+        all.push(signed)
+      }
+    }
+  }
+
+  all
+}
+
+test "every small signed case of two scripts agrees with the model" {
+  set_time_limit(120s)
+  max_strays = each(Size(0), 1)
+  scripts = binary_lists(2).map(script => script.map(item => List.filled(1, item)))
+  for items in binary_lists(3) {
+    for signed in all_signatures(items.size) {
+      for first in scripts {
+        for second in scripts {
+          expect_agreement(Case { items, scripts: [first, second], max_strays, signed })
+        }
+      }
+    }
+  }
+}
+
+// Signs a few items, mostly by a source that has a step for them. The other signatures may name any
+// source, or an item or a source that isn't there.
+pub fn random_signatures(
+  edit rng: random.Rng,
+  items: [Int],
+  scripts: [List<List<Int>>],
+) -> Map<Int, Int> {
+  var signed = Map<Int, Int>()
+  for _ in 0..1 + rng.below(4) {
+    index = rng.below(items.size + 2) - 1
+    anyone = rng.below(scripts.size + 2) - 1
+    writers = List.filled_by(scripts.size, source => source).filter(source => {
+      items.get(index) is some(item) and scripts[source].any(step => step.has(item))
+    })
+
+    signed[index] = if rng.below(5) == 0 { anyone } else { rng.choice(writers) else anyone }
+  }
+
+  signed
+}
+
+fn random_signed_case(edit rng: random.Rng) -> Case {
+  case = random_case(edit rng)
+  Case { ..case, signed: random_signatures(edit rng, case.items, case.scripts) }
+}
+
+test "damaged shuffles with signatures agree with the model" (seed: u64) {
+  set_time_limit(120s)
+  var rng = random.new(seed)
+  for _ in 0..5 { expect_agreement(random_signed_case(edit rng)) }
+}
+
 test "a smaller budget can lose an answer, but never changes it" (seed: u64) {
   set_time_limit(120s)
   var rng = random.new(seed)
-  case = random_case(edit rng)
+  expect_same_on_smaller_budgets(random_case(edit rng))
+  expect_same_on_smaller_budgets(random_signed_case(edit rng))
+}
+
+fn expect_same_on_smaller_budgets(case: Case) {
   full = outcome_of(case)
   var budget: Size = 0
   while outcome_of(case, budget) != full {

@@ -125,7 +125,7 @@ test "a smaller budget can lose a finding, but never changes it" (seed: u64) {
 
 test "a shuffle keeps its candidates and has every step seen, whatever is chosen" (seed: u64) {
   var rng = random.new(seed)
-  Case { items, scripts, max_strays } = random_case(edit rng)
+  Case { items, scripts, max_strays, signed: _ } = random_case(edit rng)
   :complete(before) = untangle.attribute(items, scripts, (a, b) => b.has(a), max_strays) else return
   case = Damaged {
     items,

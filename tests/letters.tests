@@ -1,6 +1,6 @@
 // Writes a case in a few letters. Each letter of a log or a script is an item or a step, and a
 // reading has a source's digit or a dash for each item. An item's candidates are in brackets if it
-// has several.
+// has several. A signature is an item's index and the source that signed it.
 
 import untangle { Fates, Outcome, Owner, Reading, StepId }
 
@@ -9,10 +9,17 @@ pub fn untangled(
   scripts: [Str],
   max_strays: Size = 0,
   budget: Size = untangle.default_budget,
+  signed: [(Int, Int)] = [],
 ) -> Text {
-  steps = scripts.map(script => script.char_list())
   summary(
-    untangle.attribute(log.char_list(), steps, (item, step) => item == step, max_strays, budget)
+    untangle.attribute(
+      log.char_list(),
+      scripts.map(script => script.char_list()),
+      (item, step) => item == step,
+      max_strays,
+      budget,
+      Map.of_pairs(copy signed),
+    )
   )
 }
 

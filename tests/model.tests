@@ -4,7 +4,12 @@
 import untangle { Owner }
 
 // A step is the list of the items that it accepts, so steps can overlap in any way.
-pub data Case { items: List<Int>, scripts: List<List<List<Int>>>, max_strays: Size }
+pub data Case {
+  items: List<Int>,
+  scripts: List<List<List<Int>>>,
+  max_strays: Size,
+  signed: Map<Int, Int> = Map(),
+}
 
 fn Case.given_to(self, owners: [Owner], owner: Owner) -> List<Int> {
   var given = List<Int>()
@@ -22,6 +27,10 @@ fn Case.is_reading(self, owners: [Owner]) -> Bool {
     for index, item in given {
       if not script[index].has(item) { return false }
     }
+  }
+
+  for item, signer in @signed {
+    if owners.get(item) is some(:source(source)) and source != signer { return false }
   }
 
   @given_to(owners, :stray).size <= @max_strays

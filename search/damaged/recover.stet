@@ -8,7 +8,6 @@ import ../../untangle { Finding, Reconstruction, is_spelled_out, is_true_finding
 import ../budget { Budget, OutOfBudget }
 import ../comparable { Comparable }
 import ../puzzle { Puzzle }
-import ../twins { Twins }
 import ../work { all_work_done }
 import ./deepening {
   are_finishing_limits, are_open_limits, finishing_goal, finishing_reading_is_covered,
@@ -46,7 +45,8 @@ pub fn recover<Item, Step: Comparable>(
 
   var left = Budget.new(units)
   Choices { max_strays, max_lost, may_be_unfinished } = choices
-  puzzle = Puzzle { items, scripts, max_strays, twins: Twins.new(scripts, edit left) }
+  signed = Map<Int, Int>()
+  puzzle = Puzzle.new(items, scripts, max_strays, signed, edit left)
 
   // Looking for foreign items can cost a lot, so a shuffle only pays for it if it has to.
   looks_first = is_noisy_pool(puzzle)
