@@ -229,6 +229,7 @@ pub fn reconstruct<Item, Step: Comparable>(
   budget: Size = default_budget,
   max_lost: Size = 0,
   may_be_unfinished: Bool = false,
+  signed: Signatures = Map(),
 ) -> Finding {
   claim never panics
   claim terminates
@@ -244,7 +245,7 @@ pub fn reconstruct<Item, Step: Comparable>(
   )
 
   choices = Choices { max_strays, max_lost, may_be_unfinished }
-  recover(items, scripts, matches, choices, budget) catch OutOfBudget(_) { :out_of_budget }
+  recover(items, scripts, matches, choices, signed, budget) catch OutOfBudget(_) { :out_of_budget }
 }
 
 // The claims above are written in terms of these definitions and those in rules.stet and

@@ -1,6 +1,6 @@
 import random
 import untangle { Fate, Finding, Owner, Reading, Reconstruction, StepId }
-import ./against_model { binary_lists, random_case }
+import ./against_model { all_signatures, binary_lists, random_case, random_signatures }
 import ./damage_model { Damaged }
 import ./model { Case }
 
@@ -13,6 +13,7 @@ fn finding_of(case: Damaged, budget: Size = untangle.default_budget) -> Finding 
     budget,
     case.max_lost,
     case.may_be_unfinished,
+    case.signed,
   )
 }
 
@@ -107,10 +108,47 @@ test "shuffles that lost items agree with the model" (seed: u64) {
   for _ in 0..5 { expect_agreement(random_damage(edit rng)) }
 }
 
+test "every small damaged and signed case of two scripts agrees with the model" {
+  set_time_limit(120s)
+  (max_strays, max_lost, may_be_unfinished) = (each(0..=1), each(0, 2), each(false, true))
+  scripts = binary_lists(2).map(script => script.map(item => List.filled(1, item)))
+  for items in binary_lists(3) {
+    for signed in all_signatures(items.size) {
+      for index, first in scripts {
+        for second in scripts[index..] {
+          expect_agreement(Damaged {
+            items,
+            scripts: [first, second],
+            max_strays,
+            max_lost,
+            may_be_unfinished,
+            signed,
+          })
+        }
+      }
+    }
+  }
+}
+
+fn random_signed_damage(edit rng: random.Rng) -> Damaged {
+  case = random_damage(edit rng)
+  Damaged { ..case, signed: random_signatures(edit rng, case.items, case.scripts) }
+}
+
+test "signed shuffles that lost items agree with the model" (seed: u64) {
+  set_time_limit(120s)
+  var rng = random.new(seed)
+  for _ in 0..5 { expect_agreement(random_signed_damage(edit rng)) }
+}
+
 test "a smaller budget can lose a finding, but never changes it" (seed: u64) {
   set_time_limit(120s)
   var rng = random.new(seed)
-  case = random_damage(edit rng)
+  expect_same_on_smaller_budgets(random_damage(edit rng))
+  expect_same_on_smaller_budgets(random_signed_damage(edit rng))
+}
+
+fn expect_same_on_smaller_budgets(case: Damaged) {
   full = finding_of(case)
   var budget: Size = 0
   while finding_of(case, budget) != full {

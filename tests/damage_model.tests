@@ -10,6 +10,7 @@ pub data Damaged {
   max_strays: Size,
   max_lost: Size,
   may_be_unfinished: Bool,
+  signed: Map<Int, Int> = Map(),
 }
 
 pub fn Damaged.steps(self) -> List<StepId> {
@@ -51,7 +52,15 @@ fn Damaged.longer_readings(self, reading: List<StepId?>) -> List<List<StepId?>> 
 
   choices
     .map(choice => reading + [choice])
-    .filter(longer => @lost_in(longer, false).size <= @max_lost)
+    .filter(longer => @lost_in(longer, false).size <= @max_lost and @keeps_signatures(longer))
+}
+
+fn Damaged.keeps_signatures(self, reading: [StepId?]) -> Bool {
+  for item, seen in reading {
+    if seen is some(id) and @signed.has(item) and @signed[item] != id.source { return false }
+  }
+
+  true
 }
 
 // Every reading of as many items as can be explained.

@@ -43,6 +43,7 @@ pub fn reconstructed(
   max_lost: Size = 0,
   may_be_unfinished: Bool = false,
   budget: Size = untangle.default_budget,
+  signed: [(Int, Int)] = [],
 ) -> Text {
   finding = untangle.reconstruct(
     log.char_list(),
@@ -52,6 +53,7 @@ pub fn reconstructed(
     budget,
     max_lost,
     may_be_unfinished,
+    Map.of_pairs(copy signed),
   )
 
   match finding {

@@ -4,6 +4,7 @@
 part proofs/recover
 
 import ../../damage_rules { Choices, Fact, StepId, fate_of, got_through, says, strays_in }
+import ../../rules { Signatures }
 import ../../untangle { Finding, Reconstruction, is_spelled_out, is_true_finding }
 import ../budget { Budget, OutOfBudget }
 import ../comparable { Comparable }
@@ -33,6 +34,7 @@ pub fn recover<Item, Step: Comparable>(
   scripts: [List<Step>],
   matches: pure fn(Item, Step) -> Bool,
   choices: Choices,
+  signed: Signatures,
   units: Size,
 ) -> Finding fails OutOfBudget {
   claim if succeeds { is_true_finding(items, scripts, matches, choices, result) }
@@ -45,7 +47,6 @@ pub fn recover<Item, Step: Comparable>(
 
   var left = Budget.new(units)
   Choices { max_strays, max_lost, may_be_unfinished } = choices
-  signed = Map<Int, Int>()
   puzzle = Puzzle.new(items, scripts, max_strays, signed, edit left)
 
   // Looking for foreign items can cost a lot, so a shuffle only pays for it if it has to.

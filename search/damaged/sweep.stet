@@ -174,6 +174,8 @@ fn next_moves<Item, Step>(
       }
     }
 
+    if inquiry.puzzle.is_signed_by_other(from.items_read, source) { continue }
+
     // Of several twins, the one that's nearest to a step loses the least on the way to it.
     done = from.steps_done[source]
     ceiling = inquiry.puzzle.twins.ceiling(from.steps_done, source) else script.size

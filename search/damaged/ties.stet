@@ -305,6 +305,7 @@ fn last_moves<Item, Step>(
           and is_worth_trying(puzzle, matches, layer, goal.goal(), matched))
     }
 
+    if puzzle.is_signed_by_other(goal.items_read - 1, source) { continue }
     done = goal.steps_done[source]
     first = max(floors[source], done - 1 - (goal.lost - fewest_lost))
     spec others = moves
