@@ -37,9 +37,9 @@ pub fn Deadlines.new<Item, Step>(
   claim try_step.calls.size <= budget.spent_since(old budget)
 
   var by_source = List<List<Int>>()
-  for script in puzzle.scripts {
+  for source in 0..puzzle.scripts.size {
     budget.spend(puzzle.items.size)
-    by_source.push(latest_matches(puzzle.items, script, matches))
+    by_source.push(latest_matches(puzzle, matches, source))
   }
 
   Deadlines {
@@ -49,22 +49,25 @@ pub fn Deadlines.new<Item, Step>(
   }
 }
 
-// Matches a script from its end, as if it had the list to itself.
+// Matches a source's script from its end, as if it had every item that no other source signed.
 fn latest_matches<Item, Step>(
-  items: [Item],
-  script: [Step],
+  puzzle: Puzzle<Item, Step>,
   matches: pure fn(Item, Step) -> Bool,
+  source: Size,
 ) -> List<Int> {
-  claim are_latest(result, items, script, matches)
-  claim try_step.calls.size <= items.size
+  proved require source < puzzle.scripts.size
+  claim are_latest(result, puzzle.items, puzzle.scripts[source], matches)
+  claim try_step.calls.size <= puzzle.items.size
 
+  script = puzzle.scripts[source]
   var latest = List.filled(script.size + 1, -1), unplaced = script.size
-  latest[unplaced] = items.size
-  for index, item in reverse items {
+  latest[unplaced] = puzzle.items.size
+  for index, item in reverse puzzle.items {
     invariant every step in 0..unplaced { latest[step] == -1 }
 
     invariant every step in unplaced..script.size { index <= latest[step] }
 
+    if puzzle.is_signed_by_other(index, source) { continue }
     if unplaced > 0 and try_step(matches, item, script[unplaced - 1]) {
       unplaced -= 1
       latest[unplaced] = index
