@@ -5,8 +5,8 @@ part proofs/complete
 
 import ../rules { Owner, are_in_order }
 import ./budget { Budget }
-import ./damaged/foreign { Foreign }
 import ./deadlines { Deadlines, complete_reading_is_on_time }
+import ./foreign { Foreign }
 import ./graph { Graph, Node }
 import ./puzzle { Progress, Puzzle, reading_can_go_on, strays_decide_completeness }
 import ./twins { order_keeps_reading, twin_can_stand_in }

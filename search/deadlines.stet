@@ -7,7 +7,7 @@ part proofs/deadlines
 
 import ../rules { Owner, share }
 import ./budget { Budget }
-import ./damaged/foreign { Foreign, later_foreign_items_are_strays }
+import ./foreign { Foreign, later_foreign_items_are_strays }
 import ./puzzle { Progress, Puzzle, strays_decide_completeness }
 import ./work { try_step }
 

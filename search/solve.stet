@@ -9,7 +9,7 @@ import ../rules { Owner, Signatures, is_reading }
 import ../untangle { Attribution, Outcome, allows_for, are_all_possible, readings_are_valid }
 import ./budget { Budget, OutOfBudget }
 import ./complete { Search }
-import ./damaged/foreign { Foreign }
+import ./foreign { Foreign }
 import ./longest { longest_reading }
 import ./puzzle { Puzzle }
 import ./work { work_done }

@@ -6,8 +6,8 @@ import ../../damage_rules {
   Choices, Fact, StepId, is_best_partial, is_complete, is_possible, is_reading, is_valid,
 }
 import ../../untangle { Finding, is_true_finding }
+import ../foreign { Foreign }
 import ../puzzle { Puzzle }
-import ./foreign { Foreign }
 
 pub data Inquiry<Item, Step> {
   puzzle: Puzzle<Item, Step>,

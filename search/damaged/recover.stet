@@ -8,13 +8,13 @@ import ../../rules { Signatures }
 import ../../untangle { Finding, Reconstruction, is_spelled_out, is_true_finding }
 import ../budget { Budget, OutOfBudget }
 import ../comparable { Comparable }
+import ../foreign { Foreign, usual_worth }
 import ../puzzle { Puzzle }
 import ../work { all_work_done }
 import ./deepening {
   are_finishing_limits, are_open_limits, finishing_goal, finishing_reading_is_covered,
   finishing_sweep, longest_sweep,
 }
-import ./foreign { Foreign, usual_worth }
 import ./inquiry { Inquiry }
 import ./position { Position }
 import ./proofs/goal { behind_covers, cover_saves_faults, goal_of }

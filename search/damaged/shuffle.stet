@@ -11,10 +11,10 @@ import ../../damage_rules {
 import ../../rules { Owner, share, stray_count }
 import ../../untangle { Finding, Reconstruction, is_true_finding }
 import ../budget { Budget }
+import ../foreign { Foreign }
 import ../puzzle { Puzzle, strays_decide_completeness }
 import ../solve { find_shuffle }
 import ../work { work_done }
-import ./foreign { Foreign }
 import ./proofs/goal { goal_of }
 import ./proofs/readings {
   all_but_last, follows, one_more_goal, sees_no_more_than_there_is, stays_in_scripts,

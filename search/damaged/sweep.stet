@@ -5,9 +5,9 @@ part proofs/sweep
 
 import ../../damage_rules { StepId }
 import ../budget { Budget }
+import ../foreign { only_strays_are_foreign }
 import ../twins { earlier_twin_has_room }
 import ../work { all_work_done, first_match, try_step }
-import ./foreign { only_strays_are_foreign }
 import ./inquiry { Inquiry }
 import ./position { Position, move_overhead }
 import ./proofs/goal {

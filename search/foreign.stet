@@ -3,12 +3,12 @@
 
 part proofs/foreign
 
-import ../../damage_rules { StepId, strays_in }
-import ../../rules { Owner, stray_count }
-import ../budget { Budget }
-import ../puzzle { Puzzle }
-import ../work { first_match, try_step }
-import ./proofs/readings { all_but_last, explains, follows }
+import ../damage_rules { StepId, strays_in }
+import ../rules { Owner, stray_count }
+import ./budget { Budget }
+import ./damaged/proofs/readings { all_but_last, explains, follows }
+import ./puzzle { Puzzle }
+import ./work { first_match, try_step }
 
 // It takes a call for every step to show that an item is foreign. That's only a shortcut, so it's
 // usually not worth more than this. It isn't a share of the budget, since the reading that's
