@@ -1,5 +1,6 @@
-// A *foreign* item matches no step at all, so it's a stray in every reading. A noisy log has many,
-// and a sweep that knows of them can keep a much tighter limit on the other faults.
+// A *foreign* item matches no step at all, or if it's signed, none of its signer's. So it's a stray
+// in every reading. A noisy log has many, and a sweep that knows of them can keep a much tighter
+// limit on the other faults.
 
 part proofs/foreign
 
@@ -43,7 +44,7 @@ internal fn Foreign.new<Item, Step>(
   at_start = budget.left
   var counts: List<Size> = [0], count: Size = 0
   var expected = List.filled(puzzle.scripts.size, Size(0))
-  for item in puzzle.items {
+  for item in 0..puzzle.items.size {
     if count > puzzle.max_strays or at_start - budget.left > worth { break }
     if is_foreign(puzzle, matches, item, edit expected, edit budget) { count += 1 }
     counts.push(count)
@@ -59,14 +60,14 @@ pub fn Foreign.among_first(self, items: Size) -> Size { @counts[min(items, @coun
 fn is_foreign<Item, Step>(
   puzzle: Puzzle<Item, Step>,
   matches: pure fn(Item, Step) -> Bool,
-  item: Item,
+  item: Size,
   edit expected: List<Size>,
   edit budget: Budget,
 ) -> Bool {
   proved require puzzle.twins.are_of(puzzle.scripts) and expected.size == puzzle.scripts.size
-  proved require every step in expected { step <= Size.max_items() }
+  proved require item < puzzle.items.size and every step in expected { step <= Size.max_items() }
   claim expected.size == puzzle.scripts.size and every step in expected { step <= Size.max_items() }
-  claim if succeeds and result { fits_none(puzzle.scripts, matches, item) }
+  claim if succeeds and result { fits_none(puzzle.scripts, matches, puzzle.items[item]) }
   claim try_step.calls.size <= budget.spent_since(old budget)
 
   for distance in distances {
@@ -75,9 +76,10 @@ fn is_foreign<Item, Step>(
     budget.spend(puzzle.scripts.size + 1)
     for source, script in puzzle.scripts {
       if puzzle.twins.first_of(source) != source { continue }
+      if puzzle.is_signed_by_other(item, source) { continue }
       start = max(expected[source] + 1 - distance, 0)
       end = min(expected[source] + distance, script.size)
-      step = first_match(matches, item, script, start, end, edit budget) else continue
+      step = first_match(matches, puzzle.items[item], script, start, end, edit budget) else continue
       expected[source] = step + 1
       return false
     }

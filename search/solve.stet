@@ -9,7 +9,7 @@ import ../rules { Owner, Signatures, is_reading }
 import ../untangle { Attribution, Outcome, allows_for, are_all_possible, readings_are_valid }
 import ./budget { Budget, OutOfBudget }
 import ./complete { Search }
-import ./foreign { Foreign }
+import ./foreign { Foreign, usual_worth }
 import ./longest { longest_reading }
 import ./puzzle { Puzzle }
 import ./work { work_done }
@@ -46,8 +46,15 @@ pub fn solve<Item, Step: Comparable>(
 
   var left = Budget.new(units)
   problem = Puzzle.new(items, scripts, max_strays, signed, edit left)
-  find_shuffle(problem, matches, Foreign.unknown(), edit left)
-    else diagnose(problem, matches, edit left)
+
+  // Signatures make a pool costlier to search. Callers who have none keep the cost that they had.
+  foreign = if not signed.is_empty() and problem.is_noisy_pool() {
+    Foreign.new(problem, matches, usual_worth, edit left)
+  } else {
+    Foreign.unknown()
+  }
+
+  find_shuffle(problem, matches, foreign, edit left) else diagnose(problem, matches, edit left)
 }
 
 // Returns `:complete` or `:unsettled`, or none if the list has no complete reading.

@@ -16,6 +16,8 @@ const source_overhead = 16
 pub type Twins {
   first: List<Size>,      // For each source, the first of its twins, which may be itself.
   previous: List<Size?>,  // For each source, the nearest twin before it.
+  // Whether two sources share a script that isn't empty, even if one of them is a signer.
+  pub readonly has_pool: Bool,
 }
   claim @first.size == @previous.size
   claim every source, twin in @previous {
@@ -30,34 +32,39 @@ pub fn Twins.new<Step: Comparable>(
   claim if succeeds { result.are_of(scripts) }
   claim comparisons() <= budget.spent_since(old budget)
 
-  var first = List<Size>(), previous = List<Size?>()
+  var first = List<Size>(), previous = List<Size?>(), has_pool = false
+
+  // For each source, the last one up to it that has the same script and signed nothing.
+  var last_unsigned = List<Size?>()
   for source in 0..scripts.size {
     budget.spend(source_overhead)
-    twin = previous_twin(scripts, signers, source, edit budget)
+    alike = previous_with_script(scripts, source, edit budget)
+    if alike is not none and not scripts[source].is_empty() { has_pool = true }
+    nearest = if alike is some(earlier) { last_unsigned[earlier] } else { none }
+    is_signer = signers.has(source)
+    last_unsigned.push(if is_signer { nearest } else { source })
+    twin = if is_signer { none } else { nearest }
     first.push(if twin is some(earlier) { first[earlier] } else { source })
     previous.push(twin)
   }
 
-  Twins { first, previous }
+  Twins { first, previous, has_pool }
 }
 
-fn previous_twin<Step: Comparable>(
+fn previous_with_script<Step: Comparable>(
   scripts: [List<Step>],
-  signers: Set<Int>,
   source: Size,
   edit budget: Budget,
 ) -> Size? {
   require source < scripts.size
-  claim if succeeds and result is some(twin) {
-    twin < source and identical(scripts[twin], scripts[source])
+  claim if succeeds and result is some(alike) {
+    alike < source and identical(scripts[alike], scripts[source])
   }
 
   claim comparisons() <= budget.spent_since(old budget)
 
-  if signers.has(source) { return none }
   for earlier in reverse 0..source {
     budget.spend(1)
-    if signers.has(earlier) { continue }
     if are_same_script(scripts[earlier], scripts[source], edit budget) { return earlier }
   }
 

@@ -25,7 +25,7 @@ import ./proofs/trades {
   has_tidy_copy, hints, is_tidy_copy, resembles, swap_keeps_reading, swap_resembles, swapped,
 }
 import ./reading { Reading }
-import ./shuffle { is_noisy_pool, try_as_shuffle }
+import ./shuffle { try_as_shuffle }
 import ./sweep { Sweep, layers_are_placed, met_goal_is_covered, trail_is_reading }
 import ./ties { is_beyond, is_evident, is_goal, shows, tally_readings }
 
@@ -50,7 +50,7 @@ pub fn recover<Item, Step: Comparable>(
   puzzle = Puzzle.new(items, scripts, max_strays, signed, edit left)
 
   // Looking for foreign items can cost a lot, so a shuffle only pays for it if it has to.
-  looks_first = is_noisy_pool(puzzle)
+  looks_first = puzzle.is_noisy_pool()
   var foreign = if looks_first {
     Foreign.new(puzzle, matches, usual_worth, edit left)
   } else {

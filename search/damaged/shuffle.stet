@@ -75,20 +75,6 @@ internal fn try_as_shuffle<Item, Step>(
   :complete(Reconstruction { reading, candidates: found.candidates, fates })
 }
 
-// Whether the list has items to spare, and workers that have something to do share a script. A
-// twin's line can stand in for a missed one, so no deadline would stop the search from wasting its
-// strays in every way. It has to know which of them the foreign items need.
-internal fn is_noisy_pool<Item, Step>(puzzle: Puzzle<Item, Step>) -> Bool {
-  proved require puzzle.twins.size() == puzzle.scripts.size
-
-  if puzzle.spare_items() is none | some(0) { return false }
-  for source, script in puzzle.scripts {
-    if not script.is_empty() and puzzle.twins.first_of(source) != source { return true }
-  }
-
-  false
-}
-
 // The reading in which each source takes its steps one after another.
 fn reading_of(take owners: List<Owner>, script_count: Size) -> Reading {
   proved require every owner in owners {
