@@ -41,7 +41,8 @@ pub fn Puzzle.new<Item, Step: Comparable>(
 
 // Whether an item was signed by some source other than this one.
 pub fn Puzzle.is_signed_by_other(self, item: Int, source: Int) -> Bool {
-  @signed.get(item) is some(signer) and signer != source
+  // This is in the inner loops, where even a lookup in an empty Map slows a search down.
+  not @signed.is_empty() and @signed.get(item) is some(signer) and signer != source
 }
 
 // How far a reading has got. What can happen next depends only on this, so a search can treat all

@@ -1,7 +1,7 @@
 // Runs long and badly tangled lists through the built package, with its default budget, and prints
 // how long each took.
 
-import untangle { Finding, Outcome, StepId }
+import untangle { Finding, Outcome, Signatures, StepId }
 
 // The workers take turns. Every step is a different number.
 fn distinct_steps(workers: Size, steps: Size) -> List<List<Int>> {
@@ -19,9 +19,16 @@ fn zeros_log(workers: Size, zeros: Size) -> List<Int> {
   run + List.filled_by(workers, worker => worker + 1) + run
 }
 
-fn timed(name: Str, items: [Int], scripts: [List<Int>], max_strays: Size = 0) -> Outcome {
+fn timed(
+  name: Str,
+  items: [Int],
+  scripts: [List<Int>],
+  max_strays: Size = 0,
+  signed: Signatures = Map(),
+) -> Outcome {
   start = Clock.monotonic()
-  outcome = untangle.attribute(items, scripts, (item, step) => item == step, max_strays)
+  outcome =
+    untangle.attribute(items, scripts, (item, step) => item == step, max_strays, signed: signed)
   Console.print("{name}: {Clock.monotonic() - start}")
   outcome
 }
@@ -32,6 +39,7 @@ fn timed_damaged(
   items: [Int],
   scripts: [List<Int>],
   may_be_unfinished: Bool = false,
+  signed: Signatures = Map(),
 ) -> Finding {
   start = Clock.monotonic()
   finding = untangle.reconstruct(
@@ -41,6 +49,7 @@ fn timed_damaged(
     max_strays: Size.largest(),
     max_lost: Size.largest(),
     may_be_unfinished: may_be_unfinished,
+    signed: signed,
   )
 
   Console.print("{name}: {Clock.monotonic() - start}")
@@ -81,6 +90,25 @@ fn run_damaged() {
   }
 }
 
+// Four workers take turns to log the same line, so only their signatures tell them apart.
+fn run_signed() {
+  long = List.filled_by(500_000, index => index)
+  signed: Signatures = Map.of(long, index => (index, index % 4))
+  pool = List.filled(4, List.filled(125_000, 0))
+  outcome = timed("500,000 signed items", List.filled(500_000, 0), pool, signed: signed)
+  verify(outcome is :complete(found) and found.uncertain_items().is_empty())
+
+  lines = without(long[..200_000], 100_001)
+  writers: Signatures = Map.of(long[..lines.size], index => (index, lines[index] % 4))
+  four = distinct_steps(4, 50_000)
+  finding = timed_damaged("200,000 signed and one lost", lines, four, signed: writers)
+  verify(lost_only(finding, 1, 25_000))
+
+  unlisted: Signatures = Map.of(List.filled_by(5_000_000, index => index), index => (index, index))
+  zeros = List.filled(unlisted.size, 0)
+  verify(timed("5,000,000 signers", zeros, pool, signed: unlisted) is :out_of_budget)
+}
+
 fn verify(is_right: Bool) {
   if not is_right { panic("the outcome is wrong") }
 }
@@ -104,4 +132,5 @@ fn main() {
   }
 
   run_damaged()
+  run_signed()
 }

@@ -1,0 +1,34 @@
+import tasks
+import untangle { Signatures }
+import ./letters { reconstructed, untangled }
+
+test "a signature costs what the README says" {
+  signed = [(0, 0), (1, 1), (3, 1)].first_items(each(0..=3))
+
+  // Four clear items, two sources and their comparison.
+  budget = 4 * (3 * 2 + 17) + 2 * 16 + 2 + 4 * signed.size
+  expect untangled("axby", ["ab", "xy"], 0, budget, signed) == "complete 0101"
+  expect untangled("axby", ["ab", "xy"], 0, budget - 1, signed) == "out of budget"
+  expect reconstructed("axby", ["ab", "xy"], 0, 0, false, budget, signed) == "complete 0101 ss ss"
+  expect reconstructed("axby", ["ab", "xy"], 0, 0, false, budget - 1, signed) == "out of budget"
+}
+
+test "with no budget, a signature isn't blamed" {
+  expect untangled("a", ["a"], budget: 0, signed: [(0, 7)]) == "out of budget"
+  expect reconstructed("a", ["a"], budget: 0, signed: [(0, 7)]) == "out of budget"
+}
+
+test "signatures take no more than 24 bytes for each unit, however many there are" {
+  items = List.filled_by(100_000, index => index)
+  signed: Signatures = Map.of(items, index => (index, index))
+  scripts: List<List<Int>> = [[0]]
+  budget = each(1000, 30_000, 4 * items.size)
+  (outcome, finding) = tasks.isolated(limits: tasks.Limits { memory: 24 * budget }, () => {
+    (
+      untangle.attribute(items, scripts, (a, b) => a == b, 0, budget, signed),
+      untangle.reconstruct(items, scripts, (a, b) => a == b, 0, budget, signed: signed),
+    )
+  })
+
+  expect outcome == :out_of_budget and finding == :out_of_budget
+}
