@@ -4,7 +4,7 @@
 
 pub module
 
-import ./rules { Owner }
+import ./rules { Owner, Signatures, may_go_to, unsigned }
 
 // The step `scripts[source][step]`.
 pub data StepId { source: Size, step: Size }
@@ -30,18 +30,21 @@ pub spec fn steps_through(reading: [StepId?], script_count: Int) -> [Int] {
 
 pub spec fn strays_in(reading: [StepId?]) -> Int { reading.count(matched => matched is none) }
 
-// Whether each source's items match steps of its script in order, one step each.
-pub spec fn follows_scripts<Item, Step>(
+// Whether each source's items match steps of its script in order, one step each, and none was
+// signed by another.
+pub spec fn follows_scripts_with<Item, Step>(
   items: [Item],
   scripts: [List<Step>],
   matches: pure fn(Item, Step) -> Bool,
   reading: [StepId?],
+  signed: Signatures,
 ) -> Bool {
   opaque
 
   reading.size <= items.size and every index, matched in reading {
     if matched is some(id) {
       id.source < scripts.size
+        and may_go_to(signed, index, id.source)
         and got_through(reading[..index], id.source) <= id.step < scripts[id.source].size
         and matches(items[index], scripts[id.source][id.step])
     }
@@ -60,67 +63,73 @@ pub spec fn lost_in_all<Step>(scripts: [List<Step>], choices: Choices, reading: 
 }
 
 // Whether this explains the list's first items within both allowances.
-pub spec fn is_reading<Item, Step>(
+pub spec fn is_reading_with<Item, Step>(
   items: [Item],
   scripts: [List<Step>],
   matches: pure fn(Item, Step) -> Bool,
   choices: Choices,
   reading: [StepId?],
+  signed: Signatures,
 ) -> Bool {
-  follows_scripts(items, scripts, matches, reading)
+  follows_scripts_with(items, scripts, matches, reading, signed)
     and strays_in(reading) <= choices.max_strays
     and passed_over(reading, scripts.size) <= choices.max_lost
 }
 
-pub spec fn is_complete<Item, Step>(
+pub spec fn is_complete_with<Item, Step>(
   items: [Item],
   scripts: [List<Step>],
   matches: pure fn(Item, Step) -> Bool,
   choices: Choices,
   reading: [StepId?],
+  signed: Signatures,
 ) -> Bool {
-  is_reading(items, scripts, matches, choices, reading)
+  is_reading_with(items, scripts, matches, choices, reading, signed)
     and reading.size == items.size
     and lost_in_all(scripts, choices, reading) <= choices.max_lost
 }
 
 // Whether a reading is complete, and no complete one has fewer faults.
-pub spec fn is_valid<Item, Step>(
+pub spec fn is_valid_with<Item, Step>(
   items: [Item],
   scripts: [List<Step>],
   matches: pure fn(Item, Step) -> Bool,
   choices: Choices,
   reading: [StepId?],
+  signed: Signatures,
 ) -> Bool {
   opaque
 
-  is_complete(items, scripts, matches, choices, reading) and every other: List<StepId?> {
-    if is_complete(items, scripts, matches, choices, other) {
-      strays_in(reading) + lost_in_all(scripts, choices, reading)
-        <= strays_in(other) + lost_in_all(scripts, choices, other)
+  is_complete_with(items, scripts, matches, choices, reading, signed)
+    and every other: List<StepId?> {
+      if is_complete_with(items, scripts, matches, choices, other, signed) {
+        strays_in(reading) + lost_in_all(scripts, choices, reading)
+          <= strays_in(other) + lost_in_all(scripts, choices, other)
+      }
     }
-  }
 }
 
 // Whether a reading explains as many items as any does, with the fewest faults for those items.
-pub spec fn is_best_partial<Item, Step>(
+pub spec fn is_best_partial_with<Item, Step>(
   items: [Item],
   scripts: [List<Step>],
   matches: pure fn(Item, Step) -> Bool,
   choices: Choices,
   reading: [StepId?],
+  signed: Signatures,
 ) -> Bool {
   opaque
 
-  is_reading(items, scripts, matches, choices, reading) and every other: List<StepId?> {
-    if is_reading(items, scripts, matches, choices, other) {
-      other.size <= reading.size
-        and if other.size == reading.size {
-          strays_in(reading) + passed_over(reading, scripts.size)
-            <= strays_in(other) + passed_over(other, scripts.size)
-        }
+  is_reading_with(items, scripts, matches, choices, reading, signed)
+    and every other: List<StepId?> {
+      if is_reading_with(items, scripts, matches, choices, other, signed) {
+        other.size <= reading.size
+          and if other.size == reading.size {
+            strays_in(reading) + passed_over(reading, scripts.size)
+              <= strays_in(other) + passed_over(other, scripts.size)
+          }
+      }
     }
-  }
 }
 
 pub spec fn owner_of(matched: StepId?) -> Owner {
@@ -157,6 +166,73 @@ pub spec fn says<Step>(
 }
 
 // Whether some valid reading says so.
+pub spec fn is_possible_with<Item, Step>(
+  items: [Item],
+  scripts: [List<Step>],
+  matches: pure fn(Item, Step) -> Bool,
+  choices: Choices,
+  fact: Fact,
+  signed: Signatures,
+) -> Bool {
+  opaque
+
+  any reading: List<StepId?> {
+    is_valid_with(items, scripts, matches, choices, reading, signed)
+      and says(scripts, choices, reading, fact)
+  }
+}
+
+// The same terms, for the claims of callers who pass no signatures.
+
+pub spec fn follows_scripts<Item, Step>(
+  items: [Item],
+  scripts: [List<Step>],
+  matches: pure fn(Item, Step) -> Bool,
+  reading: [StepId?],
+) -> Bool {
+  follows_scripts_with(items, scripts, matches, reading, unsigned)
+}
+
+pub spec fn is_reading<Item, Step>(
+  items: [Item],
+  scripts: [List<Step>],
+  matches: pure fn(Item, Step) -> Bool,
+  choices: Choices,
+  reading: [StepId?],
+) -> Bool {
+  is_reading_with(items, scripts, matches, choices, reading, unsigned)
+}
+
+pub spec fn is_complete<Item, Step>(
+  items: [Item],
+  scripts: [List<Step>],
+  matches: pure fn(Item, Step) -> Bool,
+  choices: Choices,
+  reading: [StepId?],
+) -> Bool {
+  is_complete_with(items, scripts, matches, choices, reading, unsigned)
+}
+
+pub spec fn is_valid<Item, Step>(
+  items: [Item],
+  scripts: [List<Step>],
+  matches: pure fn(Item, Step) -> Bool,
+  choices: Choices,
+  reading: [StepId?],
+) -> Bool {
+  is_valid_with(items, scripts, matches, choices, reading, unsigned)
+}
+
+pub spec fn is_best_partial<Item, Step>(
+  items: [Item],
+  scripts: [List<Step>],
+  matches: pure fn(Item, Step) -> Bool,
+  choices: Choices,
+  reading: [StepId?],
+) -> Bool {
+  is_best_partial_with(items, scripts, matches, choices, reading, unsigned)
+}
+
 pub spec fn is_possible<Item, Step>(
   items: [Item],
   scripts: [List<Step>],
@@ -164,9 +240,5 @@ pub spec fn is_possible<Item, Step>(
   choices: Choices,
   fact: Fact,
 ) -> Bool {
-  opaque
-
-  any reading: List<StepId?> {
-    is_valid(items, scripts, matches, choices, reading) and says(scripts, choices, reading, fact)
-  }
+  is_possible_with(items, scripts, matches, choices, fact, unsigned)
 }

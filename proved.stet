@@ -344,8 +344,9 @@ pub fn both_ways(
       }
   }
 
-  Puzzle { items, scripts, max_strays, .. } = puzzle
-  outcome = untangle.attribute(items, scripts, (a, b) => pairs.has((a, b)), max_strays, budget)
+  Puzzle { items, scripts, max_strays, signed, .. } = puzzle
+  outcome =
+    untangle.attribute(items, scripts, (a, b) => pairs.has((a, b)), max_strays, budget, signed)
   finding = untangle.reconstruct(
     items,
     scripts,
@@ -354,6 +355,7 @@ pub fn both_ways(
     budget,
     max_lost,
     may_be_unfinished,
+    signed,
   )
   if outcome is :complete(before) and finding is :complete(found) {
     spec choices = Choices { max_strays, max_lost, may_be_unfinished }

@@ -8,6 +8,13 @@ pub type Owner = source(Size) | stray
 // For each item that's signed, its index and the source that signed it.
 pub type Signatures = Map<Int, Int>
 
+pub const unsigned: Signatures = Map()
+
+// Whether an item isn't signed, or was signed by this source.
+pub spec fn may_go_to(signed: Signatures, item: Int, source: Int) -> Bool {
+  if signed.get(item) is some(signer) { signer == source }
+}
+
 // How many items are given to a source.
 pub spec fn share(owners: [Owner], source: Int) -> Int {
   owners.count(owner => owner is :source(other) and other == source)
@@ -19,17 +26,20 @@ pub spec fn steps_done(owners: [Owner], script_count: Int) -> [Int] {
 
 pub spec fn stray_count(owners: [Owner]) -> Int { owners.count(owner => owner is :stray) }
 
-// Whether these owners for the first items give each source the start of its script, in order.
-pub spec fn is_reading<Item, Step>(
+// Whether these owners for the first items give each source the start of its script, in order, and
+// no item that another signed.
+pub spec fn is_reading_with<Item, Step>(
   items: [Item],
   scripts: [List<Step>],
   matches: pure fn(Item, Step) -> Bool,
   max_strays: Int,
   owners: [Owner],
+  signed: Signatures,
 ) -> Bool {
   owners.size <= items.size and stray_count(owners) <= max_strays and every index, owner in owners {
     if owner is :source(source) {
       source < scripts.size
+        and may_go_to(signed, index, source)
         and share(owners[..index], source) < scripts[source].size
         and matches(items[index], scripts[source][share(owners[..index], source)])
     }
@@ -49,16 +59,17 @@ pub spec fn is_no_worse(owners: [Owner], other: [Owner]) -> Bool {
 }
 
 // Whether some complete reading gives an item to this owner.
-pub spec fn is_possible<Item, Step>(
+pub spec fn is_possible_with<Item, Step>(
   items: [Item],
   scripts: [List<Step>],
   matches: pure fn(Item, Step) -> Bool,
   max_strays: Int,
   item: Int,
   owner: Owner,
+  signed: Signatures,
 ) -> Bool {
   any owners: List<Owner> {
-    is_reading(items, scripts, matches, max_strays, owners)
+    is_reading_with(items, scripts, matches, max_strays, owners, signed)
       and is_complete(items, scripts, owners)
       and 0 <= item < owners.size
       and owners[item] == owner
@@ -72,4 +83,27 @@ pub spec fn are_in_order(owners: [Owner]) -> Bool {
       owners[earlier] is :source(a) and if owners[later] is :source(b) { a < b }
     }
   }
+}
+
+// The same terms, for the claims of callers who pass no signatures.
+
+pub spec fn is_reading<Item, Step>(
+  items: [Item],
+  scripts: [List<Step>],
+  matches: pure fn(Item, Step) -> Bool,
+  max_strays: Int,
+  owners: [Owner],
+) -> Bool {
+  is_reading_with(items, scripts, matches, max_strays, owners, unsigned)
+}
+
+pub spec fn is_possible<Item, Step>(
+  items: [Item],
+  scripts: [List<Step>],
+  matches: pure fn(Item, Step) -> Bool,
+  max_strays: Int,
+  item: Int,
+  owner: Owner,
+) -> Bool {
+  is_possible_with(items, scripts, matches, max_strays, item, owner, unsigned)
 }

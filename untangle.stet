@@ -8,8 +8,12 @@
 
 pub module
 
-import ./damage_rules { Choices, Fact, fate_of, got_through, is_best_partial, is_valid, owner_of }
-import ./rules { are_in_order, is_complete, is_no_worse, is_possible, is_reading, steps_done }
+import ./damage_rules {
+  Choices, Fact, fate_of, got_through, is_best_partial_with, is_valid_with, owner_of,
+}
+import ./rules {
+  are_in_order, is_complete, is_no_worse, is_possible_with, is_reading_with, steps_done, unsigned,
+}
 import ./search/budget { Budget, OutOfBudget }
 import ./search/comparable
 import ./search/damaged/reading
@@ -94,7 +98,7 @@ pub fn attribute<Item, Step: Comparable>(
   matches: pure fn(Item, Step) -> Bool,
   max_strays: Size = 0,
   budget: Size = default_budget,
-  signed: Signatures = Map(),
+  signed: Signatures = unsigned,
 ) -> Outcome {
   // `must not panic` would say more, but then each `stet add` would prove all of the package's
   // claims for any matching function. That takes about a minute.
@@ -109,15 +113,15 @@ pub fn attribute<Item, Step: Comparable>(
   claim before Budget.new(units) { units == budget }
   claim if succeeds and result is :out_of_budget | :unsettled(_) { Budget.spend failed _ }
 
-  claim readings_are_valid(items, scripts, matches, max_strays, result)
+  claim readings_are_valid_with(items, scripts, matches, max_strays, result, signed)
   claim every other: List<Owner> {
-    if is_reading(items, scripts, matches, max_strays, other) {
+    if is_reading_with(items, scripts, matches, max_strays, other, signed) {
       allows_for(result, items, scripts, other)
     }
   }
 
   claim if result is :complete(found) {
-    are_all_possible(items, scripts, matches, max_strays, found.candidates)
+    are_all_possible_with(items, scripts, matches, max_strays, found.candidates, signed)
   }
 
   solve(items, scripts, matches, max_strays, signed, budget) catch OutOfBudget(_) { :out_of_budget }
@@ -229,19 +233,20 @@ pub fn reconstruct<Item, Step: Comparable>(
   budget: Size = default_budget,
   max_lost: Size = 0,
   may_be_unfinished: Bool = false,
-  signed: Signatures = Map(),
+  signed: Signatures = unsigned,
 ) -> Finding {
   claim never panics
   claim terminates
   claim if succeeds { all_work_done(scripts.size) <= budget }
   claim before Budget.new(units) { units == budget }
   claim if succeeds and result is :out_of_budget | :unsettled(_) { Budget.spend failed _ }
-  claim is_true_finding(
+  claim is_true_finding_with(
     items,
     scripts,
     matches,
     Choices { max_strays, max_lost, may_be_unfinished },
     result,
+    signed,
   )
 
   choices = Choices { max_strays, max_lost, may_be_unfinished }
@@ -252,20 +257,21 @@ pub fn reconstruct<Item, Step: Comparable>(
 // damage_rules.stet.
 
 // Whether the reading that an outcome holds is what the outcome says it is.
-pub spec fn readings_are_valid<Item, Step>(
+pub spec fn readings_are_valid_with<Item, Step>(
   items: [Item],
   scripts: [List<Step>],
   matches: pure fn(Item, Step) -> Bool,
   max_strays: Size,
   outcome: Outcome,
+  signed: Signatures,
 ) -> Bool {
   match outcome {
     :complete(Attribution { owners, .. }) | :unsettled(owners) => {
-      is_reading(items, scripts, matches, max_strays, owners)
+      is_reading_with(items, scripts, matches, max_strays, owners, signed)
         and is_complete(items, scripts, owners)
     }
     :mismatch(_, partial) | :ended_early(partial) => {
-      is_reading(items, scripts, matches, max_strays, partial.owners)
+      is_reading_with(items, scripts, matches, max_strays, partial.owners, signed)
         and partial.steps_done == steps_done(partial.owners, scripts.size)
         and partial.owners.size == if outcome is :mismatch(item, _) { item } else { items.size }
     }
@@ -274,16 +280,17 @@ pub spec fn readings_are_valid<Item, Step>(
 }
 
 // Whether each item's candidates are different owners that it has in some complete reading.
-pub spec fn are_all_possible<Item, Step>(
+pub spec fn are_all_possible_with<Item, Step>(
   items: [Item],
   scripts: [List<Step>],
   matches: pure fn(Item, Step) -> Bool,
   max_strays: Size,
   candidates: [List<Owner>],
+  signed: Signatures,
 ) -> Bool {
   every item, owners in candidates {
     are_in_order(owners) and every owner in owners {
-      is_possible(items, scripts, matches, max_strays, item, owner)
+      is_possible_with(items, scripts, matches, max_strays, item, owner, signed)
     }
   }
 }
@@ -309,29 +316,30 @@ pub spec fn allows_for<Item, Step>(
 }
 
 // Whether a finding is all that its case says it is.
-pub spec fn is_true_finding<Item, Step>(
+pub spec fn is_true_finding_with<Item, Step>(
   items: [Item],
   scripts: [List<Step>],
   matches: pure fn(Item, Step) -> Bool,
   choices: Choices,
   finding: Finding,
+  signed: Signatures,
 ) -> Bool {
   match finding {
     :complete(Reconstruction { reading, .. }) | :unsettled(reading) => {
-      is_valid(items, scripts, matches, choices, reading.matched)
+      is_valid_with(items, scripts, matches, choices, reading.matched, signed)
         and is_spelled_out(scripts, not choices.may_be_unfinished, reading)
         and if finding is :complete(found) {
-          lists_what_is_possible(items, scripts, matches, choices, found)
+          lists_what_is_possible_with(items, scripts, matches, choices, found, signed)
         }
     }
     :mismatch(_, partial) | :ended_early(partial) => {
-      is_best_partial(items, scripts, matches, choices, partial.matched)
+      is_best_partial_with(items, scripts, matches, choices, partial.matched, signed)
         and is_spelled_out(scripts, false, partial)
         and if finding is :mismatch(item, _) {
           partial.matched.size == item < items.size
         } else {
           partial.matched.size == items.size and every other: List<StepId?> {
-            not damage_rules.is_complete(items, scripts, matches, choices, other)
+            not damage_rules.is_complete_with(items, scripts, matches, choices, other, signed)
           }
         }
     }
@@ -369,12 +377,13 @@ pub spec fn are_steps_in_order(steps: [StepId]) -> Bool {
 }
 
 // Whether each item has just the owners, and each step just the fates, that valid readings give it.
-pub spec fn lists_what_is_possible<Item, Step>(
+pub spec fn lists_what_is_possible_with<Item, Step>(
   items: [Item],
   scripts: [List<Step>],
   matches: pure fn(Item, Step) -> Bool,
   choices: Choices,
   found: Reconstruction,
+  signed: Signatures,
 ) -> Bool {
   found.candidates.size == items.size
     and (every owners in found.candidates { are_in_order(owners) })
@@ -382,7 +391,7 @@ pub spec fn lists_what_is_possible<Item, Step>(
     and (every source, fates in found.fates { fates.size == scripts[source].size })
     and every fact: Fact {
       lists(found.candidates, found.fates, fact)
-        == damage_rules.is_possible(items, scripts, matches, choices, fact)
+        == damage_rules.is_possible_with(items, scripts, matches, choices, fact, signed)
     }
 }
 
@@ -408,4 +417,46 @@ pub spec fn is_lost(fates: [List<Fates>], id: StepId, is_certain: Bool) -> Bool 
     and id.step < fates[id.source].size
     and fates[id.source][id.step].lost
     and is_only(fates[id.source][id.step], :lost) == is_certain
+}
+
+// The same terms, for the claims of callers who pass no signatures.
+
+pub spec fn readings_are_valid<Item, Step>(
+  items: [Item],
+  scripts: [List<Step>],
+  matches: pure fn(Item, Step) -> Bool,
+  max_strays: Size,
+  outcome: Outcome,
+) -> Bool {
+  readings_are_valid_with(items, scripts, matches, max_strays, outcome, unsigned)
+}
+
+pub spec fn are_all_possible<Item, Step>(
+  items: [Item],
+  scripts: [List<Step>],
+  matches: pure fn(Item, Step) -> Bool,
+  max_strays: Size,
+  candidates: [List<Owner>],
+) -> Bool {
+  are_all_possible_with(items, scripts, matches, max_strays, candidates, unsigned)
+}
+
+pub spec fn is_true_finding<Item, Step>(
+  items: [Item],
+  scripts: [List<Step>],
+  matches: pure fn(Item, Step) -> Bool,
+  choices: Choices,
+  finding: Finding,
+) -> Bool {
+  is_true_finding_with(items, scripts, matches, choices, finding, unsigned)
+}
+
+pub spec fn lists_what_is_possible<Item, Step>(
+  items: [Item],
+  scripts: [List<Step>],
+  matches: pure fn(Item, Step) -> Bool,
+  choices: Choices,
+  found: Reconstruction,
+) -> Bool {
+  lists_what_is_possible_with(items, scripts, matches, choices, found, unsigned)
 }

@@ -26,8 +26,8 @@ internal fn Search.new(
   foreign: Foreign,
   edit budget: Budget,
 ) -> Search<Item, Step>? {
-  proved require puzzle.twins.are_of(puzzle.scripts)
-  proved require foreign.are_of(puzzle.items, puzzle.scripts, matches)
+  proved require puzzle.is_sound()
+  proved require foreign.are_of(puzzle.items, puzzle.scripts, matches, puzzle.signed)
   claim if succeeds and result is some(search) { search.is_sound(matches) and search.is_fresh() }
   claim if succeeds {
     every owners: List<Owner> {

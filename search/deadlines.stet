@@ -5,7 +5,7 @@
 
 part proofs/deadlines
 
-import ../rules { Owner, share }
+import ../rules { Owner, Signatures, may_go_to, share }
 import ./budget { Budget }
 import ./foreign { Foreign, later_foreign_items_are_strays }
 import ./puzzle { Progress, Puzzle, strays_decide_completeness }
@@ -30,8 +30,8 @@ pub fn Deadlines.new<Item, Step>(
 ) -> Deadlines {
   claim if succeeds
       and strays == puzzle.items.size - puzzle.scripts.sum(script => script.size)
-      and (old foreign).are_of(puzzle.items, puzzle.scripts, matches) {
-    result.are_of(puzzle.items, puzzle.scripts, matches)
+      and (old foreign).are_of(puzzle.items, puzzle.scripts, matches, puzzle.signed) {
+    result.are_of(puzzle.items, puzzle.scripts, matches, puzzle.signed)
   }
 
   claim try_step.calls.size <= budget.spent_since(old budget)
@@ -56,7 +56,7 @@ fn latest_matches<Item, Step>(
   source: Size,
 ) -> List<Int> {
   proved require source < puzzle.scripts.size
-  claim are_latest(result, puzzle.items, puzzle.scripts[source], matches)
+  claim are_latest(result, puzzle.items, puzzle.scripts[source], matches, puzzle.signed, source)
   claim try_step.calls.size <= puzzle.items.size
 
   script = puzzle.scripts[source]

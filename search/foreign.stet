@@ -5,7 +5,7 @@
 part proofs/foreign
 
 import ../damage_rules { StepId, strays_in }
-import ../rules { Owner, stray_count }
+import ../rules { Owner, Signatures, may_go_to, stray_count }
 import ./budget { Budget }
 import ./damaged/proofs/readings { all_but_last, explains, follows }
 import ./puzzle { Puzzle }
@@ -37,8 +37,11 @@ internal fn Foreign.new<Item, Step>(
   worth: Int,
   edit budget: Budget,
 ) -> Foreign {
-  proved require puzzle.twins.are_of(puzzle.scripts)
-  claim if succeeds { result.are_of(puzzle.items, puzzle.scripts, matches) }
+  proved require puzzle.is_sound()
+  claim if succeeds {
+    result.are_of(puzzle.items, puzzle.scripts, matches, puzzle.signed)
+  }
+
   claim try_step.calls.size <= budget.spent_since(old budget)
 
   at_start = budget.left
@@ -64,10 +67,13 @@ fn is_foreign<Item, Step>(
   edit expected: List<Size>,
   edit budget: Budget,
 ) -> Bool {
-  proved require puzzle.twins.are_of(puzzle.scripts) and expected.size == puzzle.scripts.size
+  proved require puzzle.is_sound() and expected.size == puzzle.scripts.size
   proved require item < puzzle.items.size and every step in expected { step <= Size.max_items() }
   claim expected.size == puzzle.scripts.size and every step in expected { step <= Size.max_items() }
-  claim if succeeds and result { fits_none(puzzle.scripts, matches, puzzle.items[item]) }
+  claim if succeeds and result {
+    fits_none(puzzle.items, puzzle.scripts, matches, puzzle.signed, item)
+  }
+
   claim try_step.calls.size <= budget.spent_since(old budget)
 
   for distance in distances {

@@ -21,7 +21,7 @@ internal fn longest_reading<Item, Step>(
   matches: pure fn(Item, Step) -> Bool,
   edit budget: Budget,
 ) -> Partial {
-  proved require puzzle.twins.are_of(puzzle.scripts)
+  proved require puzzle.is_sound()
   claim if succeeds {
     every other: List<Owner> {
       if puzzle.has_reading(matches, other) { is_no_worse(result.owners, other) }
@@ -73,7 +73,7 @@ fn advance<Item, Step>(
   frontier: [Node],
   edit budget: Budget,
 ) -> List<Node> {
-  proved require tried.obeys(puzzle, matches) and puzzle.twins.are_of(puzzle.scripts)
+  proved require tried.obeys(puzzle, matches) and puzzle.is_sound()
   proved require not frontier.is_empty() and frontier[0] < tried.size()
   spec item = (old tried).at(frontier[0]).items_read
   proved require are_furthest(tried, frontier, item)

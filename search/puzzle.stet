@@ -2,10 +2,12 @@
 
 part proofs/puzzle
 
-import ../rules { Owner, Signatures, are_in_order, is_complete, is_reading, share, stray_count }
+import ../rules {
+  Owner, Signatures, are_in_order, is_complete, is_reading_with, may_go_to, share, stray_count,
+}
 import ./budget { Budget }
 import ./comparable { Comparable }
-import ./twins { Twins }
+import ./twins { Twins, comparisons }
 import ./work { try_step }
 
 // The words of memory that a search keeps for a move, besides one for each script.
@@ -30,8 +32,19 @@ pub fn Puzzle.new<Item, Step: Comparable>(
   signed: Signatures,
   edit budget: Budget,
 ) -> Puzzle<Item, Step> {
+  claim if succeeds {
+    result.is_sound()
+      and identical(result, Puzzle { items, scripts, max_strays, signed, twins: result.twins })
+  }
+
+  claim comparisons() <= budget.spent_since(old budget)
+
   var signers = Set<Int>()
   for item, source in signed {
+    invariant every done, signer in signed {
+      if 0 <= done < items.size and not _rest.has(done) { signers.has(signer) }
+    }
+
     budget.spend(signature_price)
     if 0 <= item < items.size { signers.add(source) }
   }

@@ -5,8 +5,10 @@
 // to prove them again for its own types, which can't be done for steps that hold Sets or Maps.
 
 import ./comparable { Comparable }
-import ../rules { Owner, Signatures, is_reading }
-import ../untangle { Attribution, Outcome, allows_for, are_all_possible, readings_are_valid }
+import ../rules { Owner, Signatures, is_reading_with }
+import ../untangle {
+  Attribution, Outcome, allows_for, are_all_possible_with, readings_are_valid_with,
+}
 import ./budget { Budget, OutOfBudget }
 import ./complete { Search }
 import ./foreign { Foreign, usual_worth }
@@ -23,19 +25,19 @@ pub fn solve<Item, Step: Comparable>(
   units: Size,
 ) -> Outcome fails OutOfBudget {
   claim if succeeds {
-    readings_are_valid(items, scripts, matches, max_strays, result)
+    readings_are_valid_with(items, scripts, matches, max_strays, result, signed)
   }
 
   claim if succeeds {
     every other: List<Owner> {
-      if is_reading(items, scripts, matches, max_strays, other) {
+      if is_reading_with(items, scripts, matches, max_strays, other, signed) {
         allows_for(result, items, scripts, other)
       }
     }
   }
 
   claim if succeeds and result is :complete(found) {
-    are_all_possible(items, scripts, matches, max_strays, found.candidates)
+    are_all_possible_with(items, scripts, matches, max_strays, found.candidates, signed)
   }
 
   // Without the `if`s, this would also have to be proved at each call on the way.
@@ -64,11 +66,13 @@ internal fn find_shuffle<Item, Step>(
   foreign: Foreign,
   edit left: Budget,
 ) -> Outcome? {
-  proved require problem.twins.are_of(problem.scripts)
-  proved require foreign.are_of(problem.items, problem.scripts, matches)
+  proved require problem.is_sound()
+  proved require foreign.are_of(problem.items, problem.scripts, matches, problem.signed)
   claim if succeeds and result is some(outcome) {
     outcome is :complete(_) | :unsettled(_)
-      and readings_are_valid(problem.items, problem.scripts, matches, problem.max_strays, outcome)
+      and readings_are_valid_with(
+        problem.items, problem.scripts, matches, problem.max_strays, outcome, problem.signed,
+      )
   }
 
   claim if succeeds {
@@ -80,7 +84,9 @@ internal fn find_shuffle<Item, Step>(
   }
 
   claim if succeeds and result is some(:complete(found)) {
-    are_all_possible(problem.items, problem.scripts, matches, problem.max_strays, found.candidates)
+    are_all_possible_with(
+      problem.items, problem.scripts, matches, problem.max_strays, found.candidates, problem.signed,
+    )
   }
 
   claim work_done(problem.scripts.size) <= left.spent_since(old left)
@@ -104,10 +110,12 @@ fn diagnose<Item, Step>(
   edit left: Budget,
 ) -> Outcome {
   claim if succeeds {
-    readings_are_valid(problem.items, problem.scripts, matches, problem.max_strays, result)
+    readings_are_valid_with(
+      problem.items, problem.scripts, matches, problem.max_strays, result, problem.signed,
+    )
   }
 
-  proved require problem.twins.are_of(problem.scripts)
+  proved require problem.is_sound()
   proved require every other: List<Owner> { not problem.has_complete_reading(matches, other) }
   claim if succeeds {
     every other: List<Owner> {

@@ -7,7 +7,9 @@
 part proofs/twins
 
 import ./comparable { Comparable }
-import ../rules { Owner, is_complete, is_possible, is_reading, share, stray_count }
+import ../rules {
+  Owner, Signatures, is_complete, is_possible_with, is_reading_with, may_go_to, share, stray_count,
+}
 import ./budget { Budget }
 
 // The words of memory that a search keeps for a source, even one with no steps.
@@ -29,7 +31,7 @@ pub fn Twins.new<Step: Comparable>(
   signers: Set<Int>,
   edit budget: Budget,
 ) -> Twins {
-  claim if succeeds { result.are_of(scripts) }
+  claim if succeeds { result.are_of(scripts) and result.leave_out(signers) }
   claim comparisons() <= budget.spent_since(old budget)
 
   var first = List<Size>(), previous = List<Size?>(), has_pool = false
@@ -37,6 +39,12 @@ pub fn Twins.new<Step: Comparable>(
   // For each source, the last one up to it that has the same script and signed nothing.
   var last_unsigned = List<Size?>()
   for source in 0..scripts.size {
+    invariant last_unsigned.size == source and every done, last in last_unsigned {
+      if last is some(earlier) {
+        earlier <= done and not signers.has(earlier) and identical(scripts[earlier], scripts[done])
+      }
+    }
+
     budget.spend(source_overhead)
     alike = previous_with_script(scripts, source, edit budget)
     if alike is not none and not scripts[source].is_empty() { has_pool = true }

@@ -3,9 +3,10 @@
 part proofs/inquiry
 
 import ../../damage_rules {
-  Choices, Fact, StepId, is_best_partial, is_complete, is_possible, is_reading, is_valid,
+  Choices, Fact, StepId, is_best_partial_with, is_complete_with, is_possible_with, is_reading_with,
+  is_valid_with,
 }
-import ../../untangle { Finding, is_true_finding }
+import ../../untangle { Finding, is_true_finding_with }
 import ../foreign { Foreign }
 import ../puzzle { Puzzle }
 

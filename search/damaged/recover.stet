@@ -5,7 +5,7 @@ part proofs/recover
 
 import ../../damage_rules { Choices, Fact, StepId, fate_of, got_through, says, strays_in }
 import ../../rules { Signatures }
-import ../../untangle { Finding, Reconstruction, is_spelled_out, is_true_finding }
+import ../../untangle { Finding, Reconstruction, is_spelled_out, is_true_finding_with }
 import ../budget { Budget, OutOfBudget }
 import ../comparable { Comparable }
 import ../foreign { Foreign, usual_worth }
@@ -37,7 +37,9 @@ pub fn recover<Item, Step: Comparable>(
   signed: Signatures,
   units: Size,
 ) -> Finding fails OutOfBudget {
-  claim if succeeds { is_true_finding(items, scripts, matches, choices, result) }
+  claim if succeeds {
+    is_true_finding_with(items, scripts, matches, choices, result, signed)
+  }
 
   // Without the `if`s, this would also have to be proved at each call on the way.
   claim if succeeds { all_work_done(scripts.size) <= units }

@@ -5,11 +5,11 @@
 part proofs/shuffle
 
 import ../../damage_rules {
-  Choices, Fact, StepId, got_through, is_complete, is_possible, is_seen, is_valid, lost_in_all,
-  owner_of, says, strays_in,
+  Choices, Fact, StepId, got_through, is_complete_with, is_possible_with, is_seen, is_valid_with,
+  lost_in_all, owner_of, says, strays_in,
 }
 import ../../rules { Owner, share, stray_count }
-import ../../untangle { Finding, Reconstruction, is_true_finding }
+import ../../untangle { Finding, Reconstruction, is_true_finding_with }
 import ../budget { Budget }
 import ../foreign { Foreign }
 import ../puzzle { Puzzle, strays_decide_completeness }
@@ -29,12 +29,12 @@ internal fn try_as_shuffle<Item, Step>(
   foreign: Foreign,
   edit budget: Budget,
 ) -> Finding? {
-  proved require puzzle.twins.are_of(puzzle.scripts)
-  proved require foreign.are_of(puzzle.items, puzzle.scripts, matches)
+  proved require puzzle.is_sound()
+  proved require foreign.are_of(puzzle.items, puzzle.scripts, matches, puzzle.signed)
   claim if succeeds and result is some(finding) {
     every choices: Choices {
       if choices.max_strays == puzzle.max_strays {
-        is_true_finding(puzzle.items, puzzle.scripts, matches, choices, finding)
+        is_true_finding_with(puzzle.items, puzzle.scripts, matches, choices, finding, puzzle.signed)
       }
     }
   }
@@ -55,9 +55,16 @@ internal fn try_as_shuffle<Item, Step>(
   reading = reading_of(owners, puzzle.scripts.size)
   prove every choices: Choices {
     if choices.max_strays == puzzle.max_strays {
-      is_true_finding(puzzle.items, puzzle.scripts, matches, choices, :unsettled(reading))
+      is_true_finding_with(
+        puzzle.items,
+        puzzle.scripts,
+        matches,
+        choices,
+        :unsettled(reading),
+        puzzle.signed,
+      )
         and every fact: Fact {
-          is_possible(puzzle.items, puzzle.scripts, matches, choices, fact)
+          is_possible_with(puzzle.items, puzzle.scripts, matches, choices, fact, puzzle.signed)
             == holds_in_shuffle(puzzle, matches, fact)
         }
     }

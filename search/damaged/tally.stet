@@ -45,7 +45,7 @@ pub type Tally { owners: List<List<Owner>>, fates: List<List<Fates>> }
 
 // Whether it has a place for each item and each step, and only names owners that exist.
 pub spec fn Tally.fits<Item, Step>(self, puzzle: Puzzle<Item, Step>) -> Bool {
-  puzzle.twins.are_of(puzzle.scripts)
+  puzzle.is_sound()
     and @owners.size == puzzle.items.size
     and @fates.size == puzzle.scripts.size
     and (every source, fates in @fates { fates.size == puzzle.scripts[source].size })
@@ -94,7 +94,7 @@ pub spec fn is_fate_fact<Item, Step>(
 
 // The items have been paid for already, since a reading of them has been found.
 internal fn Tally.new<Item, Step>(puzzle: Puzzle<Item, Step>, edit budget: Budget) -> Tally {
-  proved require puzzle.twins.are_of(puzzle.scripts)
+  proved require puzzle.is_sound()
   claim if succeeds {
     result.fits(puzzle) and every fact: Fact { not result.has(puzzle, fact) }
   }

@@ -279,7 +279,7 @@ fn last_moves<Item, Step>(
   goal: Position,
   edit budget: Budget,
 ) -> List<StepId?> {
-  proved require puzzle.twins.are_of(puzzle.scripts) and goal.is_inside(puzzle.scripts)
+  proved require puzzle.is_sound() and goal.is_inside(puzzle.scripts)
   proved require 0 < goal.items_read <= puzzle.items.size
   claim if succeeds {
     every matched: StepId? {

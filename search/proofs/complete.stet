@@ -30,8 +30,8 @@ pub spec fn Search.is_sound(self, matches: pure fn(Item, Step) -> Bool) -> Bool 
   @tried.obeys(@puzzle, matches)
     and (every node in @pending { node < @tried.size() })
     and @puzzle.max_strays == spare_items(@puzzle)
-    and @puzzle.twins.are_of(@puzzle.scripts)
-    and @deadlines.are_of(@puzzle.items, @puzzle.scripts, matches)
+    and @puzzle.is_sound()
+    and @deadlines.are_of(@puzzle.items, @puzzle.scripts, matches, @puzzle.signed)
 }
 
 pub spec fn Search.is_fresh(self) -> Bool { @tried.size() == 1 and @pending.has(graph.start) }
@@ -169,6 +169,7 @@ proof fn finished_search_has_every_reading<Item, Step>(
       puzzle.max_strays,
       owners,
       0,
+      puzzle.signed,
     )
     strays_decide_completeness(puzzle, matches, ordered)
     orderly_reading_is_path(search, matches, ordered, ordered.size)
@@ -226,6 +227,7 @@ proof fn owners_on_paths_are_possible<Item, Step>(
     spec puzzle = search.puzzle
     twin_can_stand_in(
       puzzle.twins, puzzle.items, puzzle.scripts, matches, puzzle.max_strays, owners, item, twin,
+      puzzle.signed,
     )
   }
 }

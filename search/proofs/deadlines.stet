@@ -2,18 +2,25 @@
 
 part of deadlines
 
-// Whether each step matches nothing between its own deadline and the next step's.
+// Whether each step matches nothing between its own deadline and the next step's, apart from items
+// that another source signed.
 spec fn are_latest<Item, Step>(
   latest: [Int],
   items: [Item],
   script: [Step],
   matches: pure fn(Item, Step) -> Bool,
+  signed: Signatures,
+  source: Int,
 ) -> Bool {
   latest.size == script.size + 1
     and latest[script.size] == items.size
     and every step in 0..script.size {
       every at in 0..items.size {
-        if at < latest[step + 1] and matches(items[at], script[step]) { at <= latest[step] }
+        if at < latest[step + 1]
+            and may_go_to(signed, at, source)
+            and matches(items[at], script[step]) {
+          at <= latest[step]
+        }
       }
     }
 }
@@ -23,12 +30,15 @@ pub spec fn Deadlines.are_of<Item, Step>(
   items: [Item],
   scripts: [List<Step>],
   matches: pure fn(Item, Step) -> Bool,
+  signed: Signatures,
 ) -> Bool {
   @by_source.size == scripts.size
-    and @foreign.are_of(items, scripts, matches)
+    and @foreign.are_of(items, scripts, matches, signed)
     and @avoidable_strays
       == items.size - scripts.sum(script => script.size) - @foreign.count(items.size)
-    and every source, latest in @by_source { are_latest(latest, items, scripts[source], matches) }
+    and every source, latest in @by_source {
+      are_latest(latest, items, scripts[source], matches, signed, source)
+    }
 }
 
 // Whether there's a deadline for each source's next step.
@@ -72,7 +82,7 @@ proof fn source_is_on_time<Item, Step>(
   count: Int,
   source: Int,
 ) {
-  require deadlines.are_of(puzzle.items, puzzle.scripts, matches),
+  require deadlines.are_of(puzzle.items, puzzle.scripts, matches, puzzle.signed),
     puzzle.has_complete_reading(matches, owners)
   require 0 <= count <= owners.size, 0 <= source < puzzle.scripts.size
   claim deadlines.is_on_time(source, share(owners[..count], source), count)
@@ -91,7 +101,7 @@ pub proof fn complete_reading_is_on_time<Item, Step>(
   index: Int,
   progress: Progress,
 ) {
-  require deadlines.are_of(puzzle.items, puzzle.scripts, matches),
+  require deadlines.are_of(puzzle.items, puzzle.scripts, matches, puzzle.signed),
     puzzle.has_complete_reading(matches, owners)
   require 0 <= index < owners.size,
     progress.is_of(owners[..index]),

@@ -3,12 +3,16 @@
 part of foreign
 
 spec fn fits_none<Item, Step>(
+  items: [Item],
   scripts: [List<Step>],
   matches: pure fn(Item, Step) -> Bool,
-  item: Item,
+  signed: Signatures,
+  item: Int,
 ) -> Bool {
-  every script in scripts {
-    every step in script { not matches(item, step) }
+  0 <= item < items.size and every source, script in scripts {
+    every step in script {
+      not (may_go_to(signed, item, source) and matches(items[item], step))
+    }
   }
 }
 
@@ -17,10 +21,11 @@ spec fn count_only_foreign<Item, Step>(
   items: [Item],
   scripts: [List<Step>],
   matches: pure fn(Item, Step) -> Bool,
+  signed: Signatures,
 ) -> Bool {
-  every index, item in items {
+  every index in 0..items.size {
     if index + 1 < counts.size and counts[index + 1] != counts[index] {
-      counts[index + 1] == counts[index] + 1 and fits_none(scripts, matches, item)
+      counts[index + 1] == counts[index] + 1 and fits_none(items, scripts, matches, signed, index)
     }
   }
 }
@@ -30,10 +35,11 @@ pub spec fn Foreign.are_of<Item, Step>(
   items: [Item],
   scripts: [List<Step>],
   matches: pure fn(Item, Step) -> Bool,
+  signed: Signatures,
 ) -> Bool {
   opaque
 
-  count_only_foreign(@counts, items, scripts, matches)
+  count_only_foreign(@counts, items, scripts, matches, signed)
 }
 
 pub spec fn Foreign.are_unknown(self) -> Bool { @counts.size == 1 }
@@ -47,7 +53,7 @@ pub proof fn only_strays_are_foreign<Item, Step>(
   item: Int,
   matched: StepId?,
 ) {
-  require foreign.are_of(puzzle.items, puzzle.scripts, matches),
+  require foreign.are_of(puzzle.items, puzzle.scripts, matches, puzzle.signed),
     explains(puzzle, matches, item, matched)
   claim 0 <= foreign.count(item + 1) - foreign.count(item) <= Int(matched is none)
 }
@@ -58,7 +64,8 @@ pub proof fn foreign_items_are_strays<Item, Step>(
   matches: pure fn(Item, Step) -> Bool,
   reading: [StepId?],
 ) {
-  require foreign.are_of(puzzle.items, puzzle.scripts, matches), follows(puzzle, matches, reading)
+  require foreign.are_of(puzzle.items, puzzle.scripts, matches, puzzle.signed),
+    follows(puzzle, matches, reading)
   claim foreign.count(reading.size) <= strays_in(reading)
   decreases reading.size
 
@@ -74,7 +81,7 @@ pub proof fn counts_grow<Item, Step>(
   fewer: Int,
   more: Int,
 ) {
-  require foreign.are_of(puzzle.items, puzzle.scripts, matches),
+  require foreign.are_of(puzzle.items, puzzle.scripts, matches, puzzle.signed),
     0 <= fewer <= more <= puzzle.items.size
   claim foreign.count(fewer) <= foreign.count(more)
   decreases more - fewer
@@ -90,7 +97,7 @@ pub proof fn later_foreign_items_are_strays<Item, Step>(
   owners: [Owner],
   count: Int,
 ) {
-  require foreign.are_of(puzzle.items, puzzle.scripts, matches)
+  require foreign.are_of(puzzle.items, puzzle.scripts, matches, puzzle.signed)
   require puzzle.has_reading(matches, owners), 0 <= count <= owners.size
   claim foreign.count(owners.size) - foreign.count(count)
     <= stray_count(owners) - stray_count(owners[..count])

@@ -70,7 +70,7 @@ proof fn answer_keeps_up<Item, Step>(
     puzzle.twins.are_orderly(owners, owners.size),
     0 <= index < owners.size
   require progress.keeps_up_with(owners[..index]), progress.steps_done.size == puzzle.scripts.size
-  require puzzle.twins.are_of(puzzle.scripts)
+  require puzzle.is_sound()
 
   spec move = answer(progress, owners[..index], owners[index])
   claim puzzle.offers(matches, progress, move)
@@ -90,10 +90,7 @@ proof fn advance_keeps_up<Item, Step>(
   puzzle: Puzzle<Item, Step>,
   matches: pure fn(Item, Step) -> Bool,
 ) {
-  require item >= 0,
-    puzzle.twins.are_of(puzzle.scripts),
-    tried.obeys(puzzle, matches),
-    tried.extends(before)
+  require item >= 0, puzzle.is_sound(), tried.obeys(puzzle, matches), tried.extends(before)
   require stand_for_all(before, frontier, item, puzzle, matches)
   require every node in frontier {
     node < tried.size() and every owner: Owner {
@@ -125,9 +122,7 @@ proof fn no_longer_reading<Item, Step>(
   puzzle: Puzzle<Item, Step>,
   matches: pure fn(Item, Step) -> Bool,
 ) {
-  require count >= 0,
-    puzzle.twins.are_of(puzzle.scripts),
-    stand_for_all(tried, List<Node>(), count, puzzle, matches)
+  require count >= 0, puzzle.is_sound(), stand_for_all(tried, List<Node>(), count, puzzle, matches)
   claim every owners: List<Owner> {
     if puzzle.has_reading(matches, owners) { owners.size < count }
   } by {
@@ -139,6 +134,7 @@ proof fn no_longer_reading<Item, Step>(
       puzzle.max_strays,
       owners,
       0,
+      puzzle.signed,
     )
   }
 }
@@ -151,7 +147,7 @@ proof fn leader_has_fewest_strays<Item, Step>(
   puzzle: Puzzle<Item, Step>,
   matches: pure fn(Item, Step) -> Bool,
 ) {
-  require puzzle.twins.are_of(puzzle.scripts), tried.obeys(puzzle, matches)
+  require puzzle.is_sound(), tried.obeys(puzzle, matches)
   require is_led_by_fewest_strays(tried, frontier)
 
   spec leader = tried.at(frontier[0])
@@ -172,6 +168,7 @@ proof fn leader_has_fewest_strays<Item, Step>(
       puzzle.max_strays,
       owners,
       0,
+      puzzle.signed,
     )
     prove every node in frontier {
       if tried.at(node).keeps_up_with(ordered) { tried.at(node).strays <= stray_count(ordered) }

@@ -2,12 +2,17 @@
 
 part of puzzle
 
+// Whether its twins really could trade any of their items.
+pub spec fn Puzzle.is_sound(self) -> Bool {
+  @twins.are_of(@scripts) and @twins.can_trade(@signed, @items.size)
+}
+
 pub spec fn Puzzle.has_reading(
   self,
   matches: pure fn(Item, Step) -> Bool,
   owners: [Owner],
 ) -> Bool {
-  is_reading(@items, @scripts, matches, @max_strays, owners)
+  is_reading_with(@items, @scripts, matches, @max_strays, owners, @signed)
 }
 
 pub spec fn Puzzle.has_complete_reading(
@@ -52,6 +57,7 @@ pub spec fn Puzzle.allows(
   progress.items_read < @items.size and progress.steps_done.size == @scripts.size and match owner {
     :stray => progress.strays < @max_strays
     :source(source) => source < @scripts.size
+      and may_go_to(@signed, progress.items_read, source)
       and progress.steps_done[source] < @scripts[source].size
       and matches(@items[progress.items_read], @scripts[source][progress.steps_done[source]])
   }

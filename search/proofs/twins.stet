@@ -15,6 +15,22 @@ pub spec fn Twins.are_of<Step>(self, scripts: [List<Step>]) -> Bool {
     }
 }
 
+// Whether none of these sources has a twin.
+pub spec fn Twins.leave_out(self, signers: Set<Int>) -> Bool {
+  every source, first in @first {
+    first == source or not (signers.has(source) or signers.has(first))
+  }
+}
+
+// Whether each of the first few items may go to all of a group of twins, or to none of it.
+pub spec fn Twins.can_trade(self, signed: Signatures, item_count: Int) -> Bool {
+  every source, first in @first {
+    every item in 0..item_count {
+      may_go_to(signed, item, source) == may_go_to(signed, item, first)
+    }
+  }
+}
+
 // The twin that owner has to stay behind.
 pub spec fn Twins.before(self, owner: Owner) -> Size? {
   if owner is :source(source) and source < @previous.size { @previous[source] } else { none }
@@ -100,13 +116,16 @@ proof fn trade_keeps_reading<Item, Step>(
   from: Int,
   a: Size,
   b: Size,
+  signed: Signatures,
 ) {
-  require is_reading(items, scripts, matches, max_strays, owners), 0 <= from <= owners.size
+  require is_reading_with(items, scripts, matches, max_strays, owners, signed),
+    0 <= from <= owners.size
   require a < scripts.size, b < scripts.size, identical(scripts[a], scripts[b])
+  require every item in 0..items.size { may_go_to(signed, item, a) == may_go_to(signed, item, b) }
   require share(owners[..from], a) == share(owners[..from], b)
 
   spec after = traded(owners, from, a, b)
-  claim is_reading(items, scripts, matches, max_strays, after)
+  claim is_reading_with(items, scripts, matches, max_strays, after, signed)
   claim stray_count(after) == stray_count(owners)
 
   trade_swaps_shares(owners, from, a, b, owners.size)
@@ -130,15 +149,17 @@ pub proof fn twin_can_stand_in<Item, Step>(
   owners: List<Owner>,
   item: Int,
   twin: Owner,
+  signed: Signatures,
 ) {
-  require twins.are_of(scripts), is_reading(items, scripts, matches, max_strays, owners)
+  require twins.are_of(scripts), twins.can_trade(signed, items.size)
+  require is_reading_with(items, scripts, matches, max_strays, owners, signed)
   require is_complete(items, scripts, owners),
     0 <= item < owners.size <= Size.max_items(),
     twins.are_alike(twin, owners[item])
-  claim is_possible(items, scripts, matches, max_strays, item, twin)
+  claim is_possible_with(items, scripts, matches, max_strays, item, twin, signed)
 
   if owners[item] is :source(a) and twin is :source(b) {
-    trade_keeps_reading(items, scripts, matches, max_strays, owners, 0, a, b)
+    trade_keeps_reading(items, scripts, matches, max_strays, owners, 0, a, b, signed)
     trade_swaps_shares(owners, 0, a, b, owners.size)
     spec after = traded(owners, 0, a, b)
     prove every source, script in scripts {
@@ -177,13 +198,15 @@ pub proof fn order_keeps_reading<Item, Step>(
   max_strays: Int,
   owners: [Owner],
   from: Int,
+  signed: Signatures,
 ) {
-  require twins.are_of(scripts), is_reading(items, scripts, matches, max_strays, owners)
+  require twins.are_of(scripts), twins.can_trade(signed, items.size)
+  require is_reading_with(items, scripts, matches, max_strays, owners, signed)
   require 0 <= from <= owners.size, twins.are_orderly(owners, from)
 
   spec ordered = twins.put_in_order(owners, from)
   claim ordered.size == owners.size and stray_count(ordered) == stray_count(owners)
-  claim is_reading(items, scripts, matches, max_strays, ordered)
+  claim is_reading_with(items, scripts, matches, max_strays, ordered, signed)
     and twins.are_orderly(ordered, owners.size)
   claim every index, owner in owners { twins.are_alike(owner, ordered[index]) }
 
@@ -195,11 +218,11 @@ pub proof fn order_keeps_reading<Item, Step>(
       and twins.before(owners[from]) is some(earlier) {
     spec after = traded(owners, from, source, earlier)
     twin_stays_behind(twins, owners, from, source, earlier)
-    trade_keeps_reading(items, scripts, matches, max_strays, owners, from, source, earlier)
+    trade_keeps_reading(items, scripts, matches, max_strays, owners, from, source, earlier, signed)
 
-    order_keeps_reading(twins, items, scripts, matches, max_strays, after, from)
+    order_keeps_reading(twins, items, scripts, matches, max_strays, after, from, signed)
   } else {
-    order_keeps_reading(twins, items, scripts, matches, max_strays, owners, from + 1)
+    order_keeps_reading(twins, items, scripts, matches, max_strays, owners, from + 1, signed)
   }
 }
 

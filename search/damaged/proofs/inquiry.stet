@@ -12,7 +12,7 @@ pub spec fn Inquiry.choices(self) -> Choices {
 
 // Whether what has been worked out about the list and the scripts is true of them.
 pub spec fn Inquiry.is_sound(self, matches: pure fn(Item, Step) -> Bool) -> Bool {
-  @puzzle.twins.are_of(@puzzle.scripts) and @foreign.are_of(@puzzle.items, @puzzle.scripts, matches)
+  @puzzle.is_sound() and @foreign.are_of(@puzzle.items, @puzzle.scripts, matches, @puzzle.signed)
 }
 
 pub spec fn Inquiry.exact_spare(self) -> Int {
@@ -24,7 +24,7 @@ pub spec fn Inquiry.has_reading(
   matches: pure fn(Item, Step) -> Bool,
   reading: [StepId?],
 ) -> Bool {
-  is_reading(@puzzle.items, @puzzle.scripts, matches, @choices(), reading)
+  is_reading_with(@puzzle.items, @puzzle.scripts, matches, @choices(), reading, @puzzle.signed)
 }
 
 pub spec fn Inquiry.has_complete(
@@ -32,7 +32,7 @@ pub spec fn Inquiry.has_complete(
   matches: pure fn(Item, Step) -> Bool,
   reading: [StepId?],
 ) -> Bool {
-  is_complete(@puzzle.items, @puzzle.scripts, matches, @choices(), reading)
+  is_complete_with(@puzzle.items, @puzzle.scripts, matches, @choices(), reading, @puzzle.signed)
 }
 
 pub spec fn Inquiry.has_valid(
@@ -40,7 +40,7 @@ pub spec fn Inquiry.has_valid(
   matches: pure fn(Item, Step) -> Bool,
   reading: [StepId?],
 ) -> Bool {
-  is_valid(@puzzle.items, @puzzle.scripts, matches, @choices(), reading)
+  is_valid_with(@puzzle.items, @puzzle.scripts, matches, @choices(), reading, @puzzle.signed)
 }
 
 pub spec fn Inquiry.has_best(
@@ -48,11 +48,11 @@ pub spec fn Inquiry.has_best(
   matches: pure fn(Item, Step) -> Bool,
   reading: [StepId?],
 ) -> Bool {
-  is_best_partial(@puzzle.items, @puzzle.scripts, matches, @choices(), reading)
+  is_best_partial_with(@puzzle.items, @puzzle.scripts, matches, @choices(), reading, @puzzle.signed)
 }
 
 pub spec fn Inquiry.allows(self, matches: pure fn(Item, Step) -> Bool, fact: Fact) -> Bool {
-  is_possible(@puzzle.items, @puzzle.scripts, matches, @choices(), fact)
+  is_possible_with(@puzzle.items, @puzzle.scripts, matches, @choices(), fact, @puzzle.signed)
 }
 
 pub spec fn Inquiry.bears_out(
@@ -60,5 +60,5 @@ pub spec fn Inquiry.bears_out(
   matches: pure fn(Item, Step) -> Bool,
   finding: Finding,
 ) -> Bool {
-  is_true_finding(@puzzle.items, @puzzle.scripts, matches, @choices(), finding)
+  is_true_finding_with(@puzzle.items, @puzzle.scripts, matches, @choices(), finding, @puzzle.signed)
 }

@@ -1,6 +1,7 @@
 // How readings grow an item at a time, and which goals they meet.
 
-import ../../../damage_rules { StepId, follows_scripts, got_through, is_seen, strays_in }
+import ../../../damage_rules { StepId, follows_scripts_with, got_through, is_seen, strays_in }
+import ../../../rules { may_go_to }
 import ../../puzzle { Puzzle }
 import ./goal { Goal, goal_of, lead, lead_changes }
 
@@ -9,7 +10,7 @@ pub spec fn follows<Item, Step>(
   matches: pure fn(Item, Step) -> Bool,
   reading: [StepId?],
 ) -> Bool {
-  follows_scripts(puzzle.items, puzzle.scripts, matches, reading)
+  follows_scripts_with(puzzle.items, puzzle.scripts, matches, reading, puzzle.signed)
 }
 
 // Whether there's an item at this index, and the step could have produced it.
@@ -23,6 +24,7 @@ pub spec fn explains<Item, Step>(
     and if matched is some(id) {
       id.source < puzzle.scripts.size
         and id.step < puzzle.scripts[id.source].size
+        and may_go_to(puzzle.signed, item, id.source)
         and matches(puzzle.items[item], puzzle.scripts[id.source][id.step])
     }
 }

@@ -67,7 +67,7 @@ proof fn hint_is_possible<Item, Step>(
   spec puzzle = inquiry.puzzle
   spec must_finish = not inquiry.may_be_unfinished
 
-  require puzzle.twins.are_of(puzzle.scripts), inquiry.has_valid(matches, reading)
+  require puzzle.is_sound(), inquiry.has_valid(matches, reading)
   require hints(puzzle, must_finish, reading, fact)
 
   claim inquiry.allows(matches, fact)
@@ -99,7 +99,7 @@ proof fn end_splits_hints<Item, Step>(
 ) {
   spec puzzle = inquiry.puzzle
 
-  require puzzle.twins.are_of(puzzle.scripts), follows(puzzle, matches, reading)
+  require puzzle.is_sound(), follows(puzzle, matches, reading)
   require end.is_inside(puzzle.scripts), stops_at(inquiry, reading, end)
 
   claim hints(puzzle, not inquiry.may_be_unfinished, reading, fact)
@@ -129,7 +129,7 @@ proof fn said_is_tallied<Item, Step>(
 ) {
   spec puzzle = inquiry.puzzle
 
-  require puzzle.twins.are_of(puzzle.scripts), are_valid_ends(inquiry, matches, ends)
+  require puzzle.is_sound(), are_valid_ends(inquiry, matches, ends)
   require inquiry.has_valid(matches, reading),
     says(puzzle.scripts, inquiry.choices(), reading, fact)
 
@@ -157,7 +157,7 @@ proof fn ends_decide_facts<Item, Step>(
 ) {
   spec puzzle = inquiry.puzzle
 
-  require puzzle.twins.are_of(puzzle.scripts), are_valid_ends(inquiry, matches, ends)
+  require puzzle.is_sound(), are_valid_ends(inquiry, matches, ends)
 
   claim every fact: Fact {
     inquiry.allows(matches, fact) == is_tallied(inquiry, matches, ends, fact)

@@ -84,7 +84,7 @@ proof fn shuffle_is_valid<Item, Step>(
   require puzzle.has_complete_reading(matches, owners), choices.max_strays == puzzle.max_strays
 
   spec reading = numbered(owners)
-  claim is_valid(puzzle.items, puzzle.scripts, matches, choices, reading)
+  claim is_valid_with(puzzle.items, puzzle.scripts, matches, choices, reading, puzzle.signed)
   claim strays_in(reading) + lost_in_all(puzzle.scripts, choices, reading)
     == puzzle.items.size - puzzle.scripts.sum(script => script.size)
   claim every source, script in puzzle.scripts {
@@ -96,7 +96,7 @@ proof fn shuffle_is_valid<Item, Step>(
   numbering_counts_shares(owners)
   strays_decide_completeness(puzzle, matches, owners)
   prove every other: List<StepId?> {
-    if is_complete(puzzle.items, puzzle.scripts, matches, choices, other) {
+    if is_complete_with(puzzle.items, puzzle.scripts, matches, choices, other, puzzle.signed) {
       strays_in(reading) <= strays_in(other) and 0 <= lost_in_all(puzzle.scripts, choices, other)
     }
   } by {
@@ -112,13 +112,20 @@ proof fn valid_is_shuffle<Item, Step>(
   reading: List<StepId?>,
 ) {
   require puzzle.has_complete_reading(matches, known), choices.max_strays == puzzle.max_strays
-  require is_valid(puzzle.items, puzzle.scripts, matches, choices, reading)
+  require is_valid_with(puzzle.items, puzzle.scripts, matches, choices, reading, puzzle.signed)
 
   spec owners = reading.map(owner_of)
   claim puzzle.has_complete_reading(matches, owners) and reading == numbered(owners)
 
   shuffle_is_valid(puzzle, matches, choices, known)
-  prove is_complete(puzzle.items, puzzle.scripts, matches, choices, numbered(known))
+  prove is_complete_with(
+    puzzle.items,
+    puzzle.scripts,
+    matches,
+    choices,
+    numbered(known),
+    puzzle.signed,
+  )
   sees_no_more_than_there_is(puzzle, matches, reading)
   no_loss_is_numbering(puzzle, matches, reading)
   numbering_follows(puzzle, matches, owners)
@@ -133,8 +140,9 @@ pub spec fn holds_in_shuffle<Item, Step>(
   fact: Fact,
 ) -> Bool {
   match fact {
-    :owner(item, owner) =>
-      rules.is_possible(puzzle.items, puzzle.scripts, matches, puzzle.max_strays, item, owner)
+    :owner(item, owner) => rules.is_possible_with(
+      puzzle.items, puzzle.scripts, matches, puzzle.max_strays, item, owner, puzzle.signed,
+    )
     :fate(id, fate) =>
       fate is :seen and id.source < puzzle.scripts.size and id.step < puzzle.scripts[id.source].size
   }
@@ -148,13 +156,13 @@ pub proof fn shuffle_decides_facts<Item, Step>(
 ) {
   require puzzle.has_complete_reading(matches, known), choices.max_strays == puzzle.max_strays
   claim every fact: Fact {
-    is_possible(puzzle.items, puzzle.scripts, matches, choices, fact)
+    is_possible_with(puzzle.items, puzzle.scripts, matches, choices, fact, puzzle.signed)
       == holds_in_shuffle(puzzle, matches, fact)
   }
 
   prove every fact: Fact {
     every reading: List<StepId?> {
-      if is_valid(puzzle.items, puzzle.scripts, matches, choices, reading)
+      if is_valid_with(puzzle.items, puzzle.scripts, matches, choices, reading, puzzle.signed)
           and says(puzzle.scripts, choices, reading, fact) {
         holds_in_shuffle(puzzle, matches, fact)
       }
@@ -172,7 +180,7 @@ pub proof fn shuffle_decides_facts<Item, Step>(
           } else {
             holds_in_shuffle(puzzle, matches, fact)
           } {
-        is_possible(puzzle.items, puzzle.scripts, matches, choices, fact)
+        is_possible_with(puzzle.items, puzzle.scripts, matches, choices, fact, puzzle.signed)
       }
     }
   } by {

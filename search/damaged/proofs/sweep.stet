@@ -332,7 +332,7 @@ proof fn cover_can_go_on<Item, Step>(
 ) {
   spec twins = inquiry.puzzle.twins
 
-  require twins.are_of(inquiry.puzzle.scripts), twins.are_in_step(goal.steps_done)
+  require inquiry.puzzle.is_sound(), twins.are_in_step(goal.steps_done)
   require limits.allow(inquiry, goal), is_way_back(inquiry.puzzle, matches, goal, last)
   require from.goal().covers(goal.before(last)), is_answered(inquiry, matches, limits, from, next)
 

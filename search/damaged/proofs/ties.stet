@@ -193,7 +193,7 @@ proof fn shown_is_kept<Item, Step>(
   goal: Goal,
   fact: Fact,
 ) {
-  require puzzle.twins.are_of(puzzle.scripts), puzzle.twins.are_in_step(goal.steps_done)
+  require puzzle.is_sound(), puzzle.twins.are_in_step(goal.steps_done)
   require reading.size > 0,
     meets(puzzle, matches, reading, goal),
     shows(puzzle, reading, goal, fact)

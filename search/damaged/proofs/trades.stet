@@ -35,7 +35,7 @@ pub proof fn swap_keeps_reading<Item, Step>(
   a: Size,
   b: Size,
 ) {
-  require puzzle.twins.are_of(puzzle.scripts), puzzle.twins.are_twins(a, b)
+  require puzzle.is_sound(), puzzle.twins.are_twins(a, b)
   require follows(puzzle, matches, reading)
 
   spec after = swapped(reading, a, b)
@@ -73,7 +73,7 @@ pub proof fn swap_swaps_goal<Item, Step>(
   a: Size,
   b: Size,
 ) {
-  require puzzle.twins.are_of(puzzle.scripts), puzzle.twins.are_twins(a, b)
+  require puzzle.is_sound(), puzzle.twins.are_twins(a, b)
   require follows(puzzle, matches, reading)
 
   spec before = goal_of(reading, puzzle.scripts.size)
@@ -144,7 +144,7 @@ pub proof fn take_back<Item, Step>(
   reading: [StepId?],
   goal: Goal,
 ) {
-  require puzzle.twins.are_of(puzzle.scripts), reading.size > 0
+  require puzzle.is_sound(), reading.size > 0
   require meets(puzzle, matches, reading, goal)
   require puzzle.twins.are_in_step(goal.steps_done)
 
@@ -243,7 +243,7 @@ pub proof fn swap_resembles<Item, Step>(
   a: Size,
   b: Size,
 ) {
-  require puzzle.twins.are_of(puzzle.scripts), puzzle.twins.are_twins(a, b)
+  require puzzle.is_sound(), puzzle.twins.are_twins(a, b)
   require follows(puzzle, matches, reading)
   claim resembles(puzzle, matches, reading, swapped(reading, a, b))
 
@@ -276,7 +276,7 @@ pub proof fn has_tidy_copy<Item, Step>(
   matches: pure fn(Item, Step) -> Bool,
   reading: List<StepId?>,
 ) {
-  require puzzle.twins.are_of(puzzle.scripts), follows(puzzle, matches, reading)
+  require puzzle.is_sound(), follows(puzzle, matches, reading)
   claim any other: List<StepId?> { is_tidy_copy(puzzle, matches, reading, other) }
 
   spec through = goal_of(reading, puzzle.scripts.size).steps_done
