@@ -5,8 +5,8 @@ import ./damage_rules { Choices, Fact, Fate, StepId, fate_of, lost_in_all, owner
 import ./search/comparable
 import ./search/damaged/shuffle { shuffle_decides_facts }
 import ./search/puzzle { Puzzle }
-import ./rules { Owner, is_complete, is_reading, share }
-import ./untangle { Finding, Outcome, is_true_finding, lists }
+import ./rules { Owner, Signatures, is_complete, is_reading, is_reading_with, share }
+import ./untangle { Finding, Outcome, is_true_finding, is_true_finding_with, lists }
 
 // A generic function is proved for the types and the closure that it's given. Here the matching
 // function looks in a set that may hold any pairs at all, so it stands for every other.
@@ -15,10 +15,11 @@ pub data Case {
   scripts: List<List<Int>>,
   pairs: Set<(Int, Int)>,
   max_strays: Size,
+  signed: Signatures,
 }
 
 spec fn Case.is_shuffled_as(self, owners: [Owner]) -> Bool {
-  is_reading(@items, @scripts, (item, step) => @pairs.has((item, step)), @max_strays, owners)
+  is_reading_with(@items, @scripts, (a, b) => @pairs.has((a, b)), @max_strays, owners, @signed)
     and is_complete(@items, @scripts, owners)
 }
 
@@ -30,22 +31,59 @@ pub fn Case.outcome(self, budget: Size) -> Outcome {
     }
   }
 
+  // A signed item is never pinned on another source, or even listed as possibly another's.
+  claim match result {
+    :complete(found) =>
+      spares_others(found.owners, @signed) and lists_no_others(found.candidates, @signed)
+    :unsettled(owners) => spares_others(owners, @signed)
+    :mismatch(_, partial) | :ended_early(partial) => spares_others(partial.owners, @signed)
+    :out_of_budget => true
+  }
+
   untangle.attribute(
     @items,
     @scripts,
     (item, step) => @pairs.has((item, step)),
     @max_strays,
     budget,
+    @signed,
   )
+}
+
+spec fn spares_others(owners: [Owner], signed: Signatures) -> Bool {
+  every item, owner in owners {
+    if signed.has(item) and owner is :source(source) { source == signed[item] }
+  }
+}
+
+spec fn lists_no_others(candidates: [List<Owner>], signed: Signatures) -> Bool {
+  every item, owners in candidates {
+    every owner in owners {
+      if signed.has(item) and owner is :source(source) { source == signed[item] }
+    }
+  }
 }
 
 // The budget can cost a caller an answer, but two calls never contradict each other.
 pub fn Case.outcomes(self, budget: Size, other_budget: Size) -> (Outcome, Outcome) {
   claim agrees_with(result.0, result.1) and agrees_with(result.1, result.0)
 
-  one = untangle.attribute(@items, @scripts, (a, b) => @pairs.has((a, b)), @max_strays, budget)
-  other =
-    untangle.attribute(@items, @scripts, (a, b) => @pairs.has((a, b)), @max_strays, other_budget)
+  one = untangle.attribute(
+    @items,
+    @scripts,
+    (a, b) => @pairs.has((a, b)),
+    @max_strays,
+    budget,
+    @signed,
+  )
+  other = untangle.attribute(
+    @items,
+    @scripts,
+    (a, b) => @pairs.has((a, b)),
+    @max_strays,
+    other_budget,
+    @signed,
+  )
   (one, other)
 }
 
@@ -71,7 +109,8 @@ pub fn Case.certain_owner(self, budget: Size, item: Size) -> Owner? {
     if @is_shuffled_as(truth) and result is some(owner) { truth[item] == owner }
   }
 
-  outcome = untangle.attribute(@items, @scripts, (a, b) => @pairs.has((a, b)), @max_strays, budget)
+  outcome =
+    untangle.attribute(@items, @scripts, (a, b) => @pairs.has((a, b)), @max_strays, budget, @signed)
   if outcome is :complete(found) { found.certain_owner(item) } else { none }
 }
 
@@ -80,7 +119,8 @@ pub fn Case.uncertain_items(self, budget: Size) -> List<Size> {
   claim never panics
   claim every item in result { @is_in_dispute(item) }
 
-  outcome = untangle.attribute(@items, @scripts, (a, b) => @pairs.has((a, b)), @max_strays, budget)
+  outcome =
+    untangle.attribute(@items, @scripts, (a, b) => @pairs.has((a, b)), @max_strays, budget, @signed)
   :complete(found) = outcome else return []
   prove every item, owners in found.candidates {
     if owners.size != 1 { @is_in_dispute(item) }
@@ -201,14 +241,29 @@ pub data DamagedCase {
   scripts: List<List<Int>>,
   pairs: Set<(Int, Int)>,
   choices: Choices,
+  signed: Signatures,
 }
 
 spec fn DamagedCase.is_complete(self, reading: [StepId?]) -> Bool {
-  damage_rules.is_complete(@items, @scripts, (a, b) => @pairs.has((a, b)), @choices, reading)
+  damage_rules.is_complete_with(
+    @items,
+    @scripts,
+    (a, b) => @pairs.has((a, b)),
+    @choices,
+    reading,
+    @signed,
+  )
 }
 
 spec fn DamagedCase.is_valid(self, reading: [StepId?]) -> Bool {
-  damage_rules.is_valid(@items, @scripts, (a, b) => @pairs.has((a, b)), @choices, reading)
+  damage_rules.is_valid_with(
+    @items,
+    @scripts,
+    (a, b) => @pairs.has((a, b)),
+    @choices,
+    reading,
+    @signed,
+  )
 }
 
 spec fn DamagedCase.faults(self, reading: [StepId?]) -> Int {
@@ -221,7 +276,14 @@ spec fn DamagedCase.fate_in(self, reading: [StepId?], id: StepId) -> Fate {
 
 pub fn DamagedCase.finding(self, budget: Size) -> Finding {
   claim never panics
-  claim is_true_finding(@items, @scripts, (a, b) => @pairs.has((a, b)), @choices, result)
+  claim is_true_finding_with(
+    @items,
+    @scripts,
+    (a, b) => @pairs.has((a, b)),
+    @choices,
+    result,
+    @signed,
+  )
 
   // However small the budget is, a list that the allowances account for is never rejected, and it's
   // never said to have more faults than really happened.
@@ -245,7 +307,27 @@ pub fn DamagedCase.finding(self, budget: Size) -> Finding {
     budget,
     max_lost,
     may_be_unfinished,
+    @signed,
   )
+}
+
+// A signed item is never pinned on another source, or even listed as possibly another's.
+pub fn DamagedCase.signed_finding(self, budget: Size) -> Finding {
+  claim match result {
+    :complete(found) =>
+      spares_others(found.reading.owners, @signed) and lists_no_others(found.candidates, @signed)
+    :unsettled(reading) | :mismatch(_, reading) | :ended_early(reading) =>
+      spares_others(reading.owners, @signed)
+    :out_of_budget => true
+  }
+
+  finding = @finding(budget)
+  :complete(found) = finding else return finding
+  prove every item, owners in found.candidates {
+    every owner in owners { @allows(:owner(item, owner)) }
+  }
+
+  finding
 }
 
 // The budget can cost a caller a finding, but two calls never contradict each other.
@@ -290,7 +372,14 @@ pub fn DamagedCase.certain_owner(self, budget: Size, item: Size) -> (Bool, Owner
 }
 
 spec fn DamagedCase.allows(self, fact: Fact) -> Bool {
-  damage_rules.is_possible(@items, @scripts, (a, b) => @pairs.has((a, b)), @choices, fact)
+  damage_rules.is_possible_with(
+    @items,
+    @scripts,
+    (a, b) => @pairs.has((a, b)),
+    @choices,
+    fact,
+    @signed,
+  )
 }
 
 // So is a step's fate. Nobody is sent after a lost step that a valid reading accounts for, and none
