@@ -403,6 +403,8 @@ pub fn DamagedCase.about_step(self, budget: Size, id: StepId) -> (Fate?, Bool, B
   prove fates.seen == @allows(:fate(id, :seen))
     and fates.lost == @allows(:fate(id, :lost))
     and fates.not_reached == @allows(:fate(id, :not_reached))
+
+  // So the fate that any valid reading gives the step is one of those.
   prove every reading: List<StepId?> {
     if @is_valid(reading) { @allows(:fate(id, @fate_in(reading, id))) }
   }

@@ -135,7 +135,6 @@ proof fn said_is_tallied<Item, Step>(
 
   claim is_tallied(inquiry, matches, ends, fact)
 
-  prove hints(puzzle, not inquiry.may_be_unfinished, reading, fact)
   has_tidy_copy(puzzle, matches, reading)
   prove every tidy: List<StepId?> {
     if is_tidy_copy(puzzle, matches, reading, tidy) { is_tallied(inquiry, matches, ends, fact) }
@@ -144,7 +143,6 @@ proof fn said_is_tallied<Item, Step>(
     prove every end in ends {
       if meets(puzzle, matches, tidy, end.goal()) { is_tallied(inquiry, matches, ends, fact) }
     } by {
-      prove is_valid_end(inquiry, matches, end)
       end_splits_hints(inquiry, matches, tidy, end, fact)
     }
   }

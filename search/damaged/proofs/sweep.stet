@@ -339,7 +339,6 @@ proof fn cover_can_go_on<Item, Step>(
   claim is_covered_by(goal, next)
 
   spec start = from.goal()
-  cover_saves_faults(start, goal.before(last))
   if last is some(id) and start.steps_done[id.source] <= id.step {
     spec source = twins.first_short_of(start.steps_done, id.source, id.step)
     spec move = StepId { source, step: id.step }
@@ -352,6 +351,8 @@ proof fn cover_can_go_on<Item, Step>(
 
     // It has no more faults than the goal, so the limits leave that move open.
     cover_saves_faults(start.after(none), goal)
+
+    // Whatever covers that move covers the goal too.
     cover_is_covered(start.after(none), goal, next)
   }
 }

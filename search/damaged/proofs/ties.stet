@@ -178,9 +178,9 @@ proof fn yielded_is_evident<Item, Step>(
       is some(index) {
     trail_is_reading(sweep, inquiry, matches, item, index)
     cover_meets_goal(puzzle, matches, sweep.trail(item, index), before)
+    spec rest = trimmed(sweep.trail(item, index), before.steps_done)
 
     // The node's own reading, trimmed to fit, can come before the move.
-    spec rest = trimmed(sweep.trail(item, index), before.steps_done)
     put_back(puzzle, matches, rest, goal.goal(), last, fact)
   }
 }

@@ -157,7 +157,6 @@ pub proof fn take_back<Item, Step>(
   }
 
   spec last = reading[reading.size - 1]
-  one_more_follows(puzzle, matches, all_but_last(reading), last)
   if last is some(id) and move is some(other) {
     swap_keeps_reading(puzzle, matches, all_but_last(reading), id.source, other.source)
   }
