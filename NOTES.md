@@ -1,7 +1,10 @@
 # Notes
 
 ## Open questions about the spec
-None.
+- **Does a pool in which many workers each sign a line have to be settled on the default budget?** The
+  ticket doesn't say, and I took it that it needn't be. Each such signer costs about four times as much,
+  so a pool of 100 that's settled with no signatures is `unsettled` with five signers. The answers are
+  never wrong. Doing better takes a new search, which keeps a signer in its group between signatures.
 
 ## Rules that must always hold
 A *reading* gives each item to a step of a source or calls it a stray. The *valid* readings are the
@@ -35,8 +38,8 @@ that signed it or be a stray, and whatever breaks that isn't a reading.
   before an item is blamed, even if it's just too long or too short.
 - A step has to be `Comparable`. Other steps are passed by index.
 - Everyday damaged logs are settled on the default budget, even with allowance to spare.
-- A signed item still has to match its signer's next step. As a stray, it uses up the allowance like any
-  other. If its signer has no script, it can only be a stray, and that's no mistake of mine.
+- A signed item still has to match a step of its signer's, in order. As a stray, it uses up the
+  allowance like any other. If its signer has no script, it can only be a stray, and that's no mistake.
 - An item that isn't signed can go to any source, even one that signed others.
 - A signature for an item that isn't in the list signs nothing, so I can pass the start of a log with
   the signatures for all of it.

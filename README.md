@@ -2,7 +2,8 @@
 Several workers wrote to one log without signing their lines, and you know the script that each
 should have followed. This Stet package decides whether the log is a shuffle of those scripts, and
 says who wrote each line wherever that's certain. If it isn't a shuffle, it finds the first line that
-nothing explains. It can also [read a log that lost lines or was cut off](#damaged-logs).
+nothing explains. It can also [read a log that lost lines or was cut off](#damaged-logs), and
+[use the signatures that some lines have](#signed-lines).
 
 Add it with `stet add PATH/TO/THIS/FOLDER logs/untangle`, and then:
 
@@ -29,7 +30,7 @@ fn main() {
 demo/main.stet is a longer example. Build it with `stet build demo/main.stet -o tmp/demo`.
 
 ## The call
-`attribute(items, scripts, matches, max_strays = 0, budget = default_budget)`
+`attribute(items, scripts, matches, max_strays = 0, budget = default_budget, signed = Map())`
 
 `matches(item, step)` says whether a step could have produced an item. Items can be of any type.
 Steps have to be `untangle.Comparable`, so that workers with the very same script can be found:
@@ -68,14 +69,14 @@ If each item matches the next step of just one source, it costs `3 × sources + 
 four sources, or 400,000 with strays. Before that, a source costs 16, and a pair of scripts costs up to
 one more than the steps that it takes to tell them apart.
 
-Workers with the same script are searched as one group. What's costly is many *different* scripts that
-could each be at many places at once, such as eight that mostly log "ok". The usual outcome is then
-`:unsettled`, or `:out_of_budget` if it isn't a shuffle. With 400 different scripts that begin with
-the same line, even a shuffle can be `:out_of_budget`.
+Workers with the same script are searched as one group, unless they [sign](#what-signatures-cost).
+What's costly is many *different* scripts that could each be at many places at once, such as eight that
+mostly log "ok". The usual outcome is then `:unsettled`, or `:out_of_budget` if it isn't a shuffle. With
+400 different scripts that begin with the same line, even a shuffle can be `:out_of_budget`.
 
 ## Damaged logs
 `reconstruct(items, scripts, matches, max_strays = 0, budget = default_budget, max_lost = 0,
-may_be_unfinished = false)` is `attribute` with two more choices:
+may_be_unfinished = false, signed = Map())` is `attribute` with two more choices:
 - `max_lost` is how many steps may have left no item, in all the scripts together.
 - `may_be_unfinished` lets scripts stop early, as when a worker crashed or is still running. Without
   it, each step after a script's last item counts as lost.
@@ -156,12 +157,58 @@ units. These can be too much for the default:
   workers that lost 20 lines, or ten that log "ok" on every fifth line and lost three.
 - A pool of 100 workers with more than a few lines written twice, as for `attribute`.
 
+## Signed lines
+If some lines say who wrote them, pass either call `signed`, a `Map<Int, Int>` from an item's index to
+its source.
+
+```stet
+import logs/untangle
+
+fn main() {
+  log = ["start", "start (mailer)", "copied 12 files", "sent 3 mails"]
+  scripts: List<List<Text>> = [["start", "copied"], ["start", "sent"]]
+
+  var signed = untangle.Signatures()
+  for index, line in log {
+    if line.ends_with("(mailer)") { signed[index] = 1 }
+  }
+
+  outcome = untangle.attribute(log, scripts, (line, step) => line.starts_with(step), signed: signed)
+  if outcome is :complete(found) {
+    Console.print("{found.owners}")  // [source(0), source(1), source(0), source(1)]
+    Console.print("{found.uncertain_items()}")  // [], where it would be [0, 1] with nothing signed
+  }
+}
+```
+
+- A signed item can go to no source but its signer, and still has to match that script in order.
+- It can also be a stray, and then uses up the allowance like any other. If its signer has no script,
+  such as -1 for a worker that you didn't list, it can only be a stray.
+- An item that isn't signed can go to any source, even one that signed others.
+- A signature for an item that isn't in the list signs nothing.
+
+Whatever breaks these rules isn't a reading, and the answers mean what they did for the readings that
+are left.
+
+### What signatures cost
+Each costs 4 units. Where different scripts have lines in common, they can save far more, since they
+leave fewer readings to try. A signed list with strays and workers who share a script also pays to find
+its foreign lines, under either call. A signed line is foreign if it matches no step of its signer's.
+
+**Signatures can make a pool too costly to settle.** A worker that signs anything is searched apart
+from the others with its script, and if it leaves most of its lines unsigned, it multiplies the cost by
+about four. In a pool of 100 with four steps each, the default budget covers three or four such
+signers, or two if a line was lost. With more it's `:unsettled`, and soon `:out_of_budget`. So raise the
+budget, or leave those signatures out, at the price of what they would settle or contradict. A pool in
+which every line is signed is cheap.
+
 ## What's proved
-These hold of `attribute`, for any items, scripts, allowance and budget. rules.stet defines a reading,
-the claims are on `attribute`, and proved.stet draws out what they mean for a caller.
+These hold of `attribute`, for any items, scripts, allowance, budget and signatures. rules.stet defines
+a reading, the claims are on `attribute`, and proved.stet draws out what they mean for a caller.
 - Each reading that's returned gives every source items that match its script in order, within the
   allowance for strays. In `:complete` and `:unsettled`, it finishes every script. In a `partial`,
   `steps_done` is right.
+- No answer gives a signed item to another source, or lists another source among its candidates.
 - An item's candidates are exactly the owners that it has in the complete readings, each listed once,
   with the sources first and in order. So an item is called certain if they all agree, and only then.
 - In `:mismatch(i, _)`, the items before `i` have a reading, and no reading gets past `i`. In
@@ -178,9 +225,10 @@ the claims are on `attribute`, and proved.stet draws out what they mean for a ca
   `Int.max_value()`, is a caller's mistake, and is checked at run time. So is asking `certain_owner`
   about an item that isn't there.
 
-These hold of `reconstruct`, whatever you choose. damage_rules.stet defines its readings.
+These hold of `reconstruct`, whatever you choose or sign. damage_rules.stet defines its readings.
 - The reading in `:complete` and `:unsettled` is valid, so no complete reading has fewer faults. In
   every reading that's returned, `owners`, `lost` and `steps_done` are right for `matched`.
+- No answer gives a signed item to another source, or lists another source among its candidates.
 - An item's candidates and a step's fates are exactly those that it has in the valid readings. So an
   owner or a fate is called certain if they all agree, and only then. `certainly_lost()` has just the
   steps that they all lose, and `maybe_lost()` those that some do and some don't, each once and in
@@ -189,34 +237,40 @@ These hold of `reconstruct`, whatever you choose. damage_rules.stet defines its 
   items with fewer faults. A list that has a complete reading is never reported as either.
 - Calls with different budgets agree on whether there's a complete reading, on the item that's blamed,
   and on the candidates and fates.
-- If `attribute` and `reconstruct` are both complete with the same `max_strays` and budget, they give
-  the same candidates, and every step is certainly seen.
+- If `attribute` and `reconstruct` are both complete with the same `max_strays`, budget and signatures,
+  they give the same candidates, and every step is certainly seen.
 - The same limit on work holds, for moves in either direction, and it only gives up after the budget
   has refused a payment.
 - Every call ends without a panic, apart from the same mistakes by a caller. Asking `certain_fate`
   about a step that isn't there is one too.
+
+In a claim of your own, a term that depends on signatures has two forms. `rules.is_reading_with` takes
+them, for example, and `rules.is_reading` is for a call with none.
 
 ### Where the proofs stop
 - They're checked for Int items and steps under every possible matching relation. The claims on
   `attribute` and `reconstruct` are also checked for F64 steps, and for the demo's types. They suppose
   that your `matches` returns, and take std's claims as given.
 - The limit on work counts the calls of eight helpers, so it misses any work that goes round them. It
-  leaves out sorting, the size of a step, building the answer, and for `reconstruct` each look at a
-  script that ends without a call of `matches`.
+  leaves out sorting, the size of a step, reading the signatures, building the answer, and each look at
+  a script that ends without a call of `matches`.
 - They don't say how large a budget is enough. A search that charged far too much would meet them all.
-- `stet add` lists 62 guards as unproved, since it doesn't look at the claims that rule them out. To
+- `stet add` lists 64 guards as unproved, since it doesn't look at the claims that rule them out. To
   have them proved for your own types, write `claim never panics` on the function that calls
   `attribute` or `reconstruct`. That doesn't work for steps that hold Sets or Maps, and `must not
   panic` doesn't accept the call.
 
 ## What's only tested
 - That small cases and everyday logs are answered within the budget, and agree with a model that tries
-  every way to hand out the items. The same goes for damaged logs, even with allowance to spare.
+  every way to hand out the items. The same goes for signed logs, and for damaged ones even with
+  allowance to spare.
+- That with nothing signed, a call returns the very reading that it did before there were signatures,
+  at the same cost. The older tests pin some of that, and the rest was compared by hand.
 - That steps which hold Sets or Maps are only taken to be the same if they are, and that workers with
-  the same script are always searched as one group.
+  the same script are always searched as one group, unless they signed something.
 - That a smaller budget returns the very same reading, if it returns one.
-- What a clear item and a mismatch cost, that a shuffle costs no more for `reconstruct`, and that
-  memory is in proportion to the budget. Times, and the other costs of damaged logs, were measured by
-  hand.
+- What a clear item, a mismatch and a signature cost, that a shuffle costs no more for `reconstruct`,
+  and that memory is in proportion to the budget. Times, and the other costs of damaged and signed logs,
+  were measured by hand.
 - That a program whose steps hold floats, Sets or text can import the package, be released and get the
   right answers (test/import.sh).

@@ -54,6 +54,10 @@ fn main() {
 
   finding = untangle.reconstruct([1, 4], [codes.join([])], (code, step) => step.has(code), 1, max_lost: 2)
   if finding is :complete(found) { Console.print("{found.maybe_lost().size} {found.certainly_lost().size}") }
+
+  var signed = untangle.Signatures()
+  signed[0] = 1
+  show(untangle.attribute([2, 3, 1], codes, (code, step) => step.has(code), signed: signed))
 }
 END
 
@@ -66,4 +70,5 @@ diff - printed <<'END'
 [[source(0)], [stray], [source(0)]]
 [[source(1)], [source(0)]]
 2 1
+[[source(1)], [source(2)], [source(0)]]
 END
