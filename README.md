@@ -214,13 +214,14 @@ a reading, the claims are on `attribute`, and proved.stet draws out what they me
 - In `:mismatch(i, _)`, the items before `i` have a reading, and no reading gets past `i`. In
   `:ended_early`, all the items have a reading, and none is complete. In both, no reading of the same
   items has fewer strays than the `partial`.
-- So a true shuffle is never reported as either of those, however small the budget is.
+- A true shuffle is never reported as `:mismatch` or `:ended_early`, however small the budget is.
 - Calls with different budgets never contradict each other. If both have an answer, they agree on
   whether the list is a shuffle, on the item that's blamed and on the candidates.
-- The search never does more than the budget pays for. Each call of `matches`, and each comparison of
-  two scripts or two steps, counts a unit. Each move that it tries counts `sources + 16`, and each
-  comparison of two readings counts `sources`. Together they're at most `budget` (search/work.stet).
-- It only gives up, with `:out_of_budget` or `:unsettled`, after the budget has refused a payment.
+- The search's main work stays within the budget. Calling `matches`, or comparing two scripts or two
+  steps, counts one unit. Trying an owner for an item counts `sources + 16`, and comparing two readings
+  counts `sources` (search/work.stet).
+- It only gives up, with `:out_of_budget` or `:unsettled`, when too little of the budget is left for
+  the next piece of work.
 - Every call ends without a panic. An allowance or budget that's negative or over 2^56, such as
   `Int.max_value()`, is a caller's mistake, and is checked at run time. So is asking `certain_owner`
   about an item that isn't there.
@@ -239,33 +240,35 @@ These hold of `reconstruct`, whatever you choose or sign. damage_rules.stet defi
   and on the candidates and fates.
 - If `attribute` and `reconstruct` are both complete with the same `max_strays`, budget and signatures,
   they give the same candidates, and every step is certainly seen.
-- The same limit on work holds, for moves in either direction, and it only gives up after the budget
-  has refused a payment.
+- Its main work stays within the budget, and it only gives up when too little is left, as above.
 - Every call ends without a panic, apart from the same mistakes by a caller. Asking `certain_fate`
   about a step that isn't there is one too.
 
-In a claim of your own, a term that depends on signatures has two forms. `rules.is_reading_with` takes
-them, for example, and `rules.is_reading` is for a call with none.
+To write a claim about a call with signatures, use the terms that end in `_with`, such as
+`rules.is_reading_with`. For a call with none, use the plain ones, such as `rules.is_reading`.
 
 ### Where the proofs stop
 - They're checked for Int items and steps under every possible matching relation. The claims on
   `attribute` and `reconstruct` are also checked for F64 steps, and for the demo's types. They suppose
   that your `matches` returns, and take std's claims as given.
-- The limit on work counts the calls of eight helpers, so it misses any work that goes round them. It
-  leaves out sorting, the size of a step, reading the signatures, building the answer, and each look at
-  a script that ends without a call of `matches`.
-- They don't say how large a budget is enough. A search that charged far too much would meet them all.
+- They don't limit time or memory, but only the work that's listed above, as counted by the calls of
+  eight helpers. That leaves out sorting, the size of a step, reading the signatures, building the
+  answer, and looking at a script without calling `matches`.
+- They don't promise an answer, since they don't say how large a budget is enough. A list that's
+  `:complete` can become `:unsettled` or `:out_of_budget` if you raise an allowance or add a signature.
 - `stet add` lists 64 guards as unproved, since it doesn't look at the claims that rule them out. To
   have them proved for your own types, write `claim never panics` on the function that calls
   `attribute` or `reconstruct`. That doesn't work for steps that hold Sets or Maps, and `must not
   panic` doesn't accept the call.
 
 ## What's only tested
-- That small cases and everyday logs are answered within the budget, and agree with a model that tries
-  every way to hand out the items. The same goes for signed logs, and for damaged ones even with
-  allowance to spare.
+- That small cases agree with a model that tries every way to hand out the items.
+- That the sample logs in tests/, which include signed and damaged ones, are answered within the budget.
+  Most of the damaged ones are also run with allowance to spare. Logs much like them can still run out,
+  and REVIEWS.md has examples.
 - That with nothing signed, a call returns the very reading that it did before there were signatures,
-  at the same cost. The older tests pin some of that, and the rest was compared by hand.
+  at the same cost. Tests cover some of that, and the rest was compared by hand. This is for an empty
+  `signed`, since even a signature outside the list can change the cost.
 - That steps which hold Sets or Maps are only taken to be the same if they are, and that workers with
   the same script are always searched as one group, unless they signed something.
 - That a smaller budget returns the very same reading, if it returns one.
