@@ -1,0 +1,34 @@
+// Pools whose workers start at different times.
+
+import untangle { Owner, StepId }
+import ./logs { Log, expect_seen_but_for, shared_script }
+
+// A foreign line is certainly a stray, and any other could be any worker's.
+fn pool_candidates(log: Log) -> List<List<Owner>> {
+  everyone = List.filled_by(log.scripts.size, source => Owner.source(source))
+  log.lines.map(line => if line.step is none { [Owner.stray] } else { everyone })
+}
+
+// These steps of each worker.
+fn steps_of_all(log: Log, steps: [Size]) -> List<StepId> {
+  List.filled_by(log.scripts.size, source => steps.map(step => StepId { source, step })).join([])
+}
+
+test "a noisy pool is settled, however far apart its workers start" {
+  set_time_limit(120s)
+  (apart, line_count) = each((100, 10_112), (300, 10_136))
+  log = Log.in_rounds(shared_script(4, 2500), apart, noise_every: 25)
+  found = log.reconstructed(max_strays: 200, max_lost: 5)
+  expect log.lines.size == line_count and found.candidates == pool_candidates(log)
+  expect_seen_but_for(found, [])
+}
+
+test "any of its workers could have lost the lines that are missing" {
+  set_time_limit(120s)
+  var log = Log.in_rounds(shared_script(4, 2500), apart: 100, noise_every: 25)
+  for (source, step) in [(0, 500), (1, 1250), (1, 1251)] { log.lose(source, step) }
+  found = log.reconstructed(max_strays: 200, max_lost: 5)
+  expect log.lines.size == 10_109 and found.candidates == pool_candidates(log)
+  expect_seen_but_for(found, steps_of_all(log, [500, 1250, 1251]))
+  expect found.certainly_lost().is_empty()
+}

@@ -1,0 +1,103 @@
+// Long logs that are written and then damaged here, so that the right answer is known.
+
+import random
+import untangle { Attribution, Fate, Owner, Reconstruction, StepId }
+
+// A foreign line has no step.
+pub data Line { text: Text, step: StepId? }
+
+pub fn Line.writer(self) -> Owner { if @step is some(id) { :source(id.source) } else { :stray } }
+
+pub data Log { scripts: List<List<Text>>, lines: List<Line> }
+
+pub fn shared_script(workers: Size, steps: Size) -> List<List<Text>> {
+  List.filled(workers, List.filled_by(steps, step => "step {step}"))
+}
+
+// Each worker starts `apart` rounds after the one before, and a foreign line may follow every few.
+pub fn Log.in_rounds(take scripts: List<List<Text>>, apart: Size = 0, noise_every: Size? = none) -> Log {
+  var log = Log { scripts, lines: [] }
+  for round in 0..log.scripts[0].size + apart * (log.scripts.size - 1) {
+    for source in 0..log.scripts.size { log.write(source, round - apart * source) }
+    if noise_every is some(rounds) and round % rounds == rounds - 1 {
+      log.add_foreign(log.lines.size)
+    }
+  }
+
+  log
+}
+
+// The same, but it's chance that says who writes next.
+pub fn Log.at_random(take scripts: List<List<Text>>, edit rng: random.Rng, apart: Size = 0) -> Log {
+  var turns = List<Size>(), next = List.filled_by(scripts.size, source => -apart * source)
+  for source, script in scripts { turns.grow_by(script.size + apart * source, source) }
+  rng.shuffle(edit turns)
+
+  var log = Log { scripts, lines: [] }
+  for source in turns {
+    log.write(source, next[source])
+    next[source] += 1
+  }
+
+  log
+}
+
+fn Log.write(edit self, source: Size, step: Int) {
+  text = @scripts[source].get(step) else return
+  @lines.push(Line { text, step: StepId { source, step } })
+}
+
+pub fn Log.add_foreign(edit self, at: Size) {
+  @lines.insert(at, Line { text: "foreign {@lines.size}", step: none })
+}
+
+pub fn Log.add_noise(edit self, edit rng: random.Rng, count: Size) {
+  for _ in 0..count { @add_foreign(rng.below(@lines.size + 1)) }
+}
+
+pub fn Log.lose(edit self, source: Size, step: Size) {
+  @lines.retain(line => line.step != StepId { source, step })
+}
+
+pub fn Log.attributed(self, max_strays: Size) -> Attribution {
+  outcome = untangle.attribute(@lines, @scripts, (line, step) => line.text == step, max_strays)
+  :complete(found) = outcome else panic("not attributed")
+  found
+}
+
+pub fn Log.reconstructed(
+  self,
+  max_strays: Size,
+  max_lost: Size = 0,
+  may_be_unfinished: Bool = false,
+) -> Reconstruction {
+  finding = untangle.reconstruct(
+    @lines,
+    @scripts,
+    (line, step) => line.text == step,
+    max_strays,
+    max_lost: max_lost,
+    may_be_unfinished: may_be_unfinished,
+  )
+
+  :complete(found) = finding else panic("not reconstructed")
+  found
+}
+
+// The steps that have a fate in some valid reading.
+pub fn steps_that_may_be(found: Reconstruction, fate: Fate) -> List<StepId> {
+  var steps = List<StepId>()
+  for source, script in found.fates {
+    for step, fates in script {
+      if fates.has(fate) { steps.push(StepId { source, step }) }
+    }
+  }
+
+  steps
+}
+
+// Expects that just these steps may be lost, and that all others are certainly seen.
+pub fn expect_seen_but_for(found: Reconstruction, may_be_lost: [StepId]) {
+  expect steps_that_may_be(found, :lost) == may_be_lost
+  expect steps_that_may_be(found, :not_reached).is_empty()
+}
