@@ -1,5 +1,6 @@
 // Pools whose workers start at different times.
 
+import random
 import untangle { Owner, StepId }
 import ./logs { Log, expect_seen_but_for, shared_script }
 
@@ -31,4 +32,25 @@ test "any of its workers could have lost the lines that are missing" {
   expect log.lines.size == 10_109 and found.candidates == pool_candidates(log)
   expect_seen_but_for(found, steps_of_all(log, [500, 1250, 1251]))
   expect found.certainly_lost().is_empty()
+}
+
+test "any noisy pool of about 10,000 lines is settled, whenever its workers write" (seed: u64) {
+  set_time_limit(120s)
+  var rng = random.new(seed)
+  workers = 2 + rng.below(7)
+  (scripts, apart) = (shared_script(workers, 10_000 / workers), rng.below(1000))
+  var log = if rng.below(2) == 0 {
+    Log.in_rounds(scripts, apart)
+  } else {
+    Log.at_random(scripts, edit rng, apart)
+  }
+
+  log.add_noise(edit rng, rng.below(500))
+  expect log.attributed(max_strays: 500).candidates == pool_candidates(log)
+
+  lost = List.filled_by(rng.below(4), index => Size(400 * index + rng.below(400)))
+  for step in lost { log.lose(rng.below(workers), step) }
+  found = log.reconstructed(max_strays: 500, max_lost: 5)
+  expect found.candidates == pool_candidates(log)
+  expect_seen_but_for(found, steps_of_all(log, lost))
 }
