@@ -16,8 +16,12 @@ import ./work { first_match, try_step }
 // returned would then depend on the budget.
 pub const usual_worth = 5_000_000
 
-// An item usually matches a step near where its script last matched, so those are tried first.
-const distances: [Size; 4] = [1, 16, 256, Size.largest()]
+// An item usually matches a step near where its source last matched, so those are tried first.
+const distances: [Size; 4] = [1, twin_distance, 64, Size.largest()]
+
+// Twins may be far apart in their script, so each is tried near its own place. Further off than
+// this, they'd mostly repeat each other's work.
+const twin_distance: Size = 8
 
 // counts[n] is how many of the first n items are foreign, as far as the list was looked at.
 pub type Foreign { counts: List<Size> }
@@ -59,7 +63,7 @@ internal fn Foreign.new<Item, Step>(
 // How many of the list's first items are known to be foreign.
 pub fn Foreign.among_first(self, items: Size) -> Size { @counts[min(items, @counts.size - 1)] }
 
-// For each script, expected is the step after the one that matched last.
+// For each source, expected is the step after the one that matched last.
 fn is_foreign<Item, Step>(
   puzzle: Puzzle<Item, Step>,
   matches: pure fn(Item, Step) -> Bool,
@@ -81,12 +85,18 @@ fn is_foreign<Item, Step>(
 
     budget.spend(puzzle.scripts.size + 1)
     for source, script in puzzle.scripts {
-      if puzzle.twins.first_of(source) != source { continue }
+      if distance > twin_distance and puzzle.twins.first_of(source) != source { continue }
       if puzzle.is_signed_by_other(item, source) { continue }
       start = max(expected[source] + 1 - distance, 0)
       end = min(expected[source] + distance, script.size)
       step = first_match(matches, puzzle.items[item], script, start, end, edit budget) else continue
-      expected[source] = step + 1
+      writer = if distance > twin_distance {
+        puzzle.twins.nearest_before(expected, source, step)
+      } else {
+        source
+      }
+
+      expected[writer] = step + 1
       return false
     }
   }

@@ -118,6 +118,20 @@ internal fn Twins.ceiling(self, steps_done: [Size], source: Size) -> Size? {
   steps_done[try @previous[source]]
 }
 
+// Of source and its twins, the one that's nearest to a step and not past it, or else source.
+internal fn Twins.nearest_before(self, steps_done: [Size], source: Size, step: Size) -> Size {
+  proved require source < @size() and steps_done.size == @size()
+  claim result < @size()
+
+  var nearest = source
+  for twin, done in steps_done {
+    if @first[twin] != @first[source] or done > step { continue }
+    if steps_done[nearest] > step or steps_done[nearest] < done { nearest = twin }
+  }
+
+  nearest
+}
+
 // For each source, the fewest steps that it can have done without falling behind a later twin.
 internal fn Twins.floors(self, steps_done: [Size]) -> List<Size> {
   proved require steps_done.size == @size()

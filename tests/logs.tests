@@ -6,7 +6,9 @@ import untangle { Attribution, Fate, Owner, Reconstruction, StepId }
 // A foreign line has no step.
 pub data Line { text: Text, step: StepId? }
 
-pub fn Line.writer(self) -> Owner { if @step is some(id) { :source(id.source) } else { :stray } }
+pub fn Line.writer(self) -> Owner {
+  if @step is some(id) { :source(id.source) } else { :stray }
+}
 
 pub data Log { scripts: List<List<Text>>, lines: List<Line> }
 
@@ -15,7 +17,11 @@ pub fn shared_script(workers: Size, steps: Size) -> List<List<Text>> {
 }
 
 // Each worker starts `apart` rounds after the one before, and a foreign line may follow every few.
-pub fn Log.in_rounds(take scripts: List<List<Text>>, apart: Size = 0, noise_every: Size? = none) -> Log {
+pub fn Log.in_rounds(
+  take scripts: List<List<Text>>,
+  apart: Size = 0,
+  noise_every: Size? = none,
+) -> Log {
   var log = Log { scripts, lines: [] }
   for round in 0..log.scripts[0].size + apart * (log.scripts.size - 1) {
     for source in 0..log.scripts.size { log.write(source, round - apart * source) }
