@@ -8,15 +8,20 @@ import ./budget { Budget }
 import ./deadlines { Deadlines, complete_reading_is_on_time }
 import ./foreign { Foreign }
 import ./graph { Graph, Node }
-import ./puzzle { Progress, Puzzle, reading_can_go_on, strays_decide_completeness }
+import ./puzzle { Progress, Puzzle, move_overhead, reading_can_go_on, strays_decide_completeness }
 import ./twins { order_keeps_reading, twin_can_stand_in }
 import ./work { try_step, work_done }
+
+// A search that tries this many words' worth of nodes, beyond two for each item, is *swamped*. Like
+// the worth of foreign items, it isn't a share of the budget.
+const patience = 1_000_000
 
 pub type Search<Item, Step> {
   puzzle: Puzzle<Item, Step>,
   deadlines: Deadlines,
   tried: Graph,
   pending: List<Node>,  // The nodes whose moves haven't been tried. The last is next.
+  max_nodes: Int?,      // It has no limit if its strays can't be what swamps it.
 }
 
 // Returns none if the list is too long or too short to have a complete reading.
@@ -24,6 +29,7 @@ internal fn Search.new(
   puzzle: Puzzle<Item, Step>,
   matches: pure fn(Item, Step) -> Bool,
   foreign: Foreign,
+  may_be_swamped: Bool,
   edit budget: Budget,
 ) -> Search<Item, Step>? {
   proved require puzzle.is_sound()
@@ -49,10 +55,25 @@ internal fn Search.new(
     deadlines: Deadlines.new(puzzle, matches, strays, foreign, edit budget),
     tried: Graph.new(puzzle.scripts.size),
     pending: [graph.start],
+    max_nodes: if may_be_swamped and has_strays_to_waste(puzzle, foreign) {
+      2 * puzzle.items.size + patience / (puzzle.scripts.size + move_overhead)
+    } else {
+      none
+    },
   }
 }
 
-// Searches until it has a complete reading, and returns the node at which they all end.
+// Whether the ways to spend the strays that aren't known to be foreign could multiply the search's
+// work many times. One or two can't, except in a pool, where no deadline stops them.
+pub fn has_strays_to_waste<Item, Step>(puzzle: Puzzle<Item, Step>, foreign: Foreign) -> Bool {
+  spare = puzzle.spare_items() else return false
+  spare - foreign.among_first(puzzle.items.size) > if puzzle.twins.has_pool { 0 } else { 2 }
+}
+
+pub fn Search.is_swamped(self) -> Bool { @max_nodes is some(most) and @tried.node_count() > most }
+
+// Searches until it has a complete reading, and returns the node at which they all end. Returns
+// none if there isn't one, or if it's swamped.
 internal fn Search.find_end(
   edit self,
   matches: pure fn(Item, Step) -> Bool,
@@ -64,7 +85,7 @@ internal fn Search.find_end(
     @is_sound(matches) and @is_thorough(matches) and @is_end(end)
   }
 
-  claim if succeeds and result is none {
+  claim if succeeds and result is none and not @is_swamped() {
     every owners: List<Owner> { not @seeks(matches, owners) }
   }
 
@@ -81,6 +102,7 @@ internal fn Search.find_end(
     decreases budget.left
 
     if @tried.progress(node).items_read == @puzzle.items.size { return node }
+    if @is_swamped() { return none }
     @try_moves(matches, node, edit budget)
   }
 
@@ -96,23 +118,25 @@ internal fn Search.reading_to(self, end: Node) -> List<Owner> {
 }
 
 // Finishes the search, and returns the owners that each item has in the readings that reach end.
+// Returns none if it's swamped.
 internal fn Search.find_candidates(
   edit self,
   matches: pure fn(Item, Step) -> Bool,
   end: Node,
   edit budget: Budget,
-) -> List<List<Owner>> {
+) -> List<List<Owner>>? {
   proved require @is_sound(matches) and @is_thorough(matches) and @is_finished_at(end)
-  claim if succeeds {
+  claim if succeeds and result is some(candidates) {
     every owners: List<Owner> {
       if (old self).seeks(matches, owners) {
-        result.size == owners.size and every item, owner in owners { result[item].has(owner) }
+        candidates.size == owners.size
+          and every item, owner in owners { candidates[item].has(owner) }
       }
     }
   }
 
-  claim if succeeds {
-    every item, owners in result {
+  claim if succeeds and result is some(candidates) {
+    every item, owners in candidates {
       are_in_order(owners)
         and every owner in owners { (old self).is_possible(matches, item, owner) }
     }
@@ -128,6 +152,7 @@ internal fn Search.find_candidates(
       and @has_same_puzzle(old self)
     decreases budget.left
 
+    if @is_swamped() { return none }
     @try_moves(matches, node, edit budget)
   }
 

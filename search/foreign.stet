@@ -23,47 +23,48 @@ const distances: [Size; 4] = [1, twin_distance, 64, Size.largest()]
 // this, they'd mostly repeat each other's work.
 const twin_distance: Size = 8
 
-// counts[n] is how many of the first n items are foreign, as far as the list was looked at.
-pub type Foreign { counts: List<Size> }
+pub type Foreign {
+  // counts[n] is how many of the first n items are foreign, as far as the list was looked at.
+  counts: List<Size>,
+  expected: List<Size>,  // For each source, the step after the one that matched last.
+  spent: Int,
+}
   claim @counts.size > 0 and @counts[0] == 0
 
 // For a list that hasn't been looked at.
-pub fn Foreign.unknown() -> Foreign {
-  claim result.are_unknown()
+pub fn Foreign.unknown(script_count: Size) -> Foreign {
+  claim result.are_unknown(script_count)
 
-  Foreign { counts: [0] }
+  Foreign { counts: [0], expected: List.filled(script_count, Size(0)), spent: 0 }
 }
 
-// Once it has spent what the answer is worth, it leaves the rest of the list alone.
-internal fn Foreign.new<Item, Step>(
+// Goes on through the list, until this and the earlier looks have spent what the answer is worth.
+internal fn Foreign.look<Item, Step>(
+  edit self,
   puzzle: Puzzle<Item, Step>,
   matches: pure fn(Item, Step) -> Bool,
   worth: Int,
   edit budget: Budget,
-) -> Foreign {
-  proved require puzzle.is_sound()
+) {
+  proved require puzzle.is_sound() and @are_of(puzzle.items, puzzle.scripts, matches, puzzle.signed)
   claim if succeeds {
-    result.are_of(puzzle.items, puzzle.scripts, matches, puzzle.signed)
+    @are_of(puzzle.items, puzzle.scripts, matches, puzzle.signed)
   }
 
   claim try_step.calls.size <= budget.spent_since(old budget)
 
-  at_start = budget.left
-  var counts: List<Size> = [0], count: Size = 0
-  var expected = List.filled(puzzle.scripts.size, Size(0))
-  for item in 0..puzzle.items.size {
-    if count > puzzle.max_strays or at_start - budget.left > worth { break }
-    if is_foreign(puzzle, matches, item, edit expected, edit budget) { count += 1 }
-    counts.push(count)
+  for item in @counts.size - 1..puzzle.items.size {
+    if @counts[item] > puzzle.max_strays or @spent > worth { break }
+    left = budget.left
+    found = is_foreign(puzzle, matches, item, edit @expected, edit budget)
+    @counts.push(@counts[item] + Int(found))
+    @spent += left - budget.left
   }
-
-  Foreign { counts }
 }
 
 // How many of the list's first items are known to be foreign.
 pub fn Foreign.among_first(self, items: Size) -> Size { @counts[min(items, @counts.size - 1)] }
 
-// For each source, expected is the step after the one that matched last.
 fn is_foreign<Item, Step>(
   puzzle: Puzzle<Item, Step>,
   matches: pure fn(Item, Step) -> Bool,
@@ -71,9 +72,9 @@ fn is_foreign<Item, Step>(
   edit expected: List<Size>,
   edit budget: Budget,
 ) -> Bool {
-  proved require puzzle.is_sound() and expected.size == puzzle.scripts.size
-  proved require item < puzzle.items.size and every step in expected { step <= Size.max_items() }
-  claim expected.size == puzzle.scripts.size and every step in expected { step <= Size.max_items() }
+  proved require puzzle.is_sound() and item < puzzle.items.size
+  proved require are_steps(expected, puzzle.scripts.size)
+  claim are_steps(expected, puzzle.scripts.size)
   claim if succeeds and result {
     fits_none(puzzle.items, puzzle.scripts, matches, puzzle.signed, item)
   }

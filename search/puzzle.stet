@@ -11,7 +11,7 @@ import ./twins { Twins, comparisons }
 import ./work { try_step }
 
 // The words of memory that a search keeps for a move, besides one for each script.
-const move_overhead = 16
+pub const move_overhead = 16
 
 // The words of memory that it takes to note a signature's source.
 const signature_price = 4

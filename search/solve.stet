@@ -49,58 +49,128 @@ pub fn solve<Item, Step: Comparable>(
   var left = Budget.new(units)
   problem = Puzzle.new(items, scripts, max_strays, signed, edit left)
 
-  // Signatures make a pool costlier to search. Callers who have none keep the cost that they had.
-  foreign = if not signed.is_empty() and problem.is_noisy_pool() {
-    Foreign.new(problem, matches, usual_worth, edit left)
-  } else {
-    Foreign.unknown()
+  // Signatures make a pool so costly to search that it's better not to wait until that's swamped.
+  var foreign = Foreign.unknown(scripts.size)
+  if not signed.is_empty() and problem.is_noisy_pool() {
+    foreign.look(problem, matches, usual_worth, edit left)
   }
 
-  find_shuffle(problem, matches, foreign, edit left) else diagnose(problem, matches, edit left)
+  find_shuffle(problem, matches, edit foreign, edit left) else diagnose(problem, matches, edit left)
 }
 
 // Returns `:complete` or `:unsettled`, or none if the list has no complete reading.
 internal fn find_shuffle<Item, Step>(
   problem: Puzzle<Item, Step>,
   matches: pure fn(Item, Step) -> Bool,
-  foreign: Foreign,
+  edit foreign: Foreign,
   edit left: Budget,
 ) -> Outcome? {
   proved require problem.is_sound()
   proved require foreign.are_of(problem.items, problem.scripts, matches, problem.signed)
-  claim if succeeds and result is some(outcome) {
-    outcome is :complete(_) | :unsettled(_)
-      and readings_are_valid_with(
-        problem.items, problem.scripts, matches, problem.max_strays, outcome, problem.signed,
-      )
-  }
-
-  claim if succeeds {
-    every other: List<Owner> {
-      if problem.has_complete_reading(matches, other) {
-        result is some(outcome) and allows_for(outcome, problem.items, problem.scripts, other)
-      }
-    }
-  }
-
-  claim if succeeds and result is some(:complete(found)) {
-    are_all_possible_with(
-      problem.items, problem.scripts, matches, problem.max_strays, found.candidates, problem.signed,
-    )
+  claim if succeeds { is_verdict(problem, matches, result) }
+  claim if succeeds and result is none {
+    foreign.are_of(problem.items, problem.scripts, matches, problem.signed)
   }
 
   claim work_done(problem.scripts.size) <= left.spent_since(old left)
   claim if fails or result is some(:unsettled(_)) { Budget.spend failed _ }
 
-  var search = try Search.new(problem, matches, foreign, edit left)
-  end = try search.find_end(matches, edit left)
-  owners = search.reading_to(end)
-  proof complete.path_to_end_is_complete(search, matches, owners, end)
-  candidates = search.find_candidates(matches, end, edit left) catch OutOfBudget(_) {
+  first_reading = match search_depth_first(problem, matches, foreign, true, edit left) {
+    :over(verdict) => return verdict
+    :swamped(owners) => owners
+  }
+
+  // The reading that was found first is kept, so that the budget doesn't decide which is returned.
+  owners = first_reading else return search_again(problem, matches, edit foreign, edit left)
+  verdict = search_again(problem, matches, edit foreign, edit left) catch OutOfBudget(_) {
     return :unsettled(owners)
   }
 
-  :complete(Attribution { owners, candidates })
+  :complete(found) = take verdict else return :unsettled(owners)
+  :complete(Attribution { owners, candidates: found.candidates })
+}
+
+// A search that's swamped may have found one complete reading first.
+type Attempt = over(Outcome?) | swamped(List<Owner>?)
+
+fn search_depth_first<Item, Step>(
+  problem: Puzzle<Item, Step>,
+  matches: pure fn(Item, Step) -> Bool,
+  foreign: Foreign,
+  may_be_swamped: Bool,
+  edit left: Budget,
+) -> Attempt {
+  proved require problem.is_sound()
+  proved require foreign.are_of(problem.items, problem.scripts, matches, problem.signed)
+  claim if succeeds and result is :over(verdict) { is_verdict(problem, matches, verdict) }
+  claim if succeeds and result is :swamped(some(owners)) {
+    problem.has_complete_reading(matches, owners)
+  }
+
+  claim work_done(problem.scripts.size) <= left.spent_since(old left)
+  claim if fails or result is :over(some(:unsettled(_))) { Budget.spend failed _ }
+
+  var search =
+    Search.new(problem, matches, foreign, may_be_swamped, edit left) else return :over(none)
+  end = search.find_end(matches, edit left) else {
+    return if search.is_swamped() { :swamped(none) } else { :over(none) }
+  }
+
+  owners = search.reading_to(end)
+  proof complete.path_to_end_is_complete(search, matches, owners, end)
+  found = search.find_candidates(matches, end, edit left) catch OutOfBudget(_) {
+    return :over(:unsettled(owners))
+  }
+
+  candidates = found else return :swamped(owners)
+  :over(:complete(Attribution { owners, candidates }))
+}
+
+// For a list whose strays swamped the first search. They can't if they're known to be foreign.
+fn search_again<Item, Step>(
+  problem: Puzzle<Item, Step>,
+  matches: pure fn(Item, Step) -> Bool,
+  edit foreign: Foreign,
+  edit left: Budget,
+) -> Outcome? {
+  proved require problem.is_sound()
+  proved require foreign.are_of(problem.items, problem.scripts, matches, problem.signed)
+  claim if succeeds {
+    is_verdict(problem, matches, result)
+      and foreign.are_of(problem.items, problem.scripts, matches, problem.signed)
+  }
+
+  claim work_done(problem.scripts.size) <= left.spent_since(old left)
+  claim if fails or result is some(:unsettled(_)) { Budget.spend failed _ }
+
+  foreign.look(problem, matches, usual_worth, edit left)
+  :over(verdict) = search_depth_first(problem, matches, foreign, false, edit left) else never
+  verdict
+}
+
+// Whether this is a true `:complete` or `:unsettled`, or is none and the list isn't a shuffle.
+pub spec fn is_verdict<Item, Step>(
+  problem: Puzzle<Item, Step>,
+  matches: pure fn(Item, Step) -> Bool,
+  verdict: Outcome?,
+) -> Bool {
+  (if verdict is some(outcome) {
+    outcome is :complete(_) | :unsettled(_)
+      and readings_are_valid_with(
+        problem.items, problem.scripts, matches, problem.max_strays, outcome, problem.signed,
+      )
+  })
+    and (every other: List<Owner> {
+      if problem.has_complete_reading(matches, other) {
+        verdict is some(outcome) and allows_for(outcome, problem.items, problem.scripts, other)
+      }
+    })
+    and if verdict is some(:complete(found)) {
+      are_all_possible_with(
+        problem.items, problem.scripts, matches, problem.max_strays, found.candidates,
+        problem.signed,
+      )
+    }
 }
 
 // Says what's wrong with a list that has no complete reading.

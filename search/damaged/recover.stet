@@ -52,18 +52,11 @@ pub fn recover<Item, Step: Comparable>(
   puzzle = Puzzle.new(items, scripts, max_strays, signed, edit left)
 
   // Looking for foreign items can cost a lot, so a shuffle only pays for it if it has to.
-  looks_first = puzzle.is_noisy_pool()
-  var foreign = if looks_first {
-    Foreign.new(puzzle, matches, usual_worth, edit left)
-  } else {
-    Foreign.unknown()
-  }
+  var foreign = Foreign.unknown(scripts.size)
+  if puzzle.is_noisy_pool() { foreign.look(puzzle, matches, usual_worth, edit left) }
+  if try_as_shuffle(puzzle, matches, edit foreign, edit left) is some(finding) { return finding }
 
-  if try_as_shuffle(puzzle, matches, foreign, edit left) is some(finding) { return finding }
-  if not looks_first {
-    foreign = Foreign.new(puzzle, matches, worth_of_foreign(puzzle, choices), edit left)
-  }
-
+  foreign.look(puzzle, matches, worth_of_foreign(puzzle, choices), edit left)
   read_damaged(Inquiry { puzzle, max_lost, may_be_unfinished, foreign }, matches, edit left)
 }
 

@@ -26,11 +26,15 @@ import ./tally { Fates }
 internal fn try_as_shuffle<Item, Step>(
   puzzle: Puzzle<Item, Step>,
   matches: pure fn(Item, Step) -> Bool,
-  foreign: Foreign,
+  edit foreign: Foreign,
   edit budget: Budget,
 ) -> Finding? {
   proved require puzzle.is_sound()
   proved require foreign.are_of(puzzle.items, puzzle.scripts, matches, puzzle.signed)
+  claim if succeeds and result is none {
+    foreign.are_of(puzzle.items, puzzle.scripts, matches, puzzle.signed)
+  }
+
   claim if succeeds and result is some(finding) {
     every choices: Choices {
       if choices.max_strays == puzzle.max_strays {
@@ -45,7 +49,7 @@ internal fn try_as_shuffle<Item, Step>(
   spare = try puzzle.spare_items()
   if foreign.among_first(puzzle.items.size) > spare { return none }
 
-  outcome = try find_shuffle(puzzle, matches, foreign, edit budget)
+  outcome = try find_shuffle(puzzle, matches, edit foreign, edit budget)
   owners = match outcome {
     :complete(found) => found.owners
     :unsettled(unsettled) => unsettled

@@ -40,9 +40,16 @@ pub spec fn Foreign.are_of<Item, Step>(
   opaque
 
   count_only_foreign(@counts, items, scripts, matches, signed)
+    and are_steps(@expected, scripts.size)
 }
 
-pub spec fn Foreign.are_unknown(self) -> Bool { @counts.size == 1 }
+spec fn are_steps(expected: [Size], script_count: Int) -> Bool {
+  expected.size == script_count and every step in expected { step <= Size.max_items() }
+}
+
+pub spec fn Foreign.are_unknown(self, script_count: Int) -> Bool {
+  @counts.size == 1 and are_steps(@expected, script_count)
+}
 
 pub spec fn Foreign.count(self, items: Int) -> Int { @counts[min(max(items, 0), @counts.size - 1)] }
 
