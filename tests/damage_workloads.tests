@@ -3,6 +3,7 @@
 import random
 import untangle { Finding, Owner, Reconstruction, StepId }
 import ./letters { step_names }
+import ./logs { distinct_scripts, scripts_with_oks }
 import ./workloads { jobs_with_shared_lines, write_log }
 
 // Each test runs with the allowances that it gives, and with far more.
@@ -60,16 +61,6 @@ test "any worker of a pool could have lost its line" {
 test "unfinished scripts don't excuse a pool's lost line" {
   finding = untangle.reconstruct(pool_log(), pool(), (a, b) => a == b, may_be_unfinished: true)
   expect finding is :mismatch(298, _)
-}
-
-fn distinct_scripts(workers: Size, steps: Size) -> List<List<Text>> {
-  List.filled_by(workers, worker => List.filled_by(steps, step => "job {worker}.{step}"))
-}
-
-fn scripts_with_oks(workers: Size, steps: Size) -> List<List<Text>> {
-  List.filled_by(workers, worker => List.filled_by(steps, step => {
-    if (step + worker) % 5 == 4 { "ok" } else { "job {worker}.{step}" }
-  }))
 }
 
 // The workers take turns, and a foreign line comes after every 25th round.

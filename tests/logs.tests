@@ -12,6 +12,16 @@ pub fn Line.writer(self) -> Owner {
 
 pub data Log { scripts: List<List<Text>>, lines: List<Line> }
 
+pub fn distinct_scripts(workers: Size, steps: Size) -> List<List<Text>> {
+  List.filled_by(workers, worker => List.filled_by(steps, step => "job {worker}.{step}"))
+}
+
+pub fn scripts_with_oks(workers: Size, steps: Size) -> List<List<Text>> {
+  List.filled_by(workers, worker => List.filled_by(steps, step => {
+    if (step + worker) % 5 == 4 { "ok" } else { "job {worker}.{step}" }
+  }))
+}
+
 pub fn shared_script(workers: Size, steps: Size) -> List<List<Text>> {
   List.filled(workers, List.filled_by(steps, step => "step {step}"))
 }
@@ -63,6 +73,11 @@ pub fn Log.add_noise(edit self, edit rng: random.Rng, count: Size) {
 
 pub fn Log.lose(edit self, source: Size, step: Size) {
   @lines.retain(line => line.step != StepId { source, step })
+}
+
+// Writes the lines in start..end again, just after them.
+pub fn Log.repeat(edit self, start: Size, end: Size) {
+  @lines = @lines[..end] + @lines[start..]
 }
 
 pub fn Log.attributed(self, max_strays: Size) -> Attribution {
