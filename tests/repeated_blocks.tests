@@ -1,7 +1,8 @@
 // Logs in which a batch of lines was sent again.
 
-import untangle { Owner }
-import ./logs { Log, distinct_scripts, expect_seen_but_for }
+import random
+import untangle { Owner, StepId }
+import ./logs { Log, distinct_scripts, expect_seen_but_for, scripts_with_oks, shared_script }
 
 // If no two steps are alike, a line is its writer's, unless it could be the stray among its copies.
 fn distinct_candidates(log: Log) -> List<List<Owner>> {
@@ -29,5 +30,55 @@ test "only a repeated block and its copy are in doubt" {
     found = log.reconstructed(max_strays, max_lost)
     expect found.candidates == expected
     expect_seen_but_for(found, [])
+  }
+}
+
+// Up to three blocks in the first 8,000 lines are written two or three times, among some noise.
+fn with_blocks(take scripts: List<List<Text>>, edit rng: random.Rng, apart: Size = 0) -> Log {
+  var log = if rng.below(2) == 0 {
+    Log.in_rounds(scripts, apart)
+  } else {
+    Log.at_random(scripts, edit rng, apart)
+  }
+
+  for block in reverse 0..1 + rng.below(3) {
+    start = 2000 * (block + 1) + rng.below(1800)
+    end = start + 1 + rng.below(150)
+    for _ in 0..1 + rng.below(2) { log.repeat(start, end) }
+  }
+
+  log.add_noise(edit rng, rng.below(2) * rng.below(100))
+  log
+}
+
+test "any log of about 10,000 lines with repeated blocks is settled" (seed: u64) {
+  set_time_limit(120s)
+  var rng = random.new(seed)
+  workers = 1 + rng.below(24)
+  var log = with_blocks(distinct_scripts(workers, 10_000 / workers), edit rng)
+  expect log.attributed(max_strays: 1000).candidates == distinct_candidates(log)
+
+  lost = List.filled_by(rng.below(3), index => StepId { source: index % workers, step: 9 * index })
+  for id in lost { log.lose(id.source, id.step) }
+  found = log.reconstructed(max_strays: 1000, max_lost: 5)
+  expect found.candidates == distinct_candidates(log)
+  expect_seen_but_for(found, lost)
+}
+
+test "so is a pool's, or one with lines in common" (seed: u64) {
+  set_time_limit(120s)
+  var rng = random.new(seed)
+  log = if rng.below(2) == 0 {
+    with_blocks(shared_script(4, 2500), edit rng, apart: rng.below(2) * rng.below(300))
+  } else {
+    with_blocks(scripts_with_oks(4, 2500), edit rng)
+  }
+
+  found = log.attributed(max_strays: 1000)
+  for index, line in log.lines { expect found.candidates[index].has(line.writer()) }
+
+  // No block comes this early.
+  for index, line in log.lines[..1000] {
+    expect found.candidates[index].has(:stray) == (line.step is none) or line.text == "ok"
   }
 }
