@@ -86,3 +86,9 @@ test "with no budget, no step is called lost" {
   expect reconstructed(each("", "b", "ba"), ["ab"], 1, 2, each(false, true), budget: 0)
     == "out of budget"
 }
+
+test "any copy of a block could have its steps, even one that's neither first nor last" {
+  expect reconstructed("abababd", ["abcd"], 4, 1) == "complete [0-][0-][0-][0-][0-][0-]0 ssls"
+  expect reconstructed("axbaxbd", ["abcd", "x"], 3, 1)
+    == "complete [0-][1-][0-][0-][1-][0-]0 ssls s"
+}

@@ -76,9 +76,7 @@ pub fn Log.lose(edit self, source: Size, step: Size) {
 }
 
 // Writes the lines in start..end again, just after them.
-pub fn Log.repeat(edit self, start: Size, end: Size) {
-  @lines = @lines[..end] + @lines[start..]
-}
+pub fn Log.repeat(edit self, start: Size, end: Size) { @lines = @lines[..end] + @lines[start..] }
 
 pub fn Log.attributed(self, max_strays: Size) -> Attribution {
   outcome = untangle.attribute(@lines, @scripts, (line, step) => line.text == step, max_strays)

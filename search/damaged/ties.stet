@@ -3,6 +3,10 @@
 // Going back, a position is a *goal*. The items before it have to be read with at most its strays,
 // and without getting past its steps_done. A sweep can tell whether that's possible, so the walk
 // never leaves the valid readings.
+//
+// If a line is written twice, either copy can have its step, and each worker chooses for itself. So
+// the walk only follows the goals in which the later copies have the steps. Where that leaves an
+// item a stray, it looks for the steps that the item could take over.
 
 part proofs/ties
 
@@ -184,7 +188,29 @@ fn go_back<Item, Step>(
     go_back_from(inquiry, matches, sweep, goal, edit earlier, edit tally, edit budget)
   }
 
-  earlier.keys()
+  loosest_of(earlier.keys(), edit budget)
+}
+
+// Leaves out each goal that covers another, since whatever covers it covers that one too.
+fn loosest_of(take goals: List<Position>, edit budget: Budget) -> List<Position> {
+  goals.sort_by(goal => -goal.faults())
+  var kept = List<Position>()
+  for goal in take goals {
+    if not covers_one_of(goal, kept, edit budget) { kept.push(goal) }
+  }
+
+  kept
+}
+
+// A goal can only cover those with more faults, and they come first.
+fn covers_one_of(goal: Position, others: [Position], edit budget: Budget) -> Bool {
+  for other in others {
+    if other.faults() <= goal.faults() { break }
+    budget.spend(goal.steps_done.size)
+    if goal.covers(other) { return true }
+  }
+
+  false
 }
 
 fn go_back_from<Item, Step>(
@@ -241,6 +267,10 @@ fn go_back_from<Item, Step>(
     proof way_back_keeps_order(puzzle, matches, goal.goal(), matched)
     proof way_back_keeps_limits(inquiry, matches, sweep.limits, goal.goal(), matched)
     add_move(edit tally, puzzle, goal, matched, edit budget)
+    if matched is none {
+      add_takeovers(edit tally, puzzle, matches, layer, before, edit budget)
+    }
+
     earlier.put(before)
   }
 
@@ -269,6 +299,42 @@ fn add_move<Item, Step>(
   StepId { source, step } = matched else return
   tally.add_fate(puzzle, source, step, step + 1, :seen, edit budget)
   tally.add_fate(puzzle, source, step + 1, goal.steps_done[source], :lost, edit budget)
+}
+
+// The item after a goal is a stray. This tallies each step that it could take over from a later
+// item, which would then be the stray.
+fn add_takeovers<Item, Step>(
+  edit tally: Tally,
+  puzzle: Puzzle<Item, Step>,
+  matches: pure fn(Item, Step) -> Bool,
+  layer: [Node],
+  goal: Position,
+  edit budget: Budget,
+) {
+  item = goal.items_read
+  furthest = furthest_steps(goal, layer, edit budget)
+  for source, script in puzzle.scripts {
+    if puzzle.is_signed_by_other(item, source) { continue }
+    ceiling = puzzle.twins.ceiling(goal.steps_done, source) else script.size
+    for step in goal.steps_done[source]..min(furthest[source] + 1, ceiling) {
+      budget.spend(1)
+      if not try_step(matches, puzzle.items[item], script[step]) { continue }
+      tally.add_owner(puzzle, item, StepId { source, step })
+      tally.add_fate(puzzle, source, step, step + 1, :seen, edit budget)
+    }
+  }
+}
+
+// How far each source has got, in a goal or in any node that covers it.
+fn furthest_steps(goal: Position, layer: [Node], edit budget: Budget) -> List<Size> {
+  var furthest = copy goal.steps_done
+  for node in layer {
+    budget.spend(goal.steps_done.size)
+    if not node.position.covers(goal) { continue }
+    for source, done in node.position.steps_done { furthest[source] = max(furthest[source], done) }
+  }
+
+  furthest
 }
 
 // The ways to account for the last item before a goal that leave enough faults for the layer.
