@@ -3,7 +3,7 @@
 
 import ./damage_rules { Choices, Fact, Fate, StepId, fate_of, lost_in_all, owner_of, strays_in }
 import ./search/comparable
-import ./search/damaged/shuffle { shuffle_decides_facts }
+import ./search/shuffle { shuffle_decides_facts }
 import ./search/puzzle { Puzzle }
 import ./rules { Owner, Signatures, is_complete, is_reading, is_reading_with, share }
 import ./untangle { Finding, Outcome, is_true_finding, is_true_finding_with, lists }

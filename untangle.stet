@@ -16,9 +16,9 @@ import ./rules {
 }
 import ./search/budget { Budget, OutOfBudget }
 import ./search/comparable
-import ./search/damaged/reading
-import ./search/damaged/recover { recover }
-import ./search/damaged/tally
+import ./search/reading
+import ./search/recover { recover }
+import ./search/tally
 import ./search/longest
 import ./search/solve { solve }
 import ./search/work { all_work_done, work_done }

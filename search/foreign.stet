@@ -7,7 +7,7 @@ part proofs/foreign
 import ../damage_rules { StepId, strays_in }
 import ../rules { Owner, Signatures, may_go_to, stray_count }
 import ./budget { Budget }
-import ./damaged/proofs/readings { all_but_last, explains, follows }
+import ./proofs/readings { all_but_last, explains, follows }
 import ./puzzle { Puzzle }
 import ./work { first_match, try_step }
 

@@ -1,6 +1,6 @@
 // Looks for the complete readings, and if there are none, for what's wrong.
 //
-// This and damaged/recover.stet are the ways into the folder. The functions that have a
+// This and recover.stet are the ways into the folder. The functions that have a
 // `proved require` are internal, since each program that imports the package would otherwise have
 // to prove them again for its own types, which can't be done for steps that hold Sets or Maps.
 

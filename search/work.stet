@@ -2,7 +2,7 @@
 // doesn't depend on what the code says that it has paid.
 
 import ./budget { Budget }
-import ./damaged/position { Position }
+import ./position { Position }
 import ./puzzle { Progress }
 import ./twins
 

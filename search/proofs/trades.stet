@@ -1,8 +1,8 @@
 // Twins can trade all of their items. So a search only needs the goals in which no twin is ahead of
 // an earlier one, and what holds for one twin in some reading holds for each of them in another.
 
-import ../../../damage_rules { Fact, StepId, fate_of, got_through, is_seen, owner_of, strays_in }
-import ../../puzzle { Puzzle }
+import ../../damage_rules { Fact, StepId, fate_of, got_through, is_seen, owner_of, strays_in }
+import ../puzzle { Puzzle }
 import ./goal { Goal, goal_of }
 import ./readings { all_but_last, explains, follows, meets, one_more, one_more_follows }
 

@@ -1,9 +1,9 @@
 // A reading, in the form that a caller gets it.
 
-import ../../damage_rules { StepId, is_seen }
-import ../../rules { Owner }
-import ../../untangle { are_steps_in_order }
-import ../budget { Budget }
+import ../damage_rules { StepId, is_seen }
+import ../rules { Owner }
+import ../untangle { are_steps_in_order }
+import ./budget { Budget }
 
 // The words of memory that it takes to name a lost step. The items have been paid for already.
 const lost_step_price = 2

@@ -1,8 +1,8 @@
 // How readings grow an item at a time, and which goals they meet.
 
-import ../../../damage_rules { StepId, follows_scripts_with, got_through, is_seen, strays_in }
-import ../../../rules { may_go_to }
-import ../../puzzle { Puzzle }
+import ../../damage_rules { StepId, follows_scripts_with, got_through, is_seen, strays_in }
+import ../../rules { may_go_to }
+import ../puzzle { Puzzle }
 import ./goal { Goal, goal_of, lead, lead_changes }
 
 pub spec fn follows<Item, Step>(

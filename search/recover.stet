@@ -1,16 +1,16 @@
 // Looks for the valid readings of a list that may be damaged, and if there are none, for what's
-// wrong. This is the way into the folder.
+// wrong.
 
 part proofs/recover
 
-import ../../damage_rules { Choices, Fact, StepId, fate_of, got_through, says, strays_in }
-import ../../rules { Signatures }
-import ../../untangle { Finding, Reconstruction, is_spelled_out, is_true_finding_with }
-import ../budget { Budget, OutOfBudget }
-import ../comparable { Comparable }
-import ../foreign { Foreign, usual_worth }
-import ../puzzle { Puzzle }
-import ../work { all_work_done }
+import ../damage_rules { Choices, Fact, StepId, fate_of, got_through, says, strays_in }
+import ../rules { Signatures }
+import ../untangle { Finding, Reconstruction, is_spelled_out, is_true_finding_with }
+import ./budget { Budget, OutOfBudget }
+import ./comparable { Comparable }
+import ./foreign { Foreign, usual_worth }
+import ./puzzle { Puzzle }
+import ./work { all_work_done }
 import ./deepening {
   are_finishing_limits, are_open_limits, finishing_goal, finishing_reading_is_covered,
   finishing_sweep, longest_sweep,

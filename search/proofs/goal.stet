@@ -1,7 +1,7 @@
 // A Position in exact numbers, which proofs can build freely, and what it means for one to cover
 // another.
 
-import ../../../damage_rules { StepId, steps_through, strays_in }
+import ../../damage_rules { StepId, steps_through, strays_in }
 
 pub spec data Goal { items_read: Int, strays: Int, steps_done: List<Int> }
 

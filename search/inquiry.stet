@@ -2,13 +2,13 @@
 
 part proofs/inquiry
 
-import ../../damage_rules {
+import ../damage_rules {
   Choices, Fact, StepId, is_best_partial_with, is_complete_with, is_possible_with, is_reading_with,
   is_valid_with,
 }
-import ../../untangle { Finding, is_true_finding_with }
-import ../foreign { Foreign }
-import ../puzzle { Puzzle }
+import ../untangle { Finding, is_true_finding_with }
+import ./foreign { Foreign }
+import ./puzzle { Puzzle }
 
 pub data Inquiry<Item, Step> {
   puzzle: Puzzle<Item, Step>,

@@ -4,17 +4,17 @@
 
 part proofs/shuffle
 
-import ../../damage_rules {
+import ../damage_rules {
   Choices, Fact, StepId, got_through, is_complete_with, is_possible_with, is_seen, is_valid_with,
   lost_in_all, owner_of, says, strays_in,
 }
-import ../../rules { Owner, share, stray_count }
-import ../../untangle { Finding, Reconstruction, is_true_finding_with }
-import ../budget { Budget }
-import ../foreign { Foreign }
-import ../puzzle { Puzzle, strays_decide_completeness }
-import ../solve { find_shuffle }
-import ../work { work_done }
+import ../rules { Owner, share, stray_count }
+import ../untangle { Finding, Reconstruction, is_true_finding_with }
+import ./budget { Budget }
+import ./foreign { Foreign }
+import ./puzzle { Puzzle, strays_decide_completeness }
+import ./solve { find_shuffle }
+import ./work { work_done }
 import ./proofs/goal { goal_of }
 import ./proofs/readings {
   all_but_last, follows, one_more_goal, sees_no_more_than_there_is, stays_in_scripts,

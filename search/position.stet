@@ -1,6 +1,6 @@
 // How far a reading has got, when it may pass over steps.
 
-import ../../damage_rules { StepId }
+import ../damage_rules { StepId }
 import ./proofs/goal { Goal, lead, lead_grows }
 
 // The words of memory that a search keeps for a move, besides one for each script.

@@ -3,10 +3,10 @@
 
 part proofs/deepening
 
-import ../../damage_rules { StepId, strays_in }
-import ../budget { Budget }
-import ../foreign { counts_grow, foreign_items_are_strays }
-import ../work { all_work_done }
+import ../damage_rules { StepId, strays_in }
+import ./budget { Budget }
+import ./foreign { counts_grow, foreign_items_are_strays }
+import ./work { all_work_done }
 import ./inquiry { Inquiry }
 import ./proofs/goal { Goal, cover_saves_faults, goal_of }
 import ./proofs/readings { follows, sees_no_more_than_there_is, stays_in_scripts }

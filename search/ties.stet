@@ -10,10 +10,10 @@
 
 part proofs/ties
 
-import ../../damage_rules { Fact, StepId, is_seen, owner_of }
-import ../budget { Budget }
-import ../puzzle { Puzzle }
-import ../work { all_work_done, try_step }
+import ../damage_rules { Fact, StepId, is_seen, owner_of }
+import ./budget { Budget }
+import ./puzzle { Puzzle }
+import ./work { all_work_done, try_step }
 import ./inquiry { Inquiry }
 import ./position { Position, move_overhead }
 import ./proofs/goal { Goal, cover_saves_faults }

@@ -3,11 +3,11 @@
 
 part proofs/sweep
 
-import ../../damage_rules { StepId }
-import ../budget { Budget }
-import ../foreign { only_strays_are_foreign }
-import ../twins { earlier_twin_has_room }
-import ../work { all_work_done, first_match, try_step }
+import ../damage_rules { StepId }
+import ./budget { Budget }
+import ./foreign { only_strays_are_foreign }
+import ./twins { earlier_twin_has_room }
+import ./work { all_work_done, first_match, try_step }
 import ./inquiry { Inquiry }
 import ./position { Position, move_overhead }
 import ./proofs/goal {
