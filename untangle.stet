@@ -21,7 +21,7 @@ import ./search/recover { recover }
 import ./search/tally
 import ./search/longest
 import ./search/solve { solve }
-import ./search/work { all_work_done, work_done }
+import ./search/work { all_work_done }
 
 // Enough for a log of some hundreds of thousands of lines, if few of them are in doubt.
 pub const default_budget: Size = 20_000_000
@@ -107,7 +107,7 @@ pub fn attribute<Item, Step: Comparable>(
 
   // Every call succeeds. Without the `if`, this would also have to be proved at each call on the
   // way.
-  claim if succeeds { work_done(scripts.size) <= budget }
+  claim if succeeds { all_work_done(scripts.size) <= budget }
 
   // It gives up only if the caller's own budget couldn't pay for something.
   claim before Budget.new(units) { units == budget }

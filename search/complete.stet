@@ -29,7 +29,6 @@ internal fn Search.new(
   puzzle: Puzzle<Item, Step>,
   matches: pure fn(Item, Step) -> Bool,
   foreign: Foreign,
-  may_be_swamped: Bool,
   edit budget: Budget,
 ) -> Search<Item, Step>? {
   proved require puzzle.is_sound()
@@ -55,7 +54,7 @@ internal fn Search.new(
     deadlines: Deadlines.new(puzzle, matches, strays, foreign, edit budget),
     tried: Graph.new(puzzle.scripts.size),
     pending: [graph.start],
-    max_nodes: if may_be_swamped and has_strays_to_waste(puzzle, foreign) {
+    max_nodes: if has_strays_to_waste(puzzle, foreign) {
       2 * puzzle.items.size + patience / (puzzle.scripts.size + move_overhead)
     } else {
       none

@@ -85,7 +85,7 @@ fn read_damaged<Item, Step>(
 }
 
 // Looks for the readings that finish every script. Returns none if there aren't any.
-fn finish_scripts<Item, Step>(
+internal fn finish_scripts<Item, Step>(
   inquiry: Inquiry<Item, Step>,
   matches: pure fn(Item, Step) -> Bool,
   edit left: Budget,

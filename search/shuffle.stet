@@ -1,6 +1,6 @@
 // If a list is a shuffle of its scripts, no reading has fewer faults than those that see every
-// step. The search that `attribute` uses finds them for less than a sweep would, and it can find
-// one of them in a list that's too tangled to settle.
+// step. So either search can find them. The depth-first one usually costs less than a sweep, and it
+// can find one of them in a list that's too tangled to settle.
 
 part proofs/shuffle
 
@@ -9,17 +9,19 @@ import ../damage_rules {
   lost_in_all, owner_of, says, strays_in,
 }
 import ../rules { Owner, share, stray_count }
-import ../untangle { Finding, Reconstruction, is_true_finding_with }
+import ../untangle { Attribution, Finding, Outcome, Reconstruction, is_true_finding_with }
 import ./budget { Budget }
 import ./foreign { Foreign }
+import ./inquiry { Inquiry }
 import ./puzzle { Puzzle, strays_decide_completeness }
-import ./solve { find_shuffle }
-import ./work { work_done }
+import ./solve { find_shuffle, is_verdict }
+import ./work { all_work_done }
 import ./proofs/goal { goal_of }
 import ./proofs/readings {
   all_but_last, follows, one_more_goal, sees_no_more_than_there_is, stays_in_scripts,
 }
 import ./reading { Reading }
+import ./recover { finish_scripts }
 import ./tally { Fates }
 
 // Returns none if the list isn't a shuffle.
@@ -43,7 +45,7 @@ internal fn try_as_shuffle<Item, Step>(
     }
   }
 
-  claim work_done(puzzle.scripts.size) <= budget.spent_since(old budget)
+  claim all_work_done(puzzle.scripts.size) <= budget.spent_since(old budget)
   claim if fails or result is some(:unsettled(_) | :out_of_budget) { Budget.spend failed _ }
 
   spare = try puzzle.spare_items()
@@ -84,6 +86,30 @@ internal fn try_as_shuffle<Item, Step>(
   }
 
   :complete(Reconstruction { reading, candidates: found.candidates, fates })
+}
+
+// Finds a shuffle's readings by a sweep that loses no steps. Returns none if the list isn't a
+// shuffle.
+internal fn sweep_as_shuffle<Item, Step>(
+  puzzle: Puzzle<Item, Step>,
+  matches: pure fn(Item, Step) -> Bool,
+  foreign: Foreign,
+  edit budget: Budget,
+) -> Outcome? {
+  proved require puzzle.is_sound()
+  proved require foreign.are_of(puzzle.items, puzzle.scripts, matches, puzzle.signed)
+  claim if succeeds { is_verdict(puzzle, matches, result) }
+  claim all_work_done(puzzle.scripts.size) <= budget.spent_since(old budget)
+  claim if fails or result is some(:unsettled(_)) { Budget.spend failed _ }
+
+  inquiry = Inquiry { puzzle, max_lost: 0, may_be_unfinished: false, foreign }
+  finding = try finish_scripts(inquiry, matches, edit budget)
+  match take finding {
+    :complete(found) =>
+      :complete(Attribution { owners: found.reading.owners, candidates: found.candidates })
+    :unsettled(reading) => :unsettled(reading.owners)
+    else => never
+  }
 }
 
 // The reading in which each source takes its steps one after another.

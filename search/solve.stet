@@ -10,11 +10,12 @@ import ../untangle {
   Attribution, Outcome, allows_for, are_all_possible_with, readings_are_valid_with,
 }
 import ./budget { Budget, OutOfBudget }
-import ./complete { Search }
+import ./complete { Search, has_strays_to_waste }
 import ./foreign { Foreign, usual_worth }
 import ./longest { longest_reading }
 import ./puzzle { Puzzle }
-import ./work { work_done }
+import ./shuffle { sweep_as_shuffle }
+import ./work { all_work_done, work_done }
 
 pub fn solve<Item, Step: Comparable>(
   items: [Item],
@@ -41,8 +42,8 @@ pub fn solve<Item, Step: Comparable>(
   }
 
   // Without the `if`s, this would also have to be proved at each call on the way.
-  claim if succeeds { work_done(scripts.size) <= units }
-  claim if fails { work_done(scripts.size) <= units }
+  claim if succeeds { all_work_done(scripts.size) <= units }
+  claim if fails { all_work_done(scripts.size) <= units }
 
   claim if fails or result is :out_of_budget | :unsettled(_) { Budget.spend failed _ }
 
@@ -72,10 +73,10 @@ internal fn find_shuffle<Item, Step>(
     foreign.are_of(problem.items, problem.scripts, matches, problem.signed)
   }
 
-  claim work_done(problem.scripts.size) <= left.spent_since(old left)
+  claim all_work_done(problem.scripts.size) <= left.spent_since(old left)
   claim if fails or result is some(:unsettled(_)) { Budget.spend failed _ }
 
-  first_reading = match search_depth_first(problem, matches, foreign, true, edit left) {
+  first_reading = match search_depth_first(problem, matches, foreign, edit left) {
     :over(verdict) => return verdict
     :swamped(owners) => owners
   }
@@ -97,7 +98,6 @@ fn search_depth_first<Item, Step>(
   problem: Puzzle<Item, Step>,
   matches: pure fn(Item, Step) -> Bool,
   foreign: Foreign,
-  may_be_swamped: Bool,
   edit left: Budget,
 ) -> Attempt {
   proved require problem.is_sound()
@@ -110,8 +110,7 @@ fn search_depth_first<Item, Step>(
   claim work_done(problem.scripts.size) <= left.spent_since(old left)
   claim if fails or result is :over(some(:unsettled(_))) { Budget.spend failed _ }
 
-  var search =
-    Search.new(problem, matches, foreign, may_be_swamped, edit left) else return :over(none)
+  var search = Search.new(problem, matches, foreign, edit left) else return :over(none)
   end = search.find_end(matches, edit left) else {
     return if search.is_swamped() { :swamped(none) } else { :over(none) }
   }
@@ -126,7 +125,8 @@ fn search_depth_first<Item, Step>(
   :over(:complete(Attribution { owners, candidates }))
 }
 
-// For a list whose strays swamped the first search. They can't if they're known to be foreign.
+// For a list whose strays swamped the first search. They can't if they're known to be foreign. If
+// they aren't, a sweep costs more for each item, but doesn't try every way to spend them.
 fn search_again<Item, Step>(
   problem: Puzzle<Item, Step>,
   matches: pure fn(Item, Step) -> Bool,
@@ -140,12 +140,16 @@ fn search_again<Item, Step>(
       and foreign.are_of(problem.items, problem.scripts, matches, problem.signed)
   }
 
-  claim work_done(problem.scripts.size) <= left.spent_since(old left)
+  claim all_work_done(problem.scripts.size) <= left.spent_since(old left)
   claim if fails or result is some(:unsettled(_)) { Budget.spend failed _ }
 
   foreign.look(problem, matches, usual_worth, edit left)
-  :over(verdict) = search_depth_first(problem, matches, foreign, false, edit left) else never
-  verdict
+  if not has_strays_to_waste(problem, foreign)
+      and search_depth_first(problem, matches, foreign, edit left) is :over(verdict) {
+    return verdict
+  }
+
+  sweep_as_shuffle(problem, matches, foreign, edit left)
 }
 
 // Whether this is a true `:complete` or `:unsettled`, or is none and the list isn't a shuffle.

@@ -47,7 +47,7 @@ pub spec fn work_done(script_count: Int) -> Int {
     + Progress.covers.calls.size * script_count
 }
 
-// The same, for a list that may be damaged. Its moves make Positions, in either direction.
+// The same, for a function that may sweep. A sweep's moves make Positions, in either direction.
 pub spec fn all_work_done(script_count: Int) -> Int {
   work_done(script_count)
     + (Position.after.calls.size + Position.before.calls.size) * (script_count + 16)

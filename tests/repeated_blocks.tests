@@ -1,6 +1,7 @@
 // Logs in which a batch of lines was sent again.
 
 import random
+import tasks
 import untangle { Owner, StepId }
 import ./logs { Log, distinct_scripts, expect_seen_but_for, scripts_with_oks, shared_script }
 
@@ -81,4 +82,31 @@ test "so is a pool's, or one with lines in common" (seed: u64) {
   for index, line in log.lines[..1000] {
     expect found.candidates[index].has(:stray) == (line.step is none) or line.text == "ok"
   }
+}
+
+test "as the budget grows, such a log keeps its first reading, and its memory stays in proportion" {
+  set_time_limit(120s)
+  var log = Log.in_rounds(distinct_scripts(20, 50))
+  log.repeat(480, 500)
+  var outcomes = List<untangle.Outcome>()
+  for budget in 50_000..5_000_000 by 100_000 {
+    outcomes.push(tasks.isolated(limits: tasks.Limits { memory: 24 * budget }, () => {
+      untangle.attribute(log.lines, log.scripts, (line, step) => line.text == step, 20, budget)
+    }))
+  }
+
+  outcomes.dedup()
+  expect outcomes is [:out_of_budget, :unsettled(owners), :complete(found)]
+    and owners == found.owners
+}
+
+test "a line that's lost from a pool with a repeated block isn't overlooked" {
+  set_time_limit(120s)
+  var log = Log.in_rounds(shared_script(4, 2500), apart: 100)
+  log.repeat(4900, 5000)
+  log.lose(3, 2499)
+  outcome = untangle.attribute(log.lines, log.scripts, (line, step) => line.text == step, 200)
+  expect outcome is :ended_early(partial) and partial.steps_done == [2500, 2500, 2500, 2499]
+  found = log.reconstructed(max_strays: 200, max_lost: 5)
+  expect_seen_but_for(found, List.filled_by(4, source => StepId { source, step: 2499 }))
 }
