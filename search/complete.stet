@@ -8,20 +8,17 @@ import ./budget { Budget }
 import ./deadlines { Deadlines, complete_reading_is_on_time }
 import ./foreign { Foreign }
 import ./graph { Graph, Node }
-import ./puzzle { Progress, Puzzle, move_overhead, reading_can_go_on, strays_decide_completeness }
+import ./patience { Patience }
+import ./puzzle { Progress, Puzzle, reading_can_go_on, strays_decide_completeness }
 import ./twins { order_keeps_reading, twin_can_stand_in }
 import ./work { try_step, work_done }
-
-// A search that tries this many words' worth of nodes, beyond two for each item, is *swamped*. Like
-// the worth of foreign items, it isn't a share of the budget.
-const patience = 1_000_000
 
 pub type Search<Item, Step> {
   puzzle: Puzzle<Item, Step>,
   deadlines: Deadlines,
   tried: Graph,
   pending: List<Node>,  // The nodes whose moves haven't been tried. The last is next.
-  max_nodes: Int?,      // It has no limit if its strays can't be what swamps it.
+  patience: Patience,
 }
 
 // Returns none if the list is too long or too short to have a complete reading.
@@ -54,22 +51,11 @@ internal fn Search.new(
     deadlines: Deadlines.new(puzzle, matches, strays, foreign, edit budget),
     tried: Graph.new(puzzle.scripts.size),
     pending: [graph.start],
-    max_nodes: if has_strays_to_waste(puzzle, foreign) {
-      2 * puzzle.items.size + patience / (puzzle.scripts.size + move_overhead)
-    } else {
-      none
-    },
+    patience: Patience.new(puzzle, foreign),
   }
 }
 
-// Whether the ways to spend the strays that aren't known to be foreign could multiply the search's
-// work many times. One or two can't, except in a pool, where no deadline stops them.
-pub fn has_strays_to_waste<Item, Step>(puzzle: Puzzle<Item, Step>, foreign: Foreign) -> Bool {
-  spare = puzzle.spare_items() else return false
-  spare - foreign.among_first(puzzle.items.size) > if puzzle.twins.has_pool { 0 } else { 2 }
-}
-
-pub fn Search.is_swamped(self) -> Bool { @max_nodes is some(most) and @tried.node_count() > most }
+pub fn Search.is_swamped(self) -> Bool { @patience.is_used_up }
 
 // Searches until it has a complete reading, and returns the node at which they all end. Returns
 // none if there isn't one, or if it's swamped.
@@ -187,6 +173,7 @@ fn Search.try_moves(
 
     next = progress.after(owner)
     if not @deadlines.are_met(next) { continue }
+    if owner is :stray { @patience.count_stray(progress.items_read) }
     if @tried.add_move(node, owner, next) is some(added) { @pending.push(added) }
   }
 }

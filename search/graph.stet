@@ -34,8 +34,6 @@ pub fn Graph.new(script_count: Size) -> Graph {
   Graph { nodes: Set.of([Progress.start(script_count)]), moves_by_item: [] }
 }
 
-pub fn Graph.node_count(self) -> Size { @nodes.size }
-
 internal fn Graph.progress(self, node: Node) -> read Progress {
   proved require node < @size()
   claim result == @at(node)

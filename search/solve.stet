@@ -10,9 +10,10 @@ import ../untangle {
   Attribution, Outcome, allows_for, are_all_possible_with, readings_are_valid_with,
 }
 import ./budget { Budget, OutOfBudget }
-import ./complete { Search, has_strays_to_waste }
+import ./complete { Search }
 import ./foreign { Foreign, usual_worth }
 import ./longest { longest_reading }
+import ./patience { has_strays_to_waste }
 import ./puzzle { Puzzle }
 import ./shuffle { sweep_as_shuffle }
 import ./work { all_work_done, work_done }

@@ -110,3 +110,14 @@ test "a line that's lost from a pool with a repeated block isn't overlooked" {
   found = log.reconstructed(max_strays: 200, max_lost: 5)
   expect_seen_but_for(found, List.filled_by(4, source => StepId { source, step: 2499 }))
 }
+
+// A sweep would need more than the default budget for this.
+test "a few repeated lines don't make the search give up on a log that's only tangled" {
+  set_time_limit(120s)
+  var rng = random.new(1)
+  var log = Log.at_random(scripts_with_oks(10, 1000), edit rng)
+  log.repeat(4997, 5000)
+  log.add_noise(edit rng, 100)
+  found = log.attributed(max_strays: 200)
+  for index, line in log.lines { expect found.candidates[index].has(line.writer()) }
+}
