@@ -1,7 +1,8 @@
 // Noisy logs that stop before their scripts do.
 
+import random
 import untangle { Reconstruction, StepId }
-import ./logs { Log, scripts_with_oks, steps_that_may_be }
+import ./logs { Log, distinct_scripts, scripts_with_oks, steps_that_may_be }
 
 // Expects that foreign lines are certainly strays, that the others are certainly their writers'
 // unless they say "ok", and that these steps are certainly lost and no others may be.
@@ -27,4 +28,43 @@ test "no allowance for lost steps is too much for a noisy log that's cut off" {
     found = log.reconstructed(1000, max_lost, may_be_unfinished: true)
     expect found.candidates == tight.candidates and found.fates == tight.fates
   }
+}
+
+// The first few workers each lose one step. In scripts_with_oks, it's the step after an "ok".
+fn lose_steps(edit log: Log, edit rng: random.Rng, losers: Size) -> List<StepId> {
+  var lost = List<StepId>()
+  for source in 0..losers {
+    step = 10 + 5 * rng.below(log.scripts[source].size / 10) - source
+    log.lose(source, step)
+    lost.push(StepId { source, step })
+  }
+
+  lost
+}
+
+test "any noisy log of about 10,000 lines that's cut off is settled, whatever may be lost" (
+  seed: u64,
+) {
+  set_time_limit(120s)
+  var rng = random.new(seed)
+  workers = 3 + rng.below(3)
+  steps = 10_000 / workers
+  scripts = if rng.below(4) == 0 {
+    distinct_scripts(workers, steps)
+  } else {
+    scripts_with_oks(workers, steps)
+  }
+
+  var log = if rng.below(2) == 0 {
+    Log.in_rounds(scripts)
+  } else {
+    Log.at_random(scripts, edit rng)
+  }
+
+  lost = lose_steps(edit log, edit rng, losers: rng.below(4))
+  log.add_noise(edit rng, rng.below(1200))
+  log.lines.truncate(8000 + rng.below(2000))
+
+  max_lost = lost.size + rng.below(1 << rng.below(12))
+  expect_plain_answer(log, log.reconstructed(1200, max_lost, may_be_unfinished: true), lost)
 }
