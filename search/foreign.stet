@@ -16,8 +16,12 @@ import ./work { first_match, try_step }
 // returned would then depend on the budget.
 pub const usual_worth = 5_000_000
 
+// The most that's spent on guessing how many more there are.
+const worth_of_guess = 2_500_000
+
 // An item usually matches a step near where its source last matched, so those are tried first.
-const distances: [Size; 4] = [1, twin_distance, 64, Size.largest()]
+const near_distances: [Size; 3] = [1, twin_distance, 64]
+const any_distance = Size.largest()
 
 // Twins may be far apart in their script, so each is tried near its own place. Further off than
 // this, they'd mostly repeat each other's work.
@@ -56,16 +60,55 @@ internal fn Foreign.look<Item, Step>(
   for item in @counts.size - 1..puzzle.items.size {
     if @counts[item] > puzzle.max_strays or @spent > worth { break }
     left = budget.left
-    found = is_foreign(puzzle, matches, item, edit @expected, edit budget)
-    @counts.push(@counts[item] + Int(found))
+    has_step = matches_nearby(puzzle, matches, item, edit @expected, edit budget)
+      or matches_within(any_distance, puzzle, matches, item, edit @expected, edit budget)
+    @counts.push(@counts[item] + Int(not has_step))
     @spent += left - budget.left
   }
+}
+
+// How many of the items that haven't been looked at match no step nearby. It's a cheap guess at how
+// many of them are foreign, and is none if even that would cost too much.
+internal fn Foreign.count_suspects<Item, Step>(
+  self,
+  puzzle: Puzzle<Item, Step>,
+  matches: pure fn(Item, Step) -> Bool,
+  edit budget: Budget,
+) -> Size? {
+  proved require puzzle.is_sound() and @are_of(puzzle.items, puzzle.scripts, matches, puzzle.signed)
+  claim try_step.calls.size <= budget.spent_since(old budget)
+
+  at_start = budget.left
+  strays_left = puzzle.max_strays - @among_first(puzzle.items.size)
+  var expected = copy @expected, suspects: Size = 0
+  for item in @counts.size - 1..puzzle.items.size {
+    if suspects > strays_left { break }
+    if at_start - budget.left > worth_of_guess { return none }
+    if not matches_nearby(puzzle, matches, item, edit expected, edit budget) { suspects += 1 }
+  }
+
+  suspects
+}
+
+// About what it costs to show that an item is foreign.
+internal fn price_of_foreign<Item, Step>(puzzle: Puzzle<Item, Step>) -> Int {
+  proved require puzzle.is_sound()
+
+  var price = 0
+  for source, script in puzzle.scripts {
+    nearby = min(script.size, 2 * near_distances[2])
+    if puzzle.twins.first_of(source) == source {
+      price = price.saturating_add(nearby + script.size)
+    }
+  }
+
+  price
 }
 
 // How many of the list's first items are known to be foreign.
 pub fn Foreign.among_first(self, items: Size) -> Size { @counts[min(items, @counts.size - 1)] }
 
-fn is_foreign<Item, Step>(
+fn matches_nearby<Item, Step>(
   puzzle: Puzzle<Item, Step>,
   matches: pure fn(Item, Step) -> Bool,
   item: Size,
@@ -75,32 +118,46 @@ fn is_foreign<Item, Step>(
   proved require puzzle.is_sound() and item < puzzle.items.size
   proved require are_steps(expected, puzzle.scripts.size)
   claim are_steps(expected, puzzle.scripts.size)
-  claim if succeeds and result {
+  claim try_step.calls.size <= budget.spent_since(old budget)
+
+  for distance in near_distances {
+    if matches_within(distance, puzzle, matches, item, edit expected, edit budget) { return true }
+  }
+
+  false
+}
+
+// Whether an item matches a step within a distance of one that's expected. If so, the step after it
+// is expected next.
+fn matches_within<Item, Step>(
+  distance: Size,
+  puzzle: Puzzle<Item, Step>,
+  matches: pure fn(Item, Step) -> Bool,
+  item: Size,
+  edit expected: List<Size>,
+  edit budget: Budget,
+) -> Bool {
+  proved require puzzle.is_sound() and item < puzzle.items.size
+  proved require are_steps(expected, puzzle.scripts.size)
+  claim are_steps(expected, puzzle.scripts.size)
+  claim if succeeds and not result and distance == any_distance {
     fits_none(puzzle.items, puzzle.scripts, matches, puzzle.signed, item)
   }
 
   claim try_step.calls.size <= budget.spent_since(old budget)
 
-  for distance in distances {
-    invariant try_step.calls.size <= budget.spent_since(old budget)
-
-    budget.spend(puzzle.scripts.size + 1)
-    for source, script in puzzle.scripts {
-      if distance > twin_distance and puzzle.twins.first_of(source) != source { continue }
-      if puzzle.is_signed_by_other(item, source) { continue }
-      start = max(expected[source] + 1 - distance, 0)
-      end = min(expected[source] + distance, script.size)
-      step = first_match(matches, puzzle.items[item], script, start, end, edit budget) else continue
-      writer = if distance > twin_distance {
-        puzzle.twins.nearest_before(expected, source, step)
-      } else {
-        source
-      }
-
-      expected[writer] = step + 1
-      return false
-    }
+  budget.spend(puzzle.scripts.size + 1)
+  is_for_group = distance > twin_distance
+  for source, script in puzzle.scripts {
+    if is_for_group and puzzle.twins.first_of(source) != source { continue }
+    if puzzle.is_signed_by_other(item, source) { continue }
+    start = max(expected[source] + 1 - distance, 0)
+    end = min(expected[source] + distance, script.size)
+    step = first_match(matches, puzzle.items[item], script, start, end, edit budget) else continue
+    writer = if is_for_group { puzzle.twins.nearest_before(expected, source, step) } else { source }
+    expected[writer] = step + 1
+    return true
   }
 
-  true
+  false
 }

@@ -8,7 +8,7 @@ import ../rules { Signatures }
 import ../untangle { Finding, Reconstruction, is_spelled_out, is_true_finding_with }
 import ./budget { Budget, OutOfBudget }
 import ./comparable { Comparable }
-import ./foreign { Foreign, usual_worth }
+import ./foreign { Foreign, price_of_foreign, usual_worth }
 import ./puzzle { Puzzle }
 import ./work { all_work_done }
 import ./deepening {
@@ -28,6 +28,9 @@ import ./reading { Reading }
 import ./shuffle { try_as_shuffle }
 import ./sweep { Sweep, layers_are_placed, met_goal_is_covered, trail_is_reading }
 import ./ties { is_beyond, is_evident, is_goal, shows, tally_readings }
+
+// What's left of the default budget after the usual look for foreign items and a guess at the rest.
+const room_for_foreign = 13_500_000
 
 pub fn recover<Item, Step: Comparable>(
   items: [Item],
@@ -56,17 +59,33 @@ pub fn recover<Item, Step: Comparable>(
   if puzzle.is_noisy_pool() { foreign.look(puzzle, matches, usual_worth, edit left) }
   if try_as_shuffle(puzzle, matches, edit foreign, edit left) is some(finding) { return finding }
 
-  foreign.look(puzzle, matches, worth_of_foreign(puzzle, choices), edit left)
+  foreign.look(puzzle, matches, usual_worth, edit left)
+  if may_be_unfinished {
+    suspects = foreign.count_suspects(puzzle, matches, edit left)
+    foreign.look(puzzle, matches, worth_of_foreign(puzzle, max_lost, suspects), edit left)
+  }
+
   read_damaged(Inquiry { puzzle, max_lost, may_be_unfinished, foreign }, matches, edit left)
 }
 
 // If scripts may be unfinished, the number of items says nothing about how many steps were lost. So
-// a sweep has to allow for one in place of each stray that isn't known to be foreign, and could end
-// up trying each item against max_lost more steps of every script.
-fn worth_of_foreign<Item, Step>(puzzle: Puzzle<Item, Step>, choices: Choices) -> Int {
-  if not choices.may_be_unfinished { return usual_worth }
-  tries = puzzle.items.size.saturating_mul(puzzle.scripts.size).saturating_mul(choices.max_lost)
-  max(tries, usual_worth)
+// a sweep has to allow for one in place of each stray that isn't known to be foreign. It could end
+// up trying each item against max_lost more steps of every script, and many times over if they have
+// lines in common. Leaving a few suspects is nearly as bad as leaving them all.
+fn worth_of_foreign<Item, Step>(
+  puzzle: Puzzle<Item, Step>,
+  max_lost: Size,
+  suspects: Size?,
+) -> Int {
+  proved require puzzle.is_sound()
+
+  tries = puzzle.items.size.saturating_mul(puzzle.scripts.size).saturating_mul(max_lost)
+  count = suspects else return tries
+
+  // This is what the default budget can spare, with enough kept for a few sweeps.
+  to_spare = room_for_foreign - puzzle.items.size.saturating_mul(27 * puzzle.scripts.size + 120)
+  price = price_of_foreign(puzzle).saturating_mul(count)
+  if 0 < price <= max(tries, to_spare) { Int.max_value() } else { 0 }
 }
 
 // Answers for a list that isn't a shuffle.
