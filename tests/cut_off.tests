@@ -1,7 +1,7 @@
 // Noisy logs that stop before their scripts do.
 
 import random
-import untangle { Reconstruction, StepId }
+import untangle { Fates, Reconstruction, StepId }
 import ./logs { Log, distinct_scripts, scripts_with_oks, steps_that_may_be }
 
 // Expects that foreign lines are certainly strays, that the others are certainly their writers'
@@ -67,4 +67,16 @@ test "any noisy log of about 10,000 lines that's cut off is settled, whatever ma
 
   max_lost = lost.size + rng.below(1 << rng.below(12))
   expect_plain_answer(log, log.reconstructed(1200, max_lost, may_be_unfinished: true), lost)
+}
+
+test "a long log that ends in a stack trace is settled" {
+  set_time_limit(120s)
+  var log = Log.in_rounds(distinct_scripts(4, 25_000))
+  log.lines.truncate(60_000)
+  for _ in 0..200 { log.add_foreign(log.lines.size) }
+  found = log.reconstructed(max_strays: 200, max_lost: each(0, 5), may_be_unfinished: true)
+  expect_plain_answer(log, found, [])
+  fates =
+    List.filled(15_000, Fates { seen: true }) + List.filled(10_000, Fates { not_reached: true })
+  expect found.fates == List.filled(4, fates)
 }
