@@ -2,7 +2,7 @@
 
 import random
 import untangle { Fates, Reconstruction, StepId }
-import ./logs { Log, distinct_scripts, scripts_with_oks, steps_that_may_be }
+import ./logs { Line, Log, distinct_scripts, scripts_with_oks, steps_that_may_be }
 
 // Expects that foreign lines are certainly strays, that the others are certainly their writers'
 // unless they say "ok", and that these steps are certainly lost and no others may be.
@@ -79,4 +79,20 @@ test "a long log that ends in a stack trace is settled" {
   fates =
     List.filled(15_000, Fates { seen: true }) + List.filled(10_000, Fates { not_reached: true })
   expect found.fates == List.filled(4, fates)
+}
+
+test "any log of about 60,000 lines is settled, wherever its stack trace comes" (seed: u64) {
+  set_time_limit(120s)
+  var rng = random.new(seed)
+  workers = 2 + rng.below(3)
+  var log = Log.at_random(distinct_scripts(workers, 100_000 / workers), edit rng)
+  lost = lose_steps(edit log, edit rng, losers: rng.below(3))
+  log.lines.truncate(55_000 + rng.below(10_000))
+
+  // Most come at the end, or just before a few last lines.
+  at = log.lines.size - rng.below(min(1 << rng.below(20), log.lines.size))
+  trace_lines = List.filled(1 + rng.below(1000), Line { text: "at main", step: none })
+  log.lines = log.lines[..at] + trace_lines + log.lines[at..]
+  found = log.reconstructed(max_strays: 1000, max_lost: 5, may_be_unfinished: true)
+  expect_plain_answer(log, found, lost)
 }
