@@ -59,10 +59,12 @@ internal fn finishing_sweep<Item, Step>(
   }
 }
 
-// Returns a sweep of as many items as any reading explains, whether or not the scripts finish.
+// Returns a sweep of as many items as any reading explains, whether or not the scripts finish. The
+// suspects are a guess at how many items are foreign, apart from those that are known to be.
 internal fn longest_sweep<Item, Step>(
   inquiry: Inquiry<Item, Step>,
   matches: pure fn(Item, Step) -> Bool,
+  suspects: Size,
   edit budget: Budget,
 ) -> Sweep {
   proved require inquiry.is_sound(matches)
@@ -80,7 +82,10 @@ internal fn longest_sweep<Item, Step>(
   // This many already lets any item be a stray or any step be lost, so doubling it would save
   // little.
   plenty = puzzle.items.size + (puzzle.scripts.map(script => script.size).max() else 0)
-  var faults = 0
+
+  // A sweep that fails near the end of a long list has cost as much as one that doesn't. So the
+  // first allows for the suspects, and for a few other faults too.
+  var faults = if suspects == 0 { 0 } else { min(suspects + suspects / 8 + 8, most) }
   loop {
     invariant all_work_done(inquiry.puzzle.scripts.size) <= budget.spent_since(old budget)
     decreases most - faults

@@ -67,27 +67,29 @@ internal fn Foreign.look<Item, Step>(
   }
 }
 
-// How many of the items that haven't been looked at match no step nearby. It's a cheap guess at how
-// many of them are foreign, and is none if even that would cost too much.
+// The items that haven't been looked at, and match no step nearby. They're a cheap guess at the
+// rest of the foreign ones. If even that costs too much, the count stops short.
+pub data Suspects { count: Size, are_all: Bool }
+
 internal fn Foreign.count_suspects<Item, Step>(
   self,
   puzzle: Puzzle<Item, Step>,
   matches: pure fn(Item, Step) -> Bool,
   edit budget: Budget,
-) -> Size? {
+) -> Suspects {
   proved require puzzle.is_sound() and @are_of(puzzle.items, puzzle.scripts, matches, puzzle.signed)
   claim try_step.calls.size <= budget.spent_since(old budget)
 
   at_start = budget.left
   strays_left = puzzle.max_strays - @among_first(puzzle.items.size)
-  var expected = copy @expected, suspects: Size = 0
+  var expected = copy @expected, count: Size = 0
   for item in @counts.size - 1..puzzle.items.size {
-    if suspects > strays_left { break }
-    if at_start - budget.left > worth_of_guess { return none }
-    if not matches_nearby(puzzle, matches, item, edit expected, edit budget) { suspects += 1 }
+    if count > strays_left { break }
+    if at_start - budget.left > worth_of_guess { return Suspects { count, are_all: false } }
+    if not matches_nearby(puzzle, matches, item, edit expected, edit budget) { count += 1 }
   }
 
-  suspects
+  Suspects { count, are_all: true }
 }
 
 // About what it costs to show that an item is foreign.

@@ -8,7 +8,7 @@ import ../rules { Signatures }
 import ../untangle { Finding, Reconstruction, is_spelled_out, is_true_finding_with }
 import ./budget { Budget, OutOfBudget }
 import ./comparable { Comparable }
-import ./foreign { Foreign, price_of_foreign, usual_worth }
+import ./foreign { Foreign, Suspects, price_of_foreign, usual_worth }
 import ./puzzle { Puzzle }
 import ./work { all_work_done }
 import ./deepening {
@@ -51,8 +51,7 @@ pub fn recover<Item, Step: Comparable>(
   claim if fails or result is :out_of_budget | :unsettled(_) { Budget.spend failed _ }
 
   var left = Budget.new(units)
-  Choices { max_strays, max_lost, may_be_unfinished } = choices
-  puzzle = Puzzle.new(items, scripts, max_strays, signed, edit left)
+  puzzle = Puzzle.new(items, scripts, choices.max_strays, signed, edit left)
 
   // Looking for foreign items can cost a lot, so a shuffle only pays for it if it has to.
   var foreign = Foreign.unknown(scripts.size)
@@ -60,12 +59,40 @@ pub fn recover<Item, Step: Comparable>(
   if try_as_shuffle(puzzle, matches, edit foreign, edit left) is some(finding) { return finding }
 
   foreign.look(puzzle, matches, usual_worth, edit left)
-  if may_be_unfinished {
-    suspects = foreign.count_suspects(puzzle, matches, edit left)
-    foreign.look(puzzle, matches, worth_of_foreign(puzzle, max_lost, suspects), edit left)
+  read_damaged(puzzle, matches, choices, foreign, edit left)
+}
+
+// Answers for a list that isn't a shuffle.
+fn read_damaged<Item, Step>(
+  puzzle: Puzzle<Item, Step>,
+  matches: pure fn(Item, Step) -> Bool,
+  choices: Choices,
+  take foreign: Foreign,
+  edit left: Budget,
+) -> Finding {
+  proved require puzzle.is_sound() and puzzle.max_strays == choices.max_strays
+  proved require foreign.are_of(puzzle.items, puzzle.scripts, matches, puzzle.signed)
+  claim if succeeds {
+    is_true_finding_with(puzzle.items, puzzle.scripts, matches, choices, result, puzzle.signed)
   }
 
-  read_damaged(Inquiry { puzzle, max_lost, may_be_unfinished, foreign }, matches, edit left)
+  claim all_work_done(puzzle.scripts.size) <= left.spent_since(old left)
+  claim if fails or result is :unsettled(_) | :out_of_budget { Budget.spend failed _ }
+
+  Choices { max_lost, may_be_unfinished, .. } = choices
+  var inquiry = Inquiry { puzzle, max_lost, may_be_unfinished, foreign }
+  if not may_be_unfinished and finish_scripts(inquiry, matches, edit left) is some(finding) {
+    return finding
+  }
+
+  suspects = inquiry.foreign.count_suspects(puzzle, matches, edit left)
+  worth = if may_be_unfinished { worth_of_foreign(puzzle, max_lost, suspects) } else { 0 }
+  if worth <= usual_worth {
+    return read_furthest(inquiry, matches, suspects.count, edit left)
+  }
+
+  inquiry.foreign.look(puzzle, matches, worth, edit left)
+  read_furthest(inquiry, matches, 0, edit left)
 }
 
 // If scripts may be unfinished, the number of items says nothing about how many steps were lost. So
@@ -75,32 +102,17 @@ pub fn recover<Item, Step: Comparable>(
 fn worth_of_foreign<Item, Step>(
   puzzle: Puzzle<Item, Step>,
   max_lost: Size,
-  suspects: Size?,
+  suspects: Suspects,
 ) -> Int {
   proved require puzzle.is_sound()
 
   tries = puzzle.items.size.saturating_mul(puzzle.scripts.size).saturating_mul(max_lost)
-  count = suspects else return tries
+  if not suspects.are_all { return tries }
 
   // This is what the default budget can spare, with enough kept for a few sweeps.
   to_spare = room_for_foreign - puzzle.items.size.saturating_mul(27 * puzzle.scripts.size + 120)
-  price = price_of_foreign(puzzle).saturating_mul(count)
+  price = price_of_foreign(puzzle).saturating_mul(suspects.count)
   if 0 < price <= max(tries, to_spare) { Int.max_value() } else { 0 }
-}
-
-// Answers for a list that isn't a shuffle.
-fn read_damaged<Item, Step>(
-  inquiry: Inquiry<Item, Step>,
-  matches: pure fn(Item, Step) -> Bool,
-  edit left: Budget,
-) -> Finding {
-  proved require inquiry.is_sound(matches)
-  claim if succeeds { inquiry.bears_out(matches, result) }
-  claim all_work_done(inquiry.puzzle.scripts.size) <= left.spent_since(old left)
-  claim if fails or result is :unsettled(_) | :out_of_budget { Budget.spend failed _ }
-
-  if inquiry.may_be_unfinished { return read_furthest(inquiry, matches, edit left) }
-  finish_scripts(inquiry, matches, edit left) else read_furthest(inquiry, matches, edit left)
 }
 
 // Looks for the readings that finish every script. Returns none if there aren't any.
@@ -135,6 +147,7 @@ internal fn finish_scripts<Item, Step>(
 fn read_furthest<Item, Step>(
   inquiry: Inquiry<Item, Step>,
   matches: pure fn(Item, Step) -> Bool,
+  suspects: Size,
   edit left: Budget,
 ) -> Finding {
   proved require inquiry.is_sound(matches)
@@ -145,7 +158,7 @@ fn read_furthest<Item, Step>(
   claim all_work_done(inquiry.puzzle.scripts.size) <= left.spent_since(old left)
   claim if fails or result is :unsettled(_) | :out_of_budget { Budget.spend failed _ }
 
-  sweep = longest_sweep(inquiry, matches, edit left)
+  sweep = longest_sweep(inquiry, matches, suspects, edit left)
   explained = sweep.items_read()
   proof layers_are_placed(sweep, inquiry, matches, explained)
   proof trail_is_reading(sweep, inquiry, matches, explained, 0)
