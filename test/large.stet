@@ -104,6 +104,19 @@ fn run_signed() {
   finding = timed_damaged("200,000 signed and one lost", lines, four, signed: writers)
   verify(lost_only(finding, 1, 25_000))
 
+  // This takes nearly all of the budget.
+  pair = List.filled_by(4, worker => List.filled_by(90_000, step => 4 * step + max(worker, 1)))
+  rounds = List.filled_by(360_000, index => pair[index % 4][index / 4]) + [-1]
+  plain = timed("360,000 with twins and a stray", rounds, pair, 1)
+  outside: Signatures = Map.of_pairs([(rounds.size, 0)])
+  verify(timed("the same, with a signature outside it", rounds, pair, 1, outside) == plain)
+  verify(
+    plain is :complete(found)
+      and found.uncertain_items()
+        == long[..360_000].filter(index => index % 4 < 2).map(index => Size(index))
+      and found.certain_owner(360_000) == :stray
+  )
+
   unlisted: Signatures = Map.of(List.filled_by(5_000_000, index => index), index => (index, index))
   zeros = List.filled(unlisted.size, 0)
   verify(timed("5,000,000 signers", zeros, pool, signed: unlisted) is :out_of_budget)

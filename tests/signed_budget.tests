@@ -32,3 +32,17 @@ test "signatures take no more than 24 bytes for each unit, however many there ar
 
   expect outcome == :out_of_budget and finding == :out_of_budget
 }
+
+test "a signature for an item that isn't there changes no answer, on any budget" {
+  set_time_limit(120s)
+  (listed, expected) = each((0, "complete [01][01]-"), (1, "complete 10-"))
+  signed = [(0, 1)].first_items(listed)
+  with_more = signed + [(each(3, -1), 0)]
+  expect untangled("aax", ["a", "a"], 1, 1000, with_more) == expected
+  for budget in 0..=1000 {
+    expect untangled("aax", ["a", "a"], 1, budget, with_more)
+      == untangled("aax", ["a", "a"], 1, budget, signed)
+    expect reconstructed("aax", ["a", "a"], 1, budget: budget, signed: with_more)
+      == reconstructed("aax", ["a", "a"], 1, budget: budget, signed: signed)
+  }
+}
