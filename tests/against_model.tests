@@ -162,6 +162,22 @@ pub fn random_signatures(
   signed
 }
 
+// Some signatures for items that aren't in the list, and then those that are.
+pub fn with_outside_signatures(
+  edit rng: random.Rng,
+  signed: Map<Int, Int>,
+  item_count: Int,
+) -> Map<Int, Int> {
+  var all = Map<Int, Int>()
+  for _ in 0..1 + rng.below(4) {
+    all[if rng.below(2) == 0 { -1 - rng.below(3) } else { item_count + rng.below(3) }] =
+      rng.below(5) - 1
+  }
+
+  for item, signer in signed { all[item] = signer }
+  all
+}
+
 fn random_signed_case(edit rng: random.Rng) -> Case {
   case = random_case(edit rng)
   Case { ..case, signed: random_signatures(edit rng, case.items, case.scripts) }
@@ -191,4 +207,13 @@ fn expect_same_on_smaller_budgets(case: Case) {
 
     budget += 1 + budget / 20
   }
+}
+
+test "signatures outside the list change no outcome, whatever the budget" (seed: u64) {
+  set_time_limit(120s)
+  var rng = random.new(seed)
+  var case = if rng.below(2) == 0 { random_case(edit rng) } else { random_signed_case(edit rng) }
+  case.signed.retain((item, _) => 0 <= item < case.items.size)
+  other = Case { ..case, signed: with_outside_signatures(edit rng, case.signed, case.items.size) }
+  for budget in 0..1000 { expect outcome_of(other, budget) == outcome_of(case, budget) }
 }

@@ -1,6 +1,8 @@
 import random
 import untangle { Fate, Finding, Owner, Reading, Reconstruction, StepId }
-import ./against_model { all_signatures, binary_lists, random_case, random_signatures }
+import ./against_model {
+  all_signatures, binary_lists, random_case, random_signatures, with_outside_signatures,
+}
 import ./damage_model { Damaged }
 import ./model { Case }
 
@@ -176,4 +178,22 @@ test "a shuffle keeps its candidates and has every step seen, whatever is chosen
   :complete(found) = finding_of(case) else panic("not complete")
   expect found.candidates == before.candidates
   expect case.steps().all(id => found.certain_fate(id.source, id.step) == :seen)
+}
+
+test "signatures outside the list change no finding, whatever the budget" (seed: u64) {
+  set_time_limit(120s)
+  var rng = random.new(seed)
+  var case = if rng.below(2) == 0 {
+    random_damage(edit rng)
+  } else {
+    random_signed_damage(edit rng)
+  }
+
+  case.signed.retain((item, _) => 0 <= item < case.items.size)
+  other = Damaged {
+    ..case,
+    signed: with_outside_signatures(edit rng, case.signed, case.items.size),
+  }
+
+  for budget in 0..1000 { expect finding_of(other, budget) == finding_of(case, budget) }
 }
