@@ -21,7 +21,9 @@ pub data Puzzle<Item, Step> {
   items: [Item],
   scripts: [List<Step>],
   max_strays: Size,
+  // This may have items that aren't in the list, so only ever look an item up in it.
   signed: read Signatures,
+  has_signed_item: Bool,
   twins: Twins,
 }
 
@@ -33,8 +35,7 @@ pub fn Puzzle.new<Item, Step: Comparable>(
   edit budget: Budget,
 ) -> Puzzle<Item, Step> {
   claim if succeeds {
-    result.is_sound()
-      and identical(result, Puzzle { items, scripts, max_strays, signed, twins: result.twins })
+    result.is_sound() and identical(result, Puzzle { ..result, items, scripts, max_strays, signed })
   }
 
   claim comparisons() <= budget.spent_since(old budget)
@@ -45,11 +46,13 @@ pub fn Puzzle.new<Item, Step: Comparable>(
       if 0 <= done < items.size and not _rest.has(done) { signers.has(signer) }
     }
 
+    if item < 0 or item >= items.size { continue }
     budget.spend(signature_price)
-    if 0 <= item < items.size { signers.add(source) }
+    signers.add(source)
   }
 
-  Puzzle { items, scripts, max_strays, signed, twins: Twins.new(scripts, signers, edit budget) }
+  twins = Twins.new(scripts, signers, edit budget)
+  Puzzle { items, scripts, max_strays, signed, has_signed_item: not signers.is_empty(), twins }
 }
 
 // Whether an item was signed by some source other than this one.

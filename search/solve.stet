@@ -53,7 +53,7 @@ pub fn solve<Item, Step: Comparable>(
 
   // Signatures make a pool so costly to search that it's better not to wait until that's swamped.
   var foreign = Foreign.unknown(scripts.size)
-  if not signed.is_empty() and problem.is_noisy_pool() {
+  if problem.has_signed_item and problem.is_noisy_pool() {
     foreign.look(problem, matches, usual_worth, edit left)
   }
 
