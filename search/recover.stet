@@ -17,9 +17,10 @@ import ./deepening {
 }
 import ./inquiry { Inquiry }
 import ./position { Position }
-import ./proofs/goal { behind_covers, cover_saves_faults, goal_of }
+import ./proofs/goal { cover_saves_faults, goal_of }
 import ./proofs/readings {
-  follows, meets, seen_is_through, sees_no_more_than_there_is, stays_in_scripts,
+  follows, is_tight, meets, met_goal_is_served, seen_is_through, sees_no_more_than_there_is, serves,
+  stays_in_scripts,
 }
 import ./proofs/trades {
   has_tidy_copy, hints, is_tidy_copy, resembles, swap_keeps_reading, swap_resembles, swapped,
@@ -122,7 +123,10 @@ internal fn finish_scripts<Item, Step>(
   edit left: Budget,
 ) -> Finding? {
   proved require inquiry.is_sound(matches) and not inquiry.may_be_unfinished
-  claim if succeeds and result is some(finding) { inquiry.bears_out(matches, finding) }
+  claim if succeeds and result is some(finding) {
+    finding is :complete(_) | :unsettled(_) and inquiry.bears_out(matches, finding)
+  }
+
   claim if succeeds and result is none {
     every reading: List<StepId?> { not inquiry.has_complete(matches, reading) }
   }
@@ -184,10 +188,10 @@ fn settle<Item, Step>(
   edit left: Budget,
 ) -> Finding {
   proved require sweep.is_of(inquiry, matches) and sweep.items_read() == inquiry.puzzle.items.size
-  proved require every end in ends { is_goal(inquiry, sweep, end, sweep.items_read()) }
+  proved require every end in ends { is_goal(inquiry, matches, sweep, end, sweep.items_read()) }
   proved require are_valid_ends(inquiry, matches, ends)
   proved require inquiry.bears_out(matches, :unsettled(reading))
-  claim inquiry.bears_out(matches, result)
+  claim result is :complete(_) | :unsettled(_) and inquiry.bears_out(matches, result)
   claim all_work_done(inquiry.puzzle.scripts.size) <= left.spent_since(old left)
   claim if result is :unsettled(_) | :out_of_budget { Budget.spend failed _ }
 

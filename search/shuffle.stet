@@ -103,7 +103,9 @@ internal fn sweep_as_shuffle<Item, Step>(
   claim if fails or result is some(:unsettled(_)) { Budget.spend failed _ }
 
   inquiry = Inquiry { puzzle, max_lost: 0, may_be_unfinished: false, foreign }
+  proof shuffle_is_complete(inquiry, matches)
   finding = try finish_scripts(inquiry, matches, edit budget)
+  proof finding_is_verdict(inquiry, matches, finding)
   match take finding {
     :complete(found) =>
       :complete(Attribution { owners: found.reading.owners, candidates: found.candidates })

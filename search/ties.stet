@@ -10,24 +10,31 @@
 
 part proofs/ties
 
-import ../damage_rules { Fact, StepId, is_seen, owner_of }
+import ../damage_rules { Fact, Fate, StepId, got_through, is_seen, owner_of }
 import ./budget { Budget }
 import ./puzzle { Puzzle }
 import ./work { all_work_done, try_step }
 import ./inquiry { Inquiry }
 import ./position { Position, move_overhead }
-import ./proofs/goal { Goal, cover_saves_faults }
+import ./proofs/goal {
+  Goal, advance_keeps_cover, advanced_covers, behind_covers, cover_goes_back, cover_saves_faults,
+  covers_in_turn, goal_of,
+}
 import ./proofs/readings {
-  all_but_last, cover_meets_goal, meets, one_more, one_more_follows, seen_is_through, trimmed,
+  advance_is_reached, all_but_last, continued, cover_meets_goal, explains, has_no_stray_to_spare,
+  is_tight, meets, met_goal_is_served, one_more, one_more_follows, one_more_goal, seen_is_through,
+  serves, serving_goes_on, trimmed,
 }
 import ./proofs/trades {
-  is_way_back, last_move, partner, rest_of, swap_keeps_seen, take_back, way_back_keeps_order,
+  is_way_back, last_move, partner, rest_of, swap_keeps_reading, swap_keeps_seen, swap_keeps_serving,
+  swapped, way_back_keeps_order, way_back_keeps_tight,
 }
 import ./sweep {
   Node, Sweep, is_covered_by, is_placed, layers_are_placed, met_goal_is_covered, trail_is_reading,
   way_back_keeps_limits,
 }
 import ./tally { Tally, is_fate_fact, is_owner_fact }
+import ./twins { earlier_twin_has_room }
 
 internal fn tally_readings<Item, Step>(
   inquiry: Inquiry<Item, Step>,
@@ -37,7 +44,7 @@ internal fn tally_readings<Item, Step>(
   edit budget: Budget,
 ) -> Tally {
   proved require sweep.is_of(inquiry, matches) and sweep.items_read() == inquiry.puzzle.items.size
-  proved require every end in ends { is_goal(inquiry, sweep, end, sweep.items_read()) }
+  proved require every end in ends { is_goal(inquiry, matches, sweep, end, sweep.items_read()) }
   claim if succeeds {
     result.fits(inquiry.puzzle) and every fact: Fact {
       result.has(inquiry.puzzle, fact) == any end in ends {
@@ -65,7 +72,8 @@ internal fn tally_readings<Item, Step>(
   spec at_ends = tally
   for item in reverse 0..puzzle.items.size {
     invariant all_work_done(inquiry.puzzle.scripts.size) <= budget.spent_since(old budget)
-    invariant tally.fits(puzzle) and every goal in goals { is_goal(inquiry, sweep, goal, item) }
+    invariant tally.fits(puzzle)
+      and every goal in goals { is_goal(inquiry, matches, sweep, goal, item) }
     invariant every fact: Fact {
       is_known(puzzle, matches, tally, goals, fact)
         == is_known(puzzle, matches, at_ends, ends, fact)
@@ -160,9 +168,10 @@ fn go_back<Item, Step>(
 ) -> List<Position> {
   proved require sweep.is_of(inquiry, matches) and item < sweep.items_read()
   proved require tally.fits(inquiry.puzzle)
-  proved require every goal in goals { is_goal(inquiry, sweep, goal, item + 1) }
+  proved require every goal in goals { is_goal(inquiry, matches, sweep, goal, item + 1) }
   claim if succeeds {
-    tally.fits(inquiry.puzzle) and every goal in result { is_goal(inquiry, sweep, goal, item) }
+    tally.fits(inquiry.puzzle)
+      and every goal in result { is_goal(inquiry, matches, sweep, goal, item) }
   }
 
   claim if succeeds {
@@ -177,7 +186,7 @@ fn go_back<Item, Step>(
   var earlier = Set<Position>()
   for index, goal in goals {
     invariant all_work_done(inquiry.puzzle.scripts.size) <= budget.spent_since(old budget)
-    invariant every before in earlier.keys() { is_goal(inquiry, sweep, before, item) }
+    invariant every before in earlier.keys() { is_goal(inquiry, matches, sweep, before, item) }
 
     // Whatever was to be found from the goals that are done is tallied, or left to an earlier one.
     invariant tally.fits(inquiry.puzzle) and every fact: Fact {
@@ -188,14 +197,26 @@ fn go_back<Item, Step>(
     go_back_from(inquiry, matches, sweep, goal, edit earlier, edit tally, edit budget)
   }
 
-  loosest_of(earlier.keys(), edit budget)
+  loosest = loosest_of(earlier.keys(), edit budget)
+  proof loosest_keep_evidence(inquiry.puzzle, matches, tally, loosest, earlier.keys())
+  loosest
 }
 
 // Leaves out each goal that covers another, since whatever covers it covers that one too.
 fn loosest_of(take goals: List<Position>, edit budget: Budget) -> List<Position> {
+  spec sources = if (old goals).first() is some(first) { first.steps_done.size } else { 0 }
+  proved require every goal in goals { goal.is_level_with(goals[0]) }
+  claim if succeeds { stand_for(result, old goals) }
+  claim Position.covers.calls.size * sources <= budget.spent_since(old budget)
+
   goals.sort_by(goal => -goal.faults())
+  spec sorted = goals
   var kept = List<Position>()
-  for goal in take goals {
+  for index, goal in take goals {
+    invariant Position.covers.calls.size * sources <= budget.spent_since(old budget)
+    invariant stand_for(kept, sorted[..index])
+
+    proof behind_covers(goal.goal(), goal.goal())
     if not covers_one_of(goal, kept, edit budget) { kept.push(goal) }
   }
 
@@ -204,6 +225,13 @@ fn loosest_of(take goals: List<Position>, edit budget: Budget) -> List<Position>
 
 // A goal can only cover those with more faults, and they come first.
 fn covers_one_of(goal: Position, others: [Position], edit budget: Budget) -> Bool {
+  proved require every other in others { goal.is_level_with(other) }
+  claim if succeeds and result {
+    any other in others { goal.goal().covers(other.goal()) }
+  }
+
+  claim Position.covers.calls.size * goal.steps_done.size <= budget.spent_since(old budget)
+
   for other in others {
     if other.faults() <= goal.faults() { break }
     budget.spend(goal.steps_done.size)
@@ -223,14 +251,16 @@ fn go_back_from<Item, Step>(
   edit budget: Budget,
 ) {
   proved require sweep.is_of(inquiry, matches) and 0 < goal.items_read <= sweep.items_read()
-  proved require tally.fits(inquiry.puzzle) and is_goal(inquiry, sweep, goal, goal.items_read)
+  proved require tally.fits(inquiry.puzzle)
+    and is_goal(inquiry, matches, sweep, goal, goal.items_read)
   proved require every before in earlier.keys() {
-    is_goal(inquiry, sweep, before, goal.items_read - 1)
+    is_goal(inquiry, matches, sweep, before, goal.items_read - 1)
   }
 
   claim if succeeds {
-    tally.fits(inquiry.puzzle)
-      and every before in earlier.keys() { is_goal(inquiry, sweep, before, goal.items_read - 1) }
+    tally.fits(inquiry.puzzle) and every before in earlier.keys() {
+      is_goal(inquiry, matches, sweep, before, goal.items_read - 1)
+    }
   }
 
   claim if succeeds {
@@ -251,7 +281,7 @@ fn go_back_from<Item, Step>(
     invariant all_work_done(inquiry.puzzle.scripts.size) <= budget.spent_since(old budget)
     invariant tally.fits(puzzle)
     invariant every before in earlier.keys() {
-      is_goal(inquiry, sweep, before, goal.items_read - 1)
+      is_goal(inquiry, matches, sweep, before, goal.items_read - 1)
     }
 
     invariant every fact: Fact {
@@ -265,6 +295,7 @@ fn go_back_from<Item, Step>(
     if not can_be_met(before, layer, edit budget) { continue }
 
     proof way_back_keeps_order(puzzle, matches, goal.goal(), matched)
+    proof way_back_keeps_tight(puzzle, matches, goal.goal(), matched)
     proof way_back_keeps_limits(inquiry, matches, sweep.limits, goal.goal(), matched)
     add_move(edit tally, puzzle, goal, matched, edit budget)
     if matched is none {
@@ -311,14 +342,42 @@ fn add_takeovers<Item, Step>(
   goal: Position,
   edit budget: Budget,
 ) {
+  proved require tally.fits(puzzle) and goal.is_inside(puzzle.scripts)
+  proved require goal.items_read < puzzle.items.size
+  proved require every node in layer { node.position.is_level_with(goal) }
+  claim if succeeds {
+    tally.fits(puzzle) and every fact: Fact {
+      tally.has(puzzle, fact)
+        == ((old tally).has(puzzle, fact)
+          or is_any_takeover(puzzle, matches, layer, goal.goal(), fact))
+    }
+  }
+
+  claim all_work_done(puzzle.scripts.size) <= budget.spent_since(old budget)
+
   item = goal.items_read
   furthest = furthest_steps(goal, layer, edit budget)
   for source, script in puzzle.scripts {
+    invariant all_work_done(puzzle.scripts.size) <= budget.spent_since(old budget)
+    invariant tally.fits(puzzle) and every fact: Fact {
+      tally.has(puzzle, fact)
+        == ((old tally).has(puzzle, fact)
+          or is_takeover(puzzle, matches, layer, goal.goal(), source, 0, fact))
+    }
+
     if puzzle.is_signed_by_other(item, source) { continue }
     ceiling = puzzle.twins.ceiling(goal.steps_done, source) else script.size
     for step in goal.steps_done[source]..min(furthest[source] + 1, ceiling) {
+      invariant all_work_done(puzzle.scripts.size) <= budget.spent_since(old budget)
+      invariant tally.fits(puzzle) and every fact: Fact {
+        tally.has(puzzle, fact)
+          == ((old tally).has(puzzle, fact)
+            or is_takeover(puzzle, matches, layer, goal.goal(), source, step, fact))
+      }
+
       budget.spend(1)
       if not try_step(matches, puzzle.items[item], script[step]) { continue }
+      prove can_take_over(puzzle, matches, layer, goal.goal(), StepId { source, step })
       tally.add_owner(puzzle, item, StepId { source, step })
       tally.add_fate(puzzle, source, step, step + 1, :seen, edit budget)
     }
@@ -327,8 +386,15 @@ fn add_takeovers<Item, Step>(
 
 // How far each source has got, in a goal or in any node that covers it.
 fn furthest_steps(goal: Position, layer: [Node], edit budget: Budget) -> List<Size> {
+  proved require every node in layer { node.position.is_level_with(goal) }
+  claim if succeeds { are_furthest(result, goal.goal(), layer) }
+  claim Position.covers.calls.size * goal.steps_done.size <= budget.spent_since(old budget)
+
   var furthest = copy goal.steps_done
-  for node in layer {
+  for index, node in layer {
+    invariant Position.covers.calls.size * goal.steps_done.size <= budget.spent_since(old budget)
+    invariant are_furthest(furthest, goal.goal(), layer[..index])
+
     budget.spend(goal.steps_done.size)
     if not node.position.covers(goal) { continue }
     for source, done in node.position.steps_done { furthest[source] = max(furthest[source], done) }

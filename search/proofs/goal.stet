@@ -174,3 +174,87 @@ pub proof fn stand_in_covers(from: Goal, better: StepId?, worse: StepId?) {
     lead_changes(done, done, from.after(better).steps_done, done, id.source, 1, done.size)
   }
 }
+
+// The same as lead_changes, for a change in two scripts.
+pub proof fn lead_changes_twice(a: [Int], b: [Int], c: [Int], x: Int, y: Int, count: Int) {
+  require 0 <= x, 0 <= y, x != y
+  require every source in 0..count {
+    source == x or source == y or lead_at(c, b, source) == lead_at(a, b, source)
+  }
+
+  claim lead(c, b, count)
+    == lead(a, b, count)
+      + (if x < count { lead_at(c, b, x) - lead_at(a, b, x) } else { 0 })
+      + (if y < count { lead_at(c, b, y) - lead_at(a, b, y) } else { 0 })
+
+  if count > 0 { lead_changes_twice(a, b, c, x, y, count - 1) }
+}
+
+pub spec fn Goal.stricter(self) -> Goal {
+  Goal { items_read: @items_read, strays: @strays - 1, steps_done: @steps_done }
+}
+
+// The goal that lets a source get on to a later step, and has a stray fewer for each step it adds.
+pub spec fn Goal.advanced(self, source: Int, step: Int) -> Goal {
+  require 0 <= source < @steps_done.size
+
+  Goal {
+    items_read: @items_read,
+    strays: @strays - (step - @steps_done[source]),
+    steps_done: @steps_done.with_item_at(source, step),
+  }
+}
+
+pub proof fn advanced_covers(goal: Goal, source: Int, step: Int) {
+  require 0 <= source < goal.steps_done.size, goal.steps_done[source] <= step
+  claim goal.advanced(source, step).covers(goal)
+
+  spec done = goal.steps_done
+  no_lead(done, done, done.size)
+  lead_changes(
+    done,
+    done,
+    done.with_item_at(source, step),
+    done,
+    source,
+    step - done[source],
+    done.size,
+  )
+}
+
+// A goal can be advanced as far as whatever covers it has got, and no further unless that has a
+// stray to spare.
+pub proof fn advance_keeps_cover(a: Goal, goal: Goal, source: Int, step: Int) {
+  require 0 <= source < goal.steps_done.size, goal.steps_done[source] <= step
+  require a.steps_done.size == goal.steps_done.size
+
+  spec done = goal.steps_done
+  spec furthest = max(a.steps_done[source], done[source])
+  claim if step <= furthest and a.covers(goal) { a.covers(goal.advanced(source, step)) }
+  claim if step > furthest and a.covers(goal.advanced(source, step)) { a.covers(goal.stricter()) }
+
+  spec later = done.with_item_at(source, step)
+  spec change = lead_at(a.steps_done, later, source) - lead_at(a.steps_done, done, source)
+  lead_changes(a.steps_done, done, a.steps_done, later, source, change, done.size)
+  lead_changes(a.steps_done, later, a.steps_done, done, source, -change, done.size)
+}
+
+// Taking back a move that the goal has no room for leaves what's needed to take that step over.
+pub proof fn cover_goes_back(a: Goal, goal: Goal, last: StepId?) {
+  require a.has_source_of(last), a.after(last).covers(goal)
+  require a.steps_done.size == goal.steps_done.size
+  require if last is some(id) { a.steps_done[id.source] <= id.step }
+  claim if last is some(id) and goal.steps_done[id.source] <= id.step {
+    a.covers(goal.before(none).advanced(id.source, id.step))
+  } else {
+    a.covers(goal.before(last))
+  }
+
+  if last is some(id) {
+    spec done = goal.steps_done
+    spec after = a.after(last).steps_done
+    spec change = -lead_at(after, done, id.source)
+    spec room = done.with_item_at(id.source, id.step)
+    lead_changes(after, done, a.steps_done, room, id.source, change, done.size)
+  }
+}

@@ -3,7 +3,10 @@
 import ../../damage_rules { StepId, follows_scripts_with, got_through, is_seen, strays_in }
 import ../../rules { may_go_to }
 import ../puzzle { Puzzle }
-import ./goal { Goal, goal_of, lead, lead_changes }
+import ./goal {
+  Goal, advance_keeps_cover, behind_covers, goal_of, lead, lead_changes, step_keeps_cover,
+  stray_keeps_cover,
+}
 
 pub spec fn follows<Item, Step>(
   puzzle: Puzzle<Item, Step>,
@@ -208,4 +211,98 @@ pub proof fn cover_meets_goal<Item, Step>(
   claim meets(puzzle, matches, trimmed(reading, goal.steps_done), goal)
 
   trimming_costs_the_lead(puzzle, matches, reading, goal.steps_done)
+}
+
+// Whether a reading meets a goal, or gets past it and has saved a stray for each step of its lead.
+pub spec fn serves<Item, Step>(
+  puzzle: Puzzle<Item, Step>,
+  matches: pure fn(Item, Step) -> Bool,
+  reading: [StepId?],
+  goal: Goal,
+) -> Bool {
+  follows(puzzle, matches, reading)
+    and reading.size == goal.items_read
+    and goal.steps_done.size == puzzle.scripts.size
+    and goal_of(reading, puzzle.scripts.size).covers(goal)
+}
+
+// Whether no reading serves a goal with a stray to spare.
+pub spec fn is_tight<Item, Step>(
+  puzzle: Puzzle<Item, Step>,
+  matches: pure fn(Item, Step) -> Bool,
+  goal: Goal,
+) -> Bool {
+  opaque
+
+  every reading: List<StepId?> { not serves(puzzle, matches, reading, goal.stricter()) }
+}
+
+pub proof fn met_goal_is_served<Item, Step>(
+  puzzle: Puzzle<Item, Step>,
+  matches: pure fn(Item, Step) -> Bool,
+  reading: [StepId?],
+  goal: Goal,
+) {
+  require meets(puzzle, matches, reading, goal)
+  claim serves(puzzle, matches, reading, goal)
+
+  behind_covers(goal_of(reading, puzzle.scripts.size), goal)
+}
+
+pub proof fn has_no_stray_to_spare<Item, Step>(
+  puzzle: Puzzle<Item, Step>,
+  matches: pure fn(Item, Step) -> Bool,
+  reading: List<StepId?>,
+  goal: Goal,
+) {
+  require is_tight(puzzle, matches, goal)
+  claim not serves(puzzle, matches, reading, goal.stricter())
+}
+
+// A reading that still serves a tight goal once that's advanced has got that far itself.
+pub proof fn advance_is_reached<Item, Step>(
+  puzzle: Puzzle<Item, Step>,
+  matches: pure fn(Item, Step) -> Bool,
+  reading: List<StepId?>,
+  goal: Goal,
+  source: Int,
+  step: Int,
+) {
+  require 0 <= source < goal.steps_done.size, goal.steps_done[source] <= step
+  require is_tight(puzzle, matches, goal),
+    serves(puzzle, matches, reading, goal.advanced(source, step))
+  claim step <= max(got_through(reading, source), goal.steps_done[source])
+
+  advance_keeps_cover(goal_of(reading, puzzle.scripts.size), goal, source, step)
+  has_no_stray_to_spare(puzzle, matches, reading, goal)
+}
+
+// A reading goes on by a move, or by a stray if it's already past that move's step.
+pub spec fn continued(reading: [StepId?], last: StepId?) -> [StepId?] {
+  reading
+    + [if last is some(id) and got_through(reading, id.source) <= id.step { last } else { none }]
+}
+
+pub proof fn serving_goes_on<Item, Step>(
+  puzzle: Puzzle<Item, Step>,
+  matches: pure fn(Item, Step) -> Bool,
+  rest: [StepId?],
+  goal: Goal,
+  last: StepId?,
+) {
+  require goal.steps_done.size == puzzle.scripts.size, explains(puzzle, matches, rest.size, last)
+  require if last is some(id) { id.step < goal.steps_done[id.source] }
+  require serves(puzzle, matches, rest, goal.before(last))
+  claim serves(puzzle, matches, continued(rest, last), goal)
+
+  spec count = puzzle.scripts.size
+  if last is some(id) and got_through(rest, id.source) <= id.step {
+    one_more_follows(puzzle, matches, rest, last)
+    one_more_goal(rest, last, count)
+    step_keeps_cover(goal_of(rest, count), goal, id, id)
+  } else {
+    one_more_follows(puzzle, matches, rest, none)
+    one_more_goal(rest, none, count)
+    stray_keeps_cover(goal_of(rest, count), goal, last)
+  }
 }

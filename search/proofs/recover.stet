@@ -2,7 +2,7 @@
 
 part of recover
 
-// Whether some reading meets an end, and each one that does is valid and stops just there.
+// Whether some reading meets an end, and each one that serves it is valid and stops just there.
 spec fn is_valid_end<Item, Step>(
   inquiry: Inquiry<Item, Step>,
   matches: pure fn(Item, Step) -> Bool,
@@ -11,7 +11,7 @@ spec fn is_valid_end<Item, Step>(
   end.is_inside(inquiry.puzzle.scripts)
     and (any reading: List<StepId?> { meets(inquiry.puzzle, matches, reading, end.goal()) })
     and every reading: List<StepId?> {
-      if meets(inquiry.puzzle, matches, reading, end.goal()) {
+      if serves(inquiry.puzzle, matches, reading, end.goal()) {
         inquiry.has_valid(matches, reading) and stops_at(inquiry, reading, end)
       }
     }
@@ -143,6 +143,7 @@ proof fn said_is_tallied<Item, Step>(
     prove every end in ends {
       if meets(puzzle, matches, tidy, end.goal()) { is_tallied(inquiry, matches, ends, fact) }
     } by {
+      met_goal_is_served(puzzle, matches, tidy, end.goal())
       end_splits_hints(inquiry, matches, tidy, end, fact)
     }
   }
@@ -175,7 +176,7 @@ proof fn ends_decide_facts<Item, Step>(
   prove every fact: Fact {
     every end in ends {
       every reading: List<StepId?> {
-        if meets(puzzle, matches, reading, end.goal())
+        if serves(puzzle, matches, reading, end.goal())
             and (is_beyond(puzzle, end, fact) or shows(puzzle, reading, end.goal(), fact)) {
           inquiry.allows(matches, fact)
         }
@@ -184,6 +185,16 @@ proof fn ends_decide_facts<Item, Step>(
   } by {
     end_splits_hints(inquiry, matches, reading, end, fact)
     hint_is_possible(inquiry, matches, reading, fact)
+  }
+
+  prove every end in ends {
+    every reading: List<StepId?> {
+      if meets(puzzle, matches, reading, end.goal()) {
+        serves(puzzle, matches, reading, end.goal())
+      }
+    }
+  } by {
+    met_goal_is_served(puzzle, matches, reading, end.goal())
   }
 }
 
@@ -204,7 +215,8 @@ proof fn fewest_strays_are_valid<Item, Step>(
   require end.goal() == finishing_goal(inquiry, layer[best].position.strays)
 
   spec found = sweep.trail(puzzle.items.size, best)
-  claim is_goal(inquiry, sweep, end, puzzle.items.size) and are_valid_ends(inquiry, matches, [end])
+  claim is_goal(inquiry, matches, sweep, end, puzzle.items.size)
+    and are_valid_ends(inquiry, matches, [end])
   claim inquiry.has_valid(matches, found)
 
   layers_are_placed(sweep, inquiry, matches, puzzle.items.size)
@@ -218,11 +230,23 @@ proof fn fewest_strays_are_valid<Item, Step>(
   }
 
   prove every reading: List<StepId?> {
-    if meets(puzzle, matches, reading, end.goal()) { inquiry.has_valid(matches, reading) }
+    if serves(puzzle, matches, reading, end.goal()) { inquiry.has_valid(matches, reading) }
   } by {
+    cover_saves_faults(goal_of(reading, puzzle.scripts.size), end.goal())
     sees_no_more_than_there_is(puzzle, matches, reading)
     prove inquiry.has_complete(matches, reading)
   }
+
+  prove every reading: List<StepId?> {
+    not serves(puzzle, matches, reading, end.goal().stricter())
+  } by {
+    if serves(puzzle, matches, reading, end.goal().stricter()) {
+      cover_saves_faults(goal_of(reading, puzzle.scripts.size), end.goal().stricter())
+      prove inquiry.has_complete(matches, reading)
+    }
+  }
+
+  prove is_tight(puzzle, matches, end.goal())
 
   prove meets(puzzle, matches, found, end.goal()) and inquiry.has_complete(matches, found)
   prove is_valid_end(inquiry, matches, end)
@@ -258,7 +282,7 @@ proof fn fewest_faults_are_valid<Item, Step>(
     if node.position.faults() == fewest { ends.has(node.position) }
   }
 
-  claim every end in ends { is_goal(inquiry, sweep, end, puzzle.items.size) }
+  claim every end in ends { is_goal(inquiry, matches, sweep, end, puzzle.items.size) }
   claim are_valid_ends(inquiry, matches, ends) and inquiry.has_valid(matches, found)
 
   layers_are_placed(sweep, inquiry, matches, puzzle.items.size)
@@ -268,17 +292,27 @@ proof fn fewest_faults_are_valid<Item, Step>(
     if inquiry.has_complete(matches, other) { fewest <= goal_of(other, count).faults() }
   }
 
+  prove every end in ends { is_tight(puzzle, matches, end.goal()) } by {
+    prove every reading: List<StepId?> {
+      not serves(puzzle, matches, reading, end.goal().stricter())
+    } by {
+      if serves(puzzle, matches, reading, end.goal().stricter()) {
+        cover_saves_faults(goal_of(reading, count), end.goal().stricter())
+        prove inquiry.has_complete(matches, reading)
+      }
+    }
+  }
+
   prove every index, node in layer {
     if node.position.faults() == fewest { is_valid_end(inquiry, matches, node.position) }
   } by {
     trail_is_reading(sweep, inquiry, matches, puzzle.items.size, index)
     prove meets(puzzle, matches, sweep.trail(puzzle.items.size, index), node.position.goal())
     prove every reading: List<StepId?> {
-      if meets(puzzle, matches, reading, node.position.goal()) {
+      if serves(puzzle, matches, reading, node.position.goal()) {
         inquiry.has_valid(matches, reading) and stops_at(inquiry, reading, node.position)
       }
     } by {
-      behind_covers(goal_of(reading, count), node.position.goal())
       cover_saves_faults(goal_of(reading, count), node.position.goal())
       prove inquiry.has_complete(matches, reading)
     }

@@ -104,6 +104,25 @@ proof fn shuffle_is_valid<Item, Step>(
   }
 }
 
+proof fn no_loss_is_shuffle<Item, Step>(
+  puzzle: Puzzle<Item, Step>,
+  matches: pure fn(Item, Step) -> Bool,
+  reading: List<StepId?>,
+) {
+  require follows(puzzle, matches, reading), reading.size == puzzle.items.size
+  require strays_in(reading) <= puzzle.max_strays
+  require strays_in(reading) <= puzzle.items.size - puzzle.scripts.sum(script => script.size)
+
+  spec owners = reading.map(owner_of)
+  claim puzzle.has_complete_reading(matches, owners) and reading == numbered(owners)
+
+  sees_no_more_than_there_is(puzzle, matches, reading)
+  no_loss_is_numbering(puzzle, matches, reading)
+  numbering_follows(puzzle, matches, owners)
+  numbering_counts_shares(owners)
+  strays_decide_completeness(puzzle, matches, owners)
+}
+
 proof fn valid_is_shuffle<Item, Step>(
   puzzle: Puzzle<Item, Step>,
   matches: pure fn(Item, Step) -> Bool,
@@ -127,10 +146,7 @@ proof fn valid_is_shuffle<Item, Step>(
     puzzle.signed,
   )
   sees_no_more_than_there_is(puzzle, matches, reading)
-  no_loss_is_numbering(puzzle, matches, reading)
-  numbering_follows(puzzle, matches, owners)
-  numbering_counts_shares(owners)
-  strays_decide_completeness(puzzle, matches, owners)
+  no_loss_is_shuffle(puzzle, matches, reading)
 }
 
 // Whether some complete reading of the shuffle says so.
@@ -185,5 +201,55 @@ pub proof fn shuffle_decides_facts<Item, Step>(
     }
   } by {
     shuffle_is_valid(puzzle, matches, choices, owners)
+  }
+}
+
+// If no step may be lost and the scripts must finish, a finding says what an outcome would.
+proof fn finding_is_verdict<Item, Step>(
+  inquiry: Inquiry<Item, Step>,
+  matches: pure fn(Item, Step) -> Bool,
+  finding: Finding,
+) {
+  spec puzzle = inquiry.puzzle
+
+  require inquiry.max_lost == 0, not inquiry.may_be_unfinished, inquiry.bears_out(matches, finding)
+
+  claim if finding is :unsettled(reading) {
+    is_verdict(puzzle, matches, :unsettled(reading.owners))
+  }
+
+  claim if finding is :complete(found) {
+    is_verdict(puzzle, matches, :complete(Attribution {
+      owners: found.reading.owners,
+      candidates: found.candidates,
+    }))
+  }
+
+  if finding is :complete(Reconstruction { reading, .. }) | :unsettled(reading) {
+    prove inquiry.has_complete(matches, reading.matched)
+    no_loss_is_shuffle(puzzle, matches, reading.matched)
+    shuffle_decides_facts(puzzle, matches, inquiry.choices(), reading.owners)
+  }
+
+  if finding is :complete(found) {
+    prove every item: Size {
+      every owner: Owner {
+        untangle.lists(found.candidates, found.fates, :owner(item, owner))
+          == holds_in_shuffle(puzzle, matches, :owner(item, owner))
+      }
+    }
+  }
+}
+
+proof fn shuffle_is_complete<Item, Step>(
+  inquiry: Inquiry<Item, Step>,
+  matches: pure fn(Item, Step) -> Bool,
+) {
+  claim every owners: List<Owner> {
+    if inquiry.puzzle.has_complete_reading(matches, owners) {
+      inquiry.has_complete(matches, numbered(owners))
+    }
+  } by {
+    shuffle_is_valid(inquiry.puzzle, matches, inquiry.choices(), owners)
   }
 }

@@ -3,8 +3,11 @@
 
 import ../../damage_rules { Fact, StepId, fate_of, got_through, is_seen, owner_of, strays_in }
 import ../puzzle { Puzzle }
-import ./goal { Goal, goal_of }
-import ./readings { all_but_last, explains, follows, meets, one_more, one_more_follows }
+import ./goal { Goal, goal_of, lead_changes_twice }
+import ./readings {
+  all_but_last, continued, explains, follows, has_no_stray_to_spare, is_tight, meets, one_more,
+  one_more_follows, serves, serving_goes_on,
+}
 
 pub spec fn partner(source: Int, a: Size, b: Size) -> Int {
   if source == a { b } else if source == b { a } else { source }
@@ -85,6 +88,38 @@ pub proof fn swap_swaps_goal<Item, Step>(
   swap_keeps_reading(puzzle, matches, reading, a, b)
 }
 
+// A trade changes how far a reading is past a goal, and so how many strays it has to have saved.
+pub proof fn swap_keeps_serving<Item, Step>(
+  puzzle: Puzzle<Item, Step>,
+  matches: pure fn(Item, Step) -> Bool,
+  reading: [StepId?],
+  goal: Goal,
+  a: Size,
+  b: Size,
+) {
+  require puzzle.is_sound(), puzzle.twins.are_twins(a, b), serves(puzzle, matches, reading, goal)
+
+  spec (at_a, at_b) = (got_through(reading, a), got_through(reading, b))
+  spec (room_a, room_b) = (goal.steps_done[a], goal.steps_done[b])
+  spec saved =
+    max(at_a - room_a, 0) + max(at_b - room_b, 0) - max(at_b - room_a, 0) - max(at_a - room_b, 0)
+  claim if saved >= 0 { serves(puzzle, matches, swapped(reading, a, b), goal) }
+  claim if saved > 0 {
+    serves(puzzle, matches, swapped(reading, a, b), goal.stricter())
+  }
+
+  spec count = puzzle.scripts.size
+  swap_keeps_reading(puzzle, matches, reading, a, b)
+  swap_swaps_goal(puzzle, matches, reading, a, b)
+  spec before = goal_of(reading, count).steps_done
+  spec after = goal_of(swapped(reading, a, b), count).steps_done
+  if a == b {
+    prove after == before
+  } else {
+    lead_changes_twice(before, goal.steps_done, after, a, b, count)
+  }
+}
+
 // The move that a walk back from a goal makes for a reading's last item. It may use another twin.
 pub spec fn last_move<Item, Step>(
   puzzle: Puzzle<Item, Step>,
@@ -136,6 +171,26 @@ pub proof fn way_back_keeps_order<Item, Step>(
 ) {
   require puzzle.twins.are_in_step(goal.steps_done), is_way_back(puzzle, matches, goal, matched)
   claim puzzle.twins.are_in_step(goal.before(matched).steps_done)
+}
+
+pub proof fn way_back_keeps_tight<Item, Step>(
+  puzzle: Puzzle<Item, Step>,
+  matches: pure fn(Item, Step) -> Bool,
+  goal: Goal,
+  matched: StepId?,
+) {
+  require is_tight(puzzle, matches, goal), is_way_back(puzzle, matches, goal, matched)
+  claim is_tight(puzzle, matches, goal.before(matched))
+
+  prove every rest: List<StepId?> {
+    not serves(puzzle, matches, rest, goal.before(matched).stricter())
+  } by {
+    if serves(puzzle, matches, rest, goal.before(matched).stricter()) {
+      prove goal.stricter().before(matched) == goal.before(matched).stricter()
+      serving_goes_on(puzzle, matches, rest, goal.stricter(), matched)
+      has_no_stray_to_spare(puzzle, matches, continued(rest, matched), goal)
+    }
+  }
 }
 
 pub proof fn take_back<Item, Step>(
