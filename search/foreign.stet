@@ -33,7 +33,7 @@ pub type Foreign {
   expected: List<Size>,  // For each source, the step after the one that matched last.
   spent: Int,
 }
-  claim @counts.size > 0 and @counts[0] == 0
+  claim @counts.size > 0 and every items, count in @counts { count <= items }
 
 // For a list that hasn't been looked at.
 pub fn Foreign.unknown(script_count: Size) -> Foreign {
@@ -47,7 +47,7 @@ internal fn Foreign.look<Item, Step>(
   edit self,
   puzzle: Puzzle<Item, Step>,
   matches: pure fn(Item, Step) -> Bool,
-  worth: Int,
+  worth: Size,
   edit budget: Budget,
 ) {
   proved require puzzle.is_sound() and @are_of(puzzle.items, puzzle.scripts, matches, puzzle.signed)
@@ -58,6 +58,8 @@ internal fn Foreign.look<Item, Step>(
   claim try_step.calls.size <= budget.spent_since(old budget)
 
   for item in @counts.size - 1..puzzle.items.size {
+    invariant @counts.size == item + 1
+
     if @counts[item] > puzzle.max_strays or @spent > worth { break }
     left = budget.left
     has_step = matches_nearby(puzzle, matches, item, edit @expected, edit budget)

@@ -104,16 +104,16 @@ fn worth_of_foreign<Item, Step>(
   puzzle: Puzzle<Item, Step>,
   max_lost: Size,
   suspects: Suspects,
-) -> Int {
+) -> Size {
   proved require puzzle.is_sound()
 
   tries = puzzle.items.size.saturating_mul(puzzle.scripts.size).saturating_mul(max_lost)
-  if not suspects.are_all { return tries }
+  if not suspects.are_all { return min(tries, Size.largest()) }
 
   // This is what the default budget can spare, with enough kept for a few sweeps.
   to_spare = room_for_foreign - puzzle.items.size.saturating_mul(27 * puzzle.scripts.size + 120)
   price = price_of_foreign(puzzle).saturating_mul(suspects.count)
-  if 0 < price <= max(tries, to_spare) { Int.max_value() } else { 0 }
+  if 0 < price <= max(tries, to_spare) { Size.largest() } else { 0 }
 }
 
 // Looks for the readings that finish every script. Returns none if there aren't any.

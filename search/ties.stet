@@ -208,6 +208,7 @@ fn loosest_of(take goals: List<Position>, edit budget: Budget) -> List<Position>
   proved require every goal in goals { goal.is_level_with(goals[0]) }
   claim if succeeds { stand_for(result, old goals) }
   claim Position.covers.calls.size * sources <= budget.spent_since(old budget)
+  claim if (old goals).is_empty() { Position.covers.calls.size == 0 }
 
   goals.sort_by(goal => -goal.faults())
   spec sorted = goals
