@@ -20,12 +20,8 @@ pub const usual_worth = 5_000_000
 const worth_of_guess = 2_500_000
 
 // An item usually matches a step near where its source last matched, so those are tried first.
-const near_distances: [Size; 3] = [1, twin_distance, 64]
+const near_distances: [Size; 3] = [1, 8, 64]
 const any_distance = Size.largest()
-
-// Twins may be far apart in their script, so each is tried near its own place. Further off than
-// this, they'd mostly repeat each other's work.
-const twin_distance: Size = 8
 
 pub type Foreign {
   // counts[n] is how many of the first n items are foreign, as far as the list was looked at.
@@ -151,8 +147,10 @@ fn matches_within<Item, Step>(
   claim try_step.calls.size <= budget.spent_since(old budget)
 
   budget.spend(puzzle.scripts.size + 1)
-  is_for_group = distance > twin_distance
   for source, script in puzzle.scripts {
+    // Twins may be far apart in their script, so each is tried near its own place. If that could
+    // cost more than the whole script does, the first of them looks for them all.
+    is_for_group = distance > max(script.size / puzzle.scripts.size, 1)
     if is_for_group and puzzle.twins.first_of(source) != source { continue }
     if puzzle.is_signed_by_other(item, source) { continue }
     start = max(expected[source] + 1 - distance, 0)

@@ -54,3 +54,11 @@ test "any noisy pool of about 10,000 lines is settled, whenever its workers writ
   expect found.candidates == pool_candidates(log)
   expect_seen_but_for(found, steps_of_all(log, lost))
 }
+
+test "following each worker doesn't cost a large pool its answer" {
+  set_time_limit(120s)
+  var rng = random.new(1)
+  var log = Log.at_random(shared_script(300, 20), edit rng)
+  log.add_noise(edit rng, 500)
+  expect log.reconstructed(max_strays: 500).candidates == pool_candidates(log)
+}
