@@ -66,6 +66,7 @@ fn latest_matches<Item, Step>(
     invariant every step in 0..unplaced { latest[step] == -1 }
 
     invariant every step in unplaced..script.size { index <= latest[step] }
+    invariant never_fall(latest)
 
     if puzzle.is_signed_by_other(index, source) { continue }
     if unplaced > 0 and try_step(matches, item, script[unplaced - 1]) {
@@ -79,14 +80,23 @@ fn latest_matches<Item, Step>(
 
 // If this is false, no complete reading passes through progress.
 internal fn Deadlines.are_met(self, progress: Progress) -> Bool {
-  proved require @apply_to(progress)
+  proved require @apply_to(progress.steps_done)
   claim result == @allow(progress)
 
-  for source, done in progress.steps_done {
-    if progress.items_read > @by_source[source][done] { return false }
+  @leave_time_for(progress.steps_done, progress.items_read)
+    and progress.strays - @foreign.among_first(progress.items_read) <= @avoidable_strays
+}
+
+// Whether the rest of each script could still come after a list's first items.
+internal fn Deadlines.leave_time_for(self, steps_done: [Size], items_read: Size) -> Bool {
+  proved require @apply_to(steps_done)
+  claim result == @have_time_for(steps_done, items_read)
+
+  for source, done in steps_done {
+    if items_read > @by_source[source][done] { return false }
   }
 
-  progress.strays - @foreign.among_first(progress.items_read) <= @avoidable_strays
+  true
 }
 
 // A key that sorts the most pressed source first, and strays last. It's only a guess at who wrote

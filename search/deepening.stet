@@ -67,7 +67,7 @@ internal fn longest_sweep<Item, Step>(
   suspects: Size,
   edit budget: Budget,
 ) -> Sweep {
-  proved require inquiry.is_sound(matches)
+  proved require inquiry.is_sound(matches) and inquiry.deadlines is none
   claim if succeeds {
     result.is_of(inquiry, matches)
       and are_open_limits(inquiry, result.limits)

@@ -12,8 +12,8 @@ import ./foreign { Foreign, Suspects, price_of_foreign, usual_worth }
 import ./puzzle { Puzzle }
 import ./work { all_work_done }
 import ./deepening {
-  are_finishing_limits, are_open_limits, finishing_goal, finishing_reading_is_covered,
-  finishing_sweep, longest_sweep,
+  are_finishing_limits, are_open_limits, finishing_goal, finishing_goal_is_on_time,
+  finishing_reading_is_covered, finishing_sweep, longest_sweep,
 }
 import ./inquiry { Inquiry }
 import ./position { Position }
@@ -154,7 +154,7 @@ fn read_furthest<Item, Step>(
   suspects: Size,
   edit left: Budget,
 ) -> Finding {
-  proved require inquiry.is_sound(matches)
+  proved require inquiry.is_sound(matches) and inquiry.deadlines is none
   proved require inquiry.may_be_unfinished
     or every reading: List<StepId?> { not inquiry.has_complete(matches, reading) }
 

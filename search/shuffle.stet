@@ -11,6 +11,8 @@ import ../damage_rules {
 import ../rules { Owner, share, stray_count }
 import ../untangle { Attribution, Finding, Outcome, Reconstruction, is_true_finding_with }
 import ./budget { Budget }
+import ./complete { spare_items_are_strays }
+import ./deadlines { Deadlines }
 import ./foreign { Foreign }
 import ./inquiry { Inquiry }
 import ./puzzle { Puzzle, strays_decide_completeness }
@@ -102,7 +104,10 @@ internal fn sweep_as_shuffle<Item, Step>(
   claim all_work_done(puzzle.scripts.size) <= budget.spent_since(old budget)
   claim if fails or result is some(:unsettled(_)) { Budget.spend failed _ }
 
-  inquiry = Inquiry { puzzle, max_lost: 0, may_be_unfinished: false, foreign }
+  proof spare_items_are_strays(puzzle, matches)
+  spare = try puzzle.spare_items()
+  deadlines = Deadlines.new(puzzle, matches, spare, foreign, edit budget)
+  inquiry = Inquiry { puzzle, max_lost: 0, may_be_unfinished: false, foreign, deadlines }
   proof shuffle_is_complete(inquiry, matches)
   finding = try finish_scripts(inquiry, matches, edit budget)
   proof finding_is_verdict(inquiry, matches, finding)

@@ -8,7 +8,7 @@ import ./budget { Budget }
 import ./foreign { only_strays_are_foreign }
 import ./twins { earlier_twin_has_room }
 import ./work { all_work_done, first_match, try_step }
-import ./inquiry { Inquiry }
+import ./inquiry { Inquiry, cover_is_on_time, way_back_is_on_time }
 import ./position { Position, move_overhead }
 import ./proofs/goal {
   Goal, behind_covers, cover_saves_faults, covers_in_turn, goal_of, stand_in_covers,
@@ -44,7 +44,10 @@ internal fn Sweep.new<Item, Step>(
     invariant all_work_done(inquiry.puzzle.scripts.size) <= budget.spent_since(old budget)
     invariant layers.size == item + 1 and are_layers(inquiry, matches, limits, layers)
 
-    reached = advance(inquiry, matches, limits, layers[item], edit budget)
+    var reached = advance(inquiry, matches, limits, layers[item], edit budget)
+    spec with_late = reached
+    reached.retain(node => inquiry.can_finish_from(node.position))
+    proof late_nodes_answer_nothing(inquiry, matches, limits, layers[item], with_late, reached)
     if reached.is_empty() { return Sweep { layers, limits } }
     spec all = reached
     best = best_of(reached, edit budget)

@@ -121,3 +121,14 @@ test "a few repeated lines don't make the search give up on a log that's only ta
   found = log.attributed(max_strays: 200)
   for index, line in log.lines { expect found.candidates[index].has(line.writer()) }
 }
+
+test "a block is settled among many workers with lines in common" {
+  set_time_limit(120s)
+  var log = Log.in_rounds(scripts_with_oks(9, 1100))
+  log.repeat(4950, 5000)
+  found = log.attributed(max_strays: 50)
+  for index, line in log.lines {
+    expect found.candidates[index].has(line.writer())
+    expect found.candidates[index].has(:stray) == (4950 <= index < 5050) or line.text == "ok"
+  }
+}

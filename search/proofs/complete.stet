@@ -75,7 +75,7 @@ pub spec fn Search.has_path(self, owners: [Owner], end: Node) -> Bool {
   @tried.has_path(owners, end)
 }
 
-proof fn spare_items_are_strays<Item, Step>(
+pub proof fn spare_items_are_strays<Item, Step>(
   puzzle: Puzzle<Item, Step>,
   matches: pure fn(Item, Step) -> Bool,
 ) {

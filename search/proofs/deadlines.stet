@@ -14,6 +14,7 @@ spec fn are_latest<Item, Step>(
 ) -> Bool {
   latest.size == script.size + 1
     and latest[script.size] == items.size
+    and never_fall(latest)
     and every step in 0..script.size {
       every at in 0..items.size {
         if at < latest[step + 1]
@@ -23,6 +24,12 @@ spec fn are_latest<Item, Step>(
         }
       }
     }
+}
+
+spec fn never_fall(latest: [Int]) -> Bool {
+  every later, deadline in latest {
+    every earlier in 0..later { latest[earlier] <= deadline }
+  }
 }
 
 pub spec fn Deadlines.are_of<Item, Step>(
@@ -42,9 +49,26 @@ pub spec fn Deadlines.are_of<Item, Step>(
 }
 
 // Whether there's a deadline for each source's next step.
-pub spec fn Deadlines.apply_to(self, progress: Progress) -> Bool {
-  progress.steps_done.size == @by_source.size
-    and every source, done in progress.steps_done { done < @by_source[source].size }
+pub spec fn Deadlines.apply_to(self, steps_done: [Size]) -> Bool {
+  steps_done.size == @by_source.size
+    and every source, done in steps_done { done < @by_source[source].size }
+}
+
+// Whether there's a deadline for each step of these scripts.
+pub spec fn Deadlines.fit<Step>(self, scripts: [List<Step>]) -> Bool {
+  @by_source.size == scripts.size
+    and every source, script in scripts { @by_source[source].size == script.size + 1 }
+}
+
+// A source that's past the end of its script has no deadline to miss.
+spec fn Deadlines.has_time(self, source: Int, done: Int, items_read: Int) -> Bool {
+  0 <= source < @by_source.size
+    and 0 <= done
+    and (done >= @by_source[source].size or items_read <= @by_source[source][done])
+}
+
+pub spec fn Deadlines.have_time_for(self, steps_done: [Int], items_read: Int) -> Bool {
+  every source, done in steps_done { @has_time(source, done, items_read) }
 }
 
 spec fn Deadlines.is_on_time(self, source: Int, done: Int, items_read: Int) -> Bool {
@@ -115,4 +139,37 @@ pub proof fn complete_reading_is_on_time<Item, Step>(
   } by {
     source_is_on_time(deadlines, puzzle, matches, owners, index + 1, source)
   }
+}
+
+pub proof fn lead_is_on_time<Item, Step>(
+  deadlines: Deadlines,
+  puzzle: Puzzle<Item, Step>,
+  matches: pure fn(Item, Step) -> Bool,
+  ahead: [Int],
+  behind: [Int],
+  items_read: Int,
+) {
+  require deadlines.are_of(puzzle.items, puzzle.scripts, matches, puzzle.signed)
+  require ahead.size == behind.size, every source, done in behind { done <= ahead[source] }
+  require deadlines.have_time_for(behind, items_read)
+  claim deadlines.have_time_for(ahead, items_read)
+}
+
+// If a source is on time once an item has had its step, it was on time for that item.
+pub proof fn step_back_is_on_time<Item, Step>(
+  deadlines: Deadlines,
+  puzzle: Puzzle<Item, Step>,
+  matches: pure fn(Item, Step) -> Bool,
+  source: Size,
+  step: Size,
+  item: Int,
+) {
+  require deadlines.are_of(puzzle.items, puzzle.scripts, matches, puzzle.signed)
+  require source < puzzle.scripts.size,
+    step < puzzle.scripts[source].size,
+    0 <= item < puzzle.items.size
+  require may_go_to(puzzle.signed, item, source),
+    matches(puzzle.items[item], puzzle.scripts[source][step])
+  require deadlines.has_time(source, step + 1, item + 1)
+  claim deadlines.has_time(source, step, item)
 }

@@ -10,9 +10,11 @@ pub spec fn are_finishing_limits<Item, Step>(inquiry: Inquiry<Item, Step>, limit
     and limits.avoidable_faults == limits.avoidable_strays + limits.lost
 }
 
-// Whether these are the caller's allowances, with one more limit on the avoidable faults.
+// Whether these are the caller's allowances, with one more limit on the avoidable faults and no
+// deadlines.
 pub spec fn are_open_limits<Item, Step>(inquiry: Inquiry<Item, Step>, limits: Limits) -> Bool {
-  limits.strays == inquiry.puzzle.max_strays
+  inquiry.deadlines is none
+    and limits.strays == inquiry.puzzle.max_strays
     and limits.lost == inquiry.max_lost
     and limits.avoidable_strays == limits.avoidable_faults
 }
@@ -23,6 +25,15 @@ pub spec fn finishing_goal<Item, Step>(inquiry: Inquiry<Item, Step>, strays: Int
 
   steps_done = inquiry.puzzle.scripts.map(script => script.size)
   Goal { items_read: inquiry.puzzle.items.size, strays, steps_done }
+}
+
+pub proof fn finishing_goal_is_on_time<Item, Step>(
+  inquiry: Inquiry<Item, Step>,
+  matches: pure fn(Item, Step) -> Bool,
+  strays: Int,
+) {
+  require inquiry.is_sound(matches), strays - inquiry.exact_spare() <= inquiry.max_lost
+  claim inquiry.is_on_time(finishing_goal(inquiry, strays))
 }
 
 pub proof fn finishing_reading_is_covered<Item, Step>(
@@ -38,6 +49,7 @@ pub proof fn finishing_reading_is_covered<Item, Step>(
   claim any node in sweep.nodes(reading.size) { node.position.strays <= strays_in(reading) }
 
   spec goal = finishing_goal(inquiry, strays_in(reading))
+  finishing_goal_is_on_time(inquiry, matches, goal.strays)
   met_goal_is_covered(sweep, inquiry, matches, reading, goal)
 }
 
@@ -80,7 +92,7 @@ proof fn leader_is_no_worse<Item, Step>(
   spec count = inquiry.puzzle.scripts.size
 
   require sweep.is_of(inquiry, matches), follows(inquiry.puzzle, matches, reading)
-  require sweep.limits.allow(inquiry, goal_of(reading, count))
+  require sweep.limits.allow(inquiry, goal_of(reading, count)), inquiry.deadlines is none
 
   claim reading.size <= sweep.items_read() and sweep.nodes(reading.size).size > 0
   claim sweep.nodes(reading.size)[0].position.faults() <= goal_of(reading, count).faults()

@@ -120,6 +120,9 @@ pub proof fn cover_saves_faults(a: Goal, b: Goal) {
   claim a.items_read == b.items_read and a.steps_done.size == b.steps_done.size
   claim a.strays <= b.strays and a.lost() <= b.lost()
   claim if a.faults() == b.faults() { a == b }
+  claim if a.lost() == b.lost() {
+    every source, done in b.steps_done { done <= a.steps_done[source] }
+  }
 
   leads_differ_by_sums(a.steps_done, b.steps_done, a.steps_done.size)
 }

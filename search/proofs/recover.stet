@@ -247,6 +247,7 @@ proof fn fewest_strays_are_valid<Item, Step>(
   }
 
   prove is_tight(puzzle, matches, end.goal())
+  finishing_goal_is_on_time(inquiry, matches, end.strays)
 
   prove meets(puzzle, matches, found, end.goal()) and inquiry.has_complete(matches, found)
   prove is_valid_end(inquiry, matches, end)

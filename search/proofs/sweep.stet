@@ -82,7 +82,7 @@ pub spec fn is_covered_by(goal: Goal, nodes: [Node]) -> Bool {
   any node in nodes { node.position.goal().covers(goal) }
 }
 
-// Whether the nodes cover wherever an open move leads.
+// Whether the nodes cover wherever an open move leads in time.
 spec fn is_answered<Item, Step>(
   inquiry: Inquiry<Item, Step>,
   matches: pure fn(Item, Step) -> Bool,
@@ -93,7 +93,8 @@ spec fn is_answered<Item, Step>(
   opaque
 
   every matched: StepId? {
-    if is_open(inquiry, matches, limits, from.goal(), matched) {
+    if is_open(inquiry, matches, limits, from.goal(), matched)
+        and inquiry.is_on_time(from.goal().after(matched)) {
       is_covered_by(from.goal().after(matched), nodes)
     }
   }
@@ -218,6 +219,40 @@ proof fn moves_answer<Item, Step>(
   }
 }
 
+proof fn late_nodes_answer_nothing<Item, Step>(
+  inquiry: Inquiry<Item, Step>,
+  matches: pure fn(Item, Step) -> Bool,
+  limits: Limits,
+  layer: [Node],
+  reached: [Node],
+  kept: [Node],
+) {
+  require inquiry.is_sound(matches)
+  require every node in layer {
+    is_answered(inquiry, matches, limits, node.position, reached)
+  }
+
+  require every node in reached {
+    if inquiry.is_on_time(node.position.goal()) { kept.has(node) }
+  }
+
+  claim every node in layer { is_answered(inquiry, matches, limits, node.position, kept) }
+
+  prove every from in layer {
+    every matched: StepId? {
+      if is_open(inquiry, matches, limits, from.position.goal(), matched)
+          and inquiry.is_on_time(from.position.goal().after(matched)) {
+        is_covered_by(from.position.goal().after(matched), kept)
+      }
+    }
+  } by {
+    spec goal = from.position.goal().after(matched)
+    if reached.first_where(node => node.position.goal().covers(goal)) is some(node) {
+      cover_is_on_time(inquiry, matches, node.position.goal(), goal)
+    }
+  }
+}
+
 proof fn cover_is_covered(goal: Goal, other: Goal, nodes: [Node]) {
   require goal.covers(other), is_covered_by(goal, nodes)
   claim is_covered_by(other, nodes)
@@ -261,7 +296,8 @@ proof fn best_is_next_layer<Item, Step>(
 
   prove every node in last {
     every matched: StepId? {
-      if is_open(inquiry, matches, limits, node.position.goal(), matched) {
+      if is_open(inquiry, matches, limits, node.position.goal(), matched)
+          and inquiry.is_on_time(node.position.goal().after(matched)) {
         is_covered_by(node.position.goal().after(matched), best)
       }
     }
@@ -332,7 +368,7 @@ proof fn cover_can_go_on<Item, Step>(
 ) {
   spec twins = inquiry.puzzle.twins
 
-  require inquiry.puzzle.is_sound(), twins.are_in_step(goal.steps_done)
+  require inquiry.is_sound(matches), twins.are_in_step(goal.steps_done), inquiry.is_on_time(goal)
   require limits.allow(inquiry, goal), is_way_back(inquiry.puzzle, matches, goal, last)
   require from.goal().covers(goal.before(last)), is_answered(inquiry, matches, limits, from, next)
 
@@ -345,12 +381,14 @@ proof fn cover_can_go_on<Item, Step>(
     earlier_twin_has_room(twins, start.steps_done, goal.steps_done, id.source, id.step)
     step_keeps_cover(start, goal, id, move)
     cover_saves_faults(start.after(move), goal)
+    cover_is_on_time(inquiry, matches, start.after(move), goal)
     cover_is_covered(start.after(move), goal, next)
   } else {
     stray_keeps_cover(start, goal, last)
 
     // It has no more faults than the goal, so the limits leave that move open.
     cover_saves_faults(start.after(none), goal)
+    cover_is_on_time(inquiry, matches, start.after(none), goal)
 
     // Whatever covers that move covers the goal too.
     cover_is_covered(start.after(none), goal, next)
@@ -366,6 +404,7 @@ pub proof fn met_goal_is_covered<Item, Step>(
 ) {
   require sweep.is_of(inquiry, matches), meets(inquiry.puzzle, matches, reading, goal)
   require inquiry.puzzle.twins.are_in_step(goal.steps_done), sweep.limits.allow(inquiry, goal)
+  require inquiry.is_on_time(goal)
   claim reading.size <= sweep.items_read() and is_covered_by(goal, sweep.nodes(reading.size))
   decreases reading.size
 
@@ -378,6 +417,7 @@ pub proof fn met_goal_is_covered<Item, Step>(
   spec last = last_move(inquiry.puzzle, reading, goal)
   take_back(inquiry.puzzle, matches, reading, goal)
   way_back_keeps_limits(inquiry, matches, sweep.limits, goal, last)
+  way_back_is_on_time(inquiry, matches, goal, last)
   met_goal_is_covered(
     sweep,
     inquiry,
