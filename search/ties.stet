@@ -1,8 +1,8 @@
 // Finds all that the valid readings say, by walking back from where they end.
 //
 // Going back, a position is a *goal*. The items before it have to be read with at most its strays,
-// and without getting past its steps_done. A sweep can tell whether that's possible, so the walk
-// never leaves the valid readings.
+// less one for each step by which they get past its steps_done. A sweep can tell whether that's
+// possible, so the walk never leaves the valid readings.
 //
 // If a line is written twice, either copy can have its step, and each worker chooses for itself. So
 // the walk only follows the goals in which the later copies have the steps. Where that leaves an

@@ -134,6 +134,11 @@ fn main() {
   verify(timed("the same, and one too many", long + [0], scripts) is :mismatch(500_000, _))
   noisy = long[..400_000] + [-1]
   verify(timed("400,000 and a stray", noisy, distinct_steps(4, 100_000), 1) is :complete(_))
+  repeated = long[..50_000] + long[49_900..100_000]
+  twice = timed("100,000 and a repeated block", repeated, distinct_steps(4, 25_000), 100)
+  verify(twice is :complete(found) and found.uncertain_items().size == 200)
+  whole = long[..50_000] + long[..50_000]
+  verify(timed("50,000 written twice", whole, distinct_steps(4, 12_500), 50_000) is :unsettled(_))
   verify(timed("100 sources", long[..60_000], distinct_steps(100, 600)) is :complete(_))
   verify(timed("1,000 sources", long[..2000], distinct_steps(1000, 2)) is :complete(_))
 
