@@ -1,10 +1,7 @@
 # Notes
 
 ## Open questions about the spec
-- **Does a pool in which many workers each sign a line have to be settled on the default budget?** The
-  ticket doesn't say, and I took it that it needn't be. Each such signer costs about four times as much,
-  so a pool of 100 that's settled with no signatures is `unsettled` with five signers. The answers are
-  never wrong. Doing better takes a new search, which keeps a signer in its group between signatures.
+None.
 
 ## Rules that must always hold
 A *reading* gives each item to a step of a source or calls it a stray. The *valid* readings are the
@@ -26,7 +23,8 @@ that signed it or be a stray, and whatever breaks that isn't a reading.
 8. No budget or spare allowance makes a complete or unsettled answer report more faults than it
    needs. So a shuffle keeps its candidates, and has every step seen, whatever I choose.
 9. No answer gives a signed item to another source, or lists another source among its candidates.
-10. With no item signed, signatures change no answer and cost nothing.
+10. A signature for an item that isn't in the list changes no answer, whatever the budget. It costs no
+    units, and the time that it takes to pass over it is the one exception to rule 5.
 
 ## Other rules
 - A list that ends before its scripts do has no item to blame. It's `ended_early`, unless scripts may
@@ -37,10 +35,15 @@ that signed it or be a stray, and whatever breaks that isn't a reading.
 - A list that's known to have no complete reading is still `out_of_budget` if the budget runs out
   before an item is blamed, even if it's just too long or too short.
 - A step has to be `Comparable`. Other steps are passed by index.
-- Everyday damaged logs are settled on the default budget, even with allowance to spare.
+- These are settled on the default budget, in logs of about 10,000 lines: a noisy pool whose workers
+  start at different times, a block that's written twice, and a noisy log that was cut off, however many
+  lost steps I allow. So is a log of 60,000 lines that ends in a stack trace, if I allow few lost steps.
+  README.md's limits say where that stops.
+- A pool in which several workers each sign a few lines needn't be settled on the default budget.
+- A log that's tested, or that README.md says is settled, stays settled. Otherwise a call's cost may
+  shift, and so may which of the valid readings it returns.
 - A signed item still has to match a step of its signer's, in order. As a stray, it uses up the
   allowance like any other. If its signer has no script, it can only be a stray, and that's no mistake.
 - An item that isn't signed can go to any source, even one that signed others.
-- A signature for an item that isn't in the list signs nothing, so I can pass the start of a log with
-  the signatures for all of it.
+- I can pass the start of a log with the signatures for all of it.
 - The guards that `stet add` warns of needn't be proved at import, in old code or new.

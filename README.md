@@ -69,10 +69,17 @@ If each item matches the next step of just one source, it costs `3 × sources + 
 four sources, or 400,000 with strays. Before that, a source costs 16, and a pair of scripts costs up to
 one more than the steps that it takes to tell them apart.
 
-Workers with the same script are searched as one group, unless they [sign](#what-signatures-cost).
-What's costly is many *different* scripts that could each be at many places at once, such as eight that
-mostly log "ok". The usual outcome is then `:unsettled`, or `:out_of_budget` if it isn't a shuffle. With
-400 different scripts that begin with the same line, even a shuffle can be `:out_of_budget`.
+It costs more if the strays are in doubt, as when a block of lines is written twice, or workers who
+share a script have noise among their lines. The search then spends a few million units before it turns
+to a method that suits them. A log of 10,000 lines with a repeated block takes about 4 million from four
+workers or 20, and 18 million from 100.
+
+Workers with the same script are a *pool*, and are searched as one group unless they
+[sign](#what-signatures-cost). They needn't start together. What's costly is many *different* scripts
+that could each be at many places at once, such as eight that mostly log "ok". The usual outcome is
+then `:unsettled`, or `:out_of_budget` if it isn't a shuffle. With 400 different scripts that begin
+with the same line, even a shuffle can be `:out_of_budget`. [Limits](#limits) has the other logs that
+cost too much.
 
 ## Damaged logs
 `reconstruct(items, scripts, matches, max_strays = 0, budget = default_budget, max_lost = 0,
@@ -139,23 +146,24 @@ fewest faults for the items that it covers, and only the steps that it passed ov
 
 ### What the choices cost
 - A log that's a shuffle costs what it does for `attribute`, whatever you choose. If it has strays and
-  some workers share a script, it also pays to find its foreign lines, which match no step.
-- In any other log, you pay for the faults that it has, and very little for allowance to spare. If the
-  scripts must finish, a clear item costs at most about `(lost + 9) × sources + 40`, where `lost` is
-  how many steps the log lost. So the default covers 250,000 items from four sources with one lost.
+  some workers share a script, it first pays to find its foreign lines, which match no step.
+- In any other log, you pay mostly for the faults that it has. Allowance to spare usually adds little,
+  but see [Limits](#limits). If the scripts must finish, a clear item costs at most about `(lost + 9) ×
+  sources + 40`, where `lost` is how many steps the log lost. So the default covers 250,000 items from
+  four sources with one lost.
 - With unfinished scripts, or strays that match a step, the search starts again with twice the faults
-  until it has allowed enough. That usually costs two to four times as much.
-- A foreign line costs a little over a unit for each step of the scripts. The search stops looking for
-  them after 5 million units, unless scripts may be unfinished and `max_lost` is large.
+  until it has allowed enough. That usually costs two to four times as much. Foreign lines are allowed
+  for from the start, so it matters little where they come.
+- A foreign line costs a little over a unit for each step of the scripts. The search stops checking
+  them after 5 million units, and only counts the rest. If scripts may be unfinished, it checks those
+  too if the default budget has room for it, or if `max_lost` is so large that it would cost more not
+  to.
 - A mismatch has to rule out all that you allowed. So unless it's foreign lines that use up the strays,
   it costs as if `max_lost` steps had been lost.
 
 A log of 10,000 lines from four workers, with 100 foreign lines and three lost, takes about 2 million
-units. These can be too much for the default:
-- Many hundreds of lost steps in a log of that size. If it was cut off, say `may_be_unfinished`.
-- Unfinished scripts or a mismatch, if many workers are in doubt at once. Examples are 100 different
-  workers that lost 20 lines, or ten that log "ok" on every fifth line and lost three.
-- A pool of 100 workers with more than a few lines written twice, as for `attribute`.
+units. One that's cut off and has 500 foreign lines takes about 7 million, whatever `max_lost` is. One
+of 60,000 lines that ends in a stack trace takes about 10 million, with `max_lost` at 5.
 
 ## Signed lines
 If some lines say who wrote them, pass either call `signed`, a `Map<Int, Int>` from an item's index to
@@ -185,22 +193,52 @@ fn main() {
 - It can also be a stray, and then uses up the allowance like any other. If its signer has no script,
   such as -1 for a worker that you didn't list, it can only be a stray.
 - An item that isn't signed can go to any source, even one that signed others.
-- A signature for an item that isn't in the list signs nothing.
+- A signature for an item that isn't in the list signs nothing, and changes no answer on any budget.
 
 Whatever breaks these rules isn't a reading, and the answers mean what they did for the readings that
 are left.
 
 ### What signatures cost
-Each costs 4 units. Where different scripts have lines in common, they can save far more, since they
-leave fewer readings to try. A signed list with strays and workers who share a script also pays to find
-its foreign lines, under either call. A signed line is foreign if it matches no step of its signer's.
+Each costs 4 units, if its item is in the list. The others cost none, so the budget doesn't limit the
+time that it takes to pass over them. Where different scripts have lines in common, signatures can save
+far more than they cost, since they leave fewer readings to try. A signed list with strays and workers
+who share a script first pays to find its foreign lines, under either call. A signed line is foreign if
+it matches no step of its signer's.
 
 **Signatures can make a pool too costly to settle.** A worker that signs anything is searched apart
 from the others with its script, and if it leaves most of its lines unsigned, it multiplies the cost by
 about four. In a pool of 100 with four steps each, the default budget covers three or four such
 signers, or two if a line was lost. With more it's `:unsettled`, and soon `:out_of_budget`. So raise the
-budget, or leave those signatures out, at the price of what they would settle or contradict. A pool in
-which every line is signed is cheap.
+budget, or leave those signatures out, at the price of what they would settle or contradict. Longer
+scripts bear fewer: with 20 steps each, two signers can be too many, or one if a line was lost. A pool
+in which every line is signed costs what workers with different scripts do.
+
+## Limits
+These everyday logs can be too much for the default budget. You then get `:unsettled` or
+`:out_of_budget`, and never a wrong answer.
+- **Many hundreds of lost steps,** in a log of 10,000 lines. If it was cut off, say `may_be_unfinished`.
+- **Many workers in doubt at once, with unfinished scripts or a mismatch.** Examples are 100 different
+  workers that lost 20 lines, or ten that log "ok" on every fifth line and lost three. Don't say
+  `may_be_unfinished` if the scripts did finish. Otherwise allow fewer strays, and raise the budget.
+- **A pool in which every line is signed,** if it's damaged in that way. 100 workers that lost ten
+  lines are `:out_of_budget` with `may_be_unfinished` and ten strays allowed. Allow no strays, let the
+  scripts finish, or leave out the signatures.
+- **Spare `max_strays`, if scripts loop and the log was cut off.** Four workers that repeat three steps
+  and lost nine lines are settled with up to five strays allowed, and not with ten. Start from few
+  strays, and allow more only after a `:mismatch`.
+- **Spare `max_lost`, if a cut-off log has more strays than the search can check.** That's when its
+  foreign lines times its scripts' steps pass about 15 million, or 5 million in a log of 60,000 lines,
+  or when it has a long repeated block. With 45,000 lines and 445 foreign ones, 50 is fine and 100 needs
+  27 million units. If workers have lines in common, even 5 can be too many. Start from a small
+  `max_lost`, or raise the budget.
+- **A repeated block** of more than about 3,000 lines, or among a dozen or more workers with lines in
+  common. Drop a batch that you know was sent twice, or raise the budget.
+- **A pool whose script loops.** Eight workers that each log `a`, then `b c` ten times, then `d`, are
+  `:unsettled` on just those 176 lines, though four are settled at once. If you can, make the lines say
+  which pass they're from, or sign them all.
+
+Take care when you lower an allowance, since the answer is only about the readings within it. If you
+allow less than the log really has, it may blame a line, or be certain of the wrong reading.
 
 ## What's proved
 These hold of `attribute`, for any items, scripts, allowance, budget and signatures. rules.stet defines
@@ -258,17 +296,17 @@ To write a claim about a call with signatures, use the terms that end in `_with`
   `:complete` can become `:unsettled` or `:out_of_budget` if you raise an allowance or add a signature.
 - `stet add` lists 64 guards as unproved, since it doesn't look at the claims that rule them out. To
   have them proved for your own types, write `claim never panics` on the function that calls
-  `attribute` or `reconstruct`. That doesn't work for steps that hold Sets or Maps, and `must not
-  panic` doesn't accept the call.
+  `attribute` or `reconstruct`. `must not panic` doesn't accept the call.
+- That claim fails your release if the steps hold Sets or Maps or are a recursive variant, or if any
+  other call in the program has such steps. Leave the claim out, or pass those steps by index.
 
 ## What's only tested
 - That small cases agree with a model that tries every way to hand out the items.
 - That the sample logs in tests/, which include signed and damaged ones, are answered within the budget.
-  Most of the damaged ones are also run with allowance to spare. Logs much like them can still run out,
-  and REVIEWS.md has examples.
-- That with nothing signed, a call returns the very reading that it did before there were signatures,
-  at the same cost. Tests cover some of that, and the rest was compared by hand. This is for an empty
-  `signed`, since even a signature outside the list can change the cost.
+  Most of the damaged ones are also run with allowance to spare. Logs are drawn at random too, for pools
+  that start apart, repeated blocks, noisy logs that are cut off, and stack traces. Logs much like them
+  can still run out, as [Limits](#limits) says.
+- That a signature for an item that isn't in the list changes no answer, whatever the budget.
 - That steps which hold Sets or Maps are only taken to be the same if they are, and that workers with
   the same script are always searched as one group, unless they signed something.
 - That a smaller budget returns the very same reading, if it returns one.
