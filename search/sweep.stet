@@ -44,9 +44,9 @@ internal fn Sweep.new<Item, Step>(
     invariant all_work_done(inquiry.puzzle.scripts.size) <= budget.spent_since(old budget)
     invariant layers.size == item + 1 and are_layers(inquiry, matches, limits, layers)
 
-    var reached = advance(inquiry, matches, limits, layers[item], edit budget)
-    spec with_late = reached
-    reached.retain(node => inquiry.can_finish_from(node.position))
+    moved = advance(inquiry, matches, limits, layers[item], edit budget)
+    spec with_late = moved
+    reached = without_late(inquiry, moved)
     proof late_nodes_answer_nothing(inquiry, matches, limits, layers[item], with_late, reached)
     if reached.is_empty() { return Sweep { layers, limits } }
     spec all = reached
@@ -192,6 +192,29 @@ fn next_moves<Item, Step>(
     from.strays < limits.strays and avoidable_strays < limits.avoidable_strays and faults_left > 0
   if may_stray and not is_expected { moves.push(none) }
   moves
+}
+
+// Leaves out the nodes that miss a deadline.
+fn without_late<Item, Step>(inquiry: Inquiry<Item, Step>, take nodes: List<Node>) -> List<Node> {
+  proved require every node in nodes { node.position.is_inside(inquiry.puzzle.scripts) }
+  proved require if inquiry.deadlines is some(deadlines) { deadlines.fit(inquiry.puzzle.scripts) }
+  claim every node in result { (old nodes).has(node) }
+  claim every node in old nodes {
+    if inquiry.is_on_time(node.position.goal()) { result.has(node) }
+  }
+
+  if inquiry.deadlines is none { return nodes }
+  var kept = List<Node>()
+  for index, node in take nodes {
+    invariant every earlier in kept { (old nodes).has(earlier) }
+    invariant every earlier in (old nodes)[..index] {
+      if inquiry.is_on_time(earlier.position.goal()) { kept.has(earlier) }
+    }
+
+    if inquiry.can_finish_from(node.position) { kept.push(node) }
+  }
+
+  kept
 }
 
 // Sorts nodes by their faults, and leaves out any that another covers.
