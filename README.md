@@ -294,7 +294,7 @@ To write a claim about a call with signatures, use the terms that end in `_with`
   answer, and looking at a script without calling `matches`.
 - They don't promise an answer, since they don't say how large a budget is enough. A list that's
   `:complete` can become `:unsettled` or `:out_of_budget` if you raise an allowance or add a signature.
-- `stet add` lists 64 guards as unproved, since it doesn't look at the claims that rule them out. To
+- `stet add` lists 78 guards as unproved, since it doesn't look at the claims that rule them out. To
   have them proved for your own types, write `claim never panics` on the function that calls
   `attribute` or `reconstruct`. `must not panic` doesn't accept the call.
 - That claim fails your release if the steps hold Sets or Maps or are a recursive variant, or if any
