@@ -66,7 +66,6 @@ fn latest_matches<Item, Step>(
     invariant every step in 0..unplaced { latest[step] == -1 }
 
     invariant every step in unplaced..script.size { index <= latest[step] }
-    invariant never_fall(latest)
 
     if puzzle.is_signed_by_other(index, source) { continue }
     if unplaced > 0 and try_step(matches, item, script[unplaced - 1]) {

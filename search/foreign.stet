@@ -54,8 +54,6 @@ internal fn Foreign.look<Item, Step>(
   claim try_step.calls.size <= budget.spent_since(old budget)
 
   for item in @counts.size - 1..puzzle.items.size {
-    invariant @counts.size == item + 1
-
     if @counts[item] > puzzle.max_strays or @spent > worth { break }
     left = budget.left
     has_step = matches_nearby(puzzle, matches, item, edit @expected, edit budget)

@@ -205,12 +205,7 @@ fn without_late<Item, Step>(inquiry: Inquiry<Item, Step>, take nodes: List<Node>
 
   if inquiry.deadlines is none { return nodes }
   var kept = List<Node>()
-  for index, node in take nodes {
-    invariant every earlier in kept { (old nodes).has(earlier) }
-    invariant every earlier in (old nodes)[..index] {
-      if inquiry.is_on_time(earlier.position.goal()) { kept.has(earlier) }
-    }
-
+  for node in take nodes {
     if inquiry.can_finish_from(node.position) { kept.push(node) }
   }
 

@@ -49,7 +49,6 @@ pub proof fn finishing_reading_is_covered<Item, Step>(
   claim any node in sweep.nodes(reading.size) { node.position.strays <= strays_in(reading) }
 
   spec goal = finishing_goal(inquiry, strays_in(reading))
-  finishing_goal_is_on_time(inquiry, matches, goal.strays)
   met_goal_is_covered(sweep, inquiry, matches, reading, goal)
 }
 

@@ -211,18 +211,6 @@ pub spec fn Goal.advanced(self, source: Int, step: Int) -> Goal {
 pub proof fn advanced_covers(goal: Goal, source: Int, step: Int) {
   require 0 <= source < goal.steps_done.size, goal.steps_done[source] <= step
   claim goal.advanced(source, step).covers(goal)
-
-  spec done = goal.steps_done
-  no_lead(done, done, done.size)
-  lead_changes(
-    done,
-    done,
-    done.with_item_at(source, step),
-    done,
-    source,
-    step - done[source],
-    done.size,
-  )
 }
 
 // A goal can be advanced as far as whatever covers it has got, and no further unless that has a
@@ -235,11 +223,6 @@ pub proof fn advance_keeps_cover(a: Goal, goal: Goal, source: Int, step: Int) {
   spec furthest = max(a.steps_done[source], done[source])
   claim if step <= furthest and a.covers(goal) { a.covers(goal.advanced(source, step)) }
   claim if step > furthest and a.covers(goal.advanced(source, step)) { a.covers(goal.stricter()) }
-
-  spec later = done.with_item_at(source, step)
-  spec change = lead_at(a.steps_done, later, source) - lead_at(a.steps_done, done, source)
-  lead_changes(a.steps_done, done, a.steps_done, later, source, change, done.size)
-  lead_changes(a.steps_done, later, a.steps_done, done, source, -change, done.size)
 }
 
 // Taking back a move that the goal has no room for leaves what's needed to take that step over.

@@ -245,8 +245,6 @@ pub proof fn met_goal_is_served<Item, Step>(
 ) {
   require meets(puzzle, matches, reading, goal)
   claim serves(puzzle, matches, reading, goal)
-
-  behind_covers(goal_of(reading, puzzle.scripts.size), goal)
 }
 
 pub proof fn has_no_stray_to_spare<Item, Step>(

@@ -193,8 +193,6 @@ proof fn ends_decide_facts<Item, Step>(
         serves(puzzle, matches, reading, end.goal())
       }
     }
-  } by {
-    met_goal_is_served(puzzle, matches, reading, end.goal())
   }
 }
 
@@ -246,11 +244,9 @@ proof fn fewest_strays_are_valid<Item, Step>(
     }
   }
 
-  prove is_tight(puzzle, matches, end.goal())
   finishing_goal_is_on_time(inquiry, matches, end.strays)
 
   prove meets(puzzle, matches, found, end.goal()) and inquiry.has_complete(matches, found)
-  prove is_valid_end(inquiry, matches, end)
   prove every reading: List<StepId?> {
     if inquiry.has_valid(matches, reading) { meets(puzzle, matches, reading, end.goal()) }
   } by {

@@ -119,7 +119,6 @@ proof fn no_loss_is_shuffle<Item, Step>(
   sees_no_more_than_there_is(puzzle, matches, reading)
   no_loss_is_numbering(puzzle, matches, reading)
   numbering_follows(puzzle, matches, owners)
-  numbering_counts_shares(owners)
   strays_decide_completeness(puzzle, matches, owners)
 }
 
@@ -137,14 +136,6 @@ proof fn valid_is_shuffle<Item, Step>(
   claim puzzle.has_complete_reading(matches, owners) and reading == numbered(owners)
 
   shuffle_is_valid(puzzle, matches, choices, known)
-  prove is_complete_with(
-    puzzle.items,
-    puzzle.scripts,
-    matches,
-    choices,
-    numbered(known),
-    puzzle.signed,
-  )
   sees_no_more_than_there_is(puzzle, matches, reading)
   no_loss_is_shuffle(puzzle, matches, reading)
 }
@@ -226,7 +217,6 @@ proof fn finding_is_verdict<Item, Step>(
   }
 
   if finding is :complete(Reconstruction { reading, .. }) | :unsettled(reading) {
-    prove inquiry.has_complete(matches, reading.matched)
     no_loss_is_shuffle(puzzle, matches, reading.matched)
     shuffle_decides_facts(puzzle, matches, inquiry.choices(), reading.owners)
   }

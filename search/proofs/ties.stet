@@ -228,19 +228,15 @@ proof fn cover_keeps_shown<Item, Step>(
   claim is_evident(puzzle, matches, looser, fact)
 
   spec reached = goal_of(reading, puzzle.scripts.size)
-  cover_saves_faults(goal, looser)
   covers_in_turn(reached, goal, looser)
   prove every source, done in goal.steps_done {
     done <= max(looser.steps_done[source], got_through(reading, source))
   } by {
     if looser.steps_done[source] < done {
       advance_keeps_cover(goal, looser, source, done)
-      covers_in_turn(reached, goal, looser.advanced(source, done))
       advance_is_reached(puzzle, matches, reading, looser, source, done)
     }
   }
-
-  prove serves(puzzle, matches, reading, looser) and shows(puzzle, reading, looser, fact)
 }
 
 // Whether each goal is kept, or covers one that is.
@@ -299,7 +295,6 @@ proof fn put_back<Item, Step>(
   one_more(rest, last)
   one_more(rest, none)
   seen_is_through(puzzle, matches, rest)
-  prove shows(puzzle, continued(rest, last), goal, fact)
 }
 
 // A node's own reading, trimmed to fit, meets any goal that the node covers.
@@ -354,12 +349,9 @@ proof fn takeover_is_evident<Item, Step>(
     advance_keeps_cover(node.position.goal(), before, id.source, id.step)
     trimmed_trail_meets(sweep, inquiry, matches, index, room)
     spec rest = trimmed(sweep.trail(before.items_read, index), room.steps_done)
-    prove wider.before(id) == room
     serving_goes_on(puzzle, matches, rest, wider, id)
-    prove continued(rest, id) == rest + [id]
     advanced_covers(goal.goal(), id.source, id.step + 1)
     covers_in_turn(goal_of(rest + [id], puzzle.scripts.size), wider, goal.goal())
-    one_more(rest, id)
     prove serves(puzzle, matches, rest + [id], goal.goal())
       and shows(puzzle, rest + [id], goal.goal(), fact)
   }
@@ -402,14 +394,10 @@ proof fn yielded_is_evident<Item, Step>(
     }
   } else if layer.find_where(node => node.position.goal().covers(before)) is some(index) {
     trimmed_trail_meets(sweep, inquiry, matches, index, before)
-    put_back(
-      puzzle,
-      matches,
-      trimmed(sweep.trail(item, index), before.steps_done),
-      goal.goal(),
-      last,
-      fact,
-    )
+    spec rest = trimmed(sweep.trail(item, index), before.steps_done)
+
+    // That reading can come before the move.
+    put_back(puzzle, matches, rest, goal.goal(), last, fact)
   }
 }
 
@@ -469,11 +457,10 @@ proof fn take_back_serving<Item, Step>(
   spec last = reading[reading.size - 1]
   spec before = all_but_last(reading)
   if last is some(id) and move is some(other) {
-    spec traded = swapped(reading, id.source, other.source)
-    one_more(before, last)
     swap_keeps_serving(puzzle, matches, reading, goal, id.source, other.source)
-    has_no_stray_to_spare(puzzle, matches, traded, goal)
-    prove traded == swapped(before, id.source, other.source) + [move]
+
+    // If the other twin were past its room and had less of it, the trade would save a stray.
+    has_no_stray_to_spare(puzzle, matches, swapped(reading, id.source, other.source), goal)
     last_item_comes_off(puzzle, matches, swapped(before, id.source, other.source), move, goal)
   } else {
     last_item_comes_off(puzzle, matches, before, last, goal)
@@ -561,11 +548,9 @@ proof fn shown_is_yielded<Item, Step>(
   claim is_worth_trying(puzzle, matches, layer, goal.goal(), move)
   claim yields(puzzle, matches, layer, goal.goal(), move, fact)
 
-  layers_are_placed(sweep, inquiry, matches, 0)
   take_back_serving(puzzle, matches, reading, goal.goal())
   shown_is_kept(puzzle, matches, reading, goal.goal(), fact)
   way_back_keeps_limits(inquiry, matches, sweep.limits, goal.goal(), move)
-  way_back_keeps_order(puzzle, matches, goal.goal(), move)
   way_back_is_on_time(inquiry, matches, goal.goal(), move)
   spec before = goal.goal().before(move)
   served_goal_is_covered(sweep, inquiry, matches, rest_of(puzzle, reading, goal.goal()), before)
@@ -649,20 +634,15 @@ proof fn overrun_is_yielded<Item, Step>(
   last_item_comes_off(puzzle, matches, rest, id, goal.goal())
   way_back_keeps_limits(inquiry, matches, sweep.limits, goal.goal(), none)
   way_back_keeps_tight(puzzle, matches, goal.goal(), none)
-  way_back_is_on_time(inquiry, matches, goal.goal(), none)
   advanced_covers(before, id.source, id.step)
   covers_in_turn(goal_of(rest, puzzle.scripts.size), before.advanced(id.source, id.step), before)
   served_goal_is_covered(sweep, inquiry, matches, rest, before)
-  if layer.first_where(node => node.position.goal().covers(before)) is some(node) {
-    cover_saves_faults(node.position.goal(), before)
-  }
 
   if is_match_fact(puzzle, fact, rest.size, id) {
     overrun_is_takeover(sweep, inquiry, matches, rest, id, goal)
   } else {
     advance_is_reached(puzzle, matches, rest, before, id.source, id.step)
     one_more(rest, id)
-    prove serves(puzzle, matches, rest, before) and shows(puzzle, rest, before, fact)
   }
 }
 
@@ -708,7 +688,6 @@ proof fn moves_yield_all<Item, Step>(
     if fits(reading, goal.goal()) {
       shown_is_yielded(sweep, inquiry, matches, reading, goal, fact)
     } else if reading[reading.size - 1] is some(id) {
-      one_more_follows(puzzle, matches, all_but_last(reading), id)
       overrun_is_yielded(sweep, inquiry, matches, all_but_last(reading), id, goal, fact)
     }
   }
