@@ -3,8 +3,7 @@
 import random
 import untangle { Finding, Owner, Reconstruction, StepId }
 import ./letters { step_names }
-import ./logs { distinct_scripts, scripts_with_oks }
-import ./workloads { jobs_with_shared_lines, write_log }
+import ./logs { Log, distinct_scripts, jobs_with_shared_lines, scripts_with_oks, shared_script }
 
 // Each test runs with the allowances that it gives, and with far more.
 fn finding_of(
@@ -41,16 +40,16 @@ fn Reconstruction.steps_where(self, f: fn(untangle.Fate?) -> Bool) -> List<StepI
   steps
 }
 
-fn pool() -> List<List<Text>> { List.filled_by(100, _ => ["a", "b", "c", "d"]) }
-
-fn pool_log() -> List<Text> {
-  [("a", 100), ("b", 99), ("c", 100), ("d", 100)].flat_map(
-    ((line, count)) => List<Text>.filled(count, line)
-  )
+// A hundred workers take turns at four steps, and one of them loses its second.
+fn pool_log() -> Log {
+  var log = Log.in_rounds(shared_script(100, 4))
+  log.lose(0, 1)
+  log
 }
 
 test "any worker of a pool could have lost its line" {
-  found = complete(finding_of(pool_log(), pool(), max_strays: 0, max_lost: 1))
+  log = pool_log()
+  found = complete(finding_of(log.texts(), log.scripts, max_strays: 0, max_lost: 1))
   everyone = List.filled_by(100, source => Owner.source(source))
   expect found.candidates == List.filled(399, everyone)
   expect found.maybe_lost() == List.filled_by(100, source => StepId { source, step: 1 })
@@ -59,26 +58,16 @@ test "any worker of a pool could have lost its line" {
 }
 
 test "unfinished scripts don't excuse a pool's lost line" {
-  finding = untangle.reconstruct(pool_log(), pool(), (a, b) => a == b, may_be_unfinished: true)
+  log = pool_log()
+  finding =
+    untangle.reconstruct(log.texts(), log.scripts, (a, b) => a == b, may_be_unfinished: true)
   expect finding is :mismatch(298, _)
 }
 
-// The workers take turns, and a foreign line comes after every 25th round.
-fn in_rounds(scripts: [List<Text>], removed: [(Int, Int)]) -> List<Text> {
-  var lines = List<Text>()
-  for step in 0..scripts[0].size {
-    for worker, script in scripts {
-      if not removed.has((worker, step)) { lines.push(script[step]) }
-    }
-
-    if step % 25 == 24 { lines.push("foreign") }
-  }
-
-  lines
-}
-
 fn long_log() -> List<Text> {
-  in_rounds(distinct_scripts(4, 2500), [(0, 500), (1, 1250), (1, 1251)])
+  var log = Log.in_rounds(distinct_scripts(4, 2500), noise_every: 25)
+  for (source, step) in [(0, 500), (1, 1250), (1, 1251)] { log.lose(source, step) }
+  log.texts()
 }
 
 test "the lost lines of a long, noisy log are named" {
@@ -99,7 +88,11 @@ test "they're named if the log is cut off too" {
   expect found.reading.steps_done == [2229, 2229, 2228, 2228]
 }
 
-fn log_with_oks() -> List<Text> { in_rounds(scripts_with_oks(4, 250), [(1, 100), (2, 200)]) }
+fn log_with_oks() -> List<Text> {
+  var log = Log.in_rounds(scripts_with_oks(4, 250), noise_every: 25)
+  for (source, step) in [(1, 100), (2, 200)] { log.lose(source, step) }
+  log.texts()
+}
 
 test "lines that workers have in common don't hide the lost ones" {
   lines = log_with_oks()
@@ -119,7 +112,7 @@ test "nor do they if the log is cut off" {
 fn with_lost_steps(scripts: [List<Text>], losers: Size, noise: Size) -> List<Text> {
   var written = copy scripts
   for worker in 0..losers { _ = written[worker].remove(lost_by(worker)) }
-  write_log(written, noise).lines
+  Log.shuffled(written, noise).texts()
 }
 
 // In scripts_with_oks, this is the step after an "ok".
@@ -164,7 +157,7 @@ test "the line after one lost line too many is blamed, once the strays have run 
 test "a shuffle that's too tangled to settle still gets a valid reading" {
   scripts = jobs_with_shared_lines(40)
   finding = untangle.reconstruct(
-    write_log(scripts).lines,
+    Log.shuffled(scripts).texts(),
     scripts,
     (line, step) => line == step,
     max_strays: 5,
@@ -179,11 +172,12 @@ test "a shuffle that's too tangled to settle still gets a valid reading" {
 }
 
 test "a noisy pool is settled, whether or not it lost lines" {
-  var written = pool()
+  scripts = shared_script(100, 4)
+  var written = copy scripts
   losers = each(0, 3)
   for worker in 0..losers { _ = written[worker].remove(1) }
-  found =
-    complete(finding_of(write_log(written, noise: 30).lines, pool(), 30, losers, each(false, true)))
+  lines = Log.shuffled(written, noise: 30).texts()
+  found = complete(finding_of(lines, scripts, 30, losers, each(false, true)))
   expect found.reading.owners.count(owner => owner is :stray) == 30
   expect found.reading.lost.map(id => id.step) == List.filled(losers, 1)
 }
@@ -196,7 +190,7 @@ test "a shuffle with twins, lines in common and a stray keeps its candidates" (s
   }))
 
   scripts.push(copy scripts[0])
-  lines = write_log(scripts, noise: 1).lines
+  lines = Log.shuffled(scripts, noise: 1).texts()
   :complete(before) = untangle.attribute(lines, scripts, (a, b) => a == b, 1, 100_000) else return
 
   // Finding the foreign line costs a little.

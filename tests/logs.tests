@@ -1,7 +1,7 @@
 // Long logs that are written and then damaged here, so that the right answer is known.
 
 import random
-import untangle { Attribution, Fate, Owner, Reconstruction, StepId }
+import untangle { Attribution, Fate, Owner, Reconstruction, Signatures, StepId }
 
 // A foreign line has no step.
 pub data Line { text: Text, step: StepId? }
@@ -26,6 +26,10 @@ pub fn shared_script(workers: Size, steps: Size) -> List<List<Text>> {
   List.filled(workers, List.filled_by(steps, step => "step {step}"))
 }
 
+pub fn jobs_with_shared_lines(workers: Size) -> List<List<Text>> {
+  List.filled_by(workers, worker => ["start", "job {worker}", "ok", "done {worker}"])
+}
+
 // Each worker starts `apart` rounds after the one before, and a foreign line may follow every few.
 pub fn Log.in_rounds(
   take scripts: List<List<Text>>,
@@ -43,19 +47,35 @@ pub fn Log.in_rounds(
   log
 }
 
-// The same, but it's chance that says who writes next.
-pub fn Log.at_random(take scripts: List<List<Text>>, edit rng: random.Rng, apart: Size = 0) -> Log {
-  var turns = List<Size>(), next = List.filled_by(scripts.size, source => -apart * source)
-  for source, script in scripts { turns.grow_by(script.size + apart * source, source) }
+// The same, but it's chance that says who writes next, or that one of the lines of noise does.
+pub fn Log.at_random(
+  take scripts: List<List<Text>>,
+  edit rng: random.Rng,
+  apart: Size = 0,
+  noise: Size = 0,
+) -> Log {
+  var turns = List.filled(noise, Owner.stray)
+  for source, script in scripts { turns.grow_by(script.size + apart * source, :source(source)) }
   rng.shuffle(edit turns)
 
+  var next = List.filled_by(scripts.size, source => -apart * source)
   var log = Log { scripts, lines: [] }
-  for source in turns {
-    log.write(source, next[source])
-    next[source] += 1
+  for writer in turns {
+    if writer is :source(source) {
+      log.write(source, next[source])
+      next[source] += 1
+    } else {
+      log.add_foreign(log.lines.size)
+    }
   }
 
   log
+}
+
+// A random order that's the same in every run.
+pub fn Log.shuffled(scripts: List<List<Text>>, noise: Size = 0) -> Log {
+  var rng = random.new(1)
+  Log.at_random(scripts, edit rng, noise: noise)
 }
 
 fn Log.write(edit self, source: Size, step: Int) {
@@ -77,6 +97,20 @@ pub fn Log.lose(edit self, source: Size, step: Size) {
 
 // Writes the lines in start..end again, just after them.
 pub fn Log.repeat(edit self, start: Size, end: Size) { @lines = @lines[..end] + @lines[start..] }
+
+pub fn Log.texts(self) -> List<Text> { @lines.map(line => line.text) }
+
+pub fn Log.writers(self) -> List<Owner> { @lines.map(line => line.writer()) }
+
+// The signatures on every line of these workers.
+pub fn Log.signed_by(self, signers: [Int]) -> Signatures {
+  var signed = Signatures()
+  for index, line in @lines {
+    if line.step is some(id) and signers.has(id.source) { signed[index] = id.source }
+  }
+
+  signed
+}
 
 pub fn Log.attributed(self, max_strays: Size) -> Attribution {
   outcome = untangle.attribute(@lines, @scripts, (line, step) => line.text == step, max_strays)

@@ -1,7 +1,7 @@
 // Everyday logs in which some lines are signed. Each should be settled by both calls.
 
 import untangle { Owner, Signatures }
-import ./workloads { WrittenLog, jobs_with_shared_lines, write_log }
+import ./logs { Log, distinct_scripts, jobs_with_shared_lines, shared_script }
 
 // Returns each line's candidates, which both calls have to agree on.
 fn candidates_of(
@@ -22,7 +22,7 @@ fn candidates_of(
 
 test "many workers are settled if all but two sign the lines that they have in common" {
   scripts = jobs_with_shared_lines(40)
-  lines = List.filled_by(160, index => scripts[index % 40][index / 40])
+  lines = Log.in_rounds(scripts).texts()
   var signed = Signatures()
   for worker in 2..40 {
     signed[worker] = worker
@@ -37,63 +37,58 @@ test "many workers are settled if all but two sign the lines that they have in c
   })
 }
 
-fn pool(workers: Size, steps: Size) -> List<List<Text>> {
-  List.filled_by(workers, _ => List.filled_by(steps, step => "step {step}"))
-}
-
-// The signatures on every line of these workers.
-fn signed_by(log: WrittenLog, signers: [Int]) -> Signatures {
-  var signed = Signatures()
-  for index, writer in log.writers {
-    if writer is :source(source) and signers.has(source) { signed[index] = source }
-  }
-
-  signed
-}
-
 test "the workers of a pool that sign nothing are still searched as one group" {
-  scripts = pool(100, 4)
-  log = write_log(scripts)
-  signed = signed_by(log, [0, 50])
+  scripts = shared_script(100, 4)
+  log = Log.shuffled(scripts)
+  signed = log.signed_by([0, 50])
   others = List
     .filled_by(100, source => Owner.source(source))
     .filter(owner => { owner is not :source(0 | 50) })
 
-  expect candidates_of(log.lines, scripts, signed, budget: 2_000_000)
-    == List.filled_by(400, index => if signed.has(index) { [log.writers[index]] } else { others })
+  expect candidates_of(log.texts(), scripts, signed, budget: 2_000_000)
+    == List.filled_by(400, index => if signed.has(index) {
+      [log.lines[index].writer()]
+    } else {
+      others
+    })
 }
 
 test "the lines of unlisted workers don't swamp a pool" {
-  log = write_log(pool(110, 4))
-  signed = signed_by(log, List.filled_by(10, index => 100 + index))
+  log = Log.shuffled(shared_script(110, 4))
+  signed = log.signed_by(List.filled_by(10, index => 100 + index))
   everyone = List.filled_by(100, source => Owner.source(source))
-  expect candidates_of(log.lines, pool(100, 4), signed, max_strays: 40, budget: 1_000_000)
-    == List.filled_by(440, index => if signed.has(index) { [Owner.stray] } else { everyone })
+  expect candidates_of(
+    log.texts(),
+    shared_script(100, 4),
+    signed,
+    max_strays: 40,
+    budget: 1_000_000,
+  ) == List.filled_by(440, index => if signed.has(index) { [Owner.stray] } else { everyone })
 }
 
 test "noise doesn't swamp a pool in which everyone signs" {
-  scripts = pool(10, 20)
-  log = write_log(scripts, noise: 30)
-  signed = signed_by(log, List.filled_by(10, source => source))
-  expect candidates_of(log.lines, scripts, signed, max_strays: 30, budget: 100_000)
-    == log.writers.map(writer => List.filled(1, writer))
+  scripts = shared_script(10, 20)
+  log = Log.shuffled(scripts, noise: 30)
+  signed = log.signed_by(List.filled_by(10, source => source))
+  expect candidates_of(log.texts(), scripts, signed, max_strays: 30, budget: 100_000)
+    == log.writers().map(writer => List.filled(1, writer))
 }
 
 test "a long log's lost line is named, among an unlisted worker's copies of other lines" {
   set_time_limit(120s)
-  scripts = List.filled_by(4, worker => List.filled_by(2500, step => "job {worker}.{step}"))
+  scripts = distinct_scripts(4, 2500)
   var written = scripts + [copy scripts[0][..1000]]
   _ = written[2].remove(700)
-  log = write_log(written)
+  log = Log.shuffled(written)
   spare = each(0, 1 << 55)
   finding = untangle.reconstruct(
-    log.lines,
+    log.texts(),
     scripts,
     (a, b) => a == b,
     max_strays: 1000 + spare,
     max_lost: 1 + spare,
     may_be_unfinished: each(false, true),
-    signed: signed_by(log, [4]),
+    signed: log.signed_by([4]),
   )
 
   :complete(found) = finding else panic("not complete")
