@@ -1,6 +1,6 @@
 import tasks
 import untangle { Outcome }
-import ./letters { untangled }
+import ./helpers/letters { untangled }
 
 // Each script is a different letter, between runs of a's that any of them could have written.
 fn tangled_scripts() -> List<Text> { "ABCDEFGH".char_list().map(c => "aaaaaaaa{c}aaaaaaaa") }

@@ -2,7 +2,7 @@
 
 import random
 import untangle { Fates, Reconstruction, StepId }
-import ./logs { Line, Log, distinct_scripts, scripts_with_oks, steps_that_may_be }
+import ./helpers/logs { Line, Log, distinct_scripts, scripts_with_oks, steps_that_may_be }
 
 // Expects that foreign lines are certainly strays, that the others are certainly their writers'
 // unless they say "ok", and that these steps are certainly lost and no others may be.

@@ -1,9 +1,10 @@
 import random
 import untangle { Fate, Finding, Owner, Reading, Reconstruction, StepId }
-import ./against_model {
-  all_signatures, binary_lists, random_case, random_signatures, with_outside_signatures,
-}
 import ./damage_model { Damaged }
+import ./helpers/small_cases {
+  all_signatures, binary_lists, binary_scripts, random_case, random_damage, random_signed_damage,
+  with_outside_signatures,
+}
 import ./model { Case }
 
 fn finding_of(case: Damaged, budget: Size = untangle.default_budget) -> Finding {
@@ -69,7 +70,7 @@ fn owner_of(matched: StepId?) -> Owner {
 test "every small damaged case of two scripts agrees with the model" {
   set_time_limit(120s)
   (max_strays, max_lost, may_be_unfinished) = (each(0..=2), each(0..=2), each(false, true))
-  scripts = binary_lists(2).map(script => script.map(item => List.filled(1, item)))
+  scripts = binary_scripts()
   for items in binary_lists(4) {
     for first in scripts {
       for second in scripts {
@@ -85,25 +86,6 @@ test "every small damaged case of two scripts agrees with the model" {
   }
 }
 
-// A shuffle that has gained some items, lost some, and perhaps been cut off.
-fn random_damage(edit rng: random.Rng) -> Damaged {
-  case = random_case(edit rng)
-  var items = copy case.items
-  for _ in 0..rng.below(4) {
-    if not items.is_empty() { _ = items.remove(rng.below(items.size)) }
-  }
-
-  // The model is exponential in the number of items.
-  items.truncate(7)
-  Damaged {
-    items,
-    scripts: case.scripts,
-    max_strays: case.max_strays,
-    max_lost: if rng.below(8) == 0 { 1 << 56 } else { rng.below(5) },
-    may_be_unfinished: rng.below(2) == 0,
-  }
-}
-
 test "shuffles that lost items agree with the model" (seed: u64) {
   set_time_limit(120s)
   var rng = random.new(seed)
@@ -113,7 +95,7 @@ test "shuffles that lost items agree with the model" (seed: u64) {
 test "every small damaged and signed case of two scripts agrees with the model" {
   set_time_limit(120s)
   (max_strays, max_lost, may_be_unfinished) = (each(0..=1), each(0, 2), each(false, true))
-  scripts = binary_lists(2).map(script => script.map(item => List.filled(1, item)))
+  scripts = binary_scripts()
   for items in binary_lists(3) {
     for signed in all_signatures(items.size) {
       for index, first in scripts {
@@ -130,11 +112,6 @@ test "every small damaged and signed case of two scripts agrees with the model" 
       }
     }
   }
-}
-
-fn random_signed_damage(edit rng: random.Rng) -> Damaged {
-  case = random_damage(edit rng)
-  Damaged { ..case, signed: random_signatures(edit rng, case.items, case.scripts) }
 }
 
 test "signed shuffles that lost items agree with the model" (seed: u64) {

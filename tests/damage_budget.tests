@@ -1,6 +1,6 @@
 import tasks
 import untangle { Finding }
-import ./letters { reconstructed }
+import ./helpers/letters { reconstructed }
 
 // A step is a number, and only that item matches it.
 data Case {

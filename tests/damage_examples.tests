@@ -1,5 +1,5 @@
 import untangle { Reconstruction, StepId }
-import ./letters { reconstructed, step_names }
+import ./helpers/letters { reconstructed, step_names }
 
 fn complete(log: Str, scripts: [Str], max_strays: Size, max_lost: Size) -> Reconstruction {
   steps = scripts.map(script => script.char_list())

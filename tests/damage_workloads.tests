@@ -2,8 +2,10 @@
 
 import random
 import untangle { Finding, Owner, Reconstruction, StepId }
-import ./letters { step_names }
-import ./logs { Log, distinct_scripts, jobs_with_shared_lines, scripts_with_oks, shared_script }
+import ./helpers/letters { step_names }
+import ./helpers/logs {
+  Log, distinct_scripts, jobs_with_shared_lines, scripts_with_oks, shared_script,
+}
 
 // Each test runs with the allowances that it gives, and with far more.
 fn finding_of(

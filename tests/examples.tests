@@ -1,5 +1,5 @@
 import untangle
-import ./letters { untangled }
+import ./helpers/letters { untangled }
 
 test "a shuffle is attributed to its sources" {
   expect untangled("axbycz", ["abc", "xyz"]) == "complete 010101"

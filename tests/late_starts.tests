@@ -2,7 +2,7 @@
 
 import random
 import untangle { Owner, StepId }
-import ./logs { Log, expect_seen_but_for, shared_script }
+import ./helpers/logs { Log, expect_seen_but_for, shared_script }
 
 // A foreign line is certainly a stray, and any other could be any worker's.
 fn pool_candidates(log: Log) -> List<List<Owner>> {

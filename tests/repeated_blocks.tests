@@ -3,7 +3,9 @@
 import random
 import tasks
 import untangle { Owner, StepId }
-import ./logs { Log, distinct_scripts, expect_seen_but_for, scripts_with_oks, shared_script }
+import ./helpers/logs {
+  Log, distinct_scripts, expect_seen_but_for, scripts_with_oks, shared_script,
+}
 
 // If no two steps are alike, a line is its writer's, unless it could be the stray among its copies.
 fn distinct_candidates(log: Log) -> List<List<Owner>> {

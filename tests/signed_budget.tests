@@ -1,6 +1,6 @@
 import tasks
 import untangle { Signatures }
-import ./letters { reconstructed, untangled }
+import ./helpers/letters { reconstructed, untangled }
 
 test "a signature costs what the README says" {
   signed = [(0, 0), (1, 1), (3, 1)].first_items(each(0..=3))

@@ -1,4 +1,4 @@
-import ./letters { reconstructed, untangled }
+import ./helpers/letters { reconstructed, untangled }
 
 // Returns what `attribute` says. `reconstruct` has to say the same, and then a little more.
 fn both_ways(log: Str, scripts: [Str], max_strays: Size = 0, signed: [(Int, Int)] = []) -> Text {

@@ -1,7 +1,7 @@
 // Everyday logs in which some lines are signed. Each should be settled by both calls.
 
 import untangle { Owner, Signatures }
-import ./logs { Log, distinct_scripts, jobs_with_shared_lines, shared_script }
+import ./helpers/logs { Log, distinct_scripts, jobs_with_shared_lines, shared_script }
 
 // Returns each line's candidates, which both calls have to agree on.
 fn candidates_of(

@@ -2,7 +2,7 @@
 // within a small budget.
 
 import untangle { Outcome }
-import ./logs { Log, distinct_scripts, jobs_with_shared_lines, shared_script }
+import ./helpers/logs { Log, distinct_scripts, jobs_with_shared_lines, shared_script }
 
 const small_budget: Size = 1_000_000
 
