@@ -1,5 +1,6 @@
 import tasks
 import untangle { Outcome }
+import ./helpers/costs { Matcher, SameOrZero, budget_needed, distinct_steps }
 import ./helpers/letters { untangled }
 
 // Each script is a different letter, between runs of a's that any of them could have written.
@@ -30,17 +31,6 @@ test "the matching function isn't called until it's paid for" {
   expect outcome == :out_of_budget
 }
 
-// A test can list a port's calls, which a pure closure couldn't count for itself.
-port Matcher {
-  matches(item: Int, step: Int) pure -> Bool
-}
-
-type SameOrZero {}
-
-SameOrZero is Matcher {
-  fn matches(self, item: Int, step: Int) -> Bool { item == step or item == 0 }
-}
-
 test "the matching function is called no more often than the budget says"
     with Matcher = SameOrZero {} {
   sources = each(1, 3, 30)
@@ -56,11 +46,6 @@ test "the matching function is called no more often than the budget says"
 }
 
 const steps_each = 20
-
-// No two steps are alike, and a script's steps are consecutive numbers.
-fn clear_scripts(sources: Size) -> List<List<Int>> {
-  List.filled_by(sources, source => List.filled_by(steps_each, step => source * steps_each + step))
-}
 
 // Returns the outcome for a budget that's just enough. A source costs 16, and comparing two scripts
 // that differ in their first step costs 2, on top of the units that are given.
@@ -78,14 +63,14 @@ fn outcome_that_costs(
 
 test "a clear item costs what the README says" {
   sources = each(1, 2, 3, 12)
-  scripts = clear_scripts(sources)
+  scripts = distinct_steps(sources, steps_each)
   items = scripts.join([])
   expect outcome_that_costs(items.size * (3 * sources + 17), items, scripts) is :complete(_)
 }
 
 test "a clear item costs more while a stray is still to come" {
   sources = each(1, 2, 3, 12)
-  scripts = clear_scripts(sources)
+  scripts = distinct_steps(sources, steps_each)
   items = scripts.join([])
   units = items.size * (4 * sources + 33) + (3 * sources + 17)
   expect outcome_that_costs(units, items + [-1], scripts, max_strays: 1) is :complete(_)
@@ -99,7 +84,7 @@ test "comparing two scripts is paid for up to where they differ" {
 
 test "finding a mismatch is paid for out of what the search for a shuffle left" {
   sources = each(1, 2, 3, 12)
-  scripts = clear_scripts(sources)
+  scripts = distinct_steps(sources, steps_each)
   var items = scripts.join([])
   items[items.size - 1] = -1
 
@@ -112,7 +97,7 @@ test "finding a mismatch is paid for out of what the search for a shuffle left" 
 
 test "dropping a reading that another is ahead of is paid for" {
   sources = each(1, 2, 3, 12)
-  scripts = clear_scripts(sources)
+  scripts = distinct_steps(sources, steps_each)
   items = scripts[0][..steps_each - 1]
 
   // Each item could be a stray too, so it has two moves, and one is compared with the other.
@@ -164,16 +149,9 @@ test "idle workers take no more than 24 bytes for each unit" {
   expect if budget == scripts.size { outcome == :out_of_budget } else { outcome is :complete(_) }
 }
 
-// The least budget that settles a case, to within a tenth, or the limit if that's less.
-fn budget_needed(items: [Int], scripts: [List<Int>], max_strays: Size, limit: Size) -> Size {
-  var budget: Size = 10
-  while budget < limit
-      and untangle.attribute(items, scripts, (a, b) => a == b, max_strays, budget) is :out_of_budget
-        | :unsettled(_) {
-    budget += budget / 10
-  }
-
-  min(budget, limit)
+fn is_settled(items: [Int], scripts: [List<Int>], max_strays: Size, budget: Size) -> Bool {
+  outcome = untangle.attribute(items, scripts, (a, b) => a == b, max_strays, budget)
+  outcome is not :out_of_budget | :unsettled(_)
 }
 
 test "memory is in proportion to the budget, whichever part of the input is large" {
@@ -187,7 +165,7 @@ test "memory is in proportion to the budget, whichever part of the input is larg
   noise = each(0, 1, 3000)
   items = scripts.join([]) + List.filled(noise, -1)
   max_strays = each(0, noise)
-  budget = budget_needed(items, scripts, max_strays, limit: 300_000)
+  budget = budget_needed(limit: 300_000, units => is_settled(items, scripts, max_strays, units))
   outcome = tasks.isolated(limits: tasks.Limits { memory: 24 * budget + 10_000 }, () => {
     untangle.attribute(items, scripts, (a, b) => a == b, max_strays, budget)
   })
@@ -206,6 +184,6 @@ test "steps that come after the scripts differ, and after the list ends, cost no
   short = List.filled_by(sources, source => List.filled(shared, 0) + [source + 1])
   long = short.map(script => script + List.filled(unused, 0))
   items = [-1]
-  expect budget_needed(items, long, 0, limit: 100_000)
-    <= budget_needed(items, short, 0, limit: 100_000)
+  expect budget_needed(limit: 100_000, units => is_settled(items, long, 0, units))
+    <= budget_needed(limit: 100_000, units => is_settled(items, short, 0, units))
 }

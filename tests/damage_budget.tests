@@ -1,9 +1,10 @@
 import tasks
 import untangle { Finding }
+import ./helpers/costs { Matcher, SameOrZero, budget_needed, distinct_steps }
 import ./helpers/letters { reconstructed }
 
-// A step is a number, and only that item matches it.
-data Case {
+// The arguments of a call of `reconstruct`. A step is a number, and only that item matches it.
+data Call {
   items: List<Int>,
   scripts: List<List<Int>>,
   max_strays: Size = 0,
@@ -11,7 +12,7 @@ data Case {
   may_be_unfinished: Bool = false,
 }
 
-fn Case.finding(self, budget: Size) -> Finding {
+fn Call.finding(self, budget: Size) -> Finding {
   untangle.reconstruct(
     @items,
     @scripts,
@@ -23,20 +24,8 @@ fn Case.finding(self, budget: Size) -> Finding {
   )
 }
 
-fn Case.is_settled_by(self, budget: Size) -> Bool {
+fn Call.is_settled_by(self, budget: Size) -> Bool {
   @finding(budget) is not :out_of_budget | :unsettled(_)
-}
-
-// The least budget that settles a case, to within a tenth, or the limit if that's less.
-fn Case.budget_needed(self, limit: Size) -> Size {
-  var budget: Size = 10
-  while budget < limit and not @is_settled_by(budget) { budget += budget / 10 }
-  min(budget, limit)
-}
-
-// The workers take turns, and every step is a different number.
-fn distinct_steps(workers: Size, steps: Size) -> List<List<Int>> {
-  List.filled_by(workers, worker => List.filled_by(steps, step => step * workers + worker))
 }
 
 test "as the budget grows, a damaged list is out of budget, then unsettled, then complete" {
@@ -52,7 +41,7 @@ test "as the budget grows, a damaged list is out of budget, then unsettled, then
 test "a shuffle costs what it does for `attribute`, whatever is allowed" {
   sources = each(1, 2, 12)
   items = List.filled_by(20 * sources, index => index)
-  case = Case {
+  call = Call {
     items,
     scripts: distinct_steps(sources, 20),
     max_strays: 99,
@@ -61,32 +50,23 @@ test "a shuffle costs what it does for `attribute`, whatever is allowed" {
   }
 
   budget = items.size * (3 * sources + 17) + 16 * sources + sources * (sources - 1)
-  expect case.finding(budget) is :complete(_) and not case.is_settled_by(budget - 1)
+  expect call.finding(budget) is :complete(_) and not call.is_settled_by(budget - 1)
 }
 
 test "a clear item of a damaged list costs what the README says" {
   (sources, lost) = (each(1, 4, 12), each(1, 10))
   all = List.filled_by(200 * sources, index => index)
   items = all[..all.size - lost - sources] + all[all.size - sources..]
-  case = Case { items, scripts: distinct_steps(sources, 200), max_strays: 999, max_lost: 999 }
-  expect case.is_settled_by(items.size * ((lost + 9) * sources + 40))
+  call = Call { items, scripts: distinct_steps(sources, 200), max_strays: 999, max_lost: 999 }
+  expect call.is_settled_by(items.size * ((lost + 9) * sources + 40))
 }
 
 test "allowance to spare costs nothing" {
   items = [0, 1, -1, 3, 4, 5, 5, 8, 9]
-  tight = Case { items, scripts: distinct_steps(2, 5), max_strays: 2, max_lost: 3 }
-  loose = Case { ..tight, max_strays: 1 << 56, max_lost: 1 << 56 }
-  expect loose.budget_needed(100_000) == tight.budget_needed(100_000) < 100_000
-}
-
-port Matcher {
-  matches(item: Int, step: Int) pure -> Bool
-}
-
-type SameOrZero {}
-
-SameOrZero is Matcher {
-  fn matches(self, item: Int, step: Int) -> Bool { item == step or item == 0 }
+  tight = Call { items, scripts: distinct_steps(2, 5), max_strays: 2, max_lost: 3 }
+  loose = Call { ..tight, max_strays: 1 << 56, max_lost: 1 << 56 }
+  needed = budget_needed(limit: 100_000, units => tight.is_settled_by(units))
+  expect budget_needed(limit: 100_000, units => loose.is_settled_by(units)) == needed < 100_000
 }
 
 test "looking for lost steps calls the matching function no more often than the budget says"
@@ -111,12 +91,12 @@ test "looking for lost steps calls the matching function no more often than the 
   expect Matcher.matches called
 }
 
-fn expect_memory_within(case: Case, budget: Size) {
+fn expect_memory_within(call: Call, budget: Size) {
   finding = tasks.isolated(limits: tasks.Limits { memory: 24 * budget + 10_000 }, () => {
-    case.finding(budget)
+    call.finding(budget)
   })
 
-  expect finding == case.finding(budget)
+  expect finding == call.finding(budget)
 }
 
 test "a damaged list takes memory in proportion to the budget, whichever part is large" {
@@ -131,7 +111,7 @@ test "a damaged list takes memory in proportion to the budget, whichever part is
   // None of the steps were written, or all but the first, or all of them.
   all = scripts.join([])
   written = all.last_items(each(0, max(all.size - 1, 0), all.size))
-  case = Case {
+  call = Call {
     items: written + List.filled(each(0, 3000), -1),
     scripts,
     max_strays: 1 << 56,
@@ -139,13 +119,13 @@ test "a damaged list takes memory in proportion to the budget, whichever part is
     may_be_unfinished: each(false, true),
   }
 
-  expect_memory_within(case, case.budget_needed(limit: 300_000))
+  expect_memory_within(call, budget_needed(limit: 300_000, units => call.is_settled_by(units)))
 }
 
 test "a small budget takes little memory, however long the list or the script is" {
   long = List.filled(1_000_000, 0)
   (items, script) = each((long, List.filled(1, 1)), (List.filled(1, 0), long))
-  case = Case {
+  call = Call {
     items,
     scripts: [script],
     max_strays: 1 << 56,
@@ -153,14 +133,14 @@ test "a small budget takes little memory, however long the list or the script is
     may_be_unfinished: each(false, true),
   }
 
-  expect_memory_within(case, budget: 1000)
-  expect not case.is_settled_by(1000)
+  expect_memory_within(call, budget: 1000)
+  expect not call.is_settled_by(1000)
 }
 
 test "a tangled list that lost a line isn't guessed at" {
   scripts = List.filled_by(8, worker => List.filled(8, 0) + [worker + 1] + List.filled(8, 0))
   items = List.filled(64, 0) + [1, 2, 3, 4, 5, 6, 7] + List.filled(64, 0)
-  case = Case { items, scripts, max_strays: 5, max_lost: 5, may_be_unfinished: each(false, true) }
-  expect_memory_within(case, budget: 200_000)
-  expect case.finding(200_000) == :out_of_budget
+  call = Call { items, scripts, max_strays: 5, max_lost: 5, may_be_unfinished: each(false, true) }
+  expect_memory_within(call, budget: 200_000)
+  expect call.finding(200_000) == :out_of_budget
 }
