@@ -30,6 +30,19 @@ test "no allowance for lost steps is too much for a noisy log that's cut off" {
   }
 }
 
+test "the lines that looping scripts lost are named, if few strays are allowed" {
+  set_time_limit(120s)
+  scripts = List.filled_by(4, worker => List.filled_by(2500, step => "job {worker}.{step % 3}"))
+  var log = Log.in_rounds(scripts)
+  lost = List.filled_by(9, index => StepId { source: index % 4, step: 100 * (index + 1) })
+  for id in lost { log.lose(id.source, id.step) }
+  log.lines.truncate(9000)
+
+  found = log.reconstructed(max_strays: each(0, 5), max_lost: 9, may_be_unfinished: true)
+  expect_plain_answer(log, found, lost.sorted_by(id => (id.source, id.step)))
+  expect found.reading.steps_done == [2253, 2252, 2252, 2252]
+}
+
 // The first few workers each lose one step. In scripts_with_oks, it's the step after an "ok".
 fn lose_steps(edit log: Log, edit rng: random.Rng, losers: Size) -> List<StepId> {
   var lost = List<StepId>()

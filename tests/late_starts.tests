@@ -1,7 +1,7 @@
 // Pools whose workers start at different times.
 
 import random
-import untangle { Owner, StepId }
+import untangle { Fates, Owner, StepId }
 import ./helpers/logs { Log, expect_seen_but_for, shared_script }
 
 // A foreign line is certainly a stray, and any other could be any worker's.
@@ -32,6 +32,18 @@ test "any of its workers could have lost the lines that are missing" {
   expect log.lines.size == 10_109 and found.candidates == pool_candidates(log)
   expect_seen_but_for(found, steps_of_all(log, [500, 1250, 1251]))
   expect found.certainly_lost().is_empty()
+}
+
+test "if it's cut off, any of its workers could be the one that got furthest" {
+  set_time_limit(120s)
+  var log = Log.in_rounds(shared_script(4, 2500), apart: 100)
+  log.lines.truncate(9000)
+  found = log.reconstructed(max_strays: 0, max_lost: 5, may_be_unfinished: true)
+  expect found.candidates == pool_candidates(log)
+  fates = List.filled(2100, Fates { seen: true })
+    + List.filled(300, Fates { seen: true, not_reached: true })
+    + List.filled(100, Fates { not_reached: true })
+  expect found.fates == List.filled(4, fates)
 }
 
 test "any noisy pool of about 10,000 lines is settled, whenever its workers write" (seed: u64) {

@@ -2,7 +2,7 @@
 
 import random
 import tasks
-import untangle { Owner, StepId }
+import untangle { Fates, Owner, Signatures, StepId }
 import ./helpers/logs {
   Log, distinct_scripts, expect_seen_but_for, scripts_with_oks, shared_script,
 }
@@ -34,6 +34,59 @@ test "only a repeated block and its copy are in doubt" {
     expect found.candidates == expected
     expect_seen_but_for(found, [])
   }
+}
+
+// Four workers take turns, and items 4,900 to 4,999 are written again just after themselves.
+fn log_with_block() -> Log {
+  var log = Log.in_rounds(distinct_scripts(4, 2500))
+  log.repeat(4900, 5000)
+  log
+}
+
+fn block_candidates(log: Log) -> List<List<Owner>> {
+  List.filled_by(log.lines.size, index => {
+    writer = log.lines[index].writer()
+    if 4900 <= index < 5100 { [writer, Owner.stray] } else { [writer] }
+  })
+}
+
+test "only the block is in doubt if the log is cut off too" {
+  set_time_limit(120s)
+  var log = log_with_block()
+  log.lines.truncate(9100)
+  found = log.reconstructed(max_strays: 100, max_lost: each(0, 5), may_be_unfinished: true)
+  expect found.candidates == block_candidates(log)
+  fates = List.filled(2250, Fates { seen: true }) + List.filled(250, Fates { not_reached: true })
+  expect found.fates == List.filled(4, fates)
+}
+
+test "a block's last line is blamed if one stray too few is allowed" {
+  set_time_limit(120s)
+  log = log_with_block()
+  outcome = untangle.attribute(log.texts(), log.scripts, (a, b) => a == b, max_strays: 99)
+  expect outcome is :mismatch(5099, before) and before.steps_done == [1250, 1250, 1250, 1250]
+  finding = untangle.reconstruct(log.texts(), log.scripts, (a, b) => a == b, max_strays: 99)
+  expect finding is :mismatch(5099, before) and before.steps_done == [1250, 1250, 1250, 1250]
+}
+
+test "signing every line doesn't say which copy is the stray" {
+  set_time_limit(120s)
+  log = log_with_block()
+  signed = log.signed_by([0, 1, 2, 3])
+  expect log.lines.size == 10_100 and signed.size == 10_100
+  expect log.attributed(max_strays: 100, signed: signed).candidates == block_candidates(log)
+  expect log.reconstructed(max_strays: 100, signed: signed).candidates == block_candidates(log)
+}
+
+test "a copy that an unlisted worker signed settles its own line and no other" {
+  set_time_limit(120s)
+  log = log_with_block()
+  signed: Signatures = Map.of_pairs([(5000, -1)])
+  var expected = block_candidates(log)
+  expected[4900] = [:source(0)]
+  expected[5000] = [:stray]
+  expect log.attributed(max_strays: 100, signed: signed).candidates == expected
+  expect log.reconstructed(max_strays: 100, signed: signed).candidates == expected
 }
 
 // Up to three blocks in the first 8,000 lines are written two or three times, among some noise.

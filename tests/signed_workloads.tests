@@ -1,7 +1,9 @@
 // Everyday logs in which some lines are signed. Each should be settled by both calls.
 
-import untangle { Owner, Signatures }
-import ./helpers/logs { Log, distinct_scripts, jobs_with_shared_lines, shared_script }
+import untangle { Owner, Signatures, StepId }
+import ./helpers/logs {
+  Log, distinct_scripts, expect_seen_but_for, jobs_with_shared_lines, shared_script,
+}
 
 // Returns each line's candidates, which both calls have to agree on.
 fn candidates_of(
@@ -74,6 +76,20 @@ test "noise doesn't swamp a pool in which everyone signs" {
     == log.writers().map(writer => List.filled(1, writer))
 }
 
+test "the workers of a pool in which everyone signs are told which lines they lost" {
+  set_time_limit(120s)
+  var log = Log.in_rounds(List.filled_by(100, _ => ["a", "b", "c", "d"]))
+  lost = List.filled_by(10, source => StepId { source, step: 1 })
+  for id in lost { log.lose(id.source, id.step) }
+  signed = log.signed_by(List.filled_by(100, source => source))
+
+  (max_strays, may_be_unfinished) = each((0, true), (10, false))
+  found = log.reconstructed(max_strays, max_lost: 10, may_be_unfinished, signed)
+  expect log.lines.size == 390 and found.certainly_lost() == lost
+  expect found.candidates == log.writers().map(writer => List.filled(1, writer))
+  expect_seen_but_for(found, lost)
+}
+
 test "a long log's lost line is named, among an unlisted worker's copies of other lines" {
   set_time_limit(120s)
   scripts = distinct_scripts(4, 2500)
@@ -92,6 +108,6 @@ test "a long log's lost line is named, among an unlisted worker's copies of othe
   )
 
   :complete(found) = finding else panic("not complete")
-  expect found.certainly_lost() == [untangle.StepId { source: 2, step: 700 }]
+  expect found.certainly_lost() == [StepId { source: 2, step: 700 }]
   expect found.uncertain_items().is_empty()
 }

@@ -112,8 +112,14 @@ pub fn Log.signed_by(self, signers: [Int]) -> Signatures {
   signed
 }
 
-pub fn Log.attributed(self, max_strays: Size) -> Attribution {
-  outcome = untangle.attribute(@lines, @scripts, (line, step) => line.text == step, max_strays)
+pub fn Log.attributed(self, max_strays: Size, signed: Signatures = Map()) -> Attribution {
+  outcome = untangle.attribute(
+    @lines,
+    @scripts,
+    (line, step) => line.text == step,
+    max_strays,
+    signed: signed,
+  )
   :complete(found) = outcome else panic("not attributed")
   found
 }
@@ -123,6 +129,7 @@ pub fn Log.reconstructed(
   max_strays: Size,
   max_lost: Size = 0,
   may_be_unfinished: Bool = false,
+  signed: Signatures = Map(),
 ) -> Reconstruction {
   finding = untangle.reconstruct(
     @lines,
@@ -131,6 +138,7 @@ pub fn Log.reconstructed(
     max_strays,
     max_lost: max_lost,
     may_be_unfinished: may_be_unfinished,
+    signed: signed,
   )
 
   :complete(found) = finding else panic("not reconstructed")
