@@ -2,11 +2,12 @@
 
 part proofs/inquiry
 
+import ../answer_rules { is_true_finding_with }
 import ../damage_rules {
   Choices, Fact, StepId, is_best_partial_with, is_complete_with, is_possible_with, is_reading_with,
   is_valid_with,
 }
-import ../untangle { Finding, is_true_finding_with }
+import ../untangle { Finding }
 import ./deadlines { Deadlines, lead_is_on_time, step_back_is_on_time }
 import ./foreign { Foreign }
 import ./position { Position }

@@ -1,8 +1,8 @@
 // A reading, in the form that a caller gets it.
 
+import ../answer_rules { are_steps_in_order }
 import ../damage_rules { StepId, is_seen }
 import ../rules { Owner }
-import ../untangle { are_steps_in_order }
 import ./budget { Budget }
 
 // The words of memory that it takes to name a lost step. The items have been paid for already.

@@ -3,9 +3,10 @@
 
 part proofs/recover
 
+import ../answer_rules { is_spelled_out, is_true_finding_with }
 import ../damage_rules { Choices, Fact, StepId, fate_of, got_through, says, strays_in }
 import ../rules { Signatures }
-import ../untangle { Finding, Reconstruction, is_spelled_out, is_true_finding_with }
+import ../untangle { Finding, Reconstruction }
 import ./budget { Budget, OutOfBudget }
 import ./comparable { Comparable }
 import ./foreign { Foreign, Suspects, price_of_foreign, usual_worth }

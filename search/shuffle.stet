@@ -4,12 +4,13 @@
 
 part proofs/shuffle
 
+import ../answer_rules { is_true_finding_with, lists }
 import ../damage_rules {
   Choices, Fact, StepId, got_through, is_complete_with, is_possible_with, is_seen, is_valid_with,
   lost_in_all, owner_of, says, strays_in,
 }
 import ../rules { Owner, share, stray_count }
-import ../untangle { Attribution, Finding, Outcome, Reconstruction, is_true_finding_with }
+import ../untangle { Attribution, Finding, Outcome, Reconstruction }
 import ./budget { Budget }
 import ./complete { spare_items_are_strays }
 import ./deadlines { Deadlines }
@@ -84,7 +85,7 @@ internal fn try_as_shuffle<Item, Step>(
   :complete(found) = take outcome else return :unsettled(reading)
   fates = puzzle.scripts.map(script => List.filled(script.size, Fates { seen: true }))
   prove every fact: Fact {
-    untangle.lists(found.candidates, fates, fact) == holds_in_shuffle(puzzle, matches, fact)
+    lists(found.candidates, fates, fact) == holds_in_shuffle(puzzle, matches, fact)
   }
 
   :complete(Reconstruction { reading, candidates: found.candidates, fates })

@@ -4,12 +4,11 @@
 // `proved require` are internal, since each program that imports the package would otherwise have
 // to prove them again for its own types, which can't be done for steps that hold Sets or Maps.
 
-import ./comparable { Comparable }
+import ../answer_rules { allows_for, are_all_possible_with, readings_are_valid_with }
 import ../rules { Owner, Signatures, is_reading_with }
-import ../untangle {
-  Attribution, Outcome, allows_for, are_all_possible_with, readings_are_valid_with,
-}
+import ../untangle { Attribution, Outcome }
 import ./budget { Budget, OutOfBudget }
+import ./comparable { Comparable }
 import ./complete { Search }
 import ./foreign { Foreign, usual_worth }
 import ./longest { longest_reading }

@@ -1,9 +1,9 @@
 // The owners that each item has in the readings found so far, and the fates that each step has.
 // Twins can trade places in any reading, so whatever is found for one is kept for them all.
 
+import ../answer_rules { is_only, lists }
 import ../damage_rules { Fact, Fate, StepId, owner_of }
 import ../rules { Owner, are_in_order }
-import ../untangle { is_only, lists }
 import ./budget { Budget }
 import ./puzzle { Puzzle }
 

@@ -224,7 +224,7 @@ proof fn finding_is_verdict<Item, Step>(
   if finding is :complete(found) {
     prove every item: Size {
       every owner: Owner {
-        untangle.lists(found.candidates, found.fates, :owner(item, owner))
+        lists(found.candidates, found.fates, :owner(item, owner))
           == holds_in_shuffle(puzzle, matches, :owner(item, owner))
       }
     }
