@@ -1,6 +1,9 @@
 // The work that a search may still do. A unit is about one call of the matching function, or a
 // word or two of memory, so the same budget bounds both time and space.
 
+// The words of memory that a search keeps for a move, besides one for each script.
+pub const move_overhead = 16
+
 pub type Budget { pub readonly left: Size }
 
 pub data OutOfBudget {}

@@ -5,7 +5,7 @@ part proofs/complete
 
 import ../rules { Owner, are_in_order }
 import ./budget { Budget }
-import ./deadlines { Deadlines, complete_reading_is_on_time }
+import ./deadlines { Deadlines, complete_reading_has_time }
 import ./foreign { Foreign }
 import ./graph { Graph, Node }
 import ./patience { Patience }

@@ -29,7 +29,7 @@ pub fn Deadlines.new<Item, Step>(
   edit budget: Budget,
 ) -> Deadlines {
   claim if succeeds
-      and strays == puzzle.items.size - puzzle.scripts.sum(script => script.size)
+      and strays == puzzle.exact_spare()
       and (old foreign).are_of(puzzle.items, puzzle.scripts, matches, puzzle.signed) {
     result.are_of(puzzle.items, puzzle.scripts, matches, puzzle.signed)
   }

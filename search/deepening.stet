@@ -22,7 +22,7 @@ internal fn finishing_sweep<Item, Step>(
   edit budget: Budget,
 ) -> Sweep? {
   proved require inquiry.is_sound(matches) and not inquiry.may_be_unfinished
-  proved require -inquiry.max_lost <= spare and spare == inquiry.exact_spare()
+  proved require -inquiry.max_lost <= spare and spare == inquiry.puzzle.exact_spare()
   claim if succeeds and result is some(sweep) {
     sweep.is_of(inquiry, matches)
       and sweep.items_read() == inquiry.puzzle.items.size

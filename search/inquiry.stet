@@ -8,7 +8,7 @@ import ../damage_rules {
   is_valid_with,
 }
 import ../untangle { Finding }
-import ./deadlines { Deadlines, lead_is_on_time, step_back_is_on_time }
+import ./deadlines { Deadlines, lead_has_time, step_back_has_time }
 import ./foreign { Foreign }
 import ./position { Position }
 import ./proofs/goal { Goal, cover_saves_faults }
@@ -32,19 +32,4 @@ internal fn Inquiry.can_finish_from(self, position: Position) -> Bool {
 
   deadlines = @deadlines else return true
   position.lost == 0 and deadlines.leave_time_for(position.steps_done, position.items_read)
-}
-
-// How many more items there are than steps, which may be negative. It's none if more steps are
-// missing than may be lost.
-pub fn Inquiry.spare_items(self) -> Int? {
-  spec exact = @exact_spare()
-  claim if result is some(count) { count == exact >= -@max_lost } else { exact < -@max_lost }
-
-  var spare: Int = @puzzle.items.size
-  for script in @puzzle.scripts {
-    spare -= script.size
-    if spare < -@max_lost { return none }
-  }
-
-  spare
 }

@@ -5,8 +5,9 @@
 // No answer's truth depends on these limits. They aren't shares of the budget, since the reading
 // that's returned would then depend on the budget.
 
+import ./budget { move_overhead }
 import ./foreign { Foreign }
-import ./puzzle { Puzzle, move_overhead }
+import ./puzzle { Puzzle }
 
 // The units that those moves may take for one item. A repeated block soon gets there.
 const worth_for_item = 20_000

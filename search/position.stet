@@ -1,10 +1,8 @@
-// How far a reading has got, when it may pass over steps.
+// How far a reading has got, when it may pass over steps. The searches that lose none use the
+// smaller Progress in puzzle.stet.
 
 import ../damage_rules { StepId }
 import ./proofs/goal { Goal, lead, lead_grows }
-
-// The words of memory that a search keeps for a move, besides one for each script.
-pub const move_overhead = 16
 
 // A script's steps_done counts the steps that were seen and those that were lost.
 pub type Position {

@@ -5,13 +5,10 @@ part proofs/puzzle
 import ../rules {
   Owner, Signatures, are_in_order, is_complete, is_reading_with, may_go_to, share, stray_count,
 }
-import ./budget { Budget }
+import ./budget { Budget, move_overhead }
 import ./comparable { Comparable }
 import ./twins { Twins, comparisons }
 import ./work { try_step }
-
-// The words of memory that a search keeps for a move, besides one for each script.
-pub const move_overhead = 16
 
 // The words of memory that it takes to note a signature's source.
 const signature_price = 4
@@ -63,6 +60,9 @@ pub fn Puzzle.is_signed_by_other(self, item: Int, source: Int) -> Bool {
 
 // How far a reading has got. What can happen next depends only on this, so a search can treat all
 // the readings that share it as one.
+//
+// It's a Position that has lost nothing, but it's kept apart for speed. A graph stores and hashes
+// one for each of its vertices, so it has no field to spare, and `covers` needn't count strays.
 pub type Progress {
   pub readonly items_read: Size,
   pub readonly strays: Size,
@@ -106,18 +106,19 @@ internal fn Progress.covers(self, other: Progress) -> Bool {
   true
 }
 
-// How many more items there are than steps, or none if there are fewer.
-pub fn Puzzle.spare_items(self) -> Size? {
-  spec spare = @items.size - @scripts.sum(script => script.size)
-  claim if result is some(count) { count == spare } else { spare < 0 }
+// How many more items there are than steps, which is negative if there are fewer. It's none if
+// more steps are missing than may be lost.
+pub fn Puzzle.spare_items(self, max_lost: Size = 0) -> Int? {
+  spec exact = @exact_spare()
+  claim if result is some(count) { count == exact >= -max_lost } else { exact < -max_lost }
 
-  var left = @items.size
+  var spare: Int = @items.size
   for script in @scripts {
-    if script.size > left { return none }
-    left -= script.size
+    spare -= script.size
+    if spare < -max_lost { return none }
   }
 
-  left
+  spare
 }
 
 // Whether the list has items to spare, and workers that have something to do share a script. One's

@@ -135,7 +135,7 @@ internal fn finish_scripts<Item, Step>(
   claim all_work_done(inquiry.puzzle.scripts.size) <= left.spent_since(old left)
   claim if fails or result is some(:unsettled(_) | :out_of_budget) { Budget.spend failed _ }
 
-  spare = try inquiry.spare_items()
+  spare = try inquiry.puzzle.spare_items(inquiry.max_lost)
   sweep = try finishing_sweep(inquiry, matches, spare, edit left)
   proof layers_are_placed(sweep, inquiry, matches, sweep.items_read())
 

@@ -4,12 +4,12 @@
 part proofs/sweep
 
 import ../damage_rules { StepId }
-import ./budget { Budget }
+import ./budget { Budget, move_overhead }
 import ./foreign { only_strays_are_foreign }
 import ./twins { earlier_twin_has_room }
 import ./work { all_work_done, first_match, try_step }
 import ./inquiry { Inquiry, cover_is_on_time, way_back_is_on_time }
-import ./position { Position, move_overhead }
+import ./position { Position }
 import ./proofs/goal {
   Goal, behind_covers, cover_saves_faults, covers_in_turn, goal_of, stand_in_covers,
   step_keeps_cover, stray_keeps_cover,

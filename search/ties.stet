@@ -11,11 +11,11 @@
 part proofs/ties
 
 import ../damage_rules { Fact, Fate, StepId, got_through, is_seen, owner_of }
-import ./budget { Budget }
+import ./budget { Budget, move_overhead }
 import ./puzzle { Puzzle }
 import ./work { all_work_done, try_step }
 import ./inquiry { Inquiry, cover_is_on_time, way_back_is_on_time }
-import ./position { Position, move_overhead }
+import ./position { Position }
 import ./proofs/goal {
   Goal, advance_keeps_cover, advanced_covers, behind_covers, cover_goes_back, cover_saves_faults,
   covers_in_turn, goal_of,

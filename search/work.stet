@@ -39,7 +39,8 @@ internal fn first_match<Item, Step>(
 }
 
 // The units of work that a function has done so far. A move makes a Progress and keeps it, and
-// comparing two of those reads a count for each script.
+// comparing two of those reads a count for each script. The 16 isn't move_overhead, so that a
+// change to what the code pays doesn't change what it's held to.
 pub spec fn work_done(script_count: Int) -> Int {
   try_step.calls.size
     + twins.comparisons()

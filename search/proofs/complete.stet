@@ -22,14 +22,10 @@ pub spec fn Search.has_same_puzzle(self, earlier: Search<Item, Step>) -> Bool {
   identical(@puzzle, earlier.puzzle) and identical(@deadlines, earlier.deadlines)
 }
 
-spec fn spare_items<Item, Step>(puzzle: Puzzle<Item, Step>) -> Int {
-  puzzle.items.size - puzzle.scripts.sum(script => script.size)
-}
-
 pub spec fn Search.is_sound(self, matches: pure fn(Item, Step) -> Bool) -> Bool {
   @tried.obeys(@puzzle, matches)
     and (every node in @pending { node < @tried.size() })
-    and @puzzle.max_strays == spare_items(@puzzle)
+    and @puzzle.max_strays == @puzzle.exact_spare()
     and @puzzle.is_sound()
     and @deadlines.are_of(@puzzle.items, @puzzle.scripts, matches, @puzzle.signed)
 }
@@ -81,7 +77,7 @@ pub proof fn spare_items_are_strays<Item, Step>(
 ) {
   claim every owners: List<Owner> {
     if puzzle.has_complete_reading(matches, owners) {
-      rules.stray_count(owners) == spare_items(puzzle)
+      rules.stray_count(owners) == puzzle.exact_spare()
     }
   } by {
     strays_decide_completeness(puzzle, matches, owners)
@@ -128,7 +124,7 @@ proof fn orderly_reading_is_path<Item, Step>(
 
     // The next move is neither held back for a twin nor dropped for a deadline.
     reading_can_go_on(search.puzzle, matches, owners, index, search.tried.at(from))
-    complete_reading_is_on_time(
+    complete_reading_has_time(
       search.deadlines,
       search.puzzle,
       matches,

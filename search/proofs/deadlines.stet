@@ -71,26 +71,20 @@ pub spec fn Deadlines.have_time_for(self, steps_done: [Int], items_read: Int) ->
   every source, done in steps_done { @has_time(source, done, items_read) }
 }
 
-spec fn Deadlines.is_on_time(self, source: Int, done: Int, items_read: Int) -> Bool {
-  0 <= source < @by_source.size
-    and 0 <= done < @by_source[source].size
-    and items_read <= @by_source[source][done]
-}
-
 spec fn Deadlines.leave_room(self, strays: Int, items_read: Int) -> Bool {
   strays - @foreign.count(items_read) <= @avoidable_strays
 }
 
 pub spec fn Deadlines.allow(self, progress: Progress) -> Bool {
   @leave_room(progress.strays, progress.items_read)
-    and every source, done in progress.steps_done { @is_on_time(source, done, progress.items_read) }
+    and @have_time_for(progress.steps_done, progress.items_read)
 }
 
 // Whether the progress after a move would meet them.
 pub spec fn Deadlines.allow_move(self, progress: Progress, owner: Owner) -> Bool {
   @leave_room(progress.strays + Int(owner is :stray), progress.items_read + 1)
     and every source, done in progress.steps_done {
-      @is_on_time(
+      @has_time(
         source,
         done + Int(owner is :source(other) and other == source),
         progress.items_read + 1,
@@ -98,7 +92,7 @@ pub spec fn Deadlines.allow_move(self, progress: Progress, owner: Owner) -> Bool
     }
 }
 
-proof fn source_is_on_time<Item, Step>(
+proof fn source_has_time<Item, Step>(
   deadlines: Deadlines,
   puzzle: Puzzle<Item, Step>,
   matches: pure fn(Item, Step) -> Bool,
@@ -109,15 +103,16 @@ proof fn source_is_on_time<Item, Step>(
   require deadlines.are_of(puzzle.items, puzzle.scripts, matches, puzzle.signed),
     puzzle.has_complete_reading(matches, owners)
   require 0 <= count <= owners.size, 0 <= source < puzzle.scripts.size
-  claim deadlines.is_on_time(source, share(owners[..count], source), count)
+  claim share(owners[..count], source) <= puzzle.scripts[source].size
+  claim deadlines.has_time(source, share(owners[..count], source), count)
   decreases owners.size - count
 
   if count < owners.size {
-    source_is_on_time(deadlines, puzzle, matches, owners, count + 1, source)
+    source_has_time(deadlines, puzzle, matches, owners, count + 1, source)
   }
 }
 
-pub proof fn complete_reading_is_on_time<Item, Step>(
+pub proof fn complete_reading_has_time<Item, Step>(
   deadlines: Deadlines,
   puzzle: Puzzle<Item, Step>,
   matches: pure fn(Item, Step) -> Bool,
@@ -135,13 +130,13 @@ pub proof fn complete_reading_is_on_time<Item, Step>(
   strays_decide_completeness(puzzle, matches, owners)
   later_foreign_items_are_strays(deadlines.foreign, puzzle, matches, owners, index + 1)
   prove every source in 0..puzzle.scripts.size {
-    deadlines.is_on_time(source, share(owners[..index + 1], source), index + 1)
+    deadlines.has_time(source, share(owners[..index + 1], source), index + 1)
   } by {
-    source_is_on_time(deadlines, puzzle, matches, owners, index + 1, source)
+    source_has_time(deadlines, puzzle, matches, owners, index + 1, source)
   }
 }
 
-pub proof fn lead_is_on_time<Item, Step>(
+pub proof fn lead_has_time<Item, Step>(
   deadlines: Deadlines,
   puzzle: Puzzle<Item, Step>,
   matches: pure fn(Item, Step) -> Bool,
@@ -156,7 +151,7 @@ pub proof fn lead_is_on_time<Item, Step>(
 }
 
 // If a source is on time once an item has had its step, it was on time for that item.
-pub proof fn step_back_is_on_time<Item, Step>(
+pub proof fn step_back_has_time<Item, Step>(
   deadlines: Deadlines,
   puzzle: Puzzle<Item, Step>,
   matches: pure fn(Item, Step) -> Bool,

@@ -5,7 +5,7 @@ part of deepening
 // Whether these limits let in just the readings that have few enough strays to finish the scripts.
 pub spec fn are_finishing_limits<Item, Step>(inquiry: Inquiry<Item, Step>, limits: Limits) -> Bool {
   limits.strays <= inquiry.puzzle.max_strays
-    and limits.lost == limits.strays - inquiry.exact_spare() <= inquiry.max_lost
+    and limits.lost == limits.strays - inquiry.puzzle.exact_spare() <= inquiry.max_lost
     and limits.avoidable_strays == limits.strays - inquiry.foreign.count(inquiry.puzzle.items.size)
     and limits.avoidable_faults == limits.avoidable_strays + limits.lost
 }
@@ -21,7 +21,7 @@ pub spec fn are_open_limits<Item, Step>(inquiry: Inquiry<Item, Step>, limits: Li
 
 // The goal of finishing every script with this many strays.
 pub spec fn finishing_goal<Item, Step>(inquiry: Inquiry<Item, Step>, strays: Int) -> Goal {
-  claim result.lost() == strays - inquiry.exact_spare()
+  claim result.lost() == strays - inquiry.puzzle.exact_spare()
 
   steps_done = inquiry.puzzle.scripts.map(script => script.size)
   Goal { items_read: inquiry.puzzle.items.size, strays, steps_done }
@@ -32,7 +32,7 @@ pub proof fn finishing_goal_is_on_time<Item, Step>(
   matches: pure fn(Item, Step) -> Bool,
   strays: Int,
 ) {
-  require inquiry.is_sound(matches), strays - inquiry.exact_spare() <= inquiry.max_lost
+  require inquiry.is_sound(matches), strays - inquiry.puzzle.exact_spare() <= inquiry.max_lost
   claim inquiry.is_on_time(finishing_goal(inquiry, strays))
 }
 
@@ -59,7 +59,7 @@ proof fn complete_strays_are_bounded<Item, Step>(
   require inquiry.is_sound(matches), not inquiry.may_be_unfinished
   claim every reading: List<StepId?> {
     if inquiry.has_complete(matches, reading) {
-      max(inquiry.exact_spare(), inquiry.foreign.count(reading.size)) <= strays_in(reading)
+      max(inquiry.puzzle.exact_spare(), inquiry.foreign.count(reading.size)) <= strays_in(reading)
     }
   } by {
     foreign_items_are_strays(inquiry.foreign, inquiry.puzzle, matches, reading)

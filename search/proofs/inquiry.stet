@@ -32,10 +32,6 @@ pub spec fn Inquiry.is_on_time(self, goal: Goal) -> Bool {
   }
 }
 
-pub spec fn Inquiry.exact_spare(self) -> Int {
-  @puzzle.items.size - @puzzle.scripts.sum(script => script.size)
-}
-
 pub spec fn Inquiry.has_reading(
   self,
   matches: pure fn(Item, Step) -> Bool,
@@ -91,7 +87,7 @@ pub proof fn cover_is_on_time<Item, Step>(
 
   cover_saves_faults(a, goal)
   if inquiry.deadlines is some(deadlines) and a.lost() == 0 {
-    lead_is_on_time(
+    lead_has_time(
       deadlines, inquiry.puzzle, matches, a.steps_done, goal.steps_done, goal.items_read,
     )
   }
@@ -109,13 +105,6 @@ pub proof fn way_back_is_on_time<Item, Step>(
   claim inquiry.is_on_time(goal.before(last))
 
   if inquiry.deadlines is some(deadlines) and last is some(id) and goal.before(last).lost() == 0 {
-    step_back_is_on_time(
-      deadlines,
-      inquiry.puzzle,
-      matches,
-      id.source,
-      id.step,
-      goal.items_read - 1,
-    )
+    step_back_has_time(deadlines, inquiry.puzzle, matches, id.source, id.step, goal.items_read - 1)
   }
 }

@@ -23,6 +23,9 @@ pub spec fn Puzzle.has_complete_reading(
   @has_reading(matches, owners) and is_complete(@items, @scripts, owners)
 }
 
+// What `spare_items` works out, however far below zero it is.
+pub spec fn Puzzle.exact_spare(self) -> Int { @items.size - @scripts.sum(script => script.size) }
+
 pub spec fn Puzzle.move_price(self) -> Int { @scripts.size + move_overhead }
 
 // Whether this is how far a reading has got.
@@ -148,7 +151,7 @@ pub proof fn strays_decide_completeness<Item, Step>(
 ) {
   require puzzle.has_reading(matches, owners), owners.size == puzzle.items.size
 
-  spec spare = puzzle.items.size - puzzle.scripts.sum(script => script.size)
+  spec spare = puzzle.exact_spare()
   claim stray_count(owners) >= spare
   claim is_complete(puzzle.items, puzzle.scripts, owners) == (stray_count(owners) == spare)
 

@@ -85,8 +85,7 @@ proof fn shuffle_is_valid<Item, Step>(
 
   spec reading = numbered(owners)
   claim is_valid_with(puzzle.items, puzzle.scripts, matches, choices, reading, puzzle.signed)
-  claim strays_in(reading) + lost_in_all(puzzle.scripts, choices, reading)
-    == puzzle.items.size - puzzle.scripts.sum(script => script.size)
+  claim strays_in(reading) + lost_in_all(puzzle.scripts, choices, reading) == puzzle.exact_spare()
   claim every source, script in puzzle.scripts {
     got_through(reading, source) == script.size
       and every step in 0..script.size { is_seen(reading, source, step) }
@@ -111,7 +110,7 @@ proof fn no_loss_is_shuffle<Item, Step>(
 ) {
   require follows(puzzle, matches, reading), reading.size == puzzle.items.size
   require strays_in(reading) <= puzzle.max_strays
-  require strays_in(reading) <= puzzle.items.size - puzzle.scripts.sum(script => script.size)
+  require strays_in(reading) <= puzzle.exact_spare()
 
   spec owners = reading.map(owner_of)
   claim puzzle.has_complete_reading(matches, owners) and reading == numbered(owners)
