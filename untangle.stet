@@ -16,12 +16,12 @@ part terms
 import ./answer_rules
 import ./damage_rules { Choices, Fact }
 import ./rules { is_reading_with, unsigned }
+import ./search/breadth_first
 import ./search/budget { Budget, OutOfBudget }
 import ./search/comparable
 import ./search/reading
 import ./search/recover { recover }
 import ./search/tally
-import ./search/longest
 import ./search/solve { solve }
 import ./search/work { all_work_done }
 
@@ -41,7 +41,7 @@ pub type Signatures = rules.Signatures
 
 // A reading that isn't complete. Its `owners` are those of the list's first items, and its
 // `steps_done` says how far each script had got.
-pub type Partial = longest.Partial
+pub type Partial = breadth_first.Partial
 
 pub data Attribution {
   // One complete reading. For an item that isn't certain, its owner here is only a possibility.

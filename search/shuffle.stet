@@ -12,8 +12,8 @@ import ../damage_rules {
 import ../rules { Owner, share, stray_count }
 import ../untangle { Attribution, Finding, Outcome, Reconstruction }
 import ./budget { Budget }
-import ./complete { spare_items_are_strays }
 import ./deadlines { Deadlines }
+import ./depth_first { spare_items_are_strays }
 import ./foreign { Foreign }
 import ./inquiry { Inquiry }
 import ./puzzle { Puzzle, strays_decide_completeness }

@@ -7,11 +7,11 @@
 import ../answer_rules { allows_for, are_all_possible_with, readings_are_valid_with }
 import ../rules { Owner, Signatures, is_reading_with }
 import ../untangle { Attribution, Outcome }
+import ./breadth_first { longest_reading }
 import ./budget { Budget, OutOfBudget }
 import ./comparable { Comparable }
-import ./complete { Search }
+import ./depth_first { DepthFirst }
 import ./foreign { Foreign, usual_worth }
-import ./longest { longest_reading }
 import ./patience { has_strays_to_waste }
 import ./puzzle { Puzzle }
 import ./shuffle { sweep_as_shuffle }
@@ -110,13 +110,13 @@ fn search_depth_first<Item, Step>(
   claim work_done(problem.scripts.size) <= left.spent_since(old left)
   claim if fails or result is :over(some(:unsettled(_))) { Budget.spend failed _ }
 
-  var search = Search.new(problem, matches, foreign, edit left) else return :over(none)
+  var search = DepthFirst.new(problem, matches, foreign, edit left) else return :over(none)
   end = search.find_end(matches, edit left) else {
     return if search.is_swamped() { :swamped(none) } else { :over(none) }
   }
 
   owners = search.reading_to(end)
-  proof complete.path_to_end_is_complete(search, matches, owners, end)
+  proof depth_first.path_to_end_is_complete(search, matches, owners, end)
   found = search.find_candidates(matches, end, edit left) catch OutOfBudget(_) {
     return :over(:unsettled(owners))
   }

@@ -2,14 +2,14 @@
 
 part of graph
 
-pub spec fn Graph.size(self) -> Int { @nodes.size }
+pub spec fn Graph.size(self) -> Int { @vertices.size }
 pub spec fn Graph.item_count(self) -> Int { @moves_by_item.size }
 pub spec fn Graph.script_count(self) -> Int { @at(start).steps_done.size }
 
-pub spec fn Graph.at(self, node: Int) -> Progress {
-  require 0 <= node < @size()
+pub spec fn Graph.at(self, vertex: Int) -> Progress {
+  require 0 <= vertex < @size()
 
-  @nodes.items()[node].key
+  @vertices.items()[vertex].key
 }
 
 pub spec fn Graph.has(self, move: Move) -> Bool {
@@ -18,28 +18,28 @@ pub spec fn Graph.has(self, move: Move) -> Bool {
     and @moves_by_item[@at(move.from).items_read].has(move)
 }
 
-spec fn joins_up(nodes: Set<Progress>, move: Move, item: Int) -> Bool {
-  move.from < nodes.size
-    and move.to < nodes.size
-    and nodes.items()[move.from].key.items_read == item
-    and nodes.items()[move.from].key.leads_to(move.owner, nodes.items()[move.to].key)
+spec fn joins_up(vertices: Set<Progress>, move: Move, item: Int) -> Bool {
+  move.from < vertices.size
+    and move.to < vertices.size
+    and vertices.items()[move.from].key.items_read == item
+    and vertices.items()[move.from].key.leads_to(move.owner, vertices.items()[move.to].key)
 }
 
-spec fn is_entered(moves: [Move], node: Int) -> Bool {
-  any move in moves { move.to == node }
+spec fn is_entered(moves: [Move], vertex: Int) -> Bool {
+  any move in moves { move.to == vertex }
 }
 
-// Whether this has all of an earlier graph's nodes and moves.
+// Whether this has all of an earlier graph's vertices and moves.
 pub spec fn Graph.extends(self, earlier: Graph) -> Bool {
   @item_count() >= earlier.item_count()
     and @size() >= earlier.size()
-    and (every node in 0..earlier.size() { @at(node) == earlier.at(node) })
+    and (every vertex in 0..earlier.size() { @at(vertex) == earlier.at(vertex) })
     and every move: Move {
       if earlier.has(move) { @has(move) }
     }
 }
 
-pub spec fn Graph.is_path(self, path: [Move], end: Node) -> Bool {
+pub spec fn Graph.is_path(self, path: [Move], end: Vertex) -> Bool {
   end < @size()
     and path.size == @at(end).items_read
     and path.size <= @item_count()
@@ -51,7 +51,7 @@ pub spec fn Graph.is_path(self, path: [Move], end: Node) -> Bool {
 }
 
 // Whether some path to end has these owners.
-pub spec fn Graph.has_path(self, owners: [Owner], end: Node) -> Bool {
+pub spec fn Graph.has_path(self, owners: [Owner], end: Vertex) -> Bool {
   any path: List<Move> {
     @is_path(path, end) and path.map(move => move.owner) == owners
   }
@@ -75,7 +75,7 @@ spec fn is_marked(
 }
 
 // Whether some path to end gives an item to this owner.
-pub spec fn Graph.has_path_through(self, item: Int, owner: Owner, end: Node) -> Bool {
+pub spec fn Graph.has_path_through(self, item: Int, owner: Owner, end: Vertex) -> Bool {
   opaque
 
   any owners: List<Owner> {
@@ -83,12 +83,12 @@ pub spec fn Graph.has_path_through(self, item: Int, owner: Owner, end: Node) -> 
   }
 }
 
-// Whether every path to a node can go on to end.
-spec fn Graph.goes_on(self, node: Node, end: Node) -> Bool {
+// Whether every path to a vertex can go on to end.
+spec fn Graph.goes_on(self, vertex: Vertex, end: Vertex) -> Bool {
   opaque
 
   every owners: List<Owner> {
-    if @has_path(owners, node) {
+    if @has_path(owners, vertex) {
       any longer: List<Owner> {
         @has_path(longer, end) and owners.size <= longer.size and longer[..owners.size] == owners
       }
@@ -97,17 +97,22 @@ spec fn Graph.goes_on(self, node: Node, end: Node) -> Bool {
 }
 
 // Whether a walk back from the end has marked only what's on a path to it.
-spec fn Graph.has_cause_for(self, leads_to_end: [Bool], owners: [List<Owner>], end: Node) -> Bool {
-  (every node: Node {
-    if node < leads_to_end.size and leads_to_end[node] { @goes_on(node, end) }
+spec fn Graph.has_cause_for(
+  self,
+  leads_to_end: [Bool],
+  owners: [List<Owner>],
+  end: Vertex,
+) -> Bool {
+  (every vertex: Vertex {
+    if vertex < leads_to_end.size and leads_to_end[vertex] { @goes_on(vertex, end) }
   })
     and every item, marked in owners {
       every owner in marked { @has_path_through(item, owner, end) }
     }
 }
 
-// Whether a node has a move for an owner.
-pub spec fn Graph.has_move_for(self, from: Node, owner: Owner) -> Bool {
+// Whether a vertex has a move for an owner.
+pub spec fn Graph.has_move_for(self, from: Vertex, owner: Owner) -> Bool {
   any to in 0..@size() { @has(Move { from, owner, to }) }
 }
 
@@ -119,7 +124,7 @@ pub spec fn Graph.obeys<Item, Step>(
 ) -> Bool {
   @item_count() <= puzzle.items.size
     and @at(start).steps_done.size == puzzle.scripts.size
-    and (every node in 0..@size() { puzzle.has_room_for(@at(node)) })
+    and (every vertex in 0..@size() { puzzle.has_room_for(@at(vertex)) })
     and every move: Move {
       if @has(move) { puzzle.allows(matches, @at(move.from), move.owner) }
     }
@@ -130,7 +135,7 @@ proof fn path_is_reading<Item, Step>(
   problem: Puzzle<Item, Step>,
   matches: pure fn(Item, Step) -> Bool,
   path: [Move],
-  end: Node,
+  end: Vertex,
 ) {
   require graph.obeys(problem, matches), graph.is_path(path, end)
 
@@ -157,7 +162,7 @@ pub proof fn paths_are_readings<Item, Step>(
   graph: Graph,
   problem: Puzzle<Item, Step>,
   matches: pure fn(Item, Step) -> Bool,
-  end: Node,
+  end: Vertex,
 ) {
   require graph.obeys(problem, matches)
   claim every owners: List<Owner> {
@@ -195,7 +200,7 @@ proof fn path_takes_move(graph: Graph, owners: [Owner], move: Move) {
   }
 }
 
-pub proof fn move_extends_path(graph: Graph, owners: [Owner], from: Node, owner: Owner) {
+pub proof fn move_extends_path(graph: Graph, owners: [Owner], from: Vertex, owner: Owner) {
   require graph.has_path(owners, from), graph.has_move_for(from, owner)
   claim any to in 0..graph.size() { graph.has_path(owners + [owner], to) }
 
@@ -206,32 +211,33 @@ pub proof fn move_extends_path(graph: Graph, owners: [Owner], from: Node, owner:
   }
 }
 
-proof fn node_has_path(graph: Graph, node: Node) {
-  require node < graph.size()
-  claim any owners: List<Owner> { graph.has_path(owners, node) }
-  decreases graph.at(node).items_read
+proof fn vertex_has_path(graph: Graph, vertex: Vertex) {
+  require vertex < graph.size()
+  claim any owners: List<Owner> { graph.has_path(owners, vertex) }
+  decreases graph.at(vertex).items_read
 
-  if node == start {
+  if vertex == start {
     empty_path(graph)
-  } else if graph.moves_by_item[graph.at(node).items_read - 1].first_where(move => move.to == node)
-      is some(move) {
-    node_has_path(graph, move.from)
+  } else if graph.moves_by_item[graph.at(vertex).items_read - 1].first_where(
+    move => move.to == vertex
+  ) is some(move) {
+    vertex_has_path(graph, move.from)
     prove every owners: List<Owner> {
-      if graph.has_path(owners, move.from) { graph.has_path(owners + [move.owner], node) }
+      if graph.has_path(owners, move.from) { graph.has_path(owners + [move.owner], vertex) }
     } by {
       path_takes_move(graph, owners, move)
     }
   }
 }
 
-// A move that leads to the end is on a path from the start, since every node can be reached.
-proof fn move_is_on_path(graph: Graph, move: Move, item: Int, end: Node) {
+// A move that leads to the end is on a path from the start, since every vertex can be reached.
+proof fn move_is_on_path(graph: Graph, move: Move, item: Int, end: Vertex) {
   require 0 <= item < graph.item_count(),
     graph.moves_by_item[item].has(move),
     graph.goes_on(move.to, end)
   claim graph.goes_on(move.from, end) and graph.has_path_through(item, move.owner, end)
 
-  node_has_path(graph, move.from)
+  vertex_has_path(graph, move.from)
   prove every owners: List<Owner> {
     if graph.has_path(owners, move.from) {
       owners.size == item and any longer: List<Owner> {

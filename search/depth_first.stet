@@ -1,33 +1,33 @@
 // Finds the complete readings of a list. It goes depth first, so it usually has one of them long
 // before it has them all.
 
-part proofs/complete
+part proofs/depth_first
 
 import ../rules { Owner, are_in_order }
 import ./budget { Budget }
 import ./deadlines { Deadlines, complete_reading_has_time }
 import ./foreign { Foreign }
-import ./graph { Graph, Node }
+import ./graph { Graph, Vertex }
 import ./patience { Patience }
 import ./puzzle { Progress, Puzzle, reading_can_go_on, strays_decide_completeness }
 import ./twins { order_keeps_reading, twin_can_stand_in }
 import ./work { try_step, work_done }
 
-pub type Search<Item, Step> {
+pub type DepthFirst<Item, Step> {
   puzzle: Puzzle<Item, Step>,
   deadlines: Deadlines,
   tried: Graph,
-  pending: List<Node>,  // The nodes whose moves haven't been tried. The last is next.
+  pending: List<Vertex>,  // The vertices whose moves haven't been tried. The last is next.
   patience: Patience,
 }
 
 // Returns none if the list is too long or too short to have a complete reading.
-internal fn Search.new(
+internal fn DepthFirst.new(
   puzzle: Puzzle<Item, Step>,
   matches: pure fn(Item, Step) -> Bool,
   foreign: Foreign,
   edit budget: Budget,
-) -> Search<Item, Step>? {
+) -> DepthFirst<Item, Step>? {
   proved require puzzle.is_sound()
   proved require foreign.are_of(puzzle.items, puzzle.scripts, matches, puzzle.signed)
   claim if succeeds and result is some(search) { search.is_sound(matches) and search.is_fresh() }
@@ -46,7 +46,7 @@ internal fn Search.new(
 
   // Every complete reading has just this many strays. With no more allowed, any reading that gets
   // to the end of the list has to have finished every script.
-  Search {
+  DepthFirst {
     puzzle: Puzzle { ..puzzle, max_strays: strays },
     deadlines: Deadlines.new(puzzle, matches, strays, foreign, edit budget),
     tried: Graph.new(puzzle.scripts.size),
@@ -55,15 +55,15 @@ internal fn Search.new(
   }
 }
 
-pub fn Search.is_swamped(self) -> Bool { @patience.is_used_up }
+pub fn DepthFirst.is_swamped(self) -> Bool { @patience.is_used_up }
 
-// Searches until it has a complete reading, and returns the node at which they all end. Returns
+// Searches until it has a complete reading, and returns the vertex at which they all end. Returns
 // none if there isn't one, or if it's swamped.
-internal fn Search.find_end(
+internal fn DepthFirst.find_end(
   edit self,
   matches: pure fn(Item, Step) -> Bool,
   edit budget: Budget,
-) -> Node? {
+) -> Vertex? {
   proved require @is_sound(matches) and @is_fresh()
   claim @has_same_puzzle(old self)
   claim if succeeds and result is some(end) {
@@ -76,9 +76,9 @@ internal fn Search.find_end(
 
   claim work_done(@puzzle.scripts.size) <= budget.spent_since(old budget)
 
-  while @pending.pop() is some(node) {
+  while @pending.pop() is some(vertex) {
     invariant @is_sound(matches) and @is_thorough(matches) and @has_same_puzzle(old self)
-    invariant every end: Node {
+    invariant every end: Vertex {
       if @is_end(end) { @pending.has(end) }
     }
 
@@ -86,16 +86,16 @@ internal fn Search.find_end(
 
     decreases budget.left
 
-    if @tried.progress(node).items_read == @puzzle.items.size { return node }
+    if @tried.progress(vertex).items_read == @puzzle.items.size { return vertex }
     if @is_swamped() { return none }
-    @try_moves(matches, node, edit budget)
+    @try_moves(matches, vertex, edit budget)
   }
 
   proof finished_search_has_every_reading(self, matches)
   none
 }
 
-internal fn Search.reading_to(self, end: Node) -> List<Owner> {
+internal fn DepthFirst.reading_to(self, end: Vertex) -> List<Owner> {
   proved require @is_end(end)
   claim @has_path(result, end)
 
@@ -104,10 +104,10 @@ internal fn Search.reading_to(self, end: Node) -> List<Owner> {
 
 // Finishes the search, and returns the owners that each item has in the readings that reach end.
 // Returns none if it's swamped.
-internal fn Search.find_candidates(
+internal fn DepthFirst.find_candidates(
   edit self,
   matches: pure fn(Item, Step) -> Bool,
-  end: Node,
+  end: Vertex,
   edit budget: Budget,
 ) -> List<List<Owner>>? {
   proved require @is_sound(matches) and @is_thorough(matches) and @is_finished_at(end)
@@ -129,7 +129,7 @@ internal fn Search.find_candidates(
 
   claim work_done(@puzzle.scripts.size) <= budget.spent_since(old budget)
 
-  while @pending.pop() is some(node) {
+  while @pending.pop() is some(vertex) {
     invariant work_done(@puzzle.scripts.size) <= budget.spent_since(old budget)
     invariant @is_sound(matches)
       and @is_thorough(matches)
@@ -138,7 +138,7 @@ internal fn Search.find_candidates(
     decreases budget.left
 
     if @is_swamped() { return none }
-    @try_moves(matches, node, edit budget)
+    @try_moves(matches, vertex, edit budget)
   }
 
   proof finished_search_has_every_reading(self, matches)
@@ -147,33 +147,35 @@ internal fn Search.find_candidates(
   @tried.owners_on_paths_to(end).map(owners => @puzzle.with_twins(owners))
 }
 
-fn Search.try_moves(
+fn DepthFirst.try_moves(
   edit self,
   matches: pure fn(Item, Step) -> Bool,
-  node: Node,
+  vertex: Vertex,
   edit budget: Budget,
 ) {
-  proved require @is_sound(matches) and node < @tried.size()
+  proved require @is_sound(matches) and vertex < @tried.size()
   claim work_done(@puzzle.scripts.size) <= budget.spent_since(old budget)
   claim if succeeds { budget.left < old budget.left }
   claim @has_same_puzzle(old self)
   claim if succeeds {
-    @is_sound(matches) and @continues(old self) and @has_tried(matches, node)
+    @is_sound(matches) and @continues(old self) and @has_tried(matches, vertex)
   }
 
-  progress = copy @tried.progress(node)
+  progress = copy @tried.progress(vertex)
   var owners = @puzzle.next_owners(matches, progress, edit budget)
   owners.sort_by(owner => @deadlines.of_next_step(progress, owner))
   for index, owner in reverse owners {
     invariant Progress.after.calls.size == owners.size - index
     invariant @is_sound(matches) and @has_same_puzzle(old self) and @continues(old self)
     invariant every later in index..owners.size {
-      if @deadlines.allow_move(progress, owners[later]) { @tried.has_move_for(node, owners[later]) }
+      if @deadlines.allow_move(progress, owners[later]) {
+        @tried.has_move_for(vertex, owners[later])
+      }
     }
 
     next = progress.after(owner)
     if not @deadlines.are_met(next) { continue }
     if owner is :stray { @patience.count_stray(progress.items_read) }
-    if @tried.add_move(node, owner, next) is some(added) { @pending.push(added) }
+    if @tried.add_move(vertex, owner, next) is some(added) { @pending.push(added) }
   }
 }

@@ -1,41 +1,44 @@
 // Why the frontier can stand for every reading, though it leaves most of them out.
 
-part of longest
+part of breadth_first
 
-// Whether these nodes have read a number of items, and no other node has read more.
-spec fn are_furthest(tried: Graph, nodes: [Node], count: Int) -> Bool {
-  (every node in nodes { node < tried.size() and tried.at(node).items_read == count })
-    and every node in 0..tried.size() { tried.at(node).items_read <= count }
+// Whether these vertices have read a number of items, and no other vertex has read more.
+spec fn are_furthest(tried: Graph, vertices: [Vertex], count: Int) -> Bool {
+  (every vertex in vertices {
+    vertex < tried.size() and tried.at(vertex).items_read == count
+  }) and every vertex in 0..tried.size() { tried.at(vertex).items_read <= count }
 }
 
-spec fn are_all_at(tried: Graph, nodes: [Node], count: Int) -> Bool {
-  are_furthest(tried, nodes, count) and every node: Node {
-    if node < tried.size() and tried.at(node).items_read == count { nodes.has(node) }
+spec fn are_all_at(tried: Graph, vertices: [Vertex], count: Int) -> Bool {
+  are_furthest(tried, vertices, count) and every vertex: Vertex {
+    if vertex < tried.size() and tried.at(vertex).items_read == count { vertices.has(vertex) }
   }
 }
 
-spec fn is_led_by_fewest_strays(tried: Graph, nodes: [Node]) -> Bool {
+spec fn is_led_by_fewest_strays(tried: Graph, vertices: [Vertex]) -> Bool {
   opaque
 
-  not nodes.is_empty() and nodes[0] < tried.size() and every node in nodes {
-    node < tried.size() and tried.at(nodes[0]).strays <= tried.at(node).strays
+  not vertices.is_empty() and vertices[0] < tried.size() and every vertex in vertices {
+    vertex < tried.size() and tried.at(vertices[0]).strays <= tried.at(vertex).strays
   }
 }
 
-spec fn has_successor(tried: Graph, nodes: [Node], from: Node, owner: Owner) -> Bool {
-  from < tried.size() and any to in nodes {
+spec fn has_successor(tried: Graph, vertices: [Vertex], from: Vertex, owner: Owner) -> Bool {
+  from < tried.size() and any to in vertices {
     to < tried.size() and tried.at(from).leads_to(owner, tried.at(to))
   }
 }
 
-spec fn keep_up_with(tried: Graph, nodes: [Node], owners: [Owner]) -> Bool {
-  any node in nodes { node < tried.size() and tried.at(node).keeps_up_with(owners) }
+spec fn keep_up_with(tried: Graph, vertices: [Vertex], owners: [Owner]) -> Bool {
+  any vertex in vertices {
+    vertex < tried.size() and tried.at(vertex).keeps_up_with(owners)
+  }
 }
 
-// Whether one of the nodes keeps up with the first few items of each orderly reading.
+// Whether one of the vertices keeps up with the first few items of each orderly reading.
 spec fn stand_for_all<Item, Step>(
   tried: Graph,
-  nodes: [Node],
+  vertices: [Vertex],
   count: Int,
   puzzle: Puzzle<Item, Step>,
   matches: pure fn(Item, Step) -> Bool,
@@ -44,7 +47,7 @@ spec fn stand_for_all<Item, Step>(
     if puzzle.has_reading(matches, owners)
         and puzzle.twins.are_orderly(owners, owners.size)
         and 0 <= count <= owners.size {
-      keep_up_with(tried, nodes, owners[..count])
+      keep_up_with(tried, vertices, owners[..count])
     }
   }
 }
@@ -81,21 +84,21 @@ proof fn answer_keeps_up<Item, Step>(
   lead_saves_strays(puzzle, matches, owners[..index], progress)
 }
 
-proof fn advance_keeps_up<Item, Step>(
+proof fn successors_keep_up<Item, Step>(
   before: Graph,
-  frontier: [Node],
+  frontier: [Vertex],
   tried: Graph,
-  reached: [Node],
+  reached: [Vertex],
   item: Int,
   puzzle: Puzzle<Item, Step>,
   matches: pure fn(Item, Step) -> Bool,
 ) {
   require item >= 0, puzzle.is_sound(), tried.obeys(puzzle, matches), tried.extends(before)
   require stand_for_all(before, frontier, item, puzzle, matches)
-  require every node in frontier {
-    node < tried.size() and every owner: Owner {
-      if puzzle.offers(matches, tried.at(node), owner) {
-        has_successor(tried, reached, node, owner)
+  require every vertex in frontier {
+    vertex < tried.size() and every owner: Owner {
+      if puzzle.offers(matches, tried.at(vertex), owner) {
+        has_successor(tried, reached, vertex, owner)
       }
     }
   }
@@ -103,16 +106,16 @@ proof fn advance_keeps_up<Item, Step>(
   claim stand_for_all(tried, reached, item + 1, puzzle, matches)
 
   prove every owners: List<Owner> {
-    every node in frontier {
+    every vertex in frontier {
       if puzzle.has_reading(matches, owners)
           and puzzle.twins.are_orderly(owners, owners.size)
           and item < owners.size
-          and tried.at(node).keeps_up_with(owners[..item]) {
+          and tried.at(vertex).keeps_up_with(owners[..item]) {
         keep_up_with(tried, reached, owners[..item + 1])
       }
     }
   } by {
-    answer_keeps_up(puzzle, matches, owners, item, tried.at(node))
+    answer_keeps_up(puzzle, matches, owners, item, tried.at(vertex))
   }
 }
 
@@ -122,7 +125,9 @@ proof fn no_longer_reading<Item, Step>(
   puzzle: Puzzle<Item, Step>,
   matches: pure fn(Item, Step) -> Bool,
 ) {
-  require count >= 0, puzzle.is_sound(), stand_for_all(tried, List<Node>(), count, puzzle, matches)
+  require count >= 0,
+    puzzle.is_sound(),
+    stand_for_all(tried, List<Vertex>(), count, puzzle, matches)
   claim every owners: List<Owner> {
     if puzzle.has_reading(matches, owners) { owners.size < count }
   } by {
@@ -139,11 +144,11 @@ proof fn no_longer_reading<Item, Step>(
   }
 }
 
-// Some node keeps up with each reading, and so has no more strays. The leader has no more than
+// Some vertex keeps up with each reading, and so has no more strays. The leader has no more than
 // that.
 proof fn leader_has_fewest_strays<Item, Step>(
   tried: Graph,
-  frontier: [Node],
+  frontier: [Vertex],
   puzzle: Puzzle<Item, Step>,
   matches: pure fn(Item, Step) -> Bool,
 ) {
@@ -170,10 +175,10 @@ proof fn leader_has_fewest_strays<Item, Step>(
       0,
       puzzle.signed,
     )
-    prove every node in frontier {
-      if tried.at(node).keeps_up_with(ordered) { tried.at(node).strays <= stray_count(ordered) }
+    prove every vertex in frontier {
+      if tried.at(vertex).keeps_up_with(ordered) { tried.at(vertex).strays <= stray_count(ordered) }
     } by {
-      lead_saves_strays(puzzle, matches, ordered, tried.at(node))
+      lead_saves_strays(puzzle, matches, ordered, tried.at(vertex))
     }
   }
 }

@@ -1,13 +1,14 @@
-// The terms that the claims about a Search use, and why it finds the complete readings.
+// The terms that the claims about the depth-first search use, and why it finds the complete
+// readings.
 
-part of complete
+part of depth_first
 
 // Whether this is one of the readings that the search is for.
-pub spec fn Search.seeks(self, matches: pure fn(Item, Step) -> Bool, owners: [Owner]) -> Bool {
+pub spec fn DepthFirst.seeks(self, matches: pure fn(Item, Step) -> Bool, owners: [Owner]) -> Bool {
   @puzzle.has_complete_reading(matches, owners)
 }
 
-pub spec fn Search.is_possible(
+pub spec fn DepthFirst.is_possible(
   self,
   matches: pure fn(Item, Step) -> Bool,
   item: Int,
@@ -18,56 +19,56 @@ pub spec fn Search.is_possible(
   }
 }
 
-pub spec fn Search.has_same_puzzle(self, earlier: Search<Item, Step>) -> Bool {
+pub spec fn DepthFirst.has_same_puzzle(self, earlier: DepthFirst<Item, Step>) -> Bool {
   identical(@puzzle, earlier.puzzle) and identical(@deadlines, earlier.deadlines)
 }
 
-pub spec fn Search.is_sound(self, matches: pure fn(Item, Step) -> Bool) -> Bool {
+pub spec fn DepthFirst.is_sound(self, matches: pure fn(Item, Step) -> Bool) -> Bool {
   @tried.obeys(@puzzle, matches)
-    and (every node in @pending { node < @tried.size() })
+    and (every vertex in @pending { vertex < @tried.size() })
     and @puzzle.max_strays == @puzzle.exact_spare()
     and @puzzle.is_sound()
     and @deadlines.are_of(@puzzle.items, @puzzle.scripts, matches, @puzzle.signed)
 }
 
-pub spec fn Search.is_fresh(self) -> Bool { @tried.size() == 1 and @pending.has(graph.start) }
+pub spec fn DepthFirst.is_fresh(self) -> Bool { @tried.size() == 1 and @pending.has(graph.start) }
 
-// Whether a node has every move that a complete reading could need.
-spec fn Search.has_tried(self, matches: pure fn(Item, Step) -> Bool, node: Node) -> Bool {
-  node < @tried.size() and every owner: Owner {
-    if @puzzle.offers(matches, @tried.at(node), owner)
-        and @deadlines.allow_move(@tried.at(node), owner) {
-      @tried.has_move_for(node, owner)
+// Whether a vertex has every move that a complete reading could need.
+spec fn DepthFirst.has_tried(self, matches: pure fn(Item, Step) -> Bool, vertex: Vertex) -> Bool {
+  vertex < @tried.size() and every owner: Owner {
+    if @puzzle.offers(matches, @tried.at(vertex), owner)
+        and @deadlines.allow_move(@tried.at(vertex), owner) {
+      @tried.has_move_for(vertex, owner)
     }
   }
 }
 
-pub spec fn Search.is_thorough(self, matches: pure fn(Item, Step) -> Bool) -> Bool {
-  every node: Node {
-    if node < @tried.size() { @pending.has(node) or @has_tried(matches, node) }
+pub spec fn DepthFirst.is_thorough(self, matches: pure fn(Item, Step) -> Bool) -> Bool {
+  every vertex: Vertex {
+    if vertex < @tried.size() { @pending.has(vertex) or @has_tried(matches, vertex) }
   }
 }
 
-// Whether this has all that an earlier search had, and each node that it has added is pending.
-spec fn Search.continues(self, earlier: Search<Item, Step>) -> Bool {
-  @tried.extends(earlier.tried) and every node: Node {
-    if earlier.pending.has(node) or earlier.tried.size() <= node < @tried.size() {
-      @pending.has(node)
+// Whether this has all that an earlier search had, and each vertex that it has added is pending.
+spec fn DepthFirst.continues(self, earlier: DepthFirst<Item, Step>) -> Bool {
+  @tried.extends(earlier.tried) and every vertex: Vertex {
+    if earlier.pending.has(vertex) or earlier.tried.size() <= vertex < @tried.size() {
+      @pending.has(vertex)
     }
   }
 }
 
-pub spec fn Search.is_end(self, node: Node) -> Bool {
-  node < @tried.size() and @tried.at(node).items_read == @puzzle.items.size
+pub spec fn DepthFirst.is_end(self, vertex: Vertex) -> Bool {
+  vertex < @tried.size() and @tried.at(vertex).items_read == @puzzle.items.size
 }
 
-pub spec fn Search.is_finished_at(self, node: Node) -> Bool {
-  @is_end(node)
-    and @tried.at(node).strays == @puzzle.max_strays
-    and @tried.at(node).steps_done == @puzzle.scripts.map(script => script.size)
+pub spec fn DepthFirst.is_finished_at(self, vertex: Vertex) -> Bool {
+  @is_end(vertex)
+    and @tried.at(vertex).strays == @puzzle.max_strays
+    and @tried.at(vertex).steps_done == @puzzle.scripts.map(script => script.size)
 }
 
-pub spec fn Search.has_path(self, owners: [Owner], end: Node) -> Bool {
+pub spec fn DepthFirst.has_path(self, owners: [Owner], end: Vertex) -> Bool {
   @tried.has_path(owners, end)
 }
 
@@ -85,10 +86,10 @@ pub proof fn spare_items_are_strays<Item, Step>(
 }
 
 pub proof fn path_to_end_is_complete<Item, Step>(
-  search: Search<Item, Step>,
+  search: DepthFirst<Item, Step>,
   matches: pure fn(Item, Step) -> Bool,
   owners: List<Owner>,
-  end: Node,
+  end: Vertex,
 ) {
   require search.is_sound(matches), search.is_end(end), search.has_path(owners, end)
   claim search.seeks(matches, owners) and search.is_finished_at(end)
@@ -98,7 +99,7 @@ pub proof fn path_to_end_is_complete<Item, Step>(
 }
 
 proof fn orderly_reading_is_path<Item, Step>(
-  search: Search<Item, Step>,
+  search: DepthFirst<Item, Step>,
   matches: pure fn(Item, Step) -> Bool,
   owners: List<Owner>,
   count: Int,
@@ -106,7 +107,7 @@ proof fn orderly_reading_is_path<Item, Step>(
   require search.is_sound(matches), search.is_thorough(matches), search.pending.is_empty()
   require search.seeks(matches, owners), search.puzzle.twins.are_orderly(owners, owners.size)
   require 0 <= count <= owners.size
-  claim any node: Node { search.has_path(owners[..count], node) }
+  claim any vertex: Vertex { search.has_path(owners[..count], vertex) }
 
   if count == 0 {
     graph.empty_path(search.tried)
@@ -115,9 +116,9 @@ proof fn orderly_reading_is_path<Item, Step>(
 
   spec index = count - 1
   orderly_reading_is_path(search, matches, owners, index)
-  prove every from: Node {
+  prove every from: Vertex {
     if search.has_path(owners[..index], from) {
-      any node: Node { search.has_path(owners[..count], node) }
+      any vertex: Vertex { search.has_path(owners[..count], vertex) }
     }
   } by {
     graph.paths_are_readings(search.tried, search.puzzle, matches, from)
@@ -137,9 +138,9 @@ proof fn orderly_reading_is_path<Item, Step>(
 }
 
 // Whether a path to an end gives each item to its owner in this reading, or to a twin.
-spec fn Search.has_found(self, owners: [Owner]) -> Bool {
+spec fn DepthFirst.has_found(self, owners: [Owner]) -> Bool {
   any found: List<Owner> {
-    (any end: Node { @is_end(end) and @has_path(found, end) })
+    (any end: Vertex { @is_end(end) and @has_path(found, end) })
       and found.size == owners.size
       and every item, owner in owners {
         @puzzle.has_owner(owner) and @puzzle.twins.are_alike(owner, found[item])
@@ -148,7 +149,7 @@ spec fn Search.has_found(self, owners: [Owner]) -> Bool {
 }
 
 proof fn finished_search_has_every_reading<Item, Step>(
-  search: Search<Item, Step>,
+  search: DepthFirst<Item, Step>,
   matches: pure fn(Item, Step) -> Bool,
 ) {
   require search.is_sound(matches), search.is_thorough(matches), search.pending.is_empty()
@@ -172,14 +173,14 @@ proof fn finished_search_has_every_reading<Item, Step>(
   }
 }
 
-// Every complete reading has the same progress, so they all end at one node.
+// Every complete reading has the same progress, so they all end at one vertex.
 proof fn one_end<Item, Step>(
-  search: Search<Item, Step>,
+  search: DepthFirst<Item, Step>,
   matches: pure fn(Item, Step) -> Bool,
-  end: Node,
+  end: Vertex,
 ) {
   require search.is_sound(matches), search.is_finished_at(end)
-  claim every other: Node {
+  claim every other: Vertex {
     every owners: List<Owner> {
       if search.is_end(other) and search.has_path(owners, other) { other == end }
     }
@@ -190,9 +191,9 @@ proof fn one_end<Item, Step>(
 
 // An item's owner on a path to the end has it in a complete reading, and so does each of its twins.
 proof fn owners_on_paths_are_possible<Item, Step>(
-  search: Search<Item, Step>,
+  search: DepthFirst<Item, Step>,
   matches: pure fn(Item, Step) -> Bool,
-  end: Node,
+  end: Vertex,
 ) {
   require search.is_sound(matches), search.is_end(end)
   claim every item in 0..search.puzzle.items.size {

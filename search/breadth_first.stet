@@ -1,10 +1,11 @@
-// Finds how much of a list can be explained, whether or not the scripts finish.
+// Finds how much of a list can be explained with no step lost, whether or not the scripts finish.
+// It goes breadth first, an item at a time.
 
-part proofs/longest
+part proofs/breadth_first
 
 import ../rules { Owner, is_no_worse, share, steps_done, stray_count }
 import ./budget { Budget }
-import ./graph { Graph, Node }
+import ./graph { Graph, Vertex }
 import ./puzzle { Progress, Puzzle, lead_saves_strays }
 import ./twins { order_keeps_reading }
 import ./work { work_done }
@@ -36,27 +37,27 @@ internal fn longest_reading<Item, Step>(
   claim work_done(puzzle.scripts.size) <= budget.spent_since(old budget)
 
   var tried = Graph.new(puzzle.scripts.size)
-  var frontier: List<Node> = [graph.start]
+  var frontier: List<Vertex> = [graph.start]
   for item in 0..puzzle.items.size {
     invariant work_done(puzzle.scripts.size) <= budget.spent_since(old budget)
 
     // The frontier has a leader, whose path is a reading.
     invariant tried.obeys(puzzle, matches) and not frontier.is_empty()
 
-    // No other node of the frontier would make a better answer.
+    // No other vertex of the frontier would make a better answer.
     invariant is_led_by_fewest_strays(tried, frontier)
     invariant are_furthest(tried, frontier, item)
       and stand_for_all(tried, frontier, item, puzzle, matches)
 
     spec before = tried
-    reached = advance(edit tried, puzzle, matches, frontier, edit budget)
-    proof advance_keeps_up(before, frontier, tried, reached, item, puzzle, matches)
+    reached = successors(edit tried, puzzle, matches, frontier, edit budget)
+    proof successors_keep_up(before, frontier, tried, reached, item, puzzle, matches)
     if reached.is_empty() {
       proof no_longer_reading(tried, item + 1, puzzle, matches)
       break
     }
 
-    frontier = best_of(tried, reached, edit budget)
+    frontier = frontier_of(tried, reached, edit budget)
   }
 
   leader = frontier[0]
@@ -65,14 +66,14 @@ internal fn longest_reading<Item, Step>(
   Partial { owners: tried.reading_to(leader), steps_done: tried.progress(leader).steps_done }
 }
 
-// Returns the nodes that are one item further on than the frontier.
-fn advance<Item, Step>(
+// Returns the vertices that are one item further on than the frontier.
+fn successors<Item, Step>(
   edit tried: Graph,
   puzzle: Puzzle<Item, Step>,
   matches: pure fn(Item, Step) -> Bool,
-  frontier: [Node],
+  frontier: [Vertex],
   edit budget: Budget,
-) -> List<Node> {
+) -> List<Vertex> {
   proved require tried.obeys(puzzle, matches) and puzzle.is_sound()
   proved require not frontier.is_empty() and frontier[0] < tried.size()
   spec item = (old tried).at(frontier[0]).items_read
@@ -84,10 +85,10 @@ fn advance<Item, Step>(
   }
 
   claim if succeeds {
-    every node in frontier {
+    every vertex in frontier {
       every owner: Owner {
-        if puzzle.offers(matches, tried.at(node), owner) {
-          has_successor(tried, result, node, owner)
+        if puzzle.offers(matches, tried.at(vertex), owner) {
+          has_successor(tried, result, vertex, owner)
         }
       }
     }
@@ -95,8 +96,8 @@ fn advance<Item, Step>(
 
   claim work_done(puzzle.scripts.size) <= budget.spent_since(old budget)
 
-  var reached = List<Node>()
-  for index, node in frontier {
+  var reached = List<Vertex>()
+  for index, vertex in frontier {
     invariant work_done(puzzle.scripts.size) <= budget.spent_since(old budget)
     invariant tried.obeys(puzzle, matches)
       and tried.extends(old tried)
@@ -108,62 +109,62 @@ fn advance<Item, Step>(
     }
 
     spec before = tried
-    owners = puzzle.next_owners(matches, tried.progress(node), edit budget)
+    owners = puzzle.next_owners(matches, tried.progress(vertex), edit budget)
     for position, owner in owners {
       invariant work_done(puzzle.scripts.size) + (owners.size - position) * puzzle.move_price()
         <= budget.spent_since(old budget)
       invariant tried.obeys(puzzle, matches)
         and tried.extends(before)
         and are_all_at(tried, reached, item + 1)
-      invariant every done in owners[..position] { tried.has_move_for(node, done) }
+      invariant every done in owners[..position] { tried.has_move_for(vertex, done) }
 
-      next = tried.progress(node).after(owner)
-      if tried.add_move(node, owner, next) is some(added) { reached.push(added) }
+      next = tried.progress(vertex).after(owner)
+      if tried.add_move(vertex, owner, next) is some(added) { reached.push(added) }
     }
   }
 
   reached
 }
 
-// Sorts nodes by their strays, and leaves out any that another covers. Without that, each way to
+// Sorts vertices by their strays, and leaves out any that another covers. Without that, each way to
 // waste the allowance would be followed until it ran out.
-fn best_of(tried: Graph, nodes: [Node], edit budget: Budget) -> List<Node> {
-  proved require every node in nodes { node < tried.size() }
+fn frontier_of(tried: Graph, vertices: [Vertex], edit budget: Budget) -> List<Vertex> {
+  proved require every vertex in vertices { vertex < tried.size() }
   claim if succeeds {
-    every node in result { nodes.has(node) }
+    every vertex in result { vertices.has(vertex) }
   }
 
   claim if succeeds {
-    every node in nodes {
-      any best in result { tried.at(best).is_as_far_as(tried.at(node)) }
+    every vertex in vertices {
+      any best in result { tried.at(best).is_as_far_as(tried.at(vertex)) }
     }
   }
 
-  claim if succeeds and not nodes.is_empty() { is_led_by_fewest_strays(tried, result) }
+  claim if succeeds and not vertices.is_empty() { is_led_by_fewest_strays(tried, result) }
   claim Progress.covers.calls.size * tried.script_count() <= budget.spent_since(old budget)
 
-  sorted = nodes.sorted_by(node => tried.progress(node).strays)
-  var kept = List<Node>()
-  for index, node in sorted {
+  sorted = vertices.sorted_by(vertex => tried.progress(vertex).strays)
+  var kept = List<Vertex>()
+  for index, vertex in sorted {
     invariant Progress.covers.calls.size * tried.script_count() <= budget.spent_since(old budget)
-    invariant every best in kept { nodes.has(best) }
+    invariant every best in kept { vertices.has(best) }
     invariant if index > 0 { kept.size > 0 and kept[0] == sorted[0] } else { kept.is_empty() }
     invariant every seen in sorted[..index] {
       any best in kept { tried.at(best).is_as_far_as(tried.at(seen)) }
     }
 
-    if not is_covered(tried, node, kept, edit budget) { kept.push(node) }
+    if not is_outrun(tried, vertex, kept, edit budget) { kept.push(vertex) }
   }
 
   kept
 }
 
-// The rivals are sorted by their strays. Only those with fewer than node can cover it.
-fn is_covered(tried: Graph, node: Node, rivals: [Node], edit budget: Budget) -> Bool {
-  proved require node < tried.size() and every rival in rivals { rival < tried.size() }
+// The rivals are sorted by their strays. Only those with fewer than vertex can cover it.
+fn is_outrun(tried: Graph, vertex: Vertex, rivals: [Vertex], edit budget: Budget) -> Bool {
+  proved require vertex < tried.size() and every rival in rivals { rival < tried.size() }
   claim Progress.covers.calls.size * tried.script_count() <= budget.spent_since(old budget)
 
-  progress = tried.progress(node)
+  progress = tried.progress(vertex)
   for rival in rivals {
     invariant Progress.covers.calls.size * tried.script_count() <= budget.spent_since(old budget)
 
