@@ -5,13 +5,15 @@ part proofs/deepening
 
 import ../damage_rules { StepId, strays_in }
 import ./budget { Budget }
+import ./deadlines { Deadlines }
 import ./foreign { counts_grow, foreign_items_are_strays }
 import ./work { all_work_done }
 import ./inquiry { Inquiry }
+import ./limits { Limits, is_on_time }
 import ./proofs/goal { Goal, cover_saves_faults, goal_of }
 import ./proofs/readings { follows, sees_no_more_than_there_is, stays_in_scripts }
 import ./proofs/trades { has_tidy_copy, is_tidy_copy }
-import ./sweep { Limits, Sweep, layers_are_placed, met_goal_is_covered, trail_is_reading }
+import ./sweep { Sweep, layers_are_placed, met_goal_is_covered, trail_is_reading }
 
 // Returns a sweep of the whole list in which every script can still be finished, or none if the
 // allowances rule that out. The list has spare items more than the scripts have steps.
@@ -19,10 +21,12 @@ internal fn finishing_sweep<Item, Step>(
   inquiry: Inquiry<Item, Step>,
   matches: pure fn(Item, Step) -> Bool,
   spare: Int,
+  deadlines: read Deadlines?,
   edit budget: Budget,
 ) -> Sweep? {
   proved require inquiry.is_sound(matches) and not inquiry.may_be_unfinished
   proved require -inquiry.max_lost <= spare and spare == inquiry.puzzle.exact_spare()
+  proved require can_use(inquiry, matches, deadlines)
   claim if succeeds and result is some(sweep) {
     sweep.is_of(inquiry, matches)
       and sweep.items_read() == inquiry.puzzle.items.size
@@ -50,7 +54,14 @@ internal fn finishing_sweep<Item, Step>(
 
     lost = strays - spare
     avoidable_strays = strays - foreign
-    limits = Limits { strays, lost, avoidable_strays, avoidable_faults: avoidable_strays + lost }
+    limits = Limits {
+      strays,
+      lost,
+      avoidable_strays,
+      avoidable_faults: avoidable_strays + lost,
+      deadlines,
+    }
+
     sweep = Sweep.new(inquiry, matches, limits, edit budget)
     if sweep.items_read() == inquiry.puzzle.items.size { return sweep }
     proof widest_sweep_misses_nothing(sweep, inquiry, matches)
@@ -67,7 +78,7 @@ internal fn longest_sweep<Item, Step>(
   suspects: Size,
   edit budget: Budget,
 ) -> Sweep {
-  proved require inquiry.is_sound(matches) and inquiry.deadlines is none
+  proved require inquiry.is_sound(matches)
   claim if succeeds {
     result.is_of(inquiry, matches)
       and are_open_limits(inquiry, result.limits)

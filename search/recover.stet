@@ -9,11 +9,12 @@ import ../rules { Signatures }
 import ../untangle { Finding, Reconstruction }
 import ./budget { Budget, OutOfBudget }
 import ./comparable { Comparable }
+import ./deadlines { Deadlines }
 import ./foreign { Foreign, Suspects, price_of_foreign, usual_worth }
 import ./puzzle { Puzzle }
 import ./work { all_work_done }
 import ./deepening {
-  are_finishing_limits, are_open_limits, finishing_goal, finishing_goal_is_on_time,
+  are_finishing_limits, are_open_limits, can_use, finishing_goal, finishing_goal_is_on_time,
   finishing_reading_is_covered, finishing_sweep, longest_sweep,
 }
 import ./inquiry { Inquiry }
@@ -83,7 +84,7 @@ fn read_damaged<Item, Step>(
 
   Choices { max_lost, may_be_unfinished, .. } = choices
   var inquiry = Inquiry { puzzle, max_lost, may_be_unfinished, foreign }
-  if not may_be_unfinished and finish_scripts(inquiry, matches, edit left) is some(finding) {
+  if not may_be_unfinished and finish_scripts(inquiry, matches, none, edit left) is some(finding) {
     return finding
   }
 
@@ -121,9 +122,11 @@ fn worth_of_foreign<Item, Step>(
 internal fn finish_scripts<Item, Step>(
   inquiry: Inquiry<Item, Step>,
   matches: pure fn(Item, Step) -> Bool,
+  deadlines: read Deadlines?,
   edit left: Budget,
 ) -> Finding? {
   proved require inquiry.is_sound(matches) and not inquiry.may_be_unfinished
+  proved require can_use(inquiry, matches, deadlines)
   claim if succeeds and result is some(finding) {
     finding is :complete(_) | :unsettled(_) and inquiry.bears_out(matches, finding)
   }
@@ -136,7 +139,7 @@ internal fn finish_scripts<Item, Step>(
   claim if fails or result is some(:unsettled(_) | :out_of_budget) { Budget.spend failed _ }
 
   spare = try inquiry.puzzle.spare_items(inquiry.max_lost)
-  sweep = try finishing_sweep(inquiry, matches, spare, edit left)
+  sweep = try finishing_sweep(inquiry, matches, spare, deadlines, edit left)
   proof layers_are_placed(sweep, inquiry, matches, sweep.items_read())
 
   // The steps that are left will be lost too, so the best reading is the one that saw the most.
@@ -155,7 +158,7 @@ fn read_furthest<Item, Step>(
   suspects: Size,
   edit left: Budget,
 ) -> Finding {
-  proved require inquiry.is_sound(matches) and inquiry.deadlines is none
+  proved require inquiry.is_sound(matches)
   proved require inquiry.may_be_unfinished
     or every reading: List<StepId?> { not inquiry.has_complete(matches, reading) }
 

@@ -108,9 +108,9 @@ internal fn sweep_as_shuffle<Item, Step>(
   proof spare_items_are_strays(puzzle, matches)
   spare = try puzzle.spare_items()
   deadlines = Deadlines.new(puzzle, matches, spare, foreign, edit budget)
-  inquiry = Inquiry { puzzle, max_lost: 0, may_be_unfinished: false, foreign, deadlines }
+  inquiry = Inquiry { puzzle, max_lost: 0, may_be_unfinished: false, foreign }
   proof shuffle_is_complete(inquiry, matches)
-  finding = try finish_scripts(inquiry, matches, edit budget)
+  finding = try finish_scripts(inquiry, matches, deadlines, edit budget)
   proof finding_is_verdict(inquiry, matches, finding)
   match take finding {
     :complete(found) =>

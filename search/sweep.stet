@@ -8,7 +8,8 @@ import ./budget { Budget, move_overhead }
 import ./foreign { only_strays_are_foreign }
 import ./twins { earlier_twin_has_room }
 import ./work { all_work_done, first_match, try_step }
-import ./inquiry { Inquiry, cover_is_on_time, way_back_is_on_time }
+import ./inquiry { Inquiry }
+import ./limits { Limits, cover_is_on_time, is_on_time, way_back_is_on_time }
 import ./position { Position }
 import ./proofs/goal {
   Goal, behind_covers, cover_saves_faults, covers_in_turn, goal_of, stand_in_covers,
@@ -16,10 +17,6 @@ import ./proofs/goal {
 }
 import ./proofs/readings { explains, follows, meets, one_more_follows, one_more_goal }
 import ./proofs/trades { is_way_back, last_move, rest_of, take_back }
-
-// The readings that a sweep looks at. A stray or a fault is *avoidable* unless its item is known to
-// be foreign.
-pub data Limits { strays: Size, lost: Size, avoidable_strays: Int, avoidable_faults: Int }
 
 // A position, and the move that led to it from a node of the layer before.
 pub data Node { position: Position, parent: Size, matched: StepId? }
@@ -35,7 +32,11 @@ internal fn Sweep.new<Item, Step>(
   edit budget: Budget,
 ) -> Sweep {
   proved require inquiry.is_sound(matches) and limits.are_sane()
-  claim if succeeds { result.limits == limits and result.is_of(inquiry, matches) }
+  proved require limits.are_of(inquiry.puzzle, matches)
+  claim if succeeds {
+    identical(result.limits, limits) and result.is_of(inquiry, matches)
+  }
+
   claim all_work_done(inquiry.puzzle.scripts.size) <= budget.spent_since(old budget)
 
   start = Node { position: Position.start(inquiry.puzzle.scripts.size), parent: 0, matched: none }
@@ -46,7 +47,7 @@ internal fn Sweep.new<Item, Step>(
 
     moved = advance(inquiry, matches, limits, layers[item], edit budget)
     spec with_late = moved
-    reached = without_late(inquiry, moved)
+    reached = without_late(limits, moved)
     proof late_nodes_answer_nothing(inquiry, matches, limits, layers[item], with_late, reached)
     if reached.is_empty() { return Sweep { layers, limits } }
     spec all = reached
@@ -195,18 +196,20 @@ fn next_moves<Item, Step>(
 }
 
 // Leaves out the nodes that miss a deadline.
-fn without_late<Item, Step>(inquiry: Inquiry<Item, Step>, take nodes: List<Node>) -> List<Node> {
-  proved require every node in nodes { node.position.is_inside(inquiry.puzzle.scripts) }
-  proved require if inquiry.deadlines is some(deadlines) { deadlines.fit(inquiry.puzzle.scripts) }
-  claim every node in result { (old nodes).has(node) }
-  claim every node in old nodes {
-    if inquiry.is_on_time(node.position.goal()) { result.has(node) }
+fn without_late(limits: Limits, take nodes: List<Node>) -> List<Node> {
+  proved require if limits.deadlines is some(deadlines) {
+    every node in nodes { deadlines.apply_to(node.position.steps_done) }
   }
 
-  if inquiry.deadlines is none { return nodes }
+  claim every node in result { (old nodes).has(node) }
+  claim every node in old nodes {
+    if is_on_time(limits, node.position.goal()) { result.has(node) }
+  }
+
+  if limits.deadlines is none { return nodes }
   var kept = List<Node>()
   for node in take nodes {
-    if inquiry.can_finish_from(node.position) { kept.push(node) }
+    if limits.leave_time_for(node.position) { kept.push(node) }
   }
 
   kept

@@ -14,7 +14,8 @@ import ../damage_rules { Fact, Fate, StepId, got_through, is_seen, owner_of }
 import ./budget { Budget, move_overhead }
 import ./puzzle { Puzzle }
 import ./work { all_work_done, try_step }
-import ./inquiry { Inquiry, cover_is_on_time, way_back_is_on_time }
+import ./inquiry { Inquiry }
+import ./limits { cover_is_on_time, is_on_time, way_back_is_on_time }
 import ./position { Position }
 import ./proofs/goal {
   Goal, advance_keeps_cover, advanced_covers, behind_covers, cover_goes_back, cover_saves_faults,
@@ -296,7 +297,7 @@ fn go_back_from<Item, Step>(
     if not can_be_met(before, layer, edit budget) { continue }
 
     proof way_back_keeps_order(puzzle, matches, goal.goal(), matched)
-    proof way_back_is_on_time(inquiry, matches, goal.goal(), matched)
+    proof way_back_is_on_time(puzzle, matches, sweep.limits, goal.goal(), matched)
     proof way_back_keeps_tight(puzzle, matches, goal.goal(), matched)
     proof way_back_keeps_limits(inquiry, matches, sweep.limits, goal.goal(), matched)
     add_move(edit tally, puzzle, goal, matched, edit budget)

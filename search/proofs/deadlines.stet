@@ -54,12 +54,6 @@ pub spec fn Deadlines.apply_to(self, steps_done: [Size]) -> Bool {
     and every source, done in steps_done { done < @by_source[source].size }
 }
 
-// Whether there's a deadline for each step of these scripts.
-pub spec fn Deadlines.fit<Step>(self, scripts: [List<Step>]) -> Bool {
-  @by_source.size == scripts.size
-    and every source, script in scripts { @by_source[source].size == script.size + 1 }
-}
-
 // A source that's past the end of its script has no deadline to miss.
 spec fn Deadlines.has_time(self, source: Int, done: Int, items_read: Int) -> Bool {
   0 <= source < @by_source.size

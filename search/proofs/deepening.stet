@@ -2,18 +2,31 @@
 
 part of deepening
 
+// Deadlines only hold if no step may be lost.
+pub spec fn can_use<Item, Step>(
+  inquiry: Inquiry<Item, Step>,
+  matches: pure fn(Item, Step) -> Bool,
+  deadlines: read Deadlines?,
+) -> Bool {
+  puzzle = inquiry.puzzle
+  if deadlines is some(known) {
+    inquiry.max_lost == 0 and known.are_of(puzzle.items, puzzle.scripts, matches, puzzle.signed)
+  }
+}
+
 // Whether these limits let in just the readings that have few enough strays to finish the scripts.
 pub spec fn are_finishing_limits<Item, Step>(inquiry: Inquiry<Item, Step>, limits: Limits) -> Bool {
   limits.strays <= inquiry.puzzle.max_strays
     and limits.lost == limits.strays - inquiry.puzzle.exact_spare() <= inquiry.max_lost
     and limits.avoidable_strays == limits.strays - inquiry.foreign.count(inquiry.puzzle.items.size)
     and limits.avoidable_faults == limits.avoidable_strays + limits.lost
+    and (limits.deadlines is none or limits.lost <= 0)
 }
 
 // Whether these are the caller's allowances, with one more limit on the avoidable faults and no
 // deadlines.
 pub spec fn are_open_limits<Item, Step>(inquiry: Inquiry<Item, Step>, limits: Limits) -> Bool {
-  inquiry.deadlines is none
+  limits.deadlines is none
     and limits.strays == inquiry.puzzle.max_strays
     and limits.lost == inquiry.max_lost
     and limits.avoidable_strays == limits.avoidable_faults
@@ -30,10 +43,12 @@ pub spec fn finishing_goal<Item, Step>(inquiry: Inquiry<Item, Step>, strays: Int
 pub proof fn finishing_goal_is_on_time<Item, Step>(
   inquiry: Inquiry<Item, Step>,
   matches: pure fn(Item, Step) -> Bool,
+  limits: Limits,
   strays: Int,
 ) {
-  require inquiry.is_sound(matches), strays - inquiry.puzzle.exact_spare() <= inquiry.max_lost
-  claim inquiry.is_on_time(finishing_goal(inquiry, strays))
+  require limits.are_of(inquiry.puzzle, matches), are_finishing_limits(inquiry, limits)
+  require strays <= limits.strays
+  claim is_on_time(limits, finishing_goal(inquiry, strays))
 }
 
 pub proof fn finishing_reading_is_covered<Item, Step>(
@@ -91,7 +106,7 @@ proof fn leader_is_no_worse<Item, Step>(
   spec count = inquiry.puzzle.scripts.size
 
   require sweep.is_of(inquiry, matches), follows(inquiry.puzzle, matches, reading)
-  require sweep.limits.allow(inquiry, goal_of(reading, count)), inquiry.deadlines is none
+  require sweep.limits.allow(inquiry, goal_of(reading, count)), sweep.limits.deadlines is none
 
   claim reading.size <= sweep.items_read() and sweep.nodes(reading.size).size > 0
   claim sweep.nodes(reading.size)[0].position.faults() <= goal_of(reading, count).faults()

@@ -244,7 +244,7 @@ proof fn fewest_strays_are_valid<Item, Step>(
     }
   }
 
-  finishing_goal_is_on_time(inquiry, matches, end.strays)
+  finishing_goal_is_on_time(inquiry, matches, sweep.limits, end.strays)
 
   prove meets(puzzle, matches, found, end.goal()) and inquiry.has_complete(matches, found)
   prove every reading: List<StepId?> {

@@ -3,19 +3,6 @@
 
 part of sweep
 
-// Whether these are small enough for the sweep's arithmetic.
-pub spec fn Limits.are_sane(self) -> Bool {
-  0 <= @avoidable_strays <= 4 * Size.largest() and 0 <= @avoidable_faults <= 4 * Size.largest()
-}
-
-pub spec fn Limits.allow<Item, Step>(self, inquiry: Inquiry<Item, Step>, goal: Goal) -> Bool {
-  avoidable = goal.strays - inquiry.foreign.count(goal.items_read)
-  goal.strays <= @strays
-    and goal.lost() <= @lost
-    and avoidable <= @avoidable_strays
-    and avoidable + goal.lost() <= @avoidable_faults
-}
-
 // Whether a position is inside the scripts and the limits, and has its twins in order.
 pub spec fn is_placed<Item, Step>(
   inquiry: Inquiry<Item, Step>,
@@ -94,7 +81,7 @@ spec fn is_answered<Item, Step>(
 
   every matched: StepId? {
     if is_open(inquiry, matches, limits, from.goal(), matched)
-        and inquiry.is_on_time(from.goal().after(matched)) {
+        and is_on_time(limits, from.goal().after(matched)) {
       is_covered_by(from.goal().after(matched), nodes)
     }
   }
@@ -150,6 +137,7 @@ pub spec fn Sweep.is_of<Item, Step>(
   opaque
 
   inquiry.is_sound(matches)
+    and @limits.are_of(inquiry.puzzle, matches)
     and are_layers(inquiry, matches, @limits, @layers)
     and if @layers.size <= inquiry.puzzle.items.size {
       every node in @layers[@layers.size - 1] {
@@ -227,13 +215,13 @@ proof fn late_nodes_answer_nothing<Item, Step>(
   reached: [Node],
   kept: [Node],
 ) {
-  require inquiry.is_sound(matches)
+  require limits.are_of(inquiry.puzzle, matches)
   require every node in layer {
     is_answered(inquiry, matches, limits, node.position, reached)
   }
 
   require every node in reached {
-    if inquiry.is_on_time(node.position.goal()) { kept.has(node) }
+    if is_on_time(limits, node.position.goal()) { kept.has(node) }
   }
 
   claim every node in layer { is_answered(inquiry, matches, limits, node.position, kept) }
@@ -241,14 +229,14 @@ proof fn late_nodes_answer_nothing<Item, Step>(
   prove every from in layer {
     every matched: StepId? {
       if is_open(inquiry, matches, limits, from.position.goal(), matched)
-          and inquiry.is_on_time(from.position.goal().after(matched)) {
+          and is_on_time(limits, from.position.goal().after(matched)) {
         is_covered_by(from.position.goal().after(matched), kept)
       }
     }
   } by {
     spec goal = from.position.goal().after(matched)
     if reached.first_where(node => node.position.goal().covers(goal)) is some(node) {
-      cover_is_on_time(inquiry, matches, node.position.goal(), goal)
+      cover_is_on_time(inquiry.puzzle, matches, limits, node.position.goal(), goal)
     }
   }
 }
@@ -297,7 +285,7 @@ proof fn best_is_next_layer<Item, Step>(
   prove every node in last {
     every matched: StepId? {
       if is_open(inquiry, matches, limits, node.position.goal(), matched)
-          and inquiry.is_on_time(node.position.goal().after(matched)) {
+          and is_on_time(limits, node.position.goal().after(matched)) {
         is_covered_by(node.position.goal().after(matched), best)
       }
     }
@@ -314,6 +302,7 @@ pub proof fn layers_are_placed<Item, Step>(
 ) {
   require sweep.is_of(inquiry, matches), 0 <= count <= sweep.items_read()
   claim inquiry.is_sound(matches) and sweep.items_read() <= inquiry.puzzle.items.size
+  claim sweep.limits.are_of(inquiry.puzzle, matches)
   claim sweep.is_linked() and is_led_by_fewest_faults(sweep.nodes(count))
   claim are_placed(inquiry, sweep.limits, sweep.nodes(count), count)
 }
@@ -368,7 +357,8 @@ proof fn cover_can_go_on<Item, Step>(
 ) {
   spec twins = inquiry.puzzle.twins
 
-  require inquiry.is_sound(matches), twins.are_in_step(goal.steps_done), inquiry.is_on_time(goal)
+  require inquiry.is_sound(matches), twins.are_in_step(goal.steps_done)
+  require limits.are_of(inquiry.puzzle, matches), is_on_time(limits, goal)
   require limits.allow(inquiry, goal), is_way_back(inquiry.puzzle, matches, goal, last)
   require from.goal().covers(goal.before(last)), is_answered(inquiry, matches, limits, from, next)
 
@@ -381,14 +371,14 @@ proof fn cover_can_go_on<Item, Step>(
     earlier_twin_has_room(twins, start.steps_done, goal.steps_done, id.source, id.step)
     step_keeps_cover(start, goal, id, move)
     cover_saves_faults(start.after(move), goal)
-    cover_is_on_time(inquiry, matches, start.after(move), goal)
+    cover_is_on_time(inquiry.puzzle, matches, limits, start.after(move), goal)
     cover_is_covered(start.after(move), goal, next)
   } else {
     stray_keeps_cover(start, goal, last)
 
     // It has no more faults than the goal, so the limits leave that move open.
     cover_saves_faults(start.after(none), goal)
-    cover_is_on_time(inquiry, matches, start.after(none), goal)
+    cover_is_on_time(inquiry.puzzle, matches, limits, start.after(none), goal)
 
     // Whatever covers that move covers the goal too.
     cover_is_covered(start.after(none), goal, next)
@@ -404,7 +394,7 @@ pub proof fn met_goal_is_covered<Item, Step>(
 ) {
   require sweep.is_of(inquiry, matches), meets(inquiry.puzzle, matches, reading, goal)
   require inquiry.puzzle.twins.are_in_step(goal.steps_done), sweep.limits.allow(inquiry, goal)
-  require inquiry.is_on_time(goal)
+  require is_on_time(sweep.limits, goal)
   claim reading.size <= sweep.items_read() and is_covered_by(goal, sweep.nodes(reading.size))
   decreases reading.size
 
@@ -417,7 +407,7 @@ pub proof fn met_goal_is_covered<Item, Step>(
   spec last = last_move(inquiry.puzzle, reading, goal)
   take_back(inquiry.puzzle, matches, reading, goal)
   way_back_keeps_limits(inquiry, matches, sweep.limits, goal, last)
-  way_back_is_on_time(inquiry, matches, goal, last)
+  way_back_is_on_time(inquiry.puzzle, matches, sweep.limits, goal, last)
   met_goal_is_covered(
     sweep,
     inquiry,

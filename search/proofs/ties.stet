@@ -14,7 +14,7 @@ pub spec fn is_goal<Item, Step>(
 ) -> Bool {
   goal.items_read == items_read
     and is_placed(inquiry, sweep.limits, goal)
-    and inquiry.is_on_time(goal.goal())
+    and is_on_time(sweep.limits, goal.goal())
     and is_tight(inquiry.puzzle, matches, goal.goal())
 }
 
@@ -520,7 +520,7 @@ proof fn served_goal_is_covered<Item, Step>(
 ) {
   require sweep.is_of(inquiry, matches), serves(inquiry.puzzle, matches, reading, goal)
   require inquiry.puzzle.twins.are_in_step(goal.steps_done), sweep.limits.allow(inquiry, goal)
-  require inquiry.is_on_time(goal), every done in goal.steps_done { done >= 0 }
+  require is_on_time(sweep.limits, goal), every done in goal.steps_done { done >= 0 }
   claim is_covered_by(goal, sweep.nodes(goal.items_read))
 
   cover_meets_goal(inquiry.puzzle, matches, reading, goal)
@@ -551,7 +551,7 @@ proof fn shown_is_yielded<Item, Step>(
   take_back_serving(puzzle, matches, reading, goal.goal())
   shown_is_kept(puzzle, matches, reading, goal.goal(), fact)
   way_back_keeps_limits(inquiry, matches, sweep.limits, goal.goal(), move)
-  way_back_is_on_time(inquiry, matches, goal.goal(), move)
+  way_back_is_on_time(puzzle, matches, sweep.limits, goal.goal(), move)
   spec before = goal.goal().before(move)
   served_goal_is_covered(sweep, inquiry, matches, rest_of(puzzle, reading, goal.goal()), before)
   if layer.first_where(node => node.position.goal().covers(before)) is some(node) {
@@ -598,8 +598,8 @@ proof fn overrun_is_takeover<Item, Step>(
   way_back_keeps_tight(puzzle, matches, goal.goal(), none)
   advanced_covers(before, source, id.step)
   cover_saves_faults(room, before)
-  way_back_is_on_time(inquiry, matches, goal.goal(), none)
-  cover_is_on_time(inquiry, matches, room, before)
+  way_back_is_on_time(puzzle, matches, sweep.limits, goal.goal(), none)
+  cover_is_on_time(puzzle, matches, sweep.limits, room, before)
   served_goal_is_covered(sweep, inquiry, matches, traded, room)
   if layer.find_where(node => node.position.goal().covers(room)) is some(index) {
     trail_is_reading(sweep, inquiry, matches, rest.size, index)
