@@ -18,11 +18,10 @@ import ./damage_rules { Choices, Fact }
 import ./rules { is_reading_with, unsigned }
 import ./search/breadth_first
 import ./search/budget { Budget, OutOfBudget }
+import ./search/calls { recover, solve }
 import ./search/comparable
 import ./search/reading
-import ./search/recover { recover }
 import ./search/tally
-import ./search/solve { solve }
 import ./search/work { all_work_done }
 
 // Enough for a log of some hundreds of thousands of lines, if few of them are in doubt.

@@ -2,6 +2,41 @@
 
 part of shuffle
 
+// Whether this is true of the list's complete readings, or is none and it has none.
+pub spec fn is_verdict<Item, Step>(
+  puzzle: Puzzle<Item, Step>,
+  matches: pure fn(Item, Step) -> Bool,
+  verdict: Shuffle?,
+) -> Bool {
+  if verdict is some(shuffle) {
+    puzzle.has_complete_reading(matches, shuffle.owners)
+      and if shuffle.candidates is some(candidates) { are_candidates(puzzle, matches, candidates) }
+  } else {
+    every owners: List<Owner> { not puzzle.has_complete_reading(matches, owners) }
+  }
+}
+
+// Whether each item has just the owners that complete readings give it.
+spec fn are_candidates<Item, Step>(
+  puzzle: Puzzle<Item, Step>,
+  matches: pure fn(Item, Step) -> Bool,
+  candidates: [List<Owner>],
+) -> Bool {
+  are_all_possible_with(
+    puzzle.items, puzzle.scripts, matches, puzzle.max_strays, candidates, puzzle.signed,
+  )
+    and every owners: List<Owner> {
+      if puzzle.has_complete_reading(matches, owners) {
+        candidates.size == owners.size
+          and every item, owner in owners { candidates[item].has(owner) }
+      }
+    }
+}
+
+pub spec fn is_unsettled(verdict: Shuffle?) -> Bool {
+  verdict is some(shuffle) and shuffle.candidates is none
+}
+
 // The reading in which each source takes its steps one after another.
 spec fn numbered(owners: [Owner]) -> [StepId?] {
   require owners.size <= Size.max_items()
@@ -194,38 +229,44 @@ pub proof fn shuffle_decides_facts<Item, Step>(
   }
 }
 
-// If no step may be lost and the scripts must finish, a finding says what an outcome would.
-proof fn finding_is_verdict<Item, Step>(
+// If no step may be lost and the scripts must finish, the valid readings are a shuffle's.
+proof fn lossless_is_shuffle<Item, Step>(
   inquiry: Inquiry<Item, Step>,
   matches: pure fn(Item, Step) -> Bool,
-  finding: Finding,
+  reading: Reading,
 ) {
   spec puzzle = inquiry.puzzle
 
-  require inquiry.max_lost == 0, not inquiry.may_be_unfinished, inquiry.bears_out(matches, finding)
+  require inquiry.max_lost == 0, not inquiry.may_be_unfinished
+  require inquiry.bears_out(matches, :unsettled(reading))
 
-  claim if finding is :unsettled(reading) {
-    is_verdict(puzzle, matches, :unsettled(reading.owners))
+  claim puzzle.has_complete_reading(matches, reading.owners)
+  claim every fact: Fact {
+    inquiry.allows(matches, fact) == holds_in_shuffle(puzzle, matches, fact)
   }
 
-  claim if finding is :complete(found) {
-    is_verdict(puzzle, matches, :complete(Attribution {
-      owners: found.reading.owners,
-      candidates: found.candidates,
-    }))
+  no_loss_is_shuffle(puzzle, matches, reading.matched)
+  shuffle_decides_facts(puzzle, matches, inquiry.choices(), reading.owners)
+}
+
+proof fn listed_are_candidates<Item, Step>(
+  puzzle: Puzzle<Item, Step>,
+  matches: pure fn(Item, Step) -> Bool,
+  candidates: [List<Owner>],
+  fates: [List<Fates>],
+) {
+  require candidates.size == puzzle.items.size,
+    every owners in candidates { rules.are_in_order(owners) }
+  require every fact: Fact {
+    lists(candidates, fates, fact) == holds_in_shuffle(puzzle, matches, fact)
   }
 
-  if finding is :complete(Reconstruction { reading, .. }) | :unsettled(reading) {
-    no_loss_is_shuffle(puzzle, matches, reading.matched)
-    shuffle_decides_facts(puzzle, matches, inquiry.choices(), reading.owners)
-  }
+  claim are_candidates(puzzle, matches, candidates)
 
-  if finding is :complete(found) {
-    prove every item: Size {
-      every owner: Owner {
-        lists(found.candidates, found.fates, :owner(item, owner))
-          == holds_in_shuffle(puzzle, matches, :owner(item, owner))
-      }
+  prove every item: Size {
+    every owner: Owner {
+      lists(candidates, fates, :owner(item, owner))
+        == holds_in_shuffle(puzzle, matches, :owner(item, owner))
     }
   }
 }

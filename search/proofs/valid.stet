@@ -1,6 +1,20 @@
 // Why the readings that meet a search's ends are the valid ones.
 
-part of recover
+part of valid
+
+// Whether the reading is valid, and any tally has just what the valid readings say.
+pub spec fn Valid.is_of<Item, Step>(
+  self,
+  inquiry: Inquiry<Item, Step>,
+  matches: pure fn(Item, Step) -> Bool,
+) -> Bool {
+  inquiry.bears_out(matches, :unsettled(@reading))
+    and if @tally is some(tally) {
+      tally.fits(inquiry.puzzle) and every fact: Fact {
+        tally.has(inquiry.puzzle, fact) == inquiry.allows(matches, fact)
+      }
+    }
+}
 
 // Whether some reading meets an end, and each one that serves it is valid and stops just there.
 spec fn is_valid_end<Item, Step>(
