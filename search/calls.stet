@@ -7,6 +7,7 @@
 //
 // Both calls first ask `find_shuffle`, which goes depth first, and only sweeps if that's swamped.
 // If the list isn't a shuffle, `attribute` goes breadth first to say why, and `reconstruct` sweeps.
+// guesses.stet decides when they look for foreign items on the way.
 //
 // The functions in this folder that have a `proved require` are internal, since each program that
 // imports the package would otherwise have to prove them again for its own types, which can't be
@@ -21,15 +22,13 @@ import ../untangle { Finding, Outcome }
 import ./breadth_first { longest_reading }
 import ./budget { Budget, OutOfBudget }
 import ./comparable { Comparable }
-import ./foreign { Foreign, Suspects, price_of_foreign, usual_worth }
+import ./foreign { Foreign }
+import ./guesses { look_on }
 import ./inquiry { Inquiry }
 import ./puzzle { Puzzle }
 import ./shuffle { find_shuffle }
 import ./valid { finish_scripts, read_furthest }
 import ./work { all_work_done, work_done }
-
-// What's left of the default budget after the usual look for foreign items and a guess at the rest.
-const room_for_foreign = 13_500_000
 
 // Does the work of `attribute`.
 pub fn solve<Item, Step: Comparable>(
@@ -64,13 +63,8 @@ pub fn solve<Item, Step: Comparable>(
 
   var budget = Budget.new(units)
   puzzle = Puzzle.new(items, scripts, max_strays, signed, edit budget)
-
-  // Signatures make a pool so costly to search that it's better not to wait until that's swamped.
   var foreign = Foreign.unknown(scripts.size)
-  if puzzle.has_signed_item and puzzle.is_noisy_pool() {
-    foreign.look(puzzle, matches, usual_worth, edit budget)
-  }
-
+  foreign.look(puzzle, matches, look_on(:start_of_attribute, puzzle), edit budget)
   if find_shuffle(puzzle, matches, edit foreign, edit budget) is some(shuffle) {
     return shuffle.outcome()
   }
@@ -128,16 +122,14 @@ pub fn recover<Item, Step: Comparable>(
 
   var budget = Budget.new(units)
   puzzle = Puzzle.new(items, scripts, choices.max_strays, signed, edit budget)
-
-  // Looking for foreign items can cost a lot, so a shuffle only pays for it if it has to.
   var foreign = Foreign.unknown(scripts.size)
-  if puzzle.is_noisy_pool() { foreign.look(puzzle, matches, usual_worth, edit budget) }
+  foreign.look(puzzle, matches, look_on(:start_of_reconstruct, puzzle), edit budget)
   if may_be_shuffle(puzzle, foreign)
       and find_shuffle(puzzle, matches, edit foreign, edit budget) is some(shuffle) {
     return shuffle.finding(puzzle, matches)
   }
 
-  foreign.look(puzzle, matches, usual_worth, edit budget)
+  foreign.look(puzzle, matches, look_on(:not_a_shuffle, puzzle), edit budget)
   read_damaged(puzzle, matches, choices, foreign, edit budget)
 }
 
@@ -170,31 +162,7 @@ fn read_damaged<Item, Step>(
   }
 
   suspects = inquiry.foreign.count_suspects(puzzle, matches, edit budget)
-  worth = if may_be_unfinished { worth_of_foreign(puzzle, max_lost, suspects) } else { 0 }
-  if worth <= usual_worth {
-    return read_furthest(inquiry, matches, suspects.count, edit budget)
-  }
-
-  inquiry.foreign.look(puzzle, matches, worth, edit budget)
-  read_furthest(inquiry, matches, 0, edit budget)
-}
-
-// If scripts may be unfinished, the number of items says nothing about how many steps were lost. So
-// a sweep has to allow for one in place of each stray that isn't known to be foreign. It could end
-// up trying each item against max_lost more steps of every script, and many times over if they have
-// lines in common. Leaving a few suspects is nearly as bad as leaving them all.
-fn worth_of_foreign<Item, Step>(
-  puzzle: Puzzle<Item, Step>,
-  max_lost: Size,
-  suspects: Suspects,
-) -> Size {
-  proved require puzzle.is_sound()
-
-  tries = puzzle.items.size.saturating_mul(puzzle.scripts.size).saturating_mul(max_lost)
-  if not suspects.are_all { return min(tries, Size.largest()) }
-
-  // This is what the default budget can spare, with enough kept for a few sweeps.
-  to_spare = room_for_foreign - puzzle.items.size.saturating_mul(27 * puzzle.scripts.size + 120)
-  price = price_of_foreign(puzzle).saturating_mul(suspects.count)
-  if 0 < price <= max(tries, to_spare) { Size.largest() } else { 0 }
+  look = look_on(:last_sweep(choices, suspects), puzzle)
+  inquiry.foreign.look(puzzle, matches, look, edit budget)
+  read_furthest(inquiry, matches, if look is :skip { suspects.count } else { 0 }, edit budget)
 }

@@ -7,13 +7,14 @@ import ../damage_rules { StepId, strays_in }
 import ./budget { Budget }
 import ./deadlines { Deadlines }
 import ./foreign { counts_grow, foreign_items_are_strays }
-import ./work { all_work_done }
+import ./guesses { first_faults }
 import ./inquiry { Inquiry }
 import ./limits { Limits, is_on_time }
 import ./proofs/goal { Goal, cover_saves_faults, goal_of }
 import ./proofs/readings { follows, sees_no_more_than_there_is, stays_in_scripts }
 import ./proofs/trades { has_tidy_copy, is_tidy_copy }
 import ./sweep { Sweep, layers_are_placed, met_goal_is_covered, trail_is_reading }
+import ./work { all_work_done }
 
 // Returns a sweep of the whole list in which every script can still be finished, or none if the
 // allowances rule that out. The list has spare items more than the scripts have steps.
@@ -94,9 +95,7 @@ internal fn longest_sweep<Item, Step>(
   // little.
   plenty = puzzle.items.size + (puzzle.scripts.map(script => script.size).max() else 0)
 
-  // A sweep that fails near the end of a long list has cost as much as one that doesn't. So the
-  // first allows for the suspects, and for a few other faults too.
-  var faults = if suspects == 0 { 0 } else { min(suspects + suspects / 8 + 8, most) }
+  var faults = min(first_faults(suspects), most)
   loop {
     invariant all_work_done(inquiry.puzzle.scripts.size) <= budget.spent_since(old budget)
     decreases most - faults

@@ -1,26 +1,17 @@
 // A *foreign* item matches no step at all, or if it's signed, none of its signer's. So it's a stray
 // in every reading. A noisy log has many, and a sweep that knows of them can keep a much tighter
-// limit on the other faults.
+// limit on the other faults. guesses.stet says when they're looked for.
 
 part proofs/foreign
 
 import ../damage_rules { StepId, strays_in }
 import ../rules { Owner, Signatures, may_go_to, stray_count }
 import ./budget { Budget }
+import ./guesses { Look, Suspects, near_distances, worth_of_suspects }
 import ./proofs/readings { all_but_last, explains, follows }
 import ./puzzle { Puzzle }
 import ./work { first_match, try_step }
 
-// It takes a call for every step to show that an item is foreign. That's only a shortcut, so it's
-// usually not worth more than this. It isn't a share of the budget, since the reading that's
-// returned would then depend on the budget.
-pub const usual_worth = 5_000_000
-
-// The most that's spent on guessing how many more there are.
-const worth_of_guess = 2_500_000
-
-// An item usually matches a step near where its source last matched, so those are tried first.
-const near_distances: [Size; 3] = [1, 8, 64]
 const any_distance = Size.largest()
 
 pub type Foreign {
@@ -38,12 +29,12 @@ pub fn Foreign.unknown(script_count: Size) -> Foreign {
   Foreign { counts: [0], expected: List.filled(script_count, Size(0)), spent: 0 }
 }
 
-// Goes on through the list, until this and the earlier looks have spent what the answer is worth.
+// Goes on through the list from where the last look stopped.
 internal fn Foreign.look<Item, Step>(
   edit self,
   puzzle: Puzzle<Item, Step>,
   matches: pure fn(Item, Step) -> Bool,
-  worth: Size,
+  look: Look,
   edit budget: Budget,
 ) {
   proved require puzzle.is_sound() and @are_of(puzzle.items, puzzle.scripts, matches, puzzle.signed)
@@ -53,19 +44,16 @@ internal fn Foreign.look<Item, Step>(
 
   claim try_step.calls.size <= budget.spent_since(old budget)
 
+  if look is :skip { return }
   for item in @counts.size - 1..puzzle.items.size {
-    if @counts[item] > puzzle.max_strays or @spent > worth { break }
-    left = budget.left
+    if @counts[item] > puzzle.max_strays or (look is :up_to(worth) and @spent > worth) { break }
+    at_start = budget.left
     has_step = matches_nearby(puzzle, matches, item, edit @expected, edit budget)
       or matches_within(any_distance, puzzle, matches, item, edit @expected, edit budget)
     @counts.push(@counts[item] + Int(not has_step))
-    @spent += left - budget.left
+    @spent += at_start - budget.left
   }
 }
-
-// The items that haven't been looked at, and match no step nearby. They're a cheap guess at the
-// rest of the foreign ones. If even that costs too much, the count stops short.
-pub data Suspects { count: Size, are_all: Bool }
 
 internal fn Foreign.count_suspects<Item, Step>(
   self,
@@ -81,26 +69,11 @@ internal fn Foreign.count_suspects<Item, Step>(
   var expected = copy @expected, count: Size = 0
   for item in @counts.size - 1..puzzle.items.size {
     if count > strays_left { break }
-    if at_start - budget.left > worth_of_guess { return Suspects { count, are_all: false } }
+    if at_start - budget.left > worth_of_suspects { return Suspects { count, are_all: false } }
     if not matches_nearby(puzzle, matches, item, edit expected, edit budget) { count += 1 }
   }
 
   Suspects { count, are_all: true }
-}
-
-// About what it costs to show that an item is foreign.
-internal fn price_of_foreign<Item, Step>(puzzle: Puzzle<Item, Step>) -> Int {
-  proved require puzzle.is_sound()
-
-  var price = 0
-  for source, script in puzzle.scripts {
-    nearby = min(script.size, 2 * near_distances[2])
-    if puzzle.twins.first_of(source) == source {
-      price = price.saturating_add(nearby + script.size)
-    }
-  }
-
-  price
 }
 
 // How many of the list's first items are known to be foreign.

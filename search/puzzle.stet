@@ -121,13 +121,6 @@ pub fn Puzzle.spare_items(self, max_lost: Size = 0) -> Int? {
   spare
 }
 
-// Whether the list has items to spare, and workers that have something to do share a script. One's
-// line can stand in for another's, so no deadline would stop the search from wasting its strays in
-// every way. It has to know which of them the foreign items need.
-pub fn Puzzle.is_noisy_pool(self) -> Bool {
-  @twins.has_pool and @spare_items() is some(spare) and spare > 0
-}
-
 // Everyone who could have written the next item, if there is one, without overtaking a twin. This
 // also pays for the moves that the caller will make with them.
 internal fn Puzzle.next_owners(

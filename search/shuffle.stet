@@ -15,9 +15,9 @@ import ../untangle { Attribution, Finding, Outcome, Reconstruction }
 import ./budget { Budget, OutOfBudget }
 import ./deadlines { Deadlines }
 import ./depth_first { DepthFirst, path_to_end_is_complete, spare_items_are_strays }
-import ./foreign { Foreign, usual_worth }
+import ./foreign { Foreign }
+import ./guesses { has_strays_to_waste, look_on }
 import ./inquiry { Inquiry }
-import ./patience { has_strays_to_waste }
 import ./proofs/goal { goal_of }
 import ./proofs/readings {
   all_but_last, follows, one_more_goal, sees_no_more_than_there_is, stays_in_scripts,
@@ -114,8 +114,8 @@ fn search_again<Item, Step>(
   claim all_work_done(puzzle.scripts.size) <= budget.spent_since(old budget)
   claim if fails or is_unsettled(result) { Budget.spend failed _ }
 
-  foreign.look(puzzle, matches, usual_worth, edit budget)
-  if not has_strays_to_waste(puzzle, foreign)
+  foreign.look(puzzle, matches, look_on(:swamped, puzzle), edit budget)
+  if not has_strays_to_waste(puzzle, foreign.among_first(puzzle.items.size))
       and search_depth_first(puzzle, matches, foreign, edit budget) is :over(verdict) {
     return verdict
   }
