@@ -5,17 +5,18 @@
 // possible, so the walk never leaves the valid readings.
 //
 // If a line is written twice, either copy can have its step, and each worker chooses for itself. So
-// the walk only follows the goals in which the later copies have the steps. Where that leaves an
-// item a stray, it looks for the steps that the item could take over.
+// the walk only follows the goals in which the later copies have the steps (loosest.stet). Where
+// that leaves an item a stray, it looks for the steps that the item could take over
+// (takeovers.stet). facts.stet writes down the rest of what it finds.
 
 part proofs/ties
 
 import ../damage_rules { Fact, Fate, StepId, got_through, is_seen, owner_of }
 import ./budget { Budget, move_overhead }
-import ./puzzle { Puzzle }
-import ./work { all_work_done, try_step }
+import ./facts { add_all_lost, add_move, add_not_reached, is_beyond, is_lost_within, reveals }
 import ./inquiry { Inquiry }
 import ./limits { cover_is_on_time, is_on_time, way_back_is_on_time }
+import ./loosest { loosest_of, stand_for }
 import ./position { Position }
 import ./proofs/goal {
   Goal, advance_keeps_cover, advanced_covers, behind_covers, cover_goes_back, cover_saves_faults,
@@ -30,13 +31,17 @@ import ./proofs/trades {
   is_way_back, last_move, partner, rest_of, swap_keeps_reading, swap_keeps_seen, swap_keeps_serving,
   swapped, way_back_keeps_order, way_back_keeps_tight,
 }
+import ./puzzle { Puzzle }
 import ./sweep {
   Node, Sweep, is_covered_by, is_placed, layers_are_placed, met_goal_is_covered, trail_is_reading,
   way_back_keeps_limits,
 }
-import ./tally { Tally, is_fate_fact, is_owner_fact }
+import ./takeovers { add_takeovers, can_take_over, is_any_takeover, is_match_fact }
+import ./tally { Tally }
 import ./twins { earlier_twin_has_room }
+import ./work { all_work_done, try_step }
 
+// Tallies what the readings say that end at these positions.
 internal fn tally_readings<Item, Step>(
   inquiry: Inquiry<Item, Step>,
   matches: pure fn(Item, Step) -> Bool,
@@ -97,65 +102,6 @@ internal fn tally_readings<Item, Step>(
   tally
 }
 
-fn add_not_reached<Item, Step>(
-  edit tally: Tally,
-  puzzle: Puzzle<Item, Step>,
-  end: Position,
-  edit budget: Budget,
-) {
-  proved require tally.fits(puzzle) and end.is_inside(puzzle.scripts)
-  claim if succeeds {
-    tally.fits(puzzle) and every fact: Fact {
-      tally.has(puzzle, fact) == ((old tally).has(puzzle, fact) or is_beyond(puzzle, end, fact))
-    }
-  }
-
-  for source, done in end.steps_done {
-    invariant tally.fits(puzzle) and every fact: Fact {
-      tally.has(puzzle, fact)
-        == ((old tally).has(puzzle, fact) or any other in 0..source {
-          is_fate_fact(
-            puzzle,
-            fact,
-            other,
-            end.steps_done[other],
-            puzzle.scripts[other].size,
-            :not_reached,
-          )
-        })
-    }
-
-    tally.add_fate(puzzle, source, done, puzzle.scripts[source].size, :not_reached, edit budget)
-  }
-}
-
-// At the start of the list, no items are left for the steps that a goal still has room for.
-fn add_all_lost<Item, Step>(
-  edit tally: Tally,
-  puzzle: Puzzle<Item, Step>,
-  goal: Position,
-  edit budget: Budget,
-) {
-  proved require tally.fits(puzzle) and goal.is_inside(puzzle.scripts)
-  claim if succeeds {
-    tally.fits(puzzle) and every fact: Fact {
-      tally.has(puzzle, fact)
-        == ((old tally).has(puzzle, fact) or is_lost_within(puzzle, goal, fact))
-    }
-  }
-
-  for source, done in goal.steps_done {
-    invariant tally.fits(puzzle) and every fact: Fact {
-      tally.has(puzzle, fact)
-        == ((old tally).has(puzzle, fact) or any other in 0..source {
-          is_fate_fact(puzzle, fact, other, 0, goal.steps_done[other], :lost)
-        })
-    }
-
-    tally.add_fate(puzzle, source, 0, done, :lost, edit budget)
-  }
-}
-
 // Tallies each way to account for the item that's just before the goals, and returns the goals that
 // those leave.
 fn go_back<Item, Step>(
@@ -198,49 +144,9 @@ fn go_back<Item, Step>(
     go_back_from(inquiry, matches, sweep, goal, edit earlier, edit tally, edit budget)
   }
 
-  loosest = loosest_of(earlier.keys(), edit budget)
-  proof loosest_keep_evidence(inquiry.puzzle, matches, tally, loosest, earlier.keys())
-  loosest
-}
-
-// Leaves out each goal that covers another, since whatever covers it covers that one too.
-fn loosest_of(take goals: List<Position>, edit budget: Budget) -> List<Position> {
-  spec sources = if (old goals).first() is some(first) { first.steps_done.size } else { 0 }
-  proved require every goal in goals { goal.is_level_with(goals[0]) }
-  claim if succeeds { stand_for(result, old goals) }
-  claim Position.covers.calls.size * sources <= budget.spent_since(old budget)
-  claim if (old goals).is_empty() { Position.covers.calls.size == 0 }
-
-  goals.sort_by(goal => -goal.faults())
-  spec sorted = goals
-  var kept = List<Position>()
-  for index, goal in take goals {
-    invariant Position.covers.calls.size * sources <= budget.spent_since(old budget)
-    invariant stand_for(kept, sorted[..index])
-
-    proof behind_covers(goal.goal(), goal.goal())
-    if not covers_one_of(goal, kept, edit budget) { kept.push(goal) }
-  }
-
+  kept = loosest_of(earlier.keys(), edit budget)
+  proof loosest_keep_evidence(inquiry.puzzle, matches, tally, kept, earlier.keys())
   kept
-}
-
-// A goal can only cover those with more faults, and they come first.
-fn covers_one_of(goal: Position, others: [Position], edit budget: Budget) -> Bool {
-  proved require every other in others { goal.is_level_with(other) }
-  claim if succeeds and result {
-    any other in others { goal.goal().covers(other.goal()) }
-  }
-
-  claim Position.covers.calls.size * goal.steps_done.size <= budget.spent_since(old budget)
-
-  for other in others {
-    if other.faults() <= goal.faults() { break }
-    budget.spend(goal.steps_done.size)
-    if goal.covers(other) { return true }
-  }
-
-  false
 }
 
 fn go_back_from<Item, Step>(
@@ -309,101 +215,6 @@ fn go_back_from<Item, Step>(
   }
 
   proof moves_yield_all(sweep, inquiry, matches, goal, moves)
-}
-
-fn add_move<Item, Step>(
-  edit tally: Tally,
-  puzzle: Puzzle<Item, Step>,
-  goal: Position,
-  matched: StepId?,
-  edit budget: Budget,
-) {
-  proved require tally.fits(puzzle) and goal.is_inside(puzzle.scripts)
-  proved require 0 < goal.items_read <= puzzle.items.size and goal.goal().has_source_of(matched)
-  proved require if matched is some(id) { id.step < goal.steps_done[id.source] }
-  claim budget.left <= old budget.left
-  claim if succeeds {
-    tally.fits(puzzle) and every fact: Fact {
-      tally.has(puzzle, fact)
-        == ((old tally).has(puzzle, fact) or reveals(puzzle, goal.goal(), matched, fact))
-    }
-  }
-
-  tally.add_owner(puzzle, goal.items_read - 1, matched)
-  StepId { source, step } = matched else return
-  tally.add_fate(puzzle, source, step, step + 1, :seen, edit budget)
-  tally.add_fate(puzzle, source, step + 1, goal.steps_done[source], :lost, edit budget)
-}
-
-// The item after a goal is a stray. This tallies each step that it could take over from a later
-// item, which would then be the stray.
-fn add_takeovers<Item, Step>(
-  edit tally: Tally,
-  puzzle: Puzzle<Item, Step>,
-  matches: pure fn(Item, Step) -> Bool,
-  layer: [Node],
-  goal: Position,
-  edit budget: Budget,
-) {
-  proved require tally.fits(puzzle) and goal.is_inside(puzzle.scripts)
-  proved require goal.items_read < puzzle.items.size
-  proved require every node in layer { node.position.is_level_with(goal) }
-  claim if succeeds {
-    tally.fits(puzzle) and every fact: Fact {
-      tally.has(puzzle, fact)
-        == ((old tally).has(puzzle, fact)
-          or is_any_takeover(puzzle, matches, layer, goal.goal(), fact))
-    }
-  }
-
-  claim all_work_done(puzzle.scripts.size) <= budget.spent_since(old budget)
-
-  item = goal.items_read
-  furthest = furthest_steps(goal, layer, edit budget)
-  for source, script in puzzle.scripts {
-    invariant all_work_done(puzzle.scripts.size) <= budget.spent_since(old budget)
-    invariant tally.fits(puzzle) and every fact: Fact {
-      tally.has(puzzle, fact)
-        == ((old tally).has(puzzle, fact)
-          or is_takeover(puzzle, matches, layer, goal.goal(), source, 0, fact))
-    }
-
-    if puzzle.is_signed_by_other(item, source) { continue }
-    ceiling = puzzle.twins.ceiling(goal.steps_done, source) else script.size
-    for step in goal.steps_done[source]..min(furthest[source] + 1, ceiling) {
-      invariant all_work_done(puzzle.scripts.size) <= budget.spent_since(old budget)
-      invariant tally.fits(puzzle) and every fact: Fact {
-        tally.has(puzzle, fact)
-          == ((old tally).has(puzzle, fact)
-            or is_takeover(puzzle, matches, layer, goal.goal(), source, step, fact))
-      }
-
-      budget.spend(1)
-      if not try_step(matches, puzzle.items[item], script[step]) { continue }
-      prove can_take_over(puzzle, matches, layer, goal.goal(), StepId { source, step })
-      tally.add_owner(puzzle, item, StepId { source, step })
-      tally.add_fate(puzzle, source, step, step + 1, :seen, edit budget)
-    }
-  }
-}
-
-// How far each source has got, in a goal or in any node that covers it.
-fn furthest_steps(goal: Position, layer: [Node], edit budget: Budget) -> List<Size> {
-  proved require every node in layer { node.position.is_level_with(goal) }
-  claim if succeeds { are_furthest(result, goal.goal(), layer) }
-  claim Position.covers.calls.size * goal.steps_done.size <= budget.spent_since(old budget)
-
-  var furthest = copy goal.steps_done
-  for index, node in layer {
-    invariant Position.covers.calls.size * goal.steps_done.size <= budget.spent_since(old budget)
-    invariant are_furthest(furthest, goal.goal(), layer[..index])
-
-    budget.spend(goal.steps_done.size)
-    if not node.position.covers(goal) { continue }
-    for source, done in node.position.steps_done { furthest[source] = max(furthest[source], done) }
-  }
-
-  furthest
 }
 
 // The ways to account for the last item before a goal that leave enough faults for the layer.

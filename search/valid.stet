@@ -11,6 +11,7 @@ import ./deepening {
   are_finishing_limits, are_open_limits, can_use, finishing_goal, finishing_goal_is_on_time,
   finishing_reading_is_covered, finishing_sweep, longest_sweep,
 }
+import ./facts { is_beyond }
 import ./inquiry { Inquiry }
 import ./position { Position }
 import ./proofs/goal { cover_saves_faults, goal_of }
@@ -24,7 +25,7 @@ import ./proofs/trades {
 import ./reading { Reading }
 import ./sweep { Sweep, layers_are_placed, met_goal_is_covered, trail_is_reading }
 import ./tally { Tally }
-import ./ties { is_beyond, is_evident, is_goal, shows, tally_readings }
+import ./ties { is_evident, is_goal, shows, tally_readings }
 import ./work { all_work_done }
 
 // One valid reading, and all that they say. There's no tally if the budget ran out first.

@@ -65,40 +65,6 @@ spec fn is_known<Item, Step>(
   tally.has(puzzle, fact) or any goal in goals { is_evident(puzzle, matches, goal.goal(), fact) }
 }
 
-// Whether a fact says that a step after an end isn't reached.
-pub spec fn is_beyond<Item, Step>(puzzle: Puzzle<Item, Step>, end: Position, fact: Fact) -> Bool {
-  end.is_inside(puzzle.scripts) and any source in 0..end.steps_done.size {
-    is_fate_fact(
-      puzzle,
-      fact,
-      source,
-      end.steps_done[source],
-      puzzle.scripts[source].size,
-      :not_reached,
-    )
-  }
-}
-
-spec fn is_lost_within<Item, Step>(puzzle: Puzzle<Item, Step>, goal: Position, fact: Fact) -> Bool {
-  any source in 0..goal.steps_done.size {
-    is_fate_fact(puzzle, fact, source, 0, goal.steps_done[source], :lost)
-  }
-}
-
-// Whether a move back from a goal settles a fact by itself.
-spec fn reveals<Item, Step>(
-  puzzle: Puzzle<Item, Step>,
-  goal: Goal,
-  matched: StepId?,
-  fact: Fact,
-) -> Bool {
-  is_owner_fact(puzzle, fact, goal.items_read - 1, matched)
-    or (matched is some(id)
-      and id.source < goal.steps_done.size
-      and (is_fate_fact(puzzle, fact, id.source, id.step, id.step + 1, :seen)
-        or is_fate_fact(puzzle, fact, id.source, id.step + 1, goal.steps_done[id.source], :lost)))
-}
-
 spec fn is_worth_trying<Item, Step>(
   puzzle: Puzzle<Item, Step>,
   matches: pure fn(Item, Step) -> Bool,
@@ -113,76 +79,6 @@ spec fn is_worth_trying<Item, Step>(
       node.position.lost <= goal.before(matched).lost()
     }
   }
-}
-
-// Whether a source is at a step or past it, in a goal or in some node that covers it.
-spec fn is_within_reach(goal: Goal, layer: [Node], source: Int, step: Int) -> Bool {
-  0 <= source < goal.steps_done.size
-    and (step <= goal.steps_done[source] or any node in layer {
-      node.position.goal().covers(goal)
-        and source < node.position.steps_done.size
-        and step <= node.position.steps_done[source]
-    })
-}
-
-spec fn are_furthest(furthest: [Size], goal: Goal, layer: [Node]) -> Bool {
-  furthest.size == goal.steps_done.size and every source, most in furthest {
-    every step: Size { is_within_reach(goal, layer, source, step) == (step <= most) }
-  }
-}
-
-// Whether the item after a goal could have a step that the goal leaves to later items.
-spec fn can_take_over<Item, Step>(
-  puzzle: Puzzle<Item, Step>,
-  matches: pure fn(Item, Step) -> Bool,
-  layer: [Node],
-  goal: Goal,
-  id: StepId,
-) -> Bool {
-  explains(puzzle, matches, goal.items_read, id)
-    and is_within_reach(goal, layer, id.source, id.step)
-    and goal.steps_done[id.source] <= id.step
-    and puzzle.twins.are_ahead(goal.steps_done, id.source, id.step)
-}
-
-// Whether a fact follows from an item's having a step.
-spec fn is_match_fact<Item, Step>(
-  puzzle: Puzzle<Item, Step>,
-  fact: Fact,
-  item: Int,
-  id: StepId,
-) -> Bool {
-  is_owner_fact(puzzle, fact, item, id)
-    or is_fate_fact(puzzle, fact, id.source, id.step, id.step + 1, :seen)
-}
-
-// Whether a fact follows from taking over a step that comes before this step of this source.
-spec fn is_takeover<Item, Step>(
-  puzzle: Puzzle<Item, Step>,
-  matches: pure fn(Item, Step) -> Bool,
-  layer: [Node],
-  goal: Goal,
-  source: Int,
-  step: Int,
-  fact: Fact,
-) -> Bool {
-  any id: StepId {
-    (id.source < source or (id.source == source and id.step < step))
-      and can_take_over(puzzle, matches, layer, goal, id)
-      and is_match_fact(puzzle, fact, goal.items_read, id)
-  }
-}
-
-spec fn is_any_takeover<Item, Step>(
-  puzzle: Puzzle<Item, Step>,
-  matches: pure fn(Item, Step) -> Bool,
-  layer: [Node],
-  goal: Goal,
-  fact: Fact,
-) -> Bool {
-  opaque
-
-  is_takeover(puzzle, matches, layer, goal, puzzle.scripts.size, 0, fact)
 }
 
 // Whether a move back from a goal is taken, and leads to a fact.
@@ -236,13 +132,6 @@ proof fn cover_keeps_shown<Item, Step>(
       advance_keeps_cover(goal, looser, source, done)
       advance_is_reached(puzzle, matches, reading, looser, source, done)
     }
-  }
-}
-
-// Whether each goal is kept, or covers one that is.
-spec fn stand_for(kept: [Position], goals: [Position]) -> Bool {
-  (every goal in kept { goals.has(goal) }) and every goal in goals {
-    any looser in kept { goal.goal().covers(looser.goal()) }
   }
 }
 
