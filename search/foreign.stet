@@ -44,9 +44,14 @@ internal fn Foreign.look<Item, Step>(
 
   claim try_step.calls.size <= budget.spent_since(old budget)
 
-  if look is :skip { return }
+  worth = match look {
+    :skip => return
+    :up_to(units) => units
+    :to_the_end => Size.largest()  // No budget is larger.
+  }
+
   for item in @counts.size - 1..puzzle.items.size {
-    if @counts[item] > puzzle.max_strays or (look is :up_to(worth) and @spent > worth) { break }
+    if @counts[item] > puzzle.max_strays or @spent > worth { break }
     at_start = budget.left
     has_step = matches_nearby(puzzle, matches, item, edit @expected, edit budget)
       or matches_within(any_distance, puzzle, matches, item, edit @expected, edit budget)

@@ -24,7 +24,7 @@ pub type Occasion =
   | last_sweep(Choices, Suspects)
 
 // How far to look. The units are for this look and the earlier ones together.
-pub type Look = skip | up_to(Int) | to_the_end
+pub type Look = skip | up_to(Size) | to_the_end
 
 // The items that haven't been looked at, and match no step nearby. They're a cheap guess at the
 // rest of the foreign ones. If even that costs too much, the count stops short.
@@ -86,7 +86,7 @@ fn further_look<Item, Step>(
 
   tries = puzzle.items.size.saturating_mul(puzzle.scripts.size).saturating_mul(max_lost)
   if not suspects.are_all {
-    return if tries > usual_worth { :up_to(tries) } else { :skip }
+    return if tries > usual_worth { :up_to(min(tries, Size.largest())) } else { :skip }
   }
 
   // Leaving a few suspects is nearly as bad as leaving them all. So they're all checked if that

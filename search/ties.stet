@@ -19,13 +19,13 @@ import ./limits { cover_is_on_time, is_on_time, way_back_is_on_time }
 import ./loosest { loosest_of, stand_for }
 import ./position { Position }
 import ./proofs/goal {
-  Goal, advance_keeps_cover, advanced_covers, behind_covers, cover_goes_back, cover_saves_faults,
-  covers_in_turn, goal_of,
+  Goal, advance_keeps_cover, advanced_covers, cover_goes_back, cover_saves_faults, covers_in_turn,
+  goal_of,
 }
 import ./proofs/readings {
-  advance_is_reached, all_but_last, continued, cover_meets_goal, explains, has_no_stray_to_spare,
-  is_tight, meets, met_goal_is_served, one_more, one_more_follows, one_more_goal, seen_is_through,
-  serves, serving_goes_on, trimmed,
+  advance_is_reached, all_but_last, cover_meets_goal, explains, has_no_stray_to_spare, is_tight,
+  meets, met_goal_is_served, one_more, one_more_follows, one_more_goal, seen_is_through, serves,
+  serving_goes_on, trimmed,
 }
 import ./proofs/trades {
   is_way_back, last_move, partner, rest_of, swap_keeps_reading, swap_keeps_seen, swap_keeps_serving,
