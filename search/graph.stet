@@ -4,7 +4,7 @@
 part proofs/graph
 
 import ../rules { Owner }
-import ./puzzle { Progress, Puzzle }
+import ./puzzle { Progress, Puzzle, move_extends_reading }
 
 // A vertex's position in its graph.
 pub type Vertex = Size

@@ -51,18 +51,12 @@ internal fn look_on<Item, Step>(occasion: Occasion, puzzle: Puzzle<Item, Step>) 
   match occasion {
     // Most shuffles needn't pay for a look, so `attribute` usually waits until it's swamped. But
     // signatures make a noisy pool so costly to search that it's better not to.
-    :start_of_attribute => if puzzle.has_signed_item and is_noisy_pool(puzzle) {
-      usual
-    } else {
-      :skip
-    }
-    :start_of_reconstruct => if is_noisy_pool(puzzle) { usual } else { :skip }
+    :start_of_attribute if puzzle.has_signed_item and is_noisy_pool(puzzle) => usual
+    :start_of_reconstruct if is_noisy_pool(puzzle) => usual
     :swamped | :not_a_shuffle => usual
-    :last_sweep(choices, suspects) => if choices.may_be_unfinished {
+    :last_sweep(choices, suspects) if choices.may_be_unfinished =>
       further_look(puzzle, choices.max_lost, suspects)
-    } else {
-      :skip
-    }
+    :start_of_attribute | :start_of_reconstruct | :last_sweep(_, _) => :skip
   }
 }
 

@@ -28,14 +28,14 @@ pub fn Patience.new<Item, Step>(puzzle: Puzzle<Item, Step>, foreign: Foreign) ->
 }
 
 pub fn Patience.count_stray(edit self, item: Size) {
-  left = @moves_left else return
+  moves = @moves_left else return
   @tried_by_item.grow_to(item + 1, 0)
   tried = @tried_by_item[item]
-  if left <= 0 or tried >= @most_for_item {
+  if moves <= 0 or tried >= @most_for_item {
     @is_used_up = true
     return
   }
 
-  @moves_left = left - 1
+  @moves_left = moves - 1
   @tried_by_item[item] = tried + 1
 }

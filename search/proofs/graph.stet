@@ -132,23 +132,23 @@ pub spec fn Graph.obeys<Item, Step>(
 
 proof fn path_is_reading<Item, Step>(
   graph: Graph,
-  problem: Puzzle<Item, Step>,
+  puzzle: Puzzle<Item, Step>,
   matches: pure fn(Item, Step) -> Bool,
   path: [Move],
   end: Vertex,
 ) {
-  require graph.obeys(problem, matches), graph.is_path(path, end)
+  require graph.obeys(puzzle, matches), graph.is_path(path, end)
 
   spec owners = path.map(move => move.owner)
-  claim problem.has_reading(matches, owners) and graph.at(end).is_of(owners)
+  claim puzzle.has_reading(matches, owners) and graph.at(end).is_of(owners)
 
   decreases path.size
 
   if path.last() is some(last) {
     spec before = path[..path.size - 1]
-    path_is_reading(graph, problem, matches, before, last.from)
-    puzzle.move_extends_reading(
-      problem,
+    path_is_reading(graph, puzzle, matches, before, last.from)
+    move_extends_reading(
+      puzzle,
       matches,
       before.map(move => move.owner),
       last.owner,
@@ -160,24 +160,24 @@ proof fn path_is_reading<Item, Step>(
 
 pub proof fn paths_are_readings<Item, Step>(
   graph: Graph,
-  problem: Puzzle<Item, Step>,
+  puzzle: Puzzle<Item, Step>,
   matches: pure fn(Item, Step) -> Bool,
   end: Vertex,
 ) {
-  require graph.obeys(problem, matches)
+  require graph.obeys(puzzle, matches)
   claim every owners: List<Owner> {
     if graph.has_path(owners, end) {
-      problem.has_reading(matches, owners) and graph.at(end).is_of(owners)
+      puzzle.has_reading(matches, owners) and graph.at(end).is_of(owners)
     }
   }
 
   prove every path: List<Move> {
     if graph.is_path(path, end) {
-      problem.has_reading(matches, path.map(move => move.owner))
+      puzzle.has_reading(matches, path.map(move => move.owner))
         and graph.at(end).is_of(path.map(move => move.owner))
     }
   } by {
-    path_is_reading(graph, problem, matches, path, end)
+    path_is_reading(graph, puzzle, matches, path, end)
   }
 }
 
