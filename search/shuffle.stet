@@ -196,6 +196,8 @@ internal fn Shuffle.finding<Item, Step>(
 
   found = candidates else return :unsettled(reading)
   fates = puzzle.scripts.map(script => List.filled(script.size, Fates { seen: true }))
+
+  // So the answer lists just what the valid readings say.
   prove every fact: Fact {
     lists(found, fates, fact) == holds_in_shuffle(puzzle, matches, fact)
   }

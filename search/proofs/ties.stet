@@ -123,8 +123,6 @@ proof fn cover_keeps_shown<Item, Step>(
   require serves(puzzle, matches, reading, goal), shows(puzzle, reading, goal, fact)
   claim is_evident(puzzle, matches, looser, fact)
 
-  spec reached = goal_of(reading, puzzle.scripts.size)
-  covers_in_turn(reached, goal, looser)
   prove every source, done in goal.steps_done {
     done <= max(looser.steps_done[source], got_through(reading, source))
   } by {

@@ -200,14 +200,6 @@ proof fn ends_decide_facts<Item, Step>(
     end_splits_hints(inquiry, matches, reading, end, fact)
     hint_is_possible(inquiry, matches, reading, fact)
   }
-
-  prove every end in ends {
-    every reading: List<StepId?> {
-      if meets(puzzle, matches, reading, end.goal()) {
-        serves(puzzle, matches, reading, end.goal())
-      }
-    }
-  }
 }
 
 // If scripts must finish, the valid readings are those with as few strays as the best node has.
@@ -249,14 +241,7 @@ proof fn fewest_strays_are_valid<Item, Step>(
     prove inquiry.has_complete(matches, reading)
   }
 
-  prove every reading: List<StepId?> {
-    not serves(puzzle, matches, reading, end.goal().stricter())
-  } by {
-    if serves(puzzle, matches, reading, end.goal().stricter()) {
-      cover_saves_faults(goal_of(reading, puzzle.scripts.size), end.goal().stricter())
-      prove inquiry.has_complete(matches, reading)
-    }
-  }
+  prove every reading: List<StepId?> { not serves(puzzle, matches, reading, end.goal().stricter()) }
 
   finishing_goal_is_on_time(inquiry, matches, sweep.limits, end.strays)
 
