@@ -259,4 +259,4 @@ index.
 To read the code, start at untangle.stet and then search/calls.stet, which says which search runs
 when. search/guesses.stet has the numbers that were tuned, and proved.stet draws out what the claims
 mean for a caller. NOTES.md has the rules to keep. `stet test --scripts` runs the tests in about a
-minute, and `stet prove --thorough` takes about ten.
+minute, and `stet prove --thorough` takes about seven.
