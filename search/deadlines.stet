@@ -98,9 +98,21 @@ internal fn Deadlines.leave_time_for(self, steps_done: [Size], items_read: Size)
   true
 }
 
-// A key that sorts the most pressed source first, and strays last. It's only a guess at who wrote
-// the next item.
-pub fn Deadlines.of_next_step(self, progress: Progress, owner: Owner) -> Int {
+// Puts the most pressed source first, and strays last. It's only a guess at who wrote the next
+// item.
+//
+// A caller's `claim never panics` is only proved if the sort is apart from the search, with just
+// the facts that its key needs.
+internal fn Deadlines.sort_by_urgency(self, edit owners: [Owner], progress: Progress) {
+  proved require @apply_to(progress.steps_done)
+  proved require every owner in owners {
+    if owner is :source(source) { source < progress.steps_done.size }
+  }
+
+  owners.sort_by(owner => @of_next_step(progress, owner))
+}
+
+fn Deadlines.of_next_step(self, progress: Progress, owner: Owner) -> Int {
   match owner {
     :source(source) => @by_source[source][progress.steps_done[source]]
     :stray => Int.max_value()

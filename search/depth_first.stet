@@ -144,7 +144,13 @@ internal fn DepthFirst.find_candidates(
   proof finished_search_has_every_reading(self, matches)
   proof one_end(self, matches, end)
   proof owners_on_paths_are_possible(self, matches, end)
-  @tried.owners_on_paths_to(end).map(owners => @puzzle.with_twins(owners))
+
+  // With a `map` here, a caller's `claim never panics` wouldn't be proved.
+  on_paths = @tried.owners_on_paths_to(end)
+  var candidates = List<List<Owner>>()
+  candidates.reserve(on_paths.size)
+  for owners in on_paths { candidates.push(@puzzle.with_twins(owners)) }
+  candidates
 }
 
 fn DepthFirst.try_moves(
@@ -163,7 +169,7 @@ fn DepthFirst.try_moves(
 
   progress = copy @tried.progress(vertex)
   var owners = @puzzle.next_owners(matches, progress, edit budget)
-  owners.sort_by(owner => @deadlines.of_next_step(progress, owner))
+  @deadlines.sort_by_urgency(edit owners, progress)
   for index, owner in reverse owners {
     invariant Progress.after.calls.size == owners.size - index
     invariant @is_sound(matches) and @has_same_puzzle(old self) and @continues(old self)
