@@ -22,6 +22,8 @@ calls, for any matching function, even one that tells apart steps that are `==`.
 7. A call ends, and doesn't panic. However long or tangled the list is, the budget bounds the work and
    the memory. The one exception is the time that it takes to pass over signatures for items that
    aren't in the list. Those cost no units and change no answer, whatever the budget.
+8. A program that writes `claim never panics` on its call is released with no edits, unless its steps
+   are of a kind that README.md rules out for that claim.
 
 ## Other rules
 - A list that's known to have no complete reading is still `out_of_budget` if the budget runs out

@@ -254,9 +254,13 @@ index.
   in proportion to the budget. Times, and the other costs, were measured by hand.
 - A program whose steps hold floats, Sets or text can import the package, be released and get the
   right answers (test/import.sh).
+- A program that writes `claim never panics` on either call can be released. That's tried with
+  Text, Int, F64 and record steps (test/never_panics_*.sh), and with other kinds of step and item in
+  slow/never_panics.sh.
 
 ## Working on the package
 To read the code, start at untangle.stet and then search/calls.stet, which says which search runs
 when. search/guesses.stet has the numbers that were tuned, and proved.stet draws out what the claims
 mean for a caller. NOTES.md has the rules to keep. `stet test --scripts` runs the tests in about a
-minute, and `stet prove --thorough` takes about seven.
+minute, or four if it has to prove the outside programs afresh, and `stet prove --thorough` takes
+about seven. slow/never_panics.sh takes about eight, so run it by hand after a change to search/.

@@ -1,4 +1,3 @@
-#!/bin/sh
 # Makes a new program from the src/main.stet on standard input, adds the package to it, releases it,
 # and checks that it prints the first argument. Run it from the package's folder.
 set -eu
